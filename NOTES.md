@@ -1,0 +1,22 @@
+# Notes
+
+## Open questions about the spec
+- **What do several clashes in one step cost?** The spec prices only two words in one bank. Here each
+  further word in a bank costs a cycle, and the banks' costs add up: three words in one bank cost 2,
+  and so do two words in each of two banks. A processor that settled different banks' clashes at the
+  same time would charge 1 for the latter, and the prediction would be an upper bound for it.
+- **How many banks are "several"?** Any number from 1 to 64, so that a set of banks fits a register.
+- **What is the padding allowance measured in?** Whole words after each row. Every row begins on a
+  word boundary, and the unused bytes in a row's last word don't count against the allowance.
+- **Which bytes count towards "fewest"?** Those from an array's first word to its last. The last row
+  has no padding, and words that are skipped to reach a better bank stay free.
+
+## Rules that must always hold
+1. My array lies inside the memory, and shares no word with another.
+2. My array never moves, whatever is allocated, refused or freed later.
+3. The stalls that I'm told are the stalls that I'd count by stepping through my accesses.
+4. No placement that fits, within my padding allowance, has fewer stalls, or as few in fewer bytes.
+5. I'm told that there's no room only if no hole can hold my array, and what I free can be used again.
+6. A call that's refused changes nothing.
+
+## Other rules
