@@ -1,0 +1,49 @@
+// The memory, the shape of an array, and where an array's elements lie.
+
+pub type Count = Size where it >= 1
+
+// A set of banks is kept in the bits of a u64.
+pub const max_banks = 64
+
+pub type BankCount = Int where 1 <= it <= max_banks
+
+// Word number n of the memory is in bank n % banks.
+pub data Memory { words: Size, banks: BankCount, word_bytes: Count }
+  where words <= (1 << 56) / word_bytes  // Every byte's address is a Size.
+
+pub data Shape { rows: Count, columns: Count, element_bytes: Count }
+
+// Returns how many words a row fills, or none if the array is larger than the whole memory.
+pub fn row_words(shape: Shape, memory: Memory) -> Count? {
+  row_bytes = try shape.columns.checked_mul(shape.element_bytes)
+  words = row_bytes.ceil_div(memory.word_bytes)
+  if words <= memory.words / shape.rows { words } else { none }
+}
+
+// Where an array lies. Each row begins on a word boundary, and its elements are packed together.
+pub data Layout {
+  shape: Shape,
+  word_bytes: Count,
+  start_word: Size,
+  row_words: Count,
+  padding_words: Size,  // These follow each row but the last.
+}
+
+// The distance from the start of one row to the start of the next.
+pub fn Layout.pitch_words(self) -> Int { @row_words + @padding_words }
+
+// The words that the array takes, with its padding.
+pub fn Layout.words(self) -> Int { (@shape.rows - 1) * @pitch_words() + @row_words }
+
+// The bytes that the array takes, with its padding.
+pub fn Layout.bytes(self) -> Int { @words() * @word_bytes }
+
+// The first word after the array.
+pub fn Layout.end_word(self) -> Int { @start_word + @words() }
+
+// The address of an element's first byte, counted from the start of the memory.
+pub fn Layout.byte_address(self, row: Size, column: Size) -> Int {
+  require row < @shape.rows, column < @shape.columns
+
+  (@start_word + row * @pitch_words()) * @word_bytes + column * @shape.element_bytes
+}
