@@ -1,0 +1,8 @@
+import ./layout { Layout }
+
+// An array that has been placed. Pass it back to free it, or to read it beside a later array.
+pub type Array { internal id: Int, pub readonly layout: Layout }
+
+pub Array is Equal
+
+internal fn Array.new(id: Int, layout: Layout) -> Array { Array { id, layout } }
