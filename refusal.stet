@@ -1,11 +1,16 @@
 // Why a call was refused.
-pub type Refusal = no_room | unknown_array
+pub type Refusal = no_room | unknown_array | out_of_bounds(ReadIndex) | too_many_reads
+
+// A read's place in a request, counted from 0.
+pub data ReadIndex { sweep: Size, read: Size }
 
 pub Refusal is Shown {
   fn text(self) -> Text {
     match self {
       :no_room => "no hole is large enough for the array"
       :unknown_array => "the array has been freed, or is another scratchpad's"
+      :out_of_bounds(at) => "read {at.read} of sweep {at.sweep} goes outside its array"
+      :too_many_reads => "the sweeps read 2^63 bytes or more, which is too many to count"
     }
   }
 }

@@ -7,6 +7,8 @@ import ./holes { Holes }
 import ./layout as layouts
 import ./refusal
 
+pub type ReadIndex = refusal.ReadIndex
+
 pub type Count = layouts.Count
 
 pub type BankCount = layouts.BankCount

@@ -1,0 +1,48 @@
+import ./sweep { along_rows, down_columns }
+
+const shape = Shape { rows: 4, columns: 6, element_bytes: 2 }
+
+fn checked(access: Read, steps: Size, passes: Size = 1) -> List<Walk> {
+  check([Sweep { reads: [access], steps, passes }], shape, _ => true)
+}
+
+test "columns are restated as bytes" {
+  track = checked(down_columns(1, count: 3), 4, 2)[0].tracks[0]
+  expect track.rows == Span { first: 0, size: 1, per_step: 1, per_pass: 0 }
+  expect track.bytes == Span { first: 2, size: 6, per_step: 0, per_pass: 2 }
+}
+
+test "a read may reach each edge, but not cross it" {
+  expect checked(along_rows(0, count: 3), 6, 2).size == 1
+  expect checked(along_rows(0, count: 3), 7, 2) fails :out_of_bounds(_)
+  expect checked(along_rows(0, count: 3), 6, 3) fails :out_of_bounds(_)
+
+  backward = Read { row: 3, column: 5, each_step: Move { right: -1 }, each_pass: Move { down: -1 } }
+  expect checked(backward, 6, 4).size == 1
+  expect checked(backward, 7, 4) fails :out_of_bounds(_)
+  expect checked(backward, 6, 5) fails :out_of_bounds(_)
+}
+
+test "a refusal names the read" {
+  good = Sweep { reads: [along_rows(0)], steps: 6 }
+  bad = Sweep { reads: [along_rows(0), along_rows(3), along_rows(4)], steps: 6 }
+  expect check([good, bad], shape, _ => true) fails :out_of_bounds(ReadIndex { sweep: 1, read: 2 })
+}
+
+test "a huge move matters only if it's made" {
+  far = each(Int.min_value(), Int.max_value())
+  leap = Read { each_step: Move { right: far }, each_pass: Move { down: far } }
+  expect checked(leap, 1, 1).size == 1
+  expect checked(leap, 1 << 56, 1 << 56) fails :out_of_bounds(_)
+}
+
+test "a sweep with no steps reads nothing" {
+  expect checked(along_rows(99), 0).is_empty() and checked(along_rows(99), 1, 0).is_empty()
+}
+
+test "the bytes of all the sweeps have to fit an Int" {
+  half = Sweep { reads: [Read {}], steps: 1 << 30, passes: 1 << 30, repeats: 2 }
+  expect check([half], shape, _ => true).size == 1
+  expect check([half, half], shape, _ => true) fails :too_many_reads
+  expect checked(Read {}, 1 << 56, 1 << 56) fails :too_many_reads
+}
