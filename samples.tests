@@ -1,0 +1,74 @@
+// Makes up memories, shapes and sweeps for the tests. They're small, so that reads often meet, but
+// long enough to repeat a period.
+
+import random { Rng }
+import ./array { Array }
+import ./layout { Layout, Memory, Shape }
+import ./sweep { Move, Read, Sweep }
+
+fn pick(edit rng: Rng, choices: [Int]) -> Int { choices[rng.below(choices.size)] }
+
+pub fn memory(edit rng: Rng, words: Size) -> Memory {
+  banks = pick(edit rng, [1, 2, 3, 4, 4, 5, 6, 8, 8, 12, 63, 64])
+  Memory { words, banks, word_bytes: pick(edit rng, [1, 2, 3, 4, 4, 8]) }
+}
+
+pub fn shape(edit rng: Rng, max_side: Int) -> Shape {
+  element_bytes = pick(edit rng, [1, 1, 2, 3, 4, 8])
+  Shape { rows: 1 + rng.below(max_side), columns: 1 + rng.below(max_side), element_bytes }
+}
+
+// Lays an array out with any padding, a little after the given word.
+pub fn layout(edit rng: Rng, of: Shape, word_bytes: Int, after: Int) -> Layout {
+  Layout {
+    shape: of,
+    word_bytes,
+    start_word: after + rng.below(70),
+    row_words: (of.columns * of.element_bytes).ceil_div(word_bytes),
+    padding_words: rng.below(70),
+  }
+}
+
+// A sweep over a new array and some existing ones, which stays inside them.
+pub fn sweep(edit rng: Rng, new_array: Shape, existing: [Array], max_count: Int) -> Sweep {
+  steps = 1 + rng.below(max_count)
+  passes = 1 + rng.below(max_count)
+  var reads = List<Read>()
+  for _ in 0..1 + rng.below(4) {
+    array: Array? = if rng.below(3) == 0 { rng.choice(existing) } else { none }
+    target = array?.layout.shape else new_array
+    down = motion(edit rng, target.rows, steps, passes)
+    right = motion(edit rng, target.columns, steps, passes)
+
+    // Real reads often move side by side.
+    for _ in 0..1 + rng.below(2) {
+      (row, height) = down.place(edit rng)
+      (column, width) = right.place(edit rng)
+      each_step = Move { down: down.per_step, right: right.per_step }
+      each_pass = Move { down: down.per_pass, right: right.per_pass }
+      reads.push(Read { array, row, column, height, width, each_step, each_pass })
+    }
+  }
+
+  Sweep { reads, steps, passes, repeats: pick(edit rng, [1, 1, 1, 2]) }
+}
+
+// Moves along one axis, and the `room` elements from `lowest` on in which a read may begin.
+data Motion { per_step: Int, per_pass: Int, lowest: Int, room: Int }
+
+fn motion(edit rng: Rng, length: Int, steps: Int, passes: Int) -> Motion {
+  moves = [-3, -2, -1, -1, 0, 0, 1, 1, 1, 2, 3, 4]
+  loop {
+    per_step = pick(edit rng, moves)
+    per_pass = pick(edit rng, moves)
+    room = length - per_step.abs() * (steps - 1) - per_pass.abs() * (passes - 1)
+    lowest = max(-per_step, 0) * (steps - 1) + max(-per_pass, 0) * (passes - 1)
+    if room > 0 { return Motion { per_step, per_pass, lowest, room } }
+  }
+}
+
+// Returns a read's first element and its size.
+fn Motion.place(self, edit rng: Rng) -> (Int, Int) {
+  size = 1 + rng.below(min(@room, pick(edit rng, [1, 1, 2, 3, 12])))
+  (@lowest + rng.below(@room - size + 1), size)
+}
