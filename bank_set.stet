@@ -1,0 +1,30 @@
+// Sets of banks, in which bit n stands for bank n.
+
+import ./layout { BankCount, max_banks }
+
+pub type BankSet = u64
+pub type Bank = Int where 0 <= it < max_banks
+
+// The banks that hold the first `words` words of the memory.
+pub fn of_first_words(words: Int, banks: BankCount) -> BankSet {
+  require words >= 1
+
+  u64.max_value() >> (max_banks - min(words, banks))
+}
+
+// Moves each bank of a set further on, going round from the last bank to the first.
+pub fn rotated(set: BankSet, by: Bank, banks: BankCount) -> BankSet {
+  require by < banks
+
+  // The right shift is in two parts, since it's 64 bits in all when `by` is 0.
+  ((set <<% by) | ((set >> 1) >> (banks - 1 - by))) & of_first_words(banks, banks)
+}
+
+// Visits the banks of a set, lowest first.
+pub fn for_each(set: BankSet, visit: fn(Bank)) {
+  var left = set
+  while left != 0 {
+    visit(left.trailing_zeros())
+    left &= left - 1
+  }
+}

@@ -1,0 +1,159 @@
+// Counts the banks that a walk keeps busy, for every bank that the new array could start in.
+//
+// Only one period of steps, in one period of passes, is evaluated, and each step is weighed by how
+// often it comes round. Moving the array's start just rotates its banks, so one evaluation serves
+// all the starts.
+
+import ./bank_set { Bank, BankSet, rotated }
+import ./layout { BankCount, Memory, max_banks }
+import ./period
+import ./walk { Track, Walk }
+
+// Busy banks, added up over steps.
+pub type Tally {
+  // The new array's busy banks plus the existing arrays'.
+  apart: Int = 0,
+
+  // For each start bank, how many banks `apart` has counted twice.
+  in_both: [Int; max_banks] = [0; max_banks],
+}
+
+pub fn Tally.starting_in(self, bank: Bank) -> Int { @apart - @in_both[bank] }
+
+// Tallies the walks for a new array whose rows start `pitch` words apart.
+pub fn count(walks: [Walk], pitch: Int, memory: Memory) -> Tally {
+  var tally = Tally {}
+  for each in walks { tally.add_walk(each, pitch, memory) }
+  tally
+}
+
+fn Tally.add_walk(edit self, each: Walk, pitch: Int, memory: Memory) {
+  var lanes = each.tracks.map(track => Lane(track, pitch, memory))
+  step_period = common_period(lanes, memory, lane => lane.per_step)
+  pass_period = common_period(lanes, memory, lane => lane.per_pass)
+
+  period.for_first(each.passes, pass_period, (_, passes) => {
+    period.for_first(each.steps, step_period, (_, steps) => {
+      var new: BankSet = 0, existing: BankSet = 0
+      for edit lane in lanes {
+        busy = lane.busy(memory.banks)
+        if lane.is_new { new |= busy } else { existing |= busy }
+        lane.at = lane.at.plus(lane.per_step, memory)
+      }
+
+      @add_step(new, existing, steps * passes * each.repeats, memory.banks)
+    })
+
+    for edit lane in lanes {
+      lane.pass_start = lane.pass_start.plus(lane.per_pass, memory)
+      lane.at = lane.pass_start
+    }
+  })
+}
+
+// Adds a step that happens `times` times. `new` is the new array's banks if it starts in bank 0.
+fn Tally.add_step(edit self, new: BankSet, existing: BankSet, times: Int, banks: BankCount) {
+  @apart += times * (new.count_ones() + existing.count_ones())
+
+  // Each pair of banks meets at exactly one start, so go by pairs or by starts, whichever is fewer.
+  if new.count_ones() * existing.count_ones() <= banks {
+    bank_set.for_each(new, from => {
+      bank_set.for_each(existing, to => {
+        @in_both[if to >= from { to - from } else { to - from + banks }] += times
+      })
+    })
+  } else {
+    for start in 0..banks {
+      @in_both[start] += times * (rotated(new, start, banks) & existing).count_ones()
+    }
+  }
+}
+
+// An address or a distance, modulo one rotation through all the banks.
+data Offset { bank: Bank, byte: Size }
+
+// The offset of so many words and bytes, either of which may be negative.
+fn Offset.new(words: Int, bytes: Int, memory: Memory) -> Offset {
+  Offset {
+    bank: (words + bytes.floor_div(memory.word_bytes)).floor_mod(memory.banks),
+    byte: bytes.floor_mod(memory.word_bytes),
+  }
+}
+
+// This is in the innermost loop, so it doesn't divide.
+fn Offset.plus(self, other: Offset, memory: Memory) -> Offset {
+  byte = @byte + other.byte
+  carries = byte >= memory.word_bytes
+  bank = @bank + other.bank + Int(carries)
+  Offset {
+    bank: if bank >= memory.banks { bank - memory.banks } else { bank },
+    byte: if carries { byte - memory.word_bytes } else { byte },
+  }
+}
+
+// A track as the banks see it.
+data Lane {
+  is_new: Bool,
+  at: Offset,
+  pass_start: Offset,
+  per_step: Offset,
+  per_pass: Offset,
+
+  // The banks that it reads from a corner in bank 0. If the corner is more than `slack` bytes into
+  // its word, each row spills into one more word.
+  aligned: BankSet,
+  spilled: BankSet,
+  slack: Int,
+}
+
+fn Lane.new(track: Track, new_pitch: Int, memory: Memory) -> Lane {
+  (start, pitch) = match track.array {
+    some(array) => (Int(array.layout.start_word), array.layout.pitch_words())
+    none => (0, new_pitch)
+  }
+
+  at = Offset(start + track.rows.first * pitch, track.bytes.first, memory)
+  words = track.bytes.size.ceil_div(memory.word_bytes)
+  Lane {
+    is_new: track.array is none,
+    at,
+    pass_start: at,
+    per_step: Offset(track.rows.per_step * pitch, track.bytes.per_step, memory),
+    per_pass: Offset(track.rows.per_pass * pitch, track.bytes.per_pass, memory),
+    aligned: banks_of_block(track.rows.size, words, pitch, memory.banks),
+    spilled: banks_of_block(track.rows.size, words + 1, pitch, memory.banks),
+    slack: words * memory.word_bytes - track.bytes.size,
+  }
+}
+
+fn Lane.busy(self, banks: BankCount) -> BankSet {
+  rotated(if @at.byte > @slack { @spilled } else { @aligned }, @at.bank, banks)
+}
+
+fn banks_of_block(rows: Int, words: Int, pitch: Int, banks: BankCount) -> BankSet {
+  per_row = pitch % banks
+  var row = bank_set.of_first_words(words, banks), all: BankSet = 0
+
+  // After as many rows as there are banks, they repeat.
+  for _ in 0..min(rows, banks) {
+    all |= row
+    row = rotated(row, per_row, banks)
+  }
+
+  all
+}
+
+// Returns how many moves it takes until all the lanes have gone round the banks by the same whole
+// number of words. Their banks are then only rotated, so just as many are busy.
+fn common_period(lanes: [Lane], memory: Memory, move_of: fn(Lane) -> Offset) -> Int {
+  lead = move_of(lanes[0])
+
+  // The lead has moved by whole words when this has moved by whole rotations.
+  var stride = lead.byte * memory.banks
+  for lane in lanes {
+    move = move_of(lane)
+    stride = stride.gcd((move.bank - lead.bank) * memory.word_bytes + move.byte - lead.byte)
+  }
+
+  period.of_stride(stride, memory.banks * memory.word_bytes)
+}
