@@ -1,7 +1,7 @@
 // The spec, done the slow and plain way. It reads the package's records, and calls none of its
 // code.
 
-import ./layout { Layout, Memory }
+import ./layout { Layout, Memory, Shape }
 import ./sweep { Sweep }
 
 // Steps through a sweep byte by byte, and returns the different words that each step reads.
@@ -32,4 +32,56 @@ fn words_at(sweep: Sweep, pass: Int, step: Int, new_array: Layout, memory: Memor
   }
 
   words
+}
+
+// A word stalls if an earlier word of its step is in the same bank.
+pub fn stalls(sweeps: [Sweep], new_array: Layout, memory: Memory) -> Int {
+  var total = 0
+  for each in sweeps {
+    for words in words_by_step(each, new_array, memory) {
+      for index, word in words {
+        if words[..index].any(other => other % memory.banks == word % memory.banks) { total += 1 }
+      }
+    }
+  }
+
+  total
+}
+
+fn words_taken(of: Layout) -> Int {
+  of.shape.rows * of.row_words + (of.shape.rows - 1) * of.padding_words
+}
+
+// Says for each word of the memory whether it's free.
+pub fn free_words(memory: Memory, placed: [Layout]) -> List<Bool> {
+  List.filled_by(memory.words, word => {
+    not placed.any(each => each.start_word <= word < each.start_word + words_taken(each))
+  })
+}
+
+// Steps through the sweeps at every start and padding that fits, and returns the best of them.
+pub fn best_layout(
+  shape: Shape,
+  sweeps: [Sweep],
+  max_padding_words: Int,
+  memory: Memory,
+  placed: [Layout],
+) -> Layout? {
+  is_free = free_words(memory, placed)
+  word_bytes = memory.word_bytes
+  var row_words = 1
+  while row_words * word_bytes < shape.columns * shape.element_bytes { row_words += 1 }
+
+  var fitting = List<Layout>()
+  for start_word in 0..memory.words {
+    for padding_words in 0..=max_padding_words {
+      candidate = Layout { shape, word_bytes, start_word, row_words, padding_words }
+      end = start_word + words_taken(candidate)
+      if end <= memory.words and not is_free[start_word..end].has(false) { fitting.push(candidate) }
+    }
+  }
+
+  fitting.min_by(each => {
+    (stalls(sweeps, each, memory), words_taken(each) * word_bytes, each.start_word)
+  })
 }

@@ -6,6 +6,9 @@ import ./array as handles
 import ./holes { Holes }
 import ./layout as layouts
 import ./refusal
+import ./search
+import ./sweep
+import ./walk
 
 pub type ReadIndex = refusal.ReadIndex
 
@@ -18,6 +21,9 @@ pub type Shape = layouts.Shape
 pub type Layout = layouts.Layout
 pub type Hole = holes.Hole
 pub type Array = handles.Array
+pub type Sweep = sweep.Sweep
+pub type Read = sweep.Read
+pub type Move = sweep.Move
 pub type Refusal = refusal.Refusal
 
 // The bookkeeping for one scratch memory. It hands out addresses, and holds none of the data.
@@ -32,16 +38,29 @@ pub fn Scratchpad.new(memory: Memory) -> Scratchpad {
   Scratchpad { memory, vacant: Holes(memory.words), arrays: Map(), next_id: 0 }
 }
 
-// Places an array in the first hole that can hold it.
-pub fn Scratchpad.allocate(edit self, shape: Shape) -> Array fails Refusal {
+// Places an array where the sweeps stall least, with at most `max_padding_words` after each row.
+// Among equals it takes the fewest bytes, and then the lowest address.
+pub fn Scratchpad.allocate(
+  edit self,
+  shape: Shape,
+  sweeps: [Sweep] = [],
+  max_padding_words: Size = 0,
+) -> Array fails Refusal {
   row_words = layouts.row_words(shape, @memory) else fail :no_room
-  words = shape.rows * row_words
-  index = @vacant.list.find_where(hole => hole.end - hole.start >= words) else fail :no_room
-  start_word = @vacant.list[index].start
-  layout = Layout { shape, word_bytes: @memory.word_bytes, start_word, row_words, padding_words: 0 }
+  walks = walk.check(sweeps, shape, other => @has(other))
+  unpadded = Layout {
+    shape,
+    word_bytes: @memory.word_bytes,
+    start_word: 0,
+    row_words,
+    padding_words: 0,
+  }
 
-  array = Array(@next_id, layout)
-  @vacant.occupy(index, layout.start_word, layout.end_word())
+  best = search.best_placement(unpadded, max_padding_words, walks, @vacant.list, @memory)
+    else fail :no_room
+
+  array = Array(@next_id, best.layout, best.stalls)
+  @vacant.occupy(best.hole_index, best.layout.start_word, best.layout.end_word())
   @arrays[array.id] = array
   @next_id += 1
   array

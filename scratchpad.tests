@@ -1,3 +1,7 @@
+import random
+import ./model
+import ./samples
+
 fn four_banks(words: Size) -> Scratchpad { Scratchpad(Memory { words, banks: 4, word_bytes: 4 }) }
 
 // An array with one element in each word.
@@ -34,4 +38,112 @@ test "another scratchpad's array isn't freed" {
   var pad = four_banks(8), other = four_banks(8)
   _ = pad.allocate(grid(1, 4))
   expect pad.free(other.allocate(grid(1, 8))) fails :unknown_array
+}
+
+const four_rows = Sweep { reads: [Read.along_rows(0, count: 4)], steps: 4 }
+
+test "the least padding that parts the rows is used, if it's allowed" {
+  (allowed, padding, stalls) = each((0, 0, 12), (1, 1, 0), (3, 1, 0), (1 << 56, 1, 0))
+  var pad = four_banks(100)
+  tile = pad.allocate(grid(4, 4), [four_rows], max_padding_words: allowed)
+  expect tile.layout.padding_words == padding and tile.stalls == stalls
+}
+
+test "padding is used only if it fits, and the last row needs none" {
+  (words, stalls) = each((18, 12), (19, 0))
+  var pad = four_banks(words)
+  expect pad.allocate(grid(4, 4), [four_rows], max_padding_words: 3).stalls == stalls
+}
+
+fn beside(other: Array) -> Sweep {
+  Sweep { reads: [Read.along_rows(0), Read.along_rows(0).in_array(other)], steps: 4 }
+}
+
+test "a start is moved out of another array's bank, and the skipped word stays free" {
+  var pad = four_banks(9)
+  first = pad.allocate(grid(1, 4))
+  second = pad.allocate(grid(1, 4), [beside(first)])
+  expect second.layout.start_word == 5 and second.stalls == 0
+  expect pad.holes() == [Hole { start: 4, end: 5 }]
+}
+
+test "a later hole is taken if the first would stall" {
+  var pad = four_banks(20)
+  first = pad.allocate(grid(1, 4))
+  gap = pad.allocate(grid(1, 4))
+  _ = pad.allocate(grid(1, 4))
+  pad.free(gap)
+  expect pad.allocate(grid(1, 4), [beside(first)]).layout.start_word == 13
+}
+
+fn stalls_of_one_step(columns: [Size]) -> Int {
+  var pad = four_banks(20)
+  sweep = Sweep { reads: columns.map(column => Read { column }), steps: 1 }
+  pad.allocate(grid(1, 20), [sweep]).stalls
+}
+
+test "each further word in a bank costs a cycle, and the same word again costs nothing" {
+  expect stalls_of_one_step([0, 0]) == 0
+  expect stalls_of_one_step([0, 4]) == 1
+  expect stalls_of_one_step([0, 4, 4, 8]) == 2
+  expect stalls_of_one_step([0, 4, 1, 5]) == 2
+}
+
+test "when two sweeps want different paddings, the one that's repeated more wins" {
+  (repeats, padding, stalls) = each((1, 0, 2), (3, 1, 4))
+  var pad = Scratchpad(Memory { words: 20, banks: 2, word_bytes: 4 })
+  upright = Sweep { reads: [Read.along_rows(0, count: 2)], steps: 2, repeats }
+  slanted = Sweep { reads: [Read {}, Read { row: 1, column: 1 }], steps: 1, repeats: 4 }
+  tile = pad.allocate(grid(2, 2), [upright, slanted], max_padding_words: 1)
+  expect tile.layout.padding_words == padding and tile.stalls == stalls
+}
+
+test "a sweep can't read outside an existing array, or one that's been freed" {
+  var pad = four_banks(20)
+  short = pad.allocate(grid(1, 3))
+  expect pad.allocate(grid(1, 4), [beside(short)]) fails :out_of_bounds(ReadIndex {
+    sweep: 0,
+    read: 1,
+  })
+
+  pad.free(short)
+  expect pad.allocate(grid(1, 4), [beside(short)]) fails :unknown_array
+  expect pad.holes() == [Hole { start: 0, end: 20 }]
+}
+
+test "sweeps far too long to step through are counted exactly" {
+  side = 1 << 27
+  var pad = four_banks(side * side)
+  stencil = Sweep { reads: [Read.along_rows(0, count: 3)], steps: side, passes: side - 2 }
+  image = pad.allocate(grid(side, side), [stencil], max_padding_words: 3)
+  expect image.stalls == 2 * side * (side - 2) and image.layout.bytes() == 1 << 56
+}
+
+test "allocating and freeing agree with trying every placement" (seed: u64) {
+  var rng = random.new(seed), live = List<Array>()
+  memory = samples.memory(edit rng, rng.below(160))
+  var pad = Scratchpad(memory)
+  for _ in 0..16 {
+    if not live.is_empty() and rng.below(3) == 0 {
+      pad.free(live.swap_remove(rng.below(live.size)))
+    }
+
+    shape = samples.shape(edit rng, 7)
+    sweeps = List.filled_by(rng.below(3), _ => samples.sweep(edit rng, shape, live, 4))
+    allowed = rng.below(10)
+    match model.best_layout(shape, sweeps, allowed, memory, live.map(array => array.layout)) {
+      none => expect pad.allocate(shape, sweeps, allowed) fails :no_room
+      some(expected) => {
+        array = pad.allocate(shape, sweeps, allowed)
+        expect array.layout == expected
+        expect array.stalls == model.stalls(sweeps, expected, memory)
+        live.push(array)
+      }
+    }
+
+    expect live.all(array => pad.has(array))
+    for word, is_free in model.free_words(memory, live.map(array => array.layout)) {
+      expect pad.holes().any(hole => hole.start <= word < hole.end) == is_free
+    }
+  }
 }

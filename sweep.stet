@@ -23,13 +23,13 @@ pub data Read {
 pub data Sweep { reads: List<Read>, steps: Size, passes: Size = 1, repeats: Size = 1 }
 
 // Reads `count` neighboring rows together, from left to right. Each pass is one row further down.
-pub fn along_rows(first: Size, count: Count = 1) -> Read {
+pub fn Read.along_rows(first: Size, count: Count = 1) -> Read {
   Read { row: first, height: count, each_step: Move { right: 1 }, each_pass: Move { down: 1 } }
 }
 
 // Reads `count` neighboring columns together, from the top down. Each pass is one column further
 // right.
-pub fn down_columns(first: Size, count: Count = 1) -> Read {
+pub fn Read.down_columns(first: Size, count: Count = 1) -> Read {
   Read { column: first, width: count, each_step: Move { down: 1 }, each_pass: Move { right: 1 } }
 }
 

@@ -1,5 +1,3 @@
-import ./sweep { along_rows, down_columns }
-
 const shape = Shape { rows: 4, columns: 6, element_bytes: 2 }
 
 fn checked(access: Read, steps: Size, passes: Size = 1) -> List<Walk> {
@@ -7,15 +5,15 @@ fn checked(access: Read, steps: Size, passes: Size = 1) -> List<Walk> {
 }
 
 test "columns are restated as bytes" {
-  track = checked(down_columns(1, count: 3), 4, 2)[0].tracks[0]
+  track = checked(Read.down_columns(1, count: 3), 4, 2)[0].tracks[0]
   expect track.rows == Span { first: 0, size: 1, per_step: 1, per_pass: 0 }
   expect track.bytes == Span { first: 2, size: 6, per_step: 0, per_pass: 2 }
 }
 
 test "a read may reach each edge, but not cross it" {
-  expect checked(along_rows(0, count: 3), 6, 2).size == 1
-  expect checked(along_rows(0, count: 3), 7, 2) fails :out_of_bounds(_)
-  expect checked(along_rows(0, count: 3), 6, 3) fails :out_of_bounds(_)
+  expect checked(Read.along_rows(0, count: 3), 6, 2).size == 1
+  expect checked(Read.along_rows(0, count: 3), 7, 2) fails :out_of_bounds(_)
+  expect checked(Read.along_rows(0, count: 3), 6, 3) fails :out_of_bounds(_)
 
   backward = Read { row: 3, column: 5, each_step: Move { right: -1 }, each_pass: Move { down: -1 } }
   expect checked(backward, 6, 4).size == 1
@@ -24,8 +22,8 @@ test "a read may reach each edge, but not cross it" {
 }
 
 test "a refusal names the read" {
-  good = Sweep { reads: [along_rows(0)], steps: 6 }
-  bad = Sweep { reads: [along_rows(0), along_rows(3), along_rows(4)], steps: 6 }
+  good = Sweep { reads: [Read.along_rows(0)], steps: 6 }
+  bad = Sweep { reads: [Read.along_rows(0), Read.along_rows(3), Read.along_rows(4)], steps: 6 }
   expect check([good, bad], shape, _ => true) fails :out_of_bounds(ReadIndex { sweep: 1, read: 2 })
 }
 
@@ -37,7 +35,8 @@ test "a huge move matters only if it's made" {
 }
 
 test "a sweep with no steps reads nothing" {
-  expect checked(along_rows(99), 0).is_empty() and checked(along_rows(99), 1, 0).is_empty()
+  expect checked(Read.along_rows(99), 0).is_empty()
+    and checked(Read.along_rows(99), 1, 0).is_empty()
 }
 
 test "the bytes of all the sweeps have to fit an Int" {

@@ -3,7 +3,7 @@ import ./array { Array }
 import ./layout { Shape }
 import ./model
 import ./samples
-import ./sweep { Move, Read, Sweep, along_rows, down_columns }
+import ./sweep { Move, Read, Sweep }
 import ./walk { check }
 
 // Counts a sweep's words in a square of one-byte pixels, with four of them in a word.
@@ -18,7 +18,7 @@ test "neighboring pixels share a word, until they straddle two" {
 
 test "a row and a column share a word only where they cross" {
   side = 1 << 28
-  sweep = Sweep { reads: [along_rows(1000), down_columns(1001)], steps: side }
+  sweep = Sweep { reads: [Read.along_rows(1000), Read.down_columns(1001)], steps: side }
   expect count_in_square(side, sweep) == 2 * side - 1
 }
 
@@ -27,7 +27,7 @@ test "the count is the one from stepping through the sweep" (seed: u64) {
   memory = samples.memory(edit rng, 1 << 20)
   own = samples.layout(edit rng, samples.shape(edit rng, 24), memory.word_bytes, 0)
   other = samples.layout(edit rng, samples.shape(edit rng, 24), memory.word_bytes, 10_000)
-  sweep = samples.sweep(edit rng, own.shape, [Array(0, other)], 12)
+  sweep = samples.sweep(edit rng, own.shape, [Array(0, other, 0)], 12)
 
   expected = model.words_by_step(sweep, own, memory).sum(step => step.size)
   expect count(check([sweep], own.shape, _ => true)[0], memory.word_bytes) == expected
