@@ -40,22 +40,31 @@ fn Tally.add_walk(edit self, each: Walk, pitch: Int, memory: Memory) {
   pass_period = common_period(lanes, memory, lane => lane.per_pass)
 
   period.for_first(each.passes, pass_period, (_, passes) => {
+    begin_pass(edit lanes, memory)
     period.for_first(each.steps, step_period, (_, steps) => {
-      var new: BankSet = 0, existing: BankSet = 0
-      for edit lane in lanes {
-        busy = lane.busy(memory.banks)
-        if lane.is_new { new |= busy } else { existing |= busy }
-        lane.at = lane.at.plus(lane.per_step, memory)
-      }
-
+      (new, existing) = take_step(edit lanes, memory)
       @add_step(new, existing, steps * passes * each.repeats, memory.banks)
     })
-
-    for edit lane in lanes {
-      lane.pass_start = lane.pass_start.plus(lane.per_pass, memory)
-      lane.at = lane.pass_start
-    }
   })
+}
+
+fn begin_pass(edit lanes: [Lane], memory: Memory) {
+  for edit lane in lanes {
+    lane.at = lane.next_pass
+    lane.next_pass = lane.at.plus(lane.per_pass, memory)
+  }
+}
+
+// Returns the busy banks of the new array and of the existing ones, and moves the lanes on.
+fn take_step(edit lanes: [Lane], memory: Memory) -> (BankSet, BankSet) {
+  var new: BankSet = 0, existing: BankSet = 0
+  for edit lane in lanes {
+    busy = lane.busy(memory.banks)
+    if lane.is_new { new |= busy } else { existing |= busy }
+    lane.at = lane.at.plus(lane.per_step, memory)
+  }
+
+  (new, existing)
 }
 
 // Adds a step that happens `times` times. `new` is the new array's banks if it starts in bank 0.
@@ -102,7 +111,7 @@ fn Offset.plus(self, other: Offset, memory: Memory) -> Offset {
 data Lane {
   is_new: Bool,
   at: Offset,
-  pass_start: Offset,
+  next_pass: Offset,
   per_step: Offset,
   per_pass: Offset,
 
@@ -124,7 +133,7 @@ fn Lane.new(track: Track, new_pitch: Int, memory: Memory) -> Lane {
   Lane {
     is_new: track.array is none,
     at,
-    pass_start: at,
+    next_pass: at,
     per_step: Offset(track.rows.per_step * pitch, track.bytes.per_step, memory),
     per_pass: Offset(track.rows.per_pass * pitch, track.bytes.per_pass, memory),
     aligned: banks_of_block(track.rows.size, words, pitch, memory.banks),
