@@ -13,8 +13,14 @@ pub data Memory { words: Size, banks: BankCount, word_bytes: Count }
 
 pub data Shape { rows: Count, columns: Count, element_bytes: Count }
 
+pub spec fn Shape.unpadded_words(self, memory: Memory) -> Int {
+  @rows * (@columns * @element_bytes).ceil_div(memory.word_bytes)
+}
+
 // Returns how many words a row fills, or none if the array is larger than the whole memory.
 pub fn row_words(shape: Shape, memory: Memory) -> Count? {
+  claim (result is none) == (shape.unpadded_words(memory) > memory.words)
+
   row_bytes = try shape.columns.checked_mul(shape.element_bytes)
   words = row_bytes.ceil_div(memory.word_bytes)
   if words <= memory.words / shape.rows { words } else { none }
@@ -27,7 +33,7 @@ pub data Layout {
   start_word: Size,
   row_words: Count,
   padding_words: Size,  // These follow each row but the last.
-}
+} where shape.columns * shape.element_bytes <= row_words * word_bytes
 
 // The distance from the start of one row to the start of the next.
 pub fn Layout.pitch_words(self) -> Int { @row_words + @padding_words }
@@ -44,6 +50,16 @@ pub fn Layout.end_word(self) -> Int { @start_word + @words() }
 // The address of an element's first byte, counted from the start of the memory.
 pub fn Layout.byte_address(self, row: Size, column: Size) -> Int {
   require row < @shape.rows, column < @shape.columns
+  claim @start_word * @word_bytes <= result <= @end() * @word_bytes - @shape.element_bytes
 
   (@start_word + row * @pitch_words()) * @word_bytes + column * @shape.element_bytes
 }
+
+// The same as end_word, for claims, where nothing can overflow.
+pub spec fn Layout.end(self) -> Int {
+  claim result > @start_word
+
+  @start_word + @shape.rows * @row_words + (@shape.rows - 1) * @padding_words
+}
+
+pub spec fn Layout.covers(self, word: Int) -> Bool { @start_word <= word < @end() }
