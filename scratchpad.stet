@@ -10,12 +10,8 @@ import ./search
 import ./sweep
 import ./walk
 
-pub type ReadIndex = refusal.ReadIndex
-
 pub type Count = layouts.Count
-
 pub type BankCount = layouts.BankCount
-
 pub type Memory = layouts.Memory
 pub type Shape = layouts.Shape
 pub type Layout = layouts.Layout
@@ -25,6 +21,7 @@ pub type Sweep = sweep.Sweep
 pub type Read = sweep.Read
 pub type Move = sweep.Move
 pub type Refusal = refusal.Refusal
+pub type ReadIndex = refusal.ReadIndex
 
 // The bookkeeping for one scratch memory. It hands out addresses, and holds none of the data.
 pub type Scratchpad {
@@ -89,6 +86,7 @@ pub fn Scratchpad.allocate(
     }
   }
 
+  // No hole is larger than the memory, so an array that is has no room.
   prove every hole in @vacant.list { @vacant.is_free(hole.end - 1) and hole.end <= @memory.words }
   row_words = layouts.row_words(shape, @memory) else fail :no_room
   walks = walk.check(sweeps, shape, other => @has(other))

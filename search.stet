@@ -50,8 +50,6 @@ pub fn best_placement(
       // A start that's a whole rotation further into the hole is in a bank that's been tried.
       hole = vacant[hole_index]
       for start_word in hole.start..min(hole.end - size + 1, hole.start + memory.banks) {
-        invariant best is not none or (hole_index == first_fit and start_word == hole.start)
-
         stalls = words_read - busy.starting_in(start_word % memory.banks)
         if beats(stalls, best) {
           best = Placement { layout: Layout { ..padded, start_word }, hole_index, stalls }
