@@ -147,3 +147,47 @@ test "allocating and freeing agree with trying every placement" (seed: u64) {
     }
   }
 }
+
+test "the best padding may be one short of a whole rotation" {
+  var pad = Scratchpad(Memory { words: 1 << 14, banks: 64, word_bytes: 4 })
+  two_half_rows = Sweep { reads: [Read { height: 2, width: 32 }], steps: 1 }
+  tile = pad.allocate(grid(2, 33), [two_half_rows], max_padding_words: 1000)
+  expect tile.layout.padding_words == 63 and tile.stalls == 0
+}
+
+test "words and elements that are both 2^40 times as large give the same placement" (seed: u64) {
+  var rng = random.new(seed)
+  memory = samples.memory(edit rng, 1 << 13)
+  shape = samples.shape(edit rng, 24)
+  sweeps = [samples.sweep(edit rng, shape, [], 12)]
+
+  var pad = Scratchpad(memory)
+  small = pad.allocate(shape, sweeps, max_padding_words: 64)
+  pad = Scratchpad(Memory { ..memory, word_bytes: memory.word_bytes << 40 })
+  large = pad.allocate(Shape { ..shape, element_bytes: shape.element_bytes << 40 }, sweeps, 64)
+  expect large.stalls == small.stalls and large.layout.bytes() == small.layout.bytes() << 40
+}
+
+test "nothing overflows in the largest memory" {
+  rows = each(1, 2, 1 << 28, 1 << 55)
+  columns = (1 << 55) / rows
+  banks = each(1, 63, 64)
+  var pad = Scratchpad(Memory { words: 1 << 56, banks, word_bytes: 1 })
+  there = Read { each_step: Move { down: rows - 1 }, each_pass: Move { right: columns - 1 } }
+  back = Read {
+    row: rows - 1,
+    column: columns - 1,
+    each_step: Move { down: 1 - rows, right: 1 - columns },
+  }
+
+  whole = Sweep { reads: [Read { height: rows, width: columns }, there, back], steps: 2, passes: 2 }
+
+  array = pad.allocate(Shape { rows, columns, element_bytes: 1 }, [whole], 1 << 56)
+  expect array.stalls == 4 * ((1 << 55) - banks)
+  expect array.layout.byte_address(rows - 1, columns - 1) == (1 << 55) - 1
+}
+
+test "a refusal's message names the read" {
+  reason = Refusal.out_of_bounds(ReadIndex { sweep: 1, read: 2 })
+  expect "{reason}" == "read 2 of sweep 1 goes outside its array"
+}
