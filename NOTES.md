@@ -20,3 +20,12 @@
 6. A call that's refused changes nothing.
 
 ## Other rules
+- An array's stalls are those of all the sweeps in its request, including clashes among existing
+  arrays, which no placement can avoid. Earlier requests' sweeps aren't counted again.
+- An array of one row gets no padding.
+- A sweep with no steps, passes or repeats reads nothing, so it can't be out of bounds. Its arrays
+  must still be allocated.
+- An array that's larger than the whole memory gets `no_room` before its sweeps are looked at.
+  Otherwise a bad sweep is reported first.
+- A freed array is never accepted again. Another scratchpad's array is refused too, unless this one
+  holds its exact twin, as a copy of that scratchpad does.
