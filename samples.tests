@@ -53,6 +53,26 @@ pub fn sweep(edit rng: Rng, new_array: Shape, existing: [Array], max_count: Int)
   Sweep { reads, steps, passes, repeats: pick(edit rng, [1, 1, 1, 2]) }
 }
 
+// The same sweep with a read for each element, listed by rows, by columns or in no order.
+pub fn by_elements(edit rng: Rng, whole: Sweep) -> Sweep {
+  var reads = List<Read>()
+  for block in whole.reads {
+    for row in block.row..block.row + block.height {
+      for column in block.column..block.column + block.width {
+        reads.push(Read { ..block, row, column, height: 1, width: 1 })
+      }
+    }
+  }
+
+  match rng.below(3) {
+    0 => reads.sort_by(access => access.column)
+    1 => rng.shuffle(edit reads)
+    else => {}
+  }
+
+  Sweep { ..whole, reads }
+}
+
 // Moves along one axis, and the `room` elements from `lowest` on in which a read may begin.
 data Motion { per_step: Int, per_pass: Int, lowest: Int, room: Int }
 

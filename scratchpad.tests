@@ -191,3 +191,23 @@ test "a refusal's message names the read" {
   reason = Refusal.out_of_bounds(ReadIndex { sweep: 1, read: 2 })
   expect "{reason}" == "read 2 of sweep 1 goes outside its array"
 }
+
+test "reads of single elements, with one of them changed, stall as stepping says" (seed: u64) {
+  var rng = random.new(seed)
+  memory = samples.memory(edit rng, 1 << 14)
+  var pad = Scratchpad(memory)
+  shape = samples.shape(edit rng, 12)
+  twin = pad.allocate(shape)
+  var sweep = samples.by_elements(edit rng, samples.sweep(edit rng, shape, [twin], 5))
+
+  edit odd = sweep.reads[rng.below(sweep.reads.size)]
+  match rng.below(5) {
+    0 => odd.array = twin
+    1 => odd.each_step = Move {}
+    2 => odd.each_pass = Move {}
+    else => {}
+  }
+
+  array = pad.allocate(shape, [sweep], rng.below(10))
+  expect array.stalls == model.stalls([sweep], array.layout, memory)
+}

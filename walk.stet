@@ -8,7 +8,7 @@ import ./sweep { Move, Read, Sweep }
 // A sweep that runs at least one step, and whose reads stay inside their arrays.
 pub data Walk { tracks: List<Track>, steps: Count, passes: Count, repeats: Count }
 
-// One read: the rows that it covers, and the bytes within each of those rows.
+// One read, or several that make a block: the rows that it covers, and the bytes within each.
 pub data Track { array: Array?, rows: Span, bytes: Span }
 
 // A range that slides along one axis of an array.
@@ -21,19 +21,31 @@ pub fn Span.start_at(self, pass: Int, step: Int) -> Int {
 // Restates the sweeps of a new array, whose shape must be no larger than the memory. The bytes that
 // they read in all have to fit an Int, and then so does any count of their words, banks or stalls.
 pub fn check(sweeps: [Sweep], shape: Shape, exists: fn(Array) -> Bool) -> List<Walk> fails Refusal {
+  // A run of reads is refused just when one of them would be, but it can't say which came first.
+  restate(sweeps, shape, exists, by_runs: true) catch _ {
+    restate(sweeps, shape, exists, by_runs: false)
+  }
+}
+
+fn restate(sweeps: [Sweep], shape: Shape, exists: fn(Array) -> Bool, by_runs: Bool) -> List<Walk>
+    fails Refusal {
   var walks = List<Walk>(), total_bytes = 0
   for sweep_index, sweep in sweeps {
-    var tracks = List<Track>()
-    for read_index, access in sweep.reads {
+    var tracks = List<Track>(), next: Size = 0
+    while next < sweep.reads.size {
+      first = next
+      next = if by_runs { end_of_run(sweep.reads, first) } else { first + 1 }
+
+      access = sweep.reads[first]
       if access.array is some(array) and not exists(array) { fail :unknown_array }
       if sweep.steps == 0 or sweep.passes == 0 or sweep.repeats == 0 { continue }
 
-      track = track_of(access, access.array?.layout.shape else shape, sweep)
-        else fail :out_of_bounds(ReadIndex { sweep: sweep_index, read: read_index })
+      track = track_of(access, sweep.reads[next - 1], access.array?.layout.shape else shape, sweep)
+        else fail :out_of_bounds(ReadIndex { sweep: sweep_index, read: first })
 
       bytes = bytes_read(track, sweep) else fail :too_many_reads
       total_bytes = total_bytes.checked_add(bytes) else fail :too_many_reads
-      tracks.push(track)
+      add_track(edit tracks, track)
     }
 
     if tracks.is_empty() { continue }
@@ -43,15 +55,67 @@ pub fn check(sweeps: [Sweep], shape: Shape, exists: fn(Array) -> Bool) -> List<W
   walks
 }
 
-// Returns none if the read ever leaves its array.
-fn track_of(access: Read, shape: Shape, sweep: Sweep) -> Track? {
+// A run is reads that move as one block, with each just to the right of the one before.
+fn end_of_run(reads: [Read], first: Size) -> Size {
+  for next in first + 1..reads.size {
+    if not continues(reads[next], reads[next - 1]) { return next }
+  }
+
+  reads.size
+}
+
+fn continues(access: Read, previous: Read) -> Bool {
+  access.column == previous.column + previous.width
+    and access.row == previous.row
+    and access.height == previous.height
+    and access.each_step == previous.each_step
+    and access.each_pass == previous.each_pass
+    and access.array == previous.array
+}
+
+// Tracks are only joined for speed, so a long list of them isn't searched.
+const tracks_to_look_back = 4
+
+// Adds a track, which takes in any earlier ones that it makes a block with.
+fn add_track(edit tracks: List<Track>, track: Track) {
+  var whole = track, at = tracks.size
+  while at > max(tracks.size - tracks_to_look_back, 0) {
+    at -= 1
+    if whole.take_in(tracks[at]) {
+      _ = tracks.remove(at)
+      at = tracks.size
+    }
+  }
+
+  tracks.push(whole)
+}
+
+// Grows over a track that's just above this one or just to its left, and says whether it did.
+fn Track.take_in(edit self, earlier: Track) -> Bool {
+  if earlier.rows.leads_into(@rows) and earlier.bytes == @bytes and earlier.array == @array {
+    @rows = Span { ..earlier.rows, size: earlier.rows.size + @rows.size }
+  } else if earlier.bytes.leads_into(@bytes) and earlier.rows == @rows and earlier.array == @array {
+    @bytes = Span { ..earlier.bytes, size: earlier.bytes.size + @bytes.size }
+  } else {
+    return false
+  }
+
+  true
+}
+
+fn Span.leads_into(self, next: Span) -> Bool {
+  @first + @size == next.first and @per_step == next.per_step and @per_pass == next.per_pass
+}
+
+// Restates the run of reads from `access` to `last`, or returns none if it ever leaves its array.
+fn track_of(access: Read, last: Read, shape: Shape, sweep: Sweep) -> Track? {
   // A move that's never made may be of any size, so it's dropped before it's multiplied.
   step = if sweep.steps > 1 { access.each_step } else { Move {} }
   pass = if sweep.passes > 1 { access.each_pass } else { Move {} }
   rows = Span { first: access.row, size: access.height, per_step: step.down, per_pass: pass.down }
   columns = Span {
     first: access.column,
-    size: access.width,
+    size: try Count.of(last.column + last.width - access.column),
     per_step: step.right,
     per_pass: pass.right,
   }

@@ -45,3 +45,24 @@ test "the bytes of all the sweeps have to fit an Int" {
   expect check([half, half], shape, _ => true) fails :too_many_reads
   expect checked(Read {}, 1 << 56, 1 << 56) fails :too_many_reads
 }
+
+fn window(side: Int) -> List<Read> {
+  List.filled_by(side * side, n => Read { ..Read.along_rows(n / side), column: n % side })
+}
+
+test "a window's reads become one track, by rows or by columns" {
+  reads = each(window(3), window(3).sorted_by(access => access.column))
+  block = Read { ..Read.along_rows(0), height: 3, width: 3 }
+  expect check([Sweep { reads, steps: 4, passes: 2 }], shape, _ => true) == checked(block, 4, 2)
+}
+
+test "a refusal names the first bad read of a run" {
+  too_far = Sweep { reads: window(3), steps: 6 }
+  expect check([too_far], shape, _ => true) fails :out_of_bounds(ReadIndex { sweep: 0, read: 1 })
+
+  too_wide = Sweep { reads: [Read {}, Read { column: 1, width: 1 << 56 }], steps: 1 }
+  expect check([too_wide], shape, _ => true) fails :out_of_bounds(ReadIndex { sweep: 0, read: 1 })
+
+  too_long = Sweep { ..too_wide, steps: 1 << 56, passes: 1 << 56 }
+  expect check([too_long], shape, _ => true) fails :too_many_reads
+}
