@@ -9,7 +9,7 @@ import ./sweep { Move, Read, Sweep }
 fn pick(edit rng: Rng, choices: [Int]) -> Int { choices[rng.below(choices.size)] }
 
 pub fn memory(edit rng: Rng, words: Size) -> Memory {
-  banks = pick(edit rng, [1, 2, 3, 4, 4, 5, 6, 8, 8, 12, 63, 64])
+  banks = pick(edit rng, [1, 2, 3, 4, 4, 5, 6, 8, 8, 12, 16, 24, 32, 63, 64])
   Memory { words, banks, word_bytes: pick(edit rng, [1, 2, 3, 4, 4, 8]) }
 }
 

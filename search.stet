@@ -1,14 +1,10 @@
 // Chooses a start and a padding among the holes.
-//
-// In one step, the first word in each bank is free and every other word stalls. So the stalls are
-// the words that are read less the banks that are busy, and only the latter depend on the
-// placement.
 
-import ./busy_banks
+import ./forecast { Forecast }
 import ./holes { Hole }
 import ./layout { Layout, Memory }
+import ./period { remainder }
 import ./walk { Walk }
-import ./words
 
 pub data Placement { layout: Layout, hole_index: Size, stalls: Int }
 
@@ -22,45 +18,55 @@ pub fn best_placement(
   memory: Memory,
 ) -> Placement? {
   require unpadded.padding_words == 0
-  claim (result is none)
+  tested claim (result is none)
     == vacant.all(hole => hole.end - hole.start < unpadded.shape.rows * unpadded.row_words)
-  claim if result is some(found) { found.is_allowed(unpadded, max_padding_words, vacant) }
-
-  words_read = walks.sum(each => words.count(each, memory.word_bytes))
+  tested claim if result is some(found) { found.is_allowed(unpadded, max_padding_words, vacant) }
 
   // Padding by a whole rotation changes no word's bank, and a single row has nowhere to put any.
   useful_padding = if unpadded.shape.rows > 1 { memory.banks - 1 } else { 0 }
+  paddings = min(max_padding_words, useful_padding) + 1
+  if vacant.all(hole => hole.end - hole.start < unpadded.words()) { return none }
 
-  // Candidates come in order of preference, so only fewer stalls can displace an earlier one.
-  var best: Placement? = none
-  for padding_words in 0..min(max_padding_words, useful_padding) + 1 {
-    invariant (best is none) == (padding_words == 0)
+  // The most promising padding goes first, since it usually rules out all the others.
+  forecast = Forecast(walks, unpadded.row_words, memory)
+  var favorite: Size = 0
+  for padding in 1..paddings {
+    if forecast.at_least(padding) < forecast.at_least(favorite) { favorite = padding }
+  }
 
-    padded = Layout { ..unpadded, padding_words }
-    size = padded.words()
-    first_fit = vacant.find_where(hole => hole.end - hole.start >= size) else break
+  var best = best_start(Layout { ..unpadded, padding_words: favorite }, forecast, vacant, memory)
+  for padding in 0..paddings {
+    if padding == favorite or not beats(forecast.at_least(padding), padding, best) { continue }
 
-    busy = busy_banks.count(walks, padded.pitch_words(), memory)
-    fewest = words_read - busy.most(memory.banks)
-    for hole_index in first_fit..vacant.size {
-      invariant best is not none or hole_index == first_fit
-
-      if not beats(fewest, best) { break }
-
-      // A start that's a whole rotation further into the hole is in a bank that's been tried.
-      hole = vacant[hole_index]
-      for start_word in hole.start..min(hole.end - size + 1, hole.start + memory.banks) {
-        stalls = words_read - busy.starting_in(start_word % memory.banks)
-        if beats(stalls, best) {
-          best = Placement { layout: Layout { ..padded, start_word }, hole_index, stalls }
-        }
-      }
-    }
-
-    if not beats(0, best) { break }
+    found =
+      best_start(Layout { ..unpadded, padding_words: padding }, forecast, vacant, memory) else break
+    if beats(found.stalls, padding, best) { best = found }
   }
 
   best
+}
+
+// Returns the lowest of the starts with the fewest stalls, or none if no hole is large enough.
+fn best_start(padded: Layout, forecast: Forecast, vacant: [Hole], memory: Memory) -> Placement? {
+  size = padded.words()
+  first_fit = try vacant.find_where(hole => hole.end - hole.start >= size)
+  by_bank = forecast.by_start(padded.padding_words)
+  fewest = by_bank[..memory.banks].min()
+
+  var best_hole = first_fit, best_word = vacant[first_fit].start
+  var stalls = by_bank[remainder(best_word, memory.banks)]
+  for hole_index in first_fit..vacant.size {
+    if stalls == fewest { break }
+
+    // A start that's a whole rotation further into the hole is in a bank that's been tried.
+    hole = vacant[hole_index]
+    for word in hole.start..min(hole.end - size + 1, hole.start + memory.banks) {
+      here = by_bank[remainder(word, memory.banks)]
+      if here < stalls { (best_hole, best_word, stalls) = (hole_index, word, here) }
+    }
+  }
+
+  Placement { layout: Layout { ..padded, start_word: best_word }, hole_index: best_hole, stalls }
 }
 
 // Whether this is the array that was asked for, within its allowance and inside its hole.
@@ -78,6 +84,7 @@ pub spec fn Placement.is_allowed(
     and @layout.end() <= vacant[@hole_index].end
 }
 
-fn beats(stalls: Int, best: Placement?) -> Bool {
-  if best is some(placement) { stalls < placement.stalls } else { true }
+fn beats(stalls: Int, padding: Int, best: Placement?) -> Bool {
+  rival = best else return true
+  stalls < rival.stalls or (stalls == rival.stalls and padding < rival.layout.padding_words)
 }
