@@ -1,72 +1,90 @@
-// What one track reads in a step, and how it clashes with itself.
+// What one track reads, and the banks that it keeps busy by itself.
 
-import ./bank_set { Bank, BankSet, rotated }
-import ./layout { BankCount, Memory }
-import ./period { quotient, remainder }
+import ./bank_set { Bank }
+import ./grid { Grid, grain, period_of }
+import ./layout { max_banks }
+import ./period
 import ./walk { Track, Walk }
+
+// This is 1 where a block spills, and otherwise 0.
+pub type Spill = Int where 0 <= it <= 1
 
 // Each row of a block has `words` words. But if it begins more than `slack` bytes into a word, it
 // spills into one more.
-pub data Block { rows: Int, words: Int, slack: Int }
-
-pub inline fn Block.new(track: Track, memory: Memory) -> Block {
-  words = quotient(track.bytes.size - 1, memory.word_bytes) + 1
-  Block { rows: track.rows.size, words, slack: words * memory.word_bytes - track.bytes.size }
+pub data Block {
+  rows: Size,
+  words: Size,
+  slack: Size,
+  max_spill: Spill,
+  pitch: Bank,  // Modulo the banks. For the new array, it's the pitch with no padding.
 }
 
-// The banks that a block reads from a corner in bank 0 if it doesn't spill, for each of n pitches.
-pub inline fn Block.banks<n>(self, pitches: [Bank; n], banks: BankCount) -> [BankSet; n] {
-  row = bank_set.of_first_words(@words, banks)
-  var sets = [row; n]
+pub inline fn Block.new(track: Track, new_row_words: Size, grid: Grid) -> Block {
+  // Its moves are all multiples of one unit, which limits where in a word it can begin.
+  unit = grain(track.bytes.per_step | track.bytes.per_pass, grid.word_bytes)
+  (earliest, latest) = (track.bytes.first & (unit - 1), grid.into_word(track.bytes.first | -unit))
+  words = grid.word_of(earliest + track.bytes.size - 1) + 1
+  slack = words * grid.word_bytes - track.bytes.size
+  pitch = grid.bank_of(track.array?.layout.pitch_words() else new_row_words)
+  Block { rows: track.rows.size, words, slack, max_spill: Int(latest > slack), pitch }
+}
+
+pub fn Block.most_words(self) -> Int { @rows * (@words + @max_spill) }
+
+pub fn Block.spill_at(self, byte: Int, grid: Grid) -> Spill { Int(grid.into_word(byte) > @slack) }
+
+// In how many of the steps of all the passes its track spills.
+pub inline fn Block.count_spills(self, track: Track, walk: Walk, grid: Grid) -> Int {
+  if @max_spill == 0 { return 0 }
+
+  step_period = period_of(track.bytes.per_step, grid.word_bytes)
+  period.sum(walk.passes, period_of(track.bytes.per_pass, grid.word_bytes), pass => {
+    period.sum(walk.steps, step_period, step => @spill_at(track.bytes.start_at(pass, step), grid))
+  })
+}
+
+// A set of banks that's repeated to fill 64 bits, so that it's rotated by rotating those.
+pub type Wheel = u64
+
+// The banks of the block's first row, if that begins in bank 0.
+pub fn Block.first_row(self, spill: Spill, grid: Grid) -> Wheel {
+  bank_set.of_first_words(@words + spill, grid.banks) * bank_zero[grid.banks.trailing_zeros()]
+}
+
+// The wheel that has just bank 0, for 1 bank, 2 banks, 4 banks and so on.
+const bank_zero: List<Wheel> = List.filled_by(7, power => {
+  u64.max_value() / bank_set.of_first_words(1 << power, max_banks)
+})
+
+// The banks of the whole block, given those of its first row.
+pub fn Block.all_rows(self, first_row: Wheel, pitch: Bank, grid: Grid) -> Wheel {
+  var all = first_row
 
   // After as many rows as there are banks, they repeat.
-  for _ in 1..min(@rows, banks) {
-    for k in 0..n { sets[k] = row | rotated(sets[k], pitches[k], banks) }
+  for _ in 1..min(@rows, grid.banks) { all = first_row | all.rotate_left(pitch) }
+  all
+}
+
+// The banks of the whole block at its own pitch.
+pub fn Block.banks(self, spill: Spill, grid: Grid) -> Wheel {
+  @all_rows(@first_row(spill, grid), @pitch, grid)
+}
+
+// Adds `times` the number of banks that the block keeps busy, for each padding in n banks.
+pub simd fn Block.add_busy<n>(self, edit totals: [Int; n], spill: Spill, times: u32) {
+  width = i16(min(@words + spill, n))
+  first = i16(@pitch)
+  var at = [i16(0); n], before = [width; n], after = [width; n], busy = [width; n]
+
+  // Each row adds the banks that are left between the nearest earlier rows on either side of it.
+  for _ in 1..min(@rows, n) {
+    for k in 0..n {
+      at[k] = (at[k] + first + i16(k)) & i16(n - 1)
+      before[k] = min(before[k], at[k])
+      after[k] = min(after[k], i16(n) - at[k])
+      busy[k] += max(before[k] + after[k] - width, 0)
+    }
   }
 
-  sets
-}
-
-// The banks of a block that spills, given those that it reads otherwise.
-pub inline fn spilled(set: BankSet, banks: BankCount) -> BankSet {
-  (set | (set <<% 1) | (set >> (banks - 1))) & bank_set.of_first_words(banks, banks)
-}
-
-// Adds the stalls that a track would have if it were read alone, for each of n pitches.
-pub simd fn add_own_stalls<n>(
-  edit stalls: [Int; n],
-  track: Track,
-  walk: Walk,
-  pitches: [Bank; n],
-  memory: Memory,
-) {
-  block = Block(track, memory)
-  if block.rows == 1 and block.words < memory.banks { return }
-
-  sets = block.banks(pitches, memory.banks)
-  spills = count_spills(track, block.slack, walk, memory.word_bytes) * walk.repeats
-  others = walk.steps * walk.passes * walk.repeats - spills
-  words = block.rows * block.words
-  for k in 0..n { stalls[k] += others * (words - sets[k].count_ones()) }
-  if spills == 0 { return }
-
-  for k in 0..n {
-    stalls[k] += spills * (words + block.rows - spilled(sets[k], memory.banks).count_ones())
-  }
-}
-
-// In how many of the steps of all the passes a track spills.
-simd fn count_spills(track: Track, slack: Int, walk: Walk, word_bytes: Int) -> Int {
-  step_period = period.of_stride(track.bytes.per_step, word_bytes)
-  pass_period = period.of_stride(track.bytes.per_pass, word_bytes)
-
-  // Its moves are all multiples of `grain`, which limits how far into a word it can begin.
-  grain = quotient(word_bytes, period.of_both(step_period, pass_period))
-  if word_bytes - grain + remainder(track.bytes.first, grain) <= slack { return 0 }
-
-  period.sum(walk.passes, pass_period, pass => {
-    period.sum(walk.steps, step_period, step => {
-      Int(remainder(track.bytes.start_at(pass, step), word_bytes) > slack)
-    })
-  })
+  for k in 0..n { totals[k] += Int(times) * Int(busy[k]) }
 }

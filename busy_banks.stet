@@ -5,7 +5,6 @@
 // all the starts.
 
 import ./bank_set { Bank, BankSet, rotated }
-import ./block { Block, spilled }
 import ./layout { BankCount, Memory, max_banks }
 import ./period
 import ./walk { Track, Walk }
@@ -130,22 +129,34 @@ fn Lane.new(track: Track, new_pitch: Int, memory: Memory) -> Lane {
   }
 
   at = Offset(start + track.rows.first * pitch, track.bytes.first, memory)
-  block = Block(track, memory)
-  aligned = block.banks<1>([pitch % memory.banks], memory.banks)[0]
+  words = track.bytes.size.ceil_div(memory.word_bytes)
   Lane {
     is_new: track.array is none,
     at,
     next_pass: at,
     per_step: Offset(track.rows.per_step * pitch, track.bytes.per_step, memory),
     per_pass: Offset(track.rows.per_pass * pitch, track.bytes.per_pass, memory),
-    aligned,
-    spilled: spilled(aligned, memory.banks),
-    slack: block.slack,
+    aligned: banks_of_block(track.rows.size, words, pitch, memory.banks),
+    spilled: banks_of_block(track.rows.size, words + 1, pitch, memory.banks),
+    slack: words * memory.word_bytes - track.bytes.size,
   }
 }
 
 fn Lane.busy(self, banks: BankCount) -> BankSet {
   rotated(if @at.byte > @slack { @spilled } else { @aligned }, @at.bank, banks)
+}
+
+fn banks_of_block(rows: Int, words: Int, pitch: Int, banks: BankCount) -> BankSet {
+  per_row = pitch % banks
+  var row = bank_set.of_first_words(words, banks), all: BankSet = 0
+
+  // After as many rows as there are banks, they repeat.
+  for _ in 0..min(rows, banks) {
+    all |= row
+    row = rotated(row, per_row, banks)
+  }
+
+  all
 }
 
 // Returns how many moves it takes until all the lanes have gone round the banks by the same whole

@@ -1,8 +1,9 @@
 import random { Rng }
 import ./array { Array }
+import ./layout { Layout, Shape }
 import ./model
 import ./samples
-import ./sweep { Sweep }
+import ./sweep { Read, Sweep }
 import ./walk { check }
 
 // A sweep of one read or two, which is the kind that's charted.
@@ -22,9 +23,58 @@ test "the forecast is the count from stepping through the sweeps" (seed: u64) {
     })
 
     padding = own.padding_words % memory.banks
-    forecast = Forecast(check(sweeps, own.shape, _ => true), own.row_words, memory)
+    forecast = Forecast(check(sweeps, own.shape, _ => true), own.row_words, padding + 1, memory)
     stalls = forecast.by_start(padding)
     expect stalls[own.start_word % memory.banks] == model.stalls(sweeps, own, memory)
     expect stalls[..memory.banks].all(count => count >= forecast.at_least(padding))
   }
+}
+
+// Checks every start, at one padding, against the counts that an uncharted walk would get.
+fn compare_with_tally(walks: [Walk], row_words: Size, padding: Size, memory: Memory) {
+  forecast = Forecast(walks, row_words, memory.banks, memory)
+  stalls = forecast.by_start(padding)
+  words_read = walks.sum(each => words.count(each, memory.word_bytes))
+  busy = busy_banks.count(walks, row_words + padding, memory)
+  for bank in 0..memory.banks {
+    expect stalls[bank] == words_read - busy.starting_in(bank)
+    expect stalls[bank] >= forecast.at_least(padding)
+  }
+}
+
+test "long sweeps of two blocks are forecast as they're tallied" (seed: u64) {
+  var rng = random.new(seed)
+  for _ in 0..8 {
+    memory = samples.power_of_two_memory(edit rng)
+    arrays = List.filled_by(3, id => {
+      shape = samples.shape(edit rng, 200)
+      Array(id, samples.layout(edit rng, shape, memory.word_bytes, id << 20), 0)
+    })
+
+    own = arrays[0].layout
+    sweeps = List.filled_by(2, _ => samples.straight_pair(edit rng, own.shape, arrays[1..], 100))
+    walks = check(sweeps, own.shape, _ => true)
+    compare_with_tally(walks, own.row_words, rng.below(memory.banks), memory)
+  }
+}
+
+test "counts are exact on both sides of 32 bits" {
+  (steps, passes, repeats) = each(
+    ((1 << 31) - 1, 1, 1),
+    (1, (1 << 31) - 1, 1),
+    (1, 1, (1 << 31) - 1),
+    (1, 1, 1 << 31),
+    (1 << 30, 1, 1),
+    (1, 1 << 30, 1),
+    (1, 1, 1 << 30),
+    (1 << 15, 1 << 15, 1),
+  )
+
+  memory = Memory { words: 100, banks: 4, word_bytes: 4 }
+  shape = Shape { rows: 1, columns: 4, element_bytes: 4 }
+  other =
+    Array(0, Layout { shape, word_bytes: 4, start_word: 0, row_words: 4, padding_words: 0 }, 0)
+  access = Read { width: each(1, 2, 4) }
+  heavy = Sweep { reads: [access, access.in_array(other)], steps, passes, repeats }
+  compare_with_tally(check([heavy, heavy, heavy], shape, _ => true), 4, 0, memory)
 }

@@ -53,6 +53,31 @@ pub fn sweep(edit rng: Rng, new_array: Shape, existing: [Array], max_count: Int)
   Sweep { reads, steps, passes, repeats: pick(edit rng, [1, 1, 1, 2]) }
 }
 
+// A memory of the kind that's charted.
+pub fn power_of_two_memory(edit rng: Rng) -> Memory {
+  Memory { words: 1 << 30, banks: 4 << rng.below(5), word_bytes: 1 << rng.below(7) }
+}
+
+// A sweep of two blocks, each of which moves along rows in one loop and columns in the other.
+pub fn straight_pair(edit rng: Rng, new_array: Shape, existing: [Array], max_count: Int) -> Sweep {
+  steps = 1 + rng.below(max_count)
+  passes = if rng.below(4) == 0 { steps } else { 1 + rng.below(max_count) }
+  reads = List.filled_by(2, _ => {
+    array: Array? = if rng.below(5) < 2 { rng.choice(existing) } else { none }
+    target = array?.layout.shape else new_array
+    along_rows = rng.below(2) == 0
+    down = motion(edit rng, target.rows, if along_rows { passes } else { steps }, 1)
+    right = motion(edit rng, target.columns, if along_rows { steps } else { passes }, 1)
+    (row, height) = down.place(edit rng)
+    (column, width) = right.place(edit rng)
+    moves = (Move { right: right.per_step }, Move { down: down.per_step })
+    (each_step, each_pass) = if along_rows { moves } else { (moves.1, moves.0) }
+    Read { array, row, column, height, width, each_step, each_pass }
+  })
+
+  Sweep { reads, steps, passes, repeats: pick(edit rng, [1, 1, 1, 3, 100_000, 1 << 22]) }
+}
+
 // The same sweep with a read for each element, listed by rows, by columns or in no order.
 pub fn by_elements(edit rng: Rng, whole: Sweep) -> Sweep {
   var reads = List<Read>()

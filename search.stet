@@ -3,7 +3,6 @@
 import ./forecast { Forecast }
 import ./holes { Hole }
 import ./layout { Layout, Memory }
-import ./period { remainder }
 import ./walk { Walk }
 
 pub data Placement { layout: Layout, hole_index: Size, stalls: Int }
@@ -28,7 +27,7 @@ pub fn best_placement(
   if vacant.all(hole => hole.end - hole.start < unpadded.words()) { return none }
 
   // The most promising padding goes first, since it usually rules out all the others.
-  forecast = Forecast(walks, unpadded.row_words, memory)
+  forecast = Forecast(walks, unpadded.row_words, paddings, memory)
   var favorite: Size = 0
   for padding in 1..paddings {
     if forecast.at_least(padding) < forecast.at_least(favorite) { favorite = padding }
@@ -54,14 +53,16 @@ fn best_start(padded: Layout, forecast: Forecast, vacant: [Hole], memory: Memory
   fewest = by_bank[..memory.banks].min()
 
   var best_hole = first_fit, best_word = vacant[first_fit].start
-  var stalls = by_bank[remainder(best_word, memory.banks)]
+  var stalls = by_bank[best_word % memory.banks]
   for hole_index in first_fit..vacant.size {
     if stalls == fewest { break }
 
     // A start that's a whole rotation further into the hole is in a bank that's been tried.
     hole = vacant[hole_index]
+    var bank = hole.start % memory.banks
     for word in hole.start..min(hole.end - size + 1, hole.start + memory.banks) {
-      here = by_bank[remainder(word, memory.banks)]
+      here = by_bank[bank]
+      bank = if bank + 1 < memory.banks { bank + 1 } else { 0 }
       if here < stalls { (best_hole, best_word, stalls) = (hole_index, word, here) }
     }
   }

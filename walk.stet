@@ -8,6 +8,8 @@ import ./sweep { Move, Read, Sweep }
 // A sweep that runs at least one step, and whose reads stay inside their arrays.
 pub data Walk { tracks: List<Track>, steps: Count, passes: Count, repeats: Count }
 
+pub fn Walk.total_steps(self) -> Int { @steps * @passes * @repeats }
+
 // One read, or several that make a block: the rows that it covers, and the bytes within each.
 pub data Track { array: Array?, rows: Span, bytes: Span }
 

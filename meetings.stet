@@ -1,0 +1,104 @@
+// Counts how often two blocks are in the same bank, for every padding and start at once.
+//
+// A bank of the new array's block meets a bank of the other block at just one start, which is the
+// distance between them. That's the steps' gap, plus the passes' gap, plus where the two banks are
+// in their blocks. So the counts begin with one leg's gaps, and are spread by each of the other
+// three parts in turn. The parts that depend on the pitch come last.
+
+import hint
+import ./block { Spill }
+import ./grid { Grid, max_word_bytes }
+import ./leg { Leg }
+import ./ring { Ring, load, store, sum }
+import ./series
+
+// Adds the meetings of a block of the new array with a block of an existing one. `table` has a row
+// of n counts for each padding, with one for each bank that the new array could start in.
+pub simd fn add_by_start<n>(edit table: [u32], level: Leg, other: Leg, repeats: u32, grid: Grid) {
+  hint.no_inline()
+  rounds = level.rounds(grid)
+  var totals = [Ring<n>.empty(); series.lengths]
+  for extra in 0..series.lengths {
+    totals[extra].set(series.of_multiples<n>(rounds.count + extra, rounds.words, repeats))
+  }
+
+  // The level leg's gaps are counted apart for each way that the two blocks can spill.
+  var gaps = [[[u32(0); n]; 2]; 2]
+  level.for_each_turn(rounds, grid, turn => {
+    edit counts = gaps[turn.from_spill][turn.to_spill]
+    counts = sum(counts, totals[Int(turn.is_left_over)].rotated(turn.words))
+  })
+
+  var corners = Ring<n>.empty()
+  for from_spill in 0..=level.from.block.max_spill {
+    // There's a second pattern only if it's the other leg that says when the second block spills.
+    var patterns = [Ring<n>.empty(); 2]
+    for to_spill in 0..=level.to.block.max_spill {
+      corners.set(gaps[level.from.seen(from_spill)][level.to.seen(to_spill)])
+      edit pattern = patterns[other.to.seen(to_spill)]
+      pattern.set(corners.spread(level.to.block.banks(to_spill, grid), pattern.get()))
+    }
+
+    add_spread(edit table, patterns, other, from_spill, level.first_rows(), grid)
+  }
+}
+
+// One turn of a round: its gap, and where its totals over all the rounds begin.
+data Tap { rows: u8, words: u8, first_total: u8 }
+
+// For each padding, spreads a pattern by a leg's gaps, with `more_rows` added to them, and then by
+// its first block. It leaves out the turns in which that block's spill isn't the given one.
+simd fn add_spread<n>(
+  edit table: [u32],
+  patterns: [Ring<n>; 2],
+  leg: Leg,
+  from_spill: Spill,
+  more_rows: Int,
+  grid: Grid,
+) {
+  hint.no_inline()
+  rounds = leg.rounds(grid)
+  kinds = series.kinds_of_pitch<n>(rounds)
+
+  // A round of one turn needs one series. A longer round may need four, of at most n / 4 kinds.
+  var totals = [Ring<n>.empty(); n]
+  for to_spill in 0..=leg.to.seen(leg.to.block.max_spill) {
+    series.of_pattern(edit totals[to_spill * series.lengths * kinds..], patterns[to_spill], rounds)
+  }
+
+  var taps = [Tap { rows: 0, words: 0, first_total: 0 }; max_word_bytes], tap_count = 0
+  leg.for_each_turn(rounds, grid, turn => {
+    taps[tap_count] = Tap {
+      rows: u8(grid.bank_of(turn.rows + more_rows)),
+      words: u8(turn.words),
+      first_total: u8((turn.to_spill * series.lengths + Int(turn.is_left_over)) * kinds),
+    }
+
+    tap_count += Int(turn.from_spill == leg.from.seen(from_spill))
+  })
+
+  block = leg.from.block
+  first_row = block.first_row(from_spill, grid)
+  var corners = Ring<n>.empty()
+  for padding in 0..table.size / n {
+    pitch = (block.pitch + padding) & (n - 1)
+    kind = pitch & (kinds - 1)
+    banks = block.all_rows(first_row, pitch, grid)
+    var row = load<n>(table, padding * n)
+    if tap_count == 1 {
+      tap = taps[0]
+      moved = banks.rotate_left((tap.words + tap.rows * pitch) & (n - 1))
+      row = totals[tap.first_total + kind].spread(moved, row)
+    } else {
+      var counts = [u32(0); n]
+      for tap in taps[..tap_count] {
+        counts = sum(counts, totals[tap.first_total + kind].rotated(tap.words + tap.rows * pitch))
+      }
+
+      corners.set(counts)
+      row = corners.spread(banks, row)
+    }
+
+    store(edit table, padding * n, row)
+  }
+}
