@@ -1,14 +1,16 @@
 // Counts the stalls of a walk of one block or two, for all paddings and starts at once.
 //
-// The stalls are the words that each block reads, less the banks that each keeps busy, plus one for
-// every bank in which the two meet.
+// The stalls are the different words that are read, less the banks that each block keeps busy, plus
+// one for every bank in which the two meet.
 
 import ./block { Block }
 import ./grid { Grid }
 import ./layout { BankCount, max_banks }
-import ./leg
+import ./leg { Leg }
 import ./meetings
+import ./shared_words
 import ./walk { Track, Walk }
+import ./words
 
 // A walk with more steps than this in all isn't charted. Meetings are counted in 32 bits, and some
 // counts on the way are up to three times the steps.
@@ -44,35 +46,58 @@ pub inline fn Chart.add(edit self, walk: Walk) -> Bool {
     if not @add_meetings(walk.tracks[first], walk.tracks[1 - first], walk) { return false }
   }
 
-  for track in walk.tracks { @add_alone(track, walk) }
+  var words_read = 0
+  for track in walk.tracks { words_read += @take_off_busy_banks(track, walk) }
+  if walk.tracks is [a, b] and a.array?.id == b.array?.id {
+    words_read = match shared_words.count(a, b, walk, @grid) {
+      some(twice) => words_read - twice
+      none => words.count(walk, @grid.word_bytes)
+    }
+  }
+
+  @constant += words_read
   true
 }
 
-// Adds the stalls that a track would have if nothing were read with it.
-inline fn Chart.add_alone(edit self, track: Track, walk: Walk) {
+// Takes off the banks that a track keeps busy, and returns the words that it reads.
+inline fn Chart.take_off_busy_banks(edit self, track: Track, walk: Walk) -> Int {
   block = Block(track, @row_words, @grid)
   spills = block.count_spills(track, walk, @grid) * walk.repeats
   for spill in 0..=block.max_spill {
     times = if spill == 1 { spills } else { walk.total_steps() - spills }
-    @constant += times * block.rows * (block.words + spill)
-    if track.array is not none {
-      @constant -= times * (block.banks(spill, @grid).count_ones() / (max_banks / n))
-    } else {
+    if track.array is none and block.rows > 1 {
       block.add_busy(edit @saved, spill, u32(times))
+    } else {
+      @constant -= times * (block.banks(spill, @grid).count_ones() / (max_banks / n))
     }
   }
+
+  block.rows * (block.words * walk.total_steps() + spills)
 }
 
 inline fn Chart.add_meetings(edit self, from: Track, to: Track, walk: Walk) -> Bool {
-  if from.array is not none or to.array is none { return false }
   (steps, passes) = leg.split(from, to, walk, @row_words, @grid) else return false
-  (level, other) = if steps.is_level() { (steps, passes) } else { (passes, steps) }
-  most =
-    walk.total_steps() * min(min(level.from.block.most_words(), level.to.block.most_words()), n)
-  if not level.is_level() or most > @headroom { return false }
+  repeats = u32(walk.repeats)
+  most_at_once = min(steps.from.block.most_words(), steps.to.block.most_words())
+  most = walk.total_steps() * min(most_at_once, n)
+  if most > @headroom { return false }
 
-  @headroom -= most
-  if @by_start.is_empty() { @by_start = List.filled(@paddings * n, u32(0)) }
-  meetings.add_by_start<n>(edit @by_start, level, other, u32(walk.repeats), @grid)
+  if from.array is none and to.array is not none {
+    if not (steps.is_level() or passes.is_level()) { return false }
+    (level, other) = if steps.is_level() { (steps, passes) } else { (passes, steps) }
+    if @by_start.is_empty() { @by_start = List.filled(@paddings * n, u32(0)) }
+    meetings.add_by_start<n>(edit @by_start, level, other, repeats, @grid)
+    @headroom -= most
+  } else if from.array is not none or (from.rows == to.rows and from.rows.size == 1) {
+    // No placement moves two existing arrays apart, or two parts of one row.
+    var counts = [u32(0); n]
+    meetings.add_by_start<n>(edit counts, steps, passes, repeats, @grid)
+    @constant += counts[0]
+  } else {
+    if steps.from.is_main == steps.to.is_main { return false }
+    counts = meetings.by_padding<n>(steps, passes, @paddings, @grid)
+    for padding in 0..n { @saved[padding] -= Int(counts[padding]) * Int(repeats) }
+  }
+
   true
 }

@@ -89,6 +89,11 @@ pub fn Term.seen(self, spill: Spill) -> Spill { spill & Int(@is_main) }
 // Whether the gap's rows stay the same, so that the new array's pitch only rotates the gaps.
 pub inline fn Leg.is_level(self) -> Bool { @from.rows_per_turn == @to.rows_per_turn }
 
+// The same leg, with its gaps measured from a track whose main term it has.
+pub fn Leg.from_main(self) -> Leg {
+  if @from.is_main { self } else { Leg { ..self, from: @to, to: @from } }
+}
+
 // The rows of the first turn's gap.
 pub inline fn Leg.first_rows(self) -> Int {
   @to.row - @from.row - Int(@from.is_main) * (@from.block.rows - 1)

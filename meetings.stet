@@ -8,6 +8,7 @@
 import hint
 import ./block { Spill }
 import ./grid { Grid, max_word_bytes }
+import ./layout { BankCount }
 import ./leg { Leg }
 import ./ring { Ring, load, store, sum }
 import ./series
@@ -41,6 +42,37 @@ pub simd fn add_by_start<n>(edit table: [u32], level: Leg, other: Leg, repeats: 
 
     add_spread(edit table, patterns, other, from_spill, level.first_rows(), grid)
   }
+}
+
+// The meetings of two blocks of the new array, for each of the first paddings. Each leg must have
+// one block's main term. The two meet when the legs' gaps, each measured from its own block's bank,
+// are the same.
+pub simd fn by_padding<n>(steps: Leg, passes: Leg, paddings: BankCount, grid: Grid) -> [u32; n] {
+  hint.no_inline()
+  legs = [steps.from_main(), passes.from_main()]
+
+  // A square that's read by rows and by columns has the same leg twice.
+  last = Int(legs[0] != legs[1])
+  var tables = [[u32(0); n * n]; 2]
+  for index in 0..=last {
+    for spill in 0..=legs[index].from.block.max_spill {
+      add_spread(
+        edit tables[index][..paddings * n],
+        [Ring<n>.one(); 2],
+        legs[index],
+        spill,
+        0,
+        grid,
+      )
+    }
+  }
+
+  var counts = [u32(0); n]
+  for padding in 0..paddings {
+    counts[padding] = ring.dot(load<n>(tables[0], padding * n), load<n>(tables[last], padding * n))
+  }
+
+  counts
 }
 
 // One turn of a round: its gap, and where its totals over all the rounds begin.

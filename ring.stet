@@ -8,6 +8,13 @@ pub type Ring<n> { counts: [u32; 2 * n] }
 
 pub inline fn Ring.empty() -> Ring<n> { Ring { counts: [0; 2 * n] } }
 
+// A count of one in bank 0.
+pub inline fn Ring.one() -> Ring<n> {
+  var ring = Ring<n>.empty()
+  (ring.counts[0], ring.counts[n]) = (1, 1)
+  ring
+}
+
 pub inline fn Ring.set(edit self, counts: [u32; n]) {
   for k in 0..n { @counts[k] = counts[k] }
   for k in 0..n { @counts[n + k] = counts[k] }
@@ -57,4 +64,11 @@ pub inline fn sum<n>(a: [u32; n], b: [u32; n]) -> [u32; n] {
   var total: [u32; n] = [0; n]
   for k in 0..n { total[k] = a[k] + b[k] }
   total
+}
+
+pub inline fn dot<n>(a: [u32; n], b: [u32; n]) -> u32 {
+  var products = [u32(0); n], total = 0
+  for k in 0..n { products[k] = u32(u64(a[k]) * u64(b[k])) }
+  for k in 0..n { total += products[k] }
+  u32(total)
 }

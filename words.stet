@@ -7,7 +7,7 @@ import ./period
 import ./walk { Span, Track, Walk }
 
 // The numbers from start up to, but not including, end.
-data Range { start: Int, end: Int }
+pub data Range { start: Int, end: Int }
 
 // What a track covers in one step. Its words are counted from the start of a row.
 data Block { rows: Range, words: Range }
@@ -93,7 +93,7 @@ fn crossings(convoys: [List<Track>], pass: Int, steps: Int, word_bytes: Int) -> 
 
 // Narrows a range of steps to those in which some part of `a` is within `reach` of some part of
 // `b`.
-fn steps_near(a: Span, b: Span, reach: Int, pass: Int, steps: Range) -> Range {
+pub fn steps_near(a: Span, b: Span, reach: Int, pass: Int, steps: Range) -> Range {
   (fast, slow) = if a.per_step > b.per_step { (a, b) } else { (b, a) }
   speed = fast.per_step - slow.per_step
   gap = slow.start_at(pass, 0) - fast.start_at(pass, 0)

@@ -1,0 +1,57 @@
+// Counts the words that two tracks of one array both read, without visiting every pass.
+
+import ./grid { Grid, period_of }
+import ./period
+import ./walk { Track, Walk }
+import ./words { Range, steps_near }
+
+// Adds those words up over the walk. It returns none unless each pass is like the one before it,
+// but for a delay of at most one step, as when a row crosses a column one step later each time.
+pub fn count(a: Track, b: Track, walk: Walk, grid: Grid) -> Int? {
+  delay = try delay_per_pass(a, b)
+
+  // A moment is a step less its pass's delay, and it alone says how far apart the tracks are.
+  last_delay = delay * (walk.passes - 1)
+  moments = Range { start: min(0, -last_delay), end: walk.steps + max(0, -last_delay) }
+  in_same_row = steps_near(a.rows, b.rows, 0, 0, moments)
+  near = steps_near(a.bytes, b.bytes, grid.word_bytes - 1, 0, in_same_row)
+  pass_period = period_of(a.bytes.per_pass + delay * a.bytes.per_step, grid.word_bytes)
+  var total = 0
+  for moment in near.start..near.end {
+    passes = passes_with(moment, delay, walk)
+    (a_top, b_top) = (a.rows.start_at(0, moment), b.rows.start_at(0, moment))
+    rows = min(a_top + a.rows.size, b_top + b.rows.size) - max(a_top, b_top)
+
+    // The bytes that both read, counted from the first of a's. Even if there are none, the tracks
+    // share a word whenever `first` and `last` are in the same one.
+    gap = b.bytes.start_at(0, moment) - a.bytes.start_at(0, moment)
+    (first, last) = (max(0, gap), min(a.bytes.size, gap + b.bytes.size) - 1)
+    total += rows * period.sum(passes.end - passes.start, pass_period, later => {
+      pass = passes.start + later
+      at = a.bytes.start_at(pass, moment + delay * pass)
+      max(grid.word_of(at + last) - grid.word_of(at + first) + 1, 0)
+    })
+  }
+
+  total * walk.repeats
+}
+
+// How many steps undo what a pass does to the distance between two tracks.
+fn delay_per_pass(a: Track, b: Track) -> Int? {
+  (down, right) = (a.rows.per_step - b.rows.per_step, a.bytes.per_step - b.bytes.per_step)
+  if down == 0 and right == 0 { return none }
+
+  per_pass = (b.rows.per_pass - a.rows.per_pass, b.bytes.per_pass - a.bytes.per_pass)
+  for delay in -1..=1 {
+    if per_pass == (delay * down, delay * right) { return delay }
+  }
+
+  none
+}
+
+// The passes in which a moment is one of the steps.
+fn passes_with(moment: Int, delay: Int, walk: Walk) -> Range {
+  if delay == 0 { return Range { start: 0, end: walk.passes } }
+  start = if delay > 0 { -moment } else { moment - walk.steps + 1 }
+  Range { start: max(start, 0), end: min(start + walk.steps, walk.passes) }
+}
