@@ -20,13 +20,6 @@ pub type Tally {
 
 pub fn Tally.starting_in(self, bank: Bank) -> Int { @apart - @in_both[bank] }
 
-// The busy banks at the best start.
-pub fn Tally.most(self, banks: BankCount) -> Int {
-  var most = @starting_in(0)
-  for bank in 1..banks { most = max(most, @starting_in(bank)) }
-  most
-}
-
 // Tallies the walks for a new array whose rows start `pitch` words apart.
 pub fn count(walks: [Walk], pitch: Int, memory: Memory) -> Tally {
   var tally = Tally {}

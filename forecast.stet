@@ -26,7 +26,7 @@ pub type Forecast {
 }
 
 // It can be asked about the paddings from 0 up to, but not including, `paddings`.
-pub fn Forecast.new(
+pub inline fn Forecast.new(
   walks: [Walk],
   row_words: Size,
   paddings: BankCount,
@@ -48,21 +48,33 @@ pub fn Forecast.new(
 // No start has fewer stalls than this with the given padding.
 pub fn Forecast.at_least(self, padding: Int) -> Int { @base[padding] + @least_added[padding] }
 
-// The stalls with the given padding, for each bank that the array could start in.
-pub fn Forecast.by_start(self, padding: Int) -> [Int; max_banks] {
-  banks = @memory.banks
-  var stalls = [@base[padding]; max_banks]
-  if not @added.is_empty() {
-    for bank, added in @added[padding * banks..][..banks] { stalls[bank] += added }
-  }
+// The stalls with one padding. An empty list adds nothing.
+pub type ByStart { base: Int, added: [u32], tallied: List<Int>, pub readonly at_least: Int }
 
+pub inline fn Forecast.by_start(self, padding: Int) -> ByStart {
+  banks = @memory.banks
+  added = if @added.is_empty() { @added[..] } else { @added[padding * banks..][..banks] }
+  var stalls = ByStart { base: @base[padding], added, tallied: [], at_least: @at_least(padding) }
   if not @uncharted.is_empty() {
-    // The first word in each busy bank is free, and every other word stalls.
-    busy = busy_banks.count(@uncharted, @row_words + padding, @memory)
-    for bank in 0..banks { stalls[bank] += @uncharted_words - busy.starting_in(bank) }
+    stalls.tallied = @tally(padding)
+    stalls.at_least += stalls.tallied.min() else 0
   }
 
   stalls
+}
+
+pub fn ByStart.starting_in(self, bank: Int) -> Int {
+  var stalls = @base
+  if not @added.is_empty() { stalls += @added[bank] }
+  if not @tallied.is_empty() { stalls += @tallied[bank] }
+  stalls
+}
+
+// The first word in each busy bank is free, and every other word stalls.
+fn Forecast.tally(self, padding: Int) -> List<Int> {
+  hint.no_inline()
+  busy = busy_banks.count(@uncharted, @row_words + padding, @memory)
+  List.filled_by(@memory.banks, bank => @uncharted_words - busy.starting_in(bank))
 }
 
 simd fn Forecast.chart<n>(edit self, walks: [Walk], paddings: BankCount, grid: Grid) {

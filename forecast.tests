@@ -25,8 +25,10 @@ test "the forecast is the count from stepping through the sweeps" (seed: u64) {
     padding = own.padding_words % memory.banks
     forecast = Forecast(check(sweeps, own.shape, _ => true), own.row_words, padding + 1, memory)
     stalls = forecast.by_start(padding)
-    expect stalls[own.start_word % memory.banks] == model.stalls(sweeps, own, memory)
-    expect stalls[..memory.banks].all(count => count >= forecast.at_least(padding))
+    expect stalls.starting_in(own.start_word % memory.banks) == model.stalls(sweeps, own, memory)
+    for bank in 0..memory.banks {
+      expect stalls.starting_in(bank) >= stalls.at_least >= forecast.at_least(padding)
+    }
   }
 }
 
@@ -37,8 +39,8 @@ fn compare_with_tally(walks: [Walk], row_words: Size, padding: Size, memory: Mem
   words_read = walks.sum(each => words.count(each, memory.word_bytes))
   busy = busy_banks.count(walks, row_words + padding, memory)
   for bank in 0..memory.banks {
-    expect stalls[bank] == words_read - busy.starting_in(bank)
-    expect stalls[bank] >= forecast.at_least(padding)
+    expect stalls.starting_in(bank) == words_read - busy.starting_in(bank)
+    expect stalls.starting_in(bank) >= stalls.at_least >= forecast.at_least(padding)
   }
 }
 

@@ -28,12 +28,15 @@ pub fn best_placement(
 
   // The most promising padding goes first, since it usually rules out all the others.
   forecast = Forecast(walks, unpadded.row_words, paddings, memory)
-  var favorite: Size = 0
+  var favorite: Size = 0, fewest = forecast.at_least(0)
   for padding in 1..paddings {
-    if forecast.at_least(padding) < forecast.at_least(favorite) { favorite = padding }
+    favorite = max(favorite, padding * Int(forecast.at_least(padding) < fewest))
+    fewest = min(fewest, forecast.at_least(padding))
   }
 
   var best = best_start(Layout { ..unpadded, padding_words: favorite }, forecast, vacant, memory)
+  if best?.stalls == fewest { return best }
+
   for padding in 0..paddings {
     if padding == favorite or not beats(forecast.at_least(padding), padding, best) { continue }
 
@@ -49,21 +52,20 @@ pub fn best_placement(
 fn best_start(padded: Layout, forecast: Forecast, vacant: [Hole], memory: Memory) -> Placement? {
   size = padded.words()
   first_fit = try vacant.find_where(hole => hole.end - hole.start >= size)
-  by_bank = forecast.by_start(padded.padding_words)
-  fewest = by_bank[..memory.banks].min()
-
+  by_start = forecast.by_start(padded.padding_words)
   var best_hole = first_fit, best_word = vacant[first_fit].start
-  var stalls = by_bank[best_word % memory.banks]
+  var stalls = by_start.starting_in(best_word % memory.banks)
   for hole_index in first_fit..vacant.size {
-    if stalls == fewest { break }
+    if stalls == by_start.at_least { break }
 
     // A start that's a whole rotation further into the hole is in a bank that's been tried.
     hole = vacant[hole_index]
     var bank = hole.start % memory.banks
     for word in hole.start..min(hole.end - size + 1, hole.start + memory.banks) {
-      here = by_bank[bank]
-      bank = if bank + 1 < memory.banks { bank + 1 } else { 0 }
+      here = by_start.starting_in(bank)
       if here < stalls { (best_hole, best_word, stalls) = (hole_index, word, here) }
+      if here == by_start.at_least { break }
+      bank = if bank + 1 < memory.banks { bank + 1 } else { 0 }
     }
   }
 
