@@ -25,7 +25,7 @@ pub inline fn Block.new(track: Track, new_row_words: Size, grid: Grid) -> Block 
   (earliest, latest) = (track.bytes.first & (unit - 1), grid.into_word(track.bytes.first | -unit))
   words = grid.word_of(earliest + track.bytes.size - 1) + 1
   slack = words * grid.word_bytes - track.bytes.size
-  pitch = grid.bank_of(track.array?.layout.pitch_words() else new_row_words)
+  pitch = grid.bank_of(track.array?.pitch_words else new_row_words)
   Block { rows: track.rows.size, words, slack, max_spill: Int(latest > slack), pitch }
 }
 

@@ -117,7 +117,7 @@ data Lane {
 
 fn Lane.new(track: Track, new_pitch: Int, memory: Memory) -> Lane {
   (start, pitch) = match track.array {
-    some(array) => (Int(array.layout.start_word), array.layout.pitch_words())
+    some(array) => (Int(array.start_word), array.pitch_words)
     none => (0, new_pitch)
   }
 

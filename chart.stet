@@ -48,7 +48,7 @@ pub inline fn Chart.add(edit self, walk: Walk) -> Bool {
 
   var words_read = 0
   for track in walk.tracks { words_read += @take_off_busy_banks(track, walk) }
-  if walk.tracks is [a, b] and a.array?.id == b.array?.id {
+  if walk.tracks is [a, b] and a.array == b.array {
     words_read = match shared_words.count(a, b, walk, @grid) {
       some(twice) => words_read - twice
       none => words.count(walk, @grid.word_bytes)

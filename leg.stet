@@ -74,8 +74,8 @@ inline fn Term.new(
   }
 
   if track.array is some(array) {
-    pitch = array.layout.pitch_words()
-    term.byte += (main * array.layout.start_word + term.row * pitch) * grid.word_bytes
+    pitch = array.pitch_words
+    term.byte += (main * array.start_word + term.row * pitch) * grid.word_bytes
     term.bytes_per_turn += down * pitch * grid.word_bytes
     (term.row, term.rows_per_turn) = (0, 0)
   }

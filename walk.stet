@@ -11,7 +11,10 @@ pub data Walk { tracks: List<Track>, steps: Count, passes: Count, repeats: Count
 pub fn Walk.total_steps(self) -> Int { @steps * @passes * @repeats }
 
 // One read, or several that make a block: the rows that it covers, and the bytes within each.
-pub data Track { array: Array?, rows: Span, bytes: Span }
+pub data Track { array: Placed?, rows: Span, bytes: Span }
+
+// Where an existing array lies, which also tells it from the others.
+pub data Placed { start_word: Size, pitch_words: Int }
 
 // A range that slides along one axis of an array.
 pub data Span { first: Size, size: Count, per_step: Int, per_pass: Int }
@@ -57,22 +60,39 @@ fn restate(sweeps: [Sweep], shape: Shape, exists: fn(Array) -> Bool, by_runs: Bo
   walks
 }
 
-// A run is reads that move as one block, with each just to the right of the one before.
+// A run is reads that make a block, and are listed a row at a time, from left to right.
 fn end_of_run(reads: [Read], first: Size) -> Size {
-  for next in first + 1..reads.size {
-    if not continues(reads[next], reads[next - 1]) { return next }
+  var end: Size = first + 1
+  while end < reads.size and is_right_of(reads[end], reads[end - 1]) { end += 1 }
+
+  per_row = end - first
+  for next in first + per_row..reads.size {
+    if not is_below(reads[next], reads[next - per_row]) { break }
+    if next + 1 == end + per_row { end = next + 1 }
   }
 
-  reads.size
+  end
 }
 
-fn continues(access: Read, previous: Read) -> Bool {
-  access.column == previous.column + previous.width
-    and access.row == previous.row
-    and access.height == previous.height
-    and access.each_step == previous.each_step
-    and access.each_pass == previous.each_pass
-    and access.array == previous.array
+fn is_right_of(access: Read, other: Read) -> Bool {
+  access.column == other.column + other.width
+    and access.row == other.row
+    and access.height == other.height
+    and moves_with(access, other)
+}
+
+fn is_below(access: Read, other: Read) -> Bool {
+  access.row == other.row + other.height
+    and access.column == other.column
+    and access.width == other.width
+    and access.height == other.height
+    and moves_with(access, other)
+}
+
+inline fn moves_with(access: Read, other: Read) -> Bool {
+  access.each_step == other.each_step
+    and access.each_pass == other.each_pass
+    and access.array == other.array
 }
 
 // Tracks are only joined for speed, so a long list of them isn't searched.
@@ -114,7 +134,13 @@ fn track_of(access: Read, last: Read, shape: Shape, sweep: Sweep) -> Track? {
   // A move that's never made may be of any size, so it's dropped before it's multiplied.
   step = if sweep.steps > 1 { access.each_step } else { Move {} }
   pass = if sweep.passes > 1 { access.each_pass } else { Move {} }
-  rows = Span { first: access.row, size: access.height, per_step: step.down, per_pass: pass.down }
+  rows = Span {
+    first: access.row,
+    size: try Count.of(last.row + last.height - access.row),
+    per_step: step.down,
+    per_pass: pass.down,
+  }
+
   columns = Span {
     first: access.column,
     size: try Count.of(last.column + last.width - access.column),
@@ -124,15 +150,22 @@ fn track_of(access: Read, last: Read, shape: Shape, sweep: Sweep) -> Track? {
 
   if not rows.stays_within(shape.rows, sweep) { return none }
   if not columns.stays_within(shape.columns, sweep) { return none }
-  Track { array: access.array, rows, bytes: columns.scaled(shape.element_bytes) }
+  array = access.array.map(placed => {
+    Placed { start_word: placed.layout.start_word, pitch_words: placed.layout.pitch_words() }
+  })
+
+  Track { array, rows, bytes: columns.scaled(shape.element_bytes) }
 }
 
 fn Span.stays_within(self, limit: Count, sweep: Sweep) -> Bool {
-  by_steps = i128(@per_step) * (sweep.steps - 1)
-  by_passes = i128(@per_pass) * (sweep.passes - 1)
-  lowest = min(by_steps, 0) + min(by_passes, 0) + @first
-  highest = max(by_steps, 0) + max(by_passes, 0) + @first
-  0 <= lowest and highest + @size <= limit
+  by_steps = @per_step.checked_mul(sweep.steps - 1) else return false
+  by_passes = @per_pass.checked_mul(sweep.passes - 1) else return false
+
+  // The passes have the room that the steps leave on each side.
+  (back, ahead) = (-@first, limit - @first - @size)
+  ahead >= 0
+    and back <= by_steps <= ahead
+    and back - min(by_steps, 0) <= by_passes <= ahead - max(by_steps, 0)
 }
 
 fn Span.scaled(self, factor: Count) -> Span {

@@ -66,3 +66,34 @@ test "a refusal names the first bad read of a run" {
   too_long = Sweep { ..too_wide, steps: 1 << 56, passes: 1 << 56 }
   expect check([too_long], shape, _ => true) fails :too_many_reads
 }
+
+// Every byte that some reads cover, with how it moves.
+fn bytes_covered(reads: [Read]) -> List<[Int; 6]> {
+  var covered = List<[Int; 6]>()
+  sweep = Sweep { reads, steps: 2, passes: 2 }
+  for track in check([sweep], Shape { ..shape, rows: 6 }, _ => true)[0].tracks {
+    Track { rows, bytes, .. } = track
+    for row in rows.first..rows.first + rows.size {
+      for byte in bytes.first..bytes.first + bytes.size {
+        covered.push([row, byte, rows.per_step, rows.per_pass, bytes.per_step, bytes.per_pass])
+      }
+    }
+  }
+
+  covered.sorted()
+}
+
+test "a window with one odd read covers just what its reads do" {
+  var reads = window(3)
+  edit odd = reads[each(0..9)]
+  match each(0..6) {
+    0 => odd.row += 1
+    1 => odd.column += 1
+    2 => odd.height += 1
+    3 => odd.width += 1
+    4 => odd.each_step.down += 1
+    else => odd.each_pass.right += 1
+  }
+
+  expect bytes_covered(reads) == reads.flat_map(access => bytes_covered([access])).sorted()
+}

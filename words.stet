@@ -15,7 +15,7 @@ data Block { rows: Range, words: Range }
 // Returns the number of different words in each step, added up over the whole walk.
 pub fn count(walk: Walk, word_bytes: Int) -> Int {
   var counter = Counter { word_bytes }, total = 0
-  for _, tracks in walk.tracks.group_by(track => track.array?.id) {
+  for _, tracks in walk.tracks.group_by(track => track.array) {
     total += counter.in_array(tracks, walk.steps, walk.passes)
   }
 
