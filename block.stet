@@ -47,7 +47,7 @@ pub inline fn Block.count_spills(self, track: Track, walk: Walk, grid: Grid) -> 
 pub type Wheel = u64
 
 // The banks of the block's first row, if that begins in bank 0.
-pub fn Block.first_row(self, spill: Spill, grid: Grid) -> Wheel {
+fn Block.first_row(self, spill: Spill, grid: Grid) -> Wheel {
   bank_set.of_first_words(@words + spill, grid.banks) * bank_zero[grid.banks.trailing_zeros()]
 }
 
@@ -56,18 +56,27 @@ const bank_zero: List<Wheel> = List.filled_by(7, power => {
   u64.max_value() / bank_set.of_first_words(1 << power, max_banks)
 })
 
-// The banks of the whole block, given those of its first row.
-pub fn Block.all_rows(self, first_row: Wheel, pitch: Bank, grid: Grid) -> Wheel {
+// The banks of the whole block, if its corner is in bank 0.
+pub fn Block.banks(self, spill: Spill, grid: Grid) -> Wheel {
+  first_row = @first_row(spill, grid)
   var all = first_row
 
   // After as many rows as there are banks, they repeat.
-  for _ in 1..min(@rows, grid.banks) { all = first_row | all.rotate_left(pitch) }
+  for _ in 1..min(@rows, grid.banks) { all = first_row | all.rotate_left(@pitch) }
   all
 }
 
-// The banks of the whole block at its own pitch.
-pub fn Block.banks(self, spill: Spill, grid: Grid) -> Wheel {
-  @all_rows(@first_row(spill, grid), @pitch, grid)
+// The same for each padding in n banks.
+pub inline fn Block.banks_by_padding<n>(self, spill: Spill, grid: Grid) -> [Wheel; n] {
+  first_row = @first_row(spill, grid)
+  var all = [first_row; n]
+  for _ in 1..min(@rows, n) {
+    for k in 0..n {
+      all[k] = first_row | all[k].rotate_left((@pitch + k) & (n - 1))
+    }
+  }
+
+  all
 }
 
 // Adds `times` the number of banks that the block keeps busy, for each padding in n banks.

@@ -6,7 +6,7 @@
 // three parts in turn. The parts that depend on the pitch come last.
 
 import hint
-import ./block { Spill }
+import ./block { Spill, Wheel }
 import ./grid { Grid, max_word_bytes }
 import ./layout { BankCount }
 import ./leg { Leg }
@@ -75,9 +75,6 @@ pub simd fn by_padding<n>(steps: Leg, passes: Leg, paddings: BankCount, grid: Gr
   counts
 }
 
-// One turn of a round: its gap, and where its totals over all the rounds begin.
-data Tap { rows: u8, words: u8, first_total: u8 }
-
 // For each padding, spreads a pattern by a leg's gaps, with `more_rows` added to them, and then by
 // its first block. It leaves out the turns in which that block's spill isn't the given one.
 simd fn add_spread<n>(
@@ -98,39 +95,77 @@ simd fn add_spread<n>(
     series.of_pattern(edit totals[to_spill * series.lengths * kinds..], patterns[to_spill], rounds)
   }
 
-  var taps = [Tap { rows: 0, words: 0, first_total: 0 }; max_word_bytes], tap_count = 0
+  var taps = Taps {}
   leg.for_each_turn(rounds, grid, turn => {
-    taps[tap_count] = Tap {
+    if turn.from_spill != leg.from.seen(from_spill) { return }
+    taps.add(Tap {
       rows: u8(grid.bank_of(turn.rows + more_rows)),
       words: u8(turn.words),
       first_total: u8((turn.to_spill * series.lengths + Int(turn.is_left_over)) * kinds),
-    }
-
-    tap_count += Int(turn.from_spill == leg.from.seen(from_spill))
+    })
   })
 
   block = leg.from.block
-  first_row = block.first_row(from_spill, grid)
-  var corners = Ring<n>.empty()
-  for padding in 0..table.size / n {
-    pitch = (block.pitch + padding) & (n - 1)
-    kind = pitch & (kinds - 1)
-    banks = block.all_rows(first_row, pitch, grid)
-    var row = load<n>(table, padding * n)
-    if tap_count == 1 {
-      tap = taps[0]
-      moved = banks.rotate_left((tap.words + tap.rows * pitch) & (n - 1))
-      row = totals[tap.first_total + kind].spread(moved, row)
-    } else {
-      var counts = [u32(0); n]
-      for tap in taps[..tap_count] {
-        counts = sum(counts, totals[tap.first_total + kind].rotated(tap.words + tap.rows * pitch))
-      }
+  banks = block.banks_by_padding<n>(from_spill, grid)
+  paddings = table.size / n
 
-      corners.set(counts)
-      row = corners.spread(banks, row)
+  // With just one tap, it's cheaper to rotate the block than the counts.
+  if rounds.length == 1 {
+    for padding in 0..paddings {
+      pitch = block.pitch + padding
+      moved = banks[padding].rotate_left(taps.list[0].gap(pitch) & (n - 1))
+      add_to_row(edit table, padding, totals[pitch & (kinds - 1)], moved)
     }
 
-    store(edit table, padding * n, row)
+    return
   }
+
+  // Padding by half the banks more moves odd rows half way round, and leaves even ones where they
+  // are. So each sum serves two paddings.
+  var near = Ring<n>.empty(), far = Ring<n>.empty()
+  for padding in 0..min(paddings, n / 2) {
+    pitch = block.pitch + padding
+    of_kind = totals[pitch & (kinds - 1)..]
+    even = gather(of_kind, taps.list[..taps.even_end], pitch)
+    odd = gather(of_kind, taps.list[taps.odd_start..], pitch)
+    near.set(sum(even, odd))
+    far.set(sum(even, ring.half_turned(odd)))
+    add_to_row(edit table, padding, near, banks[padding])
+    if padding + n / 2 < paddings {
+      add_to_row(edit table, padding + n / 2, far, banks[padding + n / 2])
+    }
+  }
+}
+
+inline fn add_to_row<n>(edit table: [u32], padding: Size, corners: Ring<n>, banks: Wheel) {
+  store(edit table, padding * n, corners.spread(banks, load<n>(table, padding * n)))
+}
+
+// One turn of a round: its gap, and where its totals over all the rounds begin.
+data Tap { rows: u8 = 0, words: u8 = 0, first_total: u8 = 0 }
+
+fn Tap.gap(self, pitch: Int) -> Int { @words + @rows * pitch }
+
+// Those with even rows are listed from the front, and those with odd rows from the back.
+data Taps {
+  list: [Tap; max_word_bytes] = [Tap {}; max_word_bytes],
+  even_end: Int = 0,
+  odd_start: Int = max_word_bytes,
+}
+
+// This writes at both ends, so that it needs no branch, and so that a lone tap is always first.
+inline fn Taps.add(edit self, tap: Tap) {
+  @list[@even_end] = tap
+  @list[@odd_start - 1] = tap
+  @even_end += 1 - tap.rows % 2
+  @odd_start -= tap.rows % 2
+}
+
+inline fn gather<n>(totals: [Ring<n>], taps: [Tap], pitch: Int) -> [u32; n] {
+  var counts = [u32(0); n]
+  for tap in taps {
+    counts = sum(counts, totals[tap.first_total].rotated(tap.gap(pitch)))
+  }
+
+  counts
 }

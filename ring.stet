@@ -72,3 +72,9 @@ pub inline fn dot<n>(a: [u32; n], b: [u32; n]) -> u32 {
   for k in 0..n { total += products[k] }
   u32(total)
 }
+
+pub inline fn half_turned<n>(counts: [u32; n]) -> [u32; n] {
+  var turned = [u32(0); n]
+  for k in 0..n { turned[k] = counts[(k + n / 2) % n] }
+  turned
+}
