@@ -1,9 +1,8 @@
 // What one track reads, and the banks that it keeps busy by itself.
 
 import ./bank_set { Bank }
-import ./grid { Grid, grain, period_of }
+import ./grid { Grid, grain, period_of, periodic_sum }
 import ./layout { max_banks }
-import ./period
 import ./walk { Track, Walk }
 
 // This is 1 where a block spills, and otherwise 0.
@@ -37,9 +36,14 @@ pub fn Block.spill_at(self, byte: Int, grid: Grid) -> Spill { Int(grid.into_word
 pub inline fn Block.count_spills(self, track: Track, walk: Walk, grid: Grid) -> Int {
   if @max_spill == 0 { return 0 }
 
-  step_period = period_of(track.bytes.per_step, grid.word_bytes)
-  period.sum(walk.passes, period_of(track.bytes.per_pass, grid.word_bytes), pass => {
-    period.sum(walk.steps, step_period, step => @spill_at(track.bytes.start_at(pass, step), grid))
+  first = grid.into_word(track.bytes.first)
+  per_step = grid.into_word(track.bytes.per_step)
+  per_pass = grid.into_word(track.bytes.per_pass)
+  step_period = period_of(per_step, grid.word_bytes)
+  periodic_sum(walk.passes, period_of(per_pass, grid.word_bytes), pass => {
+    periodic_sum(walk.steps, step_period, step => {
+      @spill_at(first + pass * per_pass + step * per_step, grid)
+    })
   })
 }
 
@@ -95,5 +99,7 @@ pub simd fn Block.add_busy<n>(self, edit totals: [Int; n], spill: Spill, times: 
     }
   }
 
-  for k in 0..n { totals[k] += Int(times) * Int(busy[k]) }
+  var added = [0; n]
+  for k in 0..n { added[k] = Int(times) * Int(busy[k]) }
+  for k in 0..n { totals[k] += added[k] }
 }

@@ -29,3 +29,16 @@ pub fn grain(stride: Int, modulus: Int) -> Int { 1 << (stride | modulus).trailin
 pub fn period_of(stride: Int, modulus: Int) -> Int {
   modulus >> (stride | modulus).trailing_zeros()
 }
+
+// The same as period.sum, for a period that's a power of two.
+pub inline fn periodic_sum(count: Size, period: WordBytes, term: fn(Int) -> Int) -> Int {
+  left_over = count & (period - 1)
+  var whole = 0, part = 0
+  for index in 0..min(period, count) {
+    value = term(index)
+    whole += value
+    part += value * Int(index < left_over)
+  }
+
+  whole * (count >> period.trailing_zeros()) + part
+}

@@ -28,14 +28,20 @@ pub data Leg { turns: Size, from: Term, to: Term }
 pub data Turn { rows: Bank, words: Bank, from_spill: Spill, to_spill: Spill, is_left_over: Bool }
 
 // Returns the steps and the passes, or none if both move one of the tracks within its word.
-pub fn split(from: Track, to: Track, walk: Walk, row_words: Size, grid: Grid) -> (Leg, Leg)? {
+pub inline fn split(
+  from: Track,
+  to: Track,
+  walk: Walk,
+  row_words: Size,
+  grid: Grid,
+) -> (Leg, Leg)? {
   (from_by_step, from_by_pass) = moves_within_word(from, grid)
   (to_by_step, to_by_pass) = moves_within_word(to, grid)
   if (from_by_step & from_by_pass) | (to_by_step & to_by_pass) { return none }
 
   // Where there's a choice, the two main terms go in different loops.
-  from_in_steps = from_by_step or not (from_by_pass or to_by_step)
-  to_in_steps = to_by_step or not (to_by_pass or from_in_steps)
+  from_in_steps = from_by_step | (not (from_by_pass | to_by_step))
+  to_in_steps = to_by_step | (not (to_by_pass | from_in_steps))
   (from_step, from_pass) = terms(from, Block(from, row_words, grid), from_in_steps, grid)
   (to_step, to_pass) = terms(to, Block(to, row_words, grid), to_in_steps, grid)
   (

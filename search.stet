@@ -24,7 +24,6 @@ pub fn best_placement(
   // Padding by a whole rotation changes no word's bank, and a single row has nowhere to put any.
   useful_padding = if unpadded.shape.rows > 1 { memory.banks - 1 } else { 0 }
   paddings = min(max_padding_words, useful_padding) + 1
-  if vacant.all(hole => hole.end - hole.start < unpadded.words()) { return none }
 
   // The most promising padding goes first, since it usually rules out all the others.
   forecast = Forecast(walks, unpadded.row_words, paddings, memory)

@@ -54,11 +54,12 @@ pub inline fn of_multiples<n>(count: Size, stride: Bank, weight: u32) -> [u32; n
   // This undoes multiplying by the stride's odd part, modulo 64, and so sorts the banks by visit.
   odd = stride >> gap_bits
   inverse = u32((odd * (2 - odd * odd)) & (n - 1))
-  var counts = [u32(0); n]
+  var counts = [u32(0); n], banks = [u32(0); n]
+  for k in 0..n { banks[k] = u32(k) }
   for k in 0..n {
-    is_early = (u32(k) * inverse) & u32(n - 1) < reach
+    is_early = (u32(banks[k]) * inverse) & u32(n - 1) < reach
     visits = if is_early { more } else { fewer }
-    counts[k] = if u32(k) & between == 0 { visits } else { 0 }
+    counts[k] = if banks[k] & between == 0 { visits } else { 0 }
   }
 
   counts

@@ -1,7 +1,6 @@
 // Counts the words that two tracks of one array both read, without visiting every pass.
 
-import ./grid { Grid, period_of }
-import ./period
+import ./grid { Grid, period_of, periodic_sum }
 import ./walk { Track, Walk }
 import ./words { Range, steps_near }
 
@@ -15,7 +14,8 @@ pub fn count(a: Track, b: Track, walk: Walk, grid: Grid) -> Int? {
   moments = Range { start: min(0, -last_delay), end: walk.steps + max(0, -last_delay) }
   in_same_row = steps_near(a.rows, b.rows, 0, 0, moments)
   near = steps_near(a.bytes, b.bytes, grid.word_bytes - 1, 0, in_same_row)
-  pass_period = period_of(a.bytes.per_pass + delay * a.bytes.per_step, grid.word_bytes)
+  bytes_per_pass = a.bytes.per_pass + delay * a.bytes.per_step
+  pass_period = period_of(bytes_per_pass, grid.word_bytes)
   var total = 0
   for moment in near.start..near.end {
     passes = passes_with(moment, delay, walk)
@@ -26,9 +26,9 @@ pub fn count(a: Track, b: Track, walk: Walk, grid: Grid) -> Int? {
     // share a word whenever `first` and `last` are in the same one.
     gap = b.bytes.start_at(0, moment) - a.bytes.start_at(0, moment)
     (first, last) = (max(0, gap), min(a.bytes.size, gap + b.bytes.size) - 1)
-    total += rows * period.sum(passes.end - passes.start, pass_period, later => {
-      pass = passes.start + later
-      at = a.bytes.start_at(pass, moment + delay * pass)
+    start = a.bytes.start_at(passes.start, moment + delay * passes.start)
+    total += rows * periodic_sum(passes.end - passes.start, pass_period, later => {
+      at = start + later * bytes_per_pass
       max(grid.word_of(at + last) - grid.word_of(at + first) + 1, 0)
     })
   }
