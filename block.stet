@@ -50,6 +50,9 @@ pub inline fn Block.count_spills(self, track: Track, walk: Walk, grid: Grid) -> 
 // A set of banks that's repeated to fill 64 bits, so that it's rotated by rotating those.
 pub type Wheel = u64
 
+// How many of the memory's n banks are in a wheel.
+pub fn count_banks<n>(wheel: Wheel) -> Int { wheel.count_ones() / (max_banks / n) }
+
 // The banks of the block's first row, if that begins in bank 0.
 fn Block.first_row(self, spill: Spill, grid: Grid) -> Wheel {
   bank_set.of_first_words(@words + spill, grid.banks) * bank_zero[grid.banks.trailing_zeros()]

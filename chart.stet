@@ -3,7 +3,7 @@
 // The stalls are the different words that are read, less the banks that each block keeps busy, plus
 // one for every bank in which the two meet.
 
-import ./block { Block }
+import ./block { Block, count_banks }
 import ./grid { Grid }
 import ./layout { BankCount, max_banks }
 import ./leg { Leg }
@@ -68,7 +68,7 @@ inline fn Chart.take_off_busy_banks(edit self, track: Track, walk: Walk) -> Int 
     if track.array is none and block.rows > 1 {
       block.add_busy(edit @saved, spill, u32(times))
     } else {
-      @constant -= times * (block.banks(spill, @grid).count_ones() / (max_banks / n))
+      @constant -= times * count_banks<n>(block.banks(spill, @grid))
     }
   }
 

@@ -6,7 +6,7 @@
 // three parts in turn. The parts that depend on the pitch come last.
 
 import hint
-import ./block { Spill, Wheel }
+import ./block { Spill, Wheel, count_banks }
 import ./grid { Grid, max_word_bytes }
 import ./layout { BankCount }
 import ./leg { Leg }
@@ -40,7 +40,11 @@ pub simd fn add_by_start<n>(edit table: [u32], level: Leg, other: Leg, repeats: 
       pattern.set(corners.spread(level.to.block.banks(to_spill, grid), pattern.get()))
     }
 
-    add_spread(edit table, patterns, other, from_spill, level.first_rows(), grid)
+    if patterns.all(pattern => pattern.is_flat()) {
+      add_flat(edit table, patterns, other, from_spill, grid)
+    } else {
+      add_spread(edit table, patterns, other, from_spill, level.first_rows(), grid)
+    }
   }
 }
 
@@ -134,6 +138,30 @@ simd fn add_spread<n>(
     if padding + n / 2 < paddings {
       add_to_row(edit table, padding + n / 2, far, banks[padding + n / 2])
     }
+  }
+}
+
+// The same as add_spread, for patterns that no gap can change. They're common, since blocks that
+// move at different speeds often go round each other a whole number of times.
+inline fn add_flat<n>(
+  edit table: [u32],
+  patterns: [Ring<n>; 2],
+  leg: Leg,
+  from_spill: Spill,
+  grid: Grid,
+) {
+  rounds = leg.rounds(grid)
+  var per_bank = 0
+  leg.for_each_turn(rounds, grid, turn => {
+    times =
+      (rounds.count + Int(turn.is_left_over)) * Int(turn.from_spill == leg.from.seen(from_spill))
+    per_bank += times * patterns[turn.to_spill].first()
+  })
+
+  banks = leg.from.block.banks_by_padding<n>(from_spill, grid)
+  for padding in 0..table.size / n {
+    added = u32(per_bank * count_banks<n>(banks[padding]))
+    store(edit table, padding * n, sum(load<n>(table, padding * n), [added; n]))
   }
 }
 

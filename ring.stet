@@ -22,6 +22,15 @@ pub inline fn Ring.set(edit self, counts: [u32; n]) {
 
 pub inline fn Ring.get(self) -> [u32; n] { @rotated(0) }
 
+pub inline fn Ring.first(self) -> u32 { @counts[0] }
+
+// Whether every bank has the same count.
+pub inline fn Ring.is_flat(self) -> Bool {
+  var differences: u32 = 0
+  for k in 0..n { differences |= @counts[k] ^ @counts[0] }
+  differences == 0
+}
+
 // The counts after each has moved `by` banks further on.
 pub inline fn Ring.rotated(self, by: Int) -> [u32; n] {
   first = -by & (n - 1)
@@ -73,6 +82,7 @@ pub inline fn dot<n>(a: [u32; n], b: [u32; n]) -> u32 {
   u32(total)
 }
 
+// The counts after each has moved half way round the banks.
 pub inline fn half_turned<n>(counts: [u32; n]) -> [u32; n] {
   var turned = [u32(0); n]
   for k in 0..n { turned[k] = counts[(k + n / 2) % n] }
