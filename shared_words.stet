@@ -1,7 +1,7 @@
 // Counts the words that two tracks of one array both read, without visiting every pass.
 
 import ./grid { Grid, period_of, periodic_sum }
-import ./walk { Track, Walk }
+import ./walk { Span, Track, Walk }
 import ./words { Range, steps_near }
 
 // Adds those words up over the walk. It returns none unless each pass is like the one before it,
@@ -19,21 +19,25 @@ pub fn count(a: Track, b: Track, walk: Walk, grid: Grid) -> Int? {
   var total = 0
   for moment in near.start..near.end {
     passes = passes_with(moment, delay, walk)
-    (a_top, b_top) = (a.rows.start_at(0, moment), b.rows.start_at(0, moment))
-    rows = min(a_top + a.rows.size, b_top + b.rows.size) - max(a_top, b_top)
+    rows = overlap(a.rows, b.rows, moment)
 
-    // The bytes that both read, counted from the first of a's. Even if there are none, the tracks
-    // share a word whenever `first` and `last` are in the same one.
-    gap = b.bytes.start_at(0, moment) - a.bytes.start_at(0, moment)
-    (first, last) = (max(0, gap), min(a.bytes.size, gap + b.bytes.size) - 1)
+    // Even with no bytes in common, the tracks share a word if the nearest two are in one.
+    bytes = overlap(a.bytes, b.bytes, moment)
     start = a.bytes.start_at(passes.start, moment + delay * passes.start)
-    total += rows * periodic_sum(passes.end - passes.start, pass_period, later => {
-      at = start + later * bytes_per_pass
-      max(grid.word_of(at + last) - grid.word_of(at + first) + 1, 0)
-    })
+    total += (rows.end - rows.start)
+      * periodic_sum(passes.end - passes.start, pass_period, later => {
+        at = start + later * bytes_per_pass
+        max(grid.word_of(at + bytes.end - 1) - grid.word_of(at + bytes.start) + 1, 0)
+      })
   }
 
   total * walk.repeats
+}
+
+// The part of `a` that `b` covers, counted from where `a` starts. It's backward if they're apart.
+fn overlap(a: Span, b: Span, moment: Int) -> Range {
+  gap = b.first - a.first + moment * (b.per_step - a.per_step)
+  Range { start: max(0, gap), end: min(a.size, gap + b.size) }
 }
 
 // How many steps undo what a pass does to the distance between two tracks.

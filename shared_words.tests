@@ -37,3 +37,13 @@ test "the shared words are those found by stepping through the sweep" (seed: u64
     expect count(walk.tracks[0], walk.tracks[1], walk, grid) == counts[0] + counts[1] - counts[2]
   }
 }
+
+test "tracks that take huge steps may first meet after many passes" {
+  (leap, passes) = (1 << 55, 1000)
+  ahead = Read { column: passes - 1, each_step: Move { right: leap } }
+  behind = Read { each_step: Move { right: leap + 1 }, each_pass: Move { right: 1 } }
+  shape = Shape { rows: 1, columns: 1 << 56, element_bytes: 1 }
+  walk = check([Sweep { reads: [ahead, behind], steps: 2, passes }], shape, _ => true)[0]
+  grid = Grid { banks: 4, word_bytes: 1, word_shift: 0 }
+  expect count(walk.tracks[0], walk.tracks[1], walk, grid) == 2
+}
