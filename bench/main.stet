@@ -2,10 +2,12 @@
 import extra/timing
 import ../scratchpad { Array, Memory, Read, Scratchpad, Shape, Sweep }
 
-type Pattern = stencil | transpose | mirror | crowd
+type Pattern = unread | tiny | stencil | transpose | mirror | crowd
 
 fn reads(pattern: Pattern, other: Array) -> List<Read> {
   match pattern {
+    :unread => []
+    :tiny => [Read.along_rows(0, count: 2)]
     :stencil => [Read.along_rows(0, count: 5), Read.along_rows(2).in_array(other)]
 
     // The rest have the longest periods, and no padding is free of stalls, so all are tried.
@@ -56,5 +58,6 @@ fn main() {
   time_patterns(Memory { words: 1 << 16, banks: 8, word_bytes: 4 }, 256)
   time_patterns(Memory { words: 1 << 24, banks: 8, word_bytes: 4 }, 4096)
   time_patterns(Memory { words: 1 << 24, banks: 64, word_bytes: 16 }, 4096)
+  time_patterns(Memory { words: 1 << 24, banks: 12, word_bytes: 3 }, 4096)
   time_fragmentation(1 << 16)
 }
