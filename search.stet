@@ -17,9 +17,9 @@ pub fn best_placement(
   memory: Memory,
 ) -> Placement? {
   require unpadded.padding_words == 0
-  tested claim (result is none)
+  claim (result is none)
     == vacant.all(hole => hole.end - hole.start < unpadded.shape.rows * unpadded.row_words)
-  tested claim if result is some(found) { found.is_allowed(unpadded, max_padding_words, vacant) }
+  claim if result is some(found) { found.is_allowed(unpadded, max_padding_words, vacant) }
 
   // Padding by a whole rotation changes no word's bank, and a single row has nowhere to put any.
   useful_padding = if unpadded.shape.rows > 1 { memory.banks - 1 } else { 0 }
@@ -29,7 +29,7 @@ pub fn best_placement(
   forecast = Forecast(walks, unpadded.row_words, paddings, memory)
   var favorite: Size = 0, fewest = forecast.at_least(0)
   for padding in 1..paddings {
-    favorite = max(favorite, padding * Int(forecast.at_least(padding) < fewest))
+    favorite = max(favorite, padding * Int(forecast.at_least(padding) < fewest))  // No branch.
     fewest = min(fewest, forecast.at_least(padding))
   }
 
@@ -37,10 +37,15 @@ pub fn best_placement(
   if best?.stalls == fewest { return best }
 
   for padding in 0..paddings {
+    invariant if best is some(kept) { kept.is_allowed(unpadded, max_padding_words, vacant) }
+    invariant if best is none and (padding > 0 or favorite == 0) {
+      vacant.all(hole => hole.end - hole.start < unpadded.shape.rows * unpadded.row_words)
+    }
+
     if padding == favorite or not beats(forecast.at_least(padding), padding, best) { continue }
 
-    found =
-      best_start(Layout { ..unpadded, padding_words: padding }, forecast, vacant, memory) else break
+    padded = Layout { ..unpadded, padding_words: padding }
+    found = best_start(padded, forecast, vacant, memory) else break
     if beats(found.stalls, padding, best) { best = found }
   }
 
@@ -49,6 +54,12 @@ pub fn best_placement(
 
 // Returns the lowest of the starts with the fewest stalls, or none if no hole is large enough.
 fn best_start(padded: Layout, forecast: Forecast, vacant: [Hole], memory: Memory) -> Placement? {
+  claim if result is none and padded.padding_words == 0 {
+    vacant.all(hole => hole.end - hole.start < padded.shape.rows * padded.row_words)
+  }
+
+  claim if result is some(found) { found.is_allowed(padded, padded.padding_words, vacant) }
+
   size = padded.words()
   first_fit = try vacant.find_where(hole => hole.end - hole.start >= size)
   by_start = forecast.by_start(padded.padding_words)
