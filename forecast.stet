@@ -3,7 +3,6 @@
 // Most walks are charted, which counts them for all the paddings at once. The rest are tallied by
 // busy_banks.stet, which is much slower, and so only for the paddings that are asked about.
 
-import hint
 import ./busy_banks
 import ./chart { Chart }
 import ./grid { Grid }
@@ -72,13 +71,11 @@ pub fn ByStart.starting_in(self, bank: Int) -> Int {
 
 // The first word in each busy bank is free, and every other word stalls.
 fn Forecast.tally(self, padding: Int) -> List<Int> {
-  hint.no_inline()
   busy = busy_banks.count(@uncharted, @row_words + padding, @memory)
   List.filled_by(@memory.banks, bank => @uncharted_words - busy.starting_in(bank))
 }
 
 simd fn Forecast.chart<n>(edit self, walks: [Walk], paddings: BankCount, grid: Grid) {
-  hint.no_inline()
   var chart = Chart<n>.new(grid, @row_words, paddings)
   for walk in walks {
     if not chart.add(walk) { @leave_uncharted(walk) }

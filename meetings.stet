@@ -5,7 +5,6 @@
 // in their blocks. So the counts begin with one leg's gaps, and are spread by each of the other
 // three parts in turn. The parts that depend on the pitch come last.
 
-import hint
 import ./block { Spill, Wheel, count_banks }
 import ./grid { Grid, max_word_bytes }
 import ./layout { BankCount }
@@ -16,7 +15,6 @@ import ./series
 // Adds the meetings of a block of the new array with a block of an existing one. `table` has a row
 // of n counts for each padding, with one for each bank that the new array could start in.
 pub simd fn add_by_start<n>(edit table: [u32], level: Leg, other: Leg, repeats: u32, grid: Grid) {
-  hint.no_inline()
   rounds = level.rounds(grid)
   var totals = [Ring<n>.empty(); series.lengths]
   for extra in 0..series.lengths {
@@ -52,7 +50,6 @@ pub simd fn add_by_start<n>(edit table: [u32], level: Leg, other: Leg, repeats: 
 // one block's main term. The two meet when the legs' gaps, each measured from its own block's bank,
 // are the same.
 pub simd fn by_padding<n>(steps: Leg, passes: Leg, paddings: BankCount, grid: Grid) -> [u32; n] {
-  hint.no_inline()
   legs = [steps.from_main(), passes.from_main()]
 
   // A square that's read by rows and by columns has the same leg twice.
@@ -89,7 +86,6 @@ simd fn add_spread<n>(
   more_rows: Int,
   grid: Grid,
 ) {
-  hint.no_inline()
   rounds = leg.rounds(grid)
   kinds = series.kinds_of_pitch<n>(rounds)
 

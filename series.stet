@@ -1,6 +1,5 @@
 // Adds up a pattern of counts over a leg's rounds, in each of which it's rotated a bit further.
 
-import hint
 import ./bank_set { Bank }
 import ./grid { period_of }
 import ./leg { Rounds }
@@ -16,7 +15,6 @@ pub inline fn kinds_of_pitch<n>(rounds: Rounds) -> Int { period_of(rounds.rows, 
 // Leaves the total for each kind of pitch in `totals`, which has to start out empty. If any turns
 // are left over, the totals with one round more come after those.
 pub simd fn of_pattern<n>(edit totals: [Ring<n>], pattern: Ring<n>, rounds: Rounds) {
-  hint.no_inline()
   kinds = kinds_of_pitch<n>(rounds)
 
   // The odd rounds add up to a rotation of the even ones. Those are a series of half the length
