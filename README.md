@@ -63,20 +63,33 @@ array, or `too_many_reads` if the sweeps read 2^63 bytes or more.
 
 ## Speed
 
-Stalls are the words read less the banks kept busy. The words don't depend on the placement, so
-they're counted once. The banks repeat, so just one period is evaluated for each padding, and that
-serves every start. These times for one `allocate` of a 4096 x 4096 image are from bench/main.stet.
+bench/modes/main.stet lays out a camera's pipeline, with 2,000 allocations in each of three memories
+of 8 to 32 banks. That takes 10 ms in all, and the program peaks at 0.5 MB.
 
-| Read together | 8 banks, 4-byte words | 64 banks, 16-byte words |
-|-|-|-|
-| Five rows, and a row of another array | 1 us | 9 us |
-| A row, and a column of another array | 60 us | 0.5 s |
-| Four rows and four columns of one array | 1.2 ms | 0.5 s |
-| 16 rows, and 16 columns of another array, as 32 reads | 0.7 ms | 9 s |
+The banks repeat, so just one period is evaluated. Neighboring reads that move together, such as the
+elements of a window, are first joined into a block. A sweep of one block or two is then counted for
+every padding and start at once, if:
+- the memory has 4, 8, 16, 32 or 64 banks, and its words are a power of two up to 64 bytes;
+- `steps * passes * repeats` is at most 2^30, and the request's pairs of blocks can't clash 2^32
+  times;
+- where there are two blocks, each goes along rows or down columns. If both are in the new array,
+  they have to go different ways or be in the same single row.
 
-Reads that go different ways have the longest period, of up to `banks * word_bytes` steps in as many
-passes. If reads of one array move differently from pass to pass, their words are counted for each
-pass.
+Other sweeps get the same exact answer, but most are counted for one padding at a time. These times
+for one `allocate` of a 4096 x 4096 image are from bench/main.stet. The last row and the last column
+are counted that slower way.
+
+| Read together | 8 banks, 4-byte words | 64 banks, 16-byte words | 12 banks, 3-byte words |
+|-|-|-|-|
+| Two rows | 0.1 us | 0.2 us | 0.4 us |
+| Five rows, and a row of another array | 0.4 us | 2 us | 1.4 us |
+| A row, and a column of another array | 0.2 us | 3 us | 40 us |
+| Four rows and four columns of one array | 0.8 us | 8 us | 1.5 ms |
+| 16 separate rows, and 16 columns of another array | 0.8 ms | 10 s | 0.3 ms |
+
+The slower way takes longest on reads that go different ways, whose period is up to
+`banks * word_bytes` steps in as many passes. If reads of one array move differently from pass to
+pass, their words may be counted for each pass.
 
 ## What's proved
 
@@ -94,6 +107,7 @@ These hold for every call that doesn't panic.
 - The predicted stalls equal the count from stepping through the reads byte by byte.
 - The chosen placement is the one found by trying every start and padding. Both of these compare
   the package with model.tests, on generated requests.
+- On long sweeps, counting all paddings at once agrees with counting one at a time.
 - A sweep is refused just when it should be, and the largest sizes don't overflow.
 
 A number outside its type's range, such as 65 banks or 0 rows, is checked at run time and panics, as

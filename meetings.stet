@@ -13,7 +13,8 @@ import ./ring { Ring, load, store, sum }
 import ./series
 
 // Adds the meetings of a block of the new array with a block of an existing one. `table` has a row
-// of n counts for each padding, with one for each bank that the new array could start in.
+// of n counts for each padding, with one for each bank that the new array could start in. For two
+// blocks that no placement moves apart, one row is enough, and their meetings are its first count.
 pub simd fn add_by_start<n>(edit table: [u32], level: Leg, other: Leg, repeats: u32, grid: Grid) {
   rounds = level.rounds(grid)
   var totals = [Ring<n>.empty(); series.lengths]
