@@ -73,7 +73,7 @@ every padding and start at once, if:
 - `steps * passes * repeats` is at most 2^30, and the request's pairs of blocks can't clash 2^32
   times;
 - where there are two blocks, each goes along rows or down columns. If both are in the new array,
-  they have to go different ways or be in the same single row.
+  there has to be one of each kind, or both have to be in the same single row.
 
 Other sweeps get the same exact answer, but most are counted for one padding at a time. These times
 for one `allocate` of a 4096 x 4096 image are from bench/main.stet. The last row and the last column
