@@ -54,9 +54,30 @@ test "long sweeps of two blocks are forecast as they're tallied" (seed: u64) {
     })
 
     own = arrays[0].layout
-    sweeps = List.filled_by(2, _ => samples.straight_pair(edit rng, own.shape, arrays[1..], 100))
+    sweeps =
+      List.filled_by(2, _ => samples.straight_pair(edit rng, own.shape, arrays[1..], 100, 100))
     walks = check(sweeps, own.shape, _ => true)
     compare_with_tally(walks, own.row_words, rng.below(memory.banks), memory)
+  }
+}
+
+test "a straight pair is forecast as stepping says, for each size of word" (seed: u64) {
+  var rng = random.new(seed)
+  for word_shift in 0..=6 {
+    memory = Memory { ..samples.power_of_two_memory(edit rng), word_bytes: 1 << word_shift }
+    arrays = List.filled_by(3, id => {
+      shape = samples.shape(edit rng, 300)
+      Array(id, samples.layout(edit rng, shape, memory.word_bytes, id << 20), 0)
+    })
+
+    // Up to 150 turns go more than twice through the places in the widest word.
+    own = arrays[0].layout
+    (steps, passes) = rng.choice([(150, 4), (4, 150), (24, 24)]) else panic("there are three")
+    sweep = samples.straight_pair(edit rng, own.shape, arrays[1..], steps, passes)
+    forecast = Forecast(check([sweep], own.shape, _ => true), own.row_words, memory.banks, memory)
+    stalls = forecast.by_start(own.padding_words % memory.banks)
+    expect stalls.starting_in(own.start_word % memory.banks)
+      == sweep.repeats * model.stalls([Sweep { ..sweep, repeats: 1 }], own, memory)
   }
 }
 

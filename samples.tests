@@ -10,7 +10,7 @@ fn pick(edit rng: Rng, choices: [Int]) -> Int { choices[rng.below(choices.size)]
 
 pub fn memory(edit rng: Rng, words: Size) -> Memory {
   banks = pick(edit rng, [1, 2, 3, 4, 4, 5, 6, 8, 8, 12, 16, 24, 32, 63, 64])
-  Memory { words, banks, word_bytes: pick(edit rng, [1, 2, 3, 4, 4, 8]) }
+  Memory { words, banks, word_bytes: pick(edit rng, [1, 2, 3, 4, 4, 8, 12, 16, 32, 64, 128]) }
 }
 
 pub fn shape(edit rng: Rng, max_side: Int) -> Shape {
@@ -59,9 +59,15 @@ pub fn power_of_two_memory(edit rng: Rng) -> Memory {
 }
 
 // A sweep of two blocks, each of which moves along rows in one loop and columns in the other.
-pub fn straight_pair(edit rng: Rng, new_array: Shape, existing: [Array], max_count: Int) -> Sweep {
-  steps = 1 + rng.below(max_count)
-  passes = if rng.below(4) == 0 { steps } else { 1 + rng.below(max_count) }
+pub fn straight_pair(
+  edit rng: Rng,
+  new_array: Shape,
+  existing: [Array],
+  max_steps: Int,
+  max_passes: Int,
+) -> Sweep {
+  steps = 1 + rng.below(max_steps)
+  passes = if rng.below(4) == 0 and steps <= max_passes { steps } else { 1 + rng.below(max_passes) }
   reads = List.filled_by(2, _ => {
     array: Array? = if rng.below(5) < 2 { rng.choice(existing) } else { none }
     target = array?.layout.shape else new_array

@@ -155,7 +155,9 @@ test "the best padding may be one short of a whole rotation" {
   expect tile.layout.padding_words == 63 and tile.stalls == 0
 }
 
-test "words and elements that are both 2^40 times as large give the same placement" (seed: u64) {
+test "words and elements that are both up to 2^40 times as large give the same placement" (
+  seed: u64,
+) {
   var rng = random.new(seed)
   memory = samples.memory(edit rng, 1 << 13)
   shape = samples.shape(edit rng, 24)
@@ -163,9 +165,12 @@ test "words and elements that are both 2^40 times as large give the same placeme
 
   var pad = Scratchpad(memory)
   small = pad.allocate(shape, sweeps, max_padding_words: 64)
-  pad = Scratchpad(Memory { ..memory, word_bytes: memory.word_bytes << 40 })
-  large = pad.allocate(Shape { ..shape, element_bytes: shape.element_bytes << 40 }, sweeps, 64)
-  expect large.stalls == small.stalls and large.layout.bytes() == small.layout.bytes() << 40
+
+  // A memory has at most 2^56 bytes, so words of over 8 bytes can't grow as much.
+  scale = min(1 << 40, (1 << 43) / memory.word_bytes)
+  pad = Scratchpad(Memory { ..memory, word_bytes: memory.word_bytes * scale })
+  large = pad.allocate(Shape { ..shape, element_bytes: shape.element_bytes * scale }, sweeps, 64)
+  expect large.stalls == small.stalls and large.layout.bytes() == small.layout.bytes() * scale
 }
 
 test "nothing overflows in the largest memory" {
