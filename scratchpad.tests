@@ -1,4 +1,4 @@
-import random
+import random { Rng }
 import ./model
 import ./samples
 
@@ -146,6 +146,53 @@ test "allocating and freeing agree with trying every placement" (seed: u64) {
       expect pad.holes().any(hole => hole.start <= word < hole.end) == is_free
     }
   }
+}
+
+// Leaves many holes. The first is too small for the shape, and most have room for it at only some
+// starts and paddings.
+fn fragment(edit pad: Scratchpad, edit rng: Rng, shape: Shape) -> List<Array> {
+  Memory { banks, word_bytes, .. } = pad.memory
+  least = shape.rows * (shape.columns * shape.element_bytes).ceil_div(word_bytes)
+  var kept = List<Array>(), gaps = List<Array>()
+  for index in 0..8 {
+    spare = if index == 0 { -1 } else { rng.below(1 + ((shape.rows * banks) >> rng.below(5))) }
+    gaps.push(pad.allocate(Shape { rows: 1, columns: least + spare, element_bytes: word_bytes }))
+    kept.push(pad.allocate(samples.shape(edit rng, 8)))
+  }
+
+  if pad.holes() is [rest] {
+    columns = rest.end - rest.start
+    kept.push(pad.allocate(Shape { rows: 1, columns, element_bytes: word_bytes }))
+  }
+
+  for gap in gaps { pad.free(gap) }
+  kept
+}
+
+test "many banks, holes and paddings agree with trying every placement" (seed: u64) {
+  set_time_limit(120s)
+  var rng = random.new(seed)
+  banks = rng.choice([16, 32, 32, 48, 64, 64]) else panic("there are six")
+  memory = Memory { words: 1 << 13, banks, word_bytes: 1 << rng.below(7) }
+  var pad = Scratchpad(memory)
+
+  // Rows of many words need a large padding to keep out of each other's banks.
+  element_bytes = 1 + rng.below(2 * memory.word_bytes)
+  shape = Shape { rows: rng.between(2, 4), columns: rng.between(1, 30), element_bytes }
+  live = fragment(edit pad, edit rng, shape)
+  sweeps = List.filled_by(rng.between(1, 3), _ => {
+    if rng.below(4) == 0 {
+      samples.sweep(edit rng, shape, live[..8], 2)
+    } else {
+      Sweep { ..samples.straight_pair(edit rng, shape, live[..8], 5, 2), repeats: 1 }
+    }
+  })
+
+  allowed = rng.below(banks + 10)
+  array = pad.allocate(shape, sweeps, allowed)
+  expect array.layout
+    == model.best_layout(shape, sweeps, allowed, memory, live.map(each => each.layout))
+  expect array.stalls == model.stalls(sweeps, array.layout, memory)
 }
 
 test "the best padding may be one short of a whole rotation" {
