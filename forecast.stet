@@ -3,6 +3,7 @@
 // Most walks are charted, which counts them for all the paddings at once. The rest are tallied by
 // busy_banks.stet, which is much slower, and so only for the paddings that are asked about.
 
+import ./bank_set { Bank }
 import ./busy_banks
 import ./chart { Chart }
 import ./grid { Grid }
@@ -11,9 +12,12 @@ import ./ring
 import ./walk { Walk }
 import ./words
 
+pub type Stalls = Int where it >= 0
+
 pub type Forecast {
-  memory: Memory,
+  pub readonly memory: Memory,
   row_words: Size,
+  pub readonly paddings: BankCount,  // It covers those from 0 up to, but not including, this.
 
   // The charted stalls, as a base for each padding and what each start adds to that.
   base: [Int; max_banks] = [0; max_banks],
@@ -23,60 +27,103 @@ pub type Forecast {
   uncharted: List<Walk> = [],
   uncharted_words: Int = 0,
 }
+  claim @added.is_empty() or @added.size == @paddings * @memory.banks
+  claim every padding in 0..@paddings {
+    every bank in 0..@memory.banks {
+      @least_added[padding] <= added_at(@added, padding * @memory.banks + bank)
+    }
+  }
 
-// It can be asked about the paddings from 0 up to, but not including, `paddings`.
+spec fn added_at(added: [u32], at: Int) -> Int {
+  if 0 <= at < added.size { added[at] } else { 0 }
+}
+
 pub inline fn Forecast.new(
   walks: [Walk],
   row_words: Size,
   paddings: BankCount,
   memory: Memory,
 ) -> Forecast {
-  var forecast = Forecast { memory, row_words }
+  require paddings <= memory.banks
+  claim result.memory == memory and result.paddings == paddings
+
+  var forecast = Forecast { memory, row_words, paddings }
   match (Grid.of(memory), memory.banks) {
-    (some(grid), 4) => forecast.chart<4>(walks, paddings, grid)
-    (some(grid), 8) => forecast.chart<8>(walks, paddings, grid)
-    (some(grid), 16) => forecast.chart<16>(walks, paddings, grid)
-    (some(grid), 32) => forecast.chart<32>(walks, paddings, grid)
-    (some(grid), 64) => forecast.chart<64>(walks, paddings, grid)
+    (some(grid), 4) => forecast.chart<4>(walks, grid)
+    (some(grid), 8) => forecast.chart<8>(walks, grid)
+    (some(grid), 16) => forecast.chart<16>(walks, grid)
+    (some(grid), 32) => forecast.chart<32>(walks, grid)
+    (some(grid), 64) => forecast.chart<64>(walks, grid)
     else => for walk in walks { forecast.leave_uncharted(walk) }
   }
 
   forecast
 }
 
+// The stalls that are forecast for one padding and one bank to start in.
+pub spec fn Forecast.stalls(self, padding: Int, bank: Int) -> Int {
+  require 0 <= padding < @paddings
+
+  tallied = if @tally(padding) is some(list) and 0 <= bank < list.size { list[bank] } else { 0 }
+  @base[padding] + added_at(@added, padding * @memory.banks + bank) + tallied
+}
+
 // No start has fewer stalls than this with the given padding.
-pub fn Forecast.at_least(self, padding: Int) -> Int { @base[padding] + @least_added[padding] }
+pub fn Forecast.at_least(self, padding: Bank) -> Int {
+  require padding < @paddings
+  claim every bank in 0..@memory.banks { result <= @stalls(padding, bank) }
+
+  @base[padding] + @least_added[padding]
+}
 
 // The stalls with one padding. An empty list adds nothing.
-pub type ByStart { base: Int, added: [u32], tallied: List<Int>, pub readonly at_least: Int }
+pub type ByStart { base: Int, added: [u32], tallied: List<Stalls>, pub readonly at_least: Int }
 
-pub inline fn Forecast.by_start(self, padding: Int) -> ByStart {
+pub spec fn ByStart.stalls(self, bank: Int) -> Int {
+  @base + added_at(@added, bank) + if 0 <= bank < @tallied.size { @tallied[bank] } else { 0 }
+}
+
+pub inline fn Forecast.by_start(self, padding: Bank) -> ByStart {
+  require padding < @paddings
+  claim every bank in 0..@memory.banks {
+    result.at_least <= result.stalls(bank) == @stalls(padding, bank)
+  }
+
   banks = @memory.banks
   added = if @added.is_empty() { @added[..] } else { @added[padding * banks..][..banks] }
   var stalls = ByStart { base: @base[padding], added, tallied: [], at_least: @at_least(padding) }
-  if not @uncharted.is_empty() {
-    stalls.tallied = @tally(padding)
-    stalls.at_least += stalls.tallied.min() else 0
+  if @tally(padding) is some(tallied) {
+    stalls.at_least += tallied.min() else 0
+    stalls.tallied = tallied
   }
 
   stalls
 }
 
-pub fn ByStart.starting_in(self, bank: Int) -> Int {
+pub fn ByStart.starting_in(self, bank: Bank) -> Int {
+  claim result == @stalls(bank)
+
   var stalls = @base
   if not @added.is_empty() { stalls += @added[bank] }
   if not @tallied.is_empty() { stalls += @tallied[bank] }
   stalls
 }
 
-// The first word in each busy bank is free, and every other word stalls.
-fn Forecast.tally(self, padding: Int) -> List<Int> {
+// The uncharted stalls for each start, or none if every walk was charted. The first word in each
+// busy bank is free, and every other word stalls.
+fn Forecast.tally(self, padding: Bank) -> List<Stalls>? {
+  claim if result is some(list) { list.size == @memory.banks }
+
+  if @uncharted.is_empty() { return none }
   busy = busy_banks.count(@uncharted, @row_words + padding, @memory)
-  List.filled_by(@memory.banks, bank => @uncharted_words - busy.starting_in(bank))
+  List.filled_by(@memory.banks, bank => Stalls(@uncharted_words - busy.starting_in(bank)))
 }
 
-simd fn Forecast.chart<n>(edit self, walks: [Walk], paddings: BankCount, grid: Grid) {
-  var chart = Chart<n>.new(grid, @row_words, paddings)
+simd fn Forecast.chart<n>(edit self, walks: [Walk], grid: Grid) {
+  require @paddings <= n == @memory.banks, @added.is_empty()
+  claim @memory == old @memory and @paddings == old @paddings
+
+  var chart = Chart<n>.new(grid, @row_words, @paddings)
   for walk in walks {
     if not chart.add(walk) { @leave_uncharted(walk) }
   }

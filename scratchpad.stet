@@ -3,6 +3,7 @@
 pub module
 
 import ./array as handles
+import ./forecast { Forecast }
 import ./holes { Holes }
 import ./layout as layouts
 import ./refusal
@@ -98,8 +99,9 @@ pub fn Scratchpad.allocate(
     padding_words: 0,
   }
 
-  best = search.best_placement(unpadded, max_padding_words, walks, @vacant.list, @memory)
-    else fail :no_room
+  paddings = search.useful_paddings(shape, max_padding_words, @memory)
+  forecast = Forecast(walks, row_words, paddings, @memory)
+  best = search.best_placement(unpadded, forecast, @vacant) else fail :no_room
 
   // The chosen words are free, so they're inside the memory, and no other array has one.
   prove @vacant.is_free(best.layout.end() - 1)
