@@ -7,7 +7,7 @@ import ./bank_set { Bank }
 import ./busy_banks
 import ./chart { Chart }
 import ./grid { Grid }
-import ./layout { BankCount, Memory, max_banks }
+import ./layout { BankCount, Count, Layout, Memory, max_banks }
 import ./ring
 import ./walk { Walk }
 import ./words
@@ -16,7 +16,7 @@ pub type Stalls = Int where it >= 0
 
 pub type Forecast {
   pub readonly memory: Memory,
-  row_words: Size,
+  pub readonly row_words: Count,
   pub readonly paddings: BankCount,  // It covers those from 0 up to, but not including, this.
 
   // The charted stalls, as a base for each padding and what each start adds to that.
@@ -40,12 +40,12 @@ spec fn added_at(added: [u32], at: Int) -> Int {
 
 pub inline fn Forecast.new(
   walks: [Walk],
-  row_words: Size,
+  row_words: Count,
   paddings: BankCount,
   memory: Memory,
 ) -> Forecast {
   require paddings <= memory.banks
-  claim result.memory == memory and result.paddings == paddings
+  claim result.memory == memory and result.row_words == row_words and result.paddings == paddings
 
   var forecast = Forecast { memory, row_words, paddings }
   match (Grid.of(memory), memory.banks) {
@@ -66,6 +66,13 @@ pub spec fn Forecast.stalls(self, padding: Int, bank: Int) -> Int {
 
   tallied = if @tally(padding) is some(list) and 0 <= bank < list.size { list[bank] } else { 0 }
   @base[padding] + added_at(@added, padding * @memory.banks + bank) + tallied
+}
+
+// The same, for a layout with any start. Its padding has to be covered, but for whole rotations.
+pub spec fn Forecast.stalls_of(self, placed: Layout) -> Int {
+  require placed.padding_words % @memory.banks < @paddings
+
+  @stalls(placed.padding_words % @memory.banks, placed.start_word % @memory.banks)
 }
 
 // No start has fewer stalls than this with the given padding.
@@ -121,7 +128,7 @@ fn Forecast.tally(self, padding: Bank) -> List<Stalls>? {
 
 simd fn Forecast.chart<n>(edit self, walks: [Walk], grid: Grid) {
   require @paddings <= n == @memory.banks, @added.is_empty()
-  claim @memory == old @memory and @paddings == old @paddings
+  claim @memory == old @memory and @row_words == old @row_words and @paddings == old @paddings
 
   var chart = Chart<n>.new(grid, @row_words, @paddings)
   for walk in walks {

@@ -13,6 +13,23 @@ pub spec fn Holes.is_free(self, word: Int) -> Bool {
   any hole in @list { hole.start <= word < hole.end }
 }
 
+pub spec fn Holes.are_free(self, start: Int, end: Int) -> Bool {
+  every word in start..end { @is_free(word) }
+}
+
+// Free words that are next to each other are all in one hole.
+pub proof fn in_one_hole(holes: Holes, start: Int, end: Int) {
+  require start < end, holes.are_free(start, end)
+  claim any hole in holes.list { hole.start <= start and end <= hole.end }
+
+  prove holes.is_free(start)
+  prove every hole in holes.list {
+    if hole.start <= start < hole.end { end <= hole.end }
+  } by {
+    prove not holes.is_free(hole.end)
+  }
+}
+
 pub fn Holes.new(words: Size) -> Holes {
   claim every word: Int { result.is_free(word) == (0 <= word < words) }
 

@@ -13,13 +13,16 @@ pub data Memory { words: Size, banks: BankCount, word_bytes: Count }
 
 pub data Shape { rows: Count, columns: Count, element_bytes: Count }
 
-pub spec fn Shape.unpadded_words(self, memory: Memory) -> Int {
-  @rows * (@columns * @element_bytes).ceil_div(memory.word_bytes)
+pub spec fn Shape.words_per_row(self, memory: Memory) -> Int {
+  (@columns * @element_bytes).ceil_div(memory.word_bytes)
 }
+
+pub spec fn Shape.unpadded_words(self, memory: Memory) -> Int { @rows * @words_per_row(memory) }
 
 // Returns how many words a row fills, or none if the array is larger than the whole memory.
 pub fn row_words(shape: Shape, memory: Memory) -> Count? {
   claim (result is none) == (shape.unpadded_words(memory) > memory.words)
+  claim if result is some(words) { words == shape.words_per_row(memory) }
 
   row_bytes = try shape.columns.checked_mul(shape.element_bytes)
   words = row_bytes.ceil_div(memory.word_bytes)
@@ -42,7 +45,11 @@ pub fn Layout.pitch_words(self) -> Int { @row_words + @padding_words }
 pub fn Layout.words(self) -> Int { (@shape.rows - 1) * @pitch_words() + @row_words }
 
 // The bytes that the array takes, with its padding.
-pub fn Layout.bytes(self) -> Int { @words() * @word_bytes }
+pub fn Layout.bytes(self) -> Int {
+  claim result == (@end() - @start_word) * @word_bytes
+
+  @words() * @word_bytes
+}
 
 // The first word after the array.
 pub fn Layout.end_word(self) -> Int { @start_word + @words() }
@@ -63,3 +70,11 @@ pub spec fn Layout.end(self) -> Int {
 }
 
 pub spec fn Layout.covers(self, word: Int) -> Bool { @start_word <= word < @end() }
+
+// Whether this lays out the shape in the memory's words, with no more padding than is allowed.
+pub spec fn Layout.is_for(self, shape: Shape, memory: Memory, max_padding_words: Int) -> Bool {
+  @shape == shape
+    and @word_bytes == memory.word_bytes
+    and @row_words == shape.words_per_row(memory)
+    and @padding_words <= if shape.rows > 1 { max_padding_words } else { 0 }
+}

@@ -8,6 +8,7 @@ import ./holes { Holes }
 import ./layout as layouts
 import ./refusal
 import ./search
+import ./stepping
 import ./sweep
 import ./walk
 
@@ -75,10 +76,21 @@ pub fn Scratchpad.allocate(
     every other: Array { other == result or @has(other) == (old self).has(other) }
   }
 
-  claim if succeeds {
-    result.layout.shape == shape
-      and result.layout.word_bytes == @memory.word_bytes
-      and result.layout.padding_words <= max_padding_words
+  claim if succeeds { result.layout.is_for(shape, @memory, max_padding_words) }
+  claim if fails :no_room {
+    every rival: Layout { not @could_place(rival, shape, max_padding_words) }
+  }
+
+  // That the forecast is exact is only tested. All else about the stalls follows from that.
+  claim if succeeds and (old self).forecast(shape, sweeps, max_padding_words) returns forecast {
+    if is_exact(forecast, shape, sweeps) {
+      result.stalls == stepping.stalls(sweeps, result.layout, @memory.banks)
+        and every rival: Layout {
+          if (old self).could_place(rival, shape, max_padding_words) {
+            is_as_good(result, rival, stepping.stalls(sweeps, rival, @memory.banks))
+          }
+        }
+    }
   }
 
   claim if succeeds {
@@ -89,19 +101,46 @@ pub fn Scratchpad.allocate(
 
   // No hole is larger than the memory, so an array that is has no room.
   prove every hole in @vacant.list { @vacant.is_free(hole.end - 1) and hole.end <= @memory.words }
-  row_words = layouts.row_words(shape, @memory) else fail :no_room
-  walks = walk.check(sweeps, shape, other => @has(other))
+  prove every rival: Layout {
+    if @could_place(rival, shape, max_padding_words) {
+      any hole in @vacant.list { hole.start <= rival.start_word and rival.end() <= hole.end }
+    }
+  } by {
+    holes.in_one_hole(@vacant, rival.start_word, rival.end())
+  }
+
+  forecast = @forecast(shape, sweeps, max_padding_words)
   unpadded = Layout {
     shape,
     word_bytes: @memory.word_bytes,
     start_word: 0,
-    row_words,
+    row_words: forecast.row_words,
     padding_words: 0,
   }
 
-  paddings = search.useful_paddings(shape, max_padding_words, @memory)
-  forecast = Forecast(walks, row_words, paddings, @memory)
   best = search.best_placement(unpadded, forecast, @vacant) else fail :no_room
+  prove if is_exact(forecast, shape, sweeps) {
+    best.stalls == stepping.stalls(sweeps, best.layout, @memory.banks)
+  } by {
+    exact_everywhere(forecast, shape, sweeps, best.layout)
+  }
+
+  prove every rival: Layout {
+    if is_exact(forecast, shape, sweeps) and @could_place(rival, shape, max_padding_words) {
+      best.is_no_worse(
+        stepping.stalls(sweeps, rival, @memory.banks),
+        rival.padding_words,
+        rival.start_word,
+      )
+    }
+  } by {
+    spec padding = rival.padding_words % @memory.banks
+    prove padding <= rival.padding_words and padding < forecast.paddings
+    exact_everywhere(forecast, shape, sweeps, rival)
+    prove search.words_with(unpadded, padding) <= rival.end() - rival.start_word
+    prove search.is_unbeaten(best, padding, unpadded, forecast, @vacant)
+    prove best.is_no_worse(forecast.stalls_of(rival), padding, rival.start_word)
+  }
 
   // The chosen words are free, so they're inside the memory, and no other array has one.
   prove @vacant.is_free(best.layout.end() - 1)
@@ -115,6 +154,69 @@ pub fn Scratchpad.allocate(
   @arrays[array.id] = array
   @next_id += 1
   array
+}
+
+// Checks a request, and counts its stalls for the paddings that are worth trying.
+inline fn Scratchpad.forecast(
+  self,
+  shape: Shape,
+  sweeps: [Sweep],
+  max_padding_words: Size,
+) -> Forecast fails Refusal {
+  row_words = layouts.row_words(shape, @memory) else fail :no_room
+  walks = walk.check(sweeps, shape, other => @has(other))
+  Forecast(walks, row_words, search.useful_paddings(shape, max_padding_words, @memory), @memory)
+}
+
+// Whether a layout is one for this request, and all of its words are free.
+spec fn Scratchpad.could_place(self, rival: Layout, shape: Shape, max_padding_words: Int) -> Bool {
+  rival.is_for(shape, @memory, max_padding_words)
+    and @vacant.are_free(rival.start_word, rival.end())
+}
+
+// The fewest stalls wins, then the fewest bytes, then the lowest address.
+spec fn is_as_good(array: Array, rival: Layout, rival_stalls: Int) -> Bool {
+  (start, end) = (array.layout.start_word, array.layout.end())
+  if array.stalls != rival_stalls { return array.stalls < rival_stalls }
+  if end - start != rival.end() - rival.start_word {
+    return end - start < rival.end() - rival.start_word
+  }
+
+  start <= rival.start_word
+}
+
+// Whether each of a forecast's counts is the one from stepping through the sweeps.
+spec fn is_exact(forecast: Forecast, shape: Shape, sweeps: [Sweep]) -> Bool {
+  Memory { banks, word_bytes, .. } = forecast.memory
+  row_words = forecast.row_words
+  if shape.columns * shape.element_bytes > row_words * word_bytes { return false }
+  every padding_words in 0..forecast.paddings {
+    every start_word in 0..banks {
+      forecast.stalls(padding_words, start_word) == stepping.stalls(
+        sweeps,
+        Layout { shape, word_bytes, start_word, row_words, padding_words },
+        banks,
+      )
+    }
+  }
+}
+
+proof fn exact_everywhere(forecast: Forecast, shape: Shape, sweeps: [Sweep], placed: Layout) {
+  require is_exact(forecast, shape, sweeps)
+  require placed.shape == shape,
+    placed.word_bytes == forecast.memory.word_bytes,
+    placed.row_words == forecast.row_words
+  require placed.padding_words % forecast.memory.banks < forecast.paddings
+  claim forecast.stalls_of(placed) == stepping.stalls(sweeps, placed, forecast.memory.banks)
+
+  banks = forecast.memory.banks
+  first = Layout {
+    ..placed,
+    start_word: placed.start_word % banks,
+    padding_words: placed.padding_words % banks,
+  }
+
+  stepping.rotation_keeps_stalls(sweeps, placed, first, banks)
 }
 
 // Gives an array's words back, with its padding.

@@ -148,6 +148,31 @@ test "allocating and freeing agree with trying every placement" (seed: u64) {
   }
 }
 
+data Request { shape: Shape, sweeps: List<Sweep>, forecast: Forecast }
+
+// The proofs about stalls rest on `is_exact`, and only a claim can evaluate that.
+fn short_request(seed: u64) -> Request {
+  tested claim succeeds and is_exact(result.forecast, result.shape, result.sweeps)
+
+  var rng = random.new(seed)
+  var pad = Scratchpad(samples.memory(edit rng, 1 << 12))
+  other = pad.allocate(samples.shape(edit rng, 8))
+  shape = samples.shape(edit rng, 6)
+  sweeps = [
+    samples.sweep(edit rng, shape, [other], 2),
+    samples.straight_pair(edit rng, shape, [other], 3, 2),
+  ]
+  Request {
+    shape,
+    sweeps,
+    forecast: pad.forecast(shape, sweeps, 32 / pad.memory.banks + rng.below(2)),
+  }
+}
+
+test "every count in a forecast is the one that the claims call stepping" (seed: u64) {
+  expect short_request(seed).sweeps.size == 2
+}
+
 // Leaves many holes. The first is too small for the shape, and most have room for it at only some
 // starts and paddings.
 fn fragment(edit pad: Scratchpad, edit rng: Rng, shape: Shape) -> List<Array> {

@@ -139,7 +139,7 @@ fn best_start(unpadded: Layout, padding: Bank, forecast: Forecast, vacant: Holes
   Placement { layout: Layout { ..padded, start_word: best_word }, hole_index: best_hole, stalls }
 }
 
-spec fn words_with(unpadded: Layout, padding: Int) -> Int {
+pub spec fn words_with(unpadded: Layout, padding: Int) -> Int {
   unpadded.shape.rows * unpadded.row_words + (unpadded.shape.rows - 1) * padding
 }
 
