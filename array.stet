@@ -6,9 +6,12 @@ pub type Array {
   pub readonly layout: Layout,
   pub readonly stalls: Int,  // The extra cycles of the sweeps that it was allocated for.
 }
+  claim @layout.end() * @layout.word_bytes <= 1 << 56
 
 pub Array is Equal
 
 internal fn Array.new(id: Int, layout: Layout, stalls: Int) -> Array {
+  proved require layout.end() * layout.word_bytes <= 1 << 56
+
   Array { id, layout, stalls }
 }

@@ -13,6 +13,9 @@ pub data Memory { words: Size, banks: BankCount, word_bytes: Count }
 
 pub data Shape { rows: Count, columns: Count, element_bytes: Count }
 
+// Whether each byte of a row has an address.
+pub spec fn Shape.has_addresses(self) -> Bool { @columns * @element_bytes <= 1 << 56 }
+
 pub spec fn Shape.words_per_row(self, memory: Memory) -> Int {
   (@columns * @element_bytes).ceil_div(memory.word_bytes)
 }

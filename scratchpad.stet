@@ -65,6 +65,13 @@ pub fn Scratchpad.allocate(
   sweeps: [Sweep] = [],
   max_padding_words: Size = 0,
 ) -> Array fails Refusal {
+  claim succeeds
+    == (walk.is_valid(sweeps, shape, other => (old self).has(other))
+      and any hole in (old self).holes() { hole.end - hole.start >= shape.unpadded_words(@memory) })
+  claim if fails Refusal(reason) {
+    reason is :no_room or walk.is_reason(reason, sweeps, shape, other => @has(other))
+  }
+
   claim if fails { identical(self, old self) }
   claim if fails :no_room {
     every hole in @holes() { hole.end - hole.start < shape.unpadded_words(@memory) }
@@ -149,6 +156,7 @@ pub fn Scratchpad.allocate(
     if best.layout.covers(word) { @vacant.is_free(word) and not other.layout.covers(word) }
   }
 
+  prove best.layout.end() * @memory.word_bytes <= @memory.words * @memory.word_bytes <= 1 << 56
   array = Array(@next_id, best.layout, best.stalls)
   @vacant.occupy(best.hole_index, best.layout.start_word, best.layout.end_word())
   @arrays[array.id] = array
@@ -163,7 +171,17 @@ inline fn Scratchpad.forecast(
   sweeps: [Sweep],
   max_padding_words: Size,
 ) -> Forecast fails Refusal {
+  claim if succeeds { walk.is_valid(sweeps, shape, other => @has(other)) }
+  claim if fails :no_room { shape.unpadded_words(@memory) > @memory.words }
+  claim if fails Refusal(reason) {
+    reason is :no_room or walk.is_reason(reason, sweeps, shape, other => @has(other))
+  }
+
   row_words = layouts.row_words(shape, @memory) else fail :no_room
+  prove shape.columns * shape.element_bytes
+    <= row_words * @memory.word_bytes
+    <= @memory.words * @memory.word_bytes
+    <= 1 << 56
   walks = walk.check(sweeps, shape, other => @has(other))
   Forecast(walks, row_words, search.useful_paddings(shape, max_padding_words, @memory), @memory)
 }

@@ -264,7 +264,12 @@ test "nothing overflows in the largest memory" {
   expect array.layout.byte_address(rows - 1, columns - 1) == (1 << 55) - 1
 }
 
-test "a refusal's message names the read" {
+test "each refusal says why, and names the read that's at fault" {
+  expect "{Refusal.no_room}" == "no hole is large enough for the array"
+  expect "{Refusal.unknown_array}" == "the array has been freed, or is another scratchpad's"
+  expect "{Refusal.too_many_reads}"
+    == "the sweeps read 2^63 bytes or more, which is too many to count"
+
   reason = Refusal.out_of_bounds(ReadIndex { sweep: 1, read: 2 })
   expect "{reason}" == "read 2 of sweep 1 goes outside its array"
 }

@@ -1,7 +1,7 @@
 // How a caller describes what the processor will read together.
 
 import ./array { Array }
-import ./layout { Count }
+import ./layout { Count, Shape }
 
 // A distance in elements. Negative numbers go up or left.
 pub data Move { down: Int = 0, right: Int = 0 }
@@ -35,3 +35,49 @@ pub fn Read.down_columns(first: Size, count: Count = 1) -> Read {
 
 // The same read, but of an array that has already been placed.
 pub fn Read.in_array(self, array: Array) -> Read { Read { ..self, array } }
+
+// The shape of the array that's read, given the new array's.
+pub spec fn Read.target(self, shape: Shape) -> Shape { @array?.layout.shape else shape }
+
+pub spec fn Read.stays_inside(self, shape: Shape, sweep: Sweep) -> Bool {
+  target = @target(shape)
+  sweep.repeats == 0
+    or (slides_within(
+      @row, @height, @each_step.down, @each_pass.down, target.rows, sweep.steps, sweep.passes,
+    )
+      and slides_within(
+        @column, @width, @each_step.right, @each_pass.right, target.columns, sweep.steps,
+        sweep.passes,
+      ))
+}
+
+// Whether a range is between 0 and `limit` at every step of every pass.
+pub spec fn slides_within(
+  first: Int,
+  size: Int,
+  per_step: Int,
+  per_pass: Int,
+  limit: Int,
+  steps: Int,
+  passes: Int,
+) -> Bool {
+  every pass in 0..passes {
+    every step in 0..steps {
+      0 <= first + pass * per_pass + step * per_step <= limit - size
+    }
+  }
+}
+
+pub spec fn Sweep.total_steps(self) -> Int { @steps * @passes * @repeats }
+
+pub spec fn bytes_per_step(reads: [Read], shape: Shape) -> Int {
+  claim result >= 0
+
+  reads.sum(access => access.height * access.width * access.target(shape).element_bytes)
+}
+
+pub spec fn total_bytes(sweeps: [Sweep], shape: Shape) -> Int {
+  claim result >= 0
+
+  sweeps.sum(sweep => bytes_per_step(sweep.reads, shape) * sweep.total_steps())
+}

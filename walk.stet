@@ -1,12 +1,21 @@
 // Checks a caller's sweeps, and restates them in rows and bytes for the code that counts stalls.
 
+part proofs/walk
+
 import ./array { Array }
 import ./layout { Count, Shape }
 import ./refusal { ReadIndex, Refusal }
-import ./sweep { Move, Read, Sweep }
+import ./sweep { Read, Sweep, bytes_per_step, slides_within, total_bytes }
 
 // A sweep that runs at least one step, and whose reads stay inside their arrays.
-pub data Walk { tracks: List<Track>, steps: Count, passes: Count, repeats: Count }
+pub type Walk {
+  pub readonly tracks: List<Track>,
+  pub readonly steps: Count,
+  pub readonly passes: Count,
+  pub readonly repeats: Count,
+}
+  claim @tracks.size > 0 and are_in_range(@tracks, @steps, @passes)
+  claim @steps * @passes * @repeats <= Int.max_value()
 
 pub fn Walk.total_steps(self) -> Int { @steps * @passes * @repeats }
 
@@ -14,18 +23,70 @@ pub fn Walk.total_steps(self) -> Int { @steps * @passes * @repeats }
 pub data Track { array: Placed?, rows: Span, bytes: Span }
 
 // Where an existing array lies, which also tells it from the others.
-pub data Placed { start_word: Size, pitch_words: Int }
+pub data Placed { start_word: Size, pitch_words: Int } where pitch_words >= 1
+
+// A move that stays inside an array.
+pub type Distance = Int where -(1 << 56) <= it <= 1 << 56
 
 // A range that slides along one axis of an array.
-pub data Span { first: Size, size: Count, per_step: Int, per_pass: Int }
+pub data Span { first: Size, size: Count, per_step: Distance, per_pass: Distance }
 
-pub fn Span.start_at(self, pass: Int, step: Int) -> Int {
+pub spec fn Span.is_within(self, limit: Int, steps: Int, passes: Int) -> Bool {
+  slides_within(@first, @size, @per_step, @per_pass, limit, steps, passes)
+}
+
+// Whether its rows and bytes are numbered by Sizes at every step.
+pub spec fn Track.is_in_range(self, steps: Int, passes: Int) -> Bool {
+  @rows.is_within(1 << 56, steps, passes) and @bytes.is_within(1 << 56, steps, passes)
+}
+
+pub spec fn are_in_range(tracks: [Track], steps: Int, passes: Int) -> Bool {
+  every track in tracks { track.is_in_range(steps, passes) }
+}
+
+pub inline fn Span.start_at(self, pass: Int, step: Int) -> Int {
   @first + pass * @per_pass + step * @per_step
+}
+
+// Whether a request's reads are all of arrays that exist, stay inside them, and can be counted.
+pub spec fn is_valid(sweeps: [Sweep], shape: Shape, exists: fn(Array) -> Bool) -> Bool {
+  total_bytes(sweeps, shape) <= Int.max_value() and every sweep in sweeps {
+    every access in sweep.reads {
+      is_known(access, exists) and access.stays_inside(shape, sweep)
+    }
+  }
+}
+
+pub spec fn is_known(access: Read, exists: fn(Array) -> Bool) -> Bool {
+  if access.array is some(array) { exists(array) } else { true }
+}
+
+// Whether a refusal says something true of a request's sweeps.
+pub spec fn is_reason(
+  reason: Refusal,
+  sweeps: [Sweep],
+  shape: Shape,
+  exists: fn(Array) -> Bool,
+) -> Bool {
+  match reason {
+    :no_room => false
+    :unknown_array => any sweep in sweeps {
+      any access in sweep.reads { not is_known(access, exists) }
+    }
+    :out_of_bounds(at) => at.sweep < sweeps.size
+      and at.read < sweeps[at.sweep].reads.size
+      and not sweeps[at.sweep].reads[at.read].stays_inside(shape, sweeps[at.sweep])
+    :too_many_reads => total_bytes(sweeps, shape) > Int.max_value()
+  }
 }
 
 // Restates the sweeps of a new array, whose shape must be no larger than the memory. The bytes that
 // they read in all have to fit an Int, and then so does any count of their words, banks or stalls.
 pub fn check(sweeps: [Sweep], shape: Shape, exists: fn(Array) -> Bool) -> List<Walk> fails Refusal {
+  proved require shape.has_addresses()
+  claim succeeds == is_valid(sweeps, shape, exists)
+  claim if fails Refusal(reason) { is_reason(reason, sweeps, shape, exists) }
+
   // A run of reads is refused just when one of them would be, but it can't say which came first.
   restate(sweeps, shape, exists, by_runs: true) catch _ {
     restate(sweeps, shape, exists, by_runs: false)
@@ -34,12 +95,38 @@ pub fn check(sweeps: [Sweep], shape: Shape, exists: fn(Array) -> Bool) -> List<W
 
 fn restate(sweeps: [Sweep], shape: Shape, exists: fn(Array) -> Bool, by_runs: Bool) -> List<Walk>
     fails Refusal {
-  var walks = List<Walk>(), total_bytes = 0
+  proved require shape.has_addresses()
+  claim if succeeds { is_valid(sweeps, shape, exists) }
+  claim if fails Refusal(reason) { by_runs or is_reason(reason, sweeps, shape, exists) }
+
+  var walks = List<Walk>(), all_bytes = 0
   for sweep_index, sweep in sweeps {
+    invariant all_bytes == total_bytes(sweeps[..sweep_index], shape)
+    invariant every done in sweeps[..sweep_index] {
+      every access in done.reads {
+        is_known(access, exists) and access.stays_inside(shape, done)
+      }
+    }
+
+    spec earlier_bytes = all_bytes
+    proof sweep_adds_bytes(sweeps, sweep_index, shape)
     var tracks = List<Track>(), next: Size = 0
     while next < sweep.reads.size {
+      invariant next <= sweep.reads.size
+      invariant all_bytes
+        == earlier_bytes + bytes_per_step(sweep.reads[..next], shape) * sweep.total_steps()
+      invariant every access in sweep.reads[..next] {
+        is_known(access, exists) and access.stays_inside(shape, sweep)
+      }
+
+      invariant are_in_range(tracks, sweep.steps, sweep.passes)
+      invariant tracks.is_empty() or 1 <= sweep.total_steps() <= Int.max_value()
+      decreases sweep.reads.size - next
+
       first = next
       next = if by_runs { end_of_run(sweep.reads, first) } else { first + 1 }
+      prove is_run(sweep.reads[first..next])
+      proof run_adds_bytes(sweep, first, next, shape)
 
       access = sweep.reads[first]
       if access.array is some(array) and not exists(array) { fail :unknown_array }
@@ -47,10 +134,11 @@ fn restate(sweeps: [Sweep], shape: Shape, exists: fn(Array) -> Bool, by_runs: Bo
 
       track = track_of(access, sweep.reads[next - 1], access.array?.layout.shape else shape, sweep)
         else fail :out_of_bounds(ReadIndex { sweep: sweep_index, read: first })
+      proof run_stays_inside(sweep.reads[first..next], shape, sweep)
 
       bytes = bytes_read(track, sweep) else fail :too_many_reads
-      total_bytes = total_bytes.checked_add(bytes) else fail :too_many_reads
-      add_track(edit tracks, track)
+      all_bytes = all_bytes.checked_add(bytes) else fail :too_many_reads
+      add_track(edit tracks, track, proof_only(sweep))
     }
 
     if tracks.is_empty() { continue }
@@ -62,13 +150,29 @@ fn restate(sweeps: [Sweep], shape: Shape, exists: fn(Array) -> Bool, by_runs: Bo
 
 // A run is reads that make a block, and are listed a row at a time, from left to right.
 fn end_of_run(reads: [Read], first: Size) -> Size {
-  var end: Size = first + 1
-  while end < reads.size and is_right_of(reads[end], reads[end - 1]) { end += 1 }
+  require first < reads.size
+  claim first < result <= reads.size and is_run(reads[first..result])
 
+  var end: Size = first + 1
+  while end < reads.size and is_right_of(reads[end], reads[end - 1]) {
+    invariant first < end <= reads.size and is_row(reads, first, end)
+
+    end += 1
+  }
+
+  proof row_is_run(reads, first, end)
   per_row = end - first
   for next in first + per_row..reads.size {
+    invariant first + per_row <= end <= next < end + per_row
+    invariant is_run(reads[first..end]) and is_row(reads, end - per_row, end)
+    invariant reads[end - per_row].column == reads[first].column
+    invariant every at in end..next { is_below(reads[at], reads[at - per_row]) }
+
     if not is_below(reads[next], reads[next - per_row]) { break }
-    if next + 1 == end + per_row { end = next + 1 }
+    if next + 1 == end + per_row {
+      proof row_extends_run(reads, first, end, per_row)
+      end = next + 1
+    }
   }
 
   end
@@ -99,11 +203,21 @@ inline fn moves_with(access: Read, other: Read) -> Bool {
 const tracks_to_look_back = 4
 
 // Adds a track, which takes in any earlier ones that it makes a block with.
-fn add_track(edit tracks: List<Track>, track: Track) {
+fn add_track(edit tracks: List<Track>, track: Track, sweep: ProofOnly<Sweep>) {
+  proved require sweep.steps > 0, sweep.passes > 0
+  proved require are_in_range(tracks, sweep.steps, sweep.passes),
+    track.is_in_range(sweep.steps, sweep.passes)
+  claim are_in_range(tracks, sweep.steps, sweep.passes)
+
   var whole = track, at = tracks.size
   while at > max(tracks.size - tracks_to_look_back, 0) {
+    invariant at <= tracks.size
+    invariant are_in_range(tracks, sweep.steps, sweep.passes)
+      and whole.is_in_range(sweep.steps, sweep.passes)
+    decreases (tracks.size, at)
+
     at -= 1
-    if whole.take_in(tracks[at]) {
+    if whole.take_in(tracks[at], sweep) {
       _ = tracks.remove(at)
       at = tracks.size
     }
@@ -113,7 +227,14 @@ fn add_track(edit tracks: List<Track>, track: Track) {
 }
 
 // Grows over a track that's just above this one or just to its left, and says whether it did.
-fn Track.take_in(edit self, earlier: Track) -> Bool {
+fn Track.take_in(edit self, earlier: Track, sweep: ProofOnly<Sweep>) -> Bool {
+  proved require sweep.steps > 0, sweep.passes > 0
+  proved require @is_in_range(sweep.steps, sweep.passes),
+    earlier.is_in_range(sweep.steps, sweep.passes)
+  claim @is_in_range(sweep.steps, sweep.passes)
+
+  prove @rows.first + 0 * @rows.per_pass + 0 * @rows.per_step + @rows.size <= 1 << 56
+  prove @bytes.first + 0 * @bytes.per_pass + 0 * @bytes.per_step + @bytes.size <= 1 << 56
   if earlier.rows.leads_into(@rows) and earlier.bytes == @bytes and earlier.array == @array {
     @rows = Span { ..earlier.rows, size: earlier.rows.size + @rows.size }
   } else if earlier.bytes.leads_into(@bytes) and earlier.rows == @rows and earlier.array == @array {
@@ -131,44 +252,65 @@ fn Span.leads_into(self, next: Span) -> Bool {
 
 // Restates the run of reads from `access` to `last`, or returns none if it ever leaves its array.
 fn track_of(access: Read, last: Read, shape: Shape, sweep: Sweep) -> Track? {
-  // A move that's never made may be of any size, so it's dropped before it's multiplied.
-  step = if sweep.steps > 1 { access.each_step } else { Move {} }
-  pass = if sweep.passes > 1 { access.each_pass } else { Move {} }
-  rows = Span {
-    first: access.row,
-    size: try Count.of(last.row + last.height - access.row),
-    per_step: step.down,
-    per_pass: pass.down,
+  proved require shape.has_addresses(), sweep.steps > 0, sweep.passes > 0
+  proved require access.row < last.row + last.height, access.column < last.column + last.width
+  claim (result is not none) == block_stays_inside(access, last, shape, sweep)
+  claim if result is some(track) {
+    track.is_in_range(sweep.steps, sweep.passes)
+      and track.rows.size == last.row + last.height - access.row
+      and track.bytes.size == (last.column + last.width - access.column) * shape.element_bytes
   }
 
-  columns = Span {
-    first: access.column,
-    size: try Count.of(last.column + last.width - access.column),
-    per_step: step.right,
-    per_pass: pass.right,
-  }
-
-  if not rows.stays_within(shape.rows, sweep) { return none }
-  if not columns.stays_within(shape.columns, sweep) { return none }
+  (step, pass) = (access.each_step, access.each_pass)
+  height = last.row + last.height - access.row
+  width = last.column + last.width - access.column
+  rows = try span_of(access.row, height, step.down, pass.down, shape.rows, sweep)
+  columns = try span_of(access.column, width, step.right, pass.right, shape.columns, sweep)
   array = access.array.map(placed => {
     Placed { start_word: placed.layout.start_word, pitch_words: placed.layout.pitch_words() }
   })
 
+  proof scaled_stays_within(columns, shape.columns, shape.element_bytes, sweep.steps, sweep.passes)
   Track { array, rows, bytes: columns.scaled(shape.element_bytes) }
 }
 
-fn Span.stays_within(self, limit: Count, sweep: Sweep) -> Bool {
-  by_steps = @per_step.checked_mul(sweep.steps - 1) else return false
-  by_passes = @per_pass.checked_mul(sweep.passes - 1) else return false
+// Returns none unless the range is between 0 and `limit` at every step.
+inline fn span_of(
+  first: Size,
+  size: Int,
+  each_step: Int,
+  each_pass: Int,
+  limit: Count,
+  sweep: Sweep,
+) -> Span? {
+  proved require 1 <= size <= 1 << 57, sweep.steps > 0, sweep.passes > 0
+  claim (result is not none)
+    == slides_within(first, size, each_step, each_pass, limit, sweep.steps, sweep.passes)
+  claim if result is some(span) {
+    span.size == size
+      and span.first + size <= limit
+      and -limit <= span.per_step <= limit
+      and -limit <= span.per_pass <= limit
+      and span.is_within(limit, sweep.steps, sweep.passes)
+  }
+
+  // A move that's never made may be of any size, so it's dropped.
+  per_step = if sweep.steps > 1 { each_step } else { 0 }
+  per_pass = if sweep.passes > 1 { each_pass } else { 0 }
+  proof corners_decide(first, size, each_step, each_pass, limit, sweep.steps, sweep.passes)
+  proof corners_decide(first, size, per_step, per_pass, limit, sweep.steps, sweep.passes)
+  by_steps = try per_step.checked_mul(sweep.steps - 1)
+  by_passes = try per_pass.checked_mul(sweep.passes - 1)
 
   // The passes have the room that the steps leave on each side.
-  (back, ahead) = (-@first, limit - @first - @size)
-  ahead >= 0
+  (back, ahead) = (-first, limit - first - size)
+  is_within = ahead >= 0
     and back <= by_steps <= ahead
     and back - min(by_steps, 0) <= by_passes <= ahead - max(by_steps, 0)
+  if is_within { Span { first, size, per_step, per_pass } } else { none }
 }
 
-fn Span.scaled(self, factor: Count) -> Span {
+inline fn Span.scaled(self, factor: Count) -> Span {
   Span {
     first: @first * factor,
     size: @size * factor,
@@ -178,7 +320,17 @@ fn Span.scaled(self, factor: Count) -> Span {
 }
 
 fn bytes_read(track: Track, sweep: Sweep) -> Int? {
-  var bytes = track.rows.size * track.bytes.size
-  for times in [sweep.steps, sweep.passes, sweep.repeats] { bytes = try bytes.checked_mul(times) }
-  bytes
+  proved require sweep.steps > 0, sweep.passes > 0, sweep.repeats > 0
+  spec exact = track.rows.size * track.bytes.size * sweep.total_steps()
+
+  claim if result is some(bytes) {
+    bytes == exact and 1 <= sweep.total_steps() <= bytes
+  } else {
+    exact > Int.max_value()
+  }
+
+  per_step = try track.rows.size.checked_mul(track.bytes.size)
+  per_pass = try per_step.checked_mul(sweep.steps)
+  once = try per_pass.checked_mul(sweep.passes)
+  once.checked_mul(sweep.repeats)
 }

@@ -1,3 +1,5 @@
+import ./sweep { Move }
+
 const shape = Shape { rows: 4, columns: 6, element_bytes: 2 }
 
 fn checked(access: Read, steps: Size, passes: Size = 1) -> List<Walk> {
@@ -32,6 +34,11 @@ test "a huge move matters only if it's made" {
   leap = Read { each_step: Move { right: far }, each_pass: Move { down: far } }
   expect checked(leap, 1, 1).size == 1
   expect checked(leap, 1 << 56, 1 << 56) fails :out_of_bounds(_)
+}
+
+test "a huge step is refused without overflowing" {
+  leap = Read { each_step: Move { right: each(Int.min_value(), Int.max_value()) } }
+  expect checked(leap, each(2, 3, 1 << 56)) fails :out_of_bounds(_)
 }
 
 test "a sweep with no steps reads nothing" {
