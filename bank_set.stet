@@ -1,9 +1,14 @@
 // Sets of banks, in which bit n stands for bank n.
 
+must only panic explicitly
+
 import ./layout { BankCount, max_banks }
 
 pub type BankSet = u64
 pub type Bank = Int where 0 <= it < max_banks
+
+// Whether a memory with this many banks has all of those in the set.
+pub spec fn is_of(set: BankSet, banks: BankCount) -> Bool { set < 1 << banks }
 
 // The banks that hold the first `words` words of the memory.
 pub fn of_first_words(words: Int, banks: BankCount) -> BankSet {
@@ -15,15 +20,20 @@ pub fn of_first_words(words: Int, banks: BankCount) -> BankSet {
 // Moves each bank of a set further on, going round from the last bank to the first.
 pub fn rotated(set: BankSet, by: Bank, banks: BankCount) -> BankSet {
   require by < banks
+  claim is_of(result, banks)
 
   // The right shift is in two parts, since it's 64 bits in all when `by` is 0.
   ((set <<% by) | ((set >> 1) >> (banks - 1 - by))) & of_first_words(banks, banks)
 }
 
 // Visits the banks of a set, lowest first.
-pub fn for_each(set: BankSet, visit: fn(Bank)) {
+pub inline fn for_each(set: BankSet, visit: fn(Bank)) {
   var left = set
   while left != 0 {
+    invariant left <= set
+    decreases left
+
+    prove u64(1) << left.trailing_zeros() <= set
     visit(left.trailing_zeros())
     left &= left - 1
   }

@@ -65,6 +65,7 @@ pub fn Scratchpad.allocate(
   sweeps: [Sweep] = [],
   max_padding_words: Size = 0,
 ) -> Array fails Refusal {
+  claim terminates
   claim succeeds
     == (walk.is_valid(sweeps, shape, other => (old self).has(other))
       and any hole in (old self).holes() { hole.end - hole.start >= shape.unpadded_words(@memory) })
@@ -239,6 +240,7 @@ proof fn exact_everywhere(forecast: Forecast, shape: Shape, sweeps: [Sweep], pla
 
 // Gives an array's words back, with its padding.
 pub fn Scratchpad.free(edit self, array: Array) fails Refusal {
+  claim terminates
   claim succeeds == (old self).has(array)
   claim if fails { identical(self, old self) }
   claim every other: Array { @has(other) == ((old self).has(other) and other != array) }

@@ -1,5 +1,5 @@
 import random
-import ./layout { Shape }
+import ./layout { Memory, Shape }
 import ./model
 import ./samples
 import ./sweep { Move, Read, Sweep }
@@ -44,6 +44,7 @@ test "tracks that take huge steps may first meet after many passes" {
   behind = Read { each_step: Move { right: leap + 1 }, each_pass: Move { right: 1 } }
   shape = Shape { rows: 1, columns: 1 << 56, element_bytes: 1 }
   walk = check([Sweep { reads: [ahead, behind], steps: 2, passes }], shape, _ => true)[0]
-  grid = Grid { banks: 4, word_bytes: 1, word_shift: 0 }
+  grid = Grid.of(Memory { words: 1 << 56, banks: 4, word_bytes: 1 })
+    else panic("those are powers of two")
   expect count(walk.tracks[0], walk.tracks[1], walk, grid) == 2
 }

@@ -1,5 +1,7 @@
 // Checks a caller's sweeps, and restates them in rows and bytes for the code that counts stalls.
 
+must only panic explicitly
+
 part proofs/walk
 
 import ./array { Array }
@@ -44,7 +46,42 @@ pub spec fn are_in_range(tracks: [Track], steps: Int, passes: Int) -> Bool {
   every track in tracks { track.is_in_range(steps, passes) }
 }
 
-pub inline fn Span.start_at(self, pass: Int, step: Int) -> Int {
+pub proof fn Track.is_in_range_at(self, pass: Int, step: Int) {
+  require pass >= 0, step >= 0, @is_in_range(step + 1, pass + 1)
+  claim @rows.is_in_range_at(pass, step) and @bytes.is_in_range_at(pass, step)
+
+  is_within_at(
+    @rows.first,
+    @rows.size,
+    @rows.per_step,
+    @rows.per_pass,
+    1 << 56,
+    step + 1,
+    pass + 1,
+    0,
+    pass,
+  )
+  is_within_at(
+    @bytes.first,
+    @bytes.size,
+    @bytes.per_step,
+    @bytes.per_pass,
+    1 << 56,
+    step + 1,
+    pass + 1,
+    0,
+    pass,
+  )
+}
+
+pub spec fn Span.is_in_range_at(self, pass: Int, step: Int) -> Bool {
+  0 <= @first + pass * @per_pass <= 1 << 56
+    and 0 <= @first + pass * @per_pass + step * @per_step <= (1 << 56) - @size
+}
+
+pub fn Span.start_at(self, pass: Int, step: Int) -> Int {
+  proved require @is_in_range_at(pass, step)
+
   @first + pass * @per_pass + step * @per_step
 }
 
