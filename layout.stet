@@ -1,5 +1,7 @@
 // The memory, the shape of an array, and where an array's elements lie.
 
+must only panic explicitly
+
 pub type Count = Size where it >= 1
 
 // A set of banks is kept in the bits of a u64.
@@ -39,7 +41,11 @@ pub data Layout {
   start_word: Size,
   row_words: Count,
   padding_words: Size,  // These follow each row but the last.
-} where shape.columns * shape.element_bytes <= row_words * word_bytes
+}
+  where shape.columns * shape.element_bytes <= row_words * word_bytes,
+    // Every address is an Int. The first of these keeps the second within 128 bits.
+    start_word + shape.rows * (row_words + padding_words) <= Int.max_value(),
+    (start_word + shape.rows * (row_words + padding_words)) * word_bytes <= Int.max_value()
 
 // The distance from the start of one row to the start of the next.
 pub fn Layout.pitch_words(self) -> Int { @row_words + @padding_words }

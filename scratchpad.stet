@@ -8,7 +8,7 @@ import ./holes { Holes }
 import ./layout as layouts
 import ./refusal
 import ./search
-import ./stepping
+import ./stepping { Site, site_of }
 import ./sweep
 import ./walk
 
@@ -92,10 +92,10 @@ pub fn Scratchpad.allocate(
   // That the forecast is exact is only tested. All else about the stalls follows from that.
   claim if succeeds and (old self).forecast(shape, sweeps, max_padding_words) returns forecast {
     if is_exact(forecast, shape, sweeps) {
-      result.stalls == stepping.stalls(sweeps, result.layout, @memory.banks)
+      result.stalls == stepping.stalls(sweeps, site_of(result.layout), @memory)
         and every rival: Layout {
           if (old self).could_place(rival, shape, max_padding_words) {
-            is_as_good(result, rival, stepping.stalls(sweeps, rival, @memory.banks))
+            is_as_good(result, rival, stepping.stalls(sweeps, site_of(rival), @memory))
           }
         }
     }
@@ -118,6 +118,13 @@ pub fn Scratchpad.allocate(
   }
 
   forecast = @forecast(shape, sweeps, max_padding_words)
+  prove shape.rows * forecast.row_words * @memory.word_bytes
+    <= @memory.words * @memory.word_bytes
+    <= 1 << 56
+  prove every hole in @vacant.list {
+    hole.end * @memory.word_bytes <= @memory.words * @memory.word_bytes
+  }
+
   unpadded = Layout {
     shape,
     word_bytes: @memory.word_bytes,
@@ -128,7 +135,7 @@ pub fn Scratchpad.allocate(
 
   best = search.best_placement(unpadded, forecast, @vacant) else fail :no_room
   prove if is_exact(forecast, shape, sweeps) {
-    best.stalls == stepping.stalls(sweeps, best.layout, @memory.banks)
+    best.stalls == stepping.stalls(sweeps, site_of(best.layout), @memory)
   } by {
     exact_everywhere(forecast, shape, sweeps, best.layout)
   }
@@ -136,7 +143,7 @@ pub fn Scratchpad.allocate(
   prove every rival: Layout {
     if is_exact(forecast, shape, sweeps) and @could_place(rival, shape, max_padding_words) {
       best.is_no_worse(
-        stepping.stalls(sweeps, rival, @memory.banks),
+        stepping.stalls(sweeps, site_of(rival), @memory),
         rival.padding_words,
         rival.start_word,
       )
@@ -206,36 +213,35 @@ spec fn is_as_good(array: Array, rival: Layout, rival_stalls: Int) -> Bool {
 
 // Whether each of a forecast's counts is the one from stepping through the sweeps.
 spec fn is_exact(forecast: Forecast, shape: Shape, sweeps: [Sweep]) -> Bool {
-  Memory { banks, word_bytes, .. } = forecast.memory
-  row_words = forecast.row_words
-  if shape.columns * shape.element_bytes > row_words * word_bytes { return false }
-  every padding_words in 0..forecast.paddings {
-    every start_word in 0..banks {
-      forecast.stalls(padding_words, start_word) == stepping.stalls(
-        sweeps,
-        Layout { shape, word_bytes, start_word, row_words, padding_words },
-        banks,
-      )
+  every padding in 0..forecast.paddings {
+    every bank in 0..forecast.memory.banks {
+      spec site = Site { shape, start_word: bank, pitch_words: forecast.row_words + padding }
+      forecast.stalls(padding, bank) == stepping.stalls(sweeps, site, forecast.memory)
     }
   }
 }
 
 proof fn exact_everywhere(forecast: Forecast, shape: Shape, sweeps: [Sweep], placed: Layout) {
   require is_exact(forecast, shape, sweeps)
-  require placed.shape == shape,
-    placed.word_bytes == forecast.memory.word_bytes,
-    placed.row_words == forecast.row_words
+  require placed.shape == shape, placed.row_words == forecast.row_words
   require placed.padding_words % forecast.memory.banks < forecast.paddings
-  claim forecast.stalls_of(placed) == stepping.stalls(sweeps, placed, forecast.memory.banks)
+  claim forecast.stalls_of(placed) == stepping.stalls(sweeps, site_of(placed), forecast.memory)
 
   banks = forecast.memory.banks
-  first = Layout {
-    ..placed,
+  first = Site {
+    shape,
     start_word: placed.start_word % banks,
-    padding_words: placed.padding_words % banks,
+    pitch_words: placed.row_words + placed.padding_words % banks,
   }
 
-  stepping.rotation_keeps_stalls(sweeps, placed, first, banks)
+  stepping.rotation_keeps_stalls(
+    sweeps,
+    site_of(placed),
+    first,
+    forecast.memory,
+    placed.start_word / banks,
+    placed.padding_words / banks,
+  )
 }
 
 // Gives an array's words back, with its padding.

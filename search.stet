@@ -1,5 +1,7 @@
 // Chooses a start and a padding among the holes.
 
+must only panic explicitly
+
 import ./bank_set { Bank }
 import ./forecast { Forecast }
 import ./holes { Holes }
@@ -17,6 +19,7 @@ pub fn useful_paddings(shape: Shape, max_padding_words: Size, memory: Memory) ->
 // `unpadded` with another start and one of the forecast's paddings.
 pub fn best_placement(unpadded: Layout, forecast: Forecast, vacant: Holes) -> Placement? {
   require unpadded.padding_words == 0
+  proved require are_addressed(unpadded, vacant)
   claim (result is none) == not has_room(unpadded, 0, vacant)
   claim if result is some(found) { found.is_allowed(unpadded, forecast, vacant) }
   claim every padding in 0..forecast.paddings {
@@ -77,6 +80,7 @@ pub fn best_placement(unpadded: Layout, forecast: Forecast, vacant: Holes) -> Pl
 // Returns the lowest of the starts with the fewest stalls, or none if no hole is large enough.
 fn best_start(unpadded: Layout, padding: Bank, forecast: Forecast, vacant: Holes) -> Placement? {
   require padding < forecast.paddings
+  proved require are_addressed(unpadded, vacant)
   claim if result is some(found) {
     found.is_allowed(unpadded, forecast, vacant) and found.layout.padding_words == padding
   }
@@ -84,6 +88,7 @@ fn best_start(unpadded: Layout, padding: Bank, forecast: Forecast, vacant: Holes
   claim (result is none) == not has_room(unpadded, padding, vacant)
   claim is_unbeaten(result, padding, unpadded, forecast, vacant)
 
+  proof has_valid_layouts(unpadded, padding)
   padded = Layout { ..unpadded, padding_words: padding }
   size = padded.words()
   prove size == words_with(unpadded, padding)
@@ -136,7 +141,26 @@ fn best_start(unpadded: Layout, padding: Bank, forecast: Forecast, vacant: Holes
     }
   }
 
+  prove best_word * unpadded.word_bytes
+    <= vacant.list[best_hole].end * unpadded.word_bytes
+    <= 1 << 56
   Placement { layout: Layout { ..padded, start_word: best_word }, hole_index: best_hole, stalls }
+}
+
+// Whether the bytes of the array and of the holes all have addresses.
+pub spec fn are_addressed(unpadded: Layout, vacant: Holes) -> Bool {
+  unpadded.start_word == 0
+    and unpadded.shape.rows * unpadded.row_words * unpadded.word_bytes <= 1 << 56
+    and every hole in vacant.list { hole.end * unpadded.word_bytes <= 1 << 56 }
+}
+
+// A padded array may not fit the memory, but its size still fits an Int.
+proof fn has_valid_layouts(unpadded: Layout, padding: Bank) {
+  require unpadded.shape.rows * unpadded.row_words * unpadded.word_bytes <= 1 << 56
+  claim unpadded.shape.rows * (unpadded.row_words + padding) * unpadded.word_bytes <= 1 << 62
+
+  prove unpadded.shape.rows * unpadded.word_bytes <= 1 << 56
+  prove unpadded.shape.rows * unpadded.word_bytes * padding <= 63 << 56
 }
 
 pub spec fn words_with(unpadded: Layout, padding: Int) -> Int {

@@ -1,41 +1,52 @@
 // The stalls that stepping through the reads counts, for claims. None of this is ever built.
 
 import ./array { Array }
-import ./layout { BankCount, Count, Layout, Shape }
+import ./layout { Count, Layout, Memory, Shape }
 import ./sweep { Sweep }
 
-// A word of an array, or of the new one if that's none. Rows begin on word boundaries and arrays
-// don't overlap, so these are different words of the memory just when they differ.
-pub spec data Word { array: Array?, row: Int, index: Int }
+// Where an array's rows would begin, whether or not it would fit there.
+pub spec data Site { shape: Shape, start_word: Int, pitch_words: Int }
 
-pub spec fn stalls(sweeps: [Sweep], placed: Layout, banks: BankCount) -> Int {
-  sweeps.sum(sweep => sweep.repeats * in_sweep(sweep, placed, banks))
-}
-
-spec fn in_sweep(sweep: Sweep, placed: Layout, banks: BankCount) -> Int {
-  range_list(0, sweep.passes).sum(pass => in_pass(sweep, pass, placed, banks))
-}
-
-spec fn in_pass(sweep: Sweep, pass: Int, placed: Layout, banks: BankCount) -> Int {
-  range_list(0, sweep.steps).sum(step => {
-    in_step(words_at(sweep, pass, step, placed.shape, placed.word_bytes), placed, banks)
-  })
-}
-
-spec fn in_step(words: [Word], placed: Layout, banks: BankCount) -> Int {
-  range_list(0, words.size).count(at => is_stall(words, at, placed, banks))
-}
-
-// A word stalls if it's new to its step, and an earlier one is in the same bank.
-spec fn is_stall(words: [Word], at: Int, placed: Layout, banks: BankCount) -> Bool {
-  0 <= at < words.size and not words[..at].has(words[at]) and any earlier in 0..at {
-    words[earlier].bank(placed, banks) == words[at].bank(placed, banks)
+pub spec fn site_of(placed: Layout) -> Site {
+  Site {
+    shape: placed.shape,
+    start_word: placed.start_word,
+    pitch_words: placed.row_words + placed.padding_words,
   }
 }
 
-spec fn Word.bank(self, placed: Layout, banks: BankCount) -> Int {
-  target = @array?.layout else placed
-  (target.start_word + @row * (target.row_words + target.padding_words) + @index).floor_mod(banks)
+// A word of an array, or of the new one if that's none. Rows begin on word boundaries and arrays
+// don't overlap, so these are different words of the memory just when they differ.
+spec data Word { array: Array?, row: Int, index: Int }
+
+pub spec fn stalls(sweeps: [Sweep], placed: Site, memory: Memory) -> Int {
+  sweeps.sum(sweep => sweep.repeats * in_sweep(sweep, placed, memory))
+}
+
+spec fn in_sweep(sweep: Sweep, placed: Site, memory: Memory) -> Int {
+  range_list(0, sweep.passes).sum(pass => in_pass(sweep, pass, placed, memory))
+}
+
+spec fn in_pass(sweep: Sweep, pass: Int, placed: Site, memory: Memory) -> Int {
+  range_list(0, sweep.steps).sum(step => {
+    in_step(words_at(sweep, pass, step, placed.shape, memory.word_bytes), placed, memory)
+  })
+}
+
+spec fn in_step(words: [Word], placed: Site, memory: Memory) -> Int {
+  range_list(0, words.size).count(at => is_stall(words, at, placed, memory))
+}
+
+// A word stalls if it's new to its step, and an earlier one is in the same bank.
+spec fn is_stall(words: [Word], at: Int, placed: Site, memory: Memory) -> Bool {
+  0 <= at < words.size and not words[..at].has(words[at]) and any earlier in 0..at {
+    words[earlier].bank(placed, memory) == words[at].bank(placed, memory)
+  }
+}
+
+spec fn Word.bank(self, placed: Site, memory: Memory) -> Int {
+  site = if @array is some(array) { site_of(array.layout) } else { placed }
+  (site.start_word + @row * site.pitch_words + @index).floor_mod(memory.banks)
 }
 
 spec fn words_at(sweep: Sweep, pass: Int, step: Int, shape: Shape, word_bytes: Count) -> [Word] {
@@ -53,40 +64,61 @@ spec fn words_at(sweep: Sweep, pass: Int, step: Int, shape: Shape, word_bytes: C
   })
 }
 
-// Moving the start or the padding by whole rotations of the banks changes no stalls.
-pub proof fn rotation_keeps_stalls(sweeps: [Sweep], a: Layout, b: Layout, banks: BankCount) {
-  require a.shape == b.shape, a.word_bytes == b.word_bytes, a.row_words == b.row_words
-  require b.start_word == a.start_word % banks, b.padding_words == a.padding_words % banks
-  claim stalls(sweeps, a, banks) == stalls(sweeps, b, banks)
+// Moving the start or the pitch by whole rotations of the banks changes no stalls.
+pub proof fn rotation_keeps_stalls(
+  sweeps: [Sweep],
+  a: Site,
+  b: Site,
+  memory: Memory,
+  of_start: Int,
+  of_pitch: Int,
+) {
+  require a.shape == b.shape
+  require a.start_word == b.start_word + of_start * memory.banks
+  require a.pitch_words == b.pitch_words + of_pitch * memory.banks
+  claim stalls(sweeps, a, memory) == stalls(sweeps, b, memory)
 
-  prove every sweep in sweeps { in_sweep(sweep, a, banks) == in_sweep(sweep, b, banks) } by {
+  prove every sweep in sweeps { in_sweep(sweep, a, memory) == in_sweep(sweep, b, memory) } by {
     prove every pass in 0..sweep.passes {
-      in_pass(sweep, pass, a, banks) == in_pass(sweep, pass, b, banks)
+      in_pass(sweep, pass, a, memory) == in_pass(sweep, pass, b, memory)
     } by {
       prove every step in 0..sweep.steps {
-        spec words = words_at(sweep, pass, step, a.shape, a.word_bytes)
-        in_step(words, a, banks) == in_step(words, b, banks)
+        spec words = words_at(sweep, pass, step, a.shape, memory.word_bytes)
+        in_step(words, a, memory) == in_step(words, b, memory)
       } by {
-        rotation_keeps_step(words_at(sweep, pass, step, a.shape, a.word_bytes), a, b, banks)
+        rotation_keeps_step(
+          words_at(sweep, pass, step, a.shape, memory.word_bytes),
+          a,
+          b,
+          memory,
+          of_start,
+          of_pitch,
+        )
       }
     }
   }
 }
 
-proof fn rotation_keeps_step(words: [Word], a: Layout, b: Layout, banks: BankCount) {
-  require a.row_words == b.row_words
-  require b.start_word == a.start_word % banks, b.padding_words == a.padding_words % banks
-  claim in_step(words, a, banks) == in_step(words, b, banks)
+proof fn rotation_keeps_step(
+  words: [Word],
+  a: Site,
+  b: Site,
+  memory: Memory,
+  of_start: Int,
+  of_pitch: Int,
+) {
+  require a.start_word == b.start_word + of_start * memory.banks
+  require a.pitch_words == b.pitch_words + of_pitch * memory.banks
+  claim in_step(words, a, memory) == in_step(words, b, memory)
 
-  prove every word in words { word.bank(a, banks) == word.bank(b, banks) } by {
-    spec address = b.start_word + word.row * (b.row_words + b.padding_words) + word.index
-    spec rotations = a.start_word / banks + word.row * (a.padding_words / banks)
-    prove a.start_word + word.row * (a.row_words + a.padding_words) + word.index
-      == address + rotations * banks
-    prove (address + rotations * banks).floor_mod(banks) == address.floor_mod(banks)
+  prove every word in words { word.bank(a, memory) == word.bank(b, memory) } by {
+    spec address = b.start_word + word.row * b.pitch_words + word.index
+    spec shift = (of_start + word.row * of_pitch) * memory.banks
+    prove a.start_word + word.row * a.pitch_words + word.index == address + shift
+    prove (address + shift).floor_mod(memory.banks) == address.floor_mod(memory.banks)
   }
 
   prove every at in 0..words.size {
-    is_stall(words, at, a, banks) == is_stall(words, at, b, banks)
+    is_stall(words, at, a, memory) == is_stall(words, at, b, memory)
   }
 }
