@@ -17,6 +17,13 @@ pub fn of_first_words(words: Int, banks: BankCount) -> BankSet {
   u64.max_value() >> (max_banks - min(words, banks))
 }
 
+// How many of a memory's banks are in a set.
+pub fn count(set: BankSet, banks: BankCount) -> Int {
+  claim 0 <= result <= banks
+
+  (set & of_first_words(banks, banks)).count_ones()
+}
+
 // Moves each bank of a set further on, going round from the last bank to the first.
 pub fn rotated(set: BankSet, by: Bank, banks: BankCount) -> BankSet {
   require by < banks

@@ -3,7 +3,8 @@
 // The stalls are the different words that are read, less the banks that each block keeps busy, plus
 // one for every bank in which the two meet.
 
-import ./block { Block, count_banks }
+import ./bank_set
+import ./block { Block }
 import ./grid { Grid }
 import ./layout { BankCount, max_banks }
 import ./leg { Leg }
@@ -30,8 +31,11 @@ pub type Chart<n> {
   pub by_start: List<u32> = [],
   headroom: Int = u32.max_value(),  // Any of those counts can grow by this much.
 }
+  claim @grid.banks == n
 
 pub inline fn Chart.new(grid: Grid, row_words: Size, paddings: BankCount) -> Chart<n> {
+  proved require grid.banks == n
+
   Chart { grid, row_words, paddings }
 }
 
@@ -68,7 +72,7 @@ inline fn Chart.take_off_busy_banks(edit self, track: Track, walk: Walk) -> Int 
     if track.array is none and block.rows > 1 {
       block.add_busy(edit @saved, spill, u32(times))
     } else {
-      @constant -= times * count_banks<n>(block.banks(spill, @grid))
+      @constant -= times * bank_set.count(block.banks(spill, @grid), n)
     }
   }
 
@@ -78,8 +82,8 @@ inline fn Chart.take_off_busy_banks(edit self, track: Track, walk: Walk) -> Int 
 inline fn Chart.add_meetings(edit self, from: Track, to: Track, walk: Walk) -> Bool {
   (steps, passes) = leg.split(from, to, walk, @row_words, @grid) else return false
   repeats = u32(walk.repeats)
-  most_at_once = min(steps.from.block.most_words(), steps.to.block.most_words())
-  most = walk.total_steps() * min(most_at_once, n)
+  most_at_once = min(steps.from.block.most_banks(n), steps.to.block.most_banks(n))
+  most = walk.total_steps() * most_at_once
   if most > @headroom { return false }
 
   if from.array is none and to.array is not none {

@@ -128,6 +128,7 @@ fn Forecast.tally(self, padding: Bank) -> List<Stalls>? {
 
 simd fn Forecast.chart<n>(edit self, walks: [Walk], grid: Grid) {
   require @paddings <= n == @memory.banks, @added.is_empty()
+  proved require grid.banks == n
   claim @memory == old @memory and @row_words == old @row_words and @paddings == old @paddings
 
   var chart = Chart<n>.new(grid, @row_words, @paddings)

@@ -41,18 +41,48 @@ pub fn grain(stride: Int, modulus: WordBytes) -> WordBytes {
 
 // The same as period.of_stride, for a modulus that's a power of two.
 pub fn period_of(stride: Int, modulus: WordBytes) -> WordBytes {
+  claim if modulus.is_power_of_two() { result.is_power_of_two() }
+
   modulus >> (stride | modulus).trailing_zeros()
 }
 
 // The same as period.sum, for a period that's a power of two.
 pub inline fn periodic_sum(count: Size, period: WordBytes, term: fn(Place) -> Int) -> Int {
+  proved require period.is_power_of_two()
+  claim every most: Size {
+    if every index in 0..period {
+      if term(index) returns one { 0 <= one <= most }
+    } {
+      0 <= result <= count * most
+    }
+  }
+
   left_over = count & (period - 1)
+  periods = count >> period.trailing_zeros()
+  prove count == periods * period + left_over by { cases period.trailing_zeros() }
+
   var whole = 0, part = 0
   for index in 0..min(period, count) {
+    invariant every most: Size {
+      if every each in 0..period {
+        if term(each) returns one { 0 <= one <= most }
+      } {
+        0 <= whole <= index * most and 0 <= part <= min(index, left_over) * most
+      }
+    }
+
     value = term(index)
     totals.add(edit whole, value)
     totals.add(edit part, value, times: Int(index < left_over))
   }
 
-  totals.sum(totals.product(whole, count >> period.trailing_zeros()), part)
+  prove every most: Size {
+    if 0 <= whole <= period * most and 0 <= part <= left_over * most {
+      0 <= whole * periods + part <= count * most
+    }
+  } by {
+    prove 0 <= whole * periods <= period * most * periods
+  }
+
+  totals.sum(totals.product(whole, periods), part)
 }

@@ -5,7 +5,8 @@
 // in their blocks. So the counts begin with one leg's gaps, and are spread by each of the other
 // three parts in turn. The parts that depend on the pitch come last.
 
-import ./block { Spill, Wheel, count_banks }
+import ./bank_set
+import ./block { Spill, Wheel }
 import ./grid { Grid, max_word_bytes }
 import ./layout { BankCount }
 import ./leg { Leg }
@@ -16,6 +17,8 @@ import ./series
 // of n counts for each padding, with one for each bank that the new array could start in. For two
 // blocks that no placement moves apart, one row is enough, and their meetings are its first count.
 pub simd fn add_by_start<n>(edit table: [u32], level: Leg, other: Leg, repeats: u32, grid: Grid) {
+  proved require grid.banks == n, level.from.block == other.from.block
+
   rounds = level.rounds(grid)
   var totals = [Ring<n>.empty(); series.lengths]
   for extra in 0..series.lengths {
@@ -24,10 +27,11 @@ pub simd fn add_by_start<n>(edit table: [u32], level: Leg, other: Leg, repeats: 
 
   // The level leg's gaps are counted apart for each way that the two blocks can spill.
   var gaps = [[[u32(0); n]; 2]; 2]
-  level.for_each_turn(rounds, grid, turn => {
+  for index in 0..rounds.length {
+    turn = level.turn(index, rounds, grid)
     edit counts = gaps[turn.from_spill][turn.to_spill]
     counts = sum(counts, totals[Int(turn.is_left_over)].rotated(turn.words))
-  })
+  }
 
   var corners = Ring<n>.empty()
   for from_spill in 0..=level.from.block.max_spill {
@@ -42,7 +46,7 @@ pub simd fn add_by_start<n>(edit table: [u32], level: Leg, other: Leg, repeats: 
     if patterns.all(pattern => pattern.is_flat()) {
       add_flat(edit table, patterns, other, from_spill, grid)
     } else {
-      add_spread(edit table, patterns, other, from_spill, level.first_rows(), grid)
+      add_spread(edit table, patterns, other, from_spill, level.first_rows(grid), grid)
     }
   }
 }
@@ -51,6 +55,8 @@ pub simd fn add_by_start<n>(edit table: [u32], level: Leg, other: Leg, repeats: 
 // one block's main term. The two meet when the legs' gaps, each measured from its own block's bank,
 // are the same.
 pub simd fn by_padding<n>(steps: Leg, passes: Leg, paddings: BankCount, grid: Grid) -> [u32; n] {
+  proved require grid.banks == n
+
   legs = [steps.from_main(), passes.from_main()]
 
   // A square that's read by rows and by columns has the same leg twice.
@@ -87,6 +93,8 @@ simd fn add_spread<n>(
   more_rows: Int,
   grid: Grid,
 ) {
+  proved require grid.banks == n, from_spill <= leg.from.block.max_spill
+
   rounds = leg.rounds(grid)
   kinds = series.kinds_of_pitch<n>(rounds)
 
@@ -97,14 +105,15 @@ simd fn add_spread<n>(
   }
 
   var taps = Taps {}
-  leg.for_each_turn(rounds, grid, turn => {
-    if turn.from_spill != leg.from.seen(from_spill) { return }
+  for index in 0..rounds.length {
+    turn = leg.turn(index, rounds, grid)
+    if turn.from_spill != leg.from.seen(from_spill) { continue }
     taps.add(Tap {
       rows: u8(grid.bank_of(turn.rows + more_rows)),
       words: u8(turn.words),
       first_total: u8((turn.to_spill * series.lengths + Int(turn.is_left_over)) * kinds),
     })
-  })
+  }
 
   block = leg.from.block
   banks = block.banks_by_padding<n>(from_spill, grid)
@@ -147,17 +156,20 @@ inline fn add_flat<n>(
   from_spill: Spill,
   grid: Grid,
 ) {
+  proved require grid.banks == n, from_spill <= leg.from.block.max_spill
+
   rounds = leg.rounds(grid)
   var per_bank = 0
-  leg.for_each_turn(rounds, grid, turn => {
+  for index in 0..rounds.length {
+    turn = leg.turn(index, rounds, grid)
     times =
       (rounds.count + Int(turn.is_left_over)) * Int(turn.from_spill == leg.from.seen(from_spill))
     per_bank += times * patterns[turn.to_spill].first()
-  })
+  }
 
   banks = leg.from.block.banks_by_padding<n>(from_spill, grid)
   for padding in 0..table.size / n {
-    added = u32(per_bank * count_banks<n>(banks[padding]))
+    added = u32(per_bank * bank_set.count(banks[padding], n))
     store(edit table, padding * n, sum(load<n>(table, padding * n), [added; n]))
   }
 }
