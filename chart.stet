@@ -3,44 +3,54 @@
 // The stalls are the different words that are read, less the banks that each block keeps busy, plus
 // one for every bank in which the two meet.
 
-import ./bank_set
+must only panic explicitly
+
+import ./bank_set { Bank }
 import ./block { Block }
 import ./grid { Grid }
 import ./layout { BankCount, max_banks }
 import ./leg { Leg }
-import ./meetings
+import ./meetings { max_steps }
+import ./ring { is_ring_size, peak }
 import ./shared_words
+import ./totals
 import ./walk { Track, Walk }
 import ./words
-
-// A walk with more steps than this in all isn't charted. Meetings are counted in 32 bits, and some
-// counts on the way are up to three times the steps.
-const max_steps = 1 << 30
 
 // This is for a memory of n banks.
 pub type Chart<n> {
   grid: Grid,
   row_words: Size,
-  paddings: BankCount,
+  pub readonly paddings: BankCount,
 
   // What no placement changes, and what each padding takes off that.
   constant: Int = 0,
   saved: [Int; n] = [0; n],
 
   // What each start adds. It's a row of n counts for each padding, or empty if they'd all be 0.
-  pub by_start: List<u32> = [],
+  pub readonly by_start: List<u32> = [],
   headroom: Int = u32.max_value(),  // Any of those counts can grow by this much.
 }
-  claim @grid.banks == n
+  claim is_ring_size(n) and @paddings <= @grid.banks == n
+  claim @by_start.is_empty() or @by_start.size == @paddings * n
+  claim 0 <= @headroom <= u32.max_value() - peak(@by_start)
+  claim every method { @paddings == old @paddings }
 
 pub inline fn Chart.new(grid: Grid, row_words: Size, paddings: BankCount) -> Chart<n> {
-  proved require grid.banks == n
+  proved require is_ring_size(n), paddings <= grid.banks == n
+  claim result.paddings == paddings
 
   Chart { grid, row_words, paddings }
 }
 
 // The stalls with this padding, apart from those in `by_start`.
-pub fn Chart.base(self, padding: Int) -> Int { @constant - @saved[padding] }
+pub fn Chart.base(self, padding: Bank) -> Int {
+  require padding < n
+
+  totals.difference(@constant, @saved[padding])
+}
+
+pub inline fn Chart.into_by_start(take self) -> List<u32> { take @by_start }
 
 // Adds a walk's stalls, or returns false if it can't be charted.
 pub inline fn Chart.add(edit self, walk: Walk) -> Bool {
@@ -51,39 +61,48 @@ pub inline fn Chart.add(edit self, walk: Walk) -> Bool {
   }
 
   var words_read = 0
-  for track in walk.tracks { words_read += @take_off_busy_banks(track, walk) }
+  for track in walk.tracks {
+    totals.add(edit words_read, @take_off_busy_banks(track, walk))
+  }
+
   if walk.tracks is [a, b] and a.array == b.array {
     words_read = match shared_words.count(a, b, walk, @grid) {
-      some(twice) => words_read - twice
+      some(twice) => totals.difference(words_read, twice)
       none => words.count(walk, @grid.word_bytes)
     }
   }
 
-  @constant += words_read
+  totals.add(edit @constant, words_read)
   true
 }
 
 // Takes off the banks that a track keeps busy, and returns the words that it reads.
 inline fn Chart.take_off_busy_banks(edit self, track: Track, walk: Walk) -> Int {
+  proved require walk.total_steps() <= max_steps
+
   block = Block(track, @row_words, @grid)
-  spills = block.count_spills(track, walk, @grid) * walk.repeats
+  once = block.count_spills(track, walk, @grid)
+  prove 0 <= once * walk.repeats <= walk.total_steps()
+  spills = once * walk.repeats
   for spill in 0..=block.max_spill {
     times = if spill == 1 { spills } else { walk.total_steps() - spills }
     if track.array is none and block.rows > 1 {
       block.add_busy(edit @saved, spill, u32(times))
     } else {
-      @constant -= times * bank_set.count(block.banks(spill, @grid), n)
+      totals.add(edit @constant, -bank_set.count(block.banks(spill, @grid), n), times)
     }
   }
 
-  block.rows * (block.words * walk.total_steps() + spills)
+  totals.product(block.rows, totals.sum(totals.product(block.words, walk.total_steps()), spills))
 }
 
 inline fn Chart.add_meetings(edit self, from: Track, to: Track, walk: Walk) -> Bool {
+  proved require walk.total_steps() <= max_steps
+
   (steps, passes) = leg.split(from, to, walk, @row_words, @grid) else return false
+  prove 1 <= walk.steps * walk.passes <= walk.total_steps() and walk.repeats <= walk.total_steps()
   repeats = u32(walk.repeats)
-  most_at_once = min(steps.from.block.most_banks(n), steps.to.block.most_banks(n))
-  most = walk.total_steps() * most_at_once
+  most = walk.total_steps() * meetings.most_at_once(steps, n)
   if most > @headroom { return false }
 
   if from.array is none and to.array is not none {
@@ -96,11 +115,13 @@ inline fn Chart.add_meetings(edit self, from: Track, to: Track, walk: Walk) -> B
     // No placement moves two existing arrays apart, or two parts of one row.
     var counts = [u32(0); n]
     meetings.add_by_start<n>(edit counts, steps, passes, repeats, @grid)
-    @constant += counts[0]
+    totals.add(edit @constant, counts[0])
   } else {
     if steps.from.is_main == steps.to.is_main { return false }
     counts = meetings.by_padding<n>(steps, passes, @paddings, @grid)
-    for padding in 0..n { @saved[padding] -= Int(counts[padding]) * Int(repeats) }
+    for padding in 0..n {
+      totals.add(edit @saved[padding], counts[padding], times: -walk.repeats)
+    }
   }
 
   true

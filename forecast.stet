@@ -3,12 +3,15 @@
 // Most walks are charted, which counts them for all the paddings at once. The rest are tallied by
 // busy_banks.stet, which is much slower, and so only for the paddings that are asked about.
 
+must only panic explicitly
+
 import ./bank_set { Bank }
 import ./busy_banks
 import ./chart { Chart }
 import ./grid { Grid }
 import ./layout { BankCount, Count, Layout, Memory, max_banks }
 import ./ring
+import ./totals
 import ./walk { Walk }
 import ./words
 
@@ -80,11 +83,15 @@ pub fn Forecast.at_least(self, padding: Bank) -> Int {
   require padding < @paddings
   claim every bank in 0..@memory.banks { result <= @stalls(padding, bank) }
 
-  @base[padding] + @least_added[padding]
+  totals.sum(@base[padding], @least_added[padding])
 }
 
 // The stalls with one padding. An empty list adds nothing.
 pub type ByStart { base: Int, added: [u32], tallied: List<Stalls>, pub readonly at_least: Int }
+
+pub spec fn ByStart.covers(self, banks: Int) -> Bool {
+  (@added.is_empty() or banks <= @added.size) and (@tallied.is_empty() or banks <= @tallied.size)
+}
 
 pub spec fn ByStart.stalls(self, bank: Int) -> Int {
   @base + added_at(@added, bank) + if 0 <= bank < @tallied.size { @tallied[bank] } else { 0 }
@@ -92,6 +99,7 @@ pub spec fn ByStart.stalls(self, bank: Int) -> Int {
 
 pub inline fn Forecast.by_start(self, padding: Bank) -> ByStart {
   require padding < @paddings
+  claim result.covers(@memory.banks)
   claim every bank in 0..@memory.banks {
     result.at_least <= result.stalls(bank) == @stalls(padding, bank)
   }
@@ -100,7 +108,7 @@ pub inline fn Forecast.by_start(self, padding: Bank) -> ByStart {
   added = if @added.is_empty() { @added[..] } else { @added[padding * banks..][..banks] }
   var stalls = ByStart { base: @base[padding], added, tallied: [], at_least: @at_least(padding) }
   if @tally(padding) is some(tallied) {
-    stalls.at_least += tallied.min() else 0
+    totals.add(edit stalls.at_least, tallied.min() else 0)
     stalls.tallied = tallied
   }
 
@@ -108,11 +116,12 @@ pub inline fn Forecast.by_start(self, padding: Bank) -> ByStart {
 }
 
 pub fn ByStart.starting_in(self, bank: Bank) -> Int {
+  proved require @covers(bank + 1)
   claim result == @stalls(bank)
 
   var stalls = @base
-  if not @added.is_empty() { stalls += @added[bank] }
-  if not @tallied.is_empty() { stalls += @tallied[bank] }
+  if not @added.is_empty() { totals.add(edit stalls, @added[bank]) }
+  if not @tallied.is_empty() { totals.add(edit stalls, @tallied[bank]) }
   stalls
 }
 
@@ -123,12 +132,14 @@ fn Forecast.tally(self, padding: Bank) -> List<Stalls>? {
 
   if @uncharted.is_empty() { return none }
   busy = busy_banks.count(@uncharted, @row_words + padding, @memory)
-  List.filled_by(@memory.banks, bank => Stalls(@uncharted_words - busy.starting_in(bank)))
+  List.filled_by(@memory.banks, bank => {
+    Stalls.of(totals.difference(@uncharted_words, busy.starting_in(bank))) else totals.miscounted()
+  })
 }
 
 simd fn Forecast.chart<n>(edit self, walks: [Walk], grid: Grid) {
   require @paddings <= n == @memory.banks, @added.is_empty()
-  proved require grid.banks == n
+  proved require ring.is_ring_size(n), grid.banks == n
   claim @memory == old @memory and @row_words == old @row_words and @paddings == old @paddings
 
   var chart = Chart<n>.new(grid, @row_words, @paddings)
@@ -137,7 +148,7 @@ simd fn Forecast.chart<n>(edit self, walks: [Walk], grid: Grid) {
   }
 
   for padding in 0..n { @base[padding] = chart.base(padding) }
-  @added = take chart.by_start
+  @added = chart.into_by_start()
   for padding in 0..@added.size / n {
     @least_added[padding] = ring.least(ring.load<n>(@added, padding * n))
   }
@@ -145,5 +156,5 @@ simd fn Forecast.chart<n>(edit self, walks: [Walk], grid: Grid) {
 
 fn Forecast.leave_uncharted(edit self, walk: Walk) {
   @uncharted.push(walk)
-  @uncharted_words += words.count(walk, @memory.word_bytes)
+  totals.add(edit @uncharted_words, words.count(walk, @memory.word_bytes))
 }
