@@ -1,7 +1,5 @@
 // Sets of banks, in which bit n stands for bank n.
 
-must only panic explicitly
-
 import ./layout { BankCount, max_banks }
 
 pub type BankSet = u64

@@ -1,7 +1,5 @@
 // What one track reads, and the banks that it keeps busy by itself.
 
-must only panic explicitly
-
 part proofs/block
 
 import ./bank_set { Bank }

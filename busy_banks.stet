@@ -4,8 +4,6 @@
 // often it comes round. Moving the array's start just rotates its banks, so one evaluation serves
 // all the starts.
 
-must only panic explicitly
-
 import ./bank_set { Bank, BankSet, is_of, rotated }
 import ./layout { BankCount, Memory, max_banks }
 import ./period { Period }

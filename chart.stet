@@ -3,8 +3,6 @@
 // The stalls are the different words that are read, less the banks that each block keeps busy, plus
 // one for every bank in which the two meet.
 
-must only panic explicitly
-
 import ./bank_set { Bank }
 import ./block { Block }
 import ./grid { Grid }

@@ -135,3 +135,23 @@ test "counts that nearly fill 32 bits are charted as they're tallied" (seed: u64
       == tallied.allocate(setting.shape, sweeps.map(uncharted), allowed)
   }
 }
+
+test "a request of exactly 2^63 - 1 bytes is counted, and one more byte is refused" {
+  // Charted sweeps that read 2^62 bytes and 2^62 - 2^30, and then the rest.
+  banks = each(1, 4, 12, 64)
+  var pad = Scratchpad(Memory { words: 1 << 56, banks, word_bytes: 1 })
+  shape = Shape { rows: 2, columns: 1 << 32, element_bytes: 1 }
+  other = pad.allocate(shape)
+  both = [Read { height: 2, width: 1 << 30 }, Read { width: 1 << 31 }.in_array(other)]
+  sweeps = [
+    Sweep { reads: both, steps: 1 << 15, passes: 1 << 15 },
+    Sweep { reads: [Read { width: (1 << 32) - 1 }], steps: 1 << 30 },
+    Sweep { reads: [Read {}], steps: (1 << 30) - 1 },
+  ]
+
+  expect pad.allocate(shape, sweeps + [Sweep { reads: [Read {}], steps: 1 }]) fails :too_many_reads
+
+  // Each byte is a word, and in each step all the banks are busy, or else just one.
+  expect pad.allocate(shape, sweeps, banks).stalls
+    == Int.max_value() - banks * (1 << 31) - ((1 << 30) - 1)
+}

@@ -3,8 +3,6 @@
 // Most walks are charted, which counts them for all the paddings at once. The rest are tallied by
 // busy_banks.stet, which is much slower, and so only for the paddings that are asked about.
 
-must only panic explicitly
-
 import ./bank_set { Bank }
 import ./busy_banks
 import ./chart { Chart }

@@ -1,7 +1,5 @@
 // A memory whose banks and word size are both powers of two, so that nothing has to be divided.
 
-must only panic explicitly
-
 import ./bank_set { Bank }
 import ./layout { BankCount, Memory }
 import ./totals

@@ -1,7 +1,5 @@
 // The free words of the memory.
 
-must only panic explicitly
-
 // The free words from start up to, but not including, end.
 pub data Hole { start: Size, end: Size } where start < end
 

@@ -1,7 +1,5 @@
 // The memory, the shape of an array, and where an array's elements lie.
 
-must only panic explicitly
-
 pub type Count = Size where it >= 1
 
 // A set of banks is kept in the bits of a u64.

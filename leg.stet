@@ -4,8 +4,6 @@
 // for the step plus a term for the pass. So is the gap between two such tracks, and each loop can
 // be counted alone, which takes steps + passes turns in place of steps * passes.
 
-must only panic explicitly
-
 import ./bank_set { Bank }
 import ./block { Block, Spill }
 import ./grid { Grid, Place, WordBytes, period_of }

@@ -5,8 +5,6 @@
 // in their blocks. So the counts begin with one leg's gaps, and are spread by each of the other
 // three parts in turn. The parts that depend on the pitch come last.
 
-must only panic explicitly
-
 part proofs/meetings
 
 import ./bank_set { Bank }

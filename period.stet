@@ -1,7 +1,5 @@
 // Arithmetic for things that repeat.
 
-must only panic explicitly
-
 import ./totals
 
 pub type Period = Int where it >= 1

@@ -3,8 +3,6 @@
 // The claims here say how the largest count and the sum of the counts grow, which is how the charts
 // are proved to stay within 32 bits.
 
-must only panic explicitly
-
 part proofs/ring
 
 import ./bank_set { BankSet }

@@ -2,6 +2,9 @@
 
 pub module
 
+// This covers every module of the package.
+must only panic explicitly
+
 import ./array as handles
 import ./forecast { Forecast }
 import ./holes { Holes }
@@ -10,6 +13,7 @@ import ./refusal
 import ./search
 import ./stepping { Site, site_of }
 import ./sweep
+import ./totals
 import ./walk
 
 pub type Count = layouts.Count
@@ -66,6 +70,7 @@ pub fn Scratchpad.allocate(
   max_padding_words: Size = 0,
 ) -> Array fails Refusal {
   claim terminates
+  claim never panics except [totals.miscounted, out_of_ids]
   claim succeeds
     == (walk.is_valid(sweeps, shape, other => (old self).has(other))
       and any hole in (old self).holes() { hole.end - hole.start >= shape.unpadded_words(@memory) })
@@ -168,9 +173,11 @@ pub fn Scratchpad.allocate(
   array = Array(@next_id, best.layout, best.stalls)
   @vacant.occupy(best.hole_index, best.layout.start_word, best.layout.end_word())
   @arrays[array.id] = array
-  @next_id += 1
+  @next_id = @next_id.checked_add(1) else out_of_ids()
   array
 }
+
+fn out_of_ids() -> never { panic("2^63 arrays have been allocated") }
 
 // Checks a request, and counts its stalls for the paddings that are worth trying.
 inline fn Scratchpad.forecast(
@@ -247,6 +254,7 @@ proof fn exact_everywhere(forecast: Forecast, shape: Shape, sweeps: [Sweep], pla
 // Gives an array's words back, with its padding.
 pub fn Scratchpad.free(edit self, array: Array) fails Refusal {
   claim terminates
+  claim never panics
   claim succeeds == (old self).has(array)
   claim if fails { identical(self, old self) }
   claim every other: Array { @has(other) == ((old self).has(other) and other != array) }

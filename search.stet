@@ -1,7 +1,5 @@
 // Chooses a start and a padding among the holes.
 
-must only panic explicitly
-
 import ./bank_set { Bank }
 import ./forecast { Forecast }
 import ./holes { Holes }

@@ -1,7 +1,5 @@
 // Adds up a pattern of counts over a leg's rounds, in each of which it's rotated a bit further.
 
-must only panic explicitly
-
 part proofs/series
 
 import ./bank_set { Bank }

@@ -1,7 +1,5 @@
 // Counts the words that two tracks of one array both read, without visiting every pass.
 
-must only panic explicitly
-
 import ./grid { Grid, period_of, periodic_sum }
 import ./totals
 import ./walk { Span, Track, Walk }

@@ -1,7 +1,5 @@
 // Checks a caller's sweeps, and restates them in rows and bytes for the code that counts stalls.
 
-must only panic explicitly
-
 part proofs/walk
 
 import ./array { Array }

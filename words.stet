@@ -3,8 +3,6 @@
 // Rows begin on word boundaries and arrays don't overlap, so two reads share a word only in the
 // same row of the same array. That makes this count the same wherever the arrays are placed.
 
-must only panic explicitly
-
 import ./layout { Count }
 import ./period
 import ./totals
