@@ -69,6 +69,19 @@ pub fn Layout.byte_address(self, row: Size, column: Size) -> Int {
   (@start_word + row * @pitch_words()) * @word_bytes + column * @shape.element_bytes
 }
 
+// An element ends before any later one begins.
+pub proof fn Layout.keeps_elements_apart(self, a: (Size, Size), b: (Size, Size)) {
+  require a.0 < @shape.rows, a.1 < @shape.columns, b.0 < @shape.rows, b.1 < @shape.columns
+  claim if a.0 < b.0 or (a.0 == b.0 and a.1 < b.1) {
+    @byte_address(a.0, a.1) + @shape.element_bytes <= @byte_address(b.0, b.1)
+  }
+
+  prove (a.1 + 1) * @shape.element_bytes <= @row_words * @word_bytes <= @pitch_words() * @word_bytes
+  prove if a.0 < b.0 {
+    (a.0 + 1) * @pitch_words() * @word_bytes <= b.0 * @pitch_words() * @word_bytes
+  }
+}
+
 // The same as end_word, for claims, where nothing can overflow.
 pub spec fn Layout.end(self) -> Int {
   claim result > @start_word

@@ -39,8 +39,22 @@ pub type Scratchpad {
   claim every method { @memory == old @memory }
   claim every id, array in @arrays { array.id == id and id < @next_id }
 
+  // An array that's been freed never comes back.
+  claim every method {
+    @next_id >= old @next_id and every array: Array {
+      if array.id < old @next_id and @has(array) { (old self).has(array) }
+    }
+  }
+
+  // No word is lost.
+  claim every word in 0..@memory.words {
+    @vacant.is_free(word) or any _, array in @arrays { array.layout.covers(word) }
+  }
+
   // The arrays and the holes are inside the memory, and none overlaps another.
-  claim every _, array in @arrays { array.layout.end() <= @memory.words }
+  claim every _, array in @arrays {
+    array.layout.end() <= @memory.words and array.layout.word_bytes == @memory.word_bytes
+  }
   claim every word: Int {
     if @vacant.is_free(word) { word < @memory.words }
   }
@@ -55,7 +69,7 @@ pub type Scratchpad {
   }
 
 pub fn Scratchpad.new(memory: Memory) -> Scratchpad {
-  claim result.memory == memory
+  claim result.memory == memory and every array: Array { not result.has(array) }
   claim every word: Int { result.vacant.is_free(word) == (0 <= word < memory.words) }
 
   Scratchpad { memory, vacant: Holes(memory.words), arrays: Map(), next_id: 0 }
@@ -256,7 +270,7 @@ pub fn Scratchpad.free(edit self, array: Array) fails Refusal {
   claim terminates
   claim never panics
   claim succeeds == (old self).has(array)
-  claim if fails { identical(self, old self) }
+  claim if fails { fails :unknown_array and identical(self, old self) }
   claim every other: Array { @has(other) == ((old self).has(other) and other != array) }
   claim if succeeds {
     every word: Int {
@@ -281,3 +295,44 @@ pub fn Scratchpad.has(self, array: Array) -> Bool { @arrays.get(array.id) == arr
 
 // The free ranges of words, lowest first.
 pub fn Scratchpad.holes(self) -> [Hole] { @vacant.list }
+
+// What a caller can rely on of any two elements, by the calls that it would make: they're inside
+// the memory, in no hole, and share no byte.
+pub proof fn elements_are_apart(
+  pad: Scratchpad,
+  a: Array,
+  a_at: (Size, Size),
+  b: Array,
+  b_at: (Size, Size),
+) {
+  require pad.has(a), a_at.0 < a.layout.shape.rows, a_at.1 < a.layout.shape.columns
+  require pad.has(b), b_at.0 < b.layout.shape.rows, b_at.1 < b.layout.shape.columns
+
+  spec word_bytes = pad.memory.word_bytes
+  spec a_start = a.layout.byte_address(a_at.0, a_at.1)
+  spec b_start = b.layout.byte_address(b_at.0, b_at.1)
+  spec a_end = a_start + a.layout.shape.element_bytes
+  spec b_end = b_start + b.layout.shape.element_bytes
+
+  claim 0 <= a_start and a_end <= pad.memory.words * word_bytes
+  claim every hole in pad.holes() {
+    hole.end * word_bytes <= a_start or a_end <= hole.start * word_bytes
+  }
+
+  claim (a == b and a_at == b_at) or a_end <= b_start or b_end <= a_start
+
+  prove a.layout.word_bytes == word_bytes and b.layout.word_bytes == word_bytes
+  prove every hole in pad.holes() {
+    hole.end <= a.layout.start_word or a.layout.end() <= hole.start
+  } by {
+    spec word = max(hole.start, a.layout.start_word)
+    prove if word < hole.end { pad.vacant.is_free(word) and not a.layout.covers(word) }
+  }
+
+  if a == b {
+    a.layout.keeps_elements_apart(a_at, b_at)
+    a.layout.keeps_elements_apart(b_at, a_at)
+  } else {
+    prove a.layout.end() <= b.layout.start_word or b.layout.end() <= a.layout.start_word
+  }
+}
