@@ -102,13 +102,10 @@ pub fn Block.banks(self, spill: Spill, grid: Grid) -> Wheel {
 
   // After as many rows as there are banks, they repeat.
   for _row in 1..min(@rows, grid.banks) {
-    invariant has_at_most(all, grid.banks, _row * width)
-
     proof row_adds_its_width(first_row, all, @pitch, grid.banks, width, _row * width)
     all = first_row | all.rotate_left(@pitch)
   }
 
-  proof is_within_most_banks(self, spill, all, grid.banks)
   all
 }
 
@@ -121,8 +118,6 @@ pub inline fn Block.banks_by_padding<n>(self, spill: Spill, grid: Grid) -> [Whee
   spec width = min(@words + spill, n)
   var all = [first_row; n]
   for _row in 1..min(@rows, n) {
-    invariant every wheel in all { has_at_most(wheel, n, _row * width) }
-
     for k in 0..n {
       invariant every j in 0..n {
         has_at_most(all[j], n, _row * width + if j < k { width } else { 0 })

@@ -42,8 +42,6 @@ fn Tally.add_walk(edit self, each: Walk, pitch: Int, memory: Memory) {
 
     begin_pass(edit lanes, memory)
     period.for_first(each.steps, step_period, (_, steps) => {
-      invariant are_reduced(lanes, memory)
-
       (new, existing) = take_step(edit lanes, memory)
       times = totals.product(totals.product(steps, passes), each.repeats)
       @add_step(new, existing, times, memory.banks)
@@ -214,8 +212,6 @@ fn common_period(lanes: [Lane], memory: Memory, move_of: fn(Lane) -> Offset) -> 
   // The lead has moved by whole words when this has moved by whole rotations.
   var stride = lead.byte * memory.banks
   for lane in lanes {
-    invariant stride >= 0
-
     move = move_of(lane)
     stride = stride.gcd((move.bank - lead.bank) * memory.word_bytes + move.byte - lead.byte)
   }

@@ -80,7 +80,6 @@ inline fn Chart.take_off_busy_banks(edit self, track: Track, walk: Walk) -> Int 
 
   block = Block(track, @row_words, @grid)
   once = block.count_spills(track, walk, @grid)
-  prove 0 <= once * walk.repeats <= walk.total_steps()
   spills = once * walk.repeats
   for spill in 0..=block.max_spill {
     times = if spill == 1 { spills } else { walk.total_steps() - spills }

@@ -22,11 +22,8 @@ pub proof fn in_one_hole(holes: Holes, start: Int, end: Int) {
   require start < end, holes.are_free(start, end)
   claim any hole in holes.list { hole.start <= start and end <= hole.end }
 
-  prove holes.is_free(start)
   prove every hole in holes.list {
     if hole.start <= start < hole.end { end <= hole.end }
-  } by {
-    prove not holes.is_free(hole.end)
   }
 }
 

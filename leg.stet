@@ -68,7 +68,6 @@ pub inline fn split(
   from_in_steps = from_by_step | (not (from_by_pass | to_by_step))
   to_in_steps = to_by_step | (not (to_by_pass | from_in_steps))
   proof moves_combine(from.bytes.per_step, from.bytes.per_pass, grid)
-  proof moves_combine(to.bytes.per_step, to.bytes.per_pass, grid)
   (from_step, from_pass) = terms(from, Block(from, row_words, grid), from_in_steps, grid)
   (to_step, to_pass) = terms(to, Block(to, row_words, grid), to_in_steps, grid)
   (

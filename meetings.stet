@@ -47,9 +47,7 @@ pub simd fn add_by_start<n>(edit table: [u32], level: Leg, other: Leg, repeats: 
     spec weight = by_spill[0].sum() + by_spill[1].sum()
     spec turns = turns_with(other, from_spill, grid)
     proof spills_share_steps(gaps, level, other, repeats, grid)
-    prove met + weight * turns == steps_before(from_spill + 1, gaps, level, other, grid) by {
-      cases from_spill
-    }
+    prove met + weight * turns == steps_before(from_spill + 1, gaps, level, other, grid)
 
     prove 0 <= weight <= level.turns * repeats and limit_of(patterns).peak <= weight
     proof gain_is_limited(limit_of(patterns), weight, turns, met, total_steps, level, n)
@@ -63,7 +61,6 @@ pub simd fn add_by_start<n>(edit table: [u32], level: Leg, other: Leg, repeats: 
     spec met += weight * turns
   }
 
-  proof spills_share_steps(gaps, level, other, repeats, grid)
   prove met * most_at_once(level, n) <= most
 }
 
@@ -90,9 +87,7 @@ inline fn count_gaps<n>(level: Leg, repeats: u32, grid: Grid) -> [[[u32; n]; 2];
     turn = level.turn(index, rounds, grid)
     total = totals[Int(turn.is_left_over)].rotated(turn.words)
     prove mass_of(gaps) + total.sum() <= turns_before(rounds, index + 1) * repeats
-    prove turns_before(rounds, index + 1) * repeats <= level.turns * repeats by {
-      prove turns_before(rounds, index + 1) <= level.turns
-    }
+    prove turns_before(rounds, index + 1) * repeats <= level.turns * repeats
 
     edit counts = gaps[turn.from_spill][turn.to_spill]
     prove peak(counts) + peak(total) <= max_steps
@@ -172,7 +167,6 @@ pub simd fn by_padding<n>(steps: Leg, passes: Leg, paddings: BankCount, grid: Gr
   var counts = [0; n]
   for padding in 0..paddings {
     (a, b) = (load<n>(tables[0], padding * n), load<n>(tables[last], padding * n))
-    prove peak(a) <= steps.turns and peak(b) <= passes.turns
     prove peak(a) * peak(b) <= steps.turns * passes.turns
     counts[padding] = ring.dot(a, b)
   }
@@ -327,7 +321,6 @@ inline fn list_taps(
   var taps = Taps {}
   for index in 0..rounds.length {
     invariant taps.even_end + max_word_bytes - taps.odd_start <= index
-    invariant are_taps(taps.even(), rounds, kinds) and are_taps(taps.odd(), rounds, kinds)
     invariant turns_of(taps.even()) + turns_of(taps.odd())
       == turns_seen(leg, leg.from.seen(from_spill), rounds, index, grid)
 
@@ -366,7 +359,6 @@ inline fn add_flat<n>(
   per_bank = count_per_bank(patterns, leg, from_spill, grid)
   banks = leg.from.block.banks_by_padding<n>(from_spill, grid)
   spec before = peak(table)
-  prove turns * limit.gain(leg, n) >= 0
   for padding in 0..table.size / n {
     invariant every at in 0..table.size {
       table[at] <= if at < padding * n { most } else { before }
@@ -403,12 +395,10 @@ inline fn count_per_bank<n>(
     spec seen = turns_seen(leg, spill, rounds, index + 1, grid)
     prove seen == turns_seen(leg, spill, rounds, index, grid) + times and seen <= leg.turns
     prove count <= limit.peak and count * n <= limit.mass
-    prove 0 <= times * count <= times * limit.peak and times * count * n <= times * limit.mass
     prove per_bank + times * count <= seen * limit.peak <= leg.turns * limit.peak
     per_bank += times * count
   }
 
-  proof spills_share_turns(leg, grid)
   proof limits_add(limit, turns_seen(leg, spill, rounds, rounds.length, grid), 0, turns)
   per_bank
 }
@@ -434,7 +424,6 @@ inline fn add_to_row<n>(
   }
 
   row = load<n>(table, padding * n)
-  prove row[0] <= before and peak(row) <= before
   store(edit table, padding * n, corners.spread(banks, row))
 }
 

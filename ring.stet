@@ -42,7 +42,6 @@ pub inline fn Ring.one() -> Ring<n> {
 
   var ring = Ring<n>.empty()
   (ring.counts[0], ring.counts[n]) = (1, 1)
-  prove ring.counts[1..n].sum() == 0
   ring
 }
 
@@ -74,13 +73,7 @@ pub inline fn Ring.is_flat(self) -> Bool {
   }
 
   var differences: u32 = 0
-  for k in 0..n {
-    invariant if differences == 0 {
-      every j in 0..k { @counts[j] == @counts[0] }
-    }
-
-    differences |= @counts[k] ^ @counts[0]
-  }
+  for k in 0..n { differences |= @counts[k] ^ @counts[0] }
 
   differences == 0
 }
@@ -95,7 +88,6 @@ pub inline fn Ring.rotated(self, by: Size) -> [u32; n] {
   first = -by & (n - 1)
   var counts = [u32(0); n]
   for k in 0..n { counts[k] = @counts[first + k] }
-  prove counts[..] == @counts[first..first + n]
   proof @has_mass_from(first)
   counts
 }
@@ -171,12 +163,7 @@ pub inline fn sum<n>(a: [u32; n], b: [u32; n]) -> [u32; n] {
   claim peak(result) <= peak(a) + peak(b) and result.sum() == a.sum() + b.sum()
 
   var total: [u32; n] = [0; n]
-  for k in 0..n {
-    invariant every j in 0..k { total[j] == a[j] + b[j] }
-    invariant total[..k].sum() == a[..k].sum() + b[..k].sum()
-
-    total[k] = a[k] + b[k]
-  }
+  for k in 0..n { total[k] = a[k] + b[k] }
 
   total
 }
@@ -185,10 +172,7 @@ pub inline fn dot<n>(a: [u32; n], b: [u32; n]) -> Int {
   proved require peak(a) * peak(b) <= u32.max_value()
 
   var products = [u32(0); n], total = 0
-  for k in 0..n {
-    prove a[k] * b[k] <= peak(a) * peak(b)
-    products[k] = u32(u64(a[k]) * u64(b[k]))
-  }
+  for k in 0..n { products[k] = u32(u64(a[k]) * u64(b[k])) }
 
   for k in 0..n { total += products[k] }
   total

@@ -156,9 +156,6 @@ pub spec fn are_addressed(unpadded: Layout, vacant: Holes) -> Bool {
 proof fn has_valid_layouts(unpadded: Layout, padding: Bank) {
   require unpadded.shape.rows * unpadded.row_words * unpadded.word_bytes <= 1 << 56
   claim unpadded.shape.rows * (unpadded.row_words + padding) * unpadded.word_bytes <= 1 << 62
-
-  prove unpadded.shape.rows * unpadded.word_bytes <= 1 << 56
-  prove unpadded.shape.rows * unpadded.word_bytes * padding <= 63 << 56
 }
 
 pub spec fn words_with(unpadded: Layout, padding: Int) -> Int {

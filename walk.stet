@@ -147,7 +147,6 @@ fn restate(sweeps: [Sweep], shape: Shape, exists: fn(Array) -> Bool, by_runs: Bo
     proof sweep_adds_bytes(sweeps, sweep_index, shape)
     var tracks = List<Track>(), next: Size = 0
     while next < sweep.reads.size {
-      invariant next <= sweep.reads.size
       invariant all_bytes
         == earlier_bytes + bytes_per_step(sweep.reads[..next], shape) * sweep.total_steps()
       invariant every access in sweep.reads[..next] {
@@ -169,7 +168,6 @@ fn restate(sweeps: [Sweep], shape: Shape, exists: fn(Array) -> Bool, by_runs: Bo
 
       track = track_of(access, sweep.reads[next - 1], access.array?.layout.shape else shape, sweep)
         else fail :out_of_bounds(ReadIndex { sweep: sweep_index, read: first })
-      proof run_stays_inside(sweep.reads[first..next], shape, sweep)
 
       bytes = bytes_read(track, sweep) else fail :too_many_reads
       all_bytes = all_bytes.checked_add(bytes) else fail :too_many_reads
@@ -189,15 +187,12 @@ fn end_of_run(reads: [Read], first: Size) -> Size {
   claim first < result <= reads.size and is_run(reads[first..result])
 
   var end: Size = first + 1
-  while end < reads.size and is_right_of(reads[end], reads[end - 1]) {
-    invariant first < end <= reads.size and is_row(reads, first, end)
-
-    end += 1
-  }
+  while end < reads.size and is_right_of(reads[end], reads[end - 1]) { end += 1 }
 
   proof row_is_run(reads, first, end)
   per_row = end - first
   for next in first + per_row..reads.size {
+    // The rows up to `end` are a run, and the reads since then copy the start of its last row.
     invariant first + per_row <= end <= next < end + per_row
     invariant is_run(reads[first..end]) and is_row(reads, end - per_row, end)
     invariant reads[end - per_row].column == reads[first].column
@@ -246,7 +241,6 @@ fn add_track(edit tracks: List<Track>, track: Track, sweep: ProofOnly<Sweep>) {
 
   var whole = track, at = tracks.size
   while at > max(tracks.size - tracks_to_look_back, 0) {
-    invariant at <= tracks.size
     invariant are_in_range(tracks, sweep.steps, sweep.passes)
       and whole.is_in_range(sweep.steps, sweep.passes)
     decreases (tracks.size, at)
@@ -268,8 +262,6 @@ fn Track.take_in(edit self, earlier: Track, sweep: ProofOnly<Sweep>) -> Bool {
     earlier.is_in_range(sweep.steps, sweep.passes)
   claim @is_in_range(sweep.steps, sweep.passes)
 
-  prove @rows.first + 0 * @rows.per_pass + 0 * @rows.per_step + @rows.size <= 1 << 56
-  prove @bytes.first + 0 * @bytes.per_pass + 0 * @bytes.per_step + @bytes.size <= 1 << 56
   if earlier.rows.leads_into(@rows) and earlier.bytes == @bytes and earlier.array == @array {
     @rows = Span { ..earlier.rows, size: earlier.rows.size + @rows.size }
   } else if earlier.bytes.leads_into(@bytes) and earlier.rows == @rows and earlier.array == @array {
@@ -305,7 +297,6 @@ fn track_of(access: Read, last: Read, shape: Shape, sweep: Sweep) -> Track? {
     Placed { start_word: placed.layout.start_word, pitch_words: placed.layout.pitch_words() }
   })
 
-  proof scaled_stays_within(columns, shape.columns, shape.element_bytes, sweep.steps, sweep.passes)
   Track { array, rows, bytes: columns.scaled(shape.element_bytes) }
 }
 
@@ -333,7 +324,6 @@ inline fn span_of(
   per_step = if sweep.steps > 1 { each_step } else { 0 }
   per_pass = if sweep.passes > 1 { each_pass } else { 0 }
   proof corners_decide(first, size, each_step, each_pass, limit, sweep.steps, sweep.passes)
-  proof corners_decide(first, size, per_step, per_pass, limit, sweep.steps, sweep.passes)
   by_steps = try per_step.checked_mul(sweep.steps - 1)
   by_passes = try per_pass.checked_mul(sweep.passes - 1)
 

@@ -127,11 +127,6 @@ pub fn steps_near(a: Span, b: Span, reach: Size, pass: Size, steps: Range) -> Ra
   // These are how much the faster one has gained when it comes near, and when it has gone by.
   arrives = gap - (fast.size - 1) - reach
   leaves = gap + slow.size + reach
-  prove every step: Int {
-    (arrives <= step * speed < leaves) == is_near(a, b, reach, pass, step)
-  } by {
-    cases a.per_step > b.per_step
-  }
 
   if speed == 0 {
     return if arrives <= 0 < leaves { steps } else { Range { start: 0, end: 0 } }
@@ -183,13 +178,10 @@ fn Counter.in_step(edit self, tracks: [Track], pass: Size, step: Size) -> Int {
 fn covered_words(blocks: [Block]) -> Int {
   var total = 0, top = 0
   loop {
-    invariant 0 <= top < Int.max_value()
     decreases Int.max_value() - top
 
     var bottom = Int.max_value(), width = 0, covered_to = 0
     for block in blocks {
-      invariant top < bottom and 0 <= width <= covered_to
-
       if top < block.rows.start {
         bottom = min(bottom, block.rows.start)
       } else if top < block.rows.end {

@@ -12,9 +12,7 @@ proof fn whole_moves_keep_place(first: Size, moves: Int, word_bytes: WordBytes) 
     (first | -unit) & (word_bytes - 1) == first & (unit - 1)
   }
 
-  prove unit <= word_bytes and if moves & (word_bytes - 1) == 0 { unit == word_bytes } by {
-    cases word_bytes.trailing_zeros()
-  }
+  prove unit <= word_bytes and if moves & (word_bytes - 1) == 0 { unit == word_bytes }
 
   prove (first | -word_bytes) & (word_bytes - 1) == first & (word_bytes - 1) by bits
 }
@@ -56,7 +54,6 @@ proof fn row_adds_its_width(
     spec turned = rest.rotate_left((pitch + by) % 64)
     rotations_add(row, rest, pitch, by)
     union_is_no_larger(row.rotate_left(by), turned, n)
-    turned_has_at_most(row, by, n, width)
     turned_has_at_most(rest, (pitch + by) % 64, n, most)
   }
 }
@@ -80,7 +77,4 @@ proof fn is_within_most_banks(block: Block, spill: Spill, wheel: Wheel, n: BankC
   require spill <= block.max_spill
   require has_at_most(wheel, n, min(block.rows, n) * min(block.words + spill, n))
   claim has_at_most(wheel, n, block.most_banks(n))
-
-  prove min(block.rows, n) * min(block.words + spill, n)
-    <= min(block.rows, n) * min(block.words + block.max_spill, n)
 }

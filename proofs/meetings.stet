@@ -149,10 +149,6 @@ proof fn gain_is_limited(
   claim met * at_once + turns * limit.gain(leg, n)
     <= (met + weight * turns) * at_once
     <= total * at_once
-
-  prove leg.from.block.most_banks(n) * limit.peak <= leg.from.block.most_banks(n) * weight
-  prove limit.gain(leg, n) <= weight * at_once
-  prove turns * limit.gain(leg, n) <= turns * (weight * at_once)
 }
 
 proof fn limits_gain<n>(corners: Ring<n>, banks: Wheel, limit: Limit, turns: Int, leg: Leg) {
@@ -267,7 +263,4 @@ proof fn tap_adds_turns(taps: [Tap], at: Int, limit: Limit) {
   require 0 <= at < taps.size, limit.peak >= 0, every tap in taps { tap.turns >= 0 }
   claim turns_of(taps[..at + 1]) == turns_of(taps[..at]) + taps[at].turns
   claim turns_of(taps[..at + 1]) * limit.peak <= turns_of(taps) * limit.peak
-
-  prove turns_of(taps) == turns_of(taps[..at + 1]) + turns_of(taps[at + 1..])
-    and turns_of(taps[at + 1..]) >= 0
 }

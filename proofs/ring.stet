@@ -7,10 +7,6 @@ proof fn Ring.has_mass_from(self, first: Int) {
   require 0 <= first <= n
   claim @counts[first..first + n].sum() == @mass()
   claim every count in @counts { count <= @peak() }
-
-  prove @counts[n..n + first] == @counts[..first]
-  prove @counts[first..first + n].sum() == @counts[first..n].sum() + @counts[n..n + first].sum()
-  prove every k in n..2 * n { @counts[k] == @counts[..n][k - n] }
 }
 
 spec fn Ring.is_a_new_count(self, k: Int, next: Int, bank: Int) -> Bool {
@@ -26,12 +22,7 @@ proof fn Ring.takes_a_new_count(self, k: Int, next: Int, bank: Int) {
   require 0 <= k < n, 0 <= next <= bank < n
   claim @is_a_new_count(k, next, bank)
 
-  @has_mass_from(0)
   @window_is_within_mass(k, bank + 1)
-  prove @counts[n + k - bank..n + k + 1].sum()
-    == @counts[n + k - bank]
-      + @counts[n + k - bank + 1..n + k + 1 - next].sum()
-      + @counts[n + k + 1 - next..n + k + 1].sum()
 }
 
 proof fn Ring.window_is_within_mass(self, k: Int, size: Int) {
@@ -39,8 +30,6 @@ proof fn Ring.window_is_within_mass(self, k: Int, size: Int) {
   claim @counts[n + k + 1 - size..n + k + 1].sum() <= @mass()
 
   @has_mass_from(k + 1)
-  prove @counts[k + 1..n + k + 1].sum()
-    == @counts[k + 1..n + k + 1 - size].sum() + @counts[n + k + 1 - size..n + k + 1].sum()
 }
 
 proof fn lowest_bank_goes(set: BankSet, n: Int) {

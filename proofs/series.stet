@@ -17,8 +17,6 @@ proof fn all_are_visited(gap_bits: Int, n: BankCount) {
 
   prove every banks in 0..=n {
     visited(banks, gap_bits, 0, 1, n) == banks.ceil_div(1 << gap_bits)
-  } by {
-    cases gap_bits
   }
 }
 
@@ -29,9 +27,6 @@ proof fn early_are_few(gap_bits: Int, inverse: Int, reach: Int, n: BankCount) {
   claim visited(n, gap_bits, inverse, reach, n) <= reach >> gap_bits
 
   early = range_list(0, n).filter(bank => is_visited(bank, gap_bits, inverse, reach, n))
-  prove every a in early { 0 <= place(a, gap_bits, inverse, n) < reach >> gap_bits } by {
-    has_a_place(a, gap_bits, inverse, reach, n)
-  }
 
   prove every a in early {
     every b in early {
@@ -49,11 +44,6 @@ spec fn place(bank: Int, gap_bits: Int, inverse: Int, n: BankCount) -> Int {
   opaque
 
   if 0 <= gap_bits <= 6 { (bank * inverse % n) >> gap_bits } else { 0 }
-}
-
-proof fn has_a_place(bank: Bank, gap_bits: Int, inverse: Bank, reach: Bank, n: BankCount) {
-  require is_visited(bank, gap_bits, inverse, reach, n), reach % (1 << gap_bits) == 0
-  claim 0 <= place(bank, gap_bits, inverse, n) < reach >> gap_bits by { cases gap_bits }
 }
 
 proof fn places_differ(a: Bank, b: Bank, gap_bits: Int, inverse: Bank, n: BankCount) {

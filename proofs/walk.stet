@@ -27,12 +27,7 @@ proof fn row_is_run(reads: [Read], first: Int, end: Int) {
   claim reads[end - 1].row == reads[first].row and reads[end - 1].height == reads[first].height
   decreases end - first
 
-  if end > first + 1 {
-    row_is_run(reads, first, end - 1)
-    prove is_right_of(reads[end - 1], reads[end - 2])
-    prove area(reads[first..end])
-      == area(reads[first..end - 1]) + reads[end - 1].height * reads[end - 1].width
-  }
+  if end > first + 1 { row_is_run(reads, first, end - 1) }
 }
 
 proof fn row_extends_run(reads: [Read], first: Int, end: Int, per_row: Int) {
@@ -43,18 +38,7 @@ proof fn row_extends_run(reads: [Read], first: Int, end: Int, per_row: Int) {
   claim is_row(reads, end, end + per_row) and reads[end].column == reads[first].column
   claim is_run(reads[first..end + per_row])
 
-  prove every at in end + 1..end + per_row { is_right_of(reads[at], reads[at - 1]) } by {
-    prove is_below(reads[at], reads[at - per_row])
-      and is_below(reads[at - 1], reads[at - 1 - per_row])
-    prove is_right_of(reads[at - per_row], reads[at - per_row - 1])
-  }
-
-  row_is_run(reads, end - per_row, end)
   row_is_run(reads, end, end + per_row)
-  prove is_below(reads[end], reads[end - per_row])
-    and is_below(reads[end + per_row - 1], reads[end - 1])
-  prove reads[first..end + per_row] == reads[first..end] + reads[end..end + per_row]
-  prove moves_with(reads[end - per_row], reads[first])
   runs_stack(reads[first..end], reads[end..end + per_row])
 }
 
@@ -65,8 +49,6 @@ proof fn runs_stack(upper: [Read], lower: [Read]) {
   require lower[lower.size - 1].column + lower[lower.size - 1].width
     == upper[upper.size - 1].column + upper[upper.size - 1].width
   claim is_run(upper + lower)
-
-  prove area(upper + lower) == area(upper) + area(lower)
 }
 
 spec fn block_stays_inside(lead: Read, last: Read, target: Shape, sweep: Sweep) -> Bool {
@@ -81,11 +63,6 @@ spec fn block_stays_inside(lead: Read, last: Read, target: Shape, sweep: Sweep) 
     )
 }
 
-proof fn run_stays_inside(run: [Read], shape: Shape, sweep: Sweep) {
-  require is_run(run), block_stays_inside(run[0], run[run.size - 1], run[0].target(shape), sweep)
-  claim every access in run { access.stays_inside(shape, sweep) }
-}
-
 proof fn run_adds_bytes(sweep: Sweep, first: Int, end: Int, shape: Shape) {
   require 0 <= first < end <= sweep.reads.size, is_run(sweep.reads[first..end])
 
@@ -97,12 +74,7 @@ proof fn run_adds_bytes(sweep: Sweep, first: Int, end: Int, shape: Shape) {
   claim bytes_per_step(reads[..end], shape) * sweep.total_steps()
     <= bytes_per_step(reads, shape) * sweep.total_steps()
 
-  prove every access in reads[first..end] { access.target(shape) == reads[first].target(shape) }
   bytes_of_one_array(reads[first..end], shape, reads[first].target(shape))
-  prove bytes_per_step(reads[..end], shape)
-    == bytes_per_step(reads[..first], shape) + bytes_per_step(reads[first..end], shape)
-  prove bytes_per_step(reads, shape)
-    == bytes_per_step(reads[..end], shape) + bytes_per_step(reads[end..], shape)
 }
 
 proof fn bytes_of_one_array(reads: [Read], shape: Shape, target: Shape) {
@@ -118,9 +90,6 @@ proof fn sweep_adds_bytes(sweeps: [Sweep], index: Int, shape: Shape) {
     == total_bytes(sweeps[..index], shape)
       + bytes_per_step(sweeps[index].reads, shape) * sweeps[index].total_steps()
   claim total_bytes(sweeps[..index + 1], shape) <= total_bytes(sweeps, shape)
-
-  prove total_bytes(sweeps, shape)
-    == total_bytes(sweeps[..index + 1], shape) + total_bytes(sweeps[index + 1..], shape)
 }
 
 // A range is furthest out at the first or last step of the first or last pass.
@@ -142,10 +111,7 @@ proof fn corners_decide(
     == (first + min(by_steps, 0) + min(by_passes, 0) >= 0
       and first + max(by_steps, 0) + max(by_passes, 0) <= limit - size)
 
-  prove every step in 0..steps { min(by_steps, 0) <= step * per_step <= max(by_steps, 0) }
-  prove every pass in 0..passes { min(by_passes, 0) <= pass * per_pass <= max(by_passes, 0) }
   if slides_within(first, size, per_step, per_pass, limit, steps, passes) {
-    is_within_at(first, size, per_step, per_pass, limit, steps, passes, 0, 0)
     is_within_at(first, size, per_step, per_pass, limit, steps, passes, steps - 1, 0)
     is_within_at(first, size, per_step, per_pass, limit, steps, passes, 0, passes - 1)
     is_within_at(first, size, per_step, per_pass, limit, steps, passes, steps - 1, passes - 1)
@@ -166,25 +132,4 @@ proof fn is_within_at(
   require slides_within(first, size, per_step, per_pass, limit, steps, passes)
   require 0 <= step < steps, 0 <= pass < passes
   claim 0 <= first + pass * per_pass + step * per_step <= limit - size
-}
-
-proof fn scaled_stays_within(span: Span, limit: Int, factor: Int, steps: Int, passes: Int) {
-  require span.is_within(limit, steps, passes), factor >= 1, limit * factor <= 1 << 56
-  claim slides_within(
-    span.first * factor,
-    span.size * factor,
-    span.per_step * factor,
-    span.per_pass * factor,
-    1 << 56,
-    steps,
-    passes,
-  )
-
-  prove every pass in 0..passes {
-    every step in 0..steps {
-      0
-        <= (span.first + pass * span.per_pass + step * span.per_step) * factor
-        <= (limit - span.size) * factor
-    }
-  }
 }
