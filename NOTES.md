@@ -27,5 +27,6 @@
   must still be allocated.
 - An array that's larger than the whole memory gets `no_room` before its sweeps are looked at.
   Otherwise a bad sweep is reported first.
+- Of several bad reads, the first in the request is the one that's reported.
 - A freed array is never accepted again. Another scratchpad's array is refused too, unless this one
   holds its exact twin, as a copy of that scratchpad does.

@@ -93,22 +93,44 @@ pass, their words may be counted for each pass.
 
 ## What's proved
 
-These hold for every call that doesn't panic.
-- Every array lies inside the memory, and shares no word with another array or a hole.
-- Allocating or freeing one array leaves every other where it is. A refused call changes nothing.
-- An array has the shape that was asked for, and no more padding than was allowed. Each element's
-  address is inside the array.
-- `no_room` means that no hole can hold the array, even unpadded.
+- Every array lies inside the memory, and shares no word with another array or a hole. No two
+  elements share a byte, and every word is either free or in an array.
+- Allocating or freeing one array leaves every other where it is. A refused call changes nothing,
+  and a freed array is never accepted again.
+- An array has the shape that was asked for, rows of as few words as will hold them, and no more
+  padding than was allowed.
 - Allocating takes exactly the array's words. Freeing gives exactly those back, joined to the holes
   beside them.
+- A request is accepted just if a hole can hold the array, and its reads are of allocated arrays,
+  stay inside them at every step, and come to under 2^63 bytes. A refusal's reason is true, and
+  `out_of_bounds` names a read that does leave its array.
+- **If the stalls are counted exactly, the placement is the best.** The package counts them for each
+  bank to start in, and each allowed padding short of a whole rotation. If those counts are right,
+  then so are the array's `stalls`, and no start or allowed padding that fits has fewer, or as few
+  in fewer bytes, or both at a lower address. That covers the search's shortcuts and its ties.
+- `allocate` and `free` always end, though the proof doesn't say how soon.
+- No index or conversion is out of range and nothing overflows, including the charts' counts of 32,
+  16 and 8 bits. The exceptions are under "What's checked at run time".
+
+The proofs read all of the package's code, including the charts for each number of banks. But of
+the counting code they show only that it's safe, and not what it counts.
 
 ## What's only tested
 
-- The predicted stalls equal the count from stepping through the reads byte by byte.
-- The chosen placement is the one found by trying every start and padding. Both of these compare
-  the package with model.tests, on generated requests.
-- On long sweeps, counting all paddings at once agrees with counting one at a time.
-- A sweep is refused just when it should be, and the largest sizes don't overflow.
+- **That the counts are exact.** They're compared with model.tests, which steps through the reads
+  byte by byte, for 1 to 64 banks, words of 1 to 128 bytes, and arrays, moves and repeats of every
+  magnitude. A `tested claim` in scratchpad.tests also compares every count of a small request with
+  stepping.stet, which is what the proofs mean by stalls.
+- Sweeps that are too long to step through are checked by counting them both ways, at up to 2^30
+  steps, and on a few cases that were worked out by hand, up to 2^63 - 1 bytes.
+- That the whole of `allocate` agrees with trying every start and padding, in up to 64 banks.
+- Which fault is reported when a request has several.
 
-A number outside its type's range, such as 65 banks or 0 rows, is checked at run time and panics, as
-does asking for the address of an element outside the array.
+## What's checked at run time
+
+Apart from running out of memory, these are the only ways to panic:
+- Making a value outside its type's range, such as 65 banks, 0 rows, or a `Layout` of your own whose
+  addresses don't fit an Int, or asking for the address of an element outside the array.
+- A total of words, banks or stalls that doesn't fit an Int, or negative stalls from the slower way
+  of counting. Only a miscount should cause that, but that isn't proved.
+- Allocating 2^63 times from one scratchpad.
