@@ -76,7 +76,12 @@ pub fn best_placement(unpadded: Layout, forecast: Forecast, vacant: Holes) -> Pl
 }
 
 // Returns the lowest of the starts with the fewest stalls, or none if no hole is large enough.
-inline fn best_start(unpadded: Layout, padding: Bank, forecast: Forecast, vacant: Holes) -> Placement? {
+inline fn best_start(
+  unpadded: Layout,
+  padding: Bank,
+  forecast: Forecast,
+  vacant: Holes,
+) -> Placement? {
   require padding < forecast.paddings
   proved require are_addressed(unpadded, vacant)
   claim if result is some(found) {
