@@ -84,6 +84,40 @@ pub fn straight_pair(
   Sweep { reads, steps, passes, repeats: pick(edit rng, [1, 1, 1, 3, 100_000, 1 << 22]) }
 }
 
+// A square, and a sweep of it whose reads each move in their own way. Each read comes close to an
+// earlier one at some step, which may be just outside the sweep.
+pub fn close_reads(edit rng: Rng, count: Int, steps: Int, passes: Int) -> (Shape, Sweep) {
+  var reads = List<Read>()
+  is_in_one_row = rng.below(2) == 0
+  for _ in 0..count {
+    each_step = small_move(edit rng, is_in_one_row)
+    each_pass = small_move(edit rng, is_in_one_row)
+    reads.push(Read { height: rng.between(1, 2), width: rng.between(1, 3), each_step, each_pass })
+  }
+
+  middle = (steps + passes + 10) * 6 * count
+  (reads[0].row, reads[0].column) = (middle, middle)
+  for index in 1..count {
+    other = copy reads[rng.below(index)]
+    (step, pass) = (rng.between(-2, steps + 1), rng.between(-2, passes + 1))
+    edit access = reads[index]
+    access.row = other.row + rng.between(-1, 1)
+      + step * (other.each_step.down - access.each_step.down)
+      + pass * (other.each_pass.down - access.each_pass.down)
+    access.column = other.column + rng.between(-3, 3)
+      + step * (other.each_step.right - access.each_step.right)
+      + pass * (other.each_pass.right - access.each_pass.right)
+  }
+
+  square = Shape { rows: 2 * middle, columns: 2 * middle, element_bytes: rng.between(1, 3) }
+  (square, Sweep { reads, steps, passes })
+}
+
+fn small_move(edit rng: Rng, is_level: Bool) -> Move {
+  moves = [-3, -2, -1, -1, 0, 0, 0, 1, 1, 2, 3]
+  Move { down: if is_level { 0 } else { pick(edit rng, moves) }, right: pick(edit rng, moves) }
+}
+
 // The same sweep with a read for each element, listed by rows, by columns or in no order.
 pub fn by_elements(edit rng: Rng, whole: Sweep) -> Sweep {
   var reads = List<Read>()
