@@ -88,8 +88,8 @@ are counted that slower way.
 | 16 separate rows, and 16 columns of another array | 0.8 ms | 10 s | 0.3 ms |
 
 The slower way takes longest on reads that go different ways, whose period is up to
-`banks * word_bytes` steps in as many passes. If reads of one array move differently from pass to
-pass, their words may be counted for each pass.
+`banks * word_bytes` steps in as many passes. Reads of one array that move differently are also
+stepped through where they cross, and their period grows with the size of their steps.
 
 ## What's proved
 

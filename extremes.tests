@@ -124,7 +124,7 @@ test "counts that nearly fill 32 bits are charted as they're tallied" (seed: u64
       passes = 1 + up_to(edit rng, total / steps - 1)
       var reads = List.filled_by(2, _ => setting.any_read(edit rng, 70, steps, passes))
 
-      // Words that two reads of one array share would be counted a pass at a time.
+      // With steps this large, the words that two reads of one array share may never repeat.
       if reads[0].array == reads[1].array and passes > 100 { reads.truncate(1) }
       Sweep { reads, steps, passes, repeats: total / steps / passes }
     })

@@ -101,10 +101,12 @@ pub fn close_reads(edit rng: Rng, count: Int, steps: Int, passes: Int) -> (Shape
     other = copy reads[rng.below(index)]
     (step, pass) = (rng.between(-2, steps + 1), rng.between(-2, passes + 1))
     edit access = reads[index]
-    access.row = other.row + rng.between(-1, 1)
+    access.row = other.row
+      + rng.between(-1, 1)
       + step * (other.each_step.down - access.each_step.down)
       + pass * (other.each_pass.down - access.each_pass.down)
-    access.column = other.column + rng.between(-3, 3)
+    access.column = other.column
+      + rng.between(-3, 3)
       + step * (other.each_step.right - access.each_step.right)
       + pass * (other.each_pass.right - access.each_pass.right)
   }

@@ -5,6 +5,7 @@
 
 import ./layout { Count }
 import ./period
+import ./stretches
 import ./totals
 import ./walk { Span, Track, Walk, are_in_range }
 
@@ -35,19 +36,14 @@ fn Counter.in_array(edit self, tracks: [Track], steps: Count, passes: Count) -> 
 
   prove every convoy in convoys { convoy.size > 0 and are_in_range(convoy, steps, passes) }
 
-  // Passes repeat only if they keep the distances too.
-  lead = tracks[0]
-  passes_repeat = tracks.all(track => {
-    track.rows.per_pass == lead.rows.per_pass and track.bytes.per_pass == lead.bytes.per_pass
-  })
-
-  pass_period = if passes_repeat {
-    period.of_stride(lead.bytes.per_pass, @word_bytes)
-  } else {
-    passes
+  var total = 0
+  for stretch in stretches.of_passes(tracks, steps, passes, @word_bytes) {
+    period.for_first(stretch.end - stretch.start, stretch.period, (index, times) => {
+      totals.add(edit total, @in_pass(tracks, convoys, stretch.start + index, steps), times)
+    })
   }
 
-  period.sum(passes, pass_period, pass => @in_pass(tracks, convoys, pass, steps))
+  total
 }
 
 fn Counter.in_pass(
