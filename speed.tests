@@ -32,3 +32,15 @@ test "millions of passes stall as they would if they were steps, however reads m
       == twin.allocate(shape, [Sweep { reads, steps: passes, passes: steps }])
   }
 }
+
+test "two rows are read beside a column in wide words, without counting each pixel" {
+  side = 4096
+  var pad = Scratchpad(Memory { words: 1 << 20, banks: 64, word_bytes: 64 })
+  shape = Shape { rows: side + 2, columns: side + 64, element_bytes: 1 }
+  other = pad.allocate(shape)
+  reads = [Read.along_rows(0), Read.along_rows(2), Read.down_columns(0).in_array(other)]
+  image = pad.allocate(shape, [Sweep { reads, steps: side, passes: side }], max_padding_words: 63)
+
+  // Wherever the rows are, the column is in each one's bank for one step in 64.
+  expect image.stalls == 2 * side * side / 64 and image.layout.padding_words == 0
+}
