@@ -5,6 +5,15 @@ import random
 import ./samples
 import ./scratchpad { Memory, Move, Read, Scratchpad, Shape, Sweep }
 
+// The same steps in another order.
+fn with_loops_swapped(sweep: Sweep) -> Sweep {
+  reads = sweep.reads.map(access => {
+    Read { ..access, each_step: access.each_pass, each_pass: access.each_step }
+  })
+
+  Sweep { ..sweep, reads, steps: sweep.passes, passes: sweep.steps }
+}
+
 test "a signal is read beside itself at every lag, without counting each lag" {
   size = 1 << 28
   var pad = Scratchpad(Memory { words: 2 * size, banks: 4, word_bytes: 4 })
@@ -23,13 +32,8 @@ test "millions of passes stall as they would if they were steps, however reads m
   for _ in 0..10 {
     (steps, passes) = (rng.between(1, 1 << rng.below(19)), rng.between(1 << 21, 3 << 20))
     (shape, sweep) = samples.close_reads(edit rng, rng.between(2, 3), steps, passes)
-    reads = sweep.reads.map(access => {
-      Read { ..access, each_step: access.each_pass, each_pass: access.each_step }
-    })
-
     var pad = Scratchpad(memory), twin = Scratchpad(memory)
-    expect pad.allocate(shape, [sweep])
-      == twin.allocate(shape, [Sweep { reads, steps: passes, passes: steps }])
+    expect pad.allocate(shape, [sweep]) == twin.allocate(shape, [with_loops_swapped(sweep)])
   }
 }
 
@@ -43,4 +47,22 @@ test "two rows are read beside a column in wide words, without counting each pix
 
   // Wherever the rows are, the column is in each one's bank for one step in 64.
   expect image.stalls == 2 * side * side / 64 and image.layout.padding_words == 0
+}
+
+test "rows and columns in many wide banks stall the same with their loops swapped" (seed: u64) {
+  var rng = random.new(seed)
+  memory = Memory { words: 1 << 30, banks: rng.between(48, 64), word_bytes: rng.between(48, 128) }
+  var pad = Scratchpad(memory)
+  shape = Shape { rows: 9000, columns: 9000, element_bytes: rng.between(1, 3) }
+  other = pad.allocate(shape)
+  reads = List.filled_by(rng.between(3, 6), _ => {
+    (first, count) = (rng.below(100), rng.between(1, 3))
+    is_row = rng.below(2) == 0
+    access = if is_row { Read.along_rows(first, count) } else { Read.down_columns(first, count) }
+    if rng.below(2) == 0 { access.in_array(other) } else { access }
+  })
+
+  sweep = Sweep { reads, steps: rng.between(8000, 8800), passes: rng.between(8000, 8800) }
+  var twin = copy pad
+  expect pad.allocate(shape, [sweep], 7) == twin.allocate(shape, [with_loops_swapped(sweep)], 7)
 }
