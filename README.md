@@ -82,14 +82,19 @@ are counted that slower way.
 | Read together | 8 banks, 4-byte words | 64 banks, 16-byte words | 12 banks, 3-byte words |
 |-|-|-|-|
 | Two rows | 0.1 us | 0.2 us | 0.4 us |
-| Five rows, and a row of another array | 0.4 us | 2 us | 1.4 us |
-| A row, and a column of another array | 0.2 us | 3 us | 40 us |
-| Four rows and four columns of one array | 0.8 us | 8 us | 1.5 ms |
-| 16 separate rows, and 16 columns of another array | 0.8 ms | 10 s | 0.3 ms |
+| Five rows, and a row of another array | 0.4 us | 2 us | 1.7 us |
+| A row, and a column of another array | 0.2 us | 3 us | 30 us |
+| Four rows and four columns of one array | 0.8 us | 8 us | 40 us |
+| 16 separate rows, and 16 columns of another array | 0.2 ms | 0.4 s | 0.4 ms |
 
 The slower way takes longest on reads that go different ways, whose period is up to
-`banks * word_bytes` steps in as many passes. Reads of one array that move differently are also
-stepped through where they cross, and their period grows with the size of their steps.
+`banks * word_bytes` steps in as many passes. It merges the steps that the banks can't tell apart,
+and likewise the passes, but these are still slow:
+- Rows and columns of two arrays, all four read together, may leave nothing to merge. One of each
+  takes 0.15 s in 32 banks of 16-byte words, and 13 s in 64 banks of 64-byte words. Reads that move
+  within a word in both loops merge little too.
+- Reads of one array that move differently are stepped through where they cross, which takes long if
+  they're thousands of elements wide. Their period also grows with the size of their steps.
 
 ## What's proved
 

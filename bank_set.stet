@@ -31,6 +31,13 @@ pub fn rotated(set: BankSet, by: Bank, banks: BankCount) -> BankSet {
   ((set <<% by) | ((set >> 1) >> (banks - 1 - by))) & of_first_words(banks, banks)
 }
 
+// How far it is from one bank on to another.
+pub fn distance(from: Bank, to: Bank, banks: BankCount) -> Bank {
+  proved require from < banks
+
+  if to >= from { to - from } else { to - from + banks }
+}
+
 // Visits the banks of a set, lowest first.
 pub inline fn for_each(set: BankSet, visit: fn(Bank)) {
   var left = set

@@ -1,7 +1,9 @@
 import random
 import ./array { Array }
+import ./layout { Shape }
 import ./model
 import ./samples
+import ./sweep { Move, Read, Sweep }
 import ./walk { check }
 
 test "the tally is the one from stepping through the sweep" (seed: u64) {
@@ -15,4 +17,18 @@ test "the tally is the one from stepping through the sweep" (seed: u64) {
   expected = steps.sum(words => Set.of(words.map(word => word % memory.banks)).size)
   tally = count(check([sweep], own.shape, _ => true), own.pitch_words(), memory)
   expect tally.starting_in(own.start_word % memory.banks) == expected
+}
+
+test "a loop with more different turns than fit a batch is tallied as stepping says" {
+  var rng = random.new(1)
+  memory = Memory { words: 1 << 20, banks: 64, word_bytes: 128 }
+  own = samples.layout(edit rng, Shape { rows: 1, columns: 1 << 16, element_bytes: 1 }, 128, 0)
+  (steps, passes) = each((9000, 2), (2, 9000))
+  moving = Read { width: 3, each_step: Move { right: 1 }, each_pass: Move { right: 3 } }
+  sweep = Sweep { reads: [Read { column: 700 }, moving], steps, passes }
+
+  by_step = model.words_by_step(sweep, own, memory)
+  expected = by_step.sum(words => Set.of(words.map(word => word % memory.banks)).size)
+  tally = count(check([sweep], own.shape, _ => true), own.pitch_words(), memory)
+  expect tally.starting_in(0) == expected
 }

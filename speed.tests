@@ -62,7 +62,16 @@ test "rows and columns in many wide banks stall the same with their loops swappe
     if rng.below(2) == 0 { access.in_array(other) } else { access }
   })
 
-  sweep = Sweep { reads, steps: rng.between(8000, 8800), passes: rng.between(8000, 8800) }
+  // With rows and columns of both arrays, no two turns of a period need be alike, so it's all
+  // visited. README.md lists that as slow.
+  ways = Set.of(reads.map(access => (access.array is none, access.each_step.down))).size
+  least = if ways == 4 { 200 } else { 8000 }
+  sweep = Sweep {
+    reads,
+    steps: least + rng.below(least / 10),
+    passes: least + rng.below(least / 10),
+  }
+
   var twin = copy pad
-  expect pad.allocate(shape, [sweep], 7) == twin.allocate(shape, [with_loops_swapped(sweep)], 7)
+  expect pad.allocate(shape, [sweep], 1) == twin.allocate(shape, [with_loops_swapped(sweep)], 1)
 }
