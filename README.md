@@ -103,7 +103,8 @@ and likewise the passes, but these are still slow:
 - Allocating or freeing one array leaves every other where it is. A refused call changes nothing,
   and a freed array is never accepted again.
 - An array has the shape that was asked for, rows of as few words as will hold them, and no more
-  padding than was allowed.
+  padding than was allowed. `byte_address` puts each element in the banks where its stalls are
+  counted.
 - Allocating takes exactly the array's words. Freeing gives exactly those back, joined to the holes
   beside them.
 - A request is accepted just if a hole can hold the array, and its reads are of allocated arrays,

@@ -64,6 +64,25 @@ spec fn words_at(sweep: Sweep, pass: Int, step: Int, shape: Shape, word_bytes: C
   })
 }
 
+// The banks that stalls are counted in are the ones that a caller reaches by `byte_address`.
+pub proof fn addresses_are_in_counted_banks(
+  placed: Layout,
+  memory: Memory,
+  row: Size,
+  column: Size,
+  byte: Size,
+) {
+  require placed.word_bytes == memory.word_bytes
+  require row < placed.shape.rows, column < placed.shape.columns, byte < placed.shape.element_bytes
+
+  spec word = (placed.byte_address(row, column) + byte) / memory.word_bytes
+  spec index = (column * placed.shape.element_bytes + byte) / memory.word_bytes
+
+  claim word % memory.banks == Word { array: none, row, index }.bank(site_of(placed), memory)
+
+  prove word == placed.start_word + row * site_of(placed).pitch_words + index
+}
+
 // Moving the start or the pitch by whole rotations of the banks changes no stalls.
 pub proof fn rotation_keeps_stalls(
   sweeps: [Sweep],
