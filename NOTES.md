@@ -10,6 +10,14 @@
   word boundary, and the unused bytes in a row's last word don't count against the allowance.
 - **Which bytes count towards "fewest"?** Those from an array's first word to its last. The last row
   has no padding, and words that are skipped to reach a better bank stay free.
+- **Must one scratchpad always refuse another's array?** It doesn't today if it holds a twin, with
+  the same layout, stalls and number of allocations before it. The first arrays of one shape in two
+  scratchpads are twins, so `y.free(array_of_x)` silently frees y's own, whose words are then handed
+  out again. To tell them apart, callers would have to name each scratchpad, or grant the package
+  random numbers.
+- **How quick is "quick" in the widest memories?** The slow cases under "Speed" in README.md take
+  seconds in 64 banks of 64-byte words. They get their exact answer however long it takes. The
+  alternative is a limit on work, with a new refusal.
 
 ## Rules that must always hold
 1. My array lies inside the memory, and shares no word with another.
@@ -28,5 +36,4 @@
 - An array that's larger than the whole memory gets `no_room` before its sweeps are looked at.
   Otherwise a bad sweep is reported first.
 - Of several bad reads, the first in the request is the one that's reported.
-- A freed array is never accepted again. Another scratchpad's array is refused too, unless this one
-  holds its exact twin, as a copy of that scratchpad does.
+- A copy of a scratchpad accepts the arrays that the original held when it was copied.

@@ -61,6 +61,9 @@ that makes one fixed move with each step, and another with each pass.
 A call fails with a `Refusal`: `no_room`, `unknown_array`, `out_of_bounds` if a read leaves its
 array, or `too_many_reads` if the sweeps read 2^63 bytes or more.
 
+Pass an array only to the scratchpad that allocated it. Another one may hold an equal array, and
+would take yours for its own.
+
 ## Speed
 
 bench/modes/main.stet lays out a camera's pipeline, with 2,000 allocations in each of three memories
@@ -130,6 +133,8 @@ the counting code they show only that it's safe, and not what it counts.
 - Sweeps that are too long to step through are checked by counting them both ways, at up to 2^30
   steps, and on a few cases that were worked out by hand, up to 2^63 - 1 bytes.
 - That the whole of `allocate` agrees with trying every start and padding, in up to 64 banks.
+- That long sweeps are answered quickly, apart from the slow cases above, and get the same array with
+  their steps and passes swapped.
 - Which fault is reported when a request has several.
 
 ## What's checked at run time

@@ -290,7 +290,7 @@ pub fn Scratchpad.free(edit self, array: Array) fails Refusal {
   _ = @arrays.swap_remove(array.id)
 }
 
-// Whether an array was allocated here, and hasn't been freed.
+// Whether an array, or one that's equal to it, was allocated here and hasn't been freed.
 pub fn Scratchpad.has(self, array: Array) -> Bool { @arrays.get(array.id) == array }
 
 // The free ranges of words, lowest first.
