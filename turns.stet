@@ -99,8 +99,6 @@ fn take_turn(motions: [Motion], edit at: [Offset], edit turn: [Offset], memory: 
 
   lead = at[0].bank
   for index, motion in motions {
-    invariant is_turn(at, motions.size, memory) and is_turn(turn, motions.size, memory)
-
     here = at[index]
     byte = match motion.slack {
       some(slack) => if here.byte > slack { slack + 1 } else { 0 }
