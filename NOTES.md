@@ -1,24 +1,5 @@
 # Notes
 
-## Open questions about the spec
-- **What do several clashes in one step cost?** The spec prices only two words in one bank. Here each
-  further word in a bank costs a cycle, and the banks' costs add up: three words in one bank cost 2,
-  and so do two words in each of two banks. A processor that settled different banks' clashes at the
-  same time would charge 1 for the latter, and the prediction would be an upper bound for it.
-- **How many banks are "several"?** Any number from 1 to 64, so that a set of banks fits a register.
-- **What is the padding allowance measured in?** Whole words after each row. Every row begins on a
-  word boundary, and the unused bytes in a row's last word don't count against the allowance.
-- **Which bytes count towards "fewest"?** Those from an array's first word to its last. The last row
-  has no padding, and words that are skipped to reach a better bank stay free.
-- **Must one scratchpad always refuse another's array?** It doesn't today if it holds a twin, with
-  the same layout, stalls and number of allocations before it. The first arrays of one shape in two
-  scratchpads are twins, so `y.free(array_of_x)` silently frees y's own, whose words are then handed
-  out again. To tell them apart, callers would have to name each scratchpad, or grant the package
-  random numbers.
-- **How quick is "quick" in the widest memories?** The slow cases under "Speed" in README.md take
-  seconds in 64 banks of 64-byte words. They get their exact answer however long it takes. The
-  alternative is a limit on work, with a new refusal.
-
 ## Rules that must always hold
 1. My array lies inside the memory, and shares no word with another.
 2. My array never moves, whatever is allocated, refused or freed later.
@@ -26,8 +7,19 @@
 4. No placement that fits, within my padding allowance, has fewer stalls, or as few in fewer bytes.
 5. I'm told that there's no room only if no hole can hold my array, and what I free can be used again.
 6. A call that's refused changes nothing.
+7. A scratchpad never frees, reads or says that it has an array that was allocated under another label.
+8. A scratchpad's label has no effect on its layouts, its stalls or its speed.
 
 ## Other rules
+- Each further word in a bank costs a cycle, and different banks' costs add up: three words in one
+  bank cost 2, and so do two words in each of two banks.
+- A memory has 1 to 64 banks.
+- The padding allowance is in whole words after each row. The unused bytes in a row's last word don't
+  count against it.
+- An array's bytes run from its first word to its last, and the last row has no padding. Words that
+  are skipped to reach a better bank stay free.
+- There's no limit on work. The slow cases under "Speed" in README.md get their exact answers,
+  however long that takes.
 - An array's stalls are those of all the sweeps in its request, including clashes among existing
   arrays, which no placement can avoid. Earlier requests' sweeps aren't counted again.
 - An array of one row gets no padding.
