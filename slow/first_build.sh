@@ -1,0 +1,27 @@
+#!/bin/sh
+# Times a newcomer's wait: with nothing cached, it adds the package to a new project and builds
+# README.md's first example, which is granted no permissions. Run it from the project's top.
+set -eu
+
+limit_seconds=180  # README.md gives the usual wait. This leaves room for a slower machine.
+
+package=$PWD
+scratch=$(mktemp -d)
+trap 'rm -rf "$scratch"' EXIT
+export STET_CACHE="$scratch/cache"
+
+mkdir -p "$scratch/caller/src"
+cd "$scratch/caller"
+grep '^stet ' "$package/package.stet" > package.stet
+sed -n '/^```stet$/,/^```$/{/^```$/q; /^```/!p;}' "$package/README.md" > src/main.stet
+
+start=$(date +%s)
+if ! timeout "$limit_seconds" sh -c 'stet add "$1" camera/scratchpad && stet build' sh "$package"
+then
+  echo "The first build failed, or took over $limit_seconds s." >&2
+  exit 1
+fi
+echo "The first build took $(($(date +%s) - start)) s."
+
+test "$(tmp/main)" = "padding 1, 0 stalls
+pixel (0, 1) is at byte 8450"
