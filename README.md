@@ -10,7 +10,13 @@ cycle. Reading the same word twice costs nothing.
 
 ## Using it
 
-Add the package with `stet add DIR camera/scratchpad`, where DIR is this folder.
+Add the package with `stet add DIR camera/scratchpad`, where DIR is this folder. **With nothing
+cached, that and your first `stet build` take about 45 s on 4 cores,** nearly all of it in
+`stet add`. Later builds take under a second if nothing has changed, and about 5 s after an edit.
+
+`stet add` doesn't prove the package's claims, so it reports "1 loop that may not terminate", and
+some 70 unproved guards. But `allocate` and `free` are proved to end, and the only ways to panic are
+those under "What's checked at run time".
 
 ```stet
 import camera/scratchpad { Memory, Read, Scratchpad, Shape, Sweep }

@@ -2,9 +2,6 @@
 
 pub module
 
-// This covers every module of the package.
-must only panic explicitly
-
 import ./array as handles
 import ./forecast { Forecast }
 import ./holes { Holes }
