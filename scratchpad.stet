@@ -29,11 +29,12 @@ pub type ReadIndex = refusal.ReadIndex
 // The bookkeeping for one scratch memory. It hands out addresses, and holds none of the data.
 pub type Scratchpad {
   pub readonly memory: Memory,
+  pub readonly label: Int,
   vacant: Holes,
   arrays: Map<Int, Array>,
   next_id: Int,  // Ids aren't reused, so a freed array is never taken for its successor.
 }
-  claim every method { @memory == old @memory }
+  claim every method { @memory == old @memory and @label == old @label }
   claim every id, array in @arrays { array.id == id and id < @next_id }
 
   // An array that's been freed never comes back.
@@ -65,11 +66,12 @@ pub type Scratchpad {
     }
   }
 
-pub fn Scratchpad.new(memory: Memory) -> Scratchpad {
+pub fn Scratchpad.new(memory: Memory, label: Int = 0) -> Scratchpad {
+  claim result.label == label
   claim result.memory == memory and every array: Array { not result.has(array) }
   claim every word: Int { result.vacant.is_free(word) == (0 <= word < memory.words) }
 
-  Scratchpad { memory, vacant: Holes(memory.words), arrays: Map(), next_id: 0 }
+  Scratchpad { memory, label, vacant: Holes(memory.words), arrays: Map(), next_id: 0 }
 }
 
 // Places an array where the sweeps stall least, with at most `max_padding_words` after each row.

@@ -119,10 +119,10 @@ test "sweeps far too long to step through are counted exactly" {
   expect image.stalls == 2 * side * (side - 2) and image.layout.bytes() == 1 << 56
 }
 
-test "allocating and freeing agree with trying every placement" (seed: u64) {
+test "allocating and freeing agree with trying every placement" (seed: u64, label: Int) {
   var rng = random.new(seed), live = List<Array>()
   memory = samples.memory(edit rng, rng.below(160))
-  var pad = Scratchpad(memory)
+  var pad = Scratchpad(memory, label)
   for _ in 0..16 {
     if not live.is_empty() and rng.below(3) == 0 {
       pad.free(live.swap_remove(rng.below(live.size)))
