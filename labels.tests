@@ -1,4 +1,4 @@
-import ./scratchpad { Memory, Read, Scratchpad, Shape, Sweep }
+import ./scratchpad { Array, Hole, Memory, Read, Scratchpad, Shape, Sweep }
 
 const memory = Memory { words: 1024, banks: 8, word_bytes: 4 }
 const square = Shape { rows: 4, columns: 4, element_bytes: 4 }
@@ -21,4 +21,61 @@ test "README.md's example is laid out the same under a label" {
 
   both = Sweep { reads: [Read.along_rows(0), Read.along_rows(7).in_array(raw)], steps: 64 }
   expect pad.allocate(tile, [both]).layout.byte_address(0, 1) == 8450
+}
+
+// A new scratchpad, and its first array. Only the label tells it from any other that this returns.
+fn with_square(label: Int) -> (Scratchpad, Array) {
+  var pad = Scratchpad(memory, label)
+  array = pad.allocate(square)
+  (pad, array)
+}
+
+test "an array isn't taken for its twin under another label" {
+  (x, a) = with_square(1)
+  var (y, b) = with_square(2)
+  expect a.layout.start_word == 0 and a.layout == b.layout and a.stalls == b.stalls
+  expect y.free(a) fails :unknown_array
+  expect not y.has(a) and not x.has(b) and a != b
+  expect y.has(b) and y.holes() == [Hole { start: 16, end: 1024 }]
+  expect y.allocate(square).layout.start_word == 16
+}
+
+fn beside(other: Array, steps: Size) -> Sweep {
+  Sweep { reads: [Read.along_rows(0), Read.along_rows(0).in_array(other)], steps }
+}
+
+test "a sweep can't name another label's array, even if it has no steps" {
+  (_, a) = with_square(1)
+  var (y, b) = with_square(2)
+  expect y.allocate(square, [beside(a, each(4, 0))]) fails :unknown_array
+  expect y.holes() == [Hole { start: 16, end: 1024 }]
+
+  next = y.allocate(square, [beside(b, 4)])
+  expect next.layout.start_word == 17 and next.stalls == 0
+}
+
+test "another label's array isn't joined into a block with its twin" {
+  (_, a) = with_square(1)
+  var (y, b) = with_square(2)
+  reads = [Read.along_rows(0).in_array(b), Read.along_rows(1).in_array(a)]
+  expect y.allocate(square, [Sweep { reads, steps: 4 }]) fails :unknown_array
+}
+
+test "a copy keeps its label and its arrays" {
+  (_, a) = with_square(1)
+  (y, b) = with_square(2)
+  var spare = copy y
+  expect spare.label == 2 and spare.has(b)
+  expect spare.free(a) fails :unknown_array
+
+  spare.free(b)
+  expect spare.holes() == [Hole { start: 0, end: 1024 }] and y.has(b)
+}
+
+test "a scratchpad with no label and one with a label refuse each other's arrays" {
+  var (x, a) = with_square(1)
+  var plain = Scratchpad(memory)
+  c = plain.allocate(square)
+  expect plain.free(a) fails :unknown_array
+  expect x.free(c) fails :unknown_array
 }
