@@ -1,3 +1,5 @@
+import random
+import ./samples
 import ./scratchpad { Array, Hole, Memory, Read, Scratchpad, Shape, Sweep }
 
 const memory = Memory { words: 1024, banks: 8, word_bytes: 4 }
@@ -78,4 +80,40 @@ test "a scratchpad with no label and one with a label refuse each other's arrays
   c = plain.allocate(square)
   expect plain.free(a) fails :unknown_array
   expect x.free(c) fails :unknown_array
+}
+
+test "two labels that run one pipeline get the same layouts, and refuse each other's arrays" (
+  seed: u64,
+  label: Int,
+) {
+  var rng = random.new(seed)
+  both = samples.memory(edit rng, 1 << 16)
+
+  // The labels differ in just one bit, which may be any of them.
+  var x = Scratchpad(both, label), y = Scratchpad(both, label ^ (1 <<% rng.below(64)))
+  var in_x = List<Array>(), in_y = List<Array>()
+  for _ in 0..8 {
+    if not in_x.is_empty() and rng.below(3) == 0 {
+      at = rng.below(in_x.size)
+      x.free(in_x.remove(at))
+      y.free(in_y.remove(at))
+    }
+
+    shape = samples.shape(edit rng, 7)
+    var same_draws = copy rng
+    a = x.allocate(shape, [samples.sweep(edit rng, shape, in_x, 4)], max_padding_words: 3)
+    b = y.allocate(shape, [samples.sweep(edit same_draws, shape, in_y, 4)], max_padding_words: 3)
+    expect a.layout == b.layout and a.stalls == b.stalls
+    expect a != b and not y.has(a) and not x.has(b)
+    in_x.push(a)
+    in_y.push(b)
+
+    // One read of a good sweep is given x's twin of its array.
+    var sweep = samples.by_elements(edit rng, samples.sweep(edit rng, shape, in_y, 4))
+    edit odd = sweep.reads[rng.below(sweep.reads.size)]
+    odd.array = in_x[in_y.find_where(array => odd.array == array) else in_x.size - 1]
+    expect y.allocate(shape, [sweep]) fails :unknown_array
+    expect y.free(a) fails :unknown_array
+    expect y.holes() == x.holes() and in_y.all(array => y.has(array))
+  }
 }
