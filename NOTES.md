@@ -7,7 +7,8 @@
 4. No placement that fits, within my padding allowance, has fewer stalls, or as few in fewer bytes.
 5. I'm told that there's no room only if no hole can hold my array, and what I free can be used again.
 6. A call that's refused changes nothing.
-7. A scratchpad never frees, reads or says that it has an array that was allocated under another label.
+7. A scratchpad never frees, reads or says that it has an array that was allocated under another
+   label. Arrays from different labels are never equal.
 8. A scratchpad's label has no effect on its layouts, its stalls or its speed.
 
 ## Other rules
@@ -28,4 +29,3 @@
 - An array that's larger than the whole memory gets `no_room` before its sweeps are looked at.
   Otherwise a bad sweep is reported first.
 - Of several bad reads, the first in the request is the one that's reported.
-- A copy of a scratchpad accepts the arrays that the original held when it was copied.

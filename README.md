@@ -43,7 +43,7 @@ demo/main.stet is a longer example. Build it with `stet build demo/main.stet -o 
 
 | Call | What it does |
 |-|-|
-| `Scratchpad(memory)` | Starts with every word free. A memory has 1 to 64 banks, and up to 2^56 bytes. |
+| `Scratchpad(memory, label)` | Starts with every word free. A memory has 1 to 64 banks, and up to 2^56 bytes. The label is any Int, and is 0 by default. `pad.label` reads it back. |
 | `allocate(shape, sweeps, max_padding_words)` | Returns an `Array`, with its `layout` and `stalls`. By default there are no sweeps and no padding. |
 | `free(array)` | Gives the array's words back. |
 | `has(array)`, `holes()` | Say whether an array is still allocated, and which words are free. |
@@ -67,8 +67,19 @@ that makes one fixed move with each step, and another with each pass.
 A call fails with a `Refusal`: `no_room`, `unknown_array`, `out_of_bounds` if a read leaves its
 array, or `too_many_reads` if the sweeps read 2^63 bytes or more.
 
-Pass an array only to the scratchpad that allocated it. Another one may hold an equal array, and
-would take yours for its own.
+**If you have several scratchpads, give each its own label.** A scratchpad treats an array from
+another label as it does a freed one: `has` says no, and `free` fails with `unknown_array`, as does
+`allocate` if a read names it. The label has no effect on layouts or stalls.
+
+```stet
+var left = Scratchpad(memory, label: 1), right = Scratchpad(memory, label: 2)
+raw = left.allocate(tile)
+right.free(raw)  // This fails with unknown_array, whatever right holds.
+```
+
+Scratchpads with the same label may still mistake each other's arrays, so that one frees its own
+when it's given the other's. That includes any two with no label, and copies. A copy keeps its label,
+and accepts the arrays that the original held.
 
 ## Speed
 
@@ -111,6 +122,8 @@ and likewise the passes, but these are still slow:
   elements share a byte, and every word is either free or in an array.
 - Allocating or freeing one array leaves every other where it is. A refused call changes nothing,
   and a freed array is never accepted again.
+- A scratchpad's label never changes. It never has, frees or reads an array that was allocated under
+  another label, and arrays from different labels are never equal.
 - An array has the shape that was asked for, rows of as few words as will hold them, and no more
   padding than was allowed. `byte_address` puts each element in the banks where its stalls are
   counted.
@@ -141,6 +154,7 @@ the counting code they show only that it's safe, and not what it counts.
 - That the whole of `allocate` agrees with trying every start and padding, in up to 64 banks.
 - That long sweeps are answered quickly, apart from the slow cases above, and get the same array with
   their steps and passes swapped.
+- That the label has no effect on a layout or its stalls.
 - Which fault is reported when a request has several.
 
 ## What's checked at run time

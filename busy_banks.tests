@@ -11,7 +11,7 @@ test "the tally is the one from stepping through the sweep" (seed: u64) {
   memory = samples.memory(edit rng, 1 << 20)
   own = samples.layout(edit rng, samples.shape(edit rng, 40), memory.word_bytes, 0)
   other = samples.layout(edit rng, samples.shape(edit rng, 40), memory.word_bytes, 100_000)
-  sweep = samples.sweep(edit rng, own.shape, [Array(0, other, 0)], 20)
+  sweep = samples.sweep(edit rng, own.shape, [Array(0, 0, other, 0)], 20)
 
   steps = model.words_by_step(sweep, own, memory)
   expected = steps.sum(words => Set.of(words.map(word => word % memory.banks)).size)

@@ -18,7 +18,7 @@ test "the forecast is the count from stepping through the sweeps" (seed: u64) {
     own = samples.layout(edit rng, samples.shape(edit rng, 40), memory.word_bytes, 0)
     other = samples.layout(edit rng, samples.shape(edit rng, 40), memory.word_bytes, 100_000)
     sweeps = List.filled_by(1 + rng.below(2), _ => {
-      long = samples.sweep(edit rng, own.shape, [Array(0, other, 0)], 20)
+      long = samples.sweep(edit rng, own.shape, [Array(0, 0, other, 0)], 20)
       short_sweep(edit rng, long)
     })
 
@@ -50,7 +50,7 @@ test "long sweeps of two blocks are forecast as they're tallied" (seed: u64) {
     memory = samples.power_of_two_memory(edit rng)
     arrays = List.filled_by(3, id => {
       shape = samples.shape(edit rng, 200)
-      Array(id, samples.layout(edit rng, shape, memory.word_bytes, id << 20), 0)
+      Array(0, id, samples.layout(edit rng, shape, memory.word_bytes, id << 20), 0)
     })
 
     own = arrays[0].layout
@@ -67,7 +67,7 @@ test "a straight pair is forecast as stepping says, for each size of word" (seed
     memory = Memory { ..samples.power_of_two_memory(edit rng), word_bytes: 1 << word_shift }
     arrays = List.filled_by(3, id => {
       shape = samples.shape(edit rng, 300)
-      Array(id, samples.layout(edit rng, shape, memory.word_bytes, id << 20), 0)
+      Array(0, id, samples.layout(edit rng, shape, memory.word_bytes, id << 20), 0)
     })
 
     // Up to 150 turns go more than twice through the places in the widest word.
@@ -96,7 +96,7 @@ test "counts are exact on both sides of 32 bits" {
   memory = Memory { words: 100, banks: 4, word_bytes: 4 }
   shape = Shape { rows: 1, columns: 4, element_bytes: 4 }
   other =
-    Array(0, Layout { shape, word_bytes: 4, start_word: 0, row_words: 4, padding_words: 0 }, 0)
+    Array(0, 0, Layout { shape, word_bytes: 4, start_word: 0, row_words: 4, padding_words: 0 }, 0)
   access = Read { width: each(1, 2, 4) }
   heavy = Sweep { reads: [access, access.in_array(other)], steps, passes, repeats }
   compare_with_tally(check([heavy, heavy, heavy], shape, _ => true), 4, 0, memory)

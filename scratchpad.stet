@@ -35,7 +35,7 @@ pub type Scratchpad {
   next_id: Int,  // Ids aren't reused, so a freed array is never taken for its successor.
 }
   claim every method { @memory == old @memory and @label == old @label }
-  claim every id, array in @arrays { array.id == id and id < @next_id }
+  claim every id, array in @arrays { array.label == @label and array.id == id and id < @next_id }
 
   // An array that's been freed never comes back.
   claim every method {
@@ -66,6 +66,7 @@ pub type Scratchpad {
     }
   }
 
+// Scratchpads with different labels never accept each other's arrays.
 pub fn Scratchpad.new(memory: Memory, label: Int = 0) -> Scratchpad {
   claim result.label == label
   claim result.memory == memory and every array: Array { not result.has(array) }
@@ -183,7 +184,7 @@ pub fn Scratchpad.allocate(
   }
 
   prove best.layout.end() * @memory.word_bytes <= @memory.words * @memory.word_bytes <= 1 << 56
-  array = Array(@next_id, best.layout, best.stalls)
+  array = Array(@label, @next_id, best.layout, best.stalls)
   @vacant.occupy(best.hole_index, best.layout.start_word, best.layout.end_word())
   @arrays[array.id] = array
   @next_id = @next_id.checked_add(1) else out_of_ids()

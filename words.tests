@@ -27,7 +27,7 @@ test "the count is the one from stepping through the sweep" (seed: u64) {
   memory = samples.memory(edit rng, 1 << 20)
   own = samples.layout(edit rng, samples.shape(edit rng, 24), memory.word_bytes, 0)
   other = samples.layout(edit rng, samples.shape(edit rng, 24), memory.word_bytes, 10_000)
-  sweep = samples.sweep(edit rng, own.shape, [Array(0, other, 0)], 12)
+  sweep = samples.sweep(edit rng, own.shape, [Array(0, 0, other, 0)], 12)
 
   expected = model.words_by_step(sweep, own, memory).sum(step => step.size)
   expect count(check([sweep], own.shape, _ => true)[0], memory.word_bytes) == expected
