@@ -1,6 +1,6 @@
 #!/bin/sh
-# Times a newcomer's wait: with nothing cached, it adds the package to a new project and builds
-# README.md's first example, which is granted no permissions. Run it from the project's top.
+# Does what a newcomer would, with nothing cached: adds the package to a new project, grants it no
+# permissions, and builds and releases README.md's first example. Run it from the project's top.
 set -eu
 
 limit_seconds=180  # README.md gives the usual wait. This leaves room for a slower machine.
@@ -25,3 +25,8 @@ echo "The first build took $(($(date +%s) - start)) s."
 
 test "$(tmp/main)" = "padding 1, 0 stalls
 pixel (0, 1) is at byte 8450"
+
+# A caller's release proves the claims that it relies on afresh, without our proofs/found.
+start=$(date +%s)
+stet release
+echo "The first release took $(($(date +%s) - start)) s."
