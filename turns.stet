@@ -75,6 +75,11 @@ inline fn in_batches(motions: [Motion], count: Size, memory: Memory, visit: fn(B
   proved require is_loop(motions, memory)
 
   var at = motions.map(motion => motion.first), turn = copy at, batch = Map<List<Offset>, Int>()
+
+  // A caller's release doesn't find these facts by itself.
+  prove every index in 0..at.size { at[index] == motions[index].first }
+  prove is_turn(at, motions.size, memory) and is_turn(turn, motions.size, memory)
+
   period.for_first(count, common_period(motions, memory), (_, times) => {
     invariant is_turn(at, motions.size, memory) and is_turn(turn, motions.size, memory)
     invariant every listed, _ in batch { is_turn(listed, motions.size, memory) }

@@ -3,7 +3,7 @@
 part of block
 
 proof fn whole_moves_keep_place(first: Size, moves: Int, word_bytes: WordBytes) {
-  require word_bytes.is_power_of_two()
+  require word_bytes.is_power_of_two(), Int.min_value() <= moves <= Int.max_value()
 
   spec unit = grain(moves, word_bytes)
 
