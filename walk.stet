@@ -195,7 +195,7 @@ fn end_of_run(reads: [Read], first: Size) -> Size {
     // The rows up to `end` are a run, and the reads since then copy the start of its last row.
     invariant first + per_row <= end <= next < end + per_row
     invariant is_run(reads[first..end]) and is_row(reads, end - per_row, end)
-    invariant reads[end - per_row].column == reads[first].column
+    invariant reads[end - per_row].column == reads[first].column  // The rows line up.
     invariant every at in end..next { is_below(reads[at], reads[at - per_row]) }
 
     if not is_below(reads[next], reads[next - per_row]) { break }

@@ -112,7 +112,10 @@ proof fn corners_decide(
       and first + max(by_steps, 0) + max(by_passes, 0) <= limit - size)
 
   if slides_within(first, size, per_step, per_pass, limit, steps, passes) {
+    // The end of the first pass.
     is_within_at(first, size, per_step, per_pass, limit, steps, passes, steps - 1, 0)
+
+    // The start and the end of the last.
     is_within_at(first, size, per_step, per_pass, limit, steps, passes, 0, passes - 1)
     is_within_at(first, size, per_step, per_pass, limit, steps, passes, steps - 1, passes - 1)
   }
