@@ -11,9 +11,9 @@ cycle. Reading the same word twice costs nothing.
 ## Using it
 
 Add the package with `stet add DIR camera/scratchpad`, where DIR is this folder. **With nothing
-cached, that and your first `stet build` take 45 to 55 s on 4 cores,** nearly all of it in
+cached, that and your first `stet build` take 42 to 53 s on 4 cores,** nearly all of it in
 `stet add`. Later builds take from under a second to about 6 s. Your first `stet release` or
-`stet prove` takes about 6 minutes more, since it proves the claims that your program relies on.
+`stet prove` takes 5 or 6 minutes more, since it proves the claims that your program relies on.
 
 `stet add` doesn't prove the package's claims, so it reports "1 loop that may not terminate", and
 some 70 unproved guards. But `allocate` and `free` are proved to end, and the only ways to panic are
