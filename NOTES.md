@@ -3,10 +3,13 @@
 ## Rules that must always hold
 1. My array lies inside the memory, and shares no word with another.
 2. My array never moves, whatever is allocated, refused or freed later.
-3. The stalls that I'm told are the stalls that I'd count by stepping through my accesses.
-4. No placement that fits, within my padding allowance, has fewer stalls, or as few in fewer bytes.
-5. I'm told that there's no room only if no hole can hold my array, and what I free can be used again.
-6. A call that's refused changes nothing.
+3. The stalls that I'm told, in total and for each sweep, are the stalls that I'd count by stepping
+   through my accesses.
+4. No arrangement of my arrays that fits, within my padding allowances, has fewer stalls in total, or
+   as few in fewer bytes.
+5. I'm told that there's no room only if no arrangement of my arrays fits the holes, and what I free
+   can be used again.
+6. A request places all of its arrays or none, and a call that's refused changes nothing.
 7. A scratchpad never frees, reads or says that it has an array that was allocated under another
    label. Arrays from different labels are never equal.
 8. A scratchpad's label has no effect on its layouts, its stalls or its speed.
@@ -21,11 +24,14 @@
   are skipped to reach a better bank stay free.
 - There's no limit on work. The slow cases under "Speed" in README.md get their exact answers,
   however long that takes.
-- An array's stalls are those of all the sweeps in its request, including clashes among existing
-  arrays, which no placement can avoid. Earlier requests' sweeps aren't counted again.
+- An array's stalls are those of all the sweeps in its request, including those that don't read it,
+  and clashes among existing arrays, which no placement can avoid. Earlier requests' sweeps aren't
+  counted again.
+- A read that has both an existing array and a position reads the existing array.
+- An empty list has no position 0, so each of its reads has to name an existing array.
 - An array of one row gets no padding.
-- A sweep with no steps, passes or repeats reads nothing, so it can't be out of bounds. Its arrays
-  must still be allocated.
-- An array that's larger than the whole memory gets `no_room` before its sweeps are looked at.
-  Otherwise a bad sweep is reported first.
+- A sweep with no steps, passes or repeats reads nothing, so it can't be out of bounds, and has 0
+  stalls. Its arrays must still be allocated, and its positions must be in the list.
+- Of several faults, the first of these is reported: more than four new arrays, an array that's
+  larger than the whole memory, a bad sweep, and arrays that don't fit the holes.
 - Of several bad reads, the first in the request is the one that's reported.
