@@ -13,9 +13,9 @@ test "the tally is the one from stepping through the sweep" (seed: u64) {
   other = samples.layout(edit rng, samples.shape(edit rng, 40), memory.word_bytes, 100_000)
   sweep = samples.sweep(edit rng, own.shape, [Array(0, 0, other, 0)], 20)
 
-  steps = model.words_by_step(sweep, own, memory)
+  steps = model.words_by_step(sweep, [own], memory)
   expected = steps.sum(words => Set.of(words.map(word => word % memory.banks)).size)
-  tally = count(check([sweep], own.shape, _ => true), own.pitch_words(), memory)
+  tally = count(check([sweep], [own.shape], _ => true), own.pitch_words(), memory)
   expect tally.starting_in(own.start_word % memory.banks) == expected
 }
 
@@ -27,8 +27,8 @@ test "a loop with more different turns than fit a batch is tallied as stepping s
   moving = Read { width: 3, each_step: Move { right: 1 }, each_pass: Move { right: 3 } }
   sweep = Sweep { reads: [Read { column: 700 }, moving], steps, passes }
 
-  by_step = model.words_by_step(sweep, own, memory)
+  by_step = model.words_by_step(sweep, [own], memory)
   expected = by_step.sum(words => Set.of(words.map(word => word % memory.banks)).size)
-  tally = count(check([sweep], own.shape, _ => true), own.pitch_words(), memory)
+  tally = count(check([sweep], [own.shape], _ => true), own.pitch_words(), memory)
   expect tally.starting_in(0) == expected
 }

@@ -99,7 +99,7 @@ test "huge arrays, moves and repeats stall as stepping says" (seed: u64) {
 
     array = setting.pad.allocate(setting.shape, sweeps, up_to(edit rng, 1 << 56))
     expect array.stalls == sweeps.sum(each => {
-      each.repeats * model.stalls([Sweep { ..each, repeats: 1 }], array.layout, memory)
+      each.repeats * model.stalls([Sweep { ..each, repeats: 1 }], [array.layout], memory)
     })
   }
 }

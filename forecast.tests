@@ -23,9 +23,9 @@ test "the forecast is the count from stepping through the sweeps" (seed: u64) {
     })
 
     padding = own.padding_words % memory.banks
-    forecast = Forecast(check(sweeps, own.shape, _ => true), own.row_words, padding + 1, memory)
+    forecast = Forecast(check(sweeps, [own.shape], _ => true), own.row_words, padding + 1, memory)
     stalls = forecast.by_start(padding)
-    expect stalls.starting_in(own.start_word % memory.banks) == model.stalls(sweeps, own, memory)
+    expect stalls.starting_in(own.start_word % memory.banks) == model.stalls(sweeps, [own], memory)
     for bank in 0..memory.banks {
       expect stalls.starting_in(bank) >= stalls.at_least >= forecast.at_least(padding)
     }
@@ -56,7 +56,7 @@ test "long sweeps of two blocks are forecast as they're tallied" (seed: u64) {
     own = arrays[0].layout
     sweeps =
       List.filled_by(2, _ => samples.straight_pair(edit rng, own.shape, arrays[1..], 100, 100))
-    walks = check(sweeps, own.shape, _ => true)
+    walks = check(sweeps, [own.shape], _ => true)
     compare_with_tally(walks, own.row_words, rng.below(memory.banks), memory)
   }
 }
@@ -74,10 +74,10 @@ test "a straight pair is forecast as stepping says, for each size of word" (seed
     own = arrays[0].layout
     (steps, passes) = rng.choice([(150, 4), (4, 150), (24, 24)]) else panic("there are three")
     sweep = samples.straight_pair(edit rng, own.shape, arrays[1..], steps, passes)
-    forecast = Forecast(check([sweep], own.shape, _ => true), own.row_words, memory.banks, memory)
+    forecast = Forecast(check([sweep], [own.shape], _ => true), own.row_words, memory.banks, memory)
     stalls = forecast.by_start(own.padding_words % memory.banks)
     expect stalls.starting_in(own.start_word % memory.banks)
-      == sweep.repeats * model.stalls([Sweep { ..sweep, repeats: 1 }], own, memory)
+      == sweep.repeats * model.stalls([Sweep { ..sweep, repeats: 1 }], [own], memory)
   }
 }
 
@@ -99,5 +99,5 @@ test "counts are exact on both sides of 32 bits" {
     Array(0, 0, Layout { shape, word_bytes: 4, start_word: 0, row_words: 4, padding_words: 0 }, 0)
   access = Read { width: each(1, 2, 4) }
   heavy = Sweep { reads: [access, access.in_array(other)], steps, passes, repeats }
-  compare_with_tally(check([heavy, heavy, heavy], shape, _ => true), 4, 0, memory)
+  compare_with_tally(check([heavy, heavy, heavy], [shape], _ => true), 4, 0, memory)
 }

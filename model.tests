@@ -5,21 +5,21 @@ import ./layout { Layout, Memory, Shape }
 import ./sweep { Sweep }
 
 // Steps through a sweep byte by byte, and returns the different words that each step reads.
-pub fn words_by_step(sweep: Sweep, new_array: Layout, memory: Memory) -> List<List<Int>> {
+pub fn words_by_step(sweep: Sweep, new_arrays: [Layout], memory: Memory) -> List<List<Int>> {
   var steps = List<List<Int>>()
   for _ in 0..sweep.repeats {
     for pass in 0..sweep.passes {
-      for step in 0..sweep.steps { steps.push(words_at(sweep, pass, step, new_array, memory)) }
+      for step in 0..sweep.steps { steps.push(words_at(sweep, pass, step, new_arrays, memory)) }
     }
   }
 
   steps
 }
 
-fn words_at(sweep: Sweep, pass: Int, step: Int, new_array: Layout, memory: Memory) -> List<Int> {
+fn words_at(sweep: Sweep, pass: Int, step: Int, new_arrays: [Layout], memory: Memory) -> List<Int> {
   var words = List<Int>()
   for access in sweep.reads {
-    target = access.array?.layout else new_array
+    target = access.array?.layout else new_arrays[access.position]
     element_bytes = target.shape.element_bytes
     top = access.row + pass * access.each_pass.down + step * access.each_step.down
     left = access.column + pass * access.each_pass.right + step * access.each_step.right
@@ -35,10 +35,10 @@ fn words_at(sweep: Sweep, pass: Int, step: Int, new_array: Layout, memory: Memor
 }
 
 // A word stalls if an earlier word of its step is in the same bank.
-pub fn stalls(sweeps: [Sweep], new_array: Layout, memory: Memory) -> Int {
+pub fn stalls(sweeps: [Sweep], new_arrays: [Layout], memory: Memory) -> Int {
   var total = 0
   for each in sweeps {
-    for words in words_by_step(each, new_array, memory) {
+    for words in words_by_step(each, new_arrays, memory) {
       for index, word in words {
         if words[..index].any(other => other % memory.banks == word % memory.banks) { total += 1 }
       }
@@ -82,6 +82,6 @@ pub fn best_layout(
   }
 
   fitting.min_by(each => {
-    (stalls(sweeps, each, memory), words_taken(each) * word_bytes, each.start_word)
+    (stalls(sweeps, [each], memory), words_taken(each) * word_bytes, each.start_word)
   })
 }

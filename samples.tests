@@ -29,6 +29,14 @@ pub fn layout(edit rng: Rng, of: Shape, word_bytes: Int, after: Int) -> Layout {
   }
 }
 
+// Lays out this many arrays of any shapes, far apart.
+pub fn layouts(edit rng: Rng, count: Int, max_side: Int, word_bytes: Int) -> List<Layout> {
+  List.filled_by(
+    count,
+    index => layout(edit rng, shape(edit rng, max_side), word_bytes, index << 16),
+  )
+}
+
 // A sweep over a new array and some existing ones, which stays inside them.
 pub fn sweep(edit rng: Rng, new_array: Shape, existing: [Array], max_count: Int) -> Sweep {
   steps = 1 + rng.below(max_count)
@@ -49,6 +57,35 @@ pub fn sweep(edit rng: Rng, new_array: Shape, existing: [Array], max_count: Int)
       reads.push(Read { array, row, column, height, width, each_step, each_pass })
     }
   }
+
+  Sweep { reads, steps, passes, repeats: pick(edit rng, [1, 1, 1, 2]) }
+}
+
+// A sweep over several new arrays and some existing ones, which stays inside them. Half the time,
+// its reads go along rows where they can, as a pipeline's do.
+pub fn shared_sweep(edit rng: Rng, shapes: [Shape], existing: [Array], max_count: Int) -> Sweep {
+  (steps, passes) = (1 + rng.below(max_count), 1 + rng.below(max_count))
+  prefers_rows = rng.below(2) == 0
+  reads = List.filled_by(1 + rng.below(6), _ => {
+    array: Array? = if shapes.is_empty() or rng.below(5) == 0 { rng.choice(existing) } else { none }
+    position = if array is none { rng.below(shapes.size) } else { 0 }
+    target = array?.layout.shape else shapes[position]
+    if prefers_rows and steps <= target.columns and passes <= target.rows {
+      return Read {
+        ..Read.along_rows(0, rng.between(1, target.rows - passes + 1)),
+        array,
+        position,
+      }
+    }
+
+    down = motion(edit rng, target.rows, steps, passes)
+    right = motion(edit rng, target.columns, steps, passes)
+    (row, height) = down.place(edit rng)
+    (column, width) = right.place(edit rng)
+    each_step = Move { down: down.per_step, right: right.per_step }
+    each_pass = Move { down: down.per_pass, right: right.per_pass }
+    Read { array, position, row, column, height, width, each_step, each_pass }
+  })
 
   Sweep { reads, steps, passes, repeats: pick(edit rng, [1, 1, 1, 2]) }
 }

@@ -86,10 +86,10 @@ pub fn Scratchpad.allocate(
   claim terminates
   claim never panics except [totals.miscounted, out_of_ids]
   claim succeeds
-    == (walk.is_valid(sweeps, shape, other => (old self).has(other))
+    == (walk.is_valid(sweeps, [shape], other => (old self).has(other))
       and any hole in (old self).holes() { hole.end - hole.start >= shape.unpadded_words(@memory) })
   claim if fails Refusal(reason) {
-    reason is :no_room or walk.is_reason(reason, sweeps, shape, other => @has(other))
+    reason is :no_room or walk.is_reason(reason, sweeps, [shape], other => @has(other))
   }
 
   claim if fails { identical(self, old self) }
@@ -200,10 +200,10 @@ inline fn Scratchpad.forecast(
   sweeps: [Sweep],
   max_padding_words: Size,
 ) -> Forecast fails Refusal {
-  claim if succeeds { walk.is_valid(sweeps, shape, other => @has(other)) }
+  claim if succeeds { walk.is_valid(sweeps, [shape], other => @has(other)) }
   claim if fails :no_room { shape.unpadded_words(@memory) > @memory.words }
   claim if fails Refusal(reason) {
-    reason is :no_room or walk.is_reason(reason, sweeps, shape, other => @has(other))
+    reason is :no_room or walk.is_reason(reason, sweeps, [shape], other => @has(other))
   }
 
   row_words = layouts.row_words(shape, @memory) else fail :no_room
@@ -211,7 +211,7 @@ inline fn Scratchpad.forecast(
     <= row_words * @memory.word_bytes
     <= @memory.words * @memory.word_bytes
     <= 1 << 56
-  walks = walk.check(sweeps, shape, other => @has(other))
+  walks = walk.check(sweeps, [shape], other => @has(other))
   Forecast(walks, row_words, search.useful_paddings(shape, max_padding_words, @memory), @memory)
 }
 

@@ -111,6 +111,19 @@ test "a sweep can't read outside an existing array, or one that's been freed" {
   expect pad.holes() == [Hole { start: 0, end: 20 }]
 }
 
+test "a request for one array has only position 0" {
+  var pad = four_banks(20)
+  sweep = Sweep { reads: [Read {}.in_new(1)], steps: each(0, 1) }
+  expect pad.allocate(grid(1, 4), [sweep]) fails :unknown_array
+}
+
+test "a read that has an existing array reads it, whatever its position" {
+  var pad = four_banks(20)
+  first = pad.allocate(grid(1, 4))
+  reads = [Read { array: first, position: each(-1, 1, 9) }, Read {}.in_array(first)]
+  expect pad.allocate(grid(1, 4), [Sweep { reads, steps: 1 }]).stalls == 0
+}
+
 test "sweeps far too long to step through are counted exactly" {
   side = 1 << 27
   var pad = four_banks(side * side)
@@ -136,7 +149,7 @@ test "allocating and freeing agree with trying every placement" (seed: u64, labe
       some(expected) => {
         array = pad.allocate(shape, sweeps, allowed)
         expect array.layout == expected
-        expect array.stalls == model.stalls(sweeps, expected, memory)
+        expect array.stalls == model.stalls(sweeps, [expected], memory)
         live.push(array)
       }
     }
@@ -217,7 +230,7 @@ test "many banks, holes and paddings agree with trying every placement" (seed: u
   array = pad.allocate(shape, sweeps, allowed)
   expect array.layout
     == model.best_layout(shape, sweeps, allowed, memory, live.map(each => each.layout))
-  expect array.stalls == model.stalls(sweeps, array.layout, memory)
+  expect array.stalls == model.stalls(sweeps, [array.layout], memory)
 }
 
 test "the best padding may be one short of a whole rotation" {
@@ -291,5 +304,5 @@ test "reads of single elements, with one of them changed, stall as stepping says
   }
 
   array = pad.allocate(shape, [sweep], rng.below(10))
-  expect array.stalls == model.stalls([sweep], array.layout, memory)
+  expect array.stalls == model.stalls([sweep], [array.layout], memory)
 }

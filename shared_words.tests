@@ -30,10 +30,10 @@ test "the shared words are those found by stepping through the sweep" (seed: u64
 
     both = Sweep { reads, steps: rng.between(2, 12), passes: rng.between(1, 12), repeats: 2 }
     counts = [reads[..1], reads[1..], reads[..]].map(part => {
-      model.words_by_step(Sweep { ..both, reads: part }, own, memory).sum(step => step.size)
+      model.words_by_step(Sweep { ..both, reads: part }, [own], memory).sum(step => step.size)
     })
 
-    walk = check([both], shape, _ => true)[0]
+    walk = check([both], [shape], _ => true)[0]
     expect count(walk.tracks[0], walk.tracks[1], walk, grid) == counts[0] + counts[1] - counts[2]
   }
 }
@@ -43,7 +43,7 @@ test "tracks that take huge steps may first meet after many passes" {
   ahead = Read { column: passes - 1, each_step: Move { right: leap } }
   behind = Read { each_step: Move { right: leap + 1 }, each_pass: Move { right: 1 } }
   shape = Shape { rows: 1, columns: 1 << 56, element_bytes: 1 }
-  walk = check([Sweep { reads: [ahead, behind], steps: 2, passes }], shape, _ => true)[0]
+  walk = check([Sweep { reads: [ahead, behind], steps: 2, passes }], [shape], _ => true)[0]
   grid = Grid.of(Memory { words: 1 << 56, banks: 4, word_bytes: 1 })
     else panic("those are powers of two")
   expect count(walk.tracks[0], walk.tracks[1], walk, grid) == 2

@@ -9,7 +9,8 @@ pub data Move { down: Int = 0, right: Int = 0 }
 // A block of elements that's read all at once, and moves over an array as a sweep goes on. In pass
 // p, at step s, its top left corner is at (row, column) + p * each_pass + s * each_step.
 pub data Read {
-  array: Array? = none,  // None stands for the array that's being allocated.
+  array: Array? = none,  // None stands for an array that's being allocated.
+  position: Int = 0,     // Which of those it is, counted from 0.
   row: Size = 0,
   column: Size = 0,
   height: Count = 1,
@@ -34,13 +35,20 @@ pub fn Read.down_columns(first: Size, count: Count = 1) -> Read {
 }
 
 // The same read, but of an array that has already been placed.
-pub fn Read.in_array(self, array: Array) -> Read { Read { ..self, array } }
+pub fn Read.in_array(self, array: Array) -> Read { Read { ..self, array, position: 0 } }
 
-// The shape of the array that's read, given the new array's.
-pub spec fn Read.target(self, shape: Shape) -> Shape { @array?.layout.shape else shape }
+// The same read, but of the new array at this position in the request's list.
+pub fn Read.in_new(self, position: Int) -> Read { Read { ..self, array: none, position } }
 
-pub spec fn Read.stays_inside(self, shape: Shape, sweep: Sweep) -> Bool {
-  target = @target(shape)
+// The shape of the array that's read, given the new arrays'. A read at a position that isn't among
+// those is refused, so its shape doesn't matter.
+pub spec fn Read.target(self, shapes: [Shape]) -> Shape {
+  if @array is some(array) { return array.layout.shape }
+  shapes.get(@position) else Shape { rows: 1, columns: 1, element_bytes: 1 }
+}
+
+pub spec fn Read.stays_inside(self, shapes: [Shape], sweep: Sweep) -> Bool {
+  target = @target(shapes)
   sweep.repeats == 0
     or (slides_within(
       @row, @height, @each_step.down, @each_pass.down, target.rows, sweep.steps, sweep.passes,
@@ -70,14 +78,14 @@ pub spec fn slides_within(
 
 pub spec fn Sweep.total_steps(self) -> Int { @steps * @passes * @repeats }
 
-pub spec fn bytes_per_step(reads: [Read], shape: Shape) -> Int {
+pub spec fn bytes_per_step(reads: [Read], shapes: [Shape]) -> Int {
   claim result >= 0
 
-  reads.sum(access => access.height * access.width * access.target(shape).element_bytes)
+  reads.sum(access => access.height * access.width * access.target(shapes).element_bytes)
 }
 
-pub spec fn total_bytes(sweeps: [Sweep], shape: Shape) -> Int {
+pub spec fn total_bytes(sweeps: [Sweep], shapes: [Shape]) -> Int {
   claim result >= 0
 
-  sweeps.sum(sweep => bytes_per_step(sweep.reads, shape) * sweep.total_steps())
+  sweeps.sum(sweep => bytes_per_step(sweep.reads, shapes) * sweep.total_steps())
 }

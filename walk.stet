@@ -19,8 +19,18 @@ pub type Walk {
 
 pub fn Walk.total_steps(self) -> Int { @steps * @passes * @repeats }
 
-// One read, or several that make a block: the rows that it covers, and the bytes within each.
-pub data Track { array: Placed?, rows: Span, bytes: Span }
+// How many arrays one request may ask for.
+pub const max_arrays = 4
+
+// A new array's place in its request.
+pub type Position = Int where 0 <= it < max_arrays
+
+// One read, or several that make a block: the rows that it covers, and the bytes within each. Its
+// position is 0 if it reads an existing array.
+pub data Track { array: Placed?, position: Position, rows: Span, bytes: Span }
+
+// Two tracks read the same array just when these are equal.
+pub inline fn Track.source(self) -> (Placed?, Position) { (@array, @position) }
 
 // Where an existing array lies, which also tells it from the others.
 pub data Placed { start_word: Size, pitch_words: Int } where pitch_words >= 1
@@ -84,73 +94,75 @@ pub fn Span.start_at(self, pass: Int, step: Int) -> Int {
 }
 
 // Whether a request's reads are all of arrays that exist, stay inside them, and can be counted.
-pub spec fn is_valid(sweeps: [Sweep], shape: Shape, exists: fn(Array) -> Bool) -> Bool {
-  total_bytes(sweeps, shape) <= Int.max_value() and every sweep in sweeps {
+pub spec fn is_valid(sweeps: [Sweep], shapes: [Shape], exists: fn(Array) -> Bool) -> Bool {
+  total_bytes(sweeps, shapes) <= Int.max_value() and every sweep in sweeps {
     every access in sweep.reads {
-      is_known(access, exists) and access.stays_inside(shape, sweep)
+      is_known(access, shapes, exists) and access.stays_inside(shapes, sweep)
     }
   }
 }
 
-pub spec fn is_known(access: Read, exists: fn(Array) -> Bool) -> Bool {
-  if access.array is some(array) { exists(array) } else { true }
+pub spec fn is_known(access: Read, shapes: [Shape], exists: fn(Array) -> Bool) -> Bool {
+  if access.array is some(array) { exists(array) } else { 0 <= access.position < shapes.size }
 }
 
 // Whether a refusal says something true of a request's sweeps.
 pub spec fn is_reason(
   reason: Refusal,
   sweeps: [Sweep],
-  shape: Shape,
+  shapes: [Shape],
   exists: fn(Array) -> Bool,
 ) -> Bool {
   match reason {
     :no_room => false
     :unknown_array => any sweep in sweeps {
-      any access in sweep.reads { not is_known(access, exists) }
+      any access in sweep.reads { not is_known(access, shapes, exists) }
     }
     :out_of_bounds(at) => at.sweep < sweeps.size
       and at.read < sweeps[at.sweep].reads.size
-      and not sweeps[at.sweep].reads[at.read].stays_inside(shape, sweeps[at.sweep])
-    :too_many_reads => total_bytes(sweeps, shape) > Int.max_value()
+      and not sweeps[at.sweep].reads[at.read].stays_inside(shapes, sweeps[at.sweep])
+    :too_many_reads => total_bytes(sweeps, shapes) > Int.max_value()
   }
 }
 
-// Restates the sweeps of a new array, whose shape must be no larger than the memory. The bytes that
-// they read in all have to fit an Int, and then so does any count of their words, banks or stalls.
-pub fn check(sweeps: [Sweep], shape: Shape, exists: fn(Array) -> Bool) -> List<Walk> fails Refusal {
-  proved require shape.has_addresses()
-  claim succeeds == is_valid(sweeps, shape, exists)
-  claim if fails Refusal(reason) { is_reason(reason, sweeps, shape, exists) }
+// Restates the sweeps of some new arrays, none of which may be larger than the memory. The bytes
+// that they read in all have to fit an Int, and then so does any count of their words, banks or
+// stalls.
+pub fn check(sweeps: [Sweep], shapes: [Shape], exists: fn(Array) -> Bool) -> List<Walk>
+    fails Refusal {
+  proved require shapes.size <= max_arrays, every shape in shapes { shape.has_addresses() }
+  claim succeeds == is_valid(sweeps, shapes, exists)
+  claim if fails Refusal(reason) { is_reason(reason, sweeps, shapes, exists) }
 
   // A run of reads is refused just when one of them would be, but it can't say which came first.
-  restate(sweeps, shape, exists, by_runs: true) catch _ {
-    restate(sweeps, shape, exists, by_runs: false)
+  restate(sweeps, shapes, exists, by_runs: true) catch _ {
+    restate(sweeps, shapes, exists, by_runs: false)
   }
 }
 
-fn restate(sweeps: [Sweep], shape: Shape, exists: fn(Array) -> Bool, by_runs: Bool) -> List<Walk>
+fn restate(sweeps: [Sweep], shapes: [Shape], exists: fn(Array) -> Bool, by_runs: Bool) -> List<Walk>
     fails Refusal {
-  proved require shape.has_addresses()
-  claim if succeeds { is_valid(sweeps, shape, exists) }
-  claim if fails Refusal(reason) { by_runs or is_reason(reason, sweeps, shape, exists) }
+  proved require shapes.size <= max_arrays, every shape in shapes { shape.has_addresses() }
+  claim if succeeds { is_valid(sweeps, shapes, exists) }
+  claim if fails Refusal(reason) { by_runs or is_reason(reason, sweeps, shapes, exists) }
 
   var walks = List<Walk>(), all_bytes = 0
   for sweep_index, sweep in sweeps {
-    invariant all_bytes == total_bytes(sweeps[..sweep_index], shape)
+    invariant all_bytes == total_bytes(sweeps[..sweep_index], shapes)
     invariant every done in sweeps[..sweep_index] {
       every access in done.reads {
-        is_known(access, exists) and access.stays_inside(shape, done)
+        is_known(access, shapes, exists) and access.stays_inside(shapes, done)
       }
     }
 
     spec earlier_bytes = all_bytes
-    proof sweep_adds_bytes(sweeps, sweep_index, shape)
+    proof sweep_adds_bytes(sweeps, sweep_index, shapes)
     var tracks = List<Track>(), next: Size = 0
     while next < sweep.reads.size {
       invariant all_bytes
-        == earlier_bytes + bytes_per_step(sweep.reads[..next], shape) * sweep.total_steps()
+        == earlier_bytes + bytes_per_step(sweep.reads[..next], shapes) * sweep.total_steps()
       invariant every access in sweep.reads[..next] {
-        is_known(access, exists) and access.stays_inside(shape, sweep)
+        is_known(access, shapes, exists) and access.stays_inside(shapes, sweep)
       }
 
       invariant are_in_range(tracks, sweep.steps, sweep.passes)
@@ -160,13 +172,17 @@ fn restate(sweeps: [Sweep], shape: Shape, exists: fn(Array) -> Bool, by_runs: Bo
       first = next
       next = if by_runs { end_of_run(sweep.reads, first) } else { first + 1 }
       prove is_run(sweep.reads[first..next])
-      proof run_adds_bytes(sweep, first, next, shape)
+      proof run_adds_bytes(sweep, first, next, shapes)
 
       access = sweep.reads[first]
-      if access.array is some(array) and not exists(array) { fail :unknown_array }
+      shape = match access.array {
+        some(array) => if exists(array) { array.layout.shape } else { fail :unknown_array }
+        none => shapes.get(access.position) else fail :unknown_array
+      }
+
       if sweep.steps == 0 or sweep.passes == 0 or sweep.repeats == 0 { continue }
 
-      track = track_of(access, sweep.reads[next - 1], access.array?.layout.shape else shape, sweep)
+      track = track_of(access, sweep.reads[next - 1], shape, sweep)
         else fail :out_of_bounds(ReadIndex { sweep: sweep_index, read: first })
 
       bytes = bytes_read(track, sweep) else fail :too_many_reads
@@ -227,6 +243,7 @@ inline fn moves_with(access: Read, other: Read) -> Bool {
   access.each_step == other.each_step
     and access.each_pass == other.each_pass
     and access.array == other.array
+    and access.position == other.position
 }
 
 // Tracks are only joined for speed, so a long list of them isn't searched.
@@ -262,9 +279,11 @@ fn Track.take_in(edit self, earlier: Track, sweep: ProofOnly<Sweep>) -> Bool {
     earlier.is_in_range(sweep.steps, sweep.passes)
   claim @is_in_range(sweep.steps, sweep.passes)
 
-  if earlier.rows.leads_into(@rows) and earlier.bytes == @bytes and earlier.array == @array {
+  if earlier.rows.leads_into(@rows) and earlier.bytes == @bytes and earlier.source() == @source() {
     @rows = Span { ..earlier.rows, size: earlier.rows.size + @rows.size }
-  } else if earlier.bytes.leads_into(@bytes) and earlier.rows == @rows and earlier.array == @array {
+  } else if earlier.bytes.leads_into(@bytes)
+      and earlier.rows == @rows
+      and earlier.source() == @source() {
     @bytes = Span { ..earlier.bytes, size: earlier.bytes.size + @bytes.size }
   } else {
     return false
@@ -280,6 +299,7 @@ fn Span.leads_into(self, next: Span) -> Bool {
 // Restates the run of reads from `access` to `last`, or returns none if it ever leaves its array.
 fn track_of(access: Read, last: Read, shape: Shape, sweep: Sweep) -> Track? {
   proved require shape.has_addresses(), sweep.steps > 0, sweep.passes > 0
+  proved require access.array is not none or 0 <= access.position < max_arrays
   proved require access.row < last.row + last.height, access.column < last.column + last.width
   claim (result is not none) == block_stays_inside(access, last, shape, sweep)
   claim if result is some(track) {
@@ -297,7 +317,8 @@ fn track_of(access: Read, last: Read, shape: Shape, sweep: Sweep) -> Track? {
     Placed { start_word: placed.layout.start_word, pitch_words: placed.layout.pitch_words() }
   })
 
-  Track { array, rows, bytes: columns.scaled(shape.element_bytes) }
+  position = if array is none { access.position } else { 0 }
+  Track { array, position, rows, bytes: columns.scaled(shape.element_bytes) }
 }
 
 // Returns none unless the range is between 0 and `limit` at every step.

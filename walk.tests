@@ -3,7 +3,7 @@ import ./sweep { Move }
 const shape = Shape { rows: 4, columns: 6, element_bytes: 2 }
 
 fn checked(access: Read, steps: Size, passes: Size = 1) -> List<Walk> {
-  check([Sweep { reads: [access], steps, passes }], shape, _ => true)
+  check([Sweep { reads: [access], steps, passes }], [shape], _ => true)
 }
 
 test "columns are restated as bytes" {
@@ -26,7 +26,10 @@ test "a read may reach each edge, but not cross it" {
 test "a refusal names the read" {
   good = Sweep { reads: [Read.along_rows(0)], steps: 6 }
   bad = Sweep { reads: [Read.along_rows(0), Read.along_rows(3), Read.along_rows(4)], steps: 6 }
-  expect check([good, bad], shape, _ => true) fails :out_of_bounds(ReadIndex { sweep: 1, read: 2 })
+  expect check([good, bad], [shape], _ => true) fails :out_of_bounds(ReadIndex {
+    sweep: 1,
+    read: 2,
+  })
 }
 
 test "a huge move matters only if it's made" {
@@ -48,8 +51,8 @@ test "a sweep with no steps reads nothing" {
 
 test "the bytes of all the sweeps have to fit an Int" {
   half = Sweep { reads: [Read {}], steps: 1 << 30, passes: 1 << 30, repeats: 2 }
-  expect check([half], shape, _ => true).size == 1
-  expect check([half, half], shape, _ => true) fails :too_many_reads
+  expect check([half], [shape], _ => true).size == 1
+  expect check([half, half], [shape], _ => true) fails :too_many_reads
   expect checked(Read {}, 1 << 56, 1 << 56) fails :too_many_reads
 }
 
@@ -60,25 +63,25 @@ fn window(side: Int) -> List<Read> {
 test "a window's reads become one track, by rows or by columns" {
   reads = each(window(3), window(3).sorted_by(access => access.column))
   block = Read { ..Read.along_rows(0), height: 3, width: 3 }
-  expect check([Sweep { reads, steps: 4, passes: 2 }], shape, _ => true) == checked(block, 4, 2)
+  expect check([Sweep { reads, steps: 4, passes: 2 }], [shape], _ => true) == checked(block, 4, 2)
 }
 
 test "a refusal names the first bad read of a run" {
   too_far = Sweep { reads: window(3), steps: 6 }
-  expect check([too_far], shape, _ => true) fails :out_of_bounds(ReadIndex { sweep: 0, read: 1 })
+  expect check([too_far], [shape], _ => true) fails :out_of_bounds(ReadIndex { sweep: 0, read: 1 })
 
   too_wide = Sweep { reads: [Read {}, Read { column: 1, width: 1 << 56 }], steps: 1 }
-  expect check([too_wide], shape, _ => true) fails :out_of_bounds(ReadIndex { sweep: 0, read: 1 })
+  expect check([too_wide], [shape], _ => true) fails :out_of_bounds(ReadIndex { sweep: 0, read: 1 })
 
   too_long = Sweep { ..too_wide, steps: 1 << 56, passes: 1 << 56 }
-  expect check([too_long], shape, _ => true) fails :too_many_reads
+  expect check([too_long], [shape], _ => true) fails :too_many_reads
 }
 
 // Every byte that some reads cover, with how it moves.
 fn bytes_covered(reads: [Read]) -> List<[Int; 6]> {
   var covered = List<[Int; 6]>()
   sweep = Sweep { reads, steps: 2, passes: 2 }
-  for track in check([sweep], Shape { ..shape, rows: 6 }, _ => true)[0].tracks {
+  for track in check([sweep], [Shape { ..shape, rows: 6 }], _ => true)[0].tracks {
     Track { rows, bytes, .. } = track
     for row in rows.first..rows.first + rows.size {
       for byte in bytes.first..bytes.first + bytes.size {
@@ -103,4 +106,26 @@ test "a window with one odd read covers just what its reads do" {
   }
 
   expect bytes_covered(reads) == reads.flat_map(access => bytes_covered([access])).sorted()
+}
+
+test "each read is judged against the array at its position" {
+  shapes = [shape, Shape { ..shape, columns: 3 }]
+  reads = [Read.along_rows(0), Read.along_rows(0).in_new(1)]
+  expect check([Sweep { reads, steps: 3 }], shapes, _ => true).size == 1
+  expect check([Sweep { reads, steps: 4 }], shapes, _ => true) fails :out_of_bounds(ReadIndex {
+    sweep: 0,
+    read: 1,
+  })
+}
+
+test "a position that isn't in the list is unknown, even in a sweep with no steps" {
+  position = each(Int.min_value(), -1, 1, 4, Int.max_value())
+  expect checked(Read {}.in_new(position), each(0, 1)) fails :unknown_array
+  expect check([Sweep { reads: [Read {}], steps: 0 }], [], _ => true) fails :unknown_array
+}
+
+test "neighboring reads of different new arrays aren't joined" {
+  reads = [Read {}, each(Read { row: 1 }, Read { column: 1 }).in_new(1)]
+  tracks = check([Sweep { reads, steps: 1 }], [shape, shape], _ => true)[0].tracks
+  expect tracks.map(track => track.position) == [0, 1]
 }

@@ -18,7 +18,7 @@ data Block { rows: Range, words: Range } where words.start <= words.end
 // Returns the number of different words in each step, added up over the whole walk.
 pub fn count(walk: Walk, word_bytes: Count) -> Int {
   var counter = Counter { word_bytes }, total = 0
-  for _, tracks in walk.tracks.group_by(track => track.array) {
+  for _, tracks in walk.tracks.group_by(track => track.source()) {
     totals.add(edit total, counter.in_array(tracks, walk.steps, walk.passes))
   }
 

@@ -8,7 +8,7 @@ import ./walk { check }
 
 // Counts a sweep's words in a square of one-byte pixels, with four of them in a word.
 fn count_in_square(side: Int, sweep: Sweep) -> Int {
-  count(check([sweep], Shape { rows: side, columns: side, element_bytes: 1 }, _ => true)[0], 4)
+  count(check([sweep], [Shape { rows: side, columns: side, element_bytes: 1 }], _ => true)[0], 4)
 }
 
 test "neighboring pixels share a word, until they straddle two" {
@@ -29,6 +29,17 @@ test "the count is the one from stepping through the sweep" (seed: u64) {
   other = samples.layout(edit rng, samples.shape(edit rng, 24), memory.word_bytes, 10_000)
   sweep = samples.sweep(edit rng, own.shape, [Array(0, 0, other, 0)], 12)
 
+  expected = model.words_by_step(sweep, [own], memory).sum(step => step.size)
+  expect count(check([sweep], [own.shape], _ => true)[0], memory.word_bytes) == expected
+}
+
+test "different new arrays share no words" (seed: u64) {
+  var rng = random.new(seed)
+  memory = samples.memory(edit rng, 1 << 20)
+  own = samples.layouts(edit rng, 4, 8, memory.word_bytes)
+  shapes = own.map(each => each.shape)
+  sweep = samples.shared_sweep(edit rng, shapes, [], 6)
+
   expected = model.words_by_step(sweep, own, memory).sum(step => step.size)
-  expect count(check([sweep], own.shape, _ => true)[0], memory.word_bytes) == expected
+  expect count(check([sweep], shapes, _ => true)[0], memory.word_bytes) == expected
 }

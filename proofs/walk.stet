@@ -63,33 +63,33 @@ spec fn block_stays_inside(lead: Read, last: Read, target: Shape, sweep: Sweep) 
     )
 }
 
-proof fn run_adds_bytes(sweep: Sweep, first: Int, end: Int, shape: Shape) {
+proof fn run_adds_bytes(sweep: Sweep, first: Int, end: Int, shapes: [Shape]) {
   require 0 <= first < end <= sweep.reads.size, is_run(sweep.reads[first..end])
 
   spec reads = sweep.reads
 
-  claim bytes_per_step(reads[..end], shape)
-    == bytes_per_step(reads[..first], shape)
-      + area(reads[first..end]) * reads[first].target(shape).element_bytes
-  claim bytes_per_step(reads[..end], shape) * sweep.total_steps()
-    <= bytes_per_step(reads, shape) * sweep.total_steps()
+  claim bytes_per_step(reads[..end], shapes)
+    == bytes_per_step(reads[..first], shapes)
+      + area(reads[first..end]) * reads[first].target(shapes).element_bytes
+  claim bytes_per_step(reads[..end], shapes) * sweep.total_steps()
+    <= bytes_per_step(reads, shapes) * sweep.total_steps()
 
-  bytes_of_one_array(reads[first..end], shape, reads[first].target(shape))
+  bytes_of_one_array(reads[first..end], shapes, reads[first].target(shapes))
 }
 
-proof fn bytes_of_one_array(reads: [Read], shape: Shape, target: Shape) {
-  require every access in reads { access.target(shape) == target }
-  claim bytes_per_step(reads, shape) == area(reads) * target.element_bytes
+proof fn bytes_of_one_array(reads: [Read], shapes: [Shape], target: Shape) {
+  require every access in reads { access.target(shapes) == target }
+  claim bytes_per_step(reads, shapes) == area(reads) * target.element_bytes
 
-  if not reads.is_empty() { bytes_of_one_array(reads[..reads.size - 1], shape, target) }
+  if not reads.is_empty() { bytes_of_one_array(reads[..reads.size - 1], shapes, target) }
 }
 
-proof fn sweep_adds_bytes(sweeps: [Sweep], index: Int, shape: Shape) {
+proof fn sweep_adds_bytes(sweeps: [Sweep], index: Int, shapes: [Shape]) {
   require 0 <= index < sweeps.size
-  claim total_bytes(sweeps[..index + 1], shape)
-    == total_bytes(sweeps[..index], shape)
-      + bytes_per_step(sweeps[index].reads, shape) * sweeps[index].total_steps()
-  claim total_bytes(sweeps[..index + 1], shape) <= total_bytes(sweeps, shape)
+  claim total_bytes(sweeps[..index + 1], shapes)
+    == total_bytes(sweeps[..index], shapes)
+      + bytes_per_step(sweeps[index].reads, shapes) * sweeps[index].total_steps()
+  claim total_bytes(sweeps[..index + 1], shapes) <= total_bytes(sweeps, shapes)
 }
 
 // A range is furthest out at the first or last step of the first or last pass.
