@@ -9,7 +9,7 @@ import ./layout { BankCount, Memory, max_banks }
 import ./offset { Offset }
 import ./totals
 import ./turns { Motion }
-import ./walk { Track, Walk }
+import ./walk { Position, Track, Walk, max_arrays }
 
 // Busy banks, added up over steps.
 pub type Tally {
@@ -78,9 +78,47 @@ fn Tally.add_step(edit self, new: BankSet, existing: BankSet, times: Int, banks:
   }
 }
 
+// The banks that one step keeps busy. Each new array's are as if it started in bank 0, and then all
+// of them may have been rotated alike.
+pub data Step { existing: BankSet = 0, new: [BankSet; max_arrays] = [0; max_arrays] }
+
+// Returns the different steps of some walks, and how often each happens. It leaves out the reads of
+// any new array that has no pitch.
+pub fn list_steps(walks: [Walk], pitches: [Size?; max_arrays], memory: Memory) -> Map<Step, Int> {
+  var steps = Map<Step, Int>()
+  for each in walks {
+    lanes = each.tracks.filter_map(track => {
+      pitch = if track.array is none { try pitches[track.position] } else { 0 }
+      Lane(track, pitch, memory)
+    })
+
+    if lanes.is_empty() { continue }
+    (by_step, by_pass) = (lanes.map(lane => lane.by_step), lanes.map(lane => lane.by_pass))
+    turns.in_pairs(by_pass, each.passes, by_step, each.steps, memory, (pass, step, times) => {
+      busy = step_at(lanes, pass, step, memory)
+      totals.add(edit steps.get_or_insert(busy, 0), times, each.repeats)
+    })
+  }
+
+  steps
+}
+
+fn step_at(lanes: [Lane], pass: [Offset], step: [Offset], memory: Memory) -> Step {
+  proved require turns.is_turn(pass, lanes.size, memory), turns.is_turn(step, lanes.size, memory)
+
+  var found = Step {}
+  for index, lane in lanes {
+    busy = lane.busy(pass[index].plus(step[index], memory), memory.banks)
+    if lane.is_new { found.new[lane.position] |= busy } else { found.existing |= busy }
+  }
+
+  found
+}
+
 // A track as the banks see it.
 data Lane {
   is_new: Bool,
+  position: Position,
   by_step: Motion,
   by_pass: Motion,
 
@@ -108,6 +146,7 @@ fn Lane.new(track: Track, new_pitch: Int, memory: Memory) -> Lane {
 
   Lane {
     is_new: track.array is none,
+    position: track.position,
     by_step,
     by_pass,
     aligned: banks_of_block(track.rows.size, words, pitch, memory.banks),

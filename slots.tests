@@ -1,0 +1,38 @@
+import random
+import ./array { Array }
+import ./model
+import ./samples
+import ./walk { check }
+
+test "the busy slots are those from stepping, and are within every bound on the way" (seed: u64) {
+  var rng = random.new(seed)
+  memory = samples.memory(edit rng, 1 << 20)
+  var own = samples.layouts(edit rng, rng.between(2, 5), 14, memory.word_bytes)
+  other = own.pop() else panic("there are at least two")
+  shapes = own.map(each => each.shape)
+  sweeps = List.filled_by(rng.between(1, 2), _ => {
+    samples.shared_sweep(edit rng, shapes, [Array(0, 0, other, 0)], 9)
+  })
+
+  anchored = rng.below(2) == 0
+  if anchored { own[0].start_word -= own[0].start_word % memory.banks }
+
+  expected = sweeps
+    .flat_map(sweep => model.words_by_step(sweep, own, memory))
+    .sum(words => { Set.of(words.map(word => word % memory.banks)).size })
+
+  var pitches: [Size?; max_arrays] = [none; max_arrays]
+  for position, each in own { pitches[position] = each.pitch_words() }
+
+  slots = Slots(check(sweeps, shapes, _ => true), pitches, anchored, memory)
+  var busy = slots.busy, idle = copy slots.idle
+  for position, each in own {
+    bank = each.start_word % memory.banks
+    outlook = slots.outlook(position, idle)
+    busy += outlook.filled[bank]
+    expect busy + slots.most_filled_after(position, outlook) >= expected
+    idle = slots.left_idle(position, idle, outlook, bank)
+  }
+
+  expect busy == expected and busy <= slots.most_busy
+}
