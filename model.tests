@@ -67,6 +67,17 @@ pub fn best_layout(
   memory: Memory,
   placed: [Layout],
 ) -> Layout? {
+  fitting_layouts(shape, max_padding_words, memory, placed).min_by(each => {
+    (stalls(sweeps, [each], memory), words_taken(each) * memory.word_bytes, each.start_word)
+  })
+}
+
+fn fitting_layouts(
+  shape: Shape,
+  max_padding_words: Int,
+  memory: Memory,
+  placed: [Layout],
+) -> List<Layout> {
   is_free = free_words(memory, placed)
   word_bytes = memory.word_bytes
   var row_words = 1
@@ -81,7 +92,42 @@ pub fn best_layout(
     }
   }
 
-  fitting.min_by(each => {
-    (stalls(sweeps, [each], memory), words_taken(each) * word_bytes, each.start_word)
+  fitting
+}
+
+// Tries every arrangement of several arrays that fits, and returns the best of them.
+pub fn best_layouts(
+  shapes: [Shape],
+  allowances: [Int],
+  sweeps: [Sweep],
+  memory: Memory,
+  placed: [Layout],
+) -> List<Layout>? {
+  var arrangements: List<List<Layout>> = [[]]
+  for position, shape in shapes {
+    candidates = fitting_layouts(shape, allowances[position], memory, placed)
+    arrangements = arrangements.flat_map(earlier => {
+      candidates
+        .filter(next => earlier.all(each => are_apart(each, next)))
+        .map(next => earlier + [next])
+    })
+  }
+
+  // Stepping is slow, so it's done once for the arrangements whose rows begin in the same banks.
+  var counted = Map<List<(Int, Size)>, Int>()
+  ranks = arrangements.map(layouts => {
+    banks = layouts.map(each => (each.start_word % memory.banks, each.padding_words))
+    (
+      counted.get_or_insert_by(banks, () => stalls(sweeps, layouts, memory)),
+      layouts.sum(each => words_taken(each) * memory.word_bytes),
+      layouts.map(each => each.start_word),
+      layouts.map(each => each.padding_words),
+    )
   })
+
+  arrangements[try ranks.find_min_by(rank => rank)]
+}
+
+fn are_apart(a: Layout, b: Layout) -> Bool {
+  a.start_word + words_taken(a) <= b.start_word or b.start_word + words_taken(b) <= a.start_word
 }

@@ -3,7 +3,7 @@
 // Once it's settled in which order the arrays lie, it never hurts to put each as low as it will go
 // after the one before. So only the orders are tried.
 
-import ./bank_set { Bank, BankSet, distance, of_first_words, rotated }
+import ./bank_set { Bank, BankSet, of_first_words, rotated }
 import ./holes { Hole }
 import ./layout { BankCount, Count }
 import ./walk { max_arrays }
@@ -15,22 +15,38 @@ pub data Piece { words: Count, bank: Bank? = none }
 // first piece, then for the second, and so on.
 pub type Starts = [Size; max_arrays]
 
-// Returns the lowest starts at which all the pieces fit, if there are any.
-pub fn lowest(pieces: [Piece], holes: [Hole], banks: BankCount) -> Starts? {
-  require pieces.size <= max_arrays
-
-  var best: Starts? = none
-  place_rest(edit best, pieces, holes, banks, [0; max_arrays], after: 0, waiting: pieces.size)
-  best
-}
-
-// The pieces that are placed end by `after`. Those that are waiting have that as their start, which
-// is the lowest that they could get.
-fn place_rest(
-  edit best: Starts?,
+// Returns the lowest starts at which all the pieces fit, if there are any. If they may rotate,
+// their banks may all be moved on by the same distance.
+pub fn lowest(
   pieces: [Piece],
   holes: [Hole],
   banks: BankCount,
+  may_rotate: Bool = false,
+) -> Starts? {
+  require pieces.size <= max_arrays
+
+  var best: Starts? = none
+  for rotation in 0..if may_rotate and pieces.any(piece => piece.bank is not none) {
+    banks
+  } else {
+    1
+  } {
+    room = Room { holes, banks, rotation }
+    room.place_rest(edit best, pieces, [0; max_arrays], after: 0, waiting: pieces.size)
+  }
+
+  best
+}
+
+// The holes, in which each piece starts `rotation` banks on from its own.
+data Room { holes: [Hole], banks: BankCount, rotation: Bank } where rotation < banks
+
+// The pieces that are placed end by `after`. Those that are waiting have that as their start, which
+// is the lowest that they could get.
+fn Room.place_rest(
+  self,
+  edit best: Starts?,
+  pieces: [Piece],
   starts: Starts,
   after: Size,
   waiting: Size,
@@ -47,7 +63,7 @@ fn place_rest(
     if starts[index] < after { continue }
 
     // If there's no room for a piece now, there won't be after another.
-    start = first_start(piece, holes, banks, after) else return
+    start = @first_start(piece, after) else return
     end = start + piece.words
     var next = starts
     for other in 0..pieces.size {
@@ -57,15 +73,20 @@ fn place_rest(
     }
 
     if best is some(kept) and kept <= next { continue }
-    place_rest(edit best, pieces, holes, banks, next, end, waiting - 1)
+    @place_rest(edit best, pieces, next, end, waiting - 1)
   }
 }
 
-fn first_start(piece: Piece, holes: [Hole], banks: BankCount, after: Size) -> Size? {
-  for hole in holes {
+fn Room.first_start(self, piece: Piece, after: Size) -> Size? {
+  for hole in @holes {
     first = max(hole.start, after)
     if hole.end - first < piece.words { continue }
-    skipped = if piece.bank is some(bank) { distance(first % banks, bank, banks) } else { 0 }
+    skipped = if piece.bank is some(bank) {
+      (bank + @rotation - first).floor_mod(@banks)
+    } else {
+      0
+    }
+
     if hole.end - first - skipped >= piece.words { return first + skipped }
   }
 

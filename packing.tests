@@ -61,6 +61,21 @@ test "the lowest starts are those from trying every one" (seed: u64) {
   }
 }
 
+test "pieces that may rotate get the lowest starts of any rotation" (seed: u64) {
+  var rng = random.new(seed)
+  banks = rng.between(1, 8)
+  holes = some_holes(edit rng, rng.between(1, 3), 20)
+  pieces = some_pieces(edit rng, banks, 6)
+  each_rotation = List.filled_by(banks, by => {
+    rotated_pieces =
+      pieces.map(piece => Piece { ..piece, bank: piece.bank.map(b => (b + by) % banks) })
+    lowest(rotated_pieces, holes, banks)
+  })
+
+  expect lowest(pieces, holes, banks, may_rotate: true)
+    == each_rotation.filter_map(each => each).min()
+}
+
 test "the useful holes give the same starts as all of them" (seed: u64) {
   var rng = random.new(seed)
   for _ in 0..10 {

@@ -128,16 +128,16 @@ pub fn Slots.left_idle(
   left
 }
 
-// The arrays after this one can't fill more than this between them, since each fills the most when
-// no other is in its way.
-pub fn Slots.most_filled_after(self, position: Position, outlook: Outlook) -> Int {
-  if outlook.passed_on.is_empty() { return 0 }
+// The arrays from this position on can't fill more than this between them, since each fills the
+// most when no other is in its way.
+pub fn Slots.most_filled(self, first: Size, idle: [Int]) -> Int {
+  var left = copy idle, most = 0
+  for position in first..max_arrays {
+    if left.is_empty() { break }
 
-  var idle = copy outlook.passed_on, most = 0
-  for later in position + 1..max_arrays {
-    Outlook { filled, passed_on } = @outlook(later, idle)
+    Outlook { filled, passed_on } = @outlook(position, left)
     totals.add(edit most, filled.max() else 0)
-    idle = passed_on
+    left = passed_on
   }
 
   most

@@ -30,7 +30,7 @@ test "the busy slots are those from stepping, and are within every bound on the 
     bank = each.start_word % memory.banks
     outlook = slots.outlook(position, idle)
     busy += outlook.filled[bank]
-    expect busy + slots.most_filled_after(position, outlook) >= expected
+    expect busy + slots.most_filled(position + 1, outlook.passed_on) >= expected
     idle = slots.left_idle(position, idle, outlook, bank)
   }
 

@@ -1,0 +1,237 @@
+// Chooses the starts and paddings of several new arrays together.
+//
+// It settles the paddings one array at a time, and then the start banks likewise. After each choice
+// it works out a bound, which is an arrangement that nothing from there on can beat, and it goes on
+// only if that beats the best so far.
+
+import ./bank_set { Bank }
+import ./holes { Hole }
+import ./layout { BankCount, Count, Memory }
+import ./packing { Piece, Starts }
+import ./slots { Slots }
+import ./totals
+import ./walk { Position, Walk, max_arrays }
+import ./words
+
+// A new array, whose padding is to be less than `paddings`.
+pub data Outline { rows: Count, row_words: Count, paddings: BankCount }
+  where rows * row_words <= 1 << 56
+
+pub fn Outline.words(self, padding: Bank) -> Int { @rows * @row_words + (@rows - 1) * padding }
+
+pub type Paddings = [Bank; max_arrays]
+
+// The fields are in the order in which they decide between arrangements, and the lesser one wins.
+// The stalls leave out any walks that read only existing arrays.
+pub data Arrangement { stalls: Int, words: Int, starts: Starts, paddings: Paddings }
+
+Arrangement is Ordered
+
+// Returns the best arrangement, or none if there's none that fits.
+pub fn best(outlines: [Outline], walks: [Walk], holes: [Hole], memory: Memory) -> Arrangement? {
+  require outlines.size <= max_arrays
+
+  // Whatever fits with padding also fits without.
+  unpadded = outlines.map(outline => Piece { words: outline.words(0) })
+  starts = try packing.lowest(unpadded, holes, memory.banks)
+  first = Arrangement { stalls: 0, words: total_words(unpadded), starts, paddings: [0; max_arrays] }
+
+  relevant = walks.filter(walk => walk.tracks.any(track => track.array is none))
+  if relevant.is_empty() or outlines.is_empty() { return first }
+
+  search = Search(outlines, relevant, holes, memory)
+  var found = Arrangement { ..first, stalls: Int.max_value() }  // It hasn't been counted.
+  search.choose_padding(edit found, search.first_trial(unpadded), position: 0)
+  found
+}
+
+fn total_words(pieces: [Piece]) -> Int {
+  require pieces.size <= max_arrays
+
+  pieces.sum(piece => piece.words)
+}
+
+// What stays the same throughout a search.
+type Search {
+  memory: Memory,
+  walks: [Walk],
+  holes: List<Hole>,
+  options: List<List<Option>>,  // For each array, with the most promising first.
+  words_read: Int,
+
+  // If no walk reads both new and existing arrays, rotating all the new ones alike changes no
+  // stalls. Then their banks are counted from the first one's, and packing tries each rotation.
+  is_anchored: Bool,
+}
+
+// A padding for one array. With it, the array makes at most `fills` more slots busy.
+data Option { padding: Bank, pitch: Size, words: Count, fills: Int }
+
+fn Search.new(outlines: [Outline], walks: [Walk], holes: [Hole], memory: Memory) -> Search {
+  require outlines.size <= max_arrays
+
+  options = List.filled_by(outlines.size, position => {
+    list_options(outlines[position], position, walks, memory)
+  })
+
+  sizes = options.flat_map(list => list.map(option => option.words))
+  var words_read = 0
+  for walk in walks {
+    totals.add(edit words_read, words.count(walk, memory.word_bytes))
+  }
+
+  Search {
+    memory,
+    walks,
+    holes: packing.useful_holes(holes, sizes, memory.banks),
+    options,
+    words_read,
+    is_anchored: walks.all(walk => walk.tracks.all(track => track.array is none)),
+  }
+}
+
+fn list_options(
+  outline: Outline,
+  position: Position,
+  walks: [Walk],
+  memory: Memory,
+) -> List<Option> {
+  var options = List<Option>(), pitches: [Size?; max_arrays] = [none; max_arrays]
+  for padding in 0..outline.paddings {
+    words = outline.words(padding)
+    if words > memory.words { break }
+
+    pitch = (outline.row_words + padding) % memory.banks
+    pitches[position] = pitch
+    alone = Slots(walks, pitches, anchored: false, memory)
+    options.push(Option { padding, pitch, words, fills: alone.most_filled(0, alone.idle) })
+  }
+
+  options.sort_with((a, b) => a.fills > b.fills)
+  options
+}
+
+// The paddings of the first few arrays. The others have no pitch, so their reads aren't counted
+// exactly, and no padding, so they fit wherever they could with some.
+data Trial {
+  paddings: Paddings,
+  pitches: [Size?; max_arrays],
+  pieces: List<Piece>,
+  fills: Int,        // The most slots that those with a pitch could make busy,
+  later_fills: Int,  // and the most that the others could.
+  fewest: Int,       // The stalls can't be fewer than this.
+}
+
+fn Search.first_trial(self, unpadded: [Piece]) -> Trial {
+  var later_fills = 0, fewest = 0
+  for list in @options { totals.add(edit later_fills, most_fills(list)) }
+
+  // The words that a walk reads beyond one for each slot are bound to stall.
+  for walk in @walks {
+    if walk.total_steps().checked_mul(@memory.banks) is some(slots) {
+      totals.add(
+        edit fewest,
+        max(totals.difference(words.count(walk, @memory.word_bytes), slots), 0),
+      )
+    }
+  }
+
+  pitches: [Size?; max_arrays] = [none; max_arrays]
+  existing = Slots(@walks, pitches, anchored: false, @memory)
+  Trial {
+    paddings: [0; max_arrays],
+    pitches,
+    pieces: unpadded,
+    fills: existing.busy,
+    later_fills,
+    fewest,
+  }
+}
+
+fn most_fills(options: [Option]) -> Int { options.first()?.fills else 0 }
+
+// Tries each padding for the array at this position, and so on for those after it.
+fn Search.choose_padding(self, edit best: Arrangement, earlier: Trial, position: Position) {
+  require position < @options.size == earlier.pieces.size
+  decreases max_arrays - position
+
+  var trial = copy earlier
+  trial.later_fills = totals.difference(earlier.later_fills, most_fills(@options[position]))
+  for option in @options[position] {
+    trial.paddings[position] = option.padding
+    trial.pitches[position] = option.pitch
+    trial.pieces[position].words = option.words
+    trial.fills = totals.sum(earlier.fills, option.fills)
+    trial.fewest = max(earlier.fewest, @stalls_with(trial, trial.fills))
+    if @bound(trial, trial.pieces, trial.fewest, best) is none { continue }
+
+    slots = Slots(@walks, trial.pitches, @is_anchored, @memory)
+    trial.fewest = max(trial.fewest, @stalls_with(trial, slots.most_busy))
+
+    // Until all the arrays have paddings, the best banks only give a bound.
+    var found = best
+    @choose_bank(edit found, trial, slots, trial.pieces, 0, position, slots.idle, slots.busy)
+    if position + 1 == @options.size {
+      best = found
+    } else if found < best {
+      trial.fewest = found.stalls
+      @choose_padding(edit best, trial, position + 1)
+    }
+  }
+}
+
+// Tries each start bank for the array at this position, and so on up to the one at `last`.
+fn Search.choose_bank(
+  self,
+  edit best: Arrangement,
+  trial: Trial,
+  slots: Slots,
+  earlier: [Piece],
+  position: Position,
+  last: Position,
+  idle: [Int],
+  busy: Int,
+) {
+  require position <= last < earlier.size <= max_arrays
+  decreases max_arrays - position
+
+  outlook = slots.outlook(position, idle)
+  later = slots.most_filled(position + 1, outlook.passed_on)
+  var pieces = copy earlier
+  for bank in 0..if @is_anchored and position == 0 { 1 } else { @memory.banks } {
+    now_busy = totals.sum(busy, outlook.filled[bank])
+    pieces[position].bank = bank
+    stalls = max(trial.fewest, @stalls_with(trial, totals.sum(now_busy, later)))
+    bound = @bound(trial, pieces, stalls, best) else continue
+    if position == last {
+      best = bound
+    } else {
+      left = slots.left_idle(position, idle, outlook, bank)
+      @choose_bank(edit best, trial, slots, pieces, position + 1, last, left, now_busy)
+    }
+  }
+}
+
+// The fewest stalls there could be, if the arrays that a trial counts keep this many slots busy.
+fn Search.stalls_with(self, trial: Trial, busy: Int) -> Int {
+  totals.difference(@words_read, totals.sum(busy, trial.later_fills))
+}
+
+// Packs a trial's pieces, and returns that arrangement if it would beat the best with these stalls.
+inline fn Search.bound(
+  self,
+  trial: Trial,
+  pieces: [Piece],
+  stalls: Int,
+  best: Arrangement,
+) -> Arrangement? {
+  require pieces.size <= max_arrays
+
+  if stalls > best.stalls { return none }
+  words = total_words(pieces)
+  if stalls == best.stalls and words > best.words { return none }
+
+  starts = try packing.lowest(pieces, @holes, @memory.banks, may_rotate: @is_anchored)
+  bound = Arrangement { stalls, words, starts, paddings: trial.paddings }
+  if bound < best { bound } else { none }
+}

@@ -1,0 +1,59 @@
+import random { Rng }
+import ./array { Array }
+import ./layout { Layout, Shape }
+import ./model
+import ./samples
+import ./sweep { Read, Sweep }
+import ./walk { check }
+
+// Compares the search with the model, for some small arrays in a few holes that may be tight.
+fn compare_with_model(edit rng: Rng, count: Int, banks: BankCount, allowance: Int) {
+  word_bytes = 1 + rng.below(4)
+  shapes = List.filled_by(count, _ => {
+    Shape { rows: rng.between(1, 3), columns: rng.between(1, 3), element_bytes: rng.between(1, 3) }
+  })
+
+  outlines = shapes.map(shape => {
+    row_words = (shape.columns * shape.element_bytes).ceil_div(word_bytes)
+    Outline { rows: shape.rows, row_words, paddings: rng.between(1, allowance + 1) }
+  })
+
+  // The existing arrays break the memory up.
+  spare = rng.below(1 + count * banks)
+  var free = outlines.sum(outline => outline.words(0)) + spare
+  var holes = List<Hole>(), placed = List<Layout>(), start = 0
+  while free > 0 {
+    size = if holes.size == 2 or rng.below(2) == 0 { free } else { rng.between(1, free) }
+    holes.push(Hole { start, end: start + size })
+    other = samples.layout(edit rng, samples.shape(edit rng, 3), word_bytes, 0)
+    placed.push(Layout { ..other, start_word: start + size, padding_words: rng.below(3) })
+    (start, free) = (placed[placed.size - 1].end_word(), free - size)
+  }
+
+  memory = Memory { words: start, banks, word_bytes }
+  existing = placed[..rng.below(2)].map(each => Array(0, 0, each, 0))
+  sweeps = List.filled_by(rng.below(3), _ => samples.shared_sweep(edit rng, shapes, existing, 3))
+  allowances = outlines.map(outline => outline.paddings - 1)
+  expected = model.best_layouts(shapes, allowances, sweeps, memory, placed)
+  found = best(outlines, check(sweeps, shapes, _ => true), holes, memory)
+  expect found.map(each => List.filled_by(count, n => [each.starts[n], each.paddings[n]]))
+    == expected.map(layouts => layouts.map(each => [Int(each.start_word), each.padding_words]))
+}
+
+test "two arrays in many banks agree with trying every arrangement" (seed: u64) {
+  set_time_limit(120s)
+  var rng = random.new(seed)
+  compare_with_model(edit rng, 2, rng.between(1, 16), allowance: 4)
+}
+
+test "three arrays agree with trying every arrangement" (seed: u64) {
+  set_time_limit(120s)
+  var rng = random.new(seed)
+  compare_with_model(edit rng, 3, rng.between(2, 6), allowance: 2)
+}
+
+test "four arrays agree with trying every arrangement" (seed: u64) {
+  set_time_limit(120s)
+  var rng = random.new(seed)
+  compare_with_model(edit rng, 4, rng.between(2, 4), allowance: 1)
+}
