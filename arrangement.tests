@@ -3,7 +3,6 @@ import ./array { Array }
 import ./layout { Layout, Shape }
 import ./model
 import ./samples
-import ./sweep { Read, Sweep }
 import ./walk { check }
 
 // Compares the search with the model, for some small arrays in a few holes that may be tight.

@@ -33,6 +33,9 @@ pub fn Holes.new(words: Size) -> Holes {
   Holes { list: if words == 0 { [] } else { [Hole { start: 0, end: words }] } }
 }
 
+// The index of the hole that a free word is in.
+pub fn Holes.index_of(self, word: Size) -> Size { @list.partition_point(hole => hole.end <= word) }
+
 // Takes the words from start up to end out of the hole at this index.
 pub fn Holes.occupy(edit self, index: Size, start: Size, end: Size) {
   require index < @list.size, @list[index].start <= start < end <= @list[index].end

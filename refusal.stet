@@ -1,5 +1,10 @@
 // Why a call was refused.
-pub type Refusal = no_room | unknown_array | out_of_bounds(ReadIndex) | too_many_reads
+pub type Refusal =
+  | no_room
+  | unknown_array
+  | out_of_bounds(ReadIndex)
+  | too_many_reads
+  | too_many_arrays
 
 // A read's place in a request, counted from 0.
 pub data ReadIndex { sweep: Size, read: Size }
@@ -11,6 +16,7 @@ pub Refusal is Shown {
       :unknown_array => "the array has been freed, or is another scratchpad's"
       :out_of_bounds(at) => "read {at.read} of sweep {at.sweep} goes outside its array"
       :too_many_reads => "the sweeps read 2^63 bytes or more, which is too many to count"
+      :too_many_arrays => "a request may ask for at most 4 arrays"
     }
   }
 }

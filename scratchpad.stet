@@ -4,6 +4,7 @@ pub module
 
 import ./array as handles
 import ./forecast { Forecast }
+import ./group
 import ./holes { Holes }
 import ./layout as layouts
 import ./refusal
@@ -20,6 +21,8 @@ pub type Shape = layouts.Shape
 pub type Layout = layouts.Layout
 pub type Hole = holes.Hole
 pub type Array = handles.Array
+pub type NewArray = group.NewArray
+pub type Allocation = group.Allocation
 pub type Sweep = sweep.Sweep
 pub type Read = sweep.Read
 pub type Move = sweep.Move
@@ -176,16 +179,48 @@ pub fn Scratchpad.allocate(
     prove best.is_no_worse(forecast.stalls_of(rival), padding, rival.start_word)
   }
 
-  // The chosen words are free, so they're inside the memory, and no other array has one.
-  prove @vacant.is_free(best.layout.end() - 1)
-  prove every _, other in @arrays {
-    spec word = max(other.layout.start_word, best.layout.start_word)
-    if best.layout.covers(word) { @vacant.is_free(word) and not other.layout.covers(word) }
+  @place(best.layout, best.hole_index, best.stalls)
+}
+
+// Places up to four arrays at once, where the sweeps stall least in total. Among equals it takes
+// the fewest bytes, then the lowest starts in the list's order, and then likewise the least
+// paddings.
+pub fn Scratchpad.allocate_together(
+  edit self,
+  wanted: [NewArray],
+  sweeps: [Sweep] = [],
+) -> Allocation fails Refusal {
+  if wanted.size > walk.max_arrays { fail :too_many_arrays }
+  outlines = wanted.map(new => group.outline_of(new, @memory) else fail Refusal.no_room)
+  walks = walk.check(sweeps, wanted.map(new => new.shape), other => @has(other))
+  chosen = group.best_layouts(wanted, outlines, walks, @vacant, @memory) else fail :no_room
+
+  var sweep_stalls = List.filled(sweeps.size, 0), stalls = 0
+  for each in walks {
+    sweep_stalls[each.sweep_index] = group.stalls_of(each, chosen, @memory)
+    totals.add(edit stalls, sweep_stalls[each.sweep_index])
   }
 
-  prove best.layout.end() * @memory.word_bytes <= @memory.words * @memory.word_bytes <= 1 << 56
-  array = Array(@label, @next_id, best.layout, best.stalls)
-  @vacant.occupy(best.hole_index, best.layout.start_word, best.layout.end_word())
+  var arrays = List<Array>()
+  for layout in chosen {
+    arrays.push(@place(layout, @vacant.index_of(layout.start_word), stalls))
+  }
+
+  Allocation { arrays, sweep_stalls, stalls }
+}
+
+// Makes an array with a layout that lies in the hole at this index.
+inline fn Scratchpad.place(edit self, layout: Layout, hole_index: Size, stalls: Int) -> Array {
+  // The chosen words are free, so they're inside the memory, and no other array has one.
+  prove @vacant.is_free(layout.end() - 1)
+  prove every _, other in @arrays {
+    spec word = max(other.layout.start_word, layout.start_word)
+    if layout.covers(word) { @vacant.is_free(word) and not other.layout.covers(word) }
+  }
+
+  prove layout.end() * @memory.word_bytes <= @memory.words * @memory.word_bytes <= 1 << 56
+  array = Array(@label, @next_id, layout, stalls)
+  @vacant.occupy(hole_index, layout.start_word, layout.end_word())
   @arrays[array.id] = array
   @next_id = @next_id.checked_add(1) else out_of_ids()
   array

@@ -3,12 +3,13 @@
 part proofs/walk
 
 import ./array { Array }
-import ./layout { Count, Shape }
+import ./layout { Count, Layout, Shape }
 import ./refusal { ReadIndex, Refusal }
 import ./sweep { Read, Sweep, bytes_per_step, slides_within, total_bytes }
 
 // A sweep that runs at least one step, and whose reads stay inside their arrays.
 pub type Walk {
+  pub readonly sweep_index: Size,
   pub readonly tracks: List<Track>,
   pub readonly steps: Count,
   pub readonly passes: Count,
@@ -18,6 +19,15 @@ pub type Walk {
   claim @steps * @passes * @repeats <= Int.max_value()
 
 pub fn Walk.total_steps(self) -> Int { @steps * @passes * @repeats }
+
+// The same walk, once its new arrays exist with these layouts.
+pub fn Walk.with_layouts(self, layouts: [Layout]) -> Walk {
+  tracks = @tracks.map(track => {
+    Track { ..track, array: track.array else Placed.of(layouts[track.position]), position: 0 }
+  })
+
+  Walk { ..self, tracks }
+}
 
 // How many arrays one request may ask for.
 pub const max_arrays = 4
@@ -34,6 +44,10 @@ pub inline fn Track.source(self) -> (Placed?, Position) { (@array, @position) }
 
 // Where an existing array lies, which also tells it from the others.
 pub data Placed { start_word: Size, pitch_words: Int } where pitch_words >= 1
+
+fn Placed.of(layout: Layout) -> Placed {
+  Placed { start_word: layout.start_word, pitch_words: layout.pitch_words() }
+}
 
 // A move that stays inside an array.
 pub type Distance = Int where -(1 << 56) <= it <= 1 << 56
@@ -114,7 +128,7 @@ pub spec fn is_reason(
   exists: fn(Array) -> Bool,
 ) -> Bool {
   match reason {
-    :no_room => false
+    :no_room | :too_many_arrays => false
     :unknown_array => any sweep in sweeps {
       any access in sweep.reads { not is_known(access, shapes, exists) }
     }
@@ -191,7 +205,13 @@ fn restate(sweeps: [Sweep], shapes: [Shape], exists: fn(Array) -> Bool, by_runs:
     }
 
     if tracks.is_empty() { continue }
-    walks.push(Walk { tracks, steps: sweep.steps, passes: sweep.passes, repeats: sweep.repeats })
+    walks.push(Walk {
+      sweep_index,
+      tracks,
+      steps: sweep.steps,
+      passes: sweep.passes,
+      repeats: sweep.repeats,
+    })
   }
 
   walks
@@ -313,10 +333,7 @@ fn track_of(access: Read, last: Read, shape: Shape, sweep: Sweep) -> Track? {
   width = last.column + last.width - access.column
   rows = try span_of(access.row, height, step.down, pass.down, shape.rows, sweep)
   columns = try span_of(access.column, width, step.right, pass.right, shape.columns, sweep)
-  array = access.array.map(placed => {
-    Placed { start_word: placed.layout.start_word, pitch_words: placed.layout.pitch_words() }
-  })
-
+  array = access.array.map(placed => Placed.of(placed.layout))
   position = if array is none { access.position } else { 0 }
   Track { array, position, rows, bytes: columns.scaled(shape.element_bytes) }
 }

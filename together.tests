@@ -1,0 +1,232 @@
+import random
+import ./model
+import ./samples
+import ./scratchpad {
+  Allocation, Array, Hole, Memory, NewArray, Read, ReadIndex, Refusal, Scratchpad, Shape, Sweep,
+}
+
+fn new_array(rows: Int, columns: Int, element_bytes: Int, allowance: Size = 0) -> NewArray {
+  NewArray { shape: Shape { rows, columns, element_bytes }, max_padding_words: allowance }
+}
+
+fn rows_of(position: Int, count: Int = 1) -> Read { Read.along_rows(0, count).in_new(position) }
+
+fn starts(found: Allocation) -> List<Size> { found.arrays.map(array => array.layout.start_word) }
+
+fn paddings(found: Allocation) -> List<Size> {
+  found.arrays.map(array => array.layout.padding_words)
+}
+
+fn holes(ranges: [(Size, Size)]) -> List<Hole> { ranges.map(((start, end)) => Hole { start, end }) }
+
+const tile_memory = Memory { words: 8192, banks: 8, word_bytes: 4 }
+
+const tile_stage = Sweep {
+  reads: [rows_of(0), rows_of(1, 3), rows_of(2, 3)],
+  steps: 64,
+  passes: 62,
+}
+
+fn with_three_tiles() -> (Scratchpad, Allocation) {
+  var pad = Scratchpad(tile_memory, label: 5)
+  found = pad.allocate_together(List.filled(3, new_array(64, 64, 2, allowance: 3)), [tile_stage])
+  (pad, found)
+}
+
+test "an array that's read one row at a time is padded to keep step with the others" {
+  (pad, found) = with_three_tiles()
+  expect starts(found) == [0, 2113, 4228] and paddings(found) == [1, 1, 1]
+  expect found.stalls == 0 and found.sweep_stalls == [0]
+  expect pad.holes() == holes([(2111, 2113), (4224, 4228), (6339, 8192)])
+}
+
+test "an empty list counts sweeps over existing arrays, which can be freed one by one" {
+  var (pad, found) = with_three_tiles()
+  [a, b, c] = found.arrays else panic("there are three")
+  reads = tile_stage.reads.map(access => access.in_array(found.arrays[access.position]))
+  shifted = [Read.along_rows(1).in_array(a), Read.along_rows(0).in_array(b)]
+  sweeps = [Sweep { ..tile_stage, reads }, Sweep { reads: shifted, steps: 64, passes: 63 }]
+  expect pad.allocate_together([], sweeps)
+    == Allocation { arrays: [], sweep_stalls: [0, 4032], stalls: 4032 }
+  expect pad.holes() == holes([(2111, 2113), (4224, 4228), (6339, 8192)])
+
+  pad.free(b)
+  expect pad.holes() == holes([(2111, 4228), (6339, 8192)])
+  expect pad.has(a) and not pad.has(b) and pad.has(c)
+}
+
+test "the arrays are under their scratchpad's label" {
+  (_, found) = with_three_tiles()
+  var twin = Scratchpad(tile_memory, label: 6)
+  _ = twin.allocate_together(List.filled(3, new_array(64, 64, 2, allowance: 3)), [tile_stage])
+  for array in found.arrays {
+    sweep = Sweep { reads: [Read {}.in_array(array)], steps: 1 }
+    expect twin.allocate_together([], [sweep]) fails :unknown_array
+    expect twin.free(array) fails :unknown_array
+  }
+}
+
+test "each sweep's stalls are told, and each array has their total" {
+  var pad = Scratchpad(Memory { words: 256, banks: 4, word_bytes: 4 })
+  first = pad.allocate(new_array(8, 8, 4).shape)
+  sweeps = [
+    Sweep { reads: [rows_of(0).in_array(first), rows_of(0), rows_of(1, 2)], steps: 8, passes: 7 },
+    Sweep { reads: [Read.down_columns(0), rows_of(1)], steps: 8, passes: 8, repeats: 3 },
+  ]
+
+  found = pad.allocate_together([new_array(8, 8, 4), new_array(8, 8, 4, allowance: 1)], sweeps)
+  expect starts(found) == [65, 129] and paddings(found) == [0, 1]
+  expect found.sweep_stalls == [48, 48] and found.stalls == 96
+  expect found.arrays.all(array => array.stalls == 96)
+}
+
+fn lines(sizes: [Int]) -> List<NewArray> { sizes.map(words => new_array(1, words, 4)) }
+
+test "arrays are refused only if no arrangement fits, and an empty list fits a full memory" {
+  var pad = Scratchpad(Memory { words: 20, banks: 4, word_bytes: 4 })
+  pad.free(pad.allocate_together(lines([10, 4])).arrays[0])
+  expect pad.allocate_together(lines([7, 4, 4])) fails :no_room
+  expect pad.holes() == holes([(0, 10), (14, 20)])
+
+  expect starts(pad.allocate_together(lines([6, 5, 5]))) == [14, 0, 5]
+  expect pad.holes().is_empty()
+  expect pad.allocate_together([]) == Allocation { arrays: [], sweep_stalls: [], stalls: 0 }
+}
+
+const plane_memory = Memory { words: 600_000, banks: 32, word_bytes: 16 }
+
+// The limit on a test's steps checks that these two are quick.
+test "three planes are staggered by a word" {
+  var pad = Scratchpad(plane_memory)
+  sweep = Sweep { reads: List.filled_by(3, at => rows_of(at)), steps: 1920, passes: 1080 }
+  found = pad.allocate_together(List.filled(3, new_array(1080, 1920, 1)), [sweep])
+  expect starts(found) == [0, 129_601, 259_202] and found.stalls == 0
+}
+
+test "nine rows of four planes keep every bank busy" {
+  var pad = Scratchpad(plane_memory)
+  sweep = Sweep { reads: List.filled_by(4, at => rows_of(at, 9)), steps: 1920, passes: 1072 }
+  plane = new_array(1080, 1920, 1, allowance: each(3, 1 << 56))
+  found = pad.allocate_together(List.filled(4, plane), [sweep])
+  expect starts(found) == [0, 130_679, 261_359, 392_056] and paddings(found) == [1, 1, 1, 1]
+  expect found.stalls == 8_232_960
+}
+
+const small_memory = Memory { words: 1024, banks: 8, word_bytes: 4 }
+const large_and_small = [new_array(8, 8, 4), new_array(4, 4, 4)]
+const too_long = Sweep { reads: [rows_of(0), rows_of(1)], steps: 8 }
+
+test "a refused request says why, and places nothing" {
+  var pad = Scratchpad(small_memory)
+  expect pad.allocate_together(large_and_small, [too_long]) fails :out_of_bounds(ReadIndex {
+    sweep: 0,
+    read: 1,
+  })
+
+  unlisted = Sweep { reads: [rows_of(2)], steps: 0 }
+  expect pad.allocate_together(large_and_small, [unlisted]) fails :unknown_array
+  expect pad.allocate_together(List.filled(5, new_array(4, 4, 4))) fails :too_many_arrays
+  expect pad.holes() == holes([(0, 1024)])
+  expect "{Refusal.too_many_arrays}" == "a request may ask for at most 4 arrays"
+}
+
+test "the count is judged first, then each size, then the sweeps, and then the holes" {
+  var pad = Scratchpad(small_memory)
+  (huge, half) = (new_array(1, 1025, 4), new_array(100, 6, 4))
+  expect pad.allocate_together(List.filled(5, huge), [too_long]) fails :too_many_arrays
+  expect pad.allocate_together([half, half, huge], [too_long]) fails :no_room
+  expect pad.allocate_together([half, half], [too_long]) fails :out_of_bounds(_)
+  expect pad.allocate_together([half, half]) fails :no_room
+}
+
+test "the reads of all the arrays count toward the limit, and are exact up to it" {
+  var pad = Scratchpad(Memory { words: 4, banks: each(1, 64), word_bytes: 1 })
+  bytes = List.filled(2, new_array(1, 1, 1))
+  reads = [Read {}, Read {}.in_new(1)]
+  most = Sweep { reads, steps: (1 << 31) - 1, passes: (1 << 31) + 1 }
+  expect pad.allocate_together(bytes, [most, Sweep { reads, steps: 1 }]) fails :too_many_reads
+
+  found = pad.allocate_together(bytes, [most])
+  expect found.stalls == if pad.memory.banks == 1 { (1 << 62) - 1 } else { 0 }
+}
+
+test "four arrays fill the largest memory" {
+  var pad = Scratchpad(Memory { words: 1 << 56, banks: 4, word_bytes: 1 })
+  quarter = new_array(1 << 27, 1 << 27, 1, allowance: 1 << 56)
+  sweep = Sweep { reads: List.filled_by(4, at => rows_of(at)), steps: 1 << 27, passes: 1 << 27 }
+  found = pad.allocate_together(List.filled(4, quarter), [sweep])
+  expect starts(found) == [0, 1 << 54, 2 << 54, 3 << 54] and found.stalls == 3 << 54
+}
+
+test "a list of one is placed as a single array is" {
+  var pad = Scratchpad(tile_memory), twin = Scratchpad(tile_memory)
+  tile = new_array(64, 64, 2, allowance: 4)
+  filter = Sweep { reads: [Read.along_rows(0, count: 3)], steps: 64, passes: 62 }
+  found = pad.allocate_together([tile], [filter])
+  expect starts(found) == [0] and paddings(found) == [1] and found.stalls == 0
+  expect found.arrays == [twin.allocate(tile.shape, [filter], 4)]
+}
+
+test "a sweep that reads nothing keeps its place in the answer" {
+  var pad = Scratchpad(small_memory)
+  clash = Sweep { reads: [Read {}, Read { row: 1 }], steps: 3 }
+  sweeps = [Sweep { ..clash, steps: 0 }, clash, Sweep { reads: [], steps: 1 }, clash]
+  expect pad.allocate_together(large_and_small, sweeps).sweep_stalls == [0, 3, 0, 3]
+}
+
+test "requests and frees agree with trying every arrangement" (seed: u64) {
+  set_time_limit(120s)
+  var rng = random.new(seed), live = List<Array>()
+  memory = Memory { words: rng.between(8, 26), banks: rng.between(1, 6), word_bytes: 4 }
+  var pad = Scratchpad(memory)
+  for _ in 0..8 {
+    live.retain(array => {
+      is_kept = rng.below(3) > 0
+      if not is_kept { pad.free(array) }
+      is_kept
+    })
+
+    count = rng.between(Int(live.is_empty()), 3)
+    wanted = List.filled_by(count, _ => {
+      new_array(
+        rng.between(1, 3),
+        rng.between(1, 3),
+        rng.between(1, 4),
+        rng.below(12 / count / count + 1),
+      )
+    })
+
+    (shapes, allowances) =
+      (wanted.map(new => new.shape), wanted.map(new => Int(new.max_padding_words)))
+    sweeps = List.filled_by(rng.below(3), _ => samples.shared_sweep(edit rng, shapes, live, 3))
+    match model.best_layouts(shapes, allowances, sweeps, memory, live.map(array => array.layout)) {
+      none => expect pad.allocate_together(wanted, sweeps) fails :no_room
+      some(expected) => {
+        found = pad.allocate_together(wanted, sweeps)
+        expect found.arrays.map(array => array.layout) == expected
+        expect found.sweep_stalls == sweeps.map(sweep => model.stalls([sweep], expected, memory))
+        expect found.stalls == model.stalls(sweeps, expected, memory)
+        expect found.arrays.all(array => array.stalls == found.stalls)
+        live.extend(found.arrays)
+      }
+    }
+
+    expect live.all(array => pad.has(array))
+    for word, is_free in model.free_words(memory, live.map(array => array.layout)) {
+      expect pad.holes().any(hole => hole.start <= word < hole.end) == is_free
+    }
+  }
+}
+
+test "each sweep's stalls are those from stepping, in any memory" (seed: u64) {
+  var rng = random.new(seed)
+  memory = samples.memory(edit rng, 1 << 14)
+  var pad = Scratchpad(memory)
+  other = pad.allocate(samples.shape(edit rng, 12))
+  shapes = List.filled_by(rng.below(3), _ => samples.shape(edit rng, 12))
+  sweeps = List.filled_by(3, _ => samples.shared_sweep(edit rng, shapes, [other], 6))
+  found =
+    pad.allocate_together(shapes.map(shape => NewArray { shape, max_padding_words: 1 }), sweeps)
+  layouts = found.arrays.map(array => array.layout)
+  expect found.sweep_stalls == sweeps.map(sweep => model.stalls([sweep], layouts, memory))
+}
