@@ -1,0 +1,112 @@
+// Times requests for four planes of 1080 rows, in 32 banks of 16-byte words with an allowance of 3.
+// It prints each stage's milliseconds, name and stalls. With an argument, it goes on to the slow
+// ones.
+import ../../scratchpad { Memory, NewArray, Read, Scratchpad, Shape, Sweep }
+
+const memory = Memory { words: 4_000_000, banks: 32, word_bytes: 16 }
+const plane = Shape { rows: 1080, columns: 1920, element_bytes: 1 }
+
+fn wide(columns: Int) -> Shape { Shape { ..plane, columns } }
+fn deep(element_bytes: Int) -> Shape { Shape { ..plane, element_bytes } }
+
+fn time_stage(
+  name: Str,
+  before: Scratchpad,
+  shapes: [Shape],
+  sweeps: [Sweep],
+  allowance: Size = 3,
+) {
+  wanted = shapes.map(shape => NewArray { shape, max_padding_words: allowance })
+  var pad = copy before
+  start = Clock.monotonic()
+  found = pad.allocate_together(wanted, sweeps)
+  Console.print("{(Clock.monotonic() - start).ms()} ms: {name}, {found.stalls} stalls")
+}
+
+fn of_each(access: Read) -> List<Read> { List.filled_by(4, position => access.in_new(position)) }
+fn rows(count: Int) -> Read { Read.along_rows(0, count) }
+fn window(side: Int) -> Read { Read { ..rows(side), width: side } }
+fn across(reads: [Read]) -> Sweep { Sweep { reads, steps: 1912, passes: 1072 } }
+fn square(reads: [Read]) -> Sweep { Sweep { reads, steps: 1072, passes: 1072 } }
+
+// A memory whose holes have these sizes.
+fn with_holes(sizes: [Int]) -> Scratchpad {
+  var pad = Scratchpad(Memory { ..memory, words: sizes.sum() + sizes.size })
+  gaps = sizes.map(columns => {
+    gap = pad.allocate(Shape { rows: 1, columns, element_bytes: memory.word_bytes })
+    _ = pad.allocate(Shape { rows: 1, columns: 1, element_bytes: 1 })
+    gap
+  })
+
+  for gap in gaps { pad.free(gap) }
+  pad
+}
+
+const alike = [plane, plane, plane, plane]
+const unlike_widths = [plane, wide(2048), wide(2200), wide(2400)]
+const unlike_depths = [plane, plane, deep(2), deep(2)]
+const all_depths = [plane, deep(2), deep(3), deep(4)]
+
+fn time_usual_stages() {
+  empty = Scratchpad(memory)
+  for count in [1, 3, 5, 7, 8, 9] {
+    sweep = across(of_each(rows(count)))
+    time_stage("{count} rows", empty, alike, [sweep])
+    time_stage("{count} rows, of different widths", empty, unlike_widths, [sweep])
+    time_stage("{count} rows, of 1 and 2 bytes", empty, unlike_depths, [sweep])
+    time_stage("{count} rows, in a tight memory", with_holes([4 * 130_679]), alike, [sweep])
+
+    fragmented = with_holes(List.filled_by(20_000, n => if n % 1000 == 999 {
+      130_679 + n / 1000
+    } else {
+      1 + n % 40
+    }))
+
+    time_stage("{count} rows, among 20,000 holes", fragmented, alike, [sweep])
+
+    for columns in [1920, 2048, 2200] {
+      var pad = Scratchpad(memory)
+      beside = across(of_each(rows(count)) + [rows(count).in_array(pad.allocate(wide(columns)))])
+      time_stage("{count} rows, beside an existing plane {columns} wide", pad, alike, [beside])
+    }
+
+    time_stage("{count} x {count} windows", empty, alike, [across(of_each(window(count)))])
+
+    turned = of_each(rows(count))[..3] + [Read.down_columns(0).in_new(3)]
+    time_stage("{count} rows, and a column of the last", empty, alike, [square(turned)])
+    time_stage("{count} rows, and then columns", empty, alike, [
+      sweep,
+      square(of_each(Read.down_columns(0, count))),
+    ])
+    time_stage("{count} rows, with any padding", empty, alike, [sweep], allowance: 31)
+  }
+}
+
+fn time_slow_stages() {
+  empty = Scratchpad(memory)
+  three_rows = across(of_each(rows(3)))
+  time_stage("3 rows, of 1, 2, 3 and 4 bytes", empty, all_depths, [three_rows])
+  time_stage(
+    "3 rows, of different widths, with any padding",
+    empty,
+    unlike_widths,
+    [three_rows],
+    allowance: 31,
+  )
+
+  crossed = of_each(rows(3))[..2] + of_each(Read.down_columns(0, 3))[2..]
+  time_stage("3 rows of two, and 3 columns of two", empty, alike, [square(crossed)])
+
+  var pad = Scratchpad(memory)
+  other = pad.allocate(wide(2200))
+  beside = across(of_each(rows(3)) + [rows(3).in_array(other)])
+  time_stage("3 rows, of different widths, beside an existing plane", pad, unlike_widths, [beside])
+  time_stage("3 rows, of 1 and 2 bytes, beside an existing plane", pad, unlike_depths, [beside])
+  windows = across(of_each(window(5)) + [window(5).in_array(other)])
+  time_stage("5 x 5 windows, beside an existing plane", pad, alike, [windows])
+}
+
+fn main() {
+  time_usual_stages()
+  if not Env.args().is_empty() { time_slow_stages() }
+}
