@@ -103,7 +103,7 @@ fn list_options(
 
     pitch = (outline.row_words + padding) % memory.banks
     pitches[position] = pitch
-    alone = Slots(walks, pitches, anchored: false, memory)
+    alone = Slots(walks, pitches, anchor: none, memory)
     options.push(Option { padding, pitch, words, fills: alone.most_filled(0, alone.idle) })
   }
 
@@ -137,7 +137,7 @@ fn Search.first_trial(self, unpadded: [Piece]) -> Trial {
   }
 
   pitches: [Size?; max_arrays] = [none; max_arrays]
-  existing = Slots(@walks, pitches, anchored: false, @memory)
+  existing = Slots(@walks, pitches, anchor: none, @memory)
   Trial {
     paddings: [0; max_arrays],
     pitches,
@@ -165,7 +165,7 @@ fn Search.choose_padding(self, edit best: Arrangement, earlier: Trial, position:
     trial.fewest = max(earlier.fewest, @stalls_with(trial, trial.fills))
     if @bound(trial, trial.pieces, trial.fewest, best) is none { continue }
 
-    slots = Slots(@walks, trial.pitches, @is_anchored, @memory)
+    slots = Slots(@walks, trial.pitches, if @is_anchored { 0 } else { none }, @memory)
     trial.fewest = max(trial.fewest, @stalls_with(trial, slots.most_busy))
 
     // Until all the arrays have paddings, the best banks only give a bound.

@@ -31,11 +31,6 @@ pub fn rotated(set: BankSet, by: Bank, banks: BankCount) -> BankSet {
   ((set <<% by) | ((set >> 1) >> (banks - 1 - by))) & of_first_words(banks, banks)
 }
 
-// Turns each bank of a set into the one that's as far before bank 0 as it was after.
-pub fn mirrored(set: BankSet, banks: BankCount) -> BankSet {
-  rotated(set.reverse_bits() >> (max_banks - banks), 1 % banks, banks)
-}
-
 // How far it is from one bank on to another.
 pub fn distance(from: Bank, to: Bank, banks: BankCount) -> Bank {
   proved require from < banks

@@ -1,128 +1,166 @@
 // Counts busy banks for several new arrays, as their start banks are chosen one after another.
 //
-// A slot is one bank in one step. All that matters about it is which start banks would have each
-// new array keep it busy, so slots that agree on that are one kind, which is weighed by how many
-// they are. Choosing a bank for the first array fills some kinds, and the rest then merge with
-// those that differ only for that array. So each later choice has fewer kinds to look at, and the
-// last has very few, however long the walks' periods are.
+// A slot is one bank in one step. Steps in which the new arrays read the same pattern of banks are
+// merged, and each pattern has a row that counts its idle slots in each bank. Choosing a start bank
+// for the first array fills some of those, and then the patterns that differ only for that array
+// merge too. So each later choice has fewer to look at, and the last usually has just one.
 
 import arrays
-import ./bank_set { Bank, BankSet, mirrored, rotated }
+import ./bank_set { Bank, BankSet, distance, rotated }
 import ./busy_banks { Step }
-import ./layout { BankCount, Memory }
+import ./layout { BankCount, Memory, max_banks }
 import ./totals
 import ./walk { Position, Walk, max_arrays }
 
-// For each new array, the start banks from which it keeps a slot busy.
-type Kind = [BankSet; max_arrays]
+// The banks that each new array reads in one step, if it starts in bank 0.
+type Pattern = [BankSet; max_arrays]
 
-// The kinds of slot that are left when it's one array's turn.
-type Level { groups: List<Group>, kinds: Size, next_kinds: Size }
+const no_reads: Pattern = [0; max_arrays]
 
-// The kinds that this level's array fills from the same start banks.
-data Group { starts: BankSet, links: List<Link> }
+// The patterns that are left when it's one array's turn.
+type Level { groups: List<Group>, next_rows: Size }
 
-// A kind, and the one that it becomes in the next level, unless no later array could fill it.
-data Link { kind: Size, next: Size? }
+// The patterns in which this level's array reads the same banks.
+data Group { banks: BankSet, links: List<Link> }
+
+// A pattern's row, and the row that it's rotated into in the next level, if a later array is read.
+data Link { row: Size, next_row: Size?, rotation: Bank }
 
 pub type Slots {
   banks: BankCount,
   levels: List<Level>,
-  pub readonly idle: List<Int>,  // How many of each kind there are before any bank is chosen.
+  pub readonly idle: List<Int>,  // The first level's rows, before any bank is chosen.
   pub readonly busy: Int,        // How many slots are busy then.
   pub readonly most_busy: Int,   // No choice of banks makes more than this busy.
 }
 
-// Counts the reads of existing arrays, and of the new ones that have a pitch. If it's `anchored`,
-// the first new array starts in bank 0, and counts as an existing one.
+// Counts the reads of existing arrays, and of the new ones that have a pitch. The `anchor` is a new
+// array that starts in bank 0, and counts as an existing one.
 pub fn Slots.new(
   walks: [Walk],
   pitches: [Size?; max_arrays],
-  anchored: Bool,
+  anchor: Position?,
   memory: Memory,
 ) -> Slots {
   banks = memory.banks
-  var weights = Map<Kind, Int>(), busy = 0, most_busy = 0
+  var rows = Map<Pattern, Size>(), idle = List<Int>(), busy = 0, most_busy = 0
   for step, times in busy_banks.list_steps(walks, pitches, memory) {
     var Step { existing, new } = copy step
-    if anchored { existing |= replace(edit new[0], 0) }
+    if anchor is some(position) { existing |= replace(edit new[position], 0) }
 
     taken = existing.count_ones()
     totals.add(edit busy, taken, times)
     totals.add(edit most_busy, min(taken + new.sum(set => set.count_ones()), banks), times)
-    if new == no_kind { continue }
+    if new == no_reads { continue }
 
-    // An array keeps bank 0 busy from the starts that mirror its banks.
-    of_bank_0 = arrays.map(new, set => mirrored(set, banks))
-    bank_set.for_each(~existing & bank_set.of_first_words(banks, banks), bank => {
-      kind = arrays.map(of_bank_0, starts => rotated(starts, bank, banks))
-      totals.add(edit weights.get_or_insert(kind, 0), times)
-    })
+    (row, rotation) = find_row(edit rows, new, banks)
+    idle.grow_to(rows.size * banks, 0)
+    left = ~rotated(existing, rotation, banks)
+    for bank in 0..banks {
+      totals.add(edit idle[row * banks + bank], Int((left >> bank) & 1), times)
+    }
   }
 
-  var kinds = weights.keys(), levels = List<Level>()
-  for position in 0..max_arrays { levels.push(next_level(edit kinds, position)) }
-  Slots { banks, levels, idle: weights.values(), busy, most_busy }
+  var patterns = rows.keys(), levels = List<Level>()
+  for position in 0..max_arrays { levels.push(next_level(edit patterns, position, banks)) }
+  Slots { banks, levels, idle, busy, most_busy }
 }
 
-const no_kind: Kind = [0; max_arrays]
+// Numbers a pattern. So that its rotations share a row, it's first rotated until its first array's
+// banks are as low as they go. Returns the row and that rotation.
+fn find_row(edit rows: Map<Pattern, Size>, pattern: Pattern, banks: BankCount) -> (Size, Bank) {
+  first = pattern.first_where(set => set != 0) else 0
+  var rotation: Bank = 0, lowest = first
+  bank_set.for_each(first, bank => {
+    by = distance(bank, 0, banks)
+    if rotated(first, by, banks) < lowest { (rotation, lowest) = (by, rotated(first, by, banks)) }
+  })
 
-// Makes an array's level from its kinds, and leaves the next level's in their place.
-fn next_level(edit kinds: List<Kind>, position: Position) -> Level {
-  var groups = Map<BankSet, List<Link>>(), numbers = Map<Kind, Size>()
-  for kind, sets in kinds {
-    var rest = copy sets
+  (
+    rows.get_or_insert(arrays.map(pattern, set => rotated(set, rotation, banks)), rows.size),
+    rotation,
+  )
+}
+
+// Makes an array's level from its patterns, and leaves the next level's in their place.
+fn next_level(edit patterns: List<Pattern>, position: Position, banks: BankCount) -> Level {
+  var groups = Map<BankSet, List<Link>>(), next_rows = Map<Pattern, Size>()
+  for row, pattern in patterns {
+    var rest = copy pattern, link = Link { row, next_row: none, rotation: 0 }
     rest[position] = 0
-    next: Size? = if rest == no_kind { none } else { numbers.get_or_insert(rest, numbers.size) }
-    groups.get_or_insert(sets[position], []).push(Link { kind, next })
+    if rest != no_reads {
+      (link.next_row, link.rotation) = find_row(edit next_rows, rest, banks)
+    }
+
+    groups.get_or_insert(pattern[position], []).push(link)
   }
 
-  level = Level {
-    groups: groups.map((starts, links) => Group { starts, links }),
-    kinds: kinds.size,
-    next_kinds: numbers.size,
+  patterns = next_rows.keys()
+  Level {
+    groups: groups.map((set, links) => Group { banks: set, links }),
+    next_rows: patterns.size,
   }
-
-  kinds = numbers.keys()
-  level
 }
 
 // What one array could do to the idle slots.
 pub data Outlook {
   filled: List<Int>,     // How many it fills from each start bank.
-  passed_on: List<Int>,  // The next level's idle slots, if it filled none.
+  passed_on: List<Int>,  // The next level's rows, if it filled none.
 }
 
 pub fn Slots.outlook(self, position: Position, idle: [Int]) -> Outlook {
-  level = @levels[position]
-  var filled = List.filled(@banks, 0), passed_on = List.filled(level.next_kinds, 0)
+  (level, banks) = (@levels[position], @banks)
+  var filled = List.filled(banks, 0), passed_on = List.filled(level.next_rows * banks, 0)
   for group in level.groups {
-    var in_group = 0
+    var in_group = [0; max_banks]
     for link in group.links {
-      if group.starts != 0 { totals.add(edit in_group, idle[link.kind]) }
-      if link.next is some(next) { totals.add(edit passed_on[next], idle[link.kind]) }
+      row = idle[link.row * banks..][..banks]
+      add_row(edit in_group[..banks], row)
+      if link.next_row is some(next) {
+        add_rotated(edit passed_on[next * banks..][..banks], row, link.rotation)
+      }
     }
 
-    bank_set.for_each(group.starts, bank => totals.add(edit filled[bank], in_group))
+    bank_set.for_each(group.banks, bank => {
+      add_rotated(edit filled, in_group[..banks], distance(bank, 0, banks))
+    })
   }
 
   Outlook { filled, passed_on }
 }
 
-// The next level's idle slots, once this array starts in the given bank.
+inline fn add_row(edit total: [Int], row: [Int]) {
+  require total.size == row.size
+
+  for at, count in row { total[at] = totals.sum(total[at], count) }
+}
+
+inline fn add_rotated(edit total: [Int], row: [Int], by: Bank) {
+  require by < total.size == row.size
+
+  add_row(edit total[by..], row[..row.size - by])
+  add_row(edit total[..by], row[row.size - by..])
+}
+
+// The next level's rows, once this array starts in the given bank.
 pub fn Slots.left_idle(
   self,
   position: Position,
   idle: [Int],
   outlook: Outlook,
-  bank: Bank,
+  start: Bank,
 ) -> List<Int> {
+  banks = @banks
   var left = copy outlook.passed_on
   for group in @levels[position].groups {
-    if ((group.starts >> bank) & 1) == 0 { continue }
-    for link in group.links {
-      if link.next is some(next) { left[next] = totals.difference(left[next], idle[link.kind]) }
-    }
+    bank_set.for_each(rotated(group.banks, start, banks), bank => {
+      for link in group.links {
+        next = link.next_row else continue
+        moved = bank + link.rotation
+        at = next * banks + if moved < banks { moved } else { moved - banks }
+        left[at] = totals.difference(left[at], idle[link.row * banks + bank])
+      }
+    })
   }
 
   left
@@ -131,10 +169,10 @@ pub fn Slots.left_idle(
 // The arrays from this position on can't fill more than this between them, since each fills the
 // most when no other is in its way.
 pub fn Slots.most_filled(self, first: Size, idle: [Int]) -> Int {
+  if idle.is_empty() { return 0 }
+
   var left = copy idle, most = 0
   for position in first..max_arrays {
-    if left.is_empty() { break }
-
     Outlook { filled, passed_on } = @outlook(position, left)
     totals.add(edit most, filled.max() else 0)
     left = passed_on

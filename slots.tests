@@ -14,8 +14,8 @@ test "the busy slots are those from stepping, and are within every bound on the 
     samples.shared_sweep(edit rng, shapes, [Array(0, 0, other, 0)], 9)
   })
 
-  anchored = rng.below(2) == 0
-  if anchored { own[0].start_word -= own[0].start_word % memory.banks }
+  anchor: Position? = if rng.below(2) == 0 { rng.below(own.size) } else { none }
+  if anchor is some(at) { own[at].start_word -= own[at].start_word % memory.banks }
 
   expected = sweeps
     .flat_map(sweep => model.words_by_step(sweep, own, memory))
@@ -24,7 +24,7 @@ test "the busy slots are those from stepping, and are within every bound on the 
   var pitches: [Size?; max_arrays] = [none; max_arrays]
   for position, each in own { pitches[position] = each.pitch_words() }
 
-  slots = Slots(check(sweeps, shapes, _ => true), pitches, anchored, memory)
+  slots = Slots(check(sweeps, shapes, _ => true), pitches, anchor, memory)
   var busy = slots.busy, idle = copy slots.idle
   for position, each in own {
     bank = each.start_word % memory.banks
