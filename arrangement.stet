@@ -59,9 +59,12 @@ type Search {
   options: List<List<Option>>,  // For each array, with the most promising first.
   words_read: Int,
 
+  // An array that's never read beside another stalls the same in every bank, so it's given none.
+  is_alone: [Bool; max_arrays],
+
   // If no walk reads both new and existing arrays, rotating all the new ones alike changes no
-  // stalls. Then their banks are counted from the first one's, and packing tries each rotation.
-  is_anchored: Bool,
+  // stalls. Then their banks are counted from this one's, and packing tries each rotation.
+  anchor: Position?,
 }
 
 // A padding for one array. With it, the array makes at most `fills` more slots busy.
@@ -70,8 +73,16 @@ data Option { padding: Bank, pitch: Size, words: Count, fills: Int }
 fn Search.new(outlines: [Outline], walks: [Walk], holes: [Hole], memory: Memory) -> Search {
   require outlines.size <= max_arrays
 
+  var is_alone = [true; max_arrays], reads_existing = false
+  for walk in walks {
+    if walk.tracks.all(track => track.source() == walk.tracks[0].source()) { continue }
+    for track in walk.tracks {
+      if track.array is none { is_alone[track.position] = false } else { reads_existing = true }
+    }
+  }
+
   options = List.filled_by(outlines.size, position => {
-    list_options(outlines[position], position, walks, memory)
+    list_options(outlines[position], position, is_alone[position], walks, memory)
   })
 
   sizes = options.flat_map(list => list.map(option => option.words))
@@ -86,13 +97,15 @@ fn Search.new(outlines: [Outline], walks: [Walk], holes: [Hole], memory: Memory)
     holes: packing.useful_holes(holes, sizes, memory.banks),
     options,
     words_read,
-    is_anchored: walks.all(walk => walk.tracks.all(track => track.array is none)),
+    is_alone,
+    anchor: if reads_existing { none } else { is_alone.find(false) },
   }
 }
 
 fn list_options(
   outline: Outline,
   position: Position,
+  is_alone: Bool,
   walks: [Walk],
   memory: Memory,
 ) -> List<Option> {
@@ -103,8 +116,12 @@ fn list_options(
 
     pitch = (outline.row_words + padding) % memory.banks
     pitches[position] = pitch
-    alone = Slots(walks, pitches, anchor: none, memory)
-    options.push(Option { padding, pitch, words, fills: alone.most_filled(0, alone.idle) })
+    slots = Slots(walks, pitches, anchor: none, memory)
+    fills = slots.most_filled(0, slots.idle)
+
+    // More padding is of no use to an array that's alone, unless it spreads its own reads better.
+    if is_alone and options.last() is some(smaller) and smaller.fills >= fills { continue }
+    options.push(Option { padding, pitch, words, fills })
   }
 
   options.sort_with((a, b) => a.fills > b.fills)
@@ -165,7 +182,7 @@ fn Search.choose_padding(self, edit best: Arrangement, earlier: Trial, position:
     trial.fewest = max(earlier.fewest, @stalls_with(trial, trial.fills))
     if @bound(trial, trial.pieces, trial.fewest, best) is none { continue }
 
-    slots = Slots(@walks, trial.pitches, if @is_anchored { 0 } else { none }, @memory)
+    slots = Slots(@walks, trial.pitches, @anchor, @memory)
     trial.fewest = max(trial.fewest, @stalls_with(trial, slots.most_busy))
 
     // Until all the arrays have paddings, the best banks only give a bound.
@@ -198,9 +215,10 @@ fn Search.choose_bank(
   outlook = slots.outlook(position, idle)
   later = slots.most_filled(position + 1, outlook.passed_on)
   var pieces = copy earlier
-  for bank in 0..if @is_anchored and position == 0 { 1 } else { @memory.banks } {
+  has_choice = not @is_alone[position] and @anchor != position
+  for bank in 0..if has_choice { @memory.banks } else { 1 } {
     now_busy = totals.sum(busy, outlook.filled[bank])
-    pieces[position].bank = bank
+    if not @is_alone[position] { pieces[position].bank = bank }
     stalls = max(trial.fewest, @stalls_with(trial, totals.sum(now_busy, later)))
     bound = @bound(trial, pieces, stalls, best) else continue
     if position == last {
@@ -231,7 +249,7 @@ inline fn Search.bound(
   words = total_words(pieces)
   if stalls == best.stalls and words > best.words { return none }
 
-  starts = try packing.lowest(pieces, @holes, @memory.banks, may_rotate: @is_anchored)
+  starts = try packing.lowest(pieces, @holes, @memory.banks, may_rotate: @anchor is not none)
   bound = Arrangement { stalls, words, starts, paddings: trial.paddings }
   if bound < best { bound } else { none }
 }

@@ -112,6 +112,18 @@ test "nine rows of four planes keep every bank busy" {
   expect found.stalls == 8_232_960
 }
 
+test "arrays that aren't read beside others add little to the search" {
+  var pad = Scratchpad(Memory { ..plane_memory, words: 700_000 })
+  plane = new_array(1080, 1920, 1, allowance: 3)
+  reads = [rows_of(2, 9), rows_of(3, 9), rows_of(0, 3).in_array(pad.allocate(plane.shape))]
+  sweep = Sweep { reads, steps: 1920, passes: 1072 }
+  var twin = copy pad
+  pair = Sweep { ..sweep, reads: [rows_of(0, 9), rows_of(1, 9), reads[2]] }
+  found = pad.allocate_together(List.filled(4, plane), [sweep])
+  expect found.stalls == twin.allocate_together([plane, plane], [pair]).stalls
+  expect paddings(found)[..2] == [0, 0]
+}
+
 const small_memory = Memory { words: 1024, banks: 8, word_bytes: 4 }
 const large_and_small = [new_array(8, 8, 4), new_array(4, 4, 4)]
 const too_long = Sweep { reads: [rows_of(0), rows_of(1)], steps: 8 }
