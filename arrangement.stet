@@ -5,7 +5,7 @@
 // only if that beats the best so far.
 
 import ./bank_set { Bank }
-import ./holes { Hole }
+import ./holes { Hole, any_holds, are_in_order }
 import ./layout { BankCount, Count, Memory }
 import ./packing { Piece, Starts }
 import ./slots { Slots }
@@ -21,20 +21,42 @@ pub fn Outline.words(self, padding: Bank) -> Int { @rows * @row_words + (@rows -
 
 pub type Paddings = [Bank; max_arrays]
 
+pub const no_paddings: Paddings = [0; max_arrays]
+
 // The fields are in the order in which they decide between arrangements, and the lesser one wins.
 // The stalls leave out any walks that read only existing arrays.
 pub data Arrangement { stalls: Int, words: Int, starts: Starts, paddings: Paddings }
 
 Arrangement is Ordered
 
+// Whether each array's padding is allowed, each lies in a hole, and no two share a word.
+pub spec fn fits(outlines: [Outline], starts: Starts, paddings: Paddings, holes: [Hole]) -> Bool {
+  outlines.size <= max_arrays and every a in 0..outlines.size {
+    spec end = starts[a] + outlines[a].words(paddings[a])
+    paddings[a] < outlines[a].paddings
+      and any_holds(holes, starts[a], end)
+      and every b in 0..outlines.size {
+        a == b or end <= starts[b] or starts[b] + outlines[b].words(paddings[b]) <= starts[a]
+      }
+  }
+}
+
 // Returns the best arrangement, or none if there's none that fits.
 pub fn best(outlines: [Outline], walks: [Walk], holes: [Hole], memory: Memory) -> Arrangement? {
   require outlines.size <= max_arrays
+  claim if result is some(found) { fits(outlines, found.starts, found.paddings, holes) }
+  claim if result is none and are_in_order(holes) {
+    every rival: Starts { not fits(outlines, rival, no_paddings, holes) }
+  }
 
   // Whatever fits with padding also fits without.
   unpadded = outlines.map(outline => Piece { words: outline.words(0) })
+  prove every rival: Starts {
+    if fits(outlines, rival, no_paddings, holes) { packing.fits(unpadded, rival, holes) }
+  }
+
   starts = try packing.lowest(unpadded, holes, memory.banks)
-  first = Arrangement { stalls: 0, words: total_words(unpadded), starts, paddings: [0; max_arrays] }
+  first = Arrangement { stalls: 0, words: total_words(unpadded), starts, paddings: no_paddings }
 
   relevant = walks.filter(walk => walk.tracks.any(track => track.array is none))
   if relevant.is_empty() or outlines.is_empty() { return first }
@@ -54,6 +76,7 @@ fn total_words(pieces: [Piece]) -> Int {
 // What stays the same throughout a search.
 type Search {
   memory: Memory,
+  outlines: [Outline],
   walks: [Walk],
   holes: List<Hole>,
   options: List<List<Option>>,  // For each array, with the most promising first.
@@ -66,12 +89,32 @@ type Search {
   // stalls. Then their banks are counted from this one's, and packing tries each rotation.
   anchor: Position?,
 }
+  claim @options.size == @outlines.size <= max_arrays
+  claim every at in 0..@options.size { are_for(@options[at], @outlines[at]) }
+
+// Whether the pieces are the arrays with these paddings, and those are allowed.
+spec fn Search.are_pieces(self, pieces: [Piece], paddings: Paddings) -> Bool {
+  pieces.size == @outlines.size and every at in 0..pieces.size {
+    paddings[at] < @outlines[at].paddings and pieces[at].words == @outlines[at].words(paddings[at])
+  }
+}
+
+spec fn Search.allows(self, found: Arrangement) -> Bool {
+  fits(@outlines, found.starts, found.paddings, @holes)
+}
 
 // A padding for one array. With it, the array makes at most `fills` more slots busy.
 data Option { padding: Bank, pitch: Size, words: Count, fills: Int }
 
+spec fn are_for(options: [Option], outline: Outline) -> Bool {
+  every option in options {
+    option.padding < outline.paddings and option.words == outline.words(option.padding)
+  }
+}
+
 fn Search.new(outlines: [Outline], walks: [Walk], holes: [Hole], memory: Memory) -> Search {
   require outlines.size <= max_arrays
+  claim result.outlines == outlines and every hole in result.holes { holes.has(hole) }
 
   var is_alone = [true; max_arrays], reads_existing = false
   for walk in walks {
@@ -93,6 +136,7 @@ fn Search.new(outlines: [Outline], walks: [Walk], holes: [Hole], memory: Memory)
 
   Search {
     memory,
+    outlines,
     walks,
     holes: packing.useful_holes(holes, sizes, memory.banks),
     options,
@@ -109,8 +153,12 @@ fn list_options(
   walks: [Walk],
   memory: Memory,
 ) -> List<Option> {
+  claim are_for(result, outline)
+
   var options = List<Option>(), pitches: [Size?; max_arrays] = [none; max_arrays]
   for padding in 0..outline.paddings {
+    invariant are_for(options, outline)
+
     words = outline.words(padding)
     if words > memory.words { break }
 
@@ -140,6 +188,8 @@ data Trial {
 }
 
 fn Search.first_trial(self, unpadded: [Piece]) -> Trial {
+  claim result.pieces == unpadded and result.paddings == no_paddings
+
   var later_fills = 0, fewest = 0
   for list in @options { totals.add(edit later_fills, most_fills(list)) }
 
@@ -156,7 +206,7 @@ fn Search.first_trial(self, unpadded: [Piece]) -> Trial {
   pitches: [Size?; max_arrays] = [none; max_arrays]
   existing = Slots(@walks, pitches, anchor: none, @memory)
   Trial {
-    paddings: [0; max_arrays],
+    paddings: no_paddings,
     pitches,
     pieces: unpadded,
     fills: existing.busy,
@@ -170,11 +220,15 @@ fn most_fills(options: [Option]) -> Int { options.first()?.fills else 0 }
 // Tries each padding for the array at this position, and so on for those after it.
 fn Search.choose_padding(self, edit best: Arrangement, earlier: Trial, position: Position) {
   require position < @options.size == earlier.pieces.size
+  proved require @are_pieces(earlier.pieces, earlier.paddings)
+  claim best == old best or @allows(best)
   decreases max_arrays - position
 
   var trial = copy earlier
   trial.later_fills = totals.difference(earlier.later_fills, most_fills(@options[position]))
   for option in @options[position] {
+    invariant @are_pieces(trial.pieces, trial.paddings) and (best == old best or @allows(best))
+
     trial.paddings[position] = option.padding
     trial.pitches[position] = option.pitch
     trial.pieces[position].words = option.words
@@ -210,6 +264,9 @@ fn Search.choose_bank(
   busy: Int,
 ) {
   require position <= last < earlier.size <= max_arrays
+  proved require @are_pieces(earlier, trial.paddings)
+  proved require slots.banks == @memory.banks, slots.are_rows(position, idle)
+  claim best == old best or @allows(best)
   decreases max_arrays - position
 
   outlook = slots.outlook(position, idle)
@@ -217,6 +274,8 @@ fn Search.choose_bank(
   var pieces = copy earlier
   has_choice = not @is_alone[position] and @anchor != position
   for bank in 0..if has_choice { @memory.banks } else { 1 } {
+    invariant @are_pieces(pieces, trial.paddings) and (best == old best or @allows(best))
+
     now_busy = totals.sum(busy, outlook.filled[bank])
     if not @is_alone[position] { pieces[position].bank = bank }
     stalls = max(trial.fewest, @stalls_with(trial, totals.sum(now_busy, later)))
@@ -244,6 +303,8 @@ inline fn Search.bound(
   best: Arrangement,
 ) -> Arrangement? {
   require pieces.size <= max_arrays
+  proved require @are_pieces(pieces, trial.paddings)
+  claim if result is some(found) { @allows(found) }
 
   if stalls > best.stalls { return none }
   words = total_words(pieces)

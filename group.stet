@@ -1,18 +1,32 @@
 // Lays out the arrays of one request together, and counts each of its sweeps' stalls.
 
 import ./array { Array }
-import ./arrangement { Outline }
+import ./arrangement { Outline, no_paddings }
+import ./bank_set { Bank }
 import ./forecast { Forecast }
-import ./holes { Holes }
+import ./holes { Holes, any_holds, in_one_hole }
 import ./layout { Layout, Memory, Shape }
+import ./packing { Starts }
 import ./search
-import ./walk { Walk, max_arrays }
+import ./walk { Walk, are_from, max_arrays }
 
 // An array to allocate, with at most `max_padding_words` after each row.
 pub data NewArray { shape: Shape, max_padding_words: Size = 0 }
 
 // The new arrays and the stalls of each sweep, in the request's order, and the total of those.
 pub data Allocation { arrays: List<Array>, sweep_stalls: List<Int>, stalls: Int }
+
+// Whether there's a layout for each array, all of their words are free, and no two share one.
+pub spec fn fits(layouts: [Layout], wanted: [NewArray], vacant: Holes, memory: Memory) -> Bool {
+  layouts.size == wanted.size and every at in 0..layouts.size {
+    spec each = layouts[at]
+    each.is_for(wanted[at].shape, memory, wanted[at].max_padding_words)
+      and vacant.are_free(each.start_word, each.end())
+      and every earlier in 0..at {
+        layouts[earlier].end() <= each.start_word or each.end() <= layouts[earlier].start_word
+      }
+  }
+}
 
 // Returns the best layouts for the arrays, or none if no arrangement of them fits the holes.
 pub fn best_layouts(
@@ -23,9 +37,30 @@ pub fn best_layouts(
   memory: Memory,
 ) -> List<Layout>? {
   require wanted.size == outlines.size <= max_arrays
+  proved require are_outlines(outlines, wanted, memory)
+  proved require every hole in vacant.list { hole.end <= memory.words }
+  claim if result is some(layouts) { fits(layouts, wanted, vacant, memory) }
+  claim if result is none {
+    every rival: List<Layout> { not fits(rival, wanted, vacant, memory) }
+  }
+
+  prove every hole in vacant.list {
+    hole.end * memory.word_bytes <= memory.words * memory.word_bytes <= 1 << 56
+  }
+
+  prove every rival: List<Layout> {
+    if fits(rival, wanted, vacant, memory) {
+      arrangement.fits(outlines, starts_of(rival), no_paddings, vacant.list)
+    }
+  } by {
+    fits_unpadded(rival, wanted, outlines, vacant, memory)
+  }
 
   // One array has a much faster search of its own.
   if outlines is [only] {
+    prove only.rows * only.row_words * memory.word_bytes
+      <= memory.words * memory.word_bytes
+      <= 1 << 56
     forecast = Forecast(walks, only.row_words, only.paddings, memory)
     best = try search.best_placement(layout_of(wanted[0], only, 0, 0, memory), forecast, vacant)
     return [best.layout]
@@ -37,11 +72,80 @@ pub fn best_layouts(
   })
 }
 
-// Returns none if the array is larger than the whole memory.
-pub fn outline_of(new: NewArray, memory: Memory) -> Outline? {
+spec fn starts_of(layouts: [Layout]) -> Starts {
+  [start_of(layouts, 0), start_of(layouts, 1), start_of(layouts, 2), start_of(layouts, 3)]
+}
+
+spec fn start_of(layouts: [Layout], at: Int) -> Size { layouts.get(at)?.start_word else 0 }
+
+// Arrays that fit still do at the same starts without their padding.
+proof fn fits_unpadded(
+  layouts: [Layout],
+  wanted: [NewArray],
+  outlines: [Outline],
+  vacant: Holes,
+  memory: Memory,
+) {
+  require wanted.size <= max_arrays, are_outlines(outlines, wanted, memory)
+  require fits(layouts, wanted, vacant, memory)
+  claim arrangement.fits(outlines, starts_of(layouts), no_paddings, vacant.list)
+
+  prove every at in 0..layouts.size { starts_of(layouts)[at] == layouts[at].start_word }
+  prove every at in 0..layouts.size {
+    layouts[at].start_word + outlines[at].words(0) <= layouts[at].end()
+  }
+
+  prove every at in 0..layouts.size {
+    any_holds(vacant.list, layouts[at].start_word, layouts[at].end())
+  } by {
+    in_one_hole(vacant, layouts[at].start_word, layouts[at].end())
+  }
+}
+
+pub spec fn are_outlines(outlines: [Outline], wanted: [NewArray], memory: Memory) -> Bool {
+  outlines.size == wanted.size
+    and every at in 0..wanted.size { is_outline(outlines[at], wanted[at], memory) }
+}
+
+pub spec fn is_outline(outline: Outline, new: NewArray, memory: Memory) -> Bool {
+  outline.rows == new.shape.rows
+    and outline.row_words == new.shape.words_per_row(memory)
+    and outline.rows * outline.row_words <= memory.words
+    and outline.paddings == search.useful_paddings(new.shape, new.max_padding_words, memory)
+}
+
+// Returns none if any of the arrays is larger than the whole memory.
+pub fn outlines_of(wanted: [NewArray], memory: Memory) -> List<Outline>? {
+  claim (result is none) == any new in wanted { new.shape.unpadded_words(memory) > memory.words }
+  claim if result is some(outlines) {
+    are_outlines(outlines, wanted, memory) and every new in wanted { new.shape.has_addresses() }
+  }
+
+  var outlines = List<Outline>()
+  for at, new in wanted {
+    invariant are_outlines(outlines, wanted[..at], memory)
+    invariant every done in wanted[..at] { done.shape.has_addresses() }
+
+    outlines.push(try outline_of(new, memory))
+  }
+
+  outlines
+}
+
+fn outline_of(new: NewArray, memory: Memory) -> Outline? {
+  claim (result is none) == (new.shape.unpadded_words(memory) > memory.words)
+  claim if result is some(outline) {
+    is_outline(outline, new, memory) and new.shape.has_addresses()
+  }
+
+  row_words = try layout.row_words(new.shape, memory)
+  prove new.shape.columns * new.shape.element_bytes
+    <= row_words * memory.word_bytes
+    <= memory.words * memory.word_bytes
+    <= 1 << 56
   Outline {
     rows: new.shape.rows,
-    row_words: try layout.row_words(new.shape, memory),
+    row_words,
     paddings: search.useful_paddings(new.shape, new.max_padding_words, memory),
   }
 }
@@ -50,9 +154,18 @@ fn layout_of(
   new: NewArray,
   outline: Outline,
   start_word: Size,
-  padding_words: Size,
+  padding_words: Bank,
   memory: Memory,
 ) -> Layout {
+  proved require is_outline(outline, new, memory), padding_words < outline.paddings
+  proved require start_word <= memory.words
+  claim result.is_for(new.shape, memory, new.max_padding_words)
+  claim result.start_word == start_word and result.padding_words == padding_words
+  claim result.end() == start_word + outline.words(padding_words)
+
+  spec extent = start_word + outline.rows * (outline.row_words + padding_words)
+  prove outline.rows * padding_words <= 63 * memory.words
+  prove extent * memory.word_bytes <= 65 * memory.words * memory.word_bytes <= 65 << 56
   Layout {
     shape: new.shape,
     word_bytes: memory.word_bytes,
@@ -62,8 +175,17 @@ fn layout_of(
   }
 }
 
-// The stalls of a walk, once its new arrays have these layouts.
-pub fn stalls_of(walk: Walk, layouts: [Layout], memory: Memory) -> Int {
-  // It then reads only existing arrays, so its forecast is the same for any new one.
-  Forecast([walk.with_layouts(layouts)], 1, 1, memory).by_start(0).starting_in(0)
+// The stalls of each of a request's sweeps, once its new arrays have these layouts.
+pub fn count_stalls(walks: [Walk], sweeps: Size, layouts: [Layout], memory: Memory) -> List<Int> {
+  proved require are_from(walks, sweeps, layouts.size)
+  claim result.size == sweeps
+
+  var stalls = List.filled(sweeps, 0)
+  for walk in walks {
+    // It then reads only existing arrays, so its forecast is the same for any new one.
+    forecast = Forecast([walk.with_layouts(layouts)], 1, 1, memory)
+    stalls[walk.sweep_index] = forecast.by_start(0).starting_in(0)
+  }
+
+  stalls
 }

@@ -9,6 +9,17 @@ pub type Holes { pub readonly list: List<Hole> }
     every earlier in 0..later { @list[earlier].end < @list[later].start }
   }
 
+// Whether one of the holes has all the words from start up to end.
+pub spec fn any_holds(holes: [Hole], start: Int, end: Int) -> Bool {
+  any hole in holes { hole.start <= start and end <= hole.end }
+}
+
+pub spec fn are_in_order(holes: [Hole]) -> Bool {
+  every later in 0..holes.size {
+    every earlier in 0..later { holes[earlier].end < holes[later].start }
+  }
+}
+
 pub spec fn Holes.is_free(self, word: Int) -> Bool {
   any hole in @list { hole.start <= word < hole.end }
 }
@@ -34,7 +45,12 @@ pub fn Holes.new(words: Size) -> Holes {
 }
 
 // The index of the hole that a free word is in.
-pub fn Holes.index_of(self, word: Size) -> Size { @list.partition_point(hole => hole.end <= word) }
+pub fn Holes.index_of(self, word: Size) -> Size {
+  proved require @is_free(word)
+  claim result < @list.size and @list[result].start <= word < @list[result].end
+
+  @list.partition_point(hole => hole.end <= word)
+}
 
 // Takes the words from start up to end out of the hole at this index.
 pub fn Holes.occupy(edit self, index: Size, start: Size, end: Size) {

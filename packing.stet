@@ -4,9 +4,9 @@
 // after the one before. So only the orders are tried.
 
 import ./bank_set { Bank, BankSet, of_first_words, rotated }
-import ./holes { Hole }
+import ./holes { Hole, any_holds, are_in_order }
 import ./layout { BankCount, Count }
-import ./walk { max_arrays }
+import ./walk { Position, max_arrays }
 
 // An array's size, and the bank that it has to start in, if that's been chosen.
 pub data Piece { words: Count, bank: Bank? = none }
@@ -14,6 +14,24 @@ pub data Piece { words: Count, bank: Bank? = none }
 // A start for each piece, and 0 for the rest. Of two, the lower is the one that's lower for the
 // first piece, then for the second, and so on.
 pub type Starts = [Size; max_arrays]
+
+// Whether each piece lies in a hole, and no two share a word.
+pub spec fn fits(pieces: [Piece], starts: Starts, holes: [Hole]) -> Bool {
+  fits_from(pieces, starts, holes, _ => true)
+}
+
+// The same, for just the pieces at some indexes.
+spec fn fits_from(pieces: [Piece], starts: Starts, holes: [Hole], counts: fn(Int) -> Bool) -> Bool {
+  pieces.size <= max_arrays and every a in 0..pieces.size {
+    if counts(a) {
+      any_holds(holes, starts[a], starts[a] + pieces[a].words) and every b in 0..pieces.size {
+        if counts(b) and a != b {
+          starts[a] + pieces[a].words <= starts[b] or starts[b] + pieces[b].words <= starts[a]
+        }
+      }
+    }
+  }
+}
 
 // Returns the lowest starts at which all the pieces fit, if there are any. If they may rotate,
 // their banks may all be moved on by the same distance.
@@ -24,18 +42,28 @@ pub fn lowest(
   may_rotate: Bool = false,
 ) -> Starts? {
   require pieces.size <= max_arrays
+  claim if result is some(starts) { fits(pieces, starts, holes) }
+  claim if result is none and are_in_order(holes) and have_no_banks(pieces) {
+    every rival: Starts { not fits(pieces, rival, holes) }
+  }
 
+  rotations = if may_rotate and pieces.any(piece => piece.bank is not none) { banks } else { 1 }
   var best: Starts? = none
-  for rotation in 0..if may_rotate and pieces.any(piece => piece.bank is not none) {
-    banks
-  } else {
-    1
-  } {
+  for rotation in 0..rotations {
+    invariant if best is some(starts) { fits(pieces, starts, holes) }
+    invariant if rotation > 0 and best is none and are_in_order(holes) and have_no_banks(pieces) {
+      every rival: Starts { not fits(pieces, rival, holes) }
+    }
+
     room = Room { holes, banks, rotation }
     room.place_rest(edit best, pieces, [0; max_arrays], after: 0, waiting: pieces.size)
   }
 
   best
+}
+
+pub spec fn have_no_banks(pieces: [Piece]) -> Bool {
+  every piece in pieces { piece.bank is none }
 }
 
 // The holes, in which each piece starts `rotation` banks on from its own.
@@ -52,6 +80,12 @@ fn Room.place_rest(
   waiting: Size,
 ) {
   require waiting <= pieces.size <= max_arrays
+  proved require is_partial(pieces, starts, after, waiting, @holes)
+  claim best == old best or (best is some(found) and fits(pieces, found, @holes))
+  claim if best is none and are_in_order(@holes) and have_no_banks(pieces) {
+    every rival: Starts { not places_rest(rival, pieces, starts, after, @holes) }
+  }
+
   decreases waiting
 
   if waiting == 0 {
@@ -60,25 +94,125 @@ fn Room.place_rest(
   }
 
   for index, piece in pieces {
+    invariant best == old best or (best is some(found) and fits(pieces, found, @holes))
+    invariant if best is none and are_in_order(@holes) and have_no_banks(pieces) {
+      every rival: Starts {
+        every tried in 0..index {
+          not (places_rest(rival, pieces, starts, after, @holes)
+            and goes_next(tried, rival, pieces, starts, after))
+        }
+      }
+    }
+
     if starts[index] < after { continue }
 
     // If there's no room for a piece now, there won't be after another.
     start = @first_start(piece, after) else return
     end = start + piece.words
-    var next = starts
-    for other in 0..pieces.size {
-      if starts[other] == after {
-        next[other] = if other == index { start } else { end }
-      }
-    }
-
+    next = with_placed(starts, index, start, end, after, pieces.size)
     if best is some(kept) and kept <= next { continue }
     @place_rest(edit best, pieces, next, end, waiting - 1)
+    prove every rival: Starts {
+      if are_in_order(@holes)
+          and have_no_banks(pieces)
+          and places_rest(rival, pieces, starts, after, @holes)
+          and goes_next(index, rival, pieces, starts, after) {
+        places_rest(rival, pieces, next, end, @holes)
+      }
+    }
+  }
+
+  prove every rival: Starts {
+    goes_next(0, rival, pieces, starts, after)
+      or goes_next(1, rival, pieces, starts, after)
+      or goes_next(2, rival, pieces, starts, after)
+      or goes_next(3, rival, pieces, starts, after)
+  }
+}
+
+// Gives one of the waiting pieces its start, and has the others wait until its end.
+inline fn with_placed(
+  starts: Starts,
+  index: Position,
+  start: Size,
+  end: Size,
+  after: Size,
+  count: Size,
+) -> Starts {
+  require count <= max_arrays
+  claim every at in 0..count {
+    result[at] == if at == index { start } else if starts[at] == after { end } else { starts[at] }
+  }
+
+  var next = starts
+  for other in 0..count {
+    if starts[other] == after { next[other] = end }
+  }
+
+  next[index] = start
+  next
+}
+
+// Whether the pieces that are placed fit, and this many are waiting.
+spec fn is_partial(
+  pieces: [Piece],
+  starts: Starts,
+  after: Int,
+  waiting: Int,
+  holes: [Hole],
+) -> Bool {
+  fits_from(pieces, starts, holes, at => starts[at] != after)
+    and waiting == count_waiting(starts, after, pieces.size)
+    and every at in 0..pieces.size {
+      starts[at] == after or starts[at] + pieces[at].words <= after
+    }
+}
+
+spec fn count_waiting(starts: Starts, after: Int, count: Int) -> Int {
+  Int(count > 0 and starts[0] == after)
+    + Int(count > 1 and starts[1] == after)
+    + Int(count > 2 and starts[2] == after)
+    + Int(count > 3 and starts[3] == after)
+}
+
+// Whether a rival fits the waiting pieces in after those that are placed.
+spec fn places_rest(
+  rival: Starts,
+  pieces: [Piece],
+  starts: Starts,
+  after: Int,
+  holes: [Hole],
+) -> Bool {
+  fits_from(pieces, rival, holes, at => starts[at] == after) and every at in 0..pieces.size {
+    if starts[at] == after { rival[at] >= after }
+  }
+}
+
+// Whether a piece is waiting, and the rival puts no other that's waiting before it.
+spec fn goes_next(index: Int, rival: Starts, pieces: [Piece], starts: Starts, after: Int) -> Bool {
+  0 <= index < pieces.size <= max_arrays and starts[index] == after and every at in 0..pieces.size {
+    if starts[at] == after { rival[index] <= rival[at] }
   }
 }
 
 fn Room.first_start(self, piece: Piece, after: Size) -> Size? {
-  for hole in @holes {
+  claim if result is some(start) {
+    start >= after and any_holds(@holes, start, start + piece.words)
+  }
+
+  claim if piece.bank is none and are_in_order(@holes) {
+    every rival: Size {
+      if rival >= after and any_holds(@holes, rival, rival + piece.words) {
+        result is some(start) and start <= rival
+      }
+    }
+  }
+
+  for index, hole in @holes {
+    invariant if piece.bank is none {
+      every earlier in @holes[..index] { earlier.end - max(earlier.start, after) < piece.words }
+    }
+
     first = max(hole.start, after)
     if hole.end - first < piece.words { continue }
     skipped = if piece.bank is some(bank) {
@@ -96,9 +230,13 @@ fn Room.first_start(self, piece: Piece, after: Size) -> Size? {
 // Returns the holes in which pieces of these sizes could have their lowest starts. A piece has no
 // use for a hole if enough earlier ones offer the same banks that the other pieces can't fill them.
 pub fn useful_holes(holes: [Hole], sizes: [Count], banks: BankCount) -> List<Hole> {
+  claim every hole in result { holes.has(hole) }
+
   // For each size, the banks that at least one hole has offered, those that two have, and so on.
   var offered = List.filled(sizes.size, [BankSet(0); max_arrays]), useful = List<Hole>()
   for hole in holes {
+    invariant every kept in useful { holes.has(kept) }
+
     var is_useful = false
     for index, words in sizes {
       spare = hole.end - hole.start - words

@@ -190,27 +190,129 @@ pub fn Scratchpad.allocate_together(
   wanted: [NewArray],
   sweeps: [Sweep] = [],
 ) -> Allocation fails Refusal {
+  spec shapes = wanted.map(new => new.shape)
+  spec is_too_large = any new in wanted {
+    new.shape.unpadded_words(old @memory) > old @memory.words
+  }
+
+  spec is_valid = walk.is_valid(sweeps, shapes, other => (old self).has(other))
+
+  claim terminates
+  claim never panics except [totals.miscounted, out_of_ids, "deep recursion"]
+  claim if fails { identical(self, old self) }
+
+  // Of several faults, the first of these is reported.
+  claim (fails :too_many_arrays) == (wanted.size > 4)
+  claim if wanted.size <= 4 and is_too_large { fails :no_room }
+  claim if wanted.size <= 4 and not is_too_large and not is_valid { fails and not (fails :no_room) }
+  claim if fails Refusal(reason) {
+    reason is :too_many_arrays | :no_room
+      or walk.is_reason(reason, sweeps, shapes, other => @has(other))
+  }
+
+  claim if wanted.size <= 4 and is_valid and fails { fails :no_room }
+  claim if fails :no_room {
+    every rival: List<Layout> { not group.fits(rival, wanted, @vacant, @memory) }
+  }
+
+  claim if succeeds {
+    group.fits(result.arrays.map(array => array.layout), wanted, old @vacant, @memory)
+  }
+
+  claim if succeeds { @has_added(result.arrays, old self) }
+  claim if succeeds {
+    result.sweep_stalls.size == sweeps.size
+      and result.stalls == result.sweep_stalls.sum()
+      and every array in result.arrays { array.stalls == result.stalls }
+  }
+
+  // No hole is larger than the memory, so an array that is has no room.
+  prove every hole in @vacant.list { @vacant.is_free(hole.end - 1) and hole.end <= @memory.words }
+  prove every rival: List<Layout> {
+    if group.fits(rival, wanted, @vacant, @memory) {
+      every at in 0..wanted.size {
+        @vacant.is_free(rival[at].end() - 1)
+          and wanted[at].shape.unpadded_words(@memory) <= @memory.words
+      }
+    }
+  }
+
   if wanted.size > walk.max_arrays { fail :too_many_arrays }
-  outlines = wanted.map(new => group.outline_of(new, @memory) else fail Refusal.no_room)
+  outlines = group.outlines_of(wanted, @memory) else fail :no_room
   walks = walk.check(sweeps, wanted.map(new => new.shape), other => @has(other))
   chosen = group.best_layouts(wanted, outlines, walks, @vacant, @memory) else fail :no_room
 
-  var sweep_stalls = List.filled(sweeps.size, 0), stalls = 0
-  for each in walks {
-    sweep_stalls[each.sweep_index] = group.stalls_of(each, chosen, @memory)
-    totals.add(edit stalls, sweep_stalls[each.sweep_index])
+  sweep_stalls = group.count_stalls(walks, sweeps.size, chosen, @memory)
+  var stalls = 0
+  for at, count in sweep_stalls {
+    invariant stalls == sweep_stalls[..at].sum()
+
+    totals.add(edit stalls, count)
   }
 
-  var arrays = List<Array>()
-  for layout in chosen {
-    arrays.push(@place(layout, @vacant.index_of(layout.start_word), stalls))
-  }
-
+  arrays = @place_all(chosen, stalls)
+  prove arrays.map(array => array.layout) == chosen
   Allocation { arrays, sweep_stalls, stalls }
+}
+
+// Whether these arrays are new, have taken just their own words, and are all that's been added.
+spec fn Scratchpad.has_added(self, added: [Array], before: Scratchpad) -> Bool {
+  (every array in added { @has(array) and not before.has(array) })
+    and (every other: Array { added.has(other) or @has(other) == before.has(other) })
+    and every word: Int {
+      @vacant.is_free(word)
+        == (before.vacant.is_free(word) and not any array in added { array.layout.covers(word) })
+    }
+}
+
+fn Scratchpad.place_all(edit self, chosen: [Layout], stalls: Int) -> List<Array> {
+  proved require every at in 0..chosen.size {
+    chosen[at].word_bytes == @memory.word_bytes
+      and @vacant.are_free(chosen[at].start_word, chosen[at].end())
+      and every earlier in 0..at {
+        chosen[earlier].end() <= chosen[at].start_word
+          or chosen[at].end() <= chosen[earlier].start_word
+      }
+  }
+
+  claim @has_added(result, old self) and result.size == chosen.size
+  claim every at in 0..chosen.size {
+    result[at].layout == chosen[at] and result[at].stalls == stalls
+  }
+
+  var added = List<Array>()
+  for next, layout in chosen {
+    invariant @memory == old @memory and @label == old @label and @next_id >= old @next_id
+    invariant @has_added(added, old self) and added.size == next
+    invariant every array in added { array.id >= old @next_id }
+    invariant every at in 0..next {
+      added[at].layout == chosen[at] and added[at].stalls == stalls
+    }
+
+    invariant every at in next..chosen.size {
+      @vacant.are_free(chosen[at].start_word, chosen[at].end())
+    }
+
+    proof holes.in_one_hole(@vacant, layout.start_word, layout.end())
+    prove @vacant.is_free(layout.start_word)
+    added.push(@place(layout, @vacant.index_of(layout.start_word), stalls))
+  }
+
+  added
 }
 
 // Makes an array with a layout that lies in the hole at this index.
 inline fn Scratchpad.place(edit self, layout: Layout, hole_index: Size, stalls: Int) -> Array {
+  proved require layout.word_bytes == @memory.word_bytes, hole_index < @vacant.list.size
+  proved require @vacant.list[hole_index].start <= layout.start_word,
+    layout.end() <= @vacant.list[hole_index].end
+  claim result.layout == layout and result.stalls == stalls and result.id == old @next_id
+  claim @has(result) and not (old self).has(result)
+  claim every other: Array { other == result or @has(other) == (old self).has(other) }
+  claim every word: Int {
+    @vacant.is_free(word) == ((old @vacant).is_free(word) and not layout.covers(word))
+  }
+
   // The chosen words are free, so they're inside the memory, and no other array has one.
   prove @vacant.is_free(layout.end() - 1)
   prove every _, other in @arrays {

@@ -6,7 +6,7 @@
 // merge too. So each later choice has fewer to look at, and the last usually has just one.
 
 import arrays
-import ./bank_set { Bank, BankSet, distance, rotated }
+import ./bank_set { Bank, BankSet, distance, is_of, rotated }
 import ./busy_banks { Step }
 import ./layout { BankCount, Memory, max_banks }
 import ./totals
@@ -17,8 +17,19 @@ type Pattern = [BankSet; max_arrays]
 
 const no_reads: Pattern = [0; max_arrays]
 
+spec fn are_of(pattern: Pattern, banks: BankCount) -> Bool {
+  every at in 0..max_arrays { is_of(pattern[at], banks) }
+}
+
 // The patterns that are left when it's one array's turn.
-type Level { groups: List<Group>, next_rows: Size }
+type Level { groups: List<Group>, rows: Size, next_rows: Size }
+
+spec fn Level.is_linked(self, banks: BankCount) -> Bool {
+  every group in @groups {
+    is_of(group.banks, banks)
+      and every link in group.links { link.is_between(@rows, @next_rows, banks) }
+  }
+}
 
 // The patterns in which this level's array reads the same banks.
 data Group { banks: BankSet, links: List<Link> }
@@ -26,12 +37,26 @@ data Group { banks: BankSet, links: List<Link> }
 // A pattern's row, and the row that it's rotated into in the next level, if a later array is read.
 data Link { row: Size, next_row: Size?, rotation: Bank }
 
+spec fn Link.is_between(self, rows: Int, next_rows: Int, banks: Int) -> Bool {
+  @row < rows
+    and @rotation < banks
+    and if @next_row is some(next) { next < next_rows } else { true }
+}
+
 pub type Slots {
-  banks: BankCount,
+  pub readonly banks: BankCount,
   levels: List<Level>,
   pub readonly idle: List<Int>,  // The first level's rows, before any bank is chosen.
   pub readonly busy: Int,        // How many slots are busy then.
   pub readonly most_busy: Int,   // No choice of banks makes more than this busy.
+}
+  claim @levels.size == max_arrays and @idle.size == @levels[0].rows * @banks
+  claim every level in @levels { level.is_linked(@banks) and level.next_rows <= 1 << 48 }
+  claim every at in 1..@levels.size { @levels[at].rows == @levels[at - 1].next_rows }
+
+// Whether these could be the rows that are left when it's this position's turn.
+pub spec fn Slots.are_rows(self, position: Int, idle: [Int]) -> Bool {
+  if 0 <= position < max_arrays { idle.size == @levels[position].rows * @banks } else { true }
 }
 
 // Counts the reads of existing arrays, and of the new ones that have a pitch. The `anchor` is a new
@@ -42,9 +67,13 @@ pub fn Slots.new(
   anchor: Position?,
   memory: Memory,
 ) -> Slots {
+  claim result.banks == memory.banks and result.are_rows(0, result.idle)
+
   banks = memory.banks
   var rows = Map<Pattern, Size>(), idle = List<Int>(), busy = 0, most_busy = 0
   for step, times in busy_banks.list_steps(walks, pitches, memory) {
+    invariant is_numbered(rows, banks) and idle.size == rows.size * banks
+
     var Step { existing, new } = copy step
     if anchor is some(position) { existing |= replace(edit new[position], 0) }
 
@@ -62,30 +91,59 @@ pub fn Slots.new(
   }
 
   var patterns = rows.keys(), levels = List<Level>()
-  for position in 0..max_arrays { levels.push(next_level(edit patterns, position, banks)) }
+  for position in 0..max_arrays {
+    invariant levels.size == position and every pattern in patterns { are_of(pattern, banks) }
+    invariant patterns.size
+      == if position == 0 { rows.size } else { levels[position - 1].next_rows }
+    invariant position == 0 or levels[0].rows == rows.size
+    invariant every level in levels { level.is_linked(banks) and level.next_rows <= 1 << 48 }
+    invariant every at in 1..levels.size { levels[at].rows == levels[at - 1].next_rows }
+
+    levels.push(next_level(edit patterns, position, banks))
+  }
+
   Slots { banks, levels, idle, busy, most_busy }
+}
+
+spec fn is_numbered(rows: Map<Pattern, Size>, banks: BankCount) -> Bool {
+  every pattern, row in rows { row < rows.size and are_of(pattern, banks) }
 }
 
 // Numbers a pattern. So that its rotations share a row, it's first rotated until its first array's
 // banks are as low as they go. Returns the row and that rotation.
 fn find_row(edit rows: Map<Pattern, Size>, pattern: Pattern, banks: BankCount) -> (Size, Bank) {
+  proved require is_numbered(rows, banks)
+  claim is_numbered(rows, banks) and rows.size >= old rows.size
+  claim result.0 < rows.size and result.1 < banks
+
   first = pattern.first_where(set => set != 0) else 0
   var rotation: Bank = 0, lowest = first
   bank_set.for_each(first, bank => {
-    by = distance(bank, 0, banks)
+    invariant rotation < banks
+
+    by = (-bank).floor_mod(banks)
     if rotated(first, by, banks) < lowest { (rotation, lowest) = (by, rotated(first, by, banks)) }
   })
 
-  (
-    rows.get_or_insert(arrays.map(pattern, set => rotated(set, rotation, banks)), rows.size),
-    rotation,
-  )
+  turned = arrays.map(pattern, set => rotated(set, rotation, banks))
+  (rows.get_or_insert(turned, rows.size), rotation)
 }
 
 // Makes an array's level from its patterns, and leaves the next level's in their place.
 fn next_level(edit patterns: List<Pattern>, position: Position, banks: BankCount) -> Level {
+  proved require every pattern in patterns { are_of(pattern, banks) }
+  claim every pattern in patterns { are_of(pattern, banks) }
+  claim result.is_linked(banks) and result.rows == old patterns.size
+  claim result.next_rows == patterns.size
+
   var groups = Map<BankSet, List<Link>>(), next_rows = Map<Pattern, Size>()
   for row, pattern in patterns {
+    invariant is_numbered(next_rows, banks)
+    invariant every set, links in groups {
+      is_of(set, banks)
+        and every link in links { link.is_between(patterns.size, next_rows.size, banks) }
+    }
+
     var rest = copy pattern, link = Link { row, next_row: none, rotation: 0 }
     rest[position] = 0
     if rest != no_reads {
@@ -95,9 +153,10 @@ fn next_level(edit patterns: List<Pattern>, position: Position, banks: BankCount
     groups.get_or_insert(pattern[position], []).push(link)
   }
 
-  patterns = next_rows.keys()
+  rows = replace(edit patterns, next_rows.keys()).size
   Level {
     groups: groups.map((set, links) => Group { banks: set, links }),
+    rows,
     next_rows: patterns.size,
   }
 }
@@ -108,7 +167,15 @@ pub data Outlook {
   passed_on: List<Int>,  // The next level's rows, if it filled none.
 }
 
+pub spec fn Slots.is_passed_on(self, position: Position, outlook: Outlook) -> Bool {
+  outlook.passed_on.size == @levels[position].next_rows * @banks
+}
+
 pub fn Slots.outlook(self, position: Position, idle: [Int]) -> Outlook {
+  proved require @are_rows(position, idle)
+  claim result.filled.size == @banks and @are_rows(position + 1, result.passed_on)
+  claim @is_passed_on(position, result)
+
   (level, banks) = (@levels[position], @banks)
   var filled = List.filled(banks, 0), passed_on = List.filled(level.next_rows * banks, 0)
   for group in level.groups {
@@ -150,6 +217,9 @@ pub fn Slots.left_idle(
   outlook: Outlook,
   start: Bank,
 ) -> List<Int> {
+  proved require @are_rows(position, idle), @is_passed_on(position, outlook), start < @banks
+  claim @are_rows(position + 1, result)
+
   banks = @banks
   var left = copy outlook.passed_on
   for group in @levels[position].groups {
@@ -169,10 +239,14 @@ pub fn Slots.left_idle(
 // The arrays from this position on can't fill more than this between them, since each fills the
 // most when no other is in its way.
 pub fn Slots.most_filled(self, first: Size, idle: [Int]) -> Int {
+  proved require @are_rows(first, idle)
+
   if idle.is_empty() { return 0 }
 
   var left = copy idle, most = 0
   for position in first..max_arrays {
+    invariant @are_rows(position, left)
+
     Outlook { filled, passed_on } = @outlook(position, left)
     totals.add(edit most, filled.max() else 0)
     left = passed_on

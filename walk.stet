@@ -22,6 +22,8 @@ pub fn Walk.total_steps(self) -> Int { @steps * @passes * @repeats }
 
 // The same walk, once its new arrays exist with these layouts.
 pub fn Walk.with_layouts(self, layouts: [Layout]) -> Walk {
+  proved require are_among(@tracks, layouts.size)
+
   tracks = @tracks.map(track => {
     Track { ..track, array: track.array else Placed.of(layouts[track.position]), position: 0 }
   })
@@ -66,6 +68,18 @@ pub spec fn Track.is_in_range(self, steps: Int, passes: Int) -> Bool {
 
 pub spec fn are_in_range(tracks: [Track], steps: Int, passes: Int) -> Bool {
   every track in tracks { track.is_in_range(steps, passes) }
+}
+
+// Whether each track reads an existing array, or one of this many new ones.
+pub spec fn are_among(tracks: [Track], new_arrays: Int) -> Bool {
+  every track in tracks { track.array is not none or track.position < new_arrays }
+}
+
+// Whether these could be the walks of a request with this many sweeps and new arrays.
+pub spec fn are_from(walks: [Walk], sweeps: Int, new_arrays: Int) -> Bool {
+  every walk in walks {
+    walk.sweep_index < sweeps and are_among(walk.tracks, new_arrays)
+  }
 }
 
 pub proof fn Track.is_in_range_at(self, pass: Int, step: Int) {
@@ -146,6 +160,7 @@ pub fn check(sweeps: [Sweep], shapes: [Shape], exists: fn(Array) -> Bool) -> Lis
     fails Refusal {
   proved require shapes.size <= max_arrays, every shape in shapes { shape.has_addresses() }
   claim succeeds == is_valid(sweeps, shapes, exists)
+  claim if succeeds { are_from(result, sweeps.size, shapes.size) }
   claim if fails Refusal(reason) { is_reason(reason, sweeps, shapes, exists) }
 
   // A run of reads is refused just when one of them would be, but it can't say which came first.
@@ -158,10 +173,12 @@ fn restate(sweeps: [Sweep], shapes: [Shape], exists: fn(Array) -> Bool, by_runs:
     fails Refusal {
   proved require shapes.size <= max_arrays, every shape in shapes { shape.has_addresses() }
   claim if succeeds { is_valid(sweeps, shapes, exists) }
+  claim if succeeds { are_from(result, sweeps.size, shapes.size) }
   claim if fails Refusal(reason) { by_runs or is_reason(reason, sweeps, shapes, exists) }
 
   var walks = List<Walk>(), all_bytes = 0
   for sweep_index, sweep in sweeps {
+    invariant are_from(walks, sweeps.size, shapes.size)
     invariant all_bytes == total_bytes(sweeps[..sweep_index], shapes)
     invariant every done in sweeps[..sweep_index] {
       every access in done.reads {
@@ -179,7 +196,7 @@ fn restate(sweeps: [Sweep], shapes: [Shape], exists: fn(Array) -> Bool, by_runs:
         is_known(access, shapes, exists) and access.stays_inside(shapes, sweep)
       }
 
-      invariant are_in_range(tracks, sweep.steps, sweep.passes)
+      invariant are_in_range(tracks, sweep.steps, sweep.passes) and are_among(tracks, shapes.size)
       invariant tracks.is_empty() or 1 <= sweep.total_steps() <= Int.max_value()
       decreases sweep.reads.size - next
 
@@ -275,11 +292,13 @@ fn add_track(edit tracks: List<Track>, track: Track, sweep: ProofOnly<Sweep>) {
   proved require are_in_range(tracks, sweep.steps, sweep.passes),
     track.is_in_range(sweep.steps, sweep.passes)
   claim are_in_range(tracks, sweep.steps, sweep.passes)
+  claim every kept in tracks { kept.source() == track.source() or (old tracks).has(kept) }
 
   var whole = track, at = tracks.size
   while at > max(tracks.size - tracks_to_look_back, 0) {
     invariant are_in_range(tracks, sweep.steps, sweep.passes)
       and whole.is_in_range(sweep.steps, sweep.passes)
+    invariant whole.source() == track.source() and every kept in tracks { (old tracks).has(kept) }
     decreases (tracks.size, at)
 
     at -= 1
@@ -297,7 +316,7 @@ fn Track.take_in(edit self, earlier: Track, sweep: ProofOnly<Sweep>) -> Bool {
   proved require sweep.steps > 0, sweep.passes > 0
   proved require @is_in_range(sweep.steps, sweep.passes),
     earlier.is_in_range(sweep.steps, sweep.passes)
-  claim @is_in_range(sweep.steps, sweep.passes)
+  claim @is_in_range(sweep.steps, sweep.passes) and @source() == (old self).source()
 
   if earlier.rows.leads_into(@rows) and earlier.bytes == @bytes and earlier.source() == @source() {
     @rows = Span { ..earlier.rows, size: earlier.rows.size + @rows.size }
@@ -324,6 +343,7 @@ fn track_of(access: Read, last: Read, shape: Shape, sweep: Sweep) -> Track? {
   claim (result is not none) == block_stays_inside(access, last, shape, sweep)
   claim if result is some(track) {
     track.is_in_range(sweep.steps, sweep.passes)
+      and (track.array is not none or (access.array is none and track.position == access.position))
       and track.rows.size == last.row + last.height - access.row
       and track.bytes.size == (last.column + last.width - access.column) * shape.element_bytes
   }
