@@ -21,6 +21,7 @@ fn time_stage(
   start = Clock.monotonic()
   found = pad.allocate_together(wanted, sweeps)
   Console.print("{(Clock.monotonic() - start).ms()} ms: {name}, {found.stalls} stalls")
+  _ = Stdout.flush()
 }
 
 fn of_each(access: Read) -> List<Read> { List.filled_by(4, position => access.in_new(position)) }
@@ -82,28 +83,43 @@ fn time_usual_stages() {
   }
 }
 
+// In these the arrays drift past each other whatever their paddings are, so that most arrangements
+// stall about as much as the best, and few can be ruled out early.
 fn time_slow_stages() {
   empty = Scratchpad(memory)
   three_rows = across(of_each(rows(3)))
   time_stage("3 rows, of 1, 2, 3 and 4 bytes", empty, all_depths, [three_rows])
   time_stage(
-    "3 rows, of different widths, with any padding",
+    "3 rows, of 1 and 2 bytes, with an allowance of 7",
     empty,
-    unlike_widths,
+    unlike_depths,
     [three_rows],
-    allowance: 31,
+    7,
+  )
+  time_stage(
+    "3 rows, of 1 and 2 bytes, in 64 banks",
+    Scratchpad(Memory { ..memory, banks: 64 }),
+    unlike_depths,
+    [three_rows],
   )
 
-  crossed = of_each(rows(3))[..2] + of_each(Read.down_columns(0, 3))[2..]
+  three_columns = of_each(Read.down_columns(0, 3))
+  crossed = three_rows.reads[..2] + three_columns[2..]
   time_stage("3 rows of two, and 3 columns of two", empty, alike, [square(crossed)])
 
   var pad = Scratchpad(memory)
-  other = pad.allocate(wide(2200))
-  beside = across(of_each(rows(3)) + [rows(3).in_array(other)])
-  time_stage("3 rows, of different widths, beside an existing plane", pad, unlike_widths, [beside])
+  other = rows(3).in_array(pad.allocate(wide(2200)))
+  beside = across(three_rows.reads + [other])
   time_stage("3 rows, of 1 and 2 bytes, beside an existing plane", pad, unlike_depths, [beside])
-  windows = across(of_each(window(5)) + [window(5).in_array(other)])
-  time_stage("5 x 5 windows, beside an existing plane", pad, alike, [windows])
+  time_stage(
+    "3 rows of two and 3 columns of two, of different widths, beside an existing plane",
+    pad,
+    unlike_widths,
+    [square(crossed + [other])],
+  )
+  time_stage("3 rows and 3 columns of each", empty, alike, [
+    square(three_rows.reads + three_columns),
+  ])
 }
 
 fn main() {
