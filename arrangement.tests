@@ -3,6 +3,7 @@ import ./array { Array }
 import ./layout { Layout, Shape }
 import ./model
 import ./samples
+import ./sweep { Read, Sweep }
 import ./walk { check }
 
 // Compares the search with the model, for some small arrays in a few holes that may be tight.
@@ -32,10 +33,21 @@ fn compare_with_model(edit rng: Rng, count: Int, banks: BankCount, allowance: In
   memory = Memory { words: start, banks, word_bytes }
   existing = placed[..rng.below(2)].map(each => Array(0, 0, each, 0))
   sweeps = List.filled_by(rng.below(3), _ => samples.shared_sweep(edit rng, shapes, existing, 3))
+  expect_as_modeled(shapes, outlines, sweeps, holes, placed, memory)
+}
+
+fn expect_as_modeled(
+  shapes: [Shape],
+  outlines: [Outline],
+  sweeps: [Sweep],
+  holes: [Hole],
+  placed: [Layout],
+  memory: Memory,
+) {
   allowances = outlines.map(outline => outline.paddings - 1)
   expected = model.best_layouts(shapes, allowances, sweeps, memory, placed)
   found = best(outlines, check(sweeps, shapes, _ => true), holes, memory)
-  expect found.map(each => List.filled_by(count, n => [each.starts[n], each.paddings[n]]))
+  expect found.map(each => List.filled_by(shapes.size, n => [each.starts[n], each.paddings[n]]))
     == expected.map(layouts => layouts.map(each => [Int(each.start_word), each.padding_words]))
 }
 
@@ -55,4 +67,38 @@ test "four arrays agree with trying every arrangement" (seed: u64) {
   set_time_limit(120s)
   var rng = random.new(seed)
   compare_with_model(edit rng, 4, rng.between(2, 4), allowance: 1)
+}
+
+// Arrays of one shape and sweeps of one step make for close calls, and for ties that only the
+// starts or the paddings break. Most of the holes are too small for some of the paddings.
+test "twins among many holes agree with trying every arrangement" (seed: u64) {
+  set_time_limit(120s)
+  var rng = random.new(seed)
+  shape = Shape { rows: 2, columns: rng.between(1, 2), element_bytes: 1 }
+  var holes = List<Hole>(), placed = List<Layout>(), start = 0
+  for index in 0..rng.between(2, 8) {
+    end = start + 2 * shape.columns + rng.below(1 + index / 2 + Int(rng.below(4) == 0))
+    holes.push(Hole { start, end })
+    placed.push(Layout {
+      shape,
+      word_bytes: 1,
+      start_word: end,
+      row_words: shape.columns,
+      padding_words: rng.below(2),
+    })
+
+    start = placed[index].end_word()
+  }
+
+  sweeps = List.filled_by(rng.between(1, 5), _ => {
+    reads = List.filled_by(rng.between(2, 3), _ => {
+      Read { position: rng.below(2), row: rng.below(2), column: rng.below(shape.columns) }
+    })
+
+    Sweep { reads, steps: 1 }
+  })
+
+  memory = Memory { words: start, banks: rng.between(2, 3), word_bytes: 1 }
+  outline = Outline { rows: 2, row_words: shape.columns, paddings: 3 }
+  expect_as_modeled([shape, shape], [outline, outline], sweeps, holes, placed, memory)
 }

@@ -93,6 +93,26 @@ test "arrays are refused only if no arrangement fits, and an empty list fits a f
   expect pad.allocate_together([]) == Allocation { arrays: [], sweep_stalls: [], stalls: 0 }
 }
 
+// In two banks, these stall unless the arrays start in different ones and just one is padded.
+const pad_either = [
+  Sweep { reads: [Read {}, Read {}.in_new(1)], steps: 1 },
+  Sweep { reads: [Read { row: 1 }, Read { row: 1, column: 1 }.in_new(1)], steps: 1 },
+]
+
+test "the lowest starts break a tie, and then the least padding for the first array" {
+  twins = List.filled(2, new_array(2, 2, 4, allowance: 1))
+  var pad = Scratchpad(Memory { words: 11, banks: 2, word_bytes: 4 }), split = copy pad
+
+  // These have each array stall by itself unless it's padded, so that its padding is tried first.
+  upright = List.filled_by(each(0, 2), at => Sweep { reads: [rows_of(at, 2)], steps: 1 })
+  in_one_hole = pad.allocate_together(twins, upright + pad_either)
+  expect starts(in_one_hole) == [0, 5] and paddings(in_one_hole) == [0, 1]
+
+  split.free(split.allocate_together(lines([5, 2])).arrays[0])
+  in_two = split.allocate_together(twins, upright + pad_either)
+  expect starts(in_two) == [0, 7] and paddings(in_two) == [1, 0]
+}
+
 const plane_memory = Memory { words: 600_000, banks: 32, word_bytes: 16 }
 
 // The limit on a test's steps checks that these two are quick.
