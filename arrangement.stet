@@ -51,10 +51,6 @@ pub fn best(outlines: [Outline], walks: [Walk], holes: [Hole], memory: Memory) -
 
   // Whatever fits with padding also fits without.
   unpadded = outlines.map(outline => Piece { words: outline.words(0) })
-  prove every rival: Starts {
-    if fits(outlines, rival, no_paddings, holes) { packing.fits(unpadded, rival, holes) }
-  }
-
   starts = try packing.lowest(unpadded, holes, memory.banks)
   first = Arrangement { stalls: 0, words: total_words(unpadded), starts, paddings: no_paddings }
 
@@ -157,8 +153,6 @@ fn list_options(
 
   var options = List<Option>(), pitches: [Size?; max_arrays] = [none; max_arrays]
   for padding in 0..outline.paddings {
-    invariant are_for(options, outline)
-
     words = outline.words(padding)
     if words > memory.words { break }
 
@@ -227,8 +221,6 @@ fn Search.choose_padding(self, edit best: Arrangement, earlier: Trial, position:
   var trial = copy earlier
   trial.later_fills = totals.difference(earlier.later_fills, most_fills(@options[position]))
   for option in @options[position] {
-    invariant @are_pieces(trial.pieces, trial.paddings) and (best == old best or @allows(best))
-
     trial.paddings[position] = option.padding
     trial.pitches[position] = option.pitch
     trial.pieces[position].words = option.words
@@ -274,8 +266,6 @@ fn Search.choose_bank(
   var pieces = copy earlier
   has_choice = not @is_alone[position] and @anchor != position
   for bank in 0..if has_choice { @memory.banks } else { 1 } {
-    invariant @are_pieces(pieces, trial.paddings) and (best == old best or @allows(best))
-
     now_busy = totals.sum(busy, outlook.filled[bank])
     if not @is_alone[position] { pieces[position].bank = bank }
     stalls = max(trial.fewest, @stalls_with(trial, totals.sum(now_busy, later)))

@@ -90,7 +90,6 @@ proof fn fits_unpadded(
   require fits(layouts, wanted, vacant, memory)
   claim arrangement.fits(outlines, starts_of(layouts), no_paddings, vacant.list)
 
-  prove every at in 0..layouts.size { starts_of(layouts)[at] == layouts[at].start_word }
   prove every at in 0..layouts.size {
     layouts[at].start_word + outlines[at].words(0) <= layouts[at].end()
   }
@@ -122,13 +121,7 @@ pub fn outlines_of(wanted: [NewArray], memory: Memory) -> List<Outline>? {
   }
 
   var outlines = List<Outline>()
-  for at, new in wanted {
-    invariant are_outlines(outlines, wanted[..at], memory)
-    invariant every done in wanted[..at] { done.shape.has_addresses() }
-
-    outlines.push(try outline_of(new, memory))
-  }
-
+  for new in wanted { outlines.push(try outline_of(new, memory)) }
   outlines
 }
 
@@ -139,10 +132,6 @@ fn outline_of(new: NewArray, memory: Memory) -> Outline? {
   }
 
   row_words = try layout.row_words(new.shape, memory)
-  prove new.shape.columns * new.shape.element_bytes
-    <= row_words * memory.word_bytes
-    <= memory.words * memory.word_bytes
-    <= 1 << 56
   Outline {
     rows: new.shape.rows,
     row_words,

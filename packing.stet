@@ -50,11 +50,6 @@ pub fn lowest(
   rotations = if may_rotate and pieces.any(piece => piece.bank is not none) { banks } else { 1 }
   var best: Starts? = none
   for rotation in 0..rotations {
-    invariant if best is some(starts) { fits(pieces, starts, holes) }
-    invariant if rotation > 0 and best is none and are_in_order(holes) and have_no_banks(pieces) {
-      every rival: Starts { not fits(pieces, rival, holes) }
-    }
-
     room = Room { holes, banks, rotation }
     room.place_rest(edit best, pieces, [0; max_arrays], after: 0, waiting: pieces.size)
   }
@@ -235,8 +230,6 @@ pub fn useful_holes(holes: [Hole], sizes: [Count], banks: BankCount) -> List<Hol
   // For each size, the banks that at least one hole has offered, those that two have, and so on.
   var offered = List.filled(sizes.size, [BankSet(0); max_arrays]), useful = List<Hole>()
   for hole in holes {
-    invariant every kept in useful { holes.has(kept) }
-
     var is_useful = false
     for index, words in sizes {
       spare = hole.end - hole.start - words

@@ -244,14 +244,9 @@ pub fn Scratchpad.allocate_together(
 
   sweep_stalls = group.count_stalls(walks, sweeps.size, chosen, @memory)
   var stalls = 0
-  for at, count in sweep_stalls {
-    invariant stalls == sweep_stalls[..at].sum()
-
-    totals.add(edit stalls, count)
-  }
+  for count in sweep_stalls { totals.add(edit stalls, count) }
 
   arrays = @place_all(chosen, stalls)
-  prove arrays.map(array => array.layout) == chosen
   Allocation { arrays, sweep_stalls, stalls }
 }
 
@@ -284,17 +279,16 @@ fn Scratchpad.place_all(edit self, chosen: [Layout], stalls: Int) -> List<Array>
   for next, layout in chosen {
     invariant @memory == old @memory and @label == old @label and @next_id >= old @next_id
     invariant @has_added(added, old self) and added.size == next
-    invariant every array in added { array.id >= old @next_id }
     invariant every at in 0..next {
       added[at].layout == chosen[at] and added[at].stalls == stalls
     }
 
+    // No two layouts share a word, so those that are left are still free.
     invariant every at in next..chosen.size {
       @vacant.are_free(chosen[at].start_word, chosen[at].end())
     }
 
     proof holes.in_one_hole(@vacant, layout.start_word, layout.end())
-    prove @vacant.is_free(layout.start_word)
     added.push(@place(layout, @vacant.index_of(layout.start_word), stalls))
   }
 

@@ -92,12 +92,9 @@ pub fn Slots.new(
 
   var patterns = rows.keys(), levels = List<Level>()
   for position in 0..max_arrays {
-    invariant levels.size == position and every pattern in patterns { are_of(pattern, banks) }
     invariant patterns.size
       == if position == 0 { rows.size } else { levels[position - 1].next_rows }
     invariant position == 0 or levels[0].rows == rows.size
-    invariant every level in levels { level.is_linked(banks) and level.next_rows <= 1 << 48 }
-    invariant every at in 1..levels.size { levels[at].rows == levels[at - 1].next_rows }
 
     levels.push(next_level(edit patterns, position, banks))
   }
@@ -245,8 +242,6 @@ pub fn Slots.most_filled(self, first: Size, idle: [Int]) -> Int {
 
   var left = copy idle, most = 0
   for position in first..max_arrays {
-    invariant @are_rows(position, left)
-
     Outlook { filled, passed_on } = @outlook(position, left)
     totals.add(edit most, filled.max() else 0)
     left = passed_on

@@ -178,8 +178,9 @@ fn restate(sweeps: [Sweep], shapes: [Shape], exists: fn(Array) -> Bool, by_runs:
 
   var walks = List<Walk>(), all_bytes = 0
   for sweep_index, sweep in sweeps {
-    invariant are_from(walks, sweeps.size, shapes.size)
     invariant all_bytes == total_bytes(sweeps[..sweep_index], shapes)
+
+    // Every read so far is good, even those that were only checked as part of a run.
     invariant every done in sweeps[..sweep_index] {
       every access in done.reads {
         is_known(access, shapes, exists) and access.stays_inside(shapes, done)
@@ -298,7 +299,6 @@ fn add_track(edit tracks: List<Track>, track: Track, sweep: ProofOnly<Sweep>) {
   while at > max(tracks.size - tracks_to_look_back, 0) {
     invariant are_in_range(tracks, sweep.steps, sweep.passes)
       and whole.is_in_range(sweep.steps, sweep.passes)
-    invariant whole.source() == track.source() and every kept in tracks { (old tracks).has(kept) }
     decreases (tracks.size, at)
 
     at -= 1
