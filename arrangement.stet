@@ -190,10 +190,8 @@ fn Search.first_trial(self, unpadded: [Piece]) -> Trial {
   // The words that a walk reads beyond one for each slot are bound to stall.
   for walk in @walks {
     if walk.total_steps().checked_mul(@memory.banks) is some(slots) {
-      totals.add(
-        edit fewest,
-        max(totals.difference(words.count(walk, @memory.word_bytes), slots), 0),
-      )
+      beyond = totals.difference(words.count(walk, @memory.word_bytes), slots)
+      totals.add(edit fewest, max(beyond, 0))
     }
   }
 

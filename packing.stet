@@ -3,6 +3,8 @@
 // Once it's settled in which order the arrays lie, it never hurts to put each as low as it will go
 // after the one before. So only the orders are tried.
 
+part proofs/packing
+
 import ./bank_set { Bank, BankSet, of_first_words, rotated }
 import ./holes { Hole, any_holds, are_in_order }
 import ./layout { BankCount, Count }
@@ -146,48 +148,6 @@ inline fn with_placed(
 
   next[index] = start
   next
-}
-
-// Whether the pieces that are placed fit, and this many are waiting.
-spec fn is_partial(
-  pieces: [Piece],
-  starts: Starts,
-  after: Int,
-  waiting: Int,
-  holes: [Hole],
-) -> Bool {
-  fits_from(pieces, starts, holes, at => starts[at] != after)
-    and waiting == count_waiting(starts, after, pieces.size)
-    and every at in 0..pieces.size {
-      starts[at] == after or starts[at] + pieces[at].words <= after
-    }
-}
-
-spec fn count_waiting(starts: Starts, after: Int, count: Int) -> Int {
-  Int(count > 0 and starts[0] == after)
-    + Int(count > 1 and starts[1] == after)
-    + Int(count > 2 and starts[2] == after)
-    + Int(count > 3 and starts[3] == after)
-}
-
-// Whether a rival fits the waiting pieces in after those that are placed.
-spec fn places_rest(
-  rival: Starts,
-  pieces: [Piece],
-  starts: Starts,
-  after: Int,
-  holes: [Hole],
-) -> Bool {
-  fits_from(pieces, rival, holes, at => starts[at] == after) and every at in 0..pieces.size {
-    if starts[at] == after { rival[at] >= after }
-  }
-}
-
-// Whether a piece is waiting, and the rival puts no other that's waiting before it.
-spec fn goes_next(index: Int, rival: Starts, pieces: [Piece], starts: Starts, after: Int) -> Bool {
-  0 <= index < pieces.size <= max_arrays and starts[index] == after and every at in 0..pieces.size {
-    if starts[at] == after { rival[index] <= rival[at] }
-  }
 }
 
 fn Room.first_start(self, piece: Piece, after: Size) -> Size? {
