@@ -39,7 +39,7 @@ pub fn best_layouts(
   require wanted.size == outlines.size <= max_arrays
   proved require are_outlines(outlines, wanted, memory)
   proved require every hole in vacant.list { hole.end <= memory.words }
-  claim if result is some(layouts) { fits(layouts, wanted, vacant, memory) }
+  claim if result is some(found) { fits(found, wanted, vacant, memory) }
   claim if result is none {
     every rival: List<Layout> { not fits(rival, wanted, vacant, memory) }
   }
@@ -67,9 +67,20 @@ pub fn best_layouts(
   }
 
   best = try arrangement.best(outlines, walks, vacant.list, memory)
-  List.filled_by(wanted.size, at => {
-    layout_of(wanted[at], outlines[at], best.starts[at], best.paddings[at], memory)
-  })
+  var layouts = List<Layout>()
+  for at, new in wanted {
+    // A caller's release can't prove the same of List.filled_by.
+    invariant layouts.size == at and every done in 0..at {
+      spec each = layouts[done]
+      each.is_for(wanted[done].shape, memory, wanted[done].max_padding_words)
+        and each.start_word == best.starts[done]
+        and each.end() == best.starts[done] + outlines[done].words(best.paddings[done])
+    }
+
+    layouts.push(layout_of(new, outlines[at], best.starts[at], best.paddings[at], memory))
+  }
+
+  layouts
 }
 
 spec fn starts_of(layouts: [Layout]) -> Starts {
