@@ -5,8 +5,8 @@
 2. My array never moves, whatever is allocated, refused or freed later.
 3. The stalls that I'm told, in total and for each sweep, are the stalls that I'd count by stepping
    through my accesses.
-4. No arrangement of my arrays that fits, within my padding allowances, has fewer stalls in total, or
-   as few in fewer bytes.
+4. No arrangement of my arrays that fits, within my padding allowances, has fewer stalls in total,
+   or as few in fewer bytes.
 5. I'm told that there's no room only if no arrangement of my arrays fits the holes, and what I free
    can be used again.
 6. A request places all of its arrays or none, and a call that's refused changes nothing.
@@ -18,8 +18,8 @@
 - Each further word in a bank costs a cycle, and different banks' costs add up: three words in one
   bank cost 2, and so do two words in each of two banks.
 - A memory has 1 to 64 banks.
-- The padding allowance is in whole words after each row. The unused bytes in a row's last word don't
-  count against it.
+- The padding allowance is in whole words after each row. The unused bytes in a row's last word
+  don't count against it.
 - An array's bytes run from its first word to its last, and the last row has no padding. Words that
   are skipped to reach a better bank stay free.
 - There's no limit on work. The slow cases under "Speed" in README.md get their exact answers,

@@ -1,9 +1,9 @@
 # scratchpad
 
 An allocator for scratch memory whose consecutive words rotate among several banks. You ask for an
-array and say what will be read together. It picks a start and a row padding among the free holes,
-and returns the layout with the stalls to expect. The fewest stalls wins, then the fewest bytes,
-then the lowest address. It hands out addresses, and holds none of the data.
+array, or up to four at once, and say what will be read together. It picks a start and a row padding
+among the free holes, and returns the layout with the stalls to expect. The fewest stalls wins, then
+the fewest bytes, then the lowest address. It hands out addresses, and holds none of the data.
 
 In one step, the first word read from a bank is free, and each further word from that bank costs a
 cycle. Reading the same word twice costs nothing.
@@ -11,13 +11,13 @@ cycle. Reading the same word twice costs nothing.
 ## Using it
 
 Add the package with `stet add DIR camera/scratchpad`, where DIR is this folder. **With nothing
-cached, that and your first `stet build` take 42 to 53 s on 4 cores,** nearly all of it in
+cached, that and your first `stet build` take 33 to 53 s on 4 cores,** nearly all of it in
 `stet add`. Later builds take from under a second to about 6 s. Your first `stet release` or
-`stet prove` takes 5 or 6 minutes more, since it proves the claims that your program relies on.
+`stet prove` takes 4 to 6 minutes more, since it proves the claims that your program relies on.
 
 `stet add` doesn't prove the package's claims, so it reports "1 loop that may not terminate", and
-some 70 unproved guards. But `allocate` and `free` are proved to end, and the only ways to panic are
-those under "What's checked at run time".
+some 90 unproved guards. But `allocate`, `allocate_together` and `free` are proved to end, and the
+only ways to panic are those under "What's checked at run time".
 
 ```stet
 import camera/scratchpad { Memory, Read, Scratchpad, Shape, Sweep }
@@ -40,12 +40,43 @@ fn main() {
 }
 ```
 
+If a stage reads several new arrays together, ask for them in one request, so that none is placed
+blind:
+
+```stet
+import camera/scratchpad { Memory, NewArray, Read, Scratchpad, Shape, Sweep }
+
+fn main() {
+  var pad = Scratchpad(Memory { words: 8192, banks: 8, word_bytes: 4 })
+  tile = NewArray { shape: Shape { rows: 64, columns: 64, element_bytes: 2 }, max_padding_words: 3 }
+
+  // One row of the first array is read with three rows of each of the others.
+  three_rows = Read.along_rows(0, count: 3)
+  reads = [Read.along_rows(0).in_new(0), three_rows.in_new(1), three_rows.in_new(2)]
+  stage = pad.allocate_together([tile, tile, tile], [Sweep { reads, steps: 64, passes: 62 }])
+  Console.print("starts {stage.arrays.map(array => array.layout.start_word)}")  // [0, 2113, 4228]
+
+  // An empty list places nothing, and tells the stalls of sweeps over existing arrays.
+  (first, second) = (stage.arrays[0], stage.arrays[1])
+  pair = [Read.along_rows(1).in_array(first), Read.along_rows(0).in_array(second)]
+  later = pad.allocate_together([], [Sweep { reads: pair, steps: 64, passes: 63 }])
+  Console.print("stalls {stage.sweep_stalls}, then {later.sweep_stalls}")  // [0], then [4032]
+
+  for array in stage.arrays { pad.free(array) }
+}
+```
+
+All the arrays are placed, or none. They may share a hole, and lie in any order. The fewest stalls
+in total wins, then the fewest bytes, then the lowest start for the first array, for the second and
+so on, and then likewise the least padding.
+
 demo/main.stet is a longer example. Build it with `stet build demo/main.stet -o tmp/demo`.
 
 | Call | What it does |
 |-|-|
 | `Scratchpad(memory, label)` | Starts with every word free. A memory has 1 to 64 banks, and up to 2^56 bytes. The label is any Int, and is 0 by default. `pad.label` reads it back. |
 | `allocate(shape, sweeps, max_padding_words)` | Returns an `Array`, with its `layout` and `stalls`. By default there are no sweeps and no padding. |
+| `allocate_together(wanted, sweeps)` | Places a list of up to four `NewArray`s. Returns an `Allocation`, with the `arrays` and the `sweep_stalls` in your order, and the total `stalls`, which is also each array's. |
 | `free(array)` | Gives the array's words back. |
 | `has(array)`, `holes()` | Say whether an array is still allocated, and which words are free. |
 
@@ -62,15 +93,21 @@ that makes one fixed move with each step, and another with each pass.
 | Rows 4 to 6, left to right | `Read.along_rows(4, count: 3)` |
 | Columns 0 and 8, top to bottom | `Read.down_columns(0), Read.down_columns(8)` |
 | A row of an existing array | `Read.along_rows(0).in_array(raw)` |
+| A row of the second new array in the list | `Read.along_rows(0).in_new(1)`. A read that names no array means position 0. |
 | Each 2 x 2 block in turn | `Read { height: 2, width: 2, each_step: Move { right: 2 }, each_pass: Move { down: 2 } }` |
 | The same element at every step | `Read { row: 1, column: 5 }` |
 
-A call fails with a `Refusal`: `no_room`, `unknown_array`, `out_of_bounds` if a read leaves its
-array, or `too_many_reads` if the sweeps read 2^63 bytes or more.
+A call fails with a `Refusal`, and reports the first of these that applies:
+1. `too_many_arrays`, if there are more than four.
+2. `no_room`, if an array is larger than the whole memory.
+3. For the first bad read: `unknown_array` if its array isn't allocated or its position isn't in the
+   list, `out_of_bounds` if it leaves its array, or `too_many_reads` if it brings the request's
+   sweeps to 2^63 bytes or more.
+4. `no_room`, if no arrangement of the arrays fits the holes.
 
 **If you have several scratchpads, give each its own label.** A scratchpad treats an array from
 another label as it does a freed one: `has` says no, and `free` fails with `unknown_array`, as does
-`allocate` if a read names it. The label has no effect on layouts or stalls.
+a request if a read names it. The label has no effect on layouts or stalls.
 
 ```stet
 var left = Scratchpad(memory, label: 1), right = Scratchpad(memory, label: 2)
@@ -79,8 +116,8 @@ right.free(raw)  // This fails with unknown_array, whatever right holds.
 ```
 
 Scratchpads with the same label may still mistake each other's arrays, so that one frees its own
-when it's given the other's. That includes any two with no label, and copies. A copy keeps its label,
-and accepts the arrays that the original held.
+when it's given the other's. That includes any two with no label, and copies. A copy keeps its
+label, and accepts the arrays that the original held.
 
 ## Speed
 
@@ -117,11 +154,49 @@ and likewise the passes, but these are still slow:
 - Reads of one array that move differently are stepped through where they cross, which takes long if
   they're thousands of elements wide. Their period also grows with the size of their steps.
 
+### Several arrays at once
+
+A list of one uses the search above. For more, paddings and start banks are chosen one array at a
+time, and a choice is dropped as soon as it can't win. These times for one `allocate_together` are
+from bench/stages/main.stet. Unless they say otherwise, they're for four planes of 1080 x 1920 bytes
+with an allowance of 3, in 32 banks of 16-byte words. Each is the longest for 1 to 9 rows.
+
+| Read together | Time |
+|-|-|
+| Rows of each, with an allowance of 3 or 31 | under 1 ms |
+| The same, and then columns of each in a second sweep | under 1 ms |
+| Rows of each, among 20,000 holes | 7 ms |
+| A square window of each | 9 ms |
+| Rows of each, and of an existing plane | 60 ms |
+| Rows of each, in a memory that's too tight for the best paddings | 70 ms |
+| Rows of planes of four different widths | 90 ms |
+| Rows of planes of 1 and 2 bytes per pixel | 0.2 s |
+| Rows of three, and a column of the fourth | 0.3 s |
+
+It's slow when arrays drift past each other whatever their paddings are, as rows and columns do, or
+pixels of different sizes. Most arrangements then stall about as much as the best, so few are
+dropped early. The time grows with the product of the arrays' numbers of paddings, and steeply with
+the banks, so keep those allowances small. None of these takes over 25 MB.
+
+| Three rows or columns of each | Time |
+|-|-|
+| Rows of two, and columns of two | 0.4 s |
+| The same, of four widths and beside an existing plane | 1.7 s |
+| Rows of 1, 2, 3 and 4 bytes per pixel | 0.5 s |
+| Rows of 1 and 2 bytes per pixel, beside an existing plane | 0.4 s |
+| Rows of 1 and 2 bytes per pixel, in 64 banks | 1.1 s |
+| Rows of 1 and 2 bytes per pixel, with an allowance of 7 | 1.5 s |
+| Both rows and columns of each | 13 s |
+
+Several such sweeps in one request are slower still. Two that each read one plane by columns and the
+others by rows, beside an existing plane, have taken 2 s. Three, over planes of different widths,
+have taken 10 s.
+
 ## What's proved
 
 - Every array lies inside the memory, and shares no word with another array or a hole. No two
   elements share a byte, and every word is either free or in an array.
-- Allocating or freeing one array leaves every other where it is. A refused call changes nothing,
+- Allocating or freeing arrays leaves every other where it is. A refused call changes nothing,
   and a freed array is never accepted again.
 - A scratchpad's label never changes. It never has, frees or reads an array that was allocated under
   another label, and arrays from different labels are never equal.
@@ -130,14 +205,19 @@ and likewise the passes, but these are still slow:
   counted.
 - Allocating takes exactly the array's words. Freeing gives exactly those back, joined to the holes
   beside them.
-- A request is accepted just if a hole can hold the array, and its reads are of allocated arrays,
-  stay inside them at every step, and come to under 2^63 bytes. A refusal's reason is true, and
-  `out_of_bounds` names a read that does leave its array.
-- **If the stalls are counted exactly, the placement is the best.** The package counts them for each
-  bank to start in, and each allowed padding short of a whole rotation. If those counts are right,
-  then so are the array's `stalls`, and no start or allowed padding that fits has fewer, or as few
-  in fewer bytes, or both at a lower address. That covers the search's shortcuts and its ties.
-- `allocate` and `free` always end, though the proof doesn't say how soon.
+- A request is accepted just if it has at most four arrays, some arrangement of them fits the holes,
+  and its reads are of allocated or listed arrays, stay inside them at every step, and come to under
+  2^63 bytes. A refusal's reason is true, and `out_of_bounds` names a read that does leave its
+  array.
+- `allocate_together` places all of its arrays or none, and returns them in the list's order. It
+  reports the four kinds of fault in the order above. It gives a count for each sweep, and the total
+  and each array's stalls are their sum.
+- **If the stalls are counted exactly, `allocate`'s placement is the best.** The package counts them
+  for each bank to start in, and each allowed padding short of a whole rotation. If those counts are
+  right, then so are the array's `stalls`, and no start or allowed padding that fits has fewer, or
+  as few in fewer bytes, or both at a lower address. That covers the search's shortcuts and its
+  ties.
+- `allocate`, `allocate_together` and `free` always end, though the proof doesn't say how soon.
 - No index or conversion is out of range and nothing overflows, including the charts' counts of 32,
   16 and 8 bits. The exceptions are under "What's checked at run time".
 
@@ -153,16 +233,21 @@ the counting code they show only that it's safe, and not what it counts.
 - Sweeps that are too long to step through are checked by counting them both ways, at up to 2^30
   steps, and on a few cases that were worked out by hand, up to 2^63 - 1 bytes.
 - That the whole of `allocate` agrees with trying every start and padding, in up to 64 banks.
-- That long sweeps are answered quickly, apart from the slow cases above, and get the same array with
-  their steps and passes swapped.
+- **That `allocate_together`'s arrangement is the best, and that each sweep's stalls are exact.**
+  It's compared with trying every arrangement and stepping through it, for small arrays: two in up
+  to 16 banks, three in up to 6, and four in up to 4. Its counts are compared with stepping in up to
+  64.
+- That the stages in the first table for several arrays take under two seconds.
+- That long sweeps are answered quickly, apart from the slow cases above, and get the same array
+  with their steps and passes swapped.
 - That the label has no effect on a layout or its stalls.
-- Which fault is reported when a request has several.
+- Which read is reported when several are bad, and the order of `allocate`'s faults.
 
 ## What's checked at run time
 
-Apart from running out of memory, these are the only ways to panic:
+Apart from running out of memory or stack, these are the only ways to panic:
 - Making a value outside its type's range, such as 65 banks, 0 rows, or a `Layout` of your own whose
   addresses don't fit an Int, or asking for the address of an element outside the array.
 - A total of words, banks or stalls that doesn't fit an Int, or negative stalls from the slower way
   of counting. Only a miscount should cause that, but that isn't proved.
-- Allocating 2^63 times from one scratchpad.
+- Allocating 2^63 arrays from one scratchpad.
