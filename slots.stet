@@ -5,7 +5,6 @@
 // for the first array fills some of those, and then the patterns that differ only for that array
 // merge too. So each later choice has fewer to look at, and the last usually has just one.
 
-import arrays
 import ./bank_set { Bank, BankSet, distance, is_of, rotated }
 import ./busy_banks { Step }
 import ./layout { BankCount, Memory, max_banks }
@@ -122,7 +121,8 @@ fn find_row(edit rows: Map<Pattern, Size>, pattern: Pattern, banks: BankCount) -
     if rotated(first, by, banks) < lowest { (rotation, lowest) = (by, rotated(first, by, banks)) }
   })
 
-  turned = arrays.map(pattern, set => rotated(set, rotation, banks))
+  var turned = no_reads
+  for at, set in pattern { turned[at] = rotated(set, rotation, banks) }
   (rows.get_or_insert(turned, rows.size), rotation)
 }
 
