@@ -12,8 +12,8 @@ pub data ReadIndex { sweep: Size, read: Size }
 pub Refusal is Shown {
   fn text(self) -> Text {
     match self {
-      :no_room => "no hole is large enough for the array"
-      :unknown_array => "the array has been freed, or is another scratchpad's"
+      :no_room => "the holes have no room for the request"
+      :unknown_array => "the array has been freed, is another scratchpad's, or isn't in the request"
       :out_of_bounds(at) => "read {at.read} of sweep {at.sweep} goes outside its array"
       :too_many_reads => "the sweeps read 2^63 bytes or more, which is too many to count"
       :too_many_arrays => "a request may ask for at most 4 arrays"

@@ -278,8 +278,9 @@ test "nothing overflows in the largest memory" {
 }
 
 test "each refusal says why, and names the read that's at fault" {
-  expect "{Refusal.no_room}" == "no hole is large enough for the array"
-  expect "{Refusal.unknown_array}" == "the array has been freed, or is another scratchpad's"
+  expect "{Refusal.no_room}" == "the holes have no room for the request"
+  expect "{Refusal.unknown_array}"
+    == "the array has been freed, is another scratchpad's, or isn't in the request"
   expect "{Refusal.too_many_reads}"
     == "the sweeps read 2^63 bytes or more, which is too many to count"
 

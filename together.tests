@@ -162,6 +162,17 @@ test "a refused request says why, and places nothing" {
   expect "{Refusal.too_many_arrays}" == "a request may ask for at most 4 arrays"
 }
 
+test "a refusal's text suits a request for any number of arrays" {
+  var pad = Scratchpad(tile_memory), texts = List<Text>()
+  _ = pad.allocate(new_array(1, 8193, 4).shape) catch e { texts.push("{e}") }
+  unlisted = Sweep { reads: [rows_of(1)], steps: 1 }
+  _ = pad.allocate_together([new_array(4, 4, 4)], [unlisted]) catch e { texts.push("{e}") }
+  expect texts == [
+    "the holes have no room for the request",
+    "the array has been freed, is another scratchpad's, or isn't in the request",
+  ]
+}
+
 test "the count is judged first, then each size, then the sweeps, and then the holes" {
   var pad = Scratchpad(small_memory)
   (huge, half) = (new_array(1, 1025, 4), new_array(100, 6, 4))
