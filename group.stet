@@ -1,5 +1,6 @@
 // Lays out the arrays of one request together, and counts each of its sweeps' stalls.
 
+import ./alignment { Choices }
 import ./array { Array }
 import ./arrangement { Outline, no_paddings }
 import ./bank_set { Bank }
@@ -62,7 +63,9 @@ pub fn best_layouts(
       <= memory.words * memory.word_bytes
       <= 1 << 56
     forecast = Forecast(walks, only.row_words, only.paddings, memory)
-    best = try search.best_placement(layout_of(wanted[0], only, 0, 0, memory), forecast, vacant)
+    choices = Choices { alignment: 1, least_padding: 0, most_padding: only.paddings - 1 }
+    unpadded = layout_of(wanted[0], only, 0, 0, memory)
+    best = try search.best_placement(unpadded, choices, forecast, vacant)
     return [best.layout]
   }
 

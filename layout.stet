@@ -32,6 +32,16 @@ pub fn row_words(shape: Shape, memory: Memory) -> Count? {
   if words <= memory.words / shape.rows { words } else { none }
 }
 
+// Returns how many words an array takes with this padding, or none if no memory has that many.
+pub inline fn padded_words(rows: Count, row_words: Count, padding: Size) -> Count? {
+  spec words = rows * row_words + (rows - 1) * padding
+  claim (result is none) == (words > 1 << 56)
+  claim if result is some(count) { count == words }
+
+  all_but_last = try Size.of(try (rows - 1).checked_mul(row_words + padding))
+  Count.of(all_but_last + row_words)
+}
+
 // Where an array lies. Each row begins on a word boundary, and its elements are packed together.
 pub data Layout {
   shape: Shape,
@@ -97,4 +107,11 @@ pub spec fn Layout.is_for(self, shape: Shape, memory: Memory, max_padding_words:
     and @word_bytes == memory.word_bytes
     and @row_words == shape.words_per_row(memory)
     and @padding_words <= if shape.rows > 1 { max_padding_words } else { 0 }
+}
+
+// Whether the first row begins at a multiple of the alignment, and so does the second if there is
+// one.
+pub spec fn Layout.is_aligned(self, alignment: Count) -> Bool {
+  @start_word % alignment == 0
+    and (@shape.rows == 1 or (@row_words + @padding_words) % alignment == 0)
 }

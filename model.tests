@@ -2,6 +2,7 @@
 // code.
 
 import ./layout { Layout, Memory, Shape }
+import ./refusal { Refusal }
 import ./sweep { Sweep }
 
 // Steps through a sweep byte by byte, and returns the different words that each step reads.
@@ -66,26 +67,64 @@ pub fn best_layout(
   max_padding_words: Int,
   memory: Memory,
   placed: [Layout],
+  alignment: Int = 1,
 ) -> Layout? {
-  fitting_layouts(shape, max_padding_words, memory, placed).min_by(each => {
+  fitting_layouts(shape, max_padding_words, alignment, memory, placed).min_by(each => {
     (stalls(sweeps, [each], memory), words_taken(each) * memory.word_bytes, each.start_word)
   })
+}
+
+fn words_in_row(shape: Shape, memory: Memory) -> Int {
+  var words = 1
+  while words * memory.word_bytes < shape.columns * shape.element_bytes { words += 1 }
+  words
+}
+
+fn rows_are_aligned(rows: Int, start: Int, pitch: Int, alignment: Int) -> Bool {
+  for row in 0..rows {
+    if (start + row * pitch) % alignment != 0 { return false }
+  }
+
+  true
+}
+
+// Why arrays for which there's no layout are refused, if their sweeps are good.
+pub fn why_refused(
+  shapes: [Shape],
+  allowances: [Int],
+  alignments: [Int],
+  memory: Memory,
+) -> Refusal {
+  if shapes.any(shape => shape.rows * words_in_row(shape, memory) > memory.words) {
+    return :no_room
+  }
+
+  for at, shape in shapes {
+    pitches = List.filled_by(allowances[at] + 1, padding => words_in_row(shape, memory) + padding)
+    if not pitches.any(pitch => rows_are_aligned(shape.rows, 0, pitch, alignments[at])) {
+      return :cannot_align
+    }
+  }
+
+  :no_room
 }
 
 fn fitting_layouts(
   shape: Shape,
   max_padding_words: Int,
+  alignment: Int,
   memory: Memory,
   placed: [Layout],
 ) -> List<Layout> {
   is_free = free_words(memory, placed)
-  word_bytes = memory.word_bytes
-  var row_words = 1
-  while row_words * word_bytes < shape.columns * shape.element_bytes { row_words += 1 }
-
+  (word_bytes, row_words) = (memory.word_bytes, words_in_row(shape, memory))
   var fitting = List<Layout>()
   for start_word in 0..memory.words {
     for padding_words in 0..=max_padding_words {
+      if not rows_are_aligned(shape.rows, start_word, row_words + padding_words, alignment) {
+        continue
+      }
+
       candidate = Layout { shape, word_bytes, start_word, row_words, padding_words }
       end = start_word + words_taken(candidate)
       if end <= memory.words and not is_free[start_word..end].has(false) { fitting.push(candidate) }
@@ -105,7 +144,7 @@ pub fn best_layouts(
 ) -> List<Layout>? {
   var arrangements: List<List<Layout>> = [[]]
   for position, shape in shapes {
-    candidates = fitting_layouts(shape, allowances[position], memory, placed)
+    candidates = fitting_layouts(shape, allowances[position], 1, memory, placed)
     arrangements = arrangements.flat_map(earlier => {
       candidates
         .filter(next => earlier.all(each => are_apart(each, next)))

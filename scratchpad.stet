@@ -2,6 +2,7 @@
 
 pub module
 
+import ./alignment as aligned { Choices, gap, least_padding }
 import ./array as handles
 import ./forecast { Forecast }
 import ./group
@@ -16,6 +17,7 @@ import ./walk
 
 pub type Count = layouts.Count
 pub type BankCount = layouts.BankCount
+pub type Alignment = aligned.Alignment
 pub type Memory = layouts.Memory
 pub type Shape = layouts.Shape
 pub type Layout = layouts.Layout
@@ -78,45 +80,54 @@ pub fn Scratchpad.new(memory: Memory, label: Int = 0) -> Scratchpad {
   Scratchpad { memory, label, vacant: Holes(memory.words), arrays: Map(), next_id: 0 }
 }
 
-// Places an array where the sweeps stall least, with at most `max_padding_words` after each row.
-// Among equals it takes the fewest bytes, and then the lowest address.
+// Places an array where the sweeps stall least, with at most `max_padding_words` after each row,
+// and each row at a multiple of `alignment` words. Among equals it takes the fewest bytes, and then
+// the lowest address.
 pub fn Scratchpad.allocate(
   edit self,
   shape: Shape,
   sweeps: [Sweep] = [],
   max_padding_words: Size = 0,
+  alignment: Alignment = 1,
 ) -> Array fails Refusal {
+  spec least = least_padding(shape, alignment, old @memory)
+  spec is_too_large = shape.unpadded_words(old @memory) > old @memory.words
+  spec is_valid = walk.is_valid(sweeps, [shape], other => (old self).has(other))
+  spec has_room = any hole in (old self).holes() {
+    hole.end - hole.start - gap(hole.start, alignment)
+      >= shape.unpadded_words(old @memory) + (shape.rows - 1) * least
+  }
+
   claim terminates
   claim never panics except [totals.miscounted, out_of_ids]
-  claim succeeds
-    == (walk.is_valid(sweeps, [shape], other => (old self).has(other))
-      and any hole in (old self).holes() { hole.end - hole.start >= shape.unpadded_words(@memory) })
+  claim succeeds == (least <= max_padding_words and is_valid and has_room)
+  claim (fails :cannot_align) == (not is_too_large and least > max_padding_words)
   claim if fails Refusal(reason) {
-    reason is :no_room or walk.is_reason(reason, sweeps, [shape], other => @has(other))
+    reason is :no_room | :cannot_align
+      or walk.is_reason(reason, sweeps, [shape], other => @has(other))
   }
 
   claim if fails { identical(self, old self) }
-  claim if fails :no_room {
-    every hole in @holes() { hole.end - hole.start < shape.unpadded_words(@memory) }
-  }
-
-  claim if fails and sweeps.is_empty() { fails :no_room }
+  claim if fails :no_room { not has_room }
+  claim if fails and sweeps.is_empty() and least <= max_padding_words { fails :no_room }
   claim if succeeds { @has(result) and not (old self).has(result) }
   claim if succeeds {
     every other: Array { other == result or @has(other) == (old self).has(other) }
   }
 
   claim if succeeds { result.layout.is_for(shape, @memory, max_padding_words) }
-  claim if fails :no_room {
-    every rival: Layout { not @could_place(rival, shape, max_padding_words) }
+  claim if succeeds { result.layout.is_aligned(alignment) }
+  claim if (fails :no_room) or (fails :cannot_align) {
+    every rival: Layout { not @could_place(rival, shape, max_padding_words, alignment) }
   }
 
   // That the forecast is exact is only tested. All else about the stalls follows from that.
-  claim if succeeds and (old self).forecast(shape, sweeps, max_padding_words) returns forecast {
-    if is_exact(forecast, shape, sweeps) {
+  claim if succeeds
+      and (old self).prepare(shape, sweeps, max_padding_words, alignment) returns prepared {
+    if is_exact(prepared.1, shape, sweeps) {
       result.stalls == stepping.stalls(sweeps, site_of(result.layout), @memory)
         and every rival: Layout {
-          if (old self).could_place(rival, shape, max_padding_words) {
+          if (old self).could_place(rival, shape, max_padding_words, alignment) {
             is_as_good(result, rival, stepping.stalls(sweeps, site_of(rival), @memory))
           }
         }
@@ -132,14 +143,14 @@ pub fn Scratchpad.allocate(
   // No hole is larger than the memory, so an array that is has no room.
   prove every hole in @vacant.list { @vacant.is_free(hole.end - 1) and hole.end <= @memory.words }
   prove every rival: Layout {
-    if @could_place(rival, shape, max_padding_words) {
+    if @could_place(rival, shape, max_padding_words, alignment) {
       any hole in @vacant.list { hole.start <= rival.start_word and rival.end() <= hole.end }
     }
   } by {
     holes.in_one_hole(@vacant, rival.start_word, rival.end())
   }
 
-  forecast = @forecast(shape, sweeps, max_padding_words)
+  (choices, forecast) = @prepare(shape, sweeps, max_padding_words, alignment)
   prove shape.rows * forecast.row_words * @memory.word_bytes
     <= @memory.words * @memory.word_bytes
     <= 1 << 56
@@ -155,7 +166,7 @@ pub fn Scratchpad.allocate(
     padding_words: 0,
   }
 
-  best = search.best_placement(unpadded, forecast, @vacant) else fail :no_room
+  best = search.best_placement(unpadded, choices, forecast, @vacant) else fail :no_room
   prove if is_exact(forecast, shape, sweeps) {
     best.stalls == stepping.stalls(sweeps, site_of(best.layout), @memory)
   } by {
@@ -163,7 +174,8 @@ pub fn Scratchpad.allocate(
   }
 
   prove every rival: Layout {
-    if is_exact(forecast, shape, sweeps) and @could_place(rival, shape, max_padding_words) {
+    if is_exact(forecast, shape, sweeps)
+        and @could_place(rival, shape, max_padding_words, alignment) {
       best.is_no_worse(
         stepping.stalls(sweeps, site_of(rival), @memory),
         rival.padding_words,
@@ -171,11 +183,11 @@ pub fn Scratchpad.allocate(
       )
     }
   } by {
-    spec padding = rival.padding_words % @memory.banks
-    prove padding <= rival.padding_words and padding < forecast.paddings
+    spec padding = least + (rival.padding_words - least) % aligned.cycle(alignment, @memory.banks)
+    prove padding <= rival.padding_words and choices.has_padding(padding)
     exact_everywhere(forecast, shape, sweeps, rival)
     prove search.words_with(unpadded, padding) <= rival.end() - rival.start_word
-    prove search.is_unbeaten(best, padding, unpadded, forecast, @vacant)
+    prove search.is_unbeaten(best, padding, unpadded, choices, forecast, @vacant)
     prove best.is_no_worse(forecast.stalls_of(rival), padding, rival.start_word)
   }
 
@@ -324,17 +336,19 @@ inline fn Scratchpad.place(edit self, layout: Layout, hole_index: Size, stalls: 
 
 fn out_of_ids() -> never { panic("2^63 arrays have been allocated") }
 
-// Checks a request, and counts its stalls for the paddings that are worth trying.
-inline fn Scratchpad.forecast(
+// Checks a request, and returns the choices that are worth trying, and their stalls.
+inline fn Scratchpad.prepare(
   self,
   shape: Shape,
   sweeps: [Sweep],
   max_padding_words: Size,
-) -> Forecast fails Refusal {
+  alignment: Alignment,
+) -> (Choices, Forecast) fails Refusal {
   claim if succeeds { walk.is_valid(sweeps, [shape], other => @has(other)) }
   claim if fails :no_room { shape.unpadded_words(@memory) > @memory.words }
   claim if fails Refusal(reason) {
-    reason is :no_room or walk.is_reason(reason, sweeps, [shape], other => @has(other))
+    reason is :no_room | :cannot_align
+      or walk.is_reason(reason, sweeps, [shape], other => @has(other))
   }
 
   row_words = layouts.row_words(shape, @memory) else fail :no_room
@@ -342,13 +356,24 @@ inline fn Scratchpad.forecast(
     <= row_words * @memory.word_bytes
     <= @memory.words * @memory.word_bytes
     <= 1 << 56
+  choices = Choices.of(shape.rows, row_words, max_padding_words, alignment, @memory.banks)
+    else fail :cannot_align
+
   walks = walk.check(sweeps, [shape], other => @has(other))
-  Forecast(walks, row_words, search.useful_paddings(shape, max_padding_words, @memory), @memory)
+  paddings = search.useful_paddings(shape, max_padding_words, @memory)
+  (choices, Forecast(walks, row_words, paddings, @memory))
 }
 
 // Whether a layout is one for this request, and all of its words are free.
-spec fn Scratchpad.could_place(self, rival: Layout, shape: Shape, max_padding_words: Int) -> Bool {
+spec fn Scratchpad.could_place(
+  self,
+  rival: Layout,
+  shape: Shape,
+  max_padding_words: Int,
+  alignment: Alignment,
+) -> Bool {
   rival.is_for(shape, @memory, max_padding_words)
+    and rival.is_aligned(alignment)
     and @vacant.are_free(rival.start_word, rival.end())
 }
 

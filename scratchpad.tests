@@ -178,7 +178,7 @@ fn short_request(seed: u64) -> Request {
   Request {
     shape,
     sweeps,
-    forecast: pad.forecast(shape, sweeps, 32 / pad.memory.banks + rng.below(2)),
+    forecast: pad.prepare(shape, sweeps, 32 / pad.memory.banks + rng.below(2), 1).1,
   }
 }
 
@@ -284,6 +284,8 @@ test "each refusal says why, and names the read that's at fault" {
   expect "{Refusal.too_many_reads}"
     == "the sweeps read 2^63 bytes or more, which is too many to count"
 
+  expect "{Refusal.cannot_align}" == "no allowed padding aligns the array's rows"
+
   reason = Refusal.out_of_bounds(ReadIndex { sweep: 1, read: 2 })
   expect "{reason}" == "read 2 of sweep 1 goes outside its array"
 }
@@ -306,4 +308,37 @@ test "reads of single elements, with one of them changed, stall as stepping says
 
   array = pad.allocate(shape, [sweep], rng.below(10))
   expect array.stalls == model.stalls([sweep], [array.layout], memory)
+}
+
+test "aligned arrays among many banks and holes agree with trying every placement" (seed: u64) {
+  set_time_limit(120s)
+  var rng = random.new(seed)
+  memory = samples.memory(edit rng, 1 << 13)
+  var pad = Scratchpad(memory)
+  shape = Shape {
+    rows: rng.between(1, 3),
+    columns: rng.between(2, 9),
+    element_bytes: memory.word_bytes,
+  }
+
+  live = fragment(edit pad, edit rng, shape)
+  sweeps = List.filled_by(rng.between(1, 3), _ => samples.sweep(edit rng, shape, live[..8], 2))
+  (allowed, alignment) = (rng.below(2 * memory.banks + 10), rng.between(2, 2 << rng.below(6)))
+  match model.best_layout(
+    shape,
+    sweeps,
+    allowed,
+    memory,
+    live.map(each => each.layout),
+    alignment,
+  ) {
+    none => {
+      reason = model.why_refused([shape], [allowed], [alignment], memory)
+      expect pad.allocate(shape, sweeps, allowed, alignment) fails found and found == reason
+    }
+    some(expected) => {
+      array = pad.allocate(shape, sweeps, allowed, alignment)
+      expect array.layout == expected and array.stalls == model.stalls(sweeps, [expected], memory)
+    }
+  }
 }

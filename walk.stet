@@ -142,7 +142,7 @@ pub spec fn is_reason(
   exists: fn(Array) -> Bool,
 ) -> Bool {
   match reason {
-    :no_room | :too_many_arrays => false
+    :no_room | :too_many_arrays | :cannot_align => false
     :unknown_array => any sweep in sweeps {
       any access in sweep.reads { not is_known(access, shapes, exists) }
     }

@@ -1,0 +1,63 @@
+// The starts and paddings with which each of an array's rows begins at a multiple of its alignment.
+
+import ./layout { BankCount, Count, Memory, Shape, max_banks }
+
+const max_alignment = 4096
+
+// A number of words.
+pub type Alignment = Int where 1 <= it <= max_alignment
+
+// No larger padding is ever worth trying.
+pub type Padding = Int where 0 <= it < max_alignment * (max_banks + 1)
+
+// How far it is from a word on to the first that's aligned.
+pub spec fn gap(word: Int, alignment: Alignment) -> Int { (-word).floor_mod(alignment) }
+
+// The least padding that aligns an array's rows.
+pub spec fn least_padding(shape: Shape, alignment: Alignment, memory: Memory) -> Int {
+  if shape.rows > 1 { gap(shape.words_per_row(memory), alignment) } else { 0 }
+}
+
+// The first aligned word from this one on. Most arrays have no alignment, and needn't divide.
+pub inline fn round_up(word: Size, alignment: Alignment) -> Int {
+  claim result == word + gap(word, alignment) and result % alignment == 0
+  claim every skipped in word..result { skipped % alignment != 0 }
+
+  if alignment == 1 { word } else { word + (-word).floor_mod(alignment) }
+}
+
+// The shortest move that keeps an aligned word aligned, and in its bank.
+pub inline fn cycle(alignment: Alignment, banks: BankCount) -> Int {
+  claim 1 <= result <= max_alignment * max_banks
+  claim result % alignment == 0 and result % banks == 0
+
+  if alignment == 1 { banks } else { alignment / alignment.gcd(banks) * banks }
+}
+
+// What a search may choose for one array. Its start is a multiple of the alignment, and its padding
+// goes up from the least in steps of the alignment.
+pub data Choices { alignment: Alignment, least_padding: Padding, most_padding: Padding }
+  where least_padding <= most_padding
+
+pub spec fn Choices.has_padding(self, padding: Int) -> Bool {
+  @least_padding <= padding <= @most_padding and (padding - @least_padding) % @alignment == 0
+}
+
+// Returns none if no allowed padding aligns the rows. Padding by a whole cycle more changes no
+// word's bank, and a single row has nowhere to put any.
+pub inline fn Choices.of(
+  rows: Count,
+  row_words: Count,
+  max_padding_words: Size,
+  alignment: Alignment,
+  banks: BankCount,
+) -> Choices? {
+  if rows == 1 {
+    return Choices { alignment, least_padding: 0, most_padding: 0 }
+  }
+
+  least = round_up(row_words, alignment) - row_words
+  if least > max_padding_words { return none }
+  most = min(max_padding_words, least + cycle(alignment, banks) - 1)
+  Choices { alignment, least_padding: least, most_padding: most }
+}

@@ -1,0 +1,123 @@
+import random
+import ./model
+import ./samples
+import ./scratchpad { Array, Hole, Read, Refusal, Scratchpad, Sweep }
+
+const tile_memory = Memory { words: 8192, banks: 8, word_bytes: 4 }
+
+fn shape(rows: Int, columns: Int, element_bytes: Int) -> Shape {
+  Shape { rows, columns, element_bytes }
+}
+
+fn holes(ranges: [(Size, Size)]) -> List<Hole> { ranges.map(((start, end)) => Hole { start, end }) }
+
+fn start_and_padding(array: Array) -> (Int, Int) {
+  (array.layout.start_word, array.layout.padding_words)
+}
+
+test "the words that are skipped to align an array stay free" {
+  var pad = Scratchpad(tile_memory)
+  expect pad.allocate(shape(1, 1, 4)).layout.start_word == 0
+  expect start_and_padding(pad.allocate(shape(4, 4, 8), alignment: 2)) == (2, 0)
+  expect pad.holes() == holes([(1, 2), (34, 8192)])
+  expect pad.allocate(shape(1, 1, 4)).layout.start_word == 1
+}
+
+test "the padding that parts the rows keeps them aligned" {
+  (alignment, padding, bytes) = each((2, 2, 8696), (1, 1, 8444))
+  var pad = Scratchpad(tile_memory)
+  filter = Sweep { reads: [Read.along_rows(0, count: 3)], steps: 64, passes: 62 }
+  tile = pad.allocate(shape(64, 64, 2), [filter], 4, alignment)
+  expect start_and_padding(tile) == (0, padding)
+  expect tile.layout.bytes() == bytes and tile.stalls == 0
+}
+
+test "aligning rows takes padding from the allowance, but a single row needs none" {
+  var pad = Scratchpad(tile_memory)
+  expect pad.allocate(shape(3, 5, 4), max_padding_words: 2, alignment: 4) fails :cannot_align
+  expect pad.holes() == holes([(0, 8192)])
+
+  padded = pad.allocate(shape(3, 5, 4), max_padding_words: 3, alignment: 4)
+  expect start_and_padding(padded) == (0, 3) and padded.layout.bytes() == 84
+  expect start_and_padding(pad.allocate(shape(1, 5, 4), alignment: 4)) == (24, 0)
+  expect pad.holes() == holes([(21, 24), (29, 8192)])
+}
+
+const too_long = Sweep { reads: [Read.along_rows(0)], steps: 9 }
+
+test "an array's size is judged first, then its alignment, its sweeps, and the holes" {
+  var pad = Scratchpad(tile_memory)
+  expect pad.allocate(shape(2000, 5, 4), [too_long], 0, alignment: 4) fails :no_room
+  expect pad.allocate(shape(1500, 5, 4), [too_long], 0, alignment: 4) fails :cannot_align
+
+  // Only its padding makes this larger than the memory.
+  expect pad.allocate(shape(1500, 5, 4), [too_long], 3, alignment: 4) fails :out_of_bounds(_)
+  expect pad.allocate(shape(1500, 5, 4), [], 3, alignment: 4) fails :no_room
+}
+
+test "an alignment is from 1 to 4096" {
+  expect Alignment.of(each(-1, 0, 4097)) is none
+  expect Alignment.of(1) == 1 and Alignment.of(4096) == 4096
+}
+
+test "the best start and padding may each be one step short of a whole cycle" {
+  var pad = Scratchpad(Memory { words: 1 << 20, banks: 64, word_bytes: 4 })
+  first = pad.allocate(shape(1, 63, 4))
+
+  // Each step of 4033 words is one bank on, and only the last bank is idle.
+  busy = Read { width: 63 }.in_array(first)
+  beside = Sweep { reads: [busy, Read {}], steps: 1 }
+  expect pad.allocate(shape(1, 1, 4), [beside], alignment: 4033).layout.start_word == 63 * 4033
+
+  // A pitch of one step is in the next bank, so it takes 64 to come back to the same one.
+  slanted = Sweep { reads: [Read { width: 63 }, Read { row: 1, column: 63 }], steps: 1 }
+  tile = pad.allocate(shape(2, 64, 4), [slanted], 1 << 56, alignment: 4033)
+  expect tile.layout.pitch_words() == 64 * 4033 and tile.stalls == 0
+}
+
+test "no alignment overflows in the largest memory" {
+  (alignment, banks) = (each(2, 4095, 4096), each(1, 63, 64))
+  var pad = Scratchpad(Memory { words: 1 << 56, banks, word_bytes: 1 })
+  upright = Sweep { reads: [Read { height: 2 }], steps: 1 }
+  expect pad.allocate(shape(1 << 56, 1, 1), [upright], 1 << 56, alignment) fails :no_room
+
+  // Any more padding would make this too large.
+  rows = ((1 << 56) - 1) / alignment + 1
+  tall = pad.allocate(shape(rows, 1, 1), [upright], 1 << 56, alignment)
+  expect tall.layout.byte_address(rows - 1, 0) == (rows - 1) * alignment
+
+  pad = Scratchpad(Memory { words: 2, banks, word_bytes: 1 << 55 })
+  expect pad.allocate(shape(2, 1, 1), [upright], 1 << 56, alignment) fails :no_room
+  expect pad.allocate(shape(1, 1, 1), [], 1 << 56, alignment).layout.bytes() == 1 << 55
+}
+
+test "aligned allocations and frees agree with trying every placement" (seed: u64) {
+  set_time_limit(120s)
+  var rng = random.new(seed), live = List<Array>()
+  memory = samples.memory(edit rng, rng.below(200))
+  var pad = Scratchpad(memory)
+  for _ in 0..12 {
+    if not live.is_empty() and rng.below(3) == 0 {
+      pad.free(live.swap_remove(rng.below(live.size)))
+    }
+
+    wanted = samples.shape(edit rng, 5)
+    sweeps = List.filled_by(rng.below(3), _ => samples.sweep(edit rng, wanted, live, 4))
+    (allowed, alignment) = (rng.below(4 << rng.below(4)), rng.between(1, 2 << rng.below(4)))
+    placed = live.map(array => array.layout)
+    expected = model.best_layout(wanted, sweeps, allowed, memory, placed, alignment)
+    array = pad.allocate(wanted, sweeps, allowed, alignment) catch reason {
+      expect expected is none
+      expect reason == model.why_refused([wanted], [allowed], [alignment], memory)
+      continue
+    }
+
+    expect array.layout == expected
+    expect array.stalls == model.stalls(sweeps, [array.layout], memory)
+    for row in 0..wanted.rows {
+      expect array.layout.byte_address(row, 0) % (alignment * memory.word_bytes) == 0
+    }
+
+    live.push(array)
+  }
+}
