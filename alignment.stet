@@ -1,5 +1,6 @@
 // The starts and paddings with which each of an array's rows begins at a multiple of its alignment.
 
+import ./bank_set { Bank, BankSet, of_first_words, rotated }
 import ./layout { BankCount, Count, Memory, Shape, max_banks }
 
 const max_alignment = 4096
@@ -24,6 +25,49 @@ pub inline fn round_up(word: Size, alignment: Alignment) -> Int {
   claim every skipped in word..result { skipped % alignment != 0 }
 
   if alignment == 1 { word } else { word + (-word).floor_mod(alignment) }
+}
+
+// The first aligned word from this one on that's in the bank, or none if the bank has none. The
+// bank's number may have gone round past the last.
+pub inline fn first_in_bank(word: Size, bank: Int, alignment: Alignment, banks: BankCount) -> Int? {
+  require 0 <= bank < 2 * max_banks
+  claim if result is some(found) { word <= found < 1 << 57 and found % alignment == 0 }
+
+  if alignment == 1 { return word + (bank - word).floor_mod(banks) }
+
+  first = round_up(word, alignment)
+  (wanted, step) = ((bank - first).floor_mod(banks), alignment % banks)
+  var moved = 0
+  for steps in 0..banks {
+    if moved == wanted { return first + steps * alignment }
+    moved = if moved + step < banks { moved + step } else { moved + step - banks }
+    if moved == 0 { break }
+  }
+
+  none
+}
+
+// The banks of the aligned words from `first` to `last`.
+pub inline fn banks_between(
+  first: Size,
+  last: Int,
+  alignment: Alignment,
+  banks: BankCount,
+) -> BankSet {
+  require first <= last <= 1 << 56
+
+  if alignment == 1 {
+    return rotated(of_first_words(last - first + 1, banks), first % banks, banks)
+  }
+
+  var found: BankSet = 0
+  for word in round_up(first, alignment)..=last by alignment {
+    bit = BankSet(1) << (word % banks)
+    if (found & bit) != 0 { break }  // From here on, they repeat.
+    found |= bit
+  }
+
+  found
 }
 
 // The shortest move that keeps an aligned word aligned, and in its bank.

@@ -124,7 +124,7 @@ fn Search.new(outlines: [Outline], walks: [Walk], holes: [Hole], memory: Memory)
     list_options(outlines[position], position, is_alone[position], walks, memory)
   })
 
-  sizes = options.flat_map(list => list.map(option => option.words))
+  pieces = options.flat_map(list => list.map(option => Piece { words: option.words }))
   var words_read = 0
   for walk in walks {
     totals.add(edit words_read, words.count(walk, memory.word_bytes))
@@ -134,7 +134,7 @@ fn Search.new(outlines: [Outline], walks: [Walk], holes: [Hole], memory: Memory)
     memory,
     outlines,
     walks,
-    holes: packing.useful_holes(holes, sizes, memory.banks),
+    holes: packing.useful_holes(holes, pieces, memory.banks),
     options,
     words_read,
     is_alone,

@@ -1,23 +1,28 @@
-// Fits several arrays into the holes, at the lowest starts that are in the banks chosen for them.
+// Fits several arrays into the holes, at the lowest aligned starts in the banks chosen for them.
 //
 // Once it's settled in which order the arrays lie, it never hurts to put each as low as it will go
 // after the one before. So only the orders are tried.
 
 part proofs/packing
 
-import ./bank_set { Bank, BankSet, of_first_words, rotated }
+import ./alignment { Alignment, banks_between, first_in_bank, round_up }
+import ./bank_set { Bank, BankSet }
 import ./holes { Hole, any_holds, are_in_order }
 import ./layout { BankCount, Count }
 import ./walk { Position, max_arrays }
 
-// An array's size, and the bank that it has to start in, if that's been chosen.
-pub data Piece { words: Count, bank: Bank? = none }
+// An array's size and alignment, and the bank that it has to start in, if that's been chosen.
+pub data Piece { words: Count, alignment: Alignment = 1, bank: Bank? = none }
+
+pub spec fn Piece.fits_at(self, start: Int, holes: [Hole]) -> Bool {
+  start % @alignment == 0 and any_holds(holes, start, start + @words)
+}
 
 // A start for each piece, and 0 for the rest. Of two, the lower is the one that's lower for the
 // first piece, then for the second, and so on.
 pub type Starts = [Size; max_arrays]
 
-// Whether each piece lies in a hole, and no two share a word.
+// Whether each piece is aligned and lies in a hole, and no two share a word.
 pub spec fn fits(pieces: [Piece], starts: Starts, holes: [Hole]) -> Bool {
   fits_from(pieces, starts, holes, _ => true)
 }
@@ -26,7 +31,7 @@ pub spec fn fits(pieces: [Piece], starts: Starts, holes: [Hole]) -> Bool {
 spec fn fits_from(pieces: [Piece], starts: Starts, holes: [Hole], counts: fn(Int) -> Bool) -> Bool {
   pieces.size <= max_arrays and every a in 0..pieces.size {
     if counts(a) {
-      any_holds(holes, starts[a], starts[a] + pieces[a].words) and every b in 0..pieces.size {
+      pieces[a].fits_at(starts[a], holes) and every b in 0..pieces.size {
         if counts(b) and a != b {
           starts[a] + pieces[a].words <= starts[b] or starts[b] + pieces[b].words <= starts[a]
         }
@@ -151,13 +156,11 @@ inline fn with_placed(
 }
 
 fn Room.first_start(self, piece: Piece, after: Size) -> Size? {
-  claim if result is some(start) {
-    start >= after and any_holds(@holes, start, start + piece.words)
-  }
+  claim if result is some(start) { start >= after and piece.fits_at(start, @holes) }
 
   claim if piece.bank is none and are_in_order(@holes) {
     every rival: Size {
-      if rival >= after and any_holds(@holes, rival, rival + piece.words) {
+      if rival >= after and piece.fits_at(rival, @holes) {
         result is some(start) and start <= rival
       }
     }
@@ -165,37 +168,41 @@ fn Room.first_start(self, piece: Piece, after: Size) -> Size? {
 
   for index, hole in @holes {
     invariant if piece.bank is none {
-      every earlier in @holes[..index] { earlier.end - max(earlier.start, after) < piece.words }
+      every earlier in @holes[..index] {
+        every rival in max(earlier.start, after)..earlier.end - piece.words + 1 {
+          rival % piece.alignment != 0
+        }
+      }
     }
 
     first = max(hole.start, after)
     if hole.end - first < piece.words { continue }
-    skipped = if piece.bank is some(bank) {
-      (bank + @rotation - first).floor_mod(@banks)
+    start = if piece.bank is some(bank) {
+      try first_in_bank(first, bank + @rotation, piece.alignment, @banks)
     } else {
-      0
+      round_up(first, piece.alignment)
     }
 
-    if hole.end - first - skipped >= piece.words { return first + skipped }
+    if hole.end - start >= piece.words { return start }
   }
 
   none
 }
 
-// Returns the holes in which pieces of these sizes could have their lowest starts. A piece has no
+// Returns the holes in which any of these pieces could have its lowest start. A piece has no
 // use for a hole if enough earlier ones offer the same banks that the other pieces can't fill them.
-pub fn useful_holes(holes: [Hole], sizes: [Count], banks: BankCount) -> List<Hole> {
+pub fn useful_holes(holes: [Hole], pieces: [Piece], banks: BankCount) -> List<Hole> {
   claim every hole in result { holes.has(hole) }
 
-  // For each size, the banks that at least one hole has offered, those that two have, and so on.
-  var offered = List.filled(sizes.size, [BankSet(0); max_arrays]), useful = List<Hole>()
+  // For each piece, the banks that at least one hole has offered, those that two have, and so on.
+  var offered = List.filled(pieces.size, [BankSet(0); max_arrays]), useful = List<Hole>()
   for hole in holes {
     var is_useful = false
-    for index, words in sizes {
-      spare = hole.end - hole.start - words
-      if spare < 0 { continue }
+    for index, piece in pieces {
+      last = hole.end - piece.words
+      if last < hole.start { continue }
 
-      var left = rotated(of_first_words(spare + 1, banks), hole.start % banks, banks)
+      var left = banks_between(hole.start, last, piece.alignment, banks)
       for edit seen in offered[index] {
         is_useful = is_useful or (left & ~seen) != 0
         (seen, left) = (seen | left, seen & left)

@@ -14,6 +14,12 @@ test "a later piece may use the words that an earlier one skips" {
   expect lowest(pieces, two_holes, 4) == [3, 0, 0, 0]
 }
 
+test "an aligned piece starts in its bank only if that has an aligned word" {
+  expect lowest([Piece { words: 2, alignment: 3, bank: 1 }], two_holes, 4) is none
+  expect lowest([Piece { words: 2, alignment: 3, bank: 2 }], two_holes, 4) == [6, 0, 0, 0]
+  expect lowest([Piece { words: 1, alignment: 2, bank: 1 }], two_holes, 4) is none
+}
+
 test "no pieces fit in no holes" { expect lowest([], [], 1) == [0, 0, 0, 0] }
 
 fn some_holes(edit rng: Rng, count: Int, max_words: Int) -> List<Hole> {
@@ -28,9 +34,10 @@ fn some_holes(edit rng: Rng, count: Int, max_words: Int) -> List<Hole> {
 }
 
 fn some_pieces(edit rng: Rng, banks: BankCount, max_words: Int) -> List<Piece> {
+  max_alignment = if rng.below(2) == 0 { 1 } else { rng.between(2, 7) }
   List.filled_by(rng.between(1, max_arrays), _ => {
     bank: Bank? = if rng.below(4) == 0 { none } else { rng.below(banks) }
-    Piece { words: rng.between(1, max_words), bank }
+    Piece { words: rng.between(1, max_words), alignment: rng.between(1, max_alignment), bank }
   })
 }
 
@@ -40,6 +47,7 @@ fn first_that_fits(pieces: [Piece], holes: [Hole], banks: Int, taken: [Hole]) ->
   for hole in holes {
     for start in hole.start..hole.end - piece.words + 1 {
       end = start + piece.words
+      if start % piece.alignment != 0 { continue }
       if piece.bank is some(bank) and start % banks != bank { continue }
       if taken.any(range => range.start < end and start < range.end) { continue }
       found = first_that_fits(pieces, holes, banks, taken + [Hole { start, end }])
@@ -52,7 +60,7 @@ fn first_that_fits(pieces: [Piece], holes: [Hole], banks: Int, taken: [Hole]) ->
 
 test "the lowest starts are those from trying every one" (seed: u64) {
   var rng = random.new(seed)
-  for _ in 0..10 {
+  for _ in 0..20 {
     banks = rng.between(1, 6)
     holes = some_holes(edit rng, rng.between(1, 3), 16)
     pieces = some_pieces(edit rng, banks, 6)
@@ -78,18 +86,18 @@ test "pieces that may rotate get the lowest starts of any rotation" (seed: u64) 
 
 test "the useful holes give the same starts as all of them" (seed: u64) {
   var rng = random.new(seed)
-  for _ in 0..10 {
+  for _ in 0..20 {
     banks = rng.between(1, 1 << rng.below(7))
     holes = some_holes(edit rng, 60, 8)
     var pieces = some_pieces(edit rng, banks, 8)
     if rng.below(2) == 0 { pieces = List.filled(max_arrays, pieces[0]) }
 
-    useful = useful_holes(holes, pieces.map(piece => piece.words), banks)
+    useful = useful_holes(holes, pieces, banks)
     expect lowest(pieces, useful, banks) == lowest(pieces, holes, banks)
   }
 }
 
 test "of many like holes, only one for each piece is useful" {
   holes = List.filled_by(1000, n => Hole { start: 8 * n, end: 8 * n + 6 })
-  expect useful_holes(holes, [2, 7], 4) == holes[..max_arrays]
+  expect useful_holes(holes, unpinned([2, 7]), 4) == holes[..max_arrays]
 }
