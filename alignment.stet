@@ -87,21 +87,39 @@ pub spec fn Choices.has_padding(self, padding: Int) -> Bool {
   @least_padding <= padding <= @most_padding and (padding - @least_padding) % @alignment == 0
 }
 
-// Returns none if no allowed padding aligns the rows. Padding by a whole cycle more changes no
-// word's bank, and a single row has nowhere to put any.
+// Whether these are all the choices for an array that are worth trying. Padding by a whole cycle
+// more changes no word's bank, and a single row has nowhere to put any.
+pub spec fn Choices.are_for(
+  self,
+  shape: Shape,
+  max_padding_words: Int,
+  alignment: Alignment,
+  memory: Memory,
+) -> Bool {
+  last = @least_padding + cycle(alignment, memory.banks) - 1
+  @alignment == alignment
+    and @least_padding == least_padding(shape, alignment, memory)
+    and @most_padding == if shape.rows > 1 { min(max_padding_words, last) } else { 0 }
+}
+
+// Returns none if no allowed padding aligns the rows.
 pub inline fn Choices.of(
-  rows: Count,
+  shape: Shape,
   row_words: Count,
   max_padding_words: Size,
   alignment: Alignment,
-  banks: BankCount,
+  memory: Memory,
 ) -> Choices? {
-  if rows == 1 {
+  proved require row_words == shape.words_per_row(memory)
+  claim (result is none) == (least_padding(shape, alignment, memory) > max_padding_words)
+  claim if result is some(choices) { choices.are_for(shape, max_padding_words, alignment, memory) }
+
+  if shape.rows == 1 {
     return Choices { alignment, least_padding: 0, most_padding: 0 }
   }
 
   least = round_up(row_words, alignment) - row_words
   if least > max_padding_words { return none }
-  most = min(max_padding_words, least + cycle(alignment, banks) - 1)
+  most = min(max_padding_words, least + cycle(alignment, memory.banks) - 1)
   Choices { alignment, least_padding: least, most_padding: most }
 }

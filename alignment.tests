@@ -1,7 +1,7 @@
 import random
 import ./model
 import ./samples
-import ./scratchpad { Array, Hole, Read, Refusal, Scratchpad, Sweep }
+import ./scratchpad { Array, Hole, NewArray, Read, Scratchpad, Sweep }
 
 const tile_memory = Memory { words: 8192, banks: 8, word_bytes: 4 }
 
@@ -119,5 +119,81 @@ test "aligned allocations and frees agree with trying every placement" (seed: u6
     }
 
     live.push(array)
+  }
+}
+
+fn first_rows(count: Int, steps: Size, passes: Size = 1) -> Sweep {
+  Sweep { reads: List.filled_by(count, at => Read.along_rows(0).in_new(at)), steps, passes }
+}
+
+test "arrays that are read together are staggered by their alignment" {
+  square = NewArray { shape: shape(8, 8, 4) }
+  (new, second) = each((NewArray { ..square, alignment: 2 }, 66), (square, 65))
+  var pad = Scratchpad(tile_memory)
+  found = pad.allocate_together([new, new], [first_rows(2, steps: 8, passes: 8)])
+  expect found.arrays.map(start_and_padding) == [(0, 0), (second, 0)] and found.stalls == 0
+}
+
+test "in a list, every size is judged before any alignment, and those before the sweeps" {
+  var pad = Scratchpad(tile_memory)
+  odd = NewArray { shape: shape(3, 5, 4), alignment: 4 }
+  (square, huge) = (NewArray { shape: shape(8, 8, 4) }, NewArray { shape: shape(1, 8193, 4) })
+  expect pad.allocate_together([square, odd], [too_long]) fails :cannot_align
+  expect pad.allocate_together([huge, odd], [too_long]) fails :no_room
+  expect pad.allocate_together([odd, huge], [too_long]) fails :no_room
+  expect pad.allocate_together(List.filled(5, odd), [too_long]) fails :too_many_arrays
+
+  // Only its padding makes this larger than the memory.
+  tall = NewArray { shape: shape(1500, 5, 4), max_padding_words: 3, alignment: 4 }
+  expect pad.allocate_together([square, tall], [too_long]) fails :out_of_bounds(_)
+  expect pad.allocate_together([square, tall]) fails :no_room
+  expect pad.holes() == holes([(0, 8192)])
+}
+
+test "a list's alignments don't overflow in the largest memory" {
+  alignment = each(2, 4095, 4096)
+  var pad = Scratchpad(Memory { words: 1 << 56, banks: 4, word_bytes: 1 })
+  small = NewArray { shape: shape(2, 1, 1), max_padding_words: 1 << 56, alignment }
+  sweep = first_rows(2, steps: 1, passes: 2)
+  huge = NewArray { ..small, shape: shape(1 << 56, 1, 1) }
+  expect pad.allocate_together([huge, small], [sweep]) fails :no_room
+
+  // Any more padding would make this too large.
+  tall = NewArray { ..small, shape: shape((1 << 56) / alignment - 10, 1, 1) }
+  expect pad.allocate_together([tall, small], [sweep]).arrays[0].layout.pitch_words() == alignment
+}
+
+test "lists of aligned arrays agree with trying every arrangement" (seed: u64) {
+  set_time_limit(120s)
+  var rng = random.new(seed), live = List<Array>()
+  memory = Memory { words: rng.between(8, 44), banks: rng.between(1, 8), word_bytes: 4 }
+  var pad = Scratchpad(memory)
+  for _ in 0..8 {
+    while not live.is_empty() and rng.below(3) > 0 {
+      pad.free(live.swap_remove(rng.below(live.size)))
+    }
+
+    count = rng.between(1, 3)
+    shapes =
+      List.filled_by(count, _ => shape(rng.between(1, 3), rng.between(1, 3), rng.between(1, 4)))
+    alignments = List.filled_by(count, _ => rng.between(1, 6))
+    allowances = alignments.map(alignment => rng.below(alignment * (5 - count)))
+    wanted = List.filled_by(count, at => {
+      NewArray { shape: shapes[at], max_padding_words: allowances[at], alignment: alignments[at] }
+    })
+
+    sweeps = List.filled_by(rng.below(3), _ => samples.shared_sweep(edit rng, shapes, live, 3))
+    placed = live.map(array => array.layout)
+    expected = model.best_layouts(shapes, allowances, alignments, sweeps, memory, placed)
+    found = pad.allocate_together(wanted, sweeps) catch reason {
+      expect expected is none
+        and reason == model.why_refused(shapes, allowances, alignments, memory)
+      continue
+    }
+
+    layouts = found.arrays.map(array => array.layout)
+    expect layouts == expected
+    expect found.sweep_stalls == sweeps.map(sweep => model.stalls([sweep], layouts, memory))
+    live.extend(found.arrays)
   }
 }

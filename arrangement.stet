@@ -4,24 +4,45 @@
 // it works out a bound, which is an arrangement that nothing from there on can beat, and it goes on
 // only if that beats the best so far.
 
-import ./bank_set { Bank }
+import ./alignment { Choices, Padding }
 import ./holes { Hole, any_holds, are_in_order }
-import ./layout { BankCount, Count, Memory }
+import ./layout { Count, Memory }
 import ./packing { Piece, Starts }
 import ./slots { Slots }
 import ./totals
 import ./walk { Position, Walk, max_arrays }
 import ./words
 
-// A new array, whose padding is to be less than `paddings`.
-pub data Outline { rows: Count, row_words: Count, paddings: BankCount }
-  where rows * row_words <= 1 << 56
+// A new array, and the starts and paddings that it may have.
+pub data Outline { rows: Count, row_words: Count, choices: Choices }
 
-pub fn Outline.words(self, padding: Bank) -> Int { @rows * @row_words + (@rows - 1) * padding }
+pub spec fn Outline.words(self, padding: Int) -> Int { @rows * @row_words + (@rows - 1) * padding }
 
-pub type Paddings = [Bank; max_arrays]
+// The array with this padding, or none if that's too large for any memory.
+fn Outline.piece(self, padding: Padding) -> Piece? {
+  claim (result is none) == (@words(padding) > 1 << 56)
+  claim if result is some(piece) { @is_piece(piece, padding) and piece.bank is none }
 
-pub const no_paddings: Paddings = [0; max_arrays]
+  Piece {
+    words: try layout.padded_words(@rows, @row_words, padding),
+    alignment: @choices.alignment,
+  }
+}
+
+spec fn Outline.is_piece(self, piece: Piece, padding: Int) -> Bool {
+  piece.words == @words(padding) and piece.alignment == @choices.alignment
+}
+
+pub type Paddings = [Padding; max_arrays]
+
+pub fn least_paddings(outlines: [Outline]) -> Paddings {
+  require outlines.size <= max_arrays
+  claim every at in 0..outlines.size { result[at] == outlines[at].choices.least_padding }
+
+  var paddings: Paddings = [0; max_arrays]
+  for at, outline in outlines { paddings[at] = outline.choices.least_padding }
+  paddings
+}
 
 // The fields are in the order in which they decide between arrangements, and the lesser one wins.
 // The stalls leave out any walks that read only existing arrays.
@@ -29,11 +50,12 @@ pub data Arrangement { stalls: Int, words: Int, starts: Starts, paddings: Paddin
 
 Arrangement is Ordered
 
-// Whether each array's padding is allowed, each lies in a hole, and no two share a word.
+// Whether each array's start and padding are allowed, each lies in a hole, and no two share a word.
 pub spec fn fits(outlines: [Outline], starts: Starts, paddings: Paddings, holes: [Hole]) -> Bool {
   outlines.size <= max_arrays and every a in 0..outlines.size {
     spec end = starts[a] + outlines[a].words(paddings[a])
-    paddings[a] < outlines[a].paddings
+    outlines[a].choices.has_padding(paddings[a])
+      and starts[a] % outlines[a].choices.alignment == 0
       and any_holds(holes, starts[a], end)
       and every b in 0..outlines.size {
         a == b or end <= starts[b] or starts[b] + outlines[b].words(paddings[b]) <= starts[a]
@@ -46,20 +68,23 @@ pub fn best(outlines: [Outline], walks: [Walk], holes: [Hole], memory: Memory) -
   require outlines.size <= max_arrays
   claim if result is some(found) { fits(outlines, found.starts, found.paddings, holes) }
   claim if result is none and are_in_order(holes) {
-    every rival: Starts { not fits(outlines, rival, no_paddings, holes) }
+    every rival: Starts { not fits(outlines, rival, least_paddings(outlines), holes) }
   }
 
-  // Whatever fits with padding also fits without.
-  unpadded = outlines.map(outline => Piece { words: outline.words(0) })
-  starts = try packing.lowest(unpadded, holes, memory.banks)
-  first = Arrangement { stalls: 0, words: total_words(unpadded), starts, paddings: no_paddings }
+  // Whatever fits with more padding also fits with the least.
+  paddings = least_paddings(outlines)
+  var smallest = List<Piece>()
+  for at, outline in outlines { smallest.push(try outline.piece(paddings[at])) }
+
+  starts = try packing.lowest(smallest, holes, memory.banks)
+  first = Arrangement { stalls: 0, words: total_words(smallest), starts, paddings }
 
   relevant = walks.filter(walk => walk.tracks.any(track => track.array is none))
   if relevant.is_empty() or outlines.is_empty() { return first }
 
   search = Search(outlines, relevant, holes, memory)
   var found = Arrangement { ..first, stalls: Int.max_value() }  // It hasn't been counted.
-  search.choose_padding(edit found, search.first_trial(unpadded), position: 0)
+  search.choose_padding(edit found, search.first_trial(smallest, paddings), position: 0)
   found
 }
 
@@ -91,7 +116,8 @@ type Search {
 // Whether the pieces are the arrays with these paddings, and those are allowed.
 spec fn Search.are_pieces(self, pieces: [Piece], paddings: Paddings) -> Bool {
   pieces.size == @outlines.size and every at in 0..pieces.size {
-    paddings[at] < @outlines[at].paddings and pieces[at].words == @outlines[at].words(paddings[at])
+    @outlines[at].choices.has_padding(paddings[at])
+      and @outlines[at].is_piece(pieces[at], paddings[at])
   }
 }
 
@@ -100,11 +126,11 @@ spec fn Search.allows(self, found: Arrangement) -> Bool {
 }
 
 // A padding for one array. With it, the array makes at most `fills` more slots busy.
-data Option { padding: Bank, pitch: Size, words: Count, fills: Int }
+data Option { padding: Padding, pitch: Size, piece: Piece, fills: Int }
 
 spec fn are_for(options: [Option], outline: Outline) -> Bool {
   every option in options {
-    option.padding < outline.paddings and option.words == outline.words(option.padding)
+    outline.choices.has_padding(option.padding) and outline.is_piece(option.piece, option.padding)
   }
 }
 
@@ -124,7 +150,7 @@ fn Search.new(outlines: [Outline], walks: [Walk], holes: [Hole], memory: Memory)
     list_options(outlines[position], position, is_alone[position], walks, memory)
   })
 
-  pieces = options.flat_map(list => list.map(option => Piece { words: option.words }))
+  pieces = options.flat_map(list => list.map(option => option.piece))
   var words_read = 0
   for walk in walks {
     totals.add(edit words_read, words.count(walk, memory.word_bytes))
@@ -152,9 +178,10 @@ fn list_options(
   claim are_for(result, outline)
 
   var options = List<Option>(), pitches: [Size?; max_arrays] = [none; max_arrays]
-  for padding in 0..outline.paddings {
-    words = outline.words(padding)
-    if words > memory.words { break }
+  Choices { alignment, least_padding, most_padding } = outline.choices
+  for padding in least_padding..=most_padding by alignment {
+    piece = outline.piece(padding) else break
+    if piece.words > memory.words { break }
 
     pitch = (outline.row_words + padding) % memory.banks
     pitches[position] = pitch
@@ -163,7 +190,7 @@ fn list_options(
 
     // More padding is of no use to an array that's alone, unless it spreads its own reads better.
     if is_alone and options.last() is some(smaller) and smaller.fills >= fills { continue }
-    options.push(Option { padding, pitch, words, fills })
+    options.push(Option { padding, pitch, piece, fills })
   }
 
   options.sort_with((a, b) => a.fills > b.fills)
@@ -171,7 +198,7 @@ fn list_options(
 }
 
 // The paddings of the first few arrays. The others have no pitch, so their reads aren't counted
-// exactly, and no padding, so they fit wherever they could with some.
+// exactly, and their least padding, so they fit wherever they could with more.
 data Trial {
   paddings: Paddings,
   pitches: [Size?; max_arrays],
@@ -181,8 +208,8 @@ data Trial {
   fewest: Int,       // The stalls can't be fewer than this.
 }
 
-fn Search.first_trial(self, unpadded: [Piece]) -> Trial {
-  claim result.pieces == unpadded and result.paddings == no_paddings
+fn Search.first_trial(self, pieces: [Piece], paddings: Paddings) -> Trial {
+  claim result.pieces == pieces and result.paddings == paddings
 
   var later_fills = 0, fewest = 0
   for list in @options { totals.add(edit later_fills, most_fills(list)) }
@@ -197,14 +224,7 @@ fn Search.first_trial(self, unpadded: [Piece]) -> Trial {
 
   pitches: [Size?; max_arrays] = [none; max_arrays]
   existing = Slots(@walks, pitches, anchor: none, @memory)
-  Trial {
-    paddings: no_paddings,
-    pitches,
-    pieces: unpadded,
-    fills: existing.busy,
-    later_fills,
-    fewest,
-  }
+  Trial { paddings, pitches, pieces, fills: existing.busy, later_fills, fewest }
 }
 
 fn most_fills(options: [Option]) -> Int { options.first()?.fills else 0 }
@@ -221,7 +241,7 @@ fn Search.choose_padding(self, edit best: Arrangement, earlier: Trial, position:
   for option in @options[position] {
     trial.paddings[position] = option.padding
     trial.pitches[position] = option.pitch
-    trial.pieces[position].words = option.words
+    trial.pieces[position] = option.piece
     trial.fills = totals.sum(earlier.fills, option.fills)
     trial.fewest = max(earlier.fewest, @stalls_with(trial, trial.fills))
     if @bound(trial, trial.pieces, trial.fewest, best) is none { continue }

@@ -1,13 +1,20 @@
 import random { Rng }
 import ./array { Array }
-import ./layout { Layout, Shape }
+import ./layout { BankCount, Layout, Shape }
 import ./model
 import ./samples
 import ./sweep { Read, Sweep }
 import ./walk { check }
 
-// Compares the search with the model, for some small arrays in a few holes that may be tight.
-fn compare_with_model(edit rng: Rng, count: Int, banks: BankCount, allowance: Int) {
+// Compares the search with the model, for some small arrays in a few holes that may be tight. Each
+// array has up to `allowance` paddings beyond the least that aligns it.
+fn compare_with_model(
+  edit rng: Rng,
+  count: Int,
+  banks: BankCount,
+  allowance: Int,
+  alignments: [Int] = [1],
+) {
   word_bytes = 1 + rng.below(4)
   shapes = List.filled_by(count, _ => {
     Shape { rows: rng.between(1, 3), columns: rng.between(1, 3), element_bytes: rng.between(1, 3) }
@@ -15,12 +22,23 @@ fn compare_with_model(edit rng: Rng, count: Int, banks: BankCount, allowance: In
 
   outlines = shapes.map(shape => {
     row_words = (shape.columns * shape.element_bytes).ceil_div(word_bytes)
-    Outline { rows: shape.rows, row_words, paddings: rng.between(1, allowance + 1) }
+    step = rng.choice(alignments) else panic("there's at least one")
+    least_padding = if shape.rows > 1 { row_words.round_up(step) - row_words } else { 0 }
+    most_padding = least_padding
+      + if shape.rows > 1 or step == 1 { step * rng.between(0, allowance) } else { 0 }
+    Outline {
+      rows: shape.rows,
+      row_words,
+      choices: Choices { alignment: step, least_padding, most_padding },
+    }
   })
 
   // The existing arrays break the memory up.
-  spare = rng.below(1 + count * banks)
-  var free = outlines.sum(outline => outline.words(0)) + spare
+  spare = rng.below(1 + banks * outlines.sum(outline => outline.choices.alignment))
+  var free = spare + outlines.sum(each => {
+    each.rows * each.row_words + (each.rows - 1) * each.choices.least_padding
+  })
+
   var holes = List<Hole>(), placed = List<Layout>(), start = 0
   while free > 0 {
     size = if holes.size == 2 or rng.below(2) == 0 { free } else { rng.between(1, free) }
@@ -44,8 +62,9 @@ fn expect_as_modeled(
   placed: [Layout],
   memory: Memory,
 ) {
-  allowances = outlines.map(outline => outline.paddings - 1)
-  expected = model.best_layouts(shapes, allowances, sweeps, memory, placed)
+  allowances = outlines.map(outline => Int(outline.choices.most_padding))
+  alignments = outlines.map(outline => Int(outline.choices.alignment))
+  expected = model.best_layouts(shapes, allowances, alignments, sweeps, memory, placed)
   found = best(outlines, check(sweeps, shapes, _ => true), holes, memory)
   expect found.map(each => List.filled_by(shapes.size, n => [each.starts[n], each.paddings[n]]))
     == expected.map(layouts => layouts.map(each => [Int(each.start_word), each.padding_words]))
@@ -67,6 +86,17 @@ test "four arrays agree with trying every arrangement" (seed: u64) {
   set_time_limit(120s)
   var rng = random.new(seed)
   compare_with_model(edit rng, 4, rng.between(2, 4), allowance: 1)
+}
+
+test "aligned arrays agree with trying every arrangement" (seed: u64) {
+  set_time_limit(120s)
+  var rng = random.new(seed)
+  (count, max_banks, allowance) = each((2, 16, 3), (3, 6, 1), (4, 4, 1))
+
+  // They may have a factor in common with each other, with the banks, or with neither.
+  alignments =
+    rng.choice([[2, 2, 2], [2, 4, 6], [1, 2, 3], [1, 4, 5], [3, 3, 6]]) else panic("there are five")
+  compare_with_model(edit rng, count, rng.between(2, max_banks), allowance, alignments)
 }
 
 // Arrays of one shape and sweeps of one step make for close calls, and for ties that only the
@@ -99,6 +129,7 @@ test "twins among many holes agree with trying every arrangement" (seed: u64) {
   })
 
   memory = Memory { words: start, banks: rng.between(2, 3), word_bytes: 1 }
-  outline = Outline { rows: 2, row_words: shape.columns, paddings: 3 }
+  choices = Choices { alignment: 1, least_padding: 0, most_padding: 2 }
+  outline = Outline { rows: 2, row_words: shape.columns, choices }
   expect_as_modeled([shape, shape], [outline, outline], sweeps, holes, placed, memory)
 }

@@ -1,27 +1,34 @@
 // Lays out the arrays of one request together, and counts each of its sweeps' stalls.
 
-import ./alignment { Choices }
+import ./alignment { Alignment, Choices, Padding, least_padding }
 import ./array { Array }
-import ./arrangement { Outline, no_paddings }
-import ./bank_set { Bank }
+import ./arrangement { Outline, least_paddings }
 import ./forecast { Forecast }
 import ./holes { Holes, any_holds, in_one_hole }
-import ./layout { Layout, Memory, Shape }
+import ./layout { Count, Layout, Memory, Shape }
 import ./packing { Starts }
+import ./refusal { Refusal }
 import ./search
 import ./walk { Walk, are_from, max_arrays }
 
-// An array to allocate, with at most `max_padding_words` after each row.
-pub data NewArray { shape: Shape, max_padding_words: Size = 0 }
+// An array to allocate, with at most `max_padding_words` after each row, and each row at a multiple
+// of `alignment` words.
+pub data NewArray { shape: Shape, max_padding_words: Size = 0, alignment: Alignment = 1 }
+
+// Whether some allowed padding aligns its rows.
+pub spec fn NewArray.can_align(self, memory: Memory) -> Bool {
+  least_padding(@shape, @alignment, memory) <= @max_padding_words
+}
 
 // The new arrays and the stalls of each sweep, in the request's order, and the total of those.
 pub data Allocation { arrays: List<Array>, sweep_stalls: List<Int>, stalls: Int }
 
-// Whether there's a layout for each array, all of their words are free, and no two share one.
+// Whether there's an aligned layout for each array, all their words are free, and no two share one.
 pub spec fn fits(layouts: [Layout], wanted: [NewArray], vacant: Holes, memory: Memory) -> Bool {
   layouts.size == wanted.size and every at in 0..layouts.size {
     spec each = layouts[at]
     each.is_for(wanted[at].shape, memory, wanted[at].max_padding_words)
+      and each.is_aligned(wanted[at].alignment)
       and vacant.are_free(each.start_word, each.end())
       and every earlier in 0..at {
         layouts[earlier].end() <= each.start_word or each.end() <= layouts[earlier].start_word
@@ -51,10 +58,10 @@ pub fn best_layouts(
 
   prove every rival: List<Layout> {
     if fits(rival, wanted, vacant, memory) {
-      arrangement.fits(outlines, starts_of(rival), no_paddings, vacant.list)
+      arrangement.fits(outlines, starts_of(rival), least_paddings(outlines), vacant.list)
     }
   } by {
-    fits_unpadded(rival, wanted, outlines, vacant, memory)
+    fits_with_least_padding(rival, wanted, outlines, vacant, memory)
   }
 
   // One array has a much faster search of its own.
@@ -62,10 +69,10 @@ pub fn best_layouts(
     prove only.rows * only.row_words * memory.word_bytes
       <= memory.words * memory.word_bytes
       <= 1 << 56
-    forecast = Forecast(walks, only.row_words, only.paddings, memory)
-    choices = Choices { alignment: 1, least_padding: 0, most_padding: only.paddings - 1 }
+    paddings = search.useful_paddings(wanted[0].shape, wanted[0].max_padding_words, memory)
+    forecast = Forecast(walks, only.row_words, paddings, memory)
     unpadded = layout_of(wanted[0], only, 0, 0, memory)
-    best = try search.best_placement(unpadded, choices, forecast, vacant)
+    best = try search.best_placement(unpadded, only.choices, forecast, vacant)
     return [best.layout]
   }
 
@@ -76,6 +83,7 @@ pub fn best_layouts(
     invariant layouts.size == at and every done in 0..at {
       spec each = layouts[done]
       each.is_for(wanted[done].shape, memory, wanted[done].max_padding_words)
+        and each.is_aligned(wanted[done].alignment)
         and each.start_word == best.starts[done]
         and each.end() == best.starts[done] + outlines[done].words(best.paddings[done])
     }
@@ -92,8 +100,8 @@ spec fn starts_of(layouts: [Layout]) -> Starts {
 
 spec fn start_of(layouts: [Layout], at: Int) -> Size { layouts.get(at)?.start_word else 0 }
 
-// Arrays that fit still do at the same starts without their padding.
-proof fn fits_unpadded(
+// Arrays that fit still do at the same starts with their least padding.
+proof fn fits_with_least_padding(
   layouts: [Layout],
   wanted: [NewArray],
   outlines: [Outline],
@@ -102,10 +110,11 @@ proof fn fits_unpadded(
 ) {
   require wanted.size <= max_arrays, are_outlines(outlines, wanted, memory)
   require fits(layouts, wanted, vacant, memory)
-  claim arrangement.fits(outlines, starts_of(layouts), no_paddings, vacant.list)
+  claim arrangement.fits(outlines, starts_of(layouts), least_paddings(outlines), vacant.list)
 
   prove every at in 0..layouts.size {
-    layouts[at].start_word + outlines[at].words(0) <= layouts[at].end()
+    layouts[at].start_word + outlines[at].words(outlines[at].choices.least_padding)
+      <= layouts[at].end()
   }
 
   prove every at in 0..layouts.size {
@@ -124,51 +133,59 @@ pub spec fn is_outline(outline: Outline, new: NewArray, memory: Memory) -> Bool 
   outline.rows == new.shape.rows
     and outline.row_words == new.shape.words_per_row(memory)
     and outline.rows * outline.row_words <= memory.words
-    and outline.paddings == search.useful_paddings(new.shape, new.max_padding_words, memory)
+    and outline.choices.are_for(new.shape, new.max_padding_words, new.alignment, memory)
 }
 
-// Returns none if any of the arrays is larger than the whole memory.
-pub fn outlines_of(wanted: [NewArray], memory: Memory) -> List<Outline>? {
-  claim (result is none) == any new in wanted { new.shape.unpadded_words(memory) > memory.words }
-  claim if result is some(outlines) {
-    are_outlines(outlines, wanted, memory) and every new in wanted { new.shape.has_addresses() }
+// Fails if any of the arrays is larger than the whole memory, or else if any can't be aligned.
+pub fn outlines_of(wanted: [NewArray], memory: Memory) -> List<Outline> fails Refusal {
+  spec is_too_large = any new in wanted { new.shape.unpadded_words(memory) > memory.words }
+  claim fails == (is_too_large or any new in wanted { not new.can_align(memory) })
+  claim if fails Refusal(reason) {
+    reason == if is_too_large { :no_room } else { :cannot_align }
+  }
+
+  claim if succeeds {
+    are_outlines(result, wanted, memory) and every new in wanted { new.shape.has_addresses() }
   }
 
   var outlines = List<Outline>()
-  for new in wanted { outlines.push(try outline_of(new, memory)) }
+  for new in wanted {
+    row_words = layout.row_words(new.shape, memory) else fail :no_room
+    if outline_of(new, row_words, memory) is some(outline) { outlines.push(outline) }
+  }
+
+  if outlines.size < wanted.size { fail :cannot_align }
   outlines
 }
 
-fn outline_of(new: NewArray, memory: Memory) -> Outline? {
-  claim (result is none) == (new.shape.unpadded_words(memory) > memory.words)
+fn outline_of(new: NewArray, row_words: Count, memory: Memory) -> Outline? {
+  proved require row_words == new.shape.words_per_row(memory)
+  proved require new.shape.rows * row_words <= memory.words
+  claim (result is not none) == new.can_align(memory)
   claim if result is some(outline) {
     is_outline(outline, new, memory) and new.shape.has_addresses()
   }
 
-  row_words = try layout.row_words(new.shape, memory)
-  Outline {
-    rows: new.shape.rows,
-    row_words,
-    paddings: search.useful_paddings(new.shape, new.max_padding_words, memory),
-  }
+  choices = try Choices.of(new.shape, row_words, new.max_padding_words, new.alignment, memory)
+  Outline { rows: new.shape.rows, row_words, choices }
 }
 
 fn layout_of(
   new: NewArray,
   outline: Outline,
   start_word: Size,
-  padding_words: Bank,
+  padding_words: Padding,
   memory: Memory,
 ) -> Layout {
-  proved require is_outline(outline, new, memory), padding_words < outline.paddings
-  proved require start_word <= memory.words
+  proved require is_outline(outline, new, memory), padding_words <= outline.choices.most_padding
+  proved require start_word + outline.words(padding_words) <= memory.words
   claim result.is_for(new.shape, memory, new.max_padding_words)
   claim result.start_word == start_word and result.padding_words == padding_words
   claim result.end() == start_word + outline.words(padding_words)
 
   spec extent = start_word + outline.rows * (outline.row_words + padding_words)
-  prove outline.rows * padding_words <= 63 * memory.words
-  prove extent * memory.word_bytes <= 65 * memory.words * memory.word_bytes <= 65 << 56
+  prove extent <= 2 * memory.words
+  prove extent * memory.word_bytes <= 2 * memory.words * memory.word_bytes <= 2 << 56
   Layout {
     shape: new.shape,
     word_bytes: memory.word_bytes,

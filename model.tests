@@ -138,13 +138,14 @@ fn fitting_layouts(
 pub fn best_layouts(
   shapes: [Shape],
   allowances: [Int],
+  alignments: [Int],
   sweeps: [Sweep],
   memory: Memory,
   placed: [Layout],
 ) -> List<Layout>? {
   var arrangements: List<List<Layout>> = [[]]
   for position, shape in shapes {
-    candidates = fitting_layouts(shape, allowances[position], 1, memory, placed)
+    candidates = fitting_layouts(shape, allowances[position], alignments[position], memory, placed)
     arrangements = arrangements.flat_map(earlier => {
       candidates
         .filter(next => earlier.all(each => are_apart(each, next)))

@@ -207,6 +207,7 @@ pub fn Scratchpad.allocate_together(
     new.shape.unpadded_words(old @memory) > old @memory.words
   }
 
+  spec can_align = every new in wanted { new.can_align(old @memory) }
   spec is_valid = walk.is_valid(sweeps, shapes, other => (old self).has(other))
 
   claim terminates
@@ -216,14 +217,15 @@ pub fn Scratchpad.allocate_together(
   // Of several faults, the first of these is reported.
   claim (fails :too_many_arrays) == (wanted.size > 4)
   claim if wanted.size <= 4 and is_too_large { fails :no_room }
+  claim (fails :cannot_align) == (wanted.size <= 4 and not is_too_large and not can_align)
   claim if wanted.size <= 4 and not is_too_large and not is_valid { fails and not (fails :no_room) }
   claim if fails Refusal(reason) {
-    reason is :too_many_arrays | :no_room
+    reason is :too_many_arrays | :no_room | :cannot_align
       or walk.is_reason(reason, sweeps, shapes, other => @has(other))
   }
 
-  claim if wanted.size <= 4 and is_valid and fails { fails :no_room }
-  claim if fails :no_room {
+  claim if wanted.size <= 4 and can_align and is_valid and fails { fails :no_room }
+  claim if (fails :no_room) or (fails :cannot_align) {
     every rival: List<Layout> { not group.fits(rival, wanted, @vacant, @memory) }
   }
 
@@ -250,7 +252,7 @@ pub fn Scratchpad.allocate_together(
   }
 
   if wanted.size > walk.max_arrays { fail :too_many_arrays }
-  outlines = group.outlines_of(wanted, @memory) else fail :no_room
+  outlines = group.outlines_of(wanted, @memory)
   walks = walk.check(sweeps, wanted.map(new => new.shape), other => @has(other))
   chosen = group.best_layouts(wanted, outlines, walks, @vacant, @memory) else fail :no_room
 
@@ -356,8 +358,8 @@ inline fn Scratchpad.prepare(
     <= row_words * @memory.word_bytes
     <= @memory.words * @memory.word_bytes
     <= 1 << 56
-  choices = Choices.of(shape.rows, row_words, max_padding_words, alignment, @memory.banks)
-    else fail :cannot_align
+  choices =
+    Choices.of(shape, row_words, max_padding_words, alignment, @memory) else fail :cannot_align
 
   walks = walk.check(sweeps, [shape], other => @has(other))
   paddings = search.useful_paddings(shape, max_padding_words, @memory)

@@ -242,7 +242,8 @@ test "requests and frees agree with trying every arrangement" (seed: u64) {
     (shapes, allowances) =
       (wanted.map(new => new.shape), wanted.map(new => Int(new.max_padding_words)))
     sweeps = List.filled_by(rng.below(3), _ => samples.shared_sweep(edit rng, shapes, live, 3))
-    match model.best_layouts(shapes, allowances, sweeps, memory, live.map(array => array.layout)) {
+    placed = live.map(array => array.layout)
+    match model.best_layouts(shapes, allowances, List.filled(count, 1), sweeps, memory, placed) {
       none => expect pad.allocate_together(wanted, sweeps) fails :no_room
       some(expected) => {
         found = pad.allocate_together(wanted, sweeps)
