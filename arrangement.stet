@@ -8,7 +8,7 @@ import ./alignment { Choices, Padding }
 import ./holes { Hole, any_holds, are_in_order }
 import ./layout { Count, Memory }
 import ./packing { Piece, Starts }
-import ./slots { Slots }
+import ./slots { Slots, Strides }
 import ./totals
 import ./walk { Position, Walk, max_arrays }
 import ./words
@@ -109,6 +109,9 @@ type Search {
   // If no walk reads both new and existing arrays, rotating all the new ones alike changes no
   // stalls. Then their banks are counted from this one's, and packing tries each rotation.
   anchor: Position?,
+
+  // An aligned array can start only in some banks, whether they're counted from 0 or the anchor.
+  strides: Strides,
 }
   claim @options.size == @outlines.size <= max_arrays
   claim every at in 0..@options.size { are_for(@options[at], @outlines[at]) }
@@ -146,8 +149,21 @@ fn Search.new(outlines: [Outline], walks: [Walk], holes: [Hole], memory: Memory)
     }
   }
 
+  // The array with the fewest banks to start in makes the anchor that rules out the most.
+  var strides: Strides = [1; max_arrays], anchor: Position? = none, widest = 0
+  for at, outline in outlines {
+    strides[at] = outline.choices.alignment.gcd(memory.banks)
+    if not (reads_existing or is_alone[at]) and strides[at] > widest {
+      (anchor, widest) = (at, strides[at])
+    }
+  }
+
+  if anchor is not none {
+    for edit stride in strides { stride = stride.gcd(widest) }
+  }
+
   options = List.filled_by(outlines.size, position => {
-    list_options(outlines[position], position, is_alone[position], walks, memory)
+    list_options(outlines[position], position, is_alone[position], strides, walks, memory)
   })
 
   pieces = options.flat_map(list => list.map(option => option.piece))
@@ -164,7 +180,8 @@ fn Search.new(outlines: [Outline], walks: [Walk], holes: [Hole], memory: Memory)
     options,
     words_read,
     is_alone,
-    anchor: if reads_existing { none } else { is_alone.find(false) },
+    anchor,
+    strides,
   }
 }
 
@@ -172,6 +189,7 @@ fn list_options(
   outline: Outline,
   position: Position,
   is_alone: Bool,
+  strides: Strides,
   walks: [Walk],
   memory: Memory,
 ) -> List<Option> {
@@ -186,7 +204,7 @@ fn list_options(
     pitch = (outline.row_words + padding) % memory.banks
     pitches[position] = pitch
     slots = Slots(walks, pitches, anchor: none, memory)
-    fills = slots.most_filled(0, slots.idle)
+    fills = slots.most_filled(0, slots.idle, strides)
 
     // More padding is of no use to an array that's alone, unless it spreads its own reads better.
     if is_alone and options.last() is some(smaller) and smaller.fills >= fills { continue }
@@ -280,10 +298,10 @@ fn Search.choose_bank(
   decreases max_arrays - position
 
   outlook = slots.outlook(position, idle)
-  later = slots.most_filled(position + 1, outlook.passed_on)
+  later = slots.most_filled(position + 1, outlook.passed_on, @strides)
   var pieces = copy earlier
   has_choice = not @is_alone[position] and @anchor != position
-  for bank in 0..if has_choice { @memory.banks } else { 1 } {
+  for bank in 0..if has_choice { @memory.banks } else { 1 } by @strides[position] {
     now_busy = totals.sum(busy, outlook.filled[bank])
     if not @is_alone[position] { pieces[position].bank = bank }
     stalls = max(trial.fewest, @stalls_with(trial, totals.sum(now_busy, later)))

@@ -233,9 +233,12 @@ pub fn Slots.left_idle(
   left
 }
 
+// For each array, what the number of its start bank has to be a multiple of.
+pub type Strides = [BankCount; max_arrays]
+
 // The arrays from this position on can't fill more than this between them, since each fills the
 // most when no other is in its way.
-pub fn Slots.most_filled(self, first: Size, idle: [Int]) -> Int {
+pub fn Slots.most_filled(self, first: Size, idle: [Int], strides: Strides) -> Int {
   proved require @are_rows(first, idle)
 
   if idle.is_empty() { return 0 }
@@ -243,7 +246,9 @@ pub fn Slots.most_filled(self, first: Size, idle: [Int]) -> Int {
   var left = copy idle, most = 0
   for position in first..max_arrays {
     Outlook { filled, passed_on } = @outlook(position, left)
-    totals.add(edit most, filled.max() else 0)
+    var fills = 0
+    for bank in 0..@banks by strides[position] { fills = max(fills, filled[bank]) }
+    totals.add(edit most, fills)
     left = passed_on
   }
 

@@ -24,13 +24,17 @@ test "the busy slots are those from stepping, and are within every bound on the 
   var pitches: [Size?; max_arrays] = [none; max_arrays]
   for position, each in own { pitches[position] = each.pitch_words() }
 
+  // These leave each array as few banks as they can, while keeping the one that it starts in.
+  var strides: Strides = [1; max_arrays]
+  for position, each in own { strides[position] = each.start_word.gcd(memory.banks) }
+
   slots = Slots(check(sweeps, shapes, _ => true), pitches, anchor, memory)
   var busy = slots.busy, idle = copy slots.idle
   for position, each in own {
     bank = each.start_word % memory.banks
     outlook = slots.outlook(position, idle)
     busy += outlook.filled[bank]
-    expect busy + slots.most_filled(position + 1, outlook.passed_on) >= expected
+    expect busy + slots.most_filled(position + 1, outlook.passed_on, strides) >= expected
     idle = slots.left_idle(position, idle, outlook, bank)
   }
 
