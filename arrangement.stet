@@ -5,8 +5,9 @@
 // only if that beats the best so far.
 
 import ./alignment { Choices, Padding }
+import ./busy_banks
 import ./holes { Hole, any_holds, are_in_order }
-import ./layout { Count, Memory }
+import ./layout { BankCount, Count, Memory }
 import ./packing { Piece, Starts }
 import ./slots { Slots, Strides }
 import ./totals
@@ -232,17 +233,32 @@ fn Search.first_trial(self, pieces: [Piece], paddings: Paddings) -> Trial {
   var later_fills = 0, fewest = 0
   for list in @options { totals.add(edit later_fills, most_fills(list)) }
 
-  // The words that a walk reads beyond one for each slot are bound to stall.
+  var strides: List<BankCount> = [1]
+  for stride in @strides { strides.push_unique(stride) }
   for walk in @walks {
-    if walk.total_steps().checked_mul(@memory.banks) is some(slots) {
-      beyond = totals.difference(words.count(walk, @memory.word_bytes), slots)
-      totals.add(edit fewest, max(beyond, 0))
-    }
+    totals.add(edit fewest, strides.map(stride => @bound_to_stall(walk, stride)).max() else 0)
   }
 
   pitches: [Size?; max_arrays] = [none; max_arrays]
   existing = Slots(@walks, pitches, anchor: none, @memory)
   Trial { paddings, pitches, pieces, fills: existing.busy, later_fills, fewest }
+}
+
+// The words that a walk reads beyond one for each slot that they can reach. This counts the arrays
+// whose rows are a multiple of `stride` apart. However those are placed, each word's bank is the
+// same modulo the stride.
+fn Search.bound_to_stall(self, walk: Walk, stride: BankCount) -> Int {
+  confined = walk.only(
+    track => (track.array?.pitch_words else @strides[track.position]) % stride == 0
+  ) else return 0
+  reached = if stride == 1 {
+    walk.total_steps()
+  } else {
+    busy_banks.count([confined], 0, Memory { ..@memory, banks: stride }).starting_in(0)
+  }
+
+  slots = reached.checked_mul(@memory.banks / stride) else return 0
+  max(totals.difference(words.count(confined, @memory.word_bytes), slots), 0)
 }
 
 fn most_fills(options: [Option]) -> Int { options.first()?.fills else 0 }

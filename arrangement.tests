@@ -1,6 +1,6 @@
 import random { Rng }
 import ./array { Array }
-import ./layout { BankCount, Layout, Shape }
+import ./layout { Layout, Shape }
 import ./model
 import ./samples
 import ./sweep { Read, Sweep }

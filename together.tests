@@ -115,7 +115,7 @@ test "the lowest starts break a tie, and then the least padding for the first ar
 
 const plane_memory = Memory { words: 600_000, banks: 32, word_bytes: 16 }
 
-// The limit on a test's steps checks that these two are quick.
+// The limit on a test's steps checks that these three are quick.
 test "three planes are staggered by a word" {
   var pad = Scratchpad(plane_memory)
   sweep = Sweep { reads: List.filled_by(3, at => rows_of(at)), steps: 1920, passes: 1080 }
@@ -130,6 +130,15 @@ test "nine rows of four planes keep every bank busy" {
   found = pad.allocate_together(List.filled(4, plane), [sweep])
   expect starts(found) == [0, 130_679, 261_359, 392_056] and paddings(found) == [1, 1, 1, 1]
   expect found.stalls == 8_232_960
+}
+
+test "nine rows of four aligned planes keep busy every bank that they can reach" {
+  var pad = Scratchpad(plane_memory)
+  sweep = Sweep { reads: List.filled_by(4, at => rows_of(at, 9)), steps: 1920, passes: 1072 }
+  alignment = each(2, 4)
+  plane = NewArray { ..new_array(1080, 1920, 1, allowance: 1 << 56), alignment }
+  found = pad.allocate_together(List.filled(4, plane), [sweep])
+  expect found.stalls == (36 - 32 / alignment) * 1920 * 1072
 }
 
 test "arrays that aren't read beside others add little to the search" {

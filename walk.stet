@@ -31,6 +31,12 @@ pub fn Walk.with_layouts(self, layouts: [Layout]) -> Walk {
   Walk { ..self, tracks }
 }
 
+// The same walk with just some of its tracks, or none if that leaves it with none.
+pub fn Walk.only(self, is_kept: pure fn(Track) -> Bool) -> Walk? {
+  tracks = @tracks.filter(is_kept)
+  if tracks.is_empty() { none } else { Walk { ..self, tracks } }
+}
+
 // How many arrays one request may ask for.
 pub const max_arrays = 4
 

@@ -1,7 +1,7 @@
 // Times requests for four planes of 1080 rows, in 32 banks of 16-byte words with an allowance of 3.
 // It prints each stage's milliseconds, name and stalls. With an argument, it goes on to the slow
 // ones.
-import ../../scratchpad { Memory, NewArray, Read, Scratchpad, Shape, Sweep }
+import ../../scratchpad { Alignment, Memory, NewArray, Read, Scratchpad, Shape, Sweep }
 
 const memory = Memory { words: 4_000_000, banks: 32, word_bytes: 16 }
 const plane = Shape { rows: 1080, columns: 1920, element_bytes: 1 }
@@ -15,8 +15,12 @@ fn time_stage(
   shapes: [Shape],
   sweeps: [Sweep],
   allowance: Size = 3,
+  alignments: [Alignment] = [1, 1, 1, 1],
 ) {
-  wanted = shapes.map(shape => NewArray { shape, max_padding_words: allowance })
+  wanted = List.filled_by(4, at => {
+    NewArray { shape: shapes[at], max_padding_words: allowance, alignment: alignments[at] }
+  })
+
   var pad = copy before
   start = Clock.monotonic()
   found = pad.allocate_together(wanted, sweeps)
@@ -80,6 +84,13 @@ fn time_usual_stages() {
       square(of_each(Read.down_columns(0, count))),
     ])
     time_stage("{count} rows, with any padding", empty, alike, [sweep], allowance: 31)
+
+    for step in [2, 3, 4, 32] {
+      aligned = List.filled(4, Alignment(step))
+      time_stage("{count} rows, aligned to {step}", empty, alike, [copy sweep], 31, aligned)
+    }
+
+    time_stage("{count} rows, aligned to 1, 2, 4 and 8", empty, alike, [sweep], 15, [1, 2, 4, 8])
   }
 }
 
@@ -101,6 +112,19 @@ fn time_slow_stages() {
     Scratchpad(Memory { ..memory, banks: 64 }),
     unlike_depths,
     [three_rows],
+  )
+
+  nine_rows = across(of_each(rows(9)))
+  time_stage("9 rows, aligned to 1, 2, 4 and 8, with any padding", empty, alike, [nine_rows], 31, [
+    1, 2, 4, 8,
+  ])
+  time_stage(
+    "9 rows, aligned to 5, 7, 9 and 33, with any padding",
+    empty,
+    alike,
+    [nine_rows],
+    1 << 56,
+    [5, 7, 9, 33],
   )
 
   three_columns = of_each(Read.down_columns(0, 3))
