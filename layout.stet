@@ -26,6 +26,7 @@ pub spec fn Shape.unpadded_words(self, memory: Memory) -> Int { @rows * @words_p
 pub fn row_words(shape: Shape, memory: Memory) -> Count? {
   claim (result is none) == (shape.unpadded_words(memory) > memory.words)
   claim if result is some(words) { words == shape.words_per_row(memory) }
+  claim if result is some(words) { shape.rows * words * memory.word_bytes <= 1 << 56 }
 
   row_bytes = try shape.columns.checked_mul(shape.element_bytes)
   words = row_bytes.ceil_div(memory.word_bytes)

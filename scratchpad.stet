@@ -123,8 +123,10 @@ pub fn Scratchpad.allocate(
 
   // That the forecast is exact is only tested. All else about the stalls follows from that.
   claim if succeeds
-      and (old self).prepare(shape, sweeps, max_padding_words, alignment) returns prepared {
-    if is_exact(prepared.1, shape, sweeps) {
+      and (old self).forecast(
+        shape, result.layout.row_words, sweeps, max_padding_words,
+      ) returns forecast {
+    if is_exact(forecast, shape, sweeps) {
       result.stalls == stepping.stalls(sweeps, site_of(result.layout), @memory)
         and every rival: Layout {
           if (old self).could_place(rival, shape, max_padding_words, alignment) {
@@ -150,10 +152,12 @@ pub fn Scratchpad.allocate(
     holes.in_one_hole(@vacant, rival.start_word, rival.end())
   }
 
-  (choices, forecast) = @prepare(shape, sweeps, max_padding_words, alignment)
-  prove shape.rows * forecast.row_words * @memory.word_bytes
+  row_words = layouts.row_words(shape, @memory) else fail :no_room
+  prove shape.columns * shape.element_bytes
+    <= row_words * @memory.word_bytes
     <= @memory.words * @memory.word_bytes
     <= 1 << 56
+  prove shape.rows * row_words * @memory.word_bytes <= @memory.words * @memory.word_bytes <= 1 << 56
   prove every hole in @vacant.list {
     hole.end * @memory.word_bytes <= @memory.words * @memory.word_bytes
   }
@@ -162,10 +166,13 @@ pub fn Scratchpad.allocate(
     shape,
     word_bytes: @memory.word_bytes,
     start_word: 0,
-    row_words: forecast.row_words,
+    row_words,
     padding_words: 0,
   }
 
+  choices =
+    Choices.of(shape, row_words, max_padding_words, alignment, @memory) else fail :cannot_align
+  forecast = @forecast(shape, row_words, sweeps, max_padding_words)
   best = search.best_placement(unpadded, choices, forecast, @vacant) else fail :no_room
   prove if is_exact(forecast, shape, sweeps) {
     best.stalls == stepping.stalls(sweeps, site_of(best.layout), @memory)
@@ -338,32 +345,22 @@ inline fn Scratchpad.place(edit self, layout: Layout, hole_index: Size, stalls: 
 
 fn out_of_ids() -> never { panic("2^63 arrays have been allocated") }
 
-// Checks a request, and returns the choices that are worth trying, and their stalls.
-inline fn Scratchpad.prepare(
+// Checks a request's sweeps, and counts their stalls for the paddings that are worth trying.
+inline fn Scratchpad.forecast(
   self,
   shape: Shape,
+  row_words: Count,
   sweeps: [Sweep],
   max_padding_words: Size,
-  alignment: Alignment,
-) -> (Choices, Forecast) fails Refusal {
-  claim if succeeds { walk.is_valid(sweeps, [shape], other => @has(other)) }
-  claim if fails :no_room { shape.unpadded_words(@memory) > @memory.words }
+) -> Forecast fails Refusal {
+  proved require shape.has_addresses()
+  claim succeeds == walk.is_valid(sweeps, [shape], other => @has(other))
   claim if fails Refusal(reason) {
-    reason is :no_room | :cannot_align
-      or walk.is_reason(reason, sweeps, [shape], other => @has(other))
+    walk.is_reason(reason, sweeps, [shape], other => @has(other))
   }
 
-  row_words = layouts.row_words(shape, @memory) else fail :no_room
-  prove shape.columns * shape.element_bytes
-    <= row_words * @memory.word_bytes
-    <= @memory.words * @memory.word_bytes
-    <= 1 << 56
-  choices =
-    Choices.of(shape, row_words, max_padding_words, alignment, @memory) else fail :cannot_align
-
   walks = walk.check(sweeps, [shape], other => @has(other))
-  paddings = search.useful_paddings(shape, max_padding_words, @memory)
-  (choices, Forecast(walks, row_words, paddings, @memory))
+  Forecast(walks, row_words, search.useful_paddings(shape, max_padding_words, @memory), @memory)
 }
 
 // Whether a layout is one for this request, and all of its words are free.

@@ -175,10 +175,11 @@ fn short_request(seed: u64) -> Request {
     samples.sweep(edit rng, shape, [other], 2),
     samples.straight_pair(edit rng, shape, [other], 3, 2),
   ]
+  row_words = (shape.columns * shape.element_bytes).ceil_div(pad.memory.word_bytes)
   Request {
     shape,
     sweeps,
-    forecast: pad.prepare(shape, sweeps, 32 / pad.memory.banks + rng.below(2), 1).1,
+    forecast: pad.forecast(shape, row_words, sweeps, 32 / pad.memory.banks + rng.below(2)),
   }
 }
 

@@ -24,6 +24,21 @@ pub fn best_placement(
 ) -> Placement? {
   require unpadded.padding_words == 0
   proved require are_addressed(unpadded, vacant), are_for(choices, unpadded, forecast)
+
+  // Most arrays have no alignment, and get a copy of the search that's compiled knowing so.
+  plain = Choices { alignment: 1, least_padding: 0, most_padding: forecast.paddings - 1 }
+  if choices == plain { return best_of(unpadded, plain, forecast, vacant) }
+  best_of(unpadded, choices, forecast, vacant)
+}
+
+inline fn best_of(
+  unpadded: Layout,
+  choices: Choices,
+  forecast: Forecast,
+  vacant: Holes,
+) -> Placement? {
+  require unpadded.padding_words == 0
+  proved require are_addressed(unpadded, vacant), are_for(choices, unpadded, forecast)
   spec least = choices.least_padding
   claim (result is none) == not has_room(unpadded, least, choices.alignment, vacant)
   claim if result is some(found) { found.is_allowed(unpadded, choices, forecast, vacant) }
@@ -117,7 +132,7 @@ inline fn reduced(padding: Padding, forecast: Forecast) -> Bank {
   proved require is_covered(padding, forecast)
   claim result == padding % forecast.memory.banks and result < forecast.paddings
 
-  if padding < forecast.memory.banks { padding } else { padding % forecast.memory.banks }
+  if padding < forecast.paddings { padding } else { padding % forecast.memory.banks }
 }
 
 // Returns the lowest of the starts with the fewest stalls, or none if no hole is large enough.
@@ -198,9 +213,11 @@ inline fn best_start(
   Placement { layout: placed, hole_index: best_hole, stalls }
 }
 
-// Whether the bytes of the holes all have addresses.
+// Whether the bytes of the array and of the holes all have addresses.
 pub spec fn are_addressed(unpadded: Layout, vacant: Holes) -> Bool {
-  every hole in vacant.list { hole.end * unpadded.word_bytes <= 1 << 56 }
+  unpadded.start_word == 0
+    and unpadded.shape.rows * unpadded.row_words * unpadded.word_bytes <= 1 << 56
+    and every hole in vacant.list { hole.end * unpadded.word_bytes <= 1 << 56 }
 }
 
 // Whether a forecast has the paddings up to this one, but for whole rotations.
