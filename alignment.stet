@@ -1,7 +1,9 @@
 // The starts and paddings with which each of an array's rows begins at a multiple of its alignment.
 
+part proofs/alignment
+
 import ./bank_set { Bank, BankSet, of_first_words, rotated }
-import ./layout { BankCount, Count, Memory, Shape, max_banks }
+import ./layout { BankCount, Count, Layout, Memory, Shape, max_banks }
 
 const max_alignment = 4096
 

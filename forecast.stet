@@ -28,6 +28,7 @@ pub type Forecast {
   uncharted: List<Walk> = [],
   uncharted_words: Int = 0,
 }
+  claim @paddings <= @memory.banks
   claim @added.is_empty() or @added.size == @paddings * @memory.banks
   claim every padding in 0..@paddings {
     every bank in 0..@memory.banks {

@@ -73,6 +73,12 @@ pub fn best_layouts(
     forecast = Forecast(walks, only.row_words, paddings, memory)
     unpadded = layout_of(wanted[0], only, 0, 0, memory)
     best = try search.best_placement(unpadded, only.choices, forecast, vacant)
+    proof alignment.choices_are_aligned(
+      only.choices,
+      best.layout,
+      wanted[0].max_padding_words,
+      memory,
+    )
     return [best.layout]
   }
 
@@ -88,7 +94,9 @@ pub fn best_layouts(
         and each.end() == best.starts[done] + outlines[done].words(best.paddings[done])
     }
 
-    layouts.push(layout_of(new, outlines[at], best.starts[at], best.paddings[at], memory))
+    placed = layout_of(new, outlines[at], best.starts[at], best.paddings[at], memory)
+    proof alignment.choices_are_aligned(outlines[at].choices, placed, new.max_padding_words, memory)
+    layouts.push(placed)
   }
 
   layouts
@@ -115,6 +123,8 @@ proof fn fits_with_least_padding(
   prove every at in 0..layouts.size {
     layouts[at].start_word + outlines[at].words(outlines[at].choices.least_padding)
       <= layouts[at].end()
+  } by {
+    alignment.aligned_has_least(layouts[at], wanted[at].alignment, memory)
   }
 
   prove every at in 0..layouts.size {

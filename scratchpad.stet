@@ -146,10 +146,20 @@ pub fn Scratchpad.allocate(
   prove every hole in @vacant.list { @vacant.is_free(hole.end - 1) and hole.end <= @memory.words }
   prove every rival: Layout {
     if @could_place(rival, shape, max_padding_words, alignment) {
-      any hole in @vacant.list { hole.start <= rival.start_word and rival.end() <= hole.end }
+      least <= max_padding_words
+        and has_room
+        and any hole in @vacant.list { hole.start <= rival.start_word and rival.end() <= hole.end }
     }
   } by {
     holes.in_one_hole(@vacant, rival.start_word, rival.end())
+    aligned.aligned_has_least(rival, alignment, @memory)
+    prove every hole in @vacant.list {
+      if hole.start <= rival.start_word {
+        hole.start + gap(hole.start, alignment) <= rival.start_word
+      }
+    } by {
+      aligned.gap_is_least(hole.start, rival.start_word, alignment)
+    }
   }
 
   row_words = layouts.row_words(shape, @memory) else fail :no_room
@@ -174,6 +184,10 @@ pub fn Scratchpad.allocate(
     Choices.of(shape, row_words, max_padding_words, alignment, @memory) else fail :cannot_align
   forecast = @forecast(shape, row_words, sweeps, max_padding_words)
   best = search.best_placement(unpadded, choices, forecast, @vacant) else fail :no_room
+  proof aligned.choices_are_aligned(choices, best.layout, max_padding_words, @memory)
+  prove best.layout.is_for(shape, @memory, max_padding_words)
+  prove best.layout.padding_words % @memory.banks < forecast.paddings
+    and best.stalls == forecast.stalls_of(best.layout)
   prove if is_exact(forecast, shape, sweeps) {
     best.stalls == stepping.stalls(sweeps, site_of(best.layout), @memory)
   } by {
@@ -190,12 +204,23 @@ pub fn Scratchpad.allocate(
       )
     }
   } by {
-    spec padding = least + (rival.padding_words - least) % aligned.cycle(alignment, @memory.banks)
+    aligned.aligned_has_least(rival, alignment, @memory)
+    aligned.one_cycle_is_enough(rival.padding_words, least, alignment, @memory.banks)
+    spec padding = aligned.wound_back(rival.padding_words, least, alignment, @memory.banks)
     prove padding <= rival.padding_words and choices.has_padding(padding)
     exact_everywhere(forecast, shape, sweeps, rival)
     prove search.words_with(unpadded, padding) <= rival.end() - rival.start_word
     prove search.is_unbeaten(best, padding, unpadded, choices, forecast, @vacant)
     prove best.is_no_worse(forecast.stalls_of(rival), padding, rival.start_word)
+  }
+
+  // Less padding is the same thing as fewer bytes.
+  prove every rival: Layout {
+    spec more_words = rival.end() - rival.start_word - (best.layout.end() - best.layout.start_word)
+    if rival.is_for(shape, @memory, max_padding_words) {
+      (more_words > 0) == (rival.padding_words > best.layout.padding_words)
+        and (more_words == 0) == (rival.padding_words == best.layout.padding_words)
+    }
   }
 
   @place(best.layout, best.hole_index, best.stalls)
@@ -355,6 +380,12 @@ inline fn Scratchpad.forecast(
 ) -> Forecast fails Refusal {
   proved require shape.has_addresses()
   claim succeeds == walk.is_valid(sweeps, [shape], other => @has(other))
+  claim if succeeds {
+    result.memory == @memory
+      and result.row_words == row_words
+      and result.paddings == search.useful_paddings(shape, max_padding_words, @memory)
+  }
+
   claim if fails Refusal(reason) {
     walk.is_reason(reason, sweeps, [shape], other => @has(other))
   }

@@ -24,6 +24,12 @@ pub fn best_placement(
 ) -> Placement? {
   require unpadded.padding_words == 0
   proved require are_addressed(unpadded, vacant), are_for(choices, unpadded, forecast)
+  spec least = choices.least_padding
+  claim (result is none) == not has_room(unpadded, least, choices.alignment, vacant)
+  claim if result is some(found) { found.is_allowed(unpadded, choices, forecast, vacant) }
+  claim every padding in least..choices.most_padding + 1 {
+    is_unbeaten(result, padding, unpadded, choices, forecast, vacant)
+  }
 
   // Most arrays have no alignment, and get a copy of the search that's compiled knowing so.
   plain = Choices { alignment: 1, least_padding: 0, most_padding: forecast.paddings - 1 }
@@ -57,6 +63,15 @@ inline fn best_of(
     invariant if best is some(kept) { kept.is_allowed(unpadded, choices, forecast, vacant) }
     invariant if best is some(kept) {
       kept.layout.padding_words == favorite or kept.layout.padding_words < padding
+    }
+
+    invariant if best is none {
+      not has_room(
+        unpadded,
+        if padding == least { favorite } else { least },
+        choices.alignment,
+        vacant,
+      )
     }
 
     invariant is_unbeaten(best, favorite, unpadded, choices, forecast, vacant)
@@ -173,6 +188,13 @@ inline fn best_start(
       }
     }
 
+    // The starts that are still to be tried are no lower than the best.
+    invariant every index in hole_index..vacant.list.size {
+      every start in vacant.list[index].start..vacant.list[index].end {
+        start % step != 0 or best_word <= start
+      }
+    }
+
     if stalls == by_start.at_least { break }
 
     // A start that's a whole cycle further into the hole is in a bank that's been tried.
@@ -206,6 +228,11 @@ inline fn best_start(
 
     prove every start in hole.start..hole.end - size + 1 {
       start % step != 0 or stalls + Int(start < best_word) <= by_start.stalls(start % banks)
+    } by {
+      if start % step == 0 {
+        alignment.gap_is_least(hole.start, start, step)
+        alignment.one_cycle_is_enough(start, first, step, banks)
+      }
     }
   }
 
@@ -279,8 +306,9 @@ pub spec fn Placement.is_allowed(
 ) -> Bool {
   require is_covered(choices.most_padding, forecast)
 
-  @layout
-      == Layout { ..unpadded, start_word: @layout.start_word, padding_words: @layout.padding_words }
+  @layout.shape == unpadded.shape
+    and @layout.word_bytes == unpadded.word_bytes
+    and @layout.row_words == unpadded.row_words
     and choices.has_padding(@layout.padding_words)
     and @layout.start_word % choices.alignment == 0
     and @stalls == forecast.stalls_of(@layout)
