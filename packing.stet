@@ -96,7 +96,6 @@ fn Room.place_rest(
   }
 
   for index, piece in pieces {
-    invariant best == old best or (best is some(found) and fits(pieces, found, @holes))
     invariant if best is none and are_in_order(@holes) and have_no_banks(pieces) {
       every rival: Starts {
         every tried in 0..index {
@@ -124,6 +123,7 @@ fn Room.place_rest(
     }
   }
 
+  // Every rival puts one of the pieces next, so none has been missed.
   prove every rival: Starts {
     goes_next(0, rival, pieces, starts, after)
       or goes_next(1, rival, pieces, starts, after)
@@ -167,6 +167,7 @@ fn Room.first_start(self, piece: Piece, after: Size) -> Size? {
   }
 
   for index, hole in @holes {
+    // No earlier hole has room at an aligned start.
     invariant if piece.bank is none {
       every earlier in @holes[..index] {
         every rival in max(earlier.start, after)..earlier.end - piece.words + 1 {

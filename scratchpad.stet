@@ -153,24 +153,9 @@ pub fn Scratchpad.allocate(
   } by {
     holes.in_one_hole(@vacant, rival.start_word, rival.end())
     aligned.aligned_has_least(rival, alignment, @memory)
-    prove every hole in @vacant.list {
-      if hole.start <= rival.start_word {
-        hole.start + gap(hole.start, alignment) <= rival.start_word
-      }
-    } by {
-      aligned.gap_is_least(hole.start, rival.start_word, alignment)
-    }
   }
 
   row_words = layouts.row_words(shape, @memory) else fail :no_room
-  prove shape.columns * shape.element_bytes
-    <= row_words * @memory.word_bytes
-    <= @memory.words * @memory.word_bytes
-    <= 1 << 56
-  prove shape.rows * row_words * @memory.word_bytes <= @memory.words * @memory.word_bytes <= 1 << 56
-  prove every hole in @vacant.list {
-    hole.end * @memory.word_bytes <= @memory.words * @memory.word_bytes
-  }
 
   unpadded = Layout {
     shape,

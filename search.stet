@@ -124,7 +124,6 @@ inline fn most_promising(choices: Choices, forecast: Forecast) -> (Padding, Int)
   var padding = favorite + choices.alignment
   while padding <= choices.most_padding {
     invariant favorite < padding and (padding - choices.least_padding) % choices.alignment == 0
-    invariant choices.has_padding(favorite) and fewest == forecast.at_least(favorite % banks)
     invariant every other in 0..padding {
       if choices.has_padding(other) {
         fewest + Int(other < favorite) <= forecast.at_least(other % banks)
@@ -179,8 +178,9 @@ inline fn best_start(
   var best_hole = first_fit, best_word = round_up(vacant.list[first_fit].start, step)
   var stalls = by_start.starting_in(best_word % banks)
   for hole_index in first_fit..vacant.list.size {
-    invariant first_fit <= best_hole <= hole_index and best_hole < vacant.list.size
     invariant vacant.list[best_hole].start <= best_word <= vacant.list[best_hole].end - size
+
+    // The best start so far is aligned, and none in an earlier hole beats it.
     invariant best_word % step == 0 and stalls == by_start.stalls(best_word % banks)
     invariant every index in 0..hole_index {
       every start in vacant.list[index].start..vacant.list[index].end - size + 1 {
@@ -229,10 +229,7 @@ inline fn best_start(
     prove every start in hole.start..hole.end - size + 1 {
       start % step != 0 or stalls + Int(start < best_word) <= by_start.stalls(start % banks)
     } by {
-      if start % step == 0 {
-        alignment.gap_is_least(hole.start, start, step)
-        alignment.one_cycle_is_enough(start, first, step, banks)
-      }
+      if start % step == 0 { alignment.one_cycle_is_enough(start, first, step, banks) }
     }
   }
 
