@@ -16,6 +16,7 @@ import ./words
 
 // A new array, and the starts and paddings that it may have.
 pub data Outline { rows: Count, row_words: Count, choices: Choices }
+  where rows * row_words <= 1 << 56
 
 pub spec fn Outline.words(self, padding: Int) -> Int { @rows * @row_words + (@rows - 1) * padding }
 
