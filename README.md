@@ -13,10 +13,10 @@ cycle. Reading the same word twice costs nothing.
 Add the package with `stet add DIR camera/scratchpad`, where DIR is this folder. **With nothing
 cached, that and your first `stet build` take 33 to 53 s on 4 cores,** nearly all of it in
 `stet add`. Later builds take from under a second to about 6 s. Your first `stet release` or
-`stet prove` takes 4 to 6 minutes more, since it proves the claims that your program relies on.
+`stet prove` takes 4 to 7 minutes more, since it proves the claims that your program relies on.
 
 `stet add` doesn't prove the package's claims, so it reports "1 loop that may not terminate", and
-some 90 unproved guards. But `allocate`, `allocate_together` and `free` are proved to end, and the
+some 100 unproved guards. But `allocate`, `allocate_together` and `free` are proved to end, and the
 only ways to panic are those under "What's checked at run time".
 
 ```stet
@@ -70,12 +70,39 @@ All the arrays are placed, or none. They may share a hole, and lie in any order.
 in total wins, then the fewest bytes, then the lowest start for the first array, for the second and
 so on, and then likewise the least padding.
 
+If rows have to begin at round addresses, give an array an **alignment, in words**, from 1 to 4096.
+Each of its rows then begins at a word whose number is a multiple of that:
+
+```stet
+import camera/scratchpad { Memory, NewArray, Scratchpad, Shape }
+
+fn main() {
+  var pad = Scratchpad(Memory { words: 8192, banks: 8, word_bytes: 4 })
+  table = Shape { rows: 3, columns: 5, element_bytes: 4 }
+
+  // A row fills 5 words, so it takes 3 words of padding to begin every 16 bytes.
+  one = pad.allocate(table, max_padding_words: 3, alignment: 4)
+  Console.print("padding {one.layout.padding_words}, {one.layout.bytes()} bytes")  // 3, 84
+
+  // Each array in a list has its own alignment. A single row needs no allowance.
+  line = NewArray { shape: Shape { ..table, rows: 1 }, alignment: 32 }
+  pair = NewArray { shape: table, max_padding_words: 1, alignment: 2 }
+  stage = pad.allocate_together([line, pair])
+  Console.print("starts {stage.arrays.map(array => array.layout.start_word)}")  // [32, 38]
+}
+```
+
+The padding that this takes counts against your allowance, and in the array's bytes. An allowance of
+one less than the alignment is always enough. Words that are skipped before the array stay free. An
+alignment that shares a factor with the number of banks leaves fewer banks for rows to begin in, so
+it can cost stalls.
+
 demo/main.stet is a longer example. Build it with `stet build demo/main.stet -o tmp/demo`.
 
 | Call | What it does |
 |-|-|
 | `Scratchpad(memory, label)` | Starts with every word free. A memory has 1 to 64 banks, and up to 2^56 bytes. The label is any Int, and is 0 by default. `pad.label` reads it back. |
-| `allocate(shape, sweeps, max_padding_words)` | Returns an `Array`, with its `layout` and `stalls`. By default there are no sweeps and no padding. |
+| `allocate(shape, sweeps, max_padding_words, alignment)` | Returns an `Array`, with its `layout` and `stalls`. By default there are no sweeps and no padding, and the alignment is 1. |
 | `allocate_together(wanted, sweeps)` | Places a list of up to four `NewArray`s. Returns an `Allocation`, with the `arrays` and the `sweep_stalls` in your order, and the total `stalls`, which is also each array's. |
 | `free(array)` | Gives the array's words back. |
 | `has(array)`, `holes()` | Say whether an array is still allocated, and which words are free. |
@@ -99,11 +126,12 @@ that makes one fixed move with each step, and another with each pass.
 
 A call fails with a `Refusal`, and reports the first of these that applies:
 1. `too_many_arrays`, if there are more than four.
-2. `no_room`, if an array is larger than the whole memory.
-3. For the first bad read: `unknown_array` if its array isn't allocated or its position isn't in the
+2. `no_room`, if an array is larger than the whole memory, even without padding.
+3. `cannot_align`, if no padding within an array's allowance aligns its rows.
+4. For the first bad read: `unknown_array` if its array isn't allocated or its position isn't in the
    list, `out_of_bounds` if it leaves its array, or `too_many_reads` if it brings the request's
    sweeps to 2^63 bytes or more.
-4. `no_room`, if no arrangement of the arrays fits the holes.
+5. `no_room`, if no aligned arrangement of the arrays fits the holes.
 
 **If you have several scratchpads, give each its own label.** A scratchpad treats an array from
 another label as it does a freed one: `has` says no, and `free` fails with `unknown_array`, as does
@@ -165,12 +193,14 @@ with an allowance of 3, in 32 banks of 16-byte words. Each is the longest for 1 
 |-|-|
 | Rows of each, with an allowance of 3 or 31 | under 1 ms |
 | The same, and then columns of each in a second sweep | under 1 ms |
+| Rows of each, all aligned to 2, 3, 4 or 32, with an allowance of 31 | 7 ms |
 | Rows of each, among 20,000 holes | 7 ms |
 | A square window of each | 9 ms |
 | Rows of each, and of an existing plane | 60 ms |
 | Rows of each, in a memory that's too tight for the best paddings | 70 ms |
 | Rows of planes of four different widths | 90 ms |
 | Rows of planes of 1 and 2 bytes per pixel | 0.2 s |
+| Rows of planes aligned to 1, 2, 4 and 8, with an allowance of 15 | 0.2 s |
 | Rows of three, and a column of the fourth | 0.3 s |
 
 It's slow when arrays drift past each other whatever their paddings are, as rows and columns do, or
@@ -192,6 +222,10 @@ Several such sweeps in one request are slower still. Two that each read one plan
 others by rows, beside an existing plane, have taken 2 s. Three, over planes of different widths,
 have taken 10 s.
 
+Unlike alignments with large allowances are slower than like ones. Nine rows of planes aligned to 1,
+2, 4 and 8, or to 5, 7, 9 and 33, take 0.8 s if any padding is allowed. Large odd alignments are slow
+too: with 4095 in 64 banks, they take 1.3 s, or 2.7 s among 20,000 large holes.
+
 ## What's proved
 
 - Every array lies inside the memory, and shares no word with another array or a hole. No two
@@ -203,14 +237,17 @@ have taken 10 s.
 - An array has the shape that was asked for, rows of as few words as will hold them, and no more
   padding than was allowed. `byte_address` puts each element in the banks where its stalls are
   counted.
+- Every row of an array begins at a multiple of its alignment. Below, a placement or an arrangement
+  fits only if that's so.
 - Allocating takes exactly the array's words. Freeing gives exactly those back, joined to the holes
   beside them.
 - A request is accepted just if it has at most four arrays, some arrangement of them fits the holes,
   and its reads are of allocated or listed arrays, stay inside them at every step, and come to under
   2^63 bytes. A refusal's reason is true, and `out_of_bounds` names a read that does leave its
-  array.
+  array. A request of up to four fails with `cannot_align` just if no array is larger than the
+  memory, and one has no allowed padding that aligns it.
 - `allocate_together` places all of its arrays or none, and returns them in the list's order. It
-  reports the four kinds of fault in the order above. It gives a count for each sweep, and the total
+  reports the five kinds of fault in the order above. It gives a count for each sweep, and the total
   and each array's stalls are their sum.
 - **If the stalls are counted exactly, `allocate`'s placement is the best.** The package counts them
   for each bank to start in, and each allowed padding short of a whole rotation. If those counts are
@@ -232,22 +269,24 @@ the counting code they show only that it's safe, and not what it counts.
   stepping.stet, which is what the proofs mean by stalls.
 - Sweeps that are too long to step through are checked by counting them both ways, at up to 2^30
   steps, and on a few cases that were worked out by hand, up to 2^63 - 1 bytes.
-- That the whole of `allocate` agrees with trying every start and padding, in up to 64 banks.
+- That the whole of `allocate` agrees with trying every start and padding, in up to 64 banks, with
+  alignments of up to 64. Larger ones are checked on a few cases that were worked out by hand.
 - **That `allocate_together`'s arrangement is the best, and that each sweep's stalls are exact.**
   It's compared with trying every arrangement and stepping through it, for small arrays: two in up
-  to 16 banks, three in up to 6, and four in up to 4. Its counts are compared with stepping in up to
-  64.
+  to 16 banks, three in up to 6, and four in up to 4, with alignments of up to 6. Its counts are
+  compared with stepping in up to 64.
 - That the stages in the first table for several arrays take under two seconds.
 - That long sweeps are answered quickly, apart from the slow cases above, and get the same array
   with their steps and passes swapped.
 - That the label has no effect on a layout or its stalls.
-- Which read is reported when several are bad, and the order of `allocate`'s faults.
+- Which read is reported when several are bad, and the order of `allocate`'s other faults.
 
 ## What's checked at run time
 
 Apart from running out of memory or stack, these are the only ways to panic:
-- Making a value outside its type's range, such as 65 banks, 0 rows, or a `Layout` of your own whose
-  addresses don't fit an Int, or asking for the address of an element outside the array.
+- Making a value outside its type's range, such as 65 banks, 0 rows, an alignment of 4097, or a
+  `Layout` of your own whose addresses don't fit an Int, or asking for the address of an element
+  outside the array.
 - A total of words, banks or stalls that doesn't fit an Int, or negative stalls from the slower way
   of counting. Only a miscount should cause that, but that isn't proved.
 - Allocating 2^63 arrays from one scratchpad.

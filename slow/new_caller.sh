@@ -1,6 +1,6 @@
 #!/bin/sh
 # Does what a newcomer would, with nothing cached: adds the package to a new project, grants it no
-# permissions, and builds and releases README.md's first two examples. Run it from the project's top.
+# permissions, and builds and releases README.md's first three examples. Run it from the project's top.
 set -eu
 
 limit_seconds=180  # README.md gives the usual wait. This leaves room for a slower machine.
@@ -45,3 +45,12 @@ stalls [0], then [4032]"
 start=$(date +%s)
 stet release
 echo "A release that places arrays together took $(($(date +%s) - start)) s more."
+
+write_example 3
+stet build
+test "$(tmp/main)" = "padding 3, 84 bytes
+starts [32, 38]"
+
+start=$(date +%s)
+stet release
+echo "A release that aligns arrays took $(($(date +%s) - start)) s more."
