@@ -3,8 +3,8 @@
 ## Open question
 - Do any of your programs `match` on a `Refusal` with no `else`? You asked for a new reason, and for
   existing programs to build as they are, and Stet can't give both to such a program: it needs an
-  arm for `cannot_align`. Likewise a pattern that takes a `NewArray` apart needs `..`. I took it that
-  the new reason belongs in `Refusal` with the others.
+  arm for `cannot_align`. Likewise a pattern that takes a `NewArray` apart needs `..`. I took it
+  that the new reason belongs in `Refusal` with the others.
 
 ## Rules that must always hold
 1. My array lies inside the memory, and shares no word with another.
@@ -20,8 +20,8 @@
    label. Arrays from different labels are never equal.
 8. A scratchpad's label has no effect on its layouts, its stalls or its speed.
 9. Every row of my array begins at a multiple of the alignment that I asked for.
-10. A request with no alignment, or an alignment of 1, gets the layouts and stalls that it did before
-    there were alignments, as quickly.
+10. A request with no alignment, or an alignment of 1, gets the layouts and stalls that it did
+    before there were alignments, as quickly.
 
 ## Other rules
 - Each further word in a bank costs a cycle, and different banks' costs add up: three words in one
@@ -32,7 +32,8 @@
 - An array's bytes run from its first word to its last, and the last row has no padding. Words that
   are skipped to reach a better bank or an aligned start stay free.
 - `cannot_align` depends only on an array's shape, allowance and alignment. If the padding that
-  aligns it is allowed, but makes it larger than the memory, it's an array that doesn't fit the holes.
+  aligns it is allowed, but makes it larger than the memory, it's an array that doesn't fit the
+  holes.
 - There's no limit on work. The slow cases under "Speed" in README.md get their exact answers,
   however long that takes.
 - An array's stalls are those of all the sweeps in its request, including those that don't read it,
@@ -40,7 +41,8 @@
   counted again.
 - A read that has both an existing array and a position reads the existing array.
 - An empty list has no position 0, so each of its reads has to name an existing array.
-- An array of one row gets no padding, so its `pitch_words()` needn't be a multiple of its alignment.
+- An array of one row gets no padding, so its `pitch_words()` needn't be a multiple of its
+  alignment.
 - A sweep with no steps, passes or repeats reads nothing, so it can't be out of bounds, and has 0
   stalls. Its arrays must still be allocated, and its positions must be in the list.
 - Of several faults, the first of these is reported: more than four new arrays, an array that's

@@ -223,8 +223,8 @@ others by rows, beside an existing plane, have taken 2 s. Three, over planes of 
 have taken 10 s.
 
 Unlike alignments with large allowances are slower than like ones. Nine rows of planes aligned to 1,
-2, 4 and 8, or to 5, 7, 9 and 33, take 0.8 s if any padding is allowed. Large odd alignments are slow
-too: with 4095 in 64 banks, they take 1.3 s, or 2.7 s among 20,000 large holes.
+2, 4 and 8, or to 5, 7, 9 and 33, take 0.8 s if any padding is allowed. Large odd alignments are
+slow too: with 4095 in 64 banks, they take 1.3 s, or 2.7 s among 20,000 large holes.
 
 ## What's proved
 
