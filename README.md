@@ -237,29 +237,29 @@ slow too: with 4095 in 64 banks, they take 1.3 s, or 2.7 s among 20,000 large ho
 - An array has the shape that was asked for, rows of as few words as will hold them, and no more
   padding than was allowed. `byte_address` puts each element in the banks where its stalls are
   counted.
-- Every row of an array begins at a multiple of its alignment. Below, a placement or an arrangement
-  fits only if that's so.
+- Every row of an array begins at a multiple of its alignment.
 - Allocating takes exactly the array's words. Freeing gives exactly those back, joined to the holes
   beside them.
-- A request is accepted just if it has at most four arrays, some arrangement of them fits the holes,
-  and its reads are of allocated or listed arrays, stay inside them at every step, and come to under
-  2^63 bytes. A refusal's reason is true, and `out_of_bounds` names a read that does leave its
-  array. A request of up to four fails with `cannot_align` just if no array is larger than the
-  memory, and one has no allowed padding that aligns it.
+- A request is accepted if all of these hold, and refused otherwise:
+  - It has at most four arrays.
+  - They can all fit in the holes, aligned and within their padding allowances.
+  - Each read is of an allocated array or one in the request, and stays inside it at every step.
+  - The reads come to under 2^63 bytes.
+- A refusal's reason is true, and `out_of_bounds` names a read that does leave its array.
+  `cannot_align` is reported whenever no allowed padding aligns one of the arrays, unless there are
+  too many arrays or one is larger than the memory.
 - `allocate_together` places all of its arrays or none, and returns them in the list's order. It
   reports the five kinds of fault in the order above. It gives a count for each sweep, and the total
   and each array's stalls are their sum.
-- **If the stalls are counted exactly, `allocate`'s placement is the best.** The package counts them
-  for each bank to start in, and each allowed padding short of a whole rotation. If those counts are
-  right, then so are the array's `stalls`, and no start or allowed padding that fits has fewer, or
-  as few in fewer bytes, or both at a lower address. That covers the search's shortcuts and its
-  ties.
+- **If the stalls are counted exactly, `allocate`'s placement is the best.** No other aligned start
+  and allowed padding that fits has fewer stalls, or as few in fewer bytes, or ties on both at a
+  lower address. The array's `stalls` are then those that you'd count by stepping through its reads.
 - `allocate`, `allocate_together` and `free` always end, though the proof doesn't say how soon.
-- No index or conversion is out of range and nothing overflows, including the charts' counts of 32,
-  16 and 8 bits. The exceptions are under "What's checked at run time".
+- No index or conversion is out of range and nothing overflows, apart from the cases under "What's
+  checked at run time".
 
-The proofs read all of the package's code, including the charts for each number of banks. But of
-the counting code they show only that it's safe, and not what it counts.
+**No proof says that the stalls are counted exactly,** or that `allocate_together` picks the best
+arrangement, even for a list of one. Both are only tested.
 
 ## What's only tested
 
@@ -275,9 +275,10 @@ the counting code they show only that it's safe, and not what it counts.
   It's compared with trying every arrangement and stepping through it, for small arrays: two in up
   to 16 banks, three in up to 6, and four in up to 4, with alignments of up to 6. Its counts are
   compared with stepping in up to 64.
-- That the stages in the first table for several arrays take under two seconds.
-- That long sweeps are answered quickly, apart from the slow cases above, and get the same array
-  with their steps and passes swapped.
+- That the stages in the first table for several arrays take under two seconds. Similar stages can
+  take minutes, and REVIEWS.md has examples.
+- That `allocate` answers long sweeps quickly, apart from the slow cases above, and gives the same
+  array with their steps and passes swapped.
 - That the label has no effect on a layout or its stalls.
 - Which read is reported when several are bad, and the order of `allocate`'s other faults.
 
