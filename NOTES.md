@@ -1,11 +1,5 @@
 # Notes
 
-## Open question
-- Do any of your programs `match` on a `Refusal` with no `else`? You asked for a new reason, and for
-  existing programs to build as they are, and Stet can't give both to such a program: it needs an
-  arm for `cannot_align`. Likewise a pattern that takes a `NewArray` apart needs `..`. I took it
-  that the new reason belongs in `Refusal` with the others.
-
 ## Rules that must always hold
 1. My array lies inside the memory, and shares no word with another.
 2. My array never moves, whatever is allocated, refused or freed later.
@@ -35,7 +29,7 @@
   aligns it is allowed, but makes it larger than the memory, it's an array that doesn't fit the
   holes.
 - There's no limit on work. The slow cases under "Speed" in README.md get their exact answers,
-  however long that takes.
+  however long that takes, and never a refusal or a second-best answer.
 - An array's stalls are those of all the sweeps in its request, including those that don't read it,
   and clashes among existing arrays, which no placement can avoid. Earlier requests' sweeps aren't
   counted again.
