@@ -1,0 +1,93 @@
+// Checks the answers, times and memory of the hardest requests that have to be quick. Each argument
+// is the number of a case, or `reorder` to try the cases after it in every order of their lists.
+// It stops at the first that's wrong, too slow or too large.
+
+import unix { Process }
+import ../../scratchpad { Allocation, Memory, NewArray, Shape }
+import ./request { Request }
+
+const max_megabytes = 100
+
+type Miss = wrong_answer | too_slow | too_large
+
+data Case {
+  request: Request,
+  starts: List<Size>,
+  paddings: List<Size>,
+  stalls: Int,
+  limit: Duration = 10s,
+}
+
+fn plane(rows: Int, columns: Int, element_bytes: Int, allowance: Size) -> NewArray {
+  NewArray { shape: Shape { rows, columns, element_bytes }, max_padding_words: allowance }
+}
+
+fn case_of(number: Int) -> Case {
+  wide = Memory { words: 4_000_000, banks: 64, word_bytes: 64 }
+  match number {
+    1 => Case {
+      request: request.rows_and_columns(wide, plane(3000, 4000, 1, allowance: 0), count: 1),
+      starts: [0, 189_005, 564_008, 1_128_055],
+      paddings: [0, 0, 0, 0],
+      stalls: 3_855_739,
+    }
+    2 => Case {
+      request: request.rows_and_columns(wide, plane(3000, 4000, 1, allowance: 0), count: 3),
+      starts: [0, 189_012, 564_016, 1_128_067],
+      paddings: [0, 0, 0, 0],
+      stalls: 15_071_136,
+      limit: 60s,
+    }
+    else => panic("there's no such case")
+  }
+}
+
+// Answers a request, and prints how long that took, and the program's peak memory so far. The time
+// is the processor's, so that other jobs don't add to it.
+fn measure(name: Str, asked: Request, limit: Duration) -> Allocation {
+  (before, _) = usage()
+  found = asked.answer()
+  (after, megabytes) = usage()
+  Console.print("{(after - before).ms()} ms, {megabytes} MB: {name}, {found.stalls} stalls")
+  _ = Stdout.flush()
+  if megabytes >= max_megabytes { fail Miss.too_large }
+  if after - before >= limit { fail Miss.too_slow }
+  found
+}
+
+fn usage() -> (Duration, Int) {
+  :ok(user, system, peak) = Process.resource_usage() else panic("the usage can't be read")
+  (Duration.from_ms((user + system) / 1000), peak.ceil_div(1_000_000))
+}
+
+fn check(number: Int) {
+  case = case_of(number)
+  found = measure("case {number}", case.request, case.limit)
+  is_right = found.stalls == case.stalls
+    and found.arrays.map(array => array.layout.start_word) == case.starts
+    and found.arrays.map(array => array.layout.padding_words) == case.paddings
+  if not is_right { fail Miss.wrong_answer }
+}
+
+// The order breaks ties, so it may change the layouts, but never the stalls.
+fn check_every_order(number: Int) {
+  case = case_of(number)
+  for code in 0..4 * 4 * 4 * 4 {
+    order = List.filled_by(4, at => code / 4.pow(3 - at) % 4)
+    if Set.of(order).size < 4 { continue }
+    found = measure("case {number} in the order {order}", case.request.in_order(order), case.limit)
+    if found.stalls != case.stalls { fail Miss.wrong_answer }
+  }
+}
+
+fn main() {
+  var reorders = false
+  for arg in Env.args() {
+    if arg == "reorder" {
+      reorders = true
+    } else {
+      number = arg.to_int() else panic("that's not the number of a case")
+      if reorders { check_every_order(number) } else { check(number) }
+    }
+  }
+}

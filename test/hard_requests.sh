@@ -1,0 +1,9 @@
+#!/bin/sh
+# An optimized build has to give each hard request its exact answer, in its time and in under 100 MB.
+set -eu
+
+scratch=$(mktemp -d)
+trap 'rm -rf "$scratch"' EXIT
+
+stet build bench/hard/main.stet -o "$scratch/hard"
+timeout 200 "$scratch/hard" 1 2
