@@ -7,3 +7,4 @@ trap 'rm -rf "$scratch"' EXIT
 
 stet build bench/hard/main.stet -o "$scratch/hard"
 timeout 200 "$scratch/hard" 1 2
+timeout 200 "$scratch/hard" unrepeating

@@ -1,7 +1,9 @@
 // Checks the answers, times and memory of the hardest requests that have to be quick. Each argument
 // is the number of a case, or `reorder` to try the cases after it in every order of their lists.
-// It stops at the first that's wrong, too slow or too large.
+// `unrepeating` draws requests like cases 1 and 2. It stops at the first that's wrong, too slow or
+// too large.
 
+import random
 import unix { Process }
 import ../../scratchpad { Allocation, Memory, NewArray, Shape }
 import ./request { Request }
@@ -85,6 +87,11 @@ fn main() {
   for arg in Env.args() {
     if arg == "reorder" {
       reorders = true
+    } else if arg == "unrepeating" {
+      var rng = random.new(1)
+      for index in 0..12 {
+        _ = measure("draw {index}", request.drawn_unrepeating(edit rng), 10s)
+      }
     } else {
       number = arg.to_int() else panic("that's not the number of a case")
       if reorders { check_every_order(number) } else { check(number) }

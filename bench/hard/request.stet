@@ -1,5 +1,6 @@
 // A request for four arrays, which can be made with its list in any order.
 
+import random { Rng }
 import ../../scratchpad { Allocation, Memory, NewArray, Read, Scratchpad, Shape, Sweep }
 
 pub data Request { pad: Scratchpad, wanted: List<NewArray>, sweeps: List<Sweep> }
@@ -31,5 +32,26 @@ pub fn rows_and_columns(memory: Memory, plane: NewArray, count: Int) -> Request 
 
   reads = of_each(Read.along_rows(0, count)) + of_each(Read.down_columns(0, count))
   turns = plane.shape.rows - count + 1
+  Request { pad: Scratchpad(memory), wanted, sweeps: [Sweep { reads, steps: turns, passes: turns }] }
+}
+
+fn pick(edit rng: Rng, choices: [Int]) -> Int { choices[rng.below(choices.size)] }
+
+// Planes with no allowance, each read in two ways at once, so that hardly any two steps are alike.
+pub fn drawn_unrepeating(edit rng: Rng) -> Request {
+  banks = pick(edit rng, [32, 48, 63, 64, 64])
+  memory = Memory { words: 1 << 30, banks, word_bytes: pick(edit rng, [16, 32, 64, 128]) }
+  turns = rng.between(600, 1200)
+  wanted = List.filled_by(4, _ => {
+    columns = turns + rng.between(2, 500)
+    NewArray { shape: Shape { rows: turns + 2, columns, element_bytes: rng.between(1, 4) } }
+  })
+
+  var reads = List<Read>()
+  for at in 0..4 {
+    reads.push(Read.along_rows(0, rng.between(1, 3)).in_new(at))
+    reads.push(Read.down_columns(0, rng.between(1, 3)).in_new(at))
+  }
+
   Request { pad: Scratchpad(memory), wanted, sweeps: [Sweep { reads, steps: turns, passes: turns }] }
 }
