@@ -9,6 +9,7 @@ import ./busy_banks
 import ./holes { Hole, any_holds, are_in_order }
 import ./layout { BankCount, Count, Memory }
 import ./packing { Piece, Starts }
+import ./patterns { Rows }
 import ./slots { Slots, Strides }
 import ./totals
 import ./walk { Position, Walk, max_arrays }
@@ -205,7 +206,7 @@ fn list_options(
 
     pitch = (outline.row_words + padding) % memory.banks
     pitches[position] = pitch
-    slots = Slots(walks, pitches, anchor: none, memory)
+    slots = Slots(Rows(walks, pitches, anchor: none, memory))
     fills = slots.most_filled(0, slots.idle, strides)
 
     // More padding is of no use to an array that's alone, unless it spreads its own reads better.
@@ -241,7 +242,7 @@ fn Search.first_trial(self, pieces: [Piece], paddings: Paddings) -> Trial {
   }
 
   pitches: [Size?; max_arrays] = [none; max_arrays]
-  existing = Slots(@walks, pitches, anchor: none, @memory)
+  existing = Slots(Rows(@walks, pitches, anchor: none, @memory))
   Trial { paddings, pitches, pieces, fills: existing.busy, later_fills, fewest }
 }
 
@@ -281,7 +282,7 @@ fn Search.choose_padding(self, edit best: Arrangement, earlier: Trial, position:
     trial.fewest = max(earlier.fewest, @stalls_with(trial, trial.fills))
     if @bound(trial, trial.pieces, trial.fewest, best) is none { continue }
 
-    slots = Slots(@walks, trial.pitches, @anchor, @memory)
+    slots = Slots(Rows(@walks, trial.pitches, @anchor, @memory))
     trial.fewest = max(trial.fewest, @stalls_with(trial, slots.most_busy))
 
     // Until all the arrays have paddings, the best banks only give a bound.

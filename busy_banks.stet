@@ -82,10 +82,14 @@ fn Tally.add_step(edit self, new: BankSet, existing: BankSet, times: Int, banks:
 // of them may have been rotated alike.
 pub data Step { existing: BankSet = 0, new: [BankSet; max_arrays] = [0; max_arrays] }
 
-// Returns the different steps of some walks, and how often each happens. It leaves out the reads of
+// Visits a period of each walk's steps, and says how often each happens. It leaves out the reads of
 // any new array that has no pitch.
-pub fn list_steps(walks: [Walk], pitches: [Size?; max_arrays], memory: Memory) -> Map<Step, Int> {
-  var steps = Map<Step, Int>()
+pub fn for_steps(
+  walks: [Walk],
+  pitches: [Size?; max_arrays],
+  memory: Memory,
+  visit: fn(Step, Int),
+) {
   for each in walks {
     lanes = each.tracks.filter_map(track => {
       pitch = if track.array is none { try pitches[track.position] } else { 0 }
@@ -95,12 +99,9 @@ pub fn list_steps(walks: [Walk], pitches: [Size?; max_arrays], memory: Memory) -
     if lanes.is_empty() { continue }
     (by_step, by_pass) = (lanes.map(lane => lane.by_step), lanes.map(lane => lane.by_pass))
     turns.in_pairs(by_pass, each.passes, by_step, each.steps, memory, (pass, step, times) => {
-      busy = step_at(lanes, pass, step, memory)
-      totals.add(edit steps.get_or_insert(busy, 0), times, each.repeats)
+      visit(step_at(lanes, pass, step, memory), totals.product(times, each.repeats))
     })
   }
-
-  steps
 }
 
 fn step_at(lanes: [Lane], pass: [Offset], step: [Offset], memory: Memory) -> Step {

@@ -1,24 +1,14 @@
 // Counts busy banks for several new arrays, as their start banks are chosen one after another.
 //
-// A slot is one bank in one step. Steps in which the new arrays read the same pattern of banks are
-// merged, and each pattern has a row that counts its idle slots in each bank. Choosing a start bank
-// for the first array fills some of those, and then the patterns that differ only for that array
-// merge too. So each later choice has fewer to look at, and the last usually has just one.
+// It begins with the rows of patterns.stet, which count idle slots. Choosing a start bank for the
+// first array fills some of those, and then the patterns that differ only for that array merge. So
+// each later choice has fewer to look at, and the last usually has just one.
 
 import ./bank_set { Bank, BankSet, distance, is_of, rotated }
-import ./busy_banks { Step }
-import ./layout { BankCount, Memory, max_banks }
+import ./layout { BankCount, max_banks }
+import ./patterns { Pattern, Rows, are_of, find_row, is_numbered, no_reads }
 import ./totals
-import ./walk { Position, Walk, max_arrays }
-
-// The banks that each new array reads in one step, if it starts in bank 0.
-type Pattern = [BankSet; max_arrays]
-
-const no_reads: Pattern = [0; max_arrays]
-
-spec fn are_of(pattern: Pattern, banks: BankCount) -> Bool {
-  every at in 0..max_arrays { is_of(pattern[at], banks) }
-}
+import ./walk { Position, max_arrays }
 
 // The patterns that are left when it's one array's turn.
 type Level { groups: List<Group>, rows: Size, next_rows: Size }
@@ -58,72 +48,19 @@ pub spec fn Slots.are_rows(self, position: Int, idle: [Int]) -> Bool {
   if 0 <= position < max_arrays { idle.size == @levels[position].rows * @banks } else { true }
 }
 
-// Counts the reads of existing arrays, and of the new ones that have a pitch. The `anchor` is a new
-// array that starts in bank 0, and counts as an existing one.
-pub fn Slots.new(
-  walks: [Walk],
-  pitches: [Size?; max_arrays],
-  anchor: Position?,
-  memory: Memory,
-) -> Slots {
-  claim result.banks == memory.banks and result.are_rows(0, result.idle)
+pub fn Slots.new(take rows: Rows) -> Slots {
+  claim result.banks == rows.banks and result.are_rows(0, result.idle)
 
-  banks = memory.banks
-  var rows = Map<Pattern, Size>(), idle = List<Int>(), busy = 0, most_busy = 0
-  for step, times in busy_banks.list_steps(walks, pitches, memory) {
-    invariant is_numbered(rows, banks) and idle.size == rows.size * banks
-
-    var Step { existing, new } = copy step
-    if anchor is some(position) { existing |= replace(edit new[position], 0) }
-
-    taken = existing.count_ones()
-    totals.add(edit busy, taken, times)
-    totals.add(edit most_busy, min(taken + new.sum(set => set.count_ones()), banks), times)
-    if new == no_reads { continue }
-
-    (row, rotation) = find_row(edit rows, new, banks)
-    idle.grow_to(rows.size * banks, 0)
-    left = ~rotated(existing, rotation, banks)
-    for bank in 0..banks {
-      totals.add(edit idle[row * banks + bank], Int((left >> bank) & 1), times)
-    }
-  }
-
-  var patterns = rows.keys(), levels = List<Level>()
+  var left = rows.numbers.keys(), levels = List<Level>()
   for position in 0..max_arrays {
-    invariant patterns.size
-      == if position == 0 { rows.size } else { levels[position - 1].next_rows }
-    invariant position == 0 or levels[0].rows == rows.size
+    invariant left.size
+      == if position == 0 { rows.numbers.size } else { levels[position - 1].next_rows }
+    invariant position == 0 or levels[0].rows == rows.numbers.size
 
-    levels.push(next_level(edit patterns, position, banks))
+    levels.push(next_level(edit left, position, rows.banks))
   }
 
-  Slots { banks, levels, idle, busy, most_busy }
-}
-
-spec fn is_numbered(rows: Map<Pattern, Size>, banks: BankCount) -> Bool {
-  every pattern, row in rows { row < rows.size and are_of(pattern, banks) }
-}
-
-// Numbers a pattern. So that its rotations share a row, it's first rotated until its first array's
-// banks are as low as they go. Returns the row and that rotation.
-fn find_row(edit rows: Map<Pattern, Size>, pattern: Pattern, banks: BankCount) -> (Size, Bank) {
-  proved require is_numbered(rows, banks)
-  claim is_numbered(rows, banks) and rows.size >= old rows.size
-  claim result.0 < rows.size and result.1 < banks
-
-  first = pattern.first_where(set => set != 0) else 0
-  var rotation: Bank = 0, lowest = first
-  bank_set.for_each(first, bank => {
-    invariant rotation < banks
-
-    by = (-bank).floor_mod(banks)
-    if rotated(first, by, banks) < lowest { (rotation, lowest) = (by, rotated(first, by, banks)) }
-  })
-
-  var turned = no_reads
-  for at, set in pattern { turned[at] = rotated(set, rotation, banks) }
-  (rows.get_or_insert(turned, rows.size), rotation)
+  Slots { banks: rows.banks, levels, busy: rows.busy, most_busy: rows.most_busy, idle: rows.idle }
 }
 
 // Makes an array's level from its patterns, and leaves the next level's in their place.
@@ -196,7 +133,7 @@ pub fn Slots.outlook(self, position: Position, idle: [Int]) -> Outlook {
 inline fn add_row(edit total: [Int], row: [Int]) {
   require total.size == row.size
 
-  for at, count in row { total[at] = totals.sum(total[at], count) }
+  for at, count in row { total[at] = total[at] +% count }
 }
 
 inline fn add_rotated(edit total: [Int], row: [Int], by: Bank) {
@@ -225,7 +162,7 @@ pub fn Slots.left_idle(
         next = link.next_row else continue
         moved = bank + link.rotation
         at = next * banks + if moved < banks { moved } else { moved - banks }
-        left[at] = totals.difference(left[at], idle[link.row * banks + bank])
+        left[at] = left[at] -% idle[link.row * banks + bank]
       }
     })
   }

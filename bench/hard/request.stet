@@ -32,7 +32,11 @@ pub fn rows_and_columns(memory: Memory, plane: NewArray, count: Int) -> Request 
 
   reads = of_each(Read.along_rows(0, count)) + of_each(Read.down_columns(0, count))
   turns = plane.shape.rows - count + 1
-  Request { pad: Scratchpad(memory), wanted, sweeps: [Sweep { reads, steps: turns, passes: turns }] }
+  Request {
+    pad: Scratchpad(memory),
+    wanted,
+    sweeps: [Sweep { reads, steps: turns, passes: turns }],
+  }
 }
 
 fn pick(edit rng: Rng, choices: [Int]) -> Int { choices[rng.below(choices.size)] }
@@ -53,5 +57,9 @@ pub fn drawn_unrepeating(edit rng: Rng) -> Request {
     reads.push(Read.down_columns(0, rng.between(1, 3)).in_new(at))
   }
 
-  Request { pad: Scratchpad(memory), wanted, sweeps: [Sweep { reads, steps: turns, passes: turns }] }
+  Request {
+    pad: Scratchpad(memory),
+    wanted,
+    sweeps: [Sweep { reads, steps: turns, passes: turns }],
+  }
 }

@@ -1,0 +1,216 @@
+// Sorts a request's steps by the pattern of banks that the new arrays read. Each pattern has a row,
+// which counts its idle slots in each bank. A slot is one bank in one step.
+//
+// There may be millions of patterns, so once there are many, a step is split into simple ones, in
+// which each array reads one bank or none. Those are few, however long the sweeps are. Reading
+// three banks leaves the same slots idle as three steps that read one each, less two that read
+// none. That holds wherever the arrays start, so the rows still add up to the exact counts.
+//
+// A row may then be negative, or larger than an Int. But the counts that rows add up to do fit one,
+// so all arithmetic on rows is modulo 2^64.
+
+import arrays
+import ./bank_set { Bank, BankSet, is_of, rotated }
+import ./busy_banks { Step }
+import ./layout { BankCount, Memory, max_banks }
+import ./totals
+import ./walk { Position, Walk, max_arrays }
+
+// The banks that each new array reads in one step, if it starts in bank 0.
+pub type Pattern = [BankSet; max_arrays]
+
+pub const no_reads: Pattern = [0; max_arrays]
+
+pub spec fn are_of(pattern: Pattern, banks: BankCount) -> Bool {
+  every at in 0..max_arrays { is_of(pattern[at], banks) }
+}
+
+pub spec fn is_numbered(rows: Map<Pattern, Size>, banks: BankCount) -> Bool {
+  every pattern, row in rows { row < rows.size and are_of(pattern, banks) }
+}
+
+// Numbers a pattern. So that its rotations share a row, it's first rotated until its first array's
+// banks are as low as they go. Returns the row and that rotation.
+pub fn find_row(edit rows: Map<Pattern, Size>, pattern: Pattern, banks: BankCount) -> (Size, Bank) {
+  proved require is_numbered(rows, banks)
+  claim is_numbered(rows, banks) and rows.size >= old rows.size
+  claim result.0 < rows.size and result.1 < banks
+
+  first = pattern.first_where(set => set != 0) else 0
+  var rotation: Bank = 0, lowest = first
+  bank_set.for_each(first, bank => {
+    invariant rotation < banks
+
+    by = (-bank).floor_mod(banks)
+    if rotated(first, by, banks) < lowest { (rotation, lowest) = (by, rotated(first, by, banks)) }
+  })
+
+  var turned = no_reads
+  for at, set in pattern { turned[at] = rotated(set, rotation, banks) }
+  (rows.get_or_insert(turned, rows.size), rotation)
+}
+
+// Steps that are alike are merged before they go into rows, up to this many at a time.
+const max_waiting = 1 << 16
+
+// A step is split once the rows outnumber its simple patterns by this much, since that's then the
+// quicker way. So that memory has a limit, it's also split if the rows hold `max_counts`.
+const usual_rows_per_part = 16
+const max_counts = 1 << 21
+
+pub type Rows {
+  pub readonly banks: BankCount,
+  pub readonly numbers: Map<Pattern, Size> = Map(),
+  pub readonly idle: List<Int> = [],
+  pub readonly busy: Int = 0,       // How many slots are busy before any bank is chosen.
+  pub readonly most_busy: Int = 0,  // No choice of banks makes more than this busy.
+
+  anchor: Position?,
+  rows_per_part: u16,
+  waiting: Map<Step, Int> = Map(),
+  steps: List<Int> = [],          // For each row. They're added to all its banks at the end.
+  simple_rows: List<Size?> = [],  // By the pattern's code.
+}
+  claim is_numbered(@numbers, @banks)
+  claim @steps.size == @numbers.size and @idle.size == @numbers.size * @banks
+  claim every known in @simple_rows {
+    if known is some(row) { row < @numbers.size }
+  }
+  claim every method { @banks == old @banks }
+
+// Counts the reads of existing arrays, and of the new ones that have a pitch. The `anchor` is a new
+// array that starts in bank 0, and counts as an existing one.
+pub fn Rows.new(
+  walks: [Walk],
+  pitches: [Size?; max_arrays],
+  anchor: Position?,
+  memory: Memory,
+  rows_per_part: u16 = usual_rows_per_part,
+) -> Rows {
+  claim result.banks == memory.banks
+
+  var rows = Rows { banks: memory.banks, anchor, rows_per_part }
+  busy_banks.for_steps(walks, pitches, memory, (step, times) => rows.merge(step, times))
+  rows.finish()
+  rows
+}
+
+fn Rows.merge(edit self, step: Step, times: Int) {
+  if @waiting.size >= max_waiting { @add_waiting() }
+  totals.add(edit @waiting.get_or_insert(step, 0), times)
+}
+
+fn Rows.add_waiting(edit self) {
+  var waiting = replace(edit @waiting, Map())
+  for step, times in waiting { @add(step, times) }
+  waiting.clear()
+  @waiting = waiting
+}
+
+fn Rows.finish(edit self) {
+  @add_waiting()
+  for row, steps in @steps {
+    for edit count in @idle[row * @banks..][..@banks] { count = count +% steps }
+  }
+}
+
+fn Rows.add(edit self, step: Step, times: Int) {
+  var Step { existing, new } = copy step
+  if @anchor is some(position) { existing |= replace(edit new[position], 0) }
+
+  taken = existing.count_ones()
+  totals.add(edit @busy, taken, times)
+  totals.add(edit @most_busy, min(taken + new.sum(set => set.count_ones()), @banks), times)
+  if new == no_reads { return }
+
+  [a, b, c, d] = arrays.map(new, set => set.count_ones() + 1)
+  if @numbers.size >= a * b * c * d * @rows_per_part or @idle.size >= max_counts {
+    @add_split(new, existing, times)
+  } else {
+    (row, rotation) = @row_of(new)
+    @add_to_row(row, rotated(existing, rotation, @banks), times)
+  }
+}
+
+fn Rows.row_of(edit self, pattern: Pattern) -> (Size, Bank) {
+  claim result.0 < @numbers.size and result.1 < @banks
+
+  found = find_row(edit @numbers, pattern, @banks)
+  @idle.grow_to(@numbers.size * @banks, 0)
+  @steps.grow_to(@numbers.size, 0)
+  found
+}
+
+inline fn Rows.add_to_row(edit self, row: Size, taken: BankSet, times: Int) {
+  proved require row < @numbers.size, is_of(taken, @banks)
+
+  @steps[row] = @steps[row] +% times
+  edit counts = @idle[row * @banks..][..@banks]
+  bank_set.for_each(taken, bank => { counts[bank] = counts[bank] -% times })
+}
+
+// A simple pattern's code has a digit for each array: 0 if it isn't read, or else its bank plus 1.
+const radix = max_banks + 1
+const places = [radix * radix * radix, radix * radix, radix, 1]
+
+type Digit = Int where 0 <= it < radix
+
+fn Rows.add_split(edit self, pattern: Pattern, taken: BankSet, times: Int) {
+  banks = @banks
+  var weight = times
+  for lead, set in pattern {
+    // These are the parts in which no earlier array is read. This one's bank is rotated to 0.
+    bank_set.for_each(set, bank => {
+      by = (-bank).floor_mod(banks)
+      var later = no_reads
+      for at in lead + 1..max_arrays { later[at] = rotated(pattern[at], by, banks) }
+      @add_parts(lead, later, rotated(taken, by, banks), weight)
+    })
+
+    weight = weight *% (1 - set.count_ones())
+  }
+}
+
+fn Rows.add_parts(edit self, lead: Position, later: Pattern, taken: BankSet, times: Int) {
+  proved require is_of(taken, @banks)
+
+  for_parts(later[1], times, (second, of_two) => {
+    for_parts(later[2], of_two, (third, of_three) => {
+      for_parts(later[3], of_three, (fourth, of_four) => {
+        code = places[lead] + second * places[1] + third * places[2] + fourth
+        @add_to_row(@simple_row(code), taken, of_four)
+      })
+    })
+  })
+}
+
+// Visits the digit of each part of one array's reads, and how many times that part counts.
+inline fn for_parts(set: BankSet, times: Int, visit: fn(Digit, Int)) {
+  bank_set.for_each(set, bank => visit(bank + 1, times))
+  if set.count_ones() != 1 { visit(0, times *% (1 - set.count_ones())) }
+}
+
+inline fn Rows.simple_row(edit self, code: Size) -> Size {
+  proved require code < 2 * places[0]
+  claim result < @numbers.size
+
+  if code < @simple_rows.size and @simple_rows[code] is some(row) { return row }
+  @new_simple_row(code)
+}
+
+fn Rows.new_simple_row(edit self, code: Size) -> Size {
+  proved require code < 2 * places[0]
+  claim result < @numbers.size
+
+  var pattern = no_reads
+  for at, place in places {
+    digit = code / place % radix
+    if digit > 0 { pattern[at] = 1 << (digit - 1) }
+  }
+
+  // Its first bank is already 0, so it isn't rotated.
+  (row, _) = @row_of(pattern)
+  @simple_rows.grow_to(code + 1, none)
+  @simple_rows[code] = row
+  row
+}
