@@ -26,6 +26,10 @@ fn plane(rows: Int, columns: Int, element_bytes: Int, allowance: Size) -> NewArr
 
 fn case_of(number: Int) -> Case {
   wide = Memory { words: 4_000_000, banks: 64, word_bytes: 64 }
+  usual = Memory { ..wide, banks: 32, word_bytes: 16 }
+  many_banks = Memory { ..usual, banks: 64 }
+  square = plane(1080, 1080, 1, allowance: 31)
+  frame = plane(1080, 1920, 1, allowance: 31)
   match number {
     1 => Case {
       request: request.rows_and_columns(wide, plane(3000, 4000, 1, allowance: 0), count: 1),
@@ -39,6 +43,51 @@ fn case_of(number: Int) -> Case {
       paddings: [0, 0, 0, 0],
       stalls: 15_071_136,
       limit: 60s,
+    }
+    3 => Case {
+      request: request.transposes(usual, square),
+      starts: [0, 77_756, 155_512, 233_268],
+      paddings: [4, 4, 4, 4],
+      stalls: 72_704,
+    }
+    4 => Case {
+      request: request.transposes(Memory { ..usual, words: 305_000 }, square),
+      starts: [0, 74_544, 149_063, 226_819],
+      paddings: [1, 1, 4, 4],
+      stalls: 72_730,
+    }
+    5 => Case {
+      request: request.convolution(usual, frame, plane(3, 3, 2, allowance: 31)),
+      starts: [0, 129_602, 259_204, 388_807],
+      paddings: [0, 0, 0, 1],
+      stalls: 1_934_424,
+    }
+    6 => Case {
+      request: request.windows_beside_existing(
+        Memory { ..many_banks, words: 40_000_000 },
+        plane(1080, 1920, 4, allowance: 15),
+        side: 7,
+      ),
+      starts: [518_400, 1_046_526, 1_574_686, 2_102_816],
+      paddings: [9, 9, 9, 9],
+      stalls: 55_845_696,
+    }
+    7 => Case {
+      request: request.windows(usual, frame, sides: [3, 9, 9, 7]),
+      starts: [0, 130_679, 261_387, 392_081],
+      paddings: [1, 1, 1, 1],
+      stalls: 20_410_880,
+    }
+    8 => Case {
+      request: request.last_aligned(
+        many_banks,
+        plane(1080, 1920, 4, allowance: 63),
+        count: 3,
+        alignment: 2,
+      ),
+      starts: [0, 520_558, 1_041_116, 1_561_674],
+      paddings: [2, 2, 2, 2],
+      stalls: 0,
     }
     else => panic("there's no such case")
   }

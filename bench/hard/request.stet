@@ -39,6 +39,49 @@ pub fn rows_and_columns(memory: Memory, plane: NewArray, count: Int) -> Request 
   }
 }
 
+// One sweep reads a row of the first array and a column of the second, and one likewise the others.
+pub fn transposes(memory: Memory, square: NewArray) -> Request {
+  sweeps = [0, 2].map(at => {
+    reads = [Read.along_rows(0).in_new(at), Read.down_columns(0).in_new(at + 1)]
+    Sweep { reads, steps: square.shape.rows, passes: square.shape.rows }
+  })
+
+  Request { pad: Scratchpad(memory), wanted: List.filled(4, square), sweeps }
+}
+
+fn window(side: Int) -> Read { Read { ..Read.along_rows(0, side), width: side } }
+
+// Leaves room for windows of up to 9 x 9.
+fn across(plane: NewArray, reads: [Read]) -> List<Sweep> {
+  [Sweep { reads, steps: plane.shape.columns - 8, passes: plane.shape.rows - 8 }]
+}
+
+// Reads a window of each of three planes, and all of a square table of weights.
+pub fn convolution(memory: Memory, plane: NewArray, weights: NewArray) -> Request {
+  side = weights.shape.rows
+  reads = of_each(window(side))[..3] + [Read { height: side, width: side }.in_new(3)]
+  wanted: List<NewArray> = [plane, plane, plane, weights]
+  Request { pad: Scratchpad(memory), wanted, sweeps: across(plane, reads) }
+}
+
+pub fn windows_beside_existing(memory: Memory, plane: NewArray, side: Int) -> Request {
+  var pad = Scratchpad(memory)
+  reads = of_each(window(side)) + [window(side).in_array(pad.allocate(plane.shape))]
+  Request { pad, wanted: List.filled(4, plane), sweeps: across(plane, reads) }
+}
+
+pub fn windows(memory: Memory, plane: NewArray, sides: [Int]) -> Request {
+  reads = List.filled_by(4, at => window(sides[at]).in_new(at))
+  Request { pad: Scratchpad(memory), wanted: List.filled(4, plane), sweeps: across(plane, reads) }
+}
+
+// Reads `count` rows of each plane.
+pub fn last_aligned(memory: Memory, plane: NewArray, count: Int, alignment: Int) -> Request {
+  wanted: List<NewArray> = [plane, plane, plane, NewArray { ..plane, alignment }]
+  sweeps = across(plane, of_each(Read.along_rows(0, count)))
+  Request { pad: Scratchpad(memory), wanted, sweeps }
+}
+
 fn pick(edit rng: Rng, choices: [Int]) -> Int { choices[rng.below(choices.size)] }
 
 // Planes with no allowance, each read in two ways at once, so that hardly any two steps are alike.
