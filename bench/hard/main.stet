@@ -1,11 +1,11 @@
 // Checks the answers, times and memory of the hardest requests that have to be quick. Each argument
 // is the number of a case, or `reorder` to try the cases after it in every order of their lists.
-// `unrepeating` draws requests like cases 1 and 2. It stops at the first that's wrong, too slow or
-// too large.
+// `unrepeating` draws requests like cases 1 and 2, and `stages` draws some like the others. It
+// stops at the first that's wrong, too slow or too large.
 
-import random
+import random { Rng }
 import unix { Process }
-import ../../scratchpad { Allocation, Memory, NewArray, Shape }
+import ../../scratchpad { Allocation, Memory, NewArray, Refusal, Shape }
 import ./request { Request }
 
 const max_megabytes = 100
@@ -131,16 +131,20 @@ fn check_every_order(number: Int) {
   }
 }
 
+fn check_drawn(count: Int, draw: fn(edit Rng) -> Request fails Refusal) {
+  var rng = random.new(1)
+  for index in 0..count { _ = measure("draw {index}", draw(edit rng), 10s) }
+}
+
 fn main() {
   var reorders = false
   for arg in Env.args() {
     if arg == "reorder" {
       reorders = true
     } else if arg == "unrepeating" {
-      var rng = random.new(1)
-      for index in 0..12 {
-        _ = measure("draw {index}", request.drawn_unrepeating(edit rng), 10s)
-      }
+      check_drawn(12, (edit rng) => request.drawn_unrepeating(edit rng))
+    } else if arg == "stages" {
+      check_drawn(50, (edit rng) => request.drawn_stage(edit rng))
     } else {
       number = arg.to_int() else panic("that's not the number of a case")
       if reorders { check_every_order(number) } else { check(number) }

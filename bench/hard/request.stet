@@ -106,3 +106,25 @@ pub fn drawn_unrepeating(edit rng: Rng) -> Request {
     sweeps: [Sweep { reads, steps: turns, passes: turns }],
   }
 }
+
+// A stage over like planes with a large allowance, with its list in any order.
+pub fn drawn_stage(edit rng: Rng) -> Request {
+  memory = Memory { words: 1 << 30, banks: pick(edit rng, [32, 64]), word_bytes: 16 }
+  rows = pick(edit rng, [480, 720, 1000, 1080, 1200])
+  shape = Shape { rows, columns: rows * 16 / 9, element_bytes: pick(edit rng, [1, 2, 4]) }
+  plane = NewArray { shape, max_padding_words: rng.between(12, 31) }
+  sides = List.filled_by(4, _ => rng.between(3, 9))
+  small = pick(edit rng, [3, 5])
+  weights = NewArray { ..plane, shape: Shape { rows: small, columns: small, element_bytes: 2 } }
+  stage = match rng.below(5) {
+    0 => transposes(memory, NewArray { ..plane, shape: Shape { ..shape, columns: rows } })
+    1 => convolution(memory, plane, weights)
+    2 => windows_beside_existing(memory, plane, sides[0])
+    3 => windows(memory, plane, sides)
+    else => last_aligned(memory, plane, sides[0], alignment: rng.between(2, 4))
+  }
+
+  var order = [0, 1, 2, 3]
+  rng.shuffle(edit order)
+  stage.in_order(order)
+}
