@@ -5,15 +5,16 @@
 // only if that beats the best so far.
 
 import ./alignment { Choices, Padding }
-import ./busy_banks
+import ./bank_set { Bank }
+import ./busy_banks { Pitches }
 import ./holes { Hole, any_holds, are_in_order }
 import ./layout { BankCount, Count, Memory }
+import ./overlaps { Overlaps }
 import ./packing { Piece, Starts }
 import ./patterns { Rows }
 import ./slots { Slots, Strides }
 import ./totals
 import ./walk { Position, Walk, max_arrays }
-import ./words
 
 // A new array, and the starts and paddings that it may have.
 pub data Outline { rows: Count, row_words: Count, choices: Choices }
@@ -85,9 +86,11 @@ pub fn best(outlines: [Outline], walks: [Walk], holes: [Hole], memory: Memory) -
   relevant = walks.filter(walk => walk.tracks.any(track => track.array is none))
   if relevant.is_empty() or outlines.is_empty() { return first }
 
-  search = Search(outlines, relevant, holes, memory)
+  var overlaps = Overlaps(relevant, strides_of(outlines, memory.banks), memory)
+  search = Search(outlines, relevant, holes, memory, edit overlaps)
   var found = Arrangement { ..first, stalls: Int.max_value() }  // It hasn't been counted.
-  search.choose_padding(edit found, search.first_trial(smallest, paddings), position: 0)
+  trial = search.first_trial(smallest, paddings, overlaps.already_busy())
+  search.choose_padding(edit found, edit overlaps, trial, position: 0)
   found
 }
 
@@ -95,6 +98,14 @@ fn total_words(pieces: [Piece]) -> Int {
   require pieces.size <= max_arrays
 
   pieces.sum(piece => piece.words)
+}
+
+fn strides_of(outlines: [Outline], banks: BankCount) -> Strides {
+  require outlines.size <= max_arrays
+
+  var strides: Strides = [1; max_arrays]
+  for at, outline in outlines { strides[at] = outline.choices.alignment.gcd(banks) }
+  strides
 }
 
 // What stays the same throughout a search.
@@ -132,7 +143,7 @@ spec fn Search.allows(self, found: Arrangement) -> Bool {
 }
 
 // A padding for one array. With it, the array makes at most `fills` more slots busy.
-data Option { padding: Padding, pitch: Size, piece: Piece, fills: Int }
+data Option { padding: Padding, pitch: Bank, piece: Piece, fills: Int }
 
 spec fn are_for(options: [Option], outline: Outline) -> Bool {
   every option in options {
@@ -140,7 +151,13 @@ spec fn are_for(options: [Option], outline: Outline) -> Bool {
   }
 }
 
-fn Search.new(outlines: [Outline], walks: [Walk], holes: [Hole], memory: Memory) -> Search {
+fn Search.new(
+  outlines: [Outline],
+  walks: [Walk],
+  holes: [Hole],
+  memory: Memory,
+  edit overlaps: Overlaps,
+) -> Search {
   require outlines.size <= max_arrays
   claim result.outlines == outlines and every hole in result.holes { holes.has(hole) }
 
@@ -153,9 +170,8 @@ fn Search.new(outlines: [Outline], walks: [Walk], holes: [Hole], memory: Memory)
   }
 
   // The array with the fewest banks to start in makes the anchor that rules out the most.
-  var strides: Strides = [1; max_arrays], anchor: Position? = none, widest = 0
-  for at, outline in outlines {
-    strides[at] = outline.choices.alignment.gcd(memory.banks)
+  var strides = strides_of(outlines, memory.banks), anchor: Position? = none, widest = 0
+  for at in 0..outlines.size {
     if not (reads_existing or is_alone[at]) and strides[at] > widest {
       (anchor, widest) = (at, strides[at])
     }
@@ -166,22 +182,17 @@ fn Search.new(outlines: [Outline], walks: [Walk], holes: [Hole], memory: Memory)
   }
 
   options = List.filled_by(outlines.size, position => {
-    list_options(outlines[position], position, is_alone[position], strides, walks, memory)
+    list_options(outlines[position], position, is_alone[position], edit overlaps, memory)
   })
 
   pieces = options.flat_map(list => list.map(option => option.piece))
-  var words_read = 0
-  for walk in walks {
-    totals.add(edit words_read, words.count(walk, memory.word_bytes))
-  }
-
   Search {
     memory,
     outlines,
     walks,
     holes: packing.useful_holes(holes, pieces, memory.banks),
     options,
-    words_read,
+    words_read: overlaps.words_read(),
     is_alone,
     anchor,
     strides,
@@ -192,22 +203,19 @@ fn list_options(
   outline: Outline,
   position: Position,
   is_alone: Bool,
-  strides: Strides,
-  walks: [Walk],
+  edit overlaps: Overlaps,
   memory: Memory,
 ) -> List<Option> {
   claim are_for(result, outline)
 
-  var options = List<Option>(), pitches: [Size?; max_arrays] = [none; max_arrays]
+  var options = List<Option>()
   Choices { alignment, least_padding, most_padding } = outline.choices
   for padding in least_padding..=most_padding by alignment {
     piece = outline.piece(padding) else break
     if piece.words > memory.words { break }
 
     pitch = (outline.row_words + padding) % memory.banks
-    pitches[position] = pitch
-    slots = Slots(Rows(walks, pitches, anchor: none, memory))
-    fills = slots.most_filled(0, slots.idle, strides)
+    fills = overlaps.allow(position, pitch)
 
     // More padding is of no use to an array that's alone, unless it spreads its own reads better.
     if is_alone and options.last() is some(smaller) and smaller.fills >= fills { continue }
@@ -222,51 +230,31 @@ fn list_options(
 // exactly, and their least padding, so they fit wherever they could with more.
 data Trial {
   paddings: Paddings,
-  pitches: [Size?; max_arrays],
+  pitches: Pitches,
   pieces: List<Piece>,
   fills: Int,        // The most slots that those with a pitch could make busy,
   later_fills: Int,  // and the most that the others could.
   fewest: Int,       // The stalls can't be fewer than this.
 }
 
-fn Search.first_trial(self, pieces: [Piece], paddings: Paddings) -> Trial {
+fn Search.first_trial(self, pieces: [Piece], paddings: Paddings, busy: Int) -> Trial {
   claim result.pieces == pieces and result.paddings == paddings
 
-  var later_fills = 0, fewest = 0
+  var later_fills = 0
   for list in @options { totals.add(edit later_fills, most_fills(list)) }
-
-  var strides: List<BankCount> = [1]
-  for stride in @strides { strides.push_unique(stride) }
-  for walk in @walks {
-    totals.add(edit fewest, strides.map(stride => @bound_to_stall(walk, stride)).max() else 0)
-  }
-
-  pitches: [Size?; max_arrays] = [none; max_arrays]
-  existing = Slots(Rows(@walks, pitches, anchor: none, @memory))
-  Trial { paddings, pitches, pieces, fills: existing.busy, later_fills, fewest }
-}
-
-// The words that a walk reads beyond one for each slot that they can reach. This counts the arrays
-// whose rows are a multiple of `stride` apart. However those are placed, each word's bank is the
-// same modulo the stride.
-fn Search.bound_to_stall(self, walk: Walk, stride: BankCount) -> Int {
-  confined = walk.only(
-    track => (track.array?.pitch_words else @strides[track.position]) % stride == 0
-  ) else return 0
-  reached = if stride == 1 {
-    walk.total_steps()
-  } else {
-    busy_banks.count([confined], 0, Memory { ..@memory, banks: stride }).starting_in(0)
-  }
-
-  slots = reached.checked_mul(@memory.banks / stride) else return 0
-  max(totals.difference(words.count(confined, @memory.word_bytes), slots), 0)
+  Trial { paddings, pitches: [none; max_arrays], pieces, fills: busy, later_fills, fewest: 0 }
 }
 
 fn most_fills(options: [Option]) -> Int { options.first()?.fills else 0 }
 
 // Tries each padding for the array at this position, and so on for those after it.
-fn Search.choose_padding(self, edit best: Arrangement, earlier: Trial, position: Position) {
+fn Search.choose_padding(
+  self,
+  edit best: Arrangement,
+  edit overlaps: Overlaps,
+  earlier: Trial,
+  position: Position,
+) {
   require position < @options.size == earlier.pieces.size
   proved require @are_pieces(earlier.pieces, earlier.paddings)
   claim best == old best or @allows(best)
@@ -282,6 +270,9 @@ fn Search.choose_padding(self, edit best: Arrangement, earlier: Trial, position:
     trial.fewest = max(earlier.fewest, @stalls_with(trial, trial.fills))
     if @bound(trial, trial.pieces, trial.fewest, best) is none { continue }
 
+    trial.fewest = max(trial.fewest, overlaps.fewest_stalls(trial.pitches))
+    if @bound(trial, trial.pieces, trial.fewest, best) is none { continue }
+
     slots = Slots(Rows(@walks, trial.pitches, @anchor, @memory))
     trial.fewest = max(trial.fewest, @stalls_with(trial, slots.most_busy))
 
@@ -292,7 +283,7 @@ fn Search.choose_padding(self, edit best: Arrangement, earlier: Trial, position:
       best = found
     } else if found < best {
       trial.fewest = found.stalls
-      @choose_padding(edit best, trial, position + 1)
+      @choose_padding(edit best, edit overlaps, trial, position + 1)
     }
   }
 }

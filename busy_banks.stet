@@ -14,13 +14,27 @@ import ./walk { Position, Track, Walk, max_arrays }
 // Busy banks, added up over steps.
 pub type Tally {
   // The new array's busy banks plus the existing arrays'.
-  apart: Int = 0,
+  pub readonly apart: Int = 0,
 
   // For each start bank, how many banks `apart` has counted twice.
   in_both: [Int; max_banks] = [0; max_banks],
 }
 
 pub fn Tally.starting_in(self, bank: Bank) -> Int { totals.difference(@apart, @in_both[bank]) }
+
+pub fn Tally.new() -> Tally { Tally {} }
+
+pub fn Tally.add(edit self, other: Tally, banks: BankCount) {
+  totals.add(edit @apart, other.apart)
+  for bank in 0..banks { totals.add(edit @in_both[bank], other.in_both[bank]) }
+}
+
+// The fewest banks that are counted twice, for a start bank that's a multiple of `stride`.
+pub fn Tally.least_in_both(self, stride: BankCount, banks: BankCount) -> Int {
+  var least = @in_both[0]
+  for bank in stride..banks by stride { least = min(least, @in_both[bank]) }
+  least
+}
 
 // Tallies the walks for a new array whose rows start `pitch` words apart.
 pub fn count(walks: [Walk], pitch: Int, memory: Memory) -> Tally {
@@ -82,30 +96,43 @@ fn Tally.add_step(edit self, new: BankSet, existing: BankSet, times: Int, banks:
 // of them may have been rotated alike.
 pub data Step { existing: BankSet = 0, new: [BankSet; max_arrays] = [0; max_arrays] }
 
-// Visits a period of each walk's steps, and says how often each happens. It leaves out the reads of
-// any new array that has no pitch.
-pub fn for_steps(
-  walks: [Walk],
-  pitches: [Size?; max_arrays],
-  memory: Memory,
-  visit: fn(Step, Int),
-) {
-  for each in walks {
-    lanes = each.tracks.filter_map(track => {
-      pitch = if track.array is none { try pitches[track.position] } else { 0 }
-      Lane(track, pitch, memory)
-    })
+// For each new array, the words from the start of one row to the next, modulo the banks.
+pub type Pitches = [Bank?; max_arrays]
 
-    if lanes.is_empty() { continue }
-    (by_step, by_pass) = (lanes.map(lane => lane.by_step), lanes.map(lane => lane.by_pass))
-    turns.in_pairs(by_pass, each.passes, by_step, each.steps, memory, (pass, step, times) => {
-      visit(step_at(lanes, pass, step, memory), totals.product(times, each.repeats))
-    })
-  }
+// Visits a period of a walk's steps, and says how often each happens. It leaves out the reads of
+// any new array that has no pitch.
+pub fn for_steps(walk: Walk, pitches: Pitches, memory: Memory, visit: fn(Step, Int)) {
+  lanes = walk.tracks.filter_map(track => {
+    pitch = if track.array is none { try pitches[track.position] } else { 0 }
+    Lane(track, pitch, memory)
+  })
+
+  if lanes.is_empty() { return }
+  (by_step, by_pass) = (lanes.map(lane => lane.by_step), lanes.map(lane => lane.by_pass))
+  turns.in_pairs(by_pass, walk.passes, by_step, walk.steps, memory, (pass, step, times) => {
+    visit(step_at(lanes, pass, step, memory), totals.product(times, walk.repeats))
+  })
+}
+
+// Tallies a walk for each start of the array that's `moved`. The other new arrays start in bank 0,
+// and count as existing ones.
+pub fn count_moving(walk: Walk, pitches: Pitches, moved: Position?, memory: Memory) -> Tally {
+  var tally = Tally {}
+  for_steps(walk, pitches, memory, (step, times) => {
+    var own: BankSet = 0, others = step.existing
+    for position, set in step.new {
+      if position == moved { own = set } else { others |= set }
+    }
+
+    tally.add_step(own, others, times, memory.banks)
+  })
+
+  tally
 }
 
 fn step_at(lanes: [Lane], pass: [Offset], step: [Offset], memory: Memory) -> Step {
   proved require turns.is_turn(pass, lanes.size, memory), turns.is_turn(step, lanes.size, memory)
+  claim every at in 0..max_arrays { is_of(result.new[at], memory.banks) }
 
   var found = Step {}
   for index, lane in lanes {

@@ -11,7 +11,7 @@
 
 import arrays
 import ./bank_set { Bank, BankSet, is_of, rotated }
-import ./busy_banks { Step }
+import ./busy_banks { Pitches, Step }
 import ./layout { BankCount, Memory, max_banks }
 import ./totals
 import ./walk { Position, Walk, max_arrays }
@@ -82,7 +82,7 @@ pub type Rows {
 // array that starts in bank 0, and counts as an existing one.
 pub fn Rows.new(
   walks: [Walk],
-  pitches: [Size?; max_arrays],
+  pitches: Pitches,
   anchor: Position?,
   memory: Memory,
   rows_per_part: u16 = usual_rows_per_part,
@@ -90,7 +90,10 @@ pub fn Rows.new(
   claim result.banks == memory.banks
 
   var rows = Rows { banks: memory.banks, anchor, rows_per_part }
-  busy_banks.for_steps(walks, pitches, memory, (step, times) => rows.merge(step, times))
+  for walk in walks {
+    busy_banks.for_steps(walk, pitches, memory, (step, times) => rows.merge(step, times))
+  }
+
   rows.finish()
   rows
 }

@@ -1,5 +1,6 @@
 import random
 import ./array { Array }
+import ./busy_banks { Pitches }
 import ./layout { Memory, Shape }
 import ./model
 import ./samples
@@ -23,8 +24,8 @@ test "the busy slots are those from stepping, and are within every bound on the 
     .flat_map(sweep => model.words_by_step(sweep, own, memory))
     .sum(words => { Set.of(words.map(word => word % memory.banks)).size })
 
-  var pitches: [Size?; max_arrays] = [none; max_arrays]
-  for position, each in own { pitches[position] = each.pitch_words() }
+  var pitches: Pitches = [none; max_arrays]
+  for position, each in own { pitches[position] = each.pitch_words() % memory.banks }
 
   // These leave each array as few banks as they can, while keeping the one that it starts in.
   var strides: Strides = [1; max_arrays]

@@ -1,0 +1,49 @@
+import random
+import ./array { Array }
+import ./layout { Shape }
+import ./model
+import ./samples
+import ./sweep { Read, Sweep }
+import ./walk { check }
+
+test "no arrangement beats the bound, whichever of its pitches are given" (seed: u64) {
+  var rng = random.new(seed)
+  memory = samples.memory(edit rng, 1 << 20)
+  var own = samples.layouts(edit rng, rng.between(2, 5), 14, memory.word_bytes)
+  other = own.pop() else panic("there are at least two")
+  shapes = own.map(each => each.shape)
+  sweeps = List.filled_by(rng.between(1, 3), _ => {
+    samples.shared_sweep(edit rng, shapes, [Array(0, 0, other, 0)], 9)
+  })
+
+  // Each array has the widest stride that its layout allows.
+  var strides: Strides = [1; max_arrays]
+  for at, each in own {
+    strides[at] = each.start_word.gcd(each.pitch_words()).gcd(memory.banks)
+  }
+
+  var overlaps = Overlaps(check(sweeps, shapes, _ => true), strides, memory)
+  for at, each in own { _ = overlaps.allow(at, each.pitch_words() % memory.banks) }
+
+  stalls = model.stalls(sweeps, own, memory)
+  for given in 0..1 << own.size {
+    var pitches: Pitches = [none; max_arrays]
+    for at, each in own {
+      if ((given >> at) & 1) == 1 { pitches[at] = each.pitch_words() % memory.banks }
+    }
+
+    expect overlaps.fewest_stalls(pitches) <= stalls
+  }
+}
+
+test "the bound is the fewest stalls of two transposes that share no array" {
+  shapes = List.filled(4, Shape { rows: 1080, columns: 1080, element_bytes: 1 })
+  sweeps = [0, 2].map(at => {
+    reads = [Read.along_rows(0).in_new(at), Read.down_columns(0).in_new(at + 1)]
+    Sweep { reads, steps: 1080, passes: 1080 }
+  })
+
+  memory = Memory { words: 1 << 20, banks: 32, word_bytes: 16 }
+  var overlaps = Overlaps(check(sweeps, shapes, _ => true), [1; max_arrays], memory)
+  expect overlaps.fewest_stalls([8, 8, 8, 8]) == 72_704
+}
