@@ -1,8 +1,9 @@
 // Chooses the starts and paddings of several new arrays together.
 //
 // It settles the paddings one array at a time, and then the start banks likewise. After each choice
-// it works out a bound, which is an arrangement that nothing from there on can beat, and it goes on
-// only if that beats the best so far.
+// it works out a bound that nothing from there on can beat, and it goes on only if that beats the
+// best so far. Of the paddings, it always goes on with those that have the best bound, so that it
+// never spends long under a poor early choice.
 
 import ./alignment { Choices, Padding }
 import ./bank_set { Bank }
@@ -77,9 +78,7 @@ pub fn best(outlines: [Outline], walks: [Walk], holes: [Hole], memory: Memory) -
 
   // Whatever fits with more padding also fits with the least.
   paddings = least_paddings(outlines)
-  var smallest = List<Piece>()
-  for at, outline in outlines { smallest.push(try outline.piece(paddings[at])) }
-
+  smallest = try pieces_of(outlines, paddings)
   starts = try packing.lowest(smallest, holes, memory.banks)
   first = Arrangement { stalls: 0, words: total_words(smallest), starts, paddings }
 
@@ -89,9 +88,24 @@ pub fn best(outlines: [Outline], walks: [Walk], holes: [Hole], memory: Memory) -
   var overlaps = Overlaps(relevant, strides_of(outlines, memory.banks), memory)
   search = Search(outlines, relevant, holes, memory, edit overlaps)
   var found = Arrangement { ..first, stalls: Int.max_value() }  // It hasn't been counted.
-  trial = search.first_trial(smallest, paddings, overlaps.already_busy())
-  search.choose_padding(edit found, edit overlaps, trial, position: 0)
+  search.choose_paddings(edit found, edit overlaps)
   found
+}
+
+// The arrays with these paddings, or none if one is too large for any memory.
+fn pieces_of(outlines: [Outline], paddings: Paddings) -> List<Piece>? {
+  require outlines.size <= max_arrays
+  claim (result is none)
+    == any at in 0..outlines.size { outlines[at].words(paddings[at]) > 1 << 56 }
+  claim if result is some(pieces) {
+    pieces.size == outlines.size and every at in 0..pieces.size {
+      outlines[at].is_piece(pieces[at], paddings[at]) and pieces[at].bank is none
+    }
+  }
+
+  var pieces = List<Piece>()
+  for at, outline in outlines { pieces.push(try outline.piece(paddings[at])) }
+  pieces
 }
 
 fn total_words(pieces: [Piece]) -> Int {
@@ -120,14 +134,12 @@ type Search {
   // An array that's never read beside another stalls the same in every bank, so it's given none.
   is_alone: [Bool; max_arrays],
 
-  // If no walk reads both new and existing arrays, rotating all the new ones alike changes no
-  // stalls. Then their banks are counted from this one's, and packing tries each rotation.
-  anchor: Position?,
-
-  // An aligned array can start only in some banks, whether they're counted from 0 or the anchor.
+  order: List<Position>,  // In which the paddings are chosen.
+  reads_existing: Bool,   // Whether a walk reads both new and existing arrays.
   strides: Strides,
 }
-  claim @options.size == @outlines.size <= max_arrays
+  claim @options.size == @outlines.size <= max_arrays and @order.size == @outlines.size
+  claim every position in @order { position < @outlines.size }
   claim every at in 0..@options.size { are_for(@options[at], @outlines[at]) }
 
 // Whether the pieces are the arrays with these paddings, and those are allowed.
@@ -136,6 +148,10 @@ spec fn Search.are_pieces(self, pieces: [Piece], paddings: Paddings) -> Bool {
     @outlines[at].choices.has_padding(paddings[at])
       and @outlines[at].is_piece(pieces[at], paddings[at])
   }
+}
+
+spec fn Search.has_paddings(self, paddings: Paddings) -> Bool {
+  every at in 0..@outlines.size { @outlines[at].choices.has_padding(paddings[at]) }
 }
 
 spec fn Search.allows(self, found: Arrangement) -> Bool {
@@ -169,20 +185,13 @@ fn Search.new(
     }
   }
 
-  // The array with the fewest banks to start in makes the anchor that rules out the most.
-  var strides = strides_of(outlines, memory.banks), anchor: Position? = none, widest = 0
-  for at in 0..outlines.size {
-    if not (reads_existing or is_alone[at]) and strides[at] > widest {
-      (anchor, widest) = (at, strides[at])
-    }
-  }
-
-  if anchor is not none {
-    for edit stride in strides { stride = stride.gcd(widest) }
-  }
-
   options = List.filled_by(outlines.size, position => {
     list_options(outlines[position], position, is_alone[position], edit overlaps, memory)
+  })
+
+  // Those with no choice go first, and then those that read most, which tell most about the stalls.
+  order = List.filled_by(outlines.size, at => Position(at)).sorted_by(at => {
+    (options[at].size > 1, is_alone[at], ~most_fills(options[at]))
   })
 
   pieces = options.flat_map(list => list.map(option => option.piece))
@@ -194,8 +203,9 @@ fn Search.new(
     options,
     words_read: overlaps.words_read(),
     is_alone,
-    anchor,
-    strides,
+    order,
+    reads_existing,
+    strides: strides_of(outlines, memory.banks),
   }
 }
 
@@ -226,126 +236,283 @@ fn list_options(
   options
 }
 
-// The paddings of the first few arrays. The others have no pitch, so their reads aren't counted
-// exactly, and their least padding, so they fit wherever they could with more.
-data Trial {
-  paddings: Paddings,
-  pitches: Pitches,
-  pieces: List<Piece>,
-  fills: Int,        // The most slots that those with a pitch could make busy,
-  later_fills: Int,  // and the most that the others could.
-  fewest: Int,       // The stalls can't be fewer than this.
-}
-
-fn Search.first_trial(self, pieces: [Piece], paddings: Paddings, busy: Int) -> Trial {
-  claim result.pieces == pieces and result.paddings == paddings
-
-  var later_fills = 0
-  for list in @options { totals.add(edit later_fills, most_fills(list)) }
-  Trial { paddings, pitches: [none; max_arrays], pieces, fills: busy, later_fills, fewest: 0 }
-}
-
 fn most_fills(options: [Option]) -> Int { options.first()?.fills else 0 }
 
-// Tries each padding for the array at this position, and so on for those after it.
-fn Search.choose_padding(
-  self,
-  edit best: Arrangement,
-  edit overlaps: Overlaps,
-  earlier: Trial,
-  position: Position,
-) {
-  require position < @options.size == earlier.pieces.size
-  proved require @are_pieces(earlier.pieces, earlier.paddings)
+// The paddings of the first few arrays in the search's order. The others have no pitch, so their
+// reads aren't counted exactly, and their least padding, so they fit wherever they could with more.
+data Trial {
+  paddings: Paddings,
+  chosen: Chosen,
+  stage: Stage = :fresh,
+  busy: Int,    // The most slots that the chosen and existing arrays could keep busy.
+  stalls: Int,  // Nothing that follows from this trial has fewer stalls,
+  words: Int,   // or as few in fewer words.
+}
+
+type Chosen = Int where 0 <= it <= max_arrays
+
+// A trial's bound is tightened in stages, each slower than the last, for as long as it's the best.
+type Stage = fresh | paired | counted
+
+fn Trial.may_beat(self, best: Arrangement) -> Bool {
+  (@stalls, @words) <= (best.stalls, best.words)
+}
+
+fn goes_before(a: Trial, b: Trial) -> Bool {
+  (a.stalls, a.words, b.chosen) < (b.stalls, b.words, a.chosen)
+}
+
+// An array has no more useful paddings than there are banks, and each trial has a turn for each
+// stage. So the search ends long before this, which is only for the proof that it does.
+const max_turns = 1 << 62
+
+fn Search.choose_paddings(self, edit best: Arrangement, edit overlaps: Overlaps) {
+  proved require @has_paddings(best.paddings)
   claim best == old best or @allows(best)
-  decreases max_arrays - position
 
-  var trial = copy earlier
-  trial.later_fills = totals.difference(earlier.later_fills, most_fills(@options[position]))
-  for option in @options[position] {
-    trial.paddings[position] = option.padding
-    trial.pitches[position] = option.pitch
-    trial.pieces[position] = option.piece
-    trial.fills = totals.sum(earlier.fills, option.fills)
-    trial.fewest = max(earlier.fewest, @stalls_with(trial, trial.fills))
-    if @bound(trial, trial.pieces, trial.fewest, best) is none { continue }
+  // Each array's most promising padding is often the best, and then rules out the rest at once.
+  var guess = Trial {
+    paddings: best.paddings,
+    chosen: 0,
+    busy: overlaps.already_busy(),
+    stalls: 0,
+    words: best.words,
+  }
 
-    trial.fewest = max(trial.fewest, overlaps.fewest_stalls(trial.pitches))
-    if @bound(trial, trial.pieces, trial.fewest, best) is none { continue }
+  var root = guess
+  for position in @order {
+    guess = @with_option(guess, @options[position].first() else return)
+    if @options[position].size == 1 { root = guess }
+  }
 
-    slots = Slots(Rows(@walks, trial.pitches, @anchor, @memory))
-    trial.fewest = max(trial.fewest, @stalls_with(trial, slots.most_busy))
+  guess.stalls = max(guess.stalls, overlaps.fewest_stalls(@pitches_of(guess)))
+  @choose_banks(edit best, guess)
+  if root.chosen == @order.size { return }
 
-    // Until all the arrays have paddings, the best banks only give a bound.
-    var found = best
-    @choose_bank(edit found, trial, slots, trial.pieces, 0, position, slots.idle, slots.busy)
-    if position + 1 == @options.size {
-      best = found
-    } else if found < best {
-      trial.fewest = found.stalls
-      @choose_padding(edit best, edit overlaps, trial, position + 1)
+  var waiting = Heap.of([root], goes_before)
+  for _ in 0..max_turns {
+    invariant every trial in waiting.items() {
+      @has_paddings(trial.paddings) and trial.chosen < @order.size
+    }
+
+    var trial = waiting.pop(goes_before) else return
+    if not trial.may_beat(best) { return }
+
+    match trial.stage {
+      :fresh => if @paired(trial, best, edit overlaps) is some(next) {
+        waiting.push(next, goes_before)
+      }
+      :paired => if @counted(trial, best) is some(next) { waiting.push(next, goes_before) }
+      :counted if trial.chosen + 1 < @order.size => {
+        for option in @options[@order[trial.chosen]] {
+          next = @with_option(trial, option)
+          if next.may_beat(best) { waiting.push(next, goes_before) }
+        }
+      }
+
+      // There could be millions of these, so they don't wait for their turns.
+      :counted => {
+        for whole in @completions(trial, best, edit overlaps) {
+          if whole.paddings != guess.paddings { @choose_banks(edit best, whole) }
+        }
+      }
     }
   }
 }
 
-// Tries each start bank for the array at this position, and so on up to the one at `last`.
+// Gives the next array a padding.
+fn Search.with_option(self, earlier: Trial, option: Option) -> Trial {
+  require earlier.chosen < @order.size
+
+  position = @order[earlier.chosen]
+  var trial = Trial { ..earlier, chosen: earlier.chosen + 1, stage: :fresh }
+  trial.paddings[position] = option.padding
+  totals.add(
+    edit trial.words,
+    option.padding - earlier.paddings[position],
+    @outlines[position].rows - 1,
+  )
+  totals.add(edit trial.busy, option.fills)
+  trial.stalls = max(trial.stalls, totals.difference(@words_to_serve(trial), trial.busy))
+  trial
+}
+
+// The words that stall unless the chosen and existing arrays have a busy slot for them.
+fn Search.words_to_serve(self, trial: Trial) -> Int {
+  var left = @words_read
+  for turn in trial.chosen..@order.size {
+    left = totals.difference(left, most_fills(@options[@order[turn]]))
+  }
+
+  left
+}
+
+fn Search.pitches_of(self, trial: Trial) -> Pitches {
+  var pitches: Pitches = [none; max_arrays]
+  for at in @order.first_items(trial.chosen) {
+    pitches[at] = (@outlines[at].row_words + trial.paddings[at]) % @memory.banks
+  }
+
+  pitches
+}
+
+// The ways to pad the last array that its overlaps don't rule out, with the most promising first.
+fn Search.completions(
+  self,
+  trial: Trial,
+  best: Arrangement,
+  edit overlaps: Overlaps,
+) -> List<Trial> {
+  require trial.chosen < @order.size
+
+  (position, pitches) = (@order[trial.chosen], @pitches_of(trial))
+  var found = List<Trial>()
+  for option in @options[position] {
+    if not @with_option(trial, option).may_beat(best) { continue }
+
+    fills = overlaps.most_added(pitches, position, option.pitch)
+    var whole = @with_option(trial, Option { ..option, fills })
+    if not whole.may_beat(best) { continue }
+
+    whole.stalls = max(whole.stalls, overlaps.fewest_stalls(@pitches_of(whole)))
+    if whole.may_beat(best) { found.push(whole) }
+  }
+
+  found.sort_with(goes_before)
+  found
+}
+
+// Tightens a trial's bound by the arrays' overlaps, or returns none if that rules it out.
+fn Search.paired(self, fresh: Trial, best: Arrangement, edit overlaps: Overlaps) -> Trial? {
+  var trial = Trial { ..fresh, stage: :paired }
+  trial.stalls = max(trial.stalls, overlaps.fewest_stalls(@pitches_of(trial)))
+  _ = try @bound(trial.paddings, try pieces_of(@outlines, trial.paddings), trial.stalls, best)
+  if trial.chosen + 1 == @order.size {
+    first = try @completions(trial, best, edit overlaps).first()
+    (trial.stalls, trial.words) = (first.stalls, trial.words)
+  }
+
+  trial
+}
+
+// Likewise, by the best banks for the arrays that it has chosen.
+fn Search.counted(self, paired: Trial, best: Arrangement) -> Trial? {
+  var trial = Trial { ..paired, stage: :counted }, found = best
+  @choose_banks(edit found, trial)
+  if found == best { return none }
+  if found.stalls > trial.stalls {
+    (trial.stalls, trial.busy) =
+      (found.stalls, totals.difference(@words_to_serve(trial), found.stalls))
+  }
+
+  trial
+}
+
+// What stays the same while a trial's start banks are chosen.
+data Round {
+  trial: Trial,
+  slots: Slots,
+  words_to_serve: Int,
+  has_bank: [Bool; max_arrays],
+
+  // If no walk reads both new and existing arrays, rotating all the new ones alike changes no
+  // stalls. Then their banks are counted from this one's, and packing tries each rotation.
+  anchor: Position?,
+
+  // An aligned array can start only in some banks, whether they're counted from 0 or the anchor.
+  strides: Strides,
+}
+
+// Finds the best banks for the arrays that a trial has chosen. Until that's all of them, what it
+// leaves in `best` is only a bound.
+fn Search.choose_banks(self, edit best: Arrangement, trial: Trial) {
+  proved require @has_paddings(trial.paddings)
+  claim best == old best or @allows(best)
+
+  pieces = pieces_of(@outlines, trial.paddings) else return
+  if @bound(trial.paddings, pieces, trial.stalls, best) is none { return }
+
+  // The array with the fewest banks to start in makes the anchor that rules out the most.
+  pitches = @pitches_of(trial)
+  var has_bank = [false; max_arrays], anchor: Position? = none, widest = 0
+  for at, stride in @strides {
+    has_bank[at] = pitches[at] is not none and not @is_alone[at]
+    if has_bank[at] and not @reads_existing and stride > widest { (anchor, widest) = (at, stride) }
+  }
+
+  var strides = @strides
+  if anchor is not none {
+    for edit stride in strides { stride = stride.gcd(widest) }
+  }
+
+  slots = Slots(Rows(@walks, pitches, anchor, @memory))
+  words_to_serve = @words_to_serve(trial)
+  stalls = max(trial.stalls, totals.difference(words_to_serve, slots.most_busy))
+  round = Round {
+    trial: Trial { ..trial, stalls },
+    slots,
+    words_to_serve,
+    has_bank,
+    anchor,
+    strides,
+  }
+
+  @choose_bank(edit best, round, pieces, 0, round.slots.idle, round.slots.busy)
+}
+
+// Tries each start bank for the array at this position, and so on for those after it.
 fn Search.choose_bank(
   self,
   edit best: Arrangement,
-  trial: Trial,
-  slots: Slots,
+  round: Round,
   earlier: [Piece],
   position: Position,
-  last: Position,
   idle: [Int],
   busy: Int,
 ) {
-  require position <= last < earlier.size <= max_arrays
-  proved require @are_pieces(earlier, trial.paddings)
-  proved require slots.banks == @memory.banks, slots.are_rows(position, idle)
+  require position < earlier.size <= max_arrays
+  proved require @are_pieces(earlier, round.trial.paddings)
+  proved require round.slots.banks == @memory.banks, round.slots.are_rows(position, idle)
   claim best == old best or @allows(best)
   decreases max_arrays - position
 
+  Round { trial, slots, anchor, strides, .. } = round
   outlook = slots.outlook(position, idle)
-  later = slots.most_filled(position + 1, outlook.passed_on, @strides)
+  later = slots.most_filled(position + 1, outlook.passed_on, strides)
   var pieces = copy earlier
-  has_choice = not @is_alone[position] and @anchor != position
-  for bank in 0..if has_choice { @memory.banks } else { 1 } by @strides[position] {
+  has_choice = round.has_bank[position] and anchor != position
+  for bank in 0..if has_choice { @memory.banks } else { 1 } by strides[position] {
     now_busy = totals.sum(busy, outlook.filled[bank])
-    if not @is_alone[position] { pieces[position].bank = bank }
-    stalls = max(trial.fewest, @stalls_with(trial, totals.sum(now_busy, later)))
-    bound = @bound(trial, pieces, stalls, best) else continue
-    if position == last {
+    if round.has_bank[position] { pieces[position].bank = bank }
+    stalls = max(trial.stalls, totals.difference(round.words_to_serve, totals.sum(now_busy, later)))
+    bound = @bound(trial.paddings, pieces, stalls, best) else continue
+    if position + 1 == pieces.size
+        or outlook.passed_on.is_empty() and not round.has_bank[position + 1..].has(true) {
       best = bound
     } else {
       left = slots.left_idle(position, idle, outlook, bank)
-      @choose_bank(edit best, trial, slots, pieces, position + 1, last, left, now_busy)
+      @choose_bank(edit best, round, pieces, position + 1, left, now_busy)
     }
   }
 }
 
-// The fewest stalls there could be, if the arrays that a trial counts keep this many slots busy.
-fn Search.stalls_with(self, trial: Trial, busy: Int) -> Int {
-  totals.difference(@words_read, totals.sum(busy, trial.later_fills))
-}
-
-// Packs a trial's pieces, and returns that arrangement if it would beat the best with these stalls.
+// Packs the pieces, and returns that arrangement if it would beat the best with these stalls.
 inline fn Search.bound(
   self,
-  trial: Trial,
+  paddings: Paddings,
   pieces: [Piece],
   stalls: Int,
   best: Arrangement,
 ) -> Arrangement? {
   require pieces.size <= max_arrays
-  proved require @are_pieces(pieces, trial.paddings)
+  proved require @are_pieces(pieces, paddings)
   claim if result is some(found) { @allows(found) }
 
   if stalls > best.stalls { return none }
   words = total_words(pieces)
   if stalls == best.stalls and words > best.words { return none }
 
-  starts = try packing.lowest(pieces, @holes, @memory.banks, may_rotate: @anchor is not none)
-  bound = Arrangement { stalls, words, starts, paddings: trial.paddings }
+  starts = try packing.lowest(pieces, @holes, @memory.banks, may_rotate: not @reads_existing)
+  bound = Arrangement { stalls, words, starts, paddings }
   if bound < best { bound } else { none }
 }

@@ -135,6 +135,25 @@ pub fn Overlaps.allow(edit self, position: Position, pitch: Bank) -> Int {
   totals.difference(@counts[own], @counts[lost])
 }
 
+// The most slots that an array could fill with this pitch, after the others that have one.
+pub fn Overlaps.most_added(edit self, others: Pitches, position: Position, pitch: Bank) -> Int {
+  (own, with_existing) =
+    (@find(position, pitch, position, pitch), @find(position, pitch, existing, 0))
+  var lost = @counts[with_existing]
+  for other, its_pitch in others {
+    known = its_pitch else continue
+    at = if other < position {
+      @find(other, known, position, pitch)
+    } else {
+      @find(position, pitch, other, known)
+    }
+
+    lost = max(lost, @counts[at])
+  }
+
+  totals.difference(@counts[own], lost)
+}
+
 // No arrangement with these pitches has fewer stalls. An array that has none here may have any that
 // has been allowed.
 pub fn Overlaps.fewest_stalls(edit self, pitches: Pitches) -> Int {
