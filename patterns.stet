@@ -10,7 +10,7 @@
 // so all arithmetic on rows is modulo 2^64.
 
 import arrays
-import ./bank_set { Bank, BankSet, is_of, rotated }
+import ./bank_set { Bank, BankSet, distance, is_of, rotated }
 import ./busy_banks { Pitches, Step }
 import ./layout { BankCount, Memory, max_banks }
 import ./totals
@@ -32,7 +32,7 @@ pub spec fn is_numbered(rows: Map<Pattern, Size>, banks: BankCount) -> Bool {
 // Numbers a pattern. So that its rotations share a row, it's first rotated until its first array's
 // banks are as low as they go. Returns the row and that rotation.
 pub fn find_row(edit rows: Map<Pattern, Size>, pattern: Pattern, banks: BankCount) -> (Size, Bank) {
-  proved require is_numbered(rows, banks)
+  proved require is_numbered(rows, banks), are_of(pattern, banks)
   claim is_numbered(rows, banks) and rows.size >= old rows.size
   claim result.0 < rows.size and result.1 < banks
 
@@ -41,7 +41,7 @@ pub fn find_row(edit rows: Map<Pattern, Size>, pattern: Pattern, banks: BankCoun
   bank_set.for_each(first, bank => {
     invariant rotation < banks
 
-    by = (-bank).floor_mod(banks)
+    by = distance(bank, 0, banks)
     if rotated(first, by, banks) < lowest { (rotation, lowest) = (by, rotated(first, by, banks)) }
   })
 
@@ -55,7 +55,7 @@ const max_waiting = 1 << 16
 
 // A step is split once the rows outnumber its simple patterns by this much, since that's then the
 // quicker way. So that memory has a limit, it's also split if the rows hold `max_counts`.
-const usual_rows_per_part = 16
+const rows_per_part = 16
 const max_counts = 1 << 21
 
 pub type Rows {
@@ -66,8 +66,9 @@ pub type Rows {
   pub readonly most_busy: Int = 0,  // No choice of banks makes more than this busy.
 
   anchor: Position?,
-  rows_per_part: u16,
+  max_whole: Size?,
   waiting: Map<Step, Int> = Map(),
+  is_long: Bool = false,          // Whether there have been too many steps to wait together.
   steps: List<Int> = [],          // For each row. They're added to all its banks at the end.
   simple_rows: List<Size?> = [],  // By the pattern's code.
 }
@@ -79,17 +80,18 @@ pub type Rows {
   claim every method { @banks == old @banks }
 
 // Counts the reads of existing arrays, and of the new ones that have a pitch. The `anchor` is a new
-// array that starts in bank 0, and counts as an existing one.
+// array that starts in bank 0, and counts as an existing one. Tests give `max_whole`, to have steps
+// split as soon as there are that many rows.
 pub fn Rows.new(
   walks: [Walk],
   pitches: Pitches,
   anchor: Position?,
   memory: Memory,
-  rows_per_part: u16 = usual_rows_per_part,
+  max_whole: Size? = none,
 ) -> Rows {
   claim result.banks == memory.banks
 
-  var rows = Rows { banks: memory.banks, anchor, rows_per_part }
+  var rows = Rows { banks: memory.banks, anchor, max_whole }
   for walk in walks {
     busy_banks.for_steps(walk, pitches, memory, (step, times) => rows.merge(step, times))
   }
@@ -99,7 +101,11 @@ pub fn Rows.new(
 }
 
 fn Rows.merge(edit self, step: Step, times: Int) {
-  if @waiting.size >= max_waiting { @add_waiting() }
+  if @waiting.size >= max_waiting {
+    @is_long = true
+    @add_waiting()
+  }
+
   totals.add(edit @waiting.get_or_insert(step, 0), times)
 }
 
@@ -126,13 +132,22 @@ fn Rows.add(edit self, step: Step, times: Int) {
   totals.add(edit @most_busy, min(taken + new.sum(set => set.count_ones()), @banks), times)
   if new == no_reads { return }
 
-  [a, b, c, d] = arrays.map(new, set => set.count_ones() + 1)
-  if @numbers.size >= a * b * c * d * @rows_per_part or @idle.size >= max_counts {
+  if @should_split(new) {
     @add_split(new, existing, times)
   } else {
     (row, rotation) = @row_of(new)
     @add_to_row(row, rotated(existing, rotation, @banks), times)
   }
+}
+
+fn Rows.should_split(self, pattern: Pattern) -> Bool {
+  if @max_whole is some(most) { return @numbers.size >= most }
+
+  // With no anchor among four arrays, there are as many simple patterns as a long sweep has steps.
+  if not (@is_long or pattern.has(0)) { return false }
+
+  [a, b, c, d] = arrays.map(pattern, set => set.count_ones() + 1)
+  @numbers.size >= a * b * c * d * rows_per_part or @idle.size >= max_counts
 }
 
 fn Rows.row_of(edit self, pattern: Pattern) -> (Size, Bank) {
@@ -164,7 +179,7 @@ fn Rows.add_split(edit self, pattern: Pattern, taken: BankSet, times: Int) {
   for lead, set in pattern {
     // These are the parts in which no earlier array is read. This one's bank is rotated to 0.
     bank_set.for_each(set, bank => {
-      by = (-bank).floor_mod(banks)
+      by = distance(bank, 0, banks)
       var later = no_reads
       for at in lead + 1..max_arrays { later[at] = rotated(pattern[at], by, banks) }
       @add_parts(lead, later, rotated(taken, by, banks), weight)
