@@ -5,7 +5,7 @@
 // best so far. Of the paddings, it always goes on with those that have the best bound, so that it
 // never spends long under a poor early choice.
 
-import ./alignment { Choices, Padding }
+import ./alignment { Choices, Padding, cycle }
 import ./bank_set { Bank }
 import ./busy_banks { Pitches }
 import ./holes { Hole, any_holds, are_in_order }
@@ -302,7 +302,9 @@ fn Search.choose_paddings(self, edit best: Arrangement, edit overlaps: Overlaps)
       :fresh => if @paired(trial, best, edit overlaps) is some(next) {
         waiting.push(next, goes_before)
       }
-      :paired => if @counted(trial, best) is some(next) { waiting.push(next, goes_before) }
+      :paired => if @counted(trial, best, edit overlaps) is some(next) {
+        waiting.push(next, goes_before)
+      }
       :counted if trial.chosen + 1 < @order.size => {
         for option in @options[@order[trial.chosen]] {
           next = @with_option(trial, option)
@@ -388,24 +390,35 @@ fn Search.paired(self, fresh: Trial, best: Arrangement, edit overlaps: Overlaps)
   trial.stalls = max(trial.stalls, overlaps.fewest_stalls(@pitches_of(trial)))
   _ = try @bound(trial.paddings, try pieces_of(@outlines, trial.paddings), trial.stalls, best)
   if trial.chosen + 1 == @order.size {
-    first = try @completions(trial, best, edit overlaps).first()
-    (trial.stalls, trial.words) = (first.stalls, trial.words)
+    trial.stalls = try @completions(trial, best, edit overlaps).first()?.stalls
   }
 
   trial
 }
 
 // Likewise, by the best banks for the arrays that it has chosen.
-fn Search.counted(self, paired: Trial, best: Arrangement) -> Trial? {
-  var trial = Trial { ..paired, stage: :counted }, found = best
-  @choose_banks(edit found, trial)
-  if found == best { return none }
-  if found.stalls > trial.stalls {
-    (trial.stalls, trial.busy) =
-      (found.stalls, totals.difference(@words_to_serve(trial), found.stalls))
+fn Search.counted(self, paired: Trial, best: Arrangement, edit overlaps: Overlaps) -> Trial? {
+  // The search for banks ends once it's down to this, and then doesn't tell how many can be busy.
+  floor = overlaps.fewest_stalls(@pitches_of(paired))
+  found = try @probe(Trial { ..paired, stalls: floor }, best)
+  var trial = Trial { ..paired, stage: :counted, stalls: max(paired.stalls, found.stalls) }
+  if found.stalls > floor {
+    trial.busy = totals.difference(@words_to_serve(trial), found.stalls)
   }
 
   trial
+}
+
+// Returns some banks with a trial's fewest stalls, unless the best has fewer stalls or, with as
+// few, fewer words. That's much quicker than finding the lowest starts among them.
+fn Search.probe(self, trial: Trial, best: Arrangement) -> Arrangement? {
+  proved require @has_paddings(trial.paddings)
+  claim if result is some(found) { @allows(found) }
+
+  just_worse = Arrangement { ..best, words: totals.sum(best.words, 1) }
+  var found = just_worse
+  @choose_banks(edit found, trial, breaks_ties: false)
+  if found == just_worse { none } else { found }
 }
 
 // What stays the same while a trial's start banks are chosen.
@@ -414,6 +427,9 @@ data Round {
   slots: Slots,
   words_to_serve: Int,
   has_bank: [Bool; max_arrays],
+  last: Position,     // Of those that the trial has chosen.
+  breaks_ties: Bool,  // Whether to look for lower starts with the same stalls and words.
+  is_roomy: Bool,     // Whether the arrays would fit in any banks.
 
   // If no walk reads both new and existing arrays, rotating all the new ones alike changes no
   // stalls. Then their banks are counted from this one's, and packing tries each rotation.
@@ -425,7 +441,7 @@ data Round {
 
 // Finds the best banks for the arrays that a trial has chosen. Until that's all of them, what it
 // leaves in `best` is only a bound.
-fn Search.choose_banks(self, edit best: Arrangement, trial: Trial) {
+fn Search.choose_banks(self, edit best: Arrangement, trial: Trial, breaks_ties: Bool = true) {
   proved require @has_paddings(trial.paddings)
   claim best == old best or @allows(best)
 
@@ -453,11 +469,21 @@ fn Search.choose_banks(self, edit best: Arrangement, trial: Trial) {
     slots,
     words_to_serve,
     has_bank,
+    last: pitches.find_last_where(pitch => pitch is not none) else 0,
+    breaks_ties,
+    is_roomy: @is_roomy(pieces),
     anchor,
     strides,
   }
 
   @choose_bank(edit best, round, pieces, 0, round.slots.idle, round.slots.busy)
+}
+
+fn Search.is_roomy(self, pieces: [Piece]) -> Bool {
+  require pieces.size <= max_arrays
+
+  needed = pieces.sum(piece => piece.words + cycle(piece.alignment, @memory.banks))
+  @holes.any(hole => hole.end - hole.start >= needed)
 }
 
 // Tries each start bank for the array at this position, and so on for those after it.
@@ -470,7 +496,7 @@ fn Search.choose_bank(
   idle: [Int],
   busy: Int,
 ) {
-  require position < earlier.size <= max_arrays
+  require position <= round.last < earlier.size <= max_arrays
   proved require @are_pieces(earlier, round.trial.paddings)
   proved require round.slots.banks == @memory.banks, round.slots.are_rows(position, idle)
   claim best == old best or @allows(best)
@@ -485,11 +511,13 @@ fn Search.choose_bank(
     now_busy = totals.sum(busy, outlook.filled[bank])
     if round.has_bank[position] { pieces[position].bank = bank }
     stalls = max(trial.stalls, totals.difference(round.words_to_serve, totals.sum(now_busy, later)))
-    bound = @bound(trial.paddings, pieces, stalls, best) else continue
-    if position + 1 == pieces.size
-        or outlook.passed_on.is_empty() and not round.has_bank[position + 1..].has(true) {
-      best = bound
-    } else {
+    is_ahead = (stalls, trial.words) < (best.stalls, best.words)
+    if not (is_ahead or round.breaks_ties) { continue }
+
+    if position == round.last {
+      best = @bound(trial.paddings, pieces, stalls, best) else continue
+    } else if (is_ahead and round.is_roomy)
+        or @bound(trial.paddings, pieces, stalls, best) is not none {
       left = slots.left_idle(position, idle, outlook, bank)
       @choose_bank(edit best, round, pieces, position + 1, left, now_busy)
     }
