@@ -2,8 +2,9 @@
 //
 // It settles the paddings one array at a time, and then the start banks likewise. After each choice
 // it works out a bound that nothing from there on can beat, and it goes on only if that beats the
-// best so far. Of the paddings, it always goes on with those that have the best bound, so that it
-// never spends long under a poor early choice.
+// best so far.
+
+part choose_banks, choose_paddings
 
 import ./alignment { Choices, Padding, cycle }
 import ./bank_set { Bank }
@@ -237,310 +238,3 @@ fn list_options(
 }
 
 fn most_fills(options: [Option]) -> Int { options.first()?.fills else 0 }
-
-// The paddings of the first few arrays in the search's order. The others have no pitch, so their
-// reads aren't counted exactly, and their least padding, so they fit wherever they could with more.
-data Trial {
-  paddings: Paddings,
-  chosen: Chosen,
-  stage: Stage = :fresh,
-  busy: Int,    // The most slots that the chosen and existing arrays could keep busy.
-  stalls: Int,  // Nothing that follows from this trial has fewer stalls,
-  words: Int,   // or as few in fewer words.
-}
-
-type Chosen = Int where 0 <= it <= max_arrays
-
-// A trial's bound is tightened in stages, each slower than the last, for as long as it's the best.
-type Stage = fresh | paired | counted
-
-fn Trial.may_beat(self, best: Arrangement) -> Bool {
-  (@stalls, @words) <= (best.stalls, best.words)
-}
-
-fn goes_before(a: Trial, b: Trial) -> Bool {
-  (a.stalls, a.words, b.chosen) < (b.stalls, b.words, a.chosen)
-}
-
-// An array has no more useful paddings than there are banks, and each trial has a turn for each
-// stage. So the search ends long before this, which is only for the proof that it does.
-const max_turns = 1 << 62
-
-fn Search.choose_paddings(self, edit best: Arrangement, edit overlaps: Overlaps) {
-  proved require @has_paddings(best.paddings)
-  claim best == old best or @allows(best)
-
-  // Each array's most promising padding is often the best, and then rules out the rest at once.
-  var guess = Trial {
-    paddings: best.paddings,
-    chosen: 0,
-    busy: overlaps.already_busy(),
-    stalls: 0,
-    words: best.words,
-  }
-
-  var root = guess
-  for position in @order {
-    guess = @with_option(guess, @options[position].first() else return)
-    if @options[position].size == 1 { root = guess }
-  }
-
-  guess.stalls = max(guess.stalls, overlaps.fewest_stalls(@pitches_of(guess)))
-  @choose_banks(edit best, guess)
-  if root.chosen == @order.size { return }
-
-  var waiting = Heap.of([root], goes_before)
-  for _ in 0..max_turns {
-    invariant every trial in waiting.items() {
-      @has_paddings(trial.paddings) and trial.chosen < @order.size
-    }
-
-    var trial = waiting.pop(goes_before) else return
-    if not trial.may_beat(best) { return }
-
-    match trial.stage {
-      :fresh => if @paired(trial, best, edit overlaps) is some(next) {
-        waiting.push(next, goes_before)
-      }
-      :paired => if @counted(trial, best, edit overlaps) is some(next) {
-        waiting.push(next, goes_before)
-      }
-      :counted if trial.chosen + 1 < @order.size => {
-        for option in @options[@order[trial.chosen]] {
-          next = @with_option(trial, option)
-          if next.may_beat(best) { waiting.push(next, goes_before) }
-        }
-      }
-
-      // There could be millions of these, so they don't wait for their turns.
-      :counted => {
-        for whole in @completions(trial, best, edit overlaps) {
-          if whole.paddings != guess.paddings { @choose_banks(edit best, whole) }
-        }
-      }
-    }
-  }
-}
-
-// Gives the next array a padding.
-fn Search.with_option(self, earlier: Trial, option: Option) -> Trial {
-  require earlier.chosen < @order.size
-
-  position = @order[earlier.chosen]
-  var trial = Trial { ..earlier, chosen: earlier.chosen + 1, stage: :fresh }
-  trial.paddings[position] = option.padding
-  totals.add(
-    edit trial.words,
-    option.padding - earlier.paddings[position],
-    @outlines[position].rows - 1,
-  )
-  totals.add(edit trial.busy, option.fills)
-  trial.stalls = max(trial.stalls, totals.difference(@words_to_serve(trial), trial.busy))
-  trial
-}
-
-// The words that stall unless the chosen and existing arrays have a busy slot for them.
-fn Search.words_to_serve(self, trial: Trial) -> Int {
-  var left = @words_read
-  for turn in trial.chosen..@order.size {
-    left = totals.difference(left, most_fills(@options[@order[turn]]))
-  }
-
-  left
-}
-
-fn Search.pitches_of(self, trial: Trial) -> Pitches {
-  var pitches: Pitches = [none; max_arrays]
-  for at in @order.first_items(trial.chosen) {
-    pitches[at] = (@outlines[at].row_words + trial.paddings[at]) % @memory.banks
-  }
-
-  pitches
-}
-
-// The ways to pad the last array that its overlaps don't rule out, with the most promising first.
-fn Search.completions(
-  self,
-  trial: Trial,
-  best: Arrangement,
-  edit overlaps: Overlaps,
-) -> List<Trial> {
-  require trial.chosen < @order.size
-
-  (position, pitches) = (@order[trial.chosen], @pitches_of(trial))
-  var found = List<Trial>()
-  for option in @options[position] {
-    if not @with_option(trial, option).may_beat(best) { continue }
-
-    fills = overlaps.most_added(pitches, position, option.pitch)
-    var whole = @with_option(trial, Option { ..option, fills })
-    if not whole.may_beat(best) { continue }
-
-    whole.stalls = max(whole.stalls, overlaps.fewest_stalls(@pitches_of(whole)))
-    if whole.may_beat(best) { found.push(whole) }
-  }
-
-  found.sort_with(goes_before)
-  found
-}
-
-// Tightens a trial's bound by the arrays' overlaps, or returns none if that rules it out.
-fn Search.paired(self, fresh: Trial, best: Arrangement, edit overlaps: Overlaps) -> Trial? {
-  var trial = Trial { ..fresh, stage: :paired }
-  trial.stalls = max(trial.stalls, overlaps.fewest_stalls(@pitches_of(trial)))
-  _ = try @bound(trial.paddings, try pieces_of(@outlines, trial.paddings), trial.stalls, best)
-  if trial.chosen + 1 == @order.size {
-    trial.stalls = try @completions(trial, best, edit overlaps).first()?.stalls
-  }
-
-  trial
-}
-
-// Likewise, by the best banks for the arrays that it has chosen.
-fn Search.counted(self, paired: Trial, best: Arrangement, edit overlaps: Overlaps) -> Trial? {
-  // The search for banks ends once it's down to this, and then doesn't tell how many can be busy.
-  floor = overlaps.fewest_stalls(@pitches_of(paired))
-  found = try @probe(Trial { ..paired, stalls: floor }, best)
-  var trial = Trial { ..paired, stage: :counted, stalls: max(paired.stalls, found.stalls) }
-  if found.stalls > floor {
-    trial.busy = totals.difference(@words_to_serve(trial), found.stalls)
-  }
-
-  trial
-}
-
-// Returns some banks with a trial's fewest stalls, unless the best has fewer stalls or, with as
-// few, fewer words. That's much quicker than finding the lowest starts among them.
-fn Search.probe(self, trial: Trial, best: Arrangement) -> Arrangement? {
-  proved require @has_paddings(trial.paddings)
-  claim if result is some(found) { @allows(found) }
-
-  just_worse = Arrangement { ..best, words: totals.sum(best.words, 1) }
-  var found = just_worse
-  @choose_banks(edit found, trial, breaks_ties: false)
-  if found == just_worse { none } else { found }
-}
-
-// What stays the same while a trial's start banks are chosen.
-data Round {
-  trial: Trial,
-  slots: Slots,
-  words_to_serve: Int,
-  has_bank: [Bool; max_arrays],
-  last: Position,     // Of those that the trial has chosen.
-  breaks_ties: Bool,  // Whether to look for lower starts with the same stalls and words.
-  is_roomy: Bool,     // Whether the arrays would fit in any banks.
-
-  // If no walk reads both new and existing arrays, rotating all the new ones alike changes no
-  // stalls. Then their banks are counted from this one's, and packing tries each rotation.
-  anchor: Position?,
-
-  // An aligned array can start only in some banks, whether they're counted from 0 or the anchor.
-  strides: Strides,
-}
-
-// Finds the best banks for the arrays that a trial has chosen. Until that's all of them, what it
-// leaves in `best` is only a bound.
-fn Search.choose_banks(self, edit best: Arrangement, trial: Trial, breaks_ties: Bool = true) {
-  proved require @has_paddings(trial.paddings)
-  claim best == old best or @allows(best)
-
-  pieces = pieces_of(@outlines, trial.paddings) else return
-  if @bound(trial.paddings, pieces, trial.stalls, best) is none { return }
-
-  // The array with the fewest banks to start in makes the anchor that rules out the most.
-  pitches = @pitches_of(trial)
-  var has_bank = [false; max_arrays], anchor: Position? = none, widest = 0
-  for at, stride in @strides {
-    has_bank[at] = pitches[at] is not none and not @is_alone[at]
-    if has_bank[at] and not @reads_existing and stride > widest { (anchor, widest) = (at, stride) }
-  }
-
-  var strides = @strides
-  if anchor is not none {
-    for edit stride in strides { stride = stride.gcd(widest) }
-  }
-
-  slots = Slots(Rows(@walks, pitches, anchor, @memory))
-  words_to_serve = @words_to_serve(trial)
-  stalls = max(trial.stalls, totals.difference(words_to_serve, slots.most_busy))
-  round = Round {
-    trial: Trial { ..trial, stalls },
-    slots,
-    words_to_serve,
-    has_bank,
-    last: pitches.find_last_where(pitch => pitch is not none) else 0,
-    breaks_ties,
-    is_roomy: @is_roomy(pieces),
-    anchor,
-    strides,
-  }
-
-  @choose_bank(edit best, round, pieces, 0, round.slots.idle, round.slots.busy)
-}
-
-fn Search.is_roomy(self, pieces: [Piece]) -> Bool {
-  require pieces.size <= max_arrays
-
-  needed = pieces.sum(piece => piece.words + cycle(piece.alignment, @memory.banks))
-  @holes.any(hole => hole.end - hole.start >= needed)
-}
-
-// Tries each start bank for the array at this position, and so on for those after it.
-fn Search.choose_bank(
-  self,
-  edit best: Arrangement,
-  round: Round,
-  earlier: [Piece],
-  position: Position,
-  idle: [Int],
-  busy: Int,
-) {
-  require position <= round.last < earlier.size <= max_arrays
-  proved require @are_pieces(earlier, round.trial.paddings)
-  proved require round.slots.banks == @memory.banks, round.slots.are_rows(position, idle)
-  claim best == old best or @allows(best)
-  decreases max_arrays - position
-
-  Round { trial, slots, anchor, strides, .. } = round
-  outlook = slots.outlook(position, idle)
-  later = slots.most_filled(position + 1, outlook.passed_on, strides)
-  var pieces = copy earlier
-  has_choice = round.has_bank[position] and anchor != position
-  for bank in 0..if has_choice { @memory.banks } else { 1 } by strides[position] {
-    now_busy = totals.sum(busy, outlook.filled[bank])
-    if round.has_bank[position] { pieces[position].bank = bank }
-    stalls = max(trial.stalls, totals.difference(round.words_to_serve, totals.sum(now_busy, later)))
-    is_ahead = (stalls, trial.words) < (best.stalls, best.words)
-    if not (is_ahead or round.breaks_ties) { continue }
-
-    if position == round.last {
-      best = @bound(trial.paddings, pieces, stalls, best) else continue
-    } else if (is_ahead and round.is_roomy)
-        or @bound(trial.paddings, pieces, stalls, best) is not none {
-      left = slots.left_idle(position, idle, outlook, bank)
-      @choose_bank(edit best, round, pieces, position + 1, left, now_busy)
-    }
-  }
-}
-
-// Packs the pieces, and returns that arrangement if it would beat the best with these stalls.
-inline fn Search.bound(
-  self,
-  paddings: Paddings,
-  pieces: [Piece],
-  stalls: Int,
-  best: Arrangement,
-) -> Arrangement? {
-  require pieces.size <= max_arrays
-  proved require @are_pieces(pieces, paddings)
-  claim if result is some(found) { @allows(found) }
-
-  if stalls > best.stalls { return none }
-  words = total_words(pieces)
-  if stalls == best.stalls and words > best.words { return none }
-
-  starts = try packing.lowest(pieces, @holes, @memory.banks, may_rotate: not @reads_existing)
-  bound = Arrangement { stalls, words, starts, paddings }
-  if bound < best { bound } else { none }
-}

@@ -1,0 +1,187 @@
+// Settles the paddings one array at a time. It always goes on with the trial that has the best
+// bound, so that it never spends long under a poor early choice.
+
+part of arrangement
+
+// The paddings of the first few arrays in the search's order. The others have no pitch, so their
+// reads aren't counted exactly, and their least padding, so they fit wherever they could with more.
+data Trial {
+  paddings: Paddings,
+  chosen: Chosen,
+  stage: Stage = :fresh,
+  busy: Int,    // The most slots that the chosen and existing arrays could keep busy.
+  stalls: Int,  // Nothing that follows from this trial has fewer stalls,
+  words: Int,   // or as few in fewer words.
+}
+
+type Chosen = Int where 0 <= it <= max_arrays
+
+// A trial's bound is tightened in stages, each slower than the last, for as long as it's the best.
+type Stage = fresh | paired | counted
+
+fn Trial.may_beat(self, best: Arrangement) -> Bool {
+  (@stalls, @words) <= (best.stalls, best.words)
+}
+
+fn goes_before(a: Trial, b: Trial) -> Bool {
+  (a.stalls, a.words, b.chosen) < (b.stalls, b.words, a.chosen)
+}
+
+// An array has no more useful paddings than there are banks, and each trial has a turn for each
+// stage. So the search ends long before this, which is only for the proof that it does.
+const max_turns = 1 << 62
+
+fn Search.choose_paddings(self, edit best: Arrangement, edit overlaps: Overlaps) {
+  proved require @has_paddings(best.paddings)
+  claim best == old best or @allows(best)
+
+  // Each array's most promising padding is often the best, and then rules out the rest at once.
+  var guess = Trial {
+    paddings: best.paddings,
+    chosen: 0,
+    busy: overlaps.already_busy(),
+    stalls: 0,
+    words: best.words,
+  }
+
+  var root = guess
+  for position in @order {
+    guess = @with_option(guess, @options[position].first() else return)
+    if @options[position].size == 1 { root = guess }
+  }
+
+  guess.stalls = max(guess.stalls, overlaps.fewest_stalls(@pitches_of(guess)))
+  @choose_banks(edit best, guess)
+  if root.chosen == @order.size { return }
+
+  var waiting = Heap.of([root], goes_before)
+  for _ in 0..max_turns {
+    invariant every trial in waiting.items() {
+      @has_paddings(trial.paddings) and trial.chosen < @order.size
+    }
+
+    var trial = waiting.pop(goes_before) else return
+    if not trial.may_beat(best) { return }
+
+    match trial.stage {
+      :fresh => if @paired(trial, best, edit overlaps) is some(next) {
+        waiting.push(next, goes_before)
+      }
+      :paired => if @counted(trial, best, edit overlaps) is some(next) {
+        waiting.push(next, goes_before)
+      }
+      :counted if trial.chosen + 1 < @order.size => {
+        for option in @options[@order[trial.chosen]] {
+          next = @with_option(trial, option)
+          if next.may_beat(best) { waiting.push(next, goes_before) }
+        }
+      }
+
+      // There could be millions of these, so they don't wait for their turns.
+      :counted => {
+        for whole in @completions(trial, best, edit overlaps) {
+          if whole.paddings != guess.paddings { @choose_banks(edit best, whole) }
+        }
+      }
+    }
+  }
+}
+
+// Gives the next array a padding.
+fn Search.with_option(self, earlier: Trial, option: Option) -> Trial {
+  require earlier.chosen < @order.size
+
+  position = @order[earlier.chosen]
+  var trial = Trial { ..earlier, chosen: earlier.chosen + 1, stage: :fresh }
+  trial.paddings[position] = option.padding
+  totals.add(
+    edit trial.words,
+    option.padding - earlier.paddings[position],
+    @outlines[position].rows - 1,
+  )
+  totals.add(edit trial.busy, option.fills)
+  trial.stalls = max(trial.stalls, totals.difference(@words_to_serve(trial), trial.busy))
+  trial
+}
+
+// The words that stall unless the chosen and existing arrays have a busy slot for them.
+fn Search.words_to_serve(self, trial: Trial) -> Int {
+  var left = @words_read
+  for turn in trial.chosen..@order.size {
+    left = totals.difference(left, most_fills(@options[@order[turn]]))
+  }
+
+  left
+}
+
+fn Search.pitches_of(self, trial: Trial) -> Pitches {
+  var pitches: Pitches = [none; max_arrays]
+  for at in @order.first_items(trial.chosen) {
+    pitches[at] = (@outlines[at].row_words + trial.paddings[at]) % @memory.banks
+  }
+
+  pitches
+}
+
+// The ways to pad the last array that its overlaps don't rule out, with the most promising first.
+fn Search.completions(
+  self,
+  trial: Trial,
+  best: Arrangement,
+  edit overlaps: Overlaps,
+) -> List<Trial> {
+  require trial.chosen < @order.size
+
+  (position, pitches) = (@order[trial.chosen], @pitches_of(trial))
+  var found = List<Trial>()
+  for option in @options[position] {
+    if not @with_option(trial, option).may_beat(best) { continue }
+
+    fills = overlaps.most_added(pitches, position, option.pitch)
+    var whole = @with_option(trial, Option { ..option, fills })
+    if not whole.may_beat(best) { continue }
+
+    whole.stalls = max(whole.stalls, overlaps.fewest_stalls(@pitches_of(whole)))
+    if whole.may_beat(best) { found.push(whole) }
+  }
+
+  found.sort_with(goes_before)
+  found
+}
+
+// Tightens a trial's bound by the arrays' overlaps, or returns none if that rules it out.
+fn Search.paired(self, fresh: Trial, best: Arrangement, edit overlaps: Overlaps) -> Trial? {
+  var trial = Trial { ..fresh, stage: :paired }
+  trial.stalls = max(trial.stalls, overlaps.fewest_stalls(@pitches_of(trial)))
+  _ = try @bound(trial.paddings, try pieces_of(@outlines, trial.paddings), trial.stalls, best)
+  if trial.chosen + 1 == @order.size {
+    trial.stalls = try @completions(trial, best, edit overlaps).first()?.stalls
+  }
+
+  trial
+}
+
+// Likewise, by the best banks for the arrays that it has chosen.
+fn Search.counted(self, paired: Trial, best: Arrangement, edit overlaps: Overlaps) -> Trial? {
+  // The search for banks ends once it's down to this, and then doesn't tell how many can be busy.
+  floor = overlaps.fewest_stalls(@pitches_of(paired))
+  found = try @probe(Trial { ..paired, stalls: floor }, best)
+  var trial = Trial { ..paired, stage: :counted, stalls: max(paired.stalls, found.stalls) }
+  if found.stalls > floor {
+    trial.busy = totals.difference(@words_to_serve(trial), found.stalls)
+  }
+
+  trial
+}
+
+// Returns some banks with a trial's fewest stalls, unless the best has fewer stalls or, with as
+// few, fewer words. That's much quicker than finding the lowest starts among them.
+fn Search.probe(self, trial: Trial, best: Arrangement) -> Arrangement? {
+  proved require @has_paddings(trial.paddings)
+  claim if result is some(found) { @allows(found) }
+
+  just_worse = Arrangement { ..best, words: totals.sum(best.words, 1) }
+  var found = just_worse
+  @choose_banks(edit found, trial, breaks_ties: false)
+  if found == just_worse { none } else { found }
+}
