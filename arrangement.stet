@@ -16,7 +16,7 @@ import ./packing { Piece, Starts }
 import ./patterns { Rows }
 import ./slots { Slots, Strides }
 import ./totals
-import ./walk { Position, Walk, max_arrays }
+import ./walk { Position, Span, Walk, max_arrays }
 
 // A new array, and the starts and paddings that it may have.
 pub data Outline { rows: Count, row_words: Count, choices: Choices }
@@ -135,11 +135,18 @@ type Search {
   // An array that's never read beside another stalls the same in every bank, so it's given none.
   is_alone: [Bool; max_arrays],
 
+  // For each array, its twins that are later in the list. Twins have the same outline and are read
+  // alike, so they can swap layouts with no effect on the stalls or the words.
+  twins: List<List<Position>>,
+
   order: List<Position>,  // In which the paddings are chosen.
   reads_existing: Bool,   // Whether a walk reads both new and existing arrays.
   strides: Strides,
 }
   claim @options.size == @outlines.size <= max_arrays and @order.size == @outlines.size
+  claim @twins.size == @outlines.size and every at in 0..@twins.size {
+    every twin in @twins[at] { twin < @outlines.size and @outlines[twin] == @outlines[at] }
+  }
   claim every position in @order { position < @outlines.size }
   claim every at in 0..@options.size { are_for(@options[at], @outlines[at]) }
 
@@ -204,10 +211,33 @@ fn Search.new(
     options,
     words_read: overlaps.words_read(),
     is_alone,
+    twins: List.filled_by(outlines.size, at => later_twins(at, outlines, walks)),
     order,
     reads_existing,
     strides: strides_of(outlines, memory.banks),
   }
+}
+
+fn later_twins(position: Position, outlines: [Outline], walks: [Walk]) -> List<Position> {
+  require position < outlines.size <= max_arrays
+  claim every twin in result {
+    twin < outlines.size and outlines[twin] == outlines[position]
+  }
+
+  var twins = List<Position>()
+  for other in position + 1..outlines.size {
+    is_twin = outlines[other] == outlines[position]
+      and walks.all(walk => spans_of(walk, other) == spans_of(walk, position))
+    if is_twin { twins.push(other) }
+  }
+
+  twins
+}
+
+fn spans_of(walk: Walk, position: Position) -> List<(Span, Span)> {
+  walk.tracks.filter_map(track => {
+    if track.source() == (none, position) { (track.rows, track.bytes) } else { none }
+  })
 }
 
 fn list_options(

@@ -133,3 +133,51 @@ test "twins among many holes agree with trying every arrangement" (seed: u64) {
   outline = Outline { rows: 2, row_words: shape.columns, choices }
   expect_as_modeled([shape, shape], [outline, outline], sweeps, holes, placed, memory)
 }
+
+// Twins often win with unlike paddings, if the holes are too tight for both to have the best.
+test "arrays that are read alike agree with trying every arrangement" (seed: u64) {
+  set_time_limit(120s)
+  var rng = random.new(seed)
+  (count, max_banks, allowance) = each((2, 12, 5), (3, 6, 2), (4, 4, 1))
+  shape = Shape { rows: 2, columns: rng.between(1, 2), element_bytes: 1 }
+  shapes = List.filled(count, shape)
+  sweeps = List
+    .filled_by(rng.between(1, 3), _ => samples.sweep(edit rng, shape, [], 2))
+    .map(sweep => {
+      reads = List.filled_by(count, at => sweep.reads.map(access => access.in_new(at))).join([])
+      Sweep { ..sweep, reads }
+    })
+
+  // One of them may be read in a sweep of its own too.
+  odd_one = rng.below(count)
+  extra =
+    List.filled(rng.below(2), Sweep { reads: [Read { position: odd_one, height: 2 }], steps: 1 })
+
+  words = count * 2 * shape.columns + rng.below(count + 2)
+  memory = Memory { words, banks: rng.between(2, max_banks), word_bytes: 1 }
+  choices = Choices { alignment: 1, least_padding: 0, most_padding: allowance }
+  outlines = List.filled(count, Outline { rows: 2, row_words: shape.columns, choices })
+  expect_as_modeled(shapes, outlines, sweeps + extra, [Hole { start: 0, end: words }], [], memory)
+}
+
+// Paddings of 0 and 2 for the twins can't start as low as 1 and 1 do, but 2 and 0 start lower.
+test "twins' paddings aren't ruled out by their starts before they've been swapped" {
+  shape = Shape { rows: 2, columns: 2, element_bytes: 1 }
+  (right, below, last) = (Read { column: 1 }, Read { row: 1 }, Read { row: 1, column: 1 })
+  sweeps = [
+    Sweep { reads: [right, right.in_new(1), Read {}.in_new(2)], steps: 1 },
+    Sweep {
+      reads: [Read {}, last, Read {}.in_new(1), last.in_new(1), Read {}.in_new(2)],
+      steps: 1,
+    },
+    Sweep { reads: [below, below.in_new(1), below.in_new(2)], steps: 1 },
+  ]
+
+  choices = Choices { alignment: 1, least_padding: 0, most_padding: 2 }
+  outlines = List.filled(3, Outline { rows: 2, row_words: 2, choices })
+  holes = [Hole { start: 0, end: 7 }, Hole { start: 8, end: 17 }]
+  walks = check(sweeps, [shape, shape, shape], _ => true)
+  found = best(outlines, walks, holes, Memory { words: 17, banks: 3, word_bytes: 1 })
+  expect found
+    == Arrangement { stalls: 2, words: 14, starts: [0, 13, 9, 0], paddings: [2, 0, 0, 0] }
+}

@@ -1,5 +1,8 @@
 // Settles the paddings one array at a time. It always goes on with the trial that has the best
 // bound, so that it never spends long under a poor early choice.
+//
+// No array is tried with less padding than an earlier twin. Swapping their paddings can only change
+// the starts, so that's left until the end, and done just for the trials that win.
 
 part of arrangement
 
@@ -46,13 +49,36 @@ fn Search.choose_paddings(self, edit best: Arrangement, edit overlaps: Overlaps)
 
   var root = guess
   for position in @order {
-    guess = @with_option(guess, @options[position].first() else return)
+    guess = @with_option(guess, @options[position].first() else return) else return
     if @options[position].size == 1 { root = guess }
   }
 
-  guess.stalls = max(guess.stalls, overlaps.fewest_stalls(@pitches_of(guess)))
-  @choose_banks(edit best, guess)
-  if root.chosen == @order.size { return }
+  guess.stalls = max(guess.stalls, overlaps.fewest_stalls([none; max_arrays]))
+  var unswapped = List<Trial>()
+  @try_whole(edit best, edit unswapped, guess)
+  if root.chosen < @order.size {
+    @explore(edit best, edit unswapped, edit overlaps, root, tried: guess.paddings)
+  }
+
+  for trial in unswapped {
+    if not trial.may_beat(best) { continue }
+    for paddings in @with_twins_swapped(trial.paddings) {
+      @choose_banks(edit best, Trial { ..trial, paddings })
+    }
+  }
+}
+
+// Tries every whole trial that follows from the root, and that no bound rules out.
+fn Search.explore(
+  self,
+  edit best: Arrangement,
+  edit unswapped: List<Trial>,
+  edit overlaps: Overlaps,
+  root: Trial,
+  tried: Paddings,
+) {
+  proved require @has_paddings(root.paddings), root.chosen < @order.size, @are_allowed(unswapped)
+  claim (best == old best or @allows(best)) and @are_allowed(unswapped)
 
   var waiting = Heap.of([root], goes_before)
   for _ in 0..max_turns {
@@ -72,7 +98,7 @@ fn Search.choose_paddings(self, edit best: Arrangement, edit overlaps: Overlaps)
       }
       :counted if trial.chosen + 1 < @order.size => {
         for option in @options[@order[trial.chosen]] {
-          next = @with_option(trial, option)
+          next = @with_option(trial, option) else continue
           if next.may_beat(best) { waiting.push(next, goes_before) }
         }
       }
@@ -80,25 +106,70 @@ fn Search.choose_paddings(self, edit best: Arrangement, edit overlaps: Overlaps)
       // There could be millions of these, so they don't wait for their turns.
       :counted => {
         for whole in @completions(trial, best, edit overlaps) {
-          if whole.paddings != guess.paddings { @choose_banks(edit best, whole) }
+          if whole.paddings != tried { @try_whole(edit best, edit unswapped, whole) }
         }
       }
     }
   }
 }
 
-// Gives the next array a padding.
-fn Search.with_option(self, earlier: Trial, option: Option) -> Trial {
+spec fn Search.are_allowed(self, trials: [Trial]) -> Bool {
+  every trial in trials { @has_paddings(trial.paddings) }
+}
+
+// Tries a trial that has chosen every padding. If its twins could swap theirs, its ties are left
+// for later.
+fn Search.try_whole(self, edit best: Arrangement, edit unswapped: List<Trial>, trial: Trial) {
+  proved require @has_paddings(trial.paddings), @are_allowed(unswapped)
+  claim (best == old best or @allows(best)) and @are_allowed(unswapped)
+
+  if not trial.may_beat(best) { return }
+  if @with_twins_swapped(trial.paddings).size == 1 {
+    @choose_banks(edit best, trial)
+  } else if @probe(trial, best) is some(found) {
+    best = min(best, found)
+    unswapped.push(Trial { ..trial, stalls: found.stalls })
+  }
+}
+
+// Every way for twins to share out these paddings.
+fn Search.with_twins_swapped(self, paddings: Paddings) -> List<Paddings> {
+  proved require @has_paddings(paddings)
+  claim every each in result { @has_paddings(each) }
+
+  var found: List<Paddings> = [paddings]
+  for position, twins in @twins {
+    for earlier in copy found {
+      for twin in twins {
+        var swapped = earlier
+        (swapped[position], swapped[twin]) = (earlier[twin], earlier[position])
+        found.push_unique(swapped)
+      }
+    }
+  }
+
+  found
+}
+
+// Gives the next array a padding, which is then the least that its later twins may have. Returns
+// none if it's less than an earlier twin's.
+fn Search.with_option(self, earlier: Trial, option: Option) -> Trial? {
   require earlier.chosen < @order.size
+  proved require @has_paddings(earlier.paddings)
+  proved require @outlines[@order[earlier.chosen]].choices.has_padding(option.padding)
+  claim if result is some(trial) {
+    @has_paddings(trial.paddings) and trial.chosen == earlier.chosen + 1
+  }
 
   position = @order[earlier.chosen]
+  more = option.padding - earlier.paddings[position]
+  if more < 0 { return none }
+
   var trial = Trial { ..earlier, chosen: earlier.chosen + 1, stage: :fresh }
   trial.paddings[position] = option.padding
-  totals.add(
-    edit trial.words,
-    option.padding - earlier.paddings[position],
-    @outlines[position].rows - 1,
-  )
+  for twin in @twins[position] { trial.paddings[twin] = option.padding }
+  rows = totals.product(@outlines[position].rows - 1, 1 + @twins[position].size)
+  totals.add(edit trial.words, more, times: rows)
   totals.add(edit trial.busy, option.fills)
   trial.stalls = max(trial.stalls, totals.difference(@words_to_serve(trial), trial.busy))
   trial
@@ -135,10 +206,11 @@ fn Search.completions(
   (position, pitches) = (@order[trial.chosen], @pitches_of(trial))
   var found = List<Trial>()
   for option in @options[position] {
-    if not @with_option(trial, option).may_beat(best) { continue }
+    rough = @with_option(trial, option) else continue
+    if not rough.may_beat(best) { continue }
 
     fills = overlaps.most_added(pitches, position, option.pitch)
-    var whole = @with_option(trial, Option { ..option, fills })
+    var whole = @with_option(trial, Option { ..option, fills }) else continue
     if not whole.may_beat(best) { continue }
 
     whole.stalls = max(whole.stalls, overlaps.fewest_stalls(@pitches_of(whole)))
@@ -149,11 +221,13 @@ fn Search.completions(
   found
 }
 
-// Tightens a trial's bound by the arrays' overlaps, or returns none if that rules it out.
+// Tightens a trial's bound by the arrays' overlaps. Returns none if it can't win, or doesn't fit.
 fn Search.paired(self, fresh: Trial, best: Arrangement, edit overlaps: Overlaps) -> Trial? {
+  _ = try packing.lowest(try pieces_of(@outlines, fresh.paddings), @holes, @memory.banks)
+
   var trial = Trial { ..fresh, stage: :paired }
   trial.stalls = max(trial.stalls, overlaps.fewest_stalls(@pitches_of(trial)))
-  _ = try @bound(trial.paddings, try pieces_of(@outlines, trial.paddings), trial.stalls, best)
+  if not trial.may_beat(best) { return none }
   if trial.chosen + 1 == @order.size {
     trial.stalls = try @completions(trial, best, edit overlaps).first()?.stalls
   }
