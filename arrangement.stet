@@ -131,6 +131,7 @@ type Search {
   holes: List<Hole>,
   options: List<List<Option>>,  // For each array, with the most promising first.
   words_read: Int,
+  roomy_words: Int,  // Arrays that total no more than this fit, whichever banks they start in.
 
   // An array that's never read beside another stalls the same in every bank, so it's given none.
   is_alone: [Bool; max_arrays],
@@ -202,6 +203,7 @@ fn Search.new(
     (options[at].size > 1, is_alone[at], ~most_fills(options[at]))
   })
 
+  largest_hole = holes.map(hole => Size(hole.end - hole.start)).max() else 0
   pieces = options.flat_map(list => list.map(option => option.piece))
   Search {
     memory,
@@ -210,6 +212,8 @@ fn Search.new(
     holes: packing.useful_holes(holes, pieces, memory.banks),
     options,
     words_read: overlaps.words_read(),
+    roomy_words: largest_hole
+      - outlines.sum(outline => cycle(outline.choices.alignment, memory.banks)),
     is_alone,
     twins: List.filled_by(outlines.size, at => later_twins(at, outlines, walks)),
     order,

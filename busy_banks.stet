@@ -117,18 +117,30 @@ pub fn for_steps(walk: Walk, pitches: Pitches, memory: Memory, visit: fn(Step, I
 // Tallies a walk for each start of the array that's `moved`. The other new arrays start in bank 0,
 // and count as existing ones.
 pub fn count_moving(walk: Walk, pitches: Pitches, moved: Position?, memory: Memory) -> Tally {
-  var tally = Tally {}
+  banks = memory.banks
+  var tally = Tally {}, crowded = Map<(BankSet, BankSet), Int>()
   for_steps(walk, pitches, memory, (step, times) => {
+    invariant every sets, _ in crowded { is_of(sets.0, banks) }
+
     var own: BankSet = 0, others = step.existing
     for position, set in step.new {
       if position == moved { own = set } else { others |= set }
     }
 
-    tally.add_step(own, others, times, memory.banks)
+    // A step with many pairs of banks is quicker to look up than to tally again.
+    if own.count_ones() * others.count_ones() > 16 and crowded.size < max_crowded {
+      totals.add(edit crowded.get_or_insert((own, others), 0), times)
+    } else {
+      tally.add_step(own, others, times, banks)
+    }
   })
 
+  for (own, others), times in crowded { tally.add_step(own, others, times, banks) }
   tally
 }
+
+// This limits the memory that those take.
+const max_crowded = 4096
 
 fn step_at(lanes: [Lane], pass: [Offset], step: [Offset], memory: Memory) -> Step {
   proved require turns.is_turn(pass, lanes.size, memory), turns.is_turn(step, lanes.size, memory)

@@ -11,7 +11,6 @@ data Round {
   has_bank: [Bool; max_arrays],
   last: Position,     // Of those that the trial has chosen.
   breaks_ties: Bool,  // Whether to look for lower starts with the same stalls and words.
-  is_roomy: Bool,     // Whether the arrays would fit in any banks.
 
   // If no walk reads both new and existing arrays, rotating all the new ones alike changes no
   // stalls. Then their banks are counted from this one's, and packing tries each rotation.
@@ -53,19 +52,11 @@ fn Search.choose_banks(self, edit best: Arrangement, trial: Trial, breaks_ties: 
     has_bank,
     last: pitches.find_last_where(pitch => pitch is not none) else 0,
     breaks_ties,
-    is_roomy: @is_roomy(pieces),
     anchor,
     strides,
   }
 
   @choose_bank(edit best, round, pieces, 0, round.slots.idle, round.slots.busy)
-}
-
-fn Search.is_roomy(self, pieces: [Piece]) -> Bool {
-  require pieces.size <= max_arrays
-
-  needed = pieces.sum(piece => piece.words + cycle(piece.alignment, @memory.banks))
-  @holes.any(hole => hole.end - hole.start >= needed)
 }
 
 // Tries each start bank for the array at this position, and so on for those after it.
@@ -98,7 +89,7 @@ fn Search.choose_bank(
 
     if position == round.last {
       best = @bound(trial.paddings, pieces, stalls, best) else continue
-    } else if (is_ahead and round.is_roomy)
+    } else if (is_ahead and trial.words <= @roomy_words)
         or @bound(trial.paddings, pieces, stalls, best) is not none {
       left = slots.left_idle(position, idle, outlook, bank)
       @choose_bank(edit best, round, pieces, position + 1, left, now_busy)

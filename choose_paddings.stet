@@ -56,9 +56,7 @@ fn Search.choose_paddings(self, edit best: Arrangement, edit overlaps: Overlaps)
   guess.stalls = max(guess.stalls, overlaps.fewest_stalls([none; max_arrays]))
   var unswapped = List<Trial>()
   @try_whole(edit best, edit unswapped, guess)
-  if root.chosen < @order.size {
-    @explore(edit best, edit unswapped, edit overlaps, root, tried: guess.paddings)
-  }
+  if root.chosen < @order.size { @explore(edit best, edit unswapped, edit overlaps, root) }
 
   for trial in unswapped {
     if not trial.may_beat(best) { continue }
@@ -75,7 +73,6 @@ fn Search.explore(
   edit unswapped: List<Trial>,
   edit overlaps: Overlaps,
   root: Trial,
-  tried: Paddings,
 ) {
   proved require @has_paddings(root.paddings), root.chosen < @order.size, @are_allowed(unswapped)
   claim (best == old best or @allows(best)) and @are_allowed(unswapped)
@@ -106,7 +103,7 @@ fn Search.explore(
       // There could be millions of these, so they don't wait for their turns.
       :counted => {
         for whole in @completions(trial, best, edit overlaps) {
-          if whole.paddings != tried { @try_whole(edit best, edit unswapped, whole) }
+          @try_whole(edit best, edit unswapped, whole)
         }
       }
     }
@@ -194,7 +191,22 @@ fn Search.pitches_of(self, trial: Trial) -> Pitches {
   pitches
 }
 
+fn Search.has_room(self, trial: Trial) -> Bool {
+  if trial.words <= @roomy_words { return true }
+  pieces = pieces_of(@outlines, trial.paddings) else return false
+  packing.lowest(pieces, @holes, @memory.banks) is not none
+}
+
+fn Search.is_guess(self, whole: Trial) -> Bool {
+  for at, options in @options {
+    if options.first()?.padding != whole.paddings[at] { return false }
+  }
+
+  true
+}
+
 // The ways to pad the last array that its overlaps don't rule out, with the most promising first.
+// They leave out the first guess, which has been tried already.
 fn Search.completions(
   self,
   trial: Trial,
@@ -207,7 +219,7 @@ fn Search.completions(
   var found = List<Trial>()
   for option in @options[position] {
     rough = @with_option(trial, option) else continue
-    if not rough.may_beat(best) { continue }
+    if not rough.may_beat(best) or @is_guess(rough) or not @has_room(rough) { continue }
 
     fills = overlaps.most_added(pitches, position, option.pitch)
     var whole = @with_option(trial, Option { ..option, fills }) else continue
@@ -223,9 +235,10 @@ fn Search.completions(
 
 // Tightens a trial's bound by the arrays' overlaps. Returns none if it can't win, or doesn't fit.
 fn Search.paired(self, fresh: Trial, best: Arrangement, edit overlaps: Overlaps) -> Trial? {
-  _ = try packing.lowest(try pieces_of(@outlines, fresh.paddings), @holes, @memory.banks)
+  if not @has_room(fresh) { return none }
 
-  var trial = Trial { ..fresh, stage: :paired }
+  // The overlaps already tell all that choosing a bank for one array would.
+  var trial = Trial { ..fresh, stage: if fresh.chosen > 1 { :paired } else { :counted } }
   trial.stalls = max(trial.stalls, overlaps.fewest_stalls(@pitches_of(trial)))
   if not trial.may_beat(best) { return none }
   if trial.chosen + 1 == @order.size {

@@ -53,8 +53,10 @@ pub fn find_row(edit rows: Map<Pattern, Size>, pattern: Pattern, banks: BankCoun
 // Steps that are alike are merged before they go into rows, up to this many at a time.
 const max_waiting = 1 << 16
 
-// A step is split once the rows outnumber its simple patterns by this much, since that's then the
-// quicker way. So that memory has a limit, it's also split if the rows hold `max_counts`.
+// Once there are more than a few rows, a step is split if they far outnumber its parts, since
+// that's then the quicker way. So that memory has a limit, it's also split if they hold
+// `max_counts`.
+const few_rows = 8192
 const rows_per_part = 16
 const max_counts = 1 << 21
 
@@ -142,6 +144,8 @@ fn Rows.add(edit self, step: Step, times: Int) {
 
 fn Rows.should_split(self, pattern: Pattern) -> Bool {
   if @max_whole is some(most) { return @numbers.size >= most }
+
+  if @numbers.size < few_rows { return false }
 
   // With no anchor among four arrays, there are as many simple patterns as a long sweep has steps.
   if not (@is_long or pattern.has(0)) { return false }

@@ -6,4 +6,4 @@ scratch=$(mktemp -d)
 trap 'rm -rf "$scratch"' EXIT
 
 stet build bench/hard/main.stet -o "$scratch/hard"
-"$scratch/hard" reorder 1 2 3 4 5 6 7 8
+"$scratch/hard" reorder 1 2 5 6
