@@ -8,6 +8,7 @@
 import ./bank_set { Bank }
 import ./busy_banks { Pitches, Tally }
 import ./layout { BankCount, Memory, max_banks }
+import ./phases
 import ./slots { Strides }
 import ./totals
 import ./walk { Position, Track, Walk, max_arrays }
@@ -59,9 +60,11 @@ pub type Overlaps {
 // The strides are those of the banks that the arrays can start in, counted from bank 0.
 pub fn Overlaps.new(walks: [Walk], strides: Strides, memory: Memory) -> Overlaps {
   var shares: List<Share> = [Share {}], excerpts = List.filled(parties * parties, List<Excerpt>())
-  for _, alike in walks.group_by(walk => parties_in(walk)) {
+  divided = walks.flat_map(walk => phases.of(walk, memory))
+  for _, alike in divided.group_by(phase => (parties_in(phase.walk), phase.words)) {
     var share = Share {}
-    for walk in alike {
+    for phase in alike {
+      walk = phase.walk
       totals.add(edit share.words, words.count(walk, memory.word_bytes))
       totals.add(edit share.bound_to_stall, bound_to_stall(walk, strides, memory))
       add_excerpts(edit excerpts, walk, shares.size)

@@ -37,6 +37,33 @@ pub fn Walk.only(self, is_kept: pure fn(Track) -> Bool) -> Walk? {
   if tracks.is_empty() { none } else { Walk { ..self, tracks } }
 }
 
+// The same walk with just every nth step from the one at `first`, run `times` as often. It's none
+// if that makes no steps, or a move or a count that's too large.
+pub fn Walk.every_nth(self, n: Count, first: Size, times: Int) -> Walk? {
+  steps = try Count.of((@steps - first).ceil_div(n))
+  repeats = try Count.of(try times.checked_mul(@repeats))
+  _ = try (try steps.checked_mul(@passes)).checked_mul(repeats)
+
+  var tracks = List<Track>()
+  for track in @tracks {
+    invariant are_in_range(tracks, steps, @passes)
+
+    rows = try track.rows.every_nth(n, first, steps, @passes)
+    bytes = try track.bytes.every_nth(n, first, steps, @passes)
+    tracks.push(Track { ..track, rows, bytes })
+  }
+
+  Walk { sweep_index: @sweep_index, tracks, steps, passes: @passes, repeats }
+}
+
+fn Span.every_nth(self, n: Count, first: Size, steps: Count, passes: Count) -> Span? {
+  claim if result is some(span) { span.is_within(1 << 56, steps, passes) }
+
+  start = try Size.of(try (try first.checked_mul(@per_step)).checked_add(@first))
+  sweep = Sweep { reads: [], steps, passes }
+  span_of(start, @size, try n.checked_mul(@per_step), @per_pass, 1 << 56, sweep)
+}
+
 // How many arrays one request may ask for.
 pub const max_arrays = 4
 
