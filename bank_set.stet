@@ -15,6 +15,13 @@ pub fn of_first_words(words: Int, banks: BankCount) -> BankSet {
   u64.max_value() >> (max_banks - min(words, banks))
 }
 
+// Those of a set's banks that the memory has.
+pub inline fn trimmed(set: BankSet, banks: BankCount) -> BankSet {
+  claim is_of(result, banks)
+
+  set & of_first_words(banks, banks)
+}
+
 // How many of a memory's banks are in a set.
 pub fn count(set: BankSet, banks: BankCount) -> Int {
   claim 0 <= result <= banks

@@ -4,7 +4,7 @@
 // often it comes round. Moving the array's start just rotates its banks, so one evaluation serves
 // all the starts.
 
-import ./bank_set { Bank, BankSet, distance, is_of, rotated }
+import ./bank_set { Bank, BankSet, distance, is_of, rotated, trimmed }
 import ./layout { BankCount, Memory, max_banks }
 import ./offset { Offset }
 import ./totals
@@ -120,8 +120,6 @@ pub fn count_moving(walk: Walk, pitches: Pitches, moved: Position?, memory: Memo
   banks = memory.banks
   var tally = Tally {}, crowded = Map<(BankSet, BankSet), Int>()
   for_steps(walk, pitches, memory, (step, times) => {
-    invariant every sets, _ in crowded { is_of(sets.0, banks) }
-
     var own: BankSet = 0, others = step.existing
     for position, set in step.new {
       if position == moved { own = set } else { others |= set }
@@ -131,11 +129,11 @@ pub fn count_moving(walk: Walk, pitches: Pitches, moved: Position?, memory: Memo
     if own.count_ones() * others.count_ones() > 16 and crowded.size < max_crowded {
       totals.add(edit crowded.get_or_insert((own, others), 0), times)
     } else {
-      tally.add_step(own, others, times, banks)
+      tally.add_step(trimmed(own, banks), others, times, banks)
     }
   })
 
-  for (own, others), times in crowded { tally.add_step(own, others, times, banks) }
+  for (own, others), times in crowded { tally.add_step(trimmed(own, banks), others, times, banks) }
   tally
 }
 
@@ -143,16 +141,23 @@ pub fn count_moving(walk: Walk, pitches: Pitches, moved: Position?, memory: Memo
 const max_crowded = 4096
 
 fn step_at(lanes: [Lane], pass: [Offset], step: [Offset], memory: Memory) -> Step {
-  proved require turns.is_turn(pass, lanes.size, memory), turns.is_turn(step, lanes.size, memory)
-  claim every at in 0..max_arrays { is_of(result.new[at], memory.banks) }
-
   var found = Step {}
   for index, lane in lanes {
-    busy = lane.busy(pass[index].plus(step[index], memory), memory.banks)
+    corner = offset_at(pass, index, memory).plus(offset_at(step, index, memory), memory)
+    busy = lane.busy(corner, memory.banks)
     if lane.is_new { found.new[lane.position] |= busy } else { found.existing |= busy }
   }
 
   found
+}
+
+// turns.stet proves that every turn passes these tests, but the prover can't carry that through the
+// closure that `for_steps` is given.
+inline fn offset_at(turn: [Offset], index: Size, memory: Memory) -> Offset {
+  claim result.is_reduced(memory)
+
+  at = turn.get(index) else totals.miscounted()
+  if at.bank < memory.banks and at.byte < memory.word_bytes { at } else { totals.miscounted() }
 }
 
 // A track as the banks see it.

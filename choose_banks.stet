@@ -26,11 +26,12 @@ fn Search.choose_banks(self, edit best: Arrangement, trial: Trial, breaks_ties: 
   proved require @has_paddings(trial.paddings)
   claim best == old best or @allows(best)
 
+  pitches = @pitches_of(trial)
   pieces = pieces_of(@outlines, trial.paddings) else return
+  last = pitches[..pieces.size].find_last_where(pitch => pitch is not none) else return
   if @bound(trial.paddings, pieces, trial.stalls, best) is none { return }
 
   // The array with the fewest banks to start in makes the anchor that rules out the most.
-  pitches = @pitches_of(trial)
   var has_bank = [false; max_arrays], anchor: Position? = none, widest = 0
   for at, stride in @strides {
     has_bank[at] = pitches[at] is not none and not @is_alone[at]
@@ -50,7 +51,7 @@ fn Search.choose_banks(self, edit best: Arrangement, trial: Trial, breaks_ties: 
     slots,
     words_to_serve,
     has_bank,
-    last: pitches.find_last_where(pitch => pitch is not none) else 0,
+    last,
     breaks_ties,
     anchor,
     strides,

@@ -83,7 +83,7 @@ fn Search.explore(
       @has_paddings(trial.paddings) and trial.chosen < @order.size
     }
 
-    var trial = waiting.pop(goes_before) else return
+    trial = waiting.pop(goes_before) else return
     if not trial.may_beat(best) { return }
 
     match trial.stage {
@@ -214,6 +214,8 @@ fn Search.completions(
   edit overlaps: Overlaps,
 ) -> List<Trial> {
   require trial.chosen < @order.size
+  proved require @has_paddings(trial.paddings)
+  claim @are_allowed(result)
 
   (position, pitches) = (@order[trial.chosen], @pitches_of(trial))
   var found = List<Trial>()
@@ -235,6 +237,11 @@ fn Search.completions(
 
 // Tightens a trial's bound by the arrays' overlaps. Returns none if it can't win, or doesn't fit.
 fn Search.paired(self, fresh: Trial, best: Arrangement, edit overlaps: Overlaps) -> Trial? {
+  proved require @has_paddings(fresh.paddings)
+  claim if result is some(next) {
+    next.paddings == fresh.paddings and next.chosen == fresh.chosen
+  }
+
   if not @has_room(fresh) { return none }
 
   // The overlaps already tell all that choosing a bank for one array would.
@@ -250,6 +257,11 @@ fn Search.paired(self, fresh: Trial, best: Arrangement, edit overlaps: Overlaps)
 
 // Likewise, by the best banks for the arrays that it has chosen.
 fn Search.counted(self, paired: Trial, best: Arrangement, edit overlaps: Overlaps) -> Trial? {
+  proved require @has_paddings(paired.paddings)
+  claim if result is some(next) {
+    next.paddings == paired.paddings and next.chosen == paired.chosen
+  }
+
   // The search for banks ends once it's down to this, and then doesn't tell how many can be busy.
   floor = overlaps.fewest_stalls(@pitches_of(paired))
   found = try @probe(Trial { ..paired, stalls: floor }, best)

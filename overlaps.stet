@@ -34,6 +34,12 @@ data Share {
 // What one party or two read in a walk.
 data Excerpt { walk: Walk, share: Size }
 
+spec fn are_excerpts(excerpts: [List<Excerpt>], shares: Int) -> Bool {
+  excerpts.size == parties * parties and every list in excerpts {
+    every excerpt in list { excerpt.share < shares }
+  }
+}
+
 pub type Overlaps {
   memory: Memory,
   strides: Strides,
@@ -48,10 +54,7 @@ pub type Overlaps {
   known: Map<Int, Size> = Map(),
   counts: List<Int>,
 }
-  claim @shares.size > 0 and @excerpts.size == parties * parties and @shares.size <= @counts.size
-  claim every list in @excerpts {
-    every excerpt in list { excerpt.share < @shares.size }
-  }
+  claim 0 < @shares.size <= @counts.size and are_excerpts(@excerpts, @shares.size)
   claim every _, at in @known { at + @shares.size <= @counts.size }
   claim every method {
     @shares.size == old @shares.size and @counts.size >= old @counts.size
@@ -62,8 +65,12 @@ pub fn Overlaps.new(walks: [Walk], strides: Strides, memory: Memory) -> Overlaps
   var shares: List<Share> = [Share {}], excerpts = List.filled(parties * parties, List<Excerpt>())
   divided = walks.flat_map(walk => phases.of(walk, memory))
   for _, alike in divided.group_by(phase => (parties_in(phase.walk), phase.words)) {
+    invariant shares.size > 0 and are_excerpts(excerpts, shares.size)
+
     var share = Share {}
     for phase in alike {
+      invariant are_excerpts(excerpts, shares.size + 1)
+
       walk = phase.walk
       totals.add(edit share.words, words.count(walk, memory.word_bytes))
       totals.add(edit share.bound_to_stall, bound_to_stall(walk, strides, memory))
@@ -84,7 +91,8 @@ fn parties_in(walk: Walk) -> [Bool; parties] {
 }
 
 fn add_excerpts(edit excerpts: [List<Excerpt>], walk: Walk, share: Size) {
-  require excerpts.size == parties * parties
+  proved require are_excerpts(excerpts, share + 1)
+  claim are_excerpts(excerpts, share + 1)
 
   is_read = parties_in(walk)
   for a in 0..parties {
@@ -160,18 +168,20 @@ pub fn Overlaps.most_added(edit self, others: Pitches, position: Position, pitch
 // No arrangement with these pitches has fewer stalls. An array that has none here may have any that
 // has been allowed.
 pub fn Overlaps.fewest_stalls(edit self, pitches: Pitches) -> Int {
-  var places = [[Size(0); parties]; parties]
-  for a in 0..parties {
-    a_pitch = pitch_of(a, pitches) else continue
-    for b in a..parties {
-      at = @find(a, a_pitch, b, pitch_of(b, pitches) else continue)
-      (places[a][b], places[b][a]) = (at, at)
-    }
+  var places = List<Size>()
+  for pair in 0..parties * parties {
+    invariant places.size == pair and every at in places { at + @shares.size <= @counts.size }
+
+    (a, b) = (pair / parties, pair % parties)
+    places.push(match (pitch_of(a, pitches), pitch_of(b, pitches)) {
+      (some(a_pitch), some(b_pitch)) if a <= b => @find(a, a_pitch, b, b_pitch)
+      else => 0
+    })
   }
 
   var of_whole = 0, of_shares = 0
   for index, share in @shares {
-    var busy = most_busy((a, b) => @counts[places[a][b] + index])
+    var busy = most_busy((a, b) => @counts[places[min(a, b) * parties + max(a, b)] + index])
     for position, pitch in pitches {
       if pitch is none { totals.add(edit busy, share.most_fills[position]) }
     }

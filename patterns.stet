@@ -10,7 +10,7 @@
 // so all arithmetic on rows is modulo 2^64.
 
 import arrays
-import ./bank_set { Bank, BankSet, distance, is_of, rotated }
+import ./bank_set { Bank, BankSet, distance, is_of, rotated, trimmed }
 import ./busy_banks { Pitches, Step }
 import ./layout { BankCount, Memory, max_banks }
 import ./totals
@@ -32,11 +32,11 @@ pub spec fn is_numbered(rows: Map<Pattern, Size>, banks: BankCount) -> Bool {
 // Numbers a pattern. So that its rotations share a row, it's first rotated until its first array's
 // banks are as low as they go. Returns the row and that rotation.
 pub fn find_row(edit rows: Map<Pattern, Size>, pattern: Pattern, banks: BankCount) -> (Size, Bank) {
-  proved require is_numbered(rows, banks), are_of(pattern, banks)
+  proved require is_numbered(rows, banks)
   claim is_numbered(rows, banks) and rows.size >= old rows.size
   claim result.0 < rows.size and result.1 < banks
 
-  first = pattern.first_where(set => set != 0) else 0
+  first = trimmed(pattern.first_where(set => set != 0) else 0, banks)
   var rotation: Bank = 0, lowest = first
   bank_set.for_each(first, bank => {
     invariant rotation < banks
@@ -164,11 +164,11 @@ fn Rows.row_of(edit self, pattern: Pattern) -> (Size, Bank) {
 }
 
 inline fn Rows.add_to_row(edit self, row: Size, taken: BankSet, times: Int) {
-  proved require row < @numbers.size, is_of(taken, @banks)
+  proved require row < @numbers.size
 
   @steps[row] = @steps[row] +% times
   edit counts = @idle[row * @banks..][..@banks]
-  bank_set.for_each(taken, bank => { counts[bank] = counts[bank] -% times })
+  bank_set.for_each(trimmed(taken, @banks), bank => { counts[bank] = counts[bank] -% times })
 }
 
 // A simple pattern's code has a digit for each array: 0 if it isn't read, or else its bank plus 1.
@@ -182,7 +182,7 @@ fn Rows.add_split(edit self, pattern: Pattern, taken: BankSet, times: Int) {
   var weight = times
   for lead, set in pattern {
     // These are the parts in which no earlier array is read. This one's bank is rotated to 0.
-    bank_set.for_each(set, bank => {
+    bank_set.for_each(trimmed(set, banks), bank => {
       by = distance(bank, 0, banks)
       var later = no_reads
       for at in lead + 1..max_arrays { later[at] = rotated(pattern[at], by, banks) }
@@ -194,8 +194,6 @@ fn Rows.add_split(edit self, pattern: Pattern, taken: BankSet, times: Int) {
 }
 
 fn Rows.add_parts(edit self, lead: Position, later: Pattern, taken: BankSet, times: Int) {
-  proved require is_of(taken, @banks)
-
   for_parts(later[1], times, (second, of_two) => {
     for_parts(later[2], of_two, (third, of_three) => {
       for_parts(later[3], of_three, (fourth, of_four) => {
