@@ -16,6 +16,8 @@
 9. Every row of my array begins at a multiple of the alignment that I asked for.
 10. A request with no alignment, or an alignment of 1, gets the layouts and stalls that it did
     before there were alignments, as quickly.
+11. The requests in README.md's table of cases take under 100 MB and 10 s, or a minute for case 2,
+    whatever the order of their lists.
 
 ## Other rules
 - Each further word in a bank costs a cycle, and different banks' costs add up: three words in one

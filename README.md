@@ -16,7 +16,7 @@ cached, that and your first `stet build` take 33 to 53 s on 4 cores,** nearly al
 `stet prove` takes 4 to 7 minutes more, since it proves the claims that your program relies on.
 
 `stet add` doesn't prove the package's claims, so it reports "1 loop that may not terminate", and
-some 100 unproved guards. But `allocate`, `allocate_together` and `free` are proved to end, and the
+some 130 unproved guards. But `allocate`, `allocate_together` and `free` are proved to end, and the
 only ways to panic are those under "What's checked at run time".
 
 ```stet
@@ -184,47 +184,65 @@ and likewise the passes, but these are still slow:
 
 ### Several arrays at once
 
-A list of one uses the search above. For more, paddings and start banks are chosen one array at a
-time, and a choice is dropped as soon as it can't win. These times for one `allocate_together` are
-from bench/stages/main.stet. Unless they say otherwise, they're for four planes of 1080 x 1920 bytes
-with an allowance of 3, in 32 banks of 16-byte words. Each is the longest for 1 to 9 rows.
+A list of one uses the search above. For more, paddings and then start banks are chosen one array at
+a time. The most promising paddings are followed up first, and a choice is dropped as soon as it
+can't win. These times for one `allocate_together` are from bench/stages/main.stet. Unless they say
+otherwise, they're for four planes of 1080 x 1920 bytes with an allowance of 3, in 32 banks of
+16-byte words. Each is the longest for 1 to 9 rows.
 
 | Read together | Time |
 |-|-|
 | Rows of each, with an allowance of 3 or 31 | under 1 ms |
 | The same, and then columns of each in a second sweep | under 1 ms |
-| Rows of each, all aligned to 2, 3, 4 or 32, with an allowance of 31 | 7 ms |
-| Rows of each, among 20,000 holes | 7 ms |
-| A square window of each | 9 ms |
-| Rows of each, and of an existing plane | 60 ms |
-| Rows of each, in a memory that's too tight for the best paddings | 70 ms |
-| Rows of planes of four different widths | 90 ms |
-| Rows of planes of 1 and 2 bytes per pixel | 0.2 s |
-| Rows of planes aligned to 1, 2, 4 and 8, with an allowance of 15 | 0.2 s |
-| Rows of three, and a column of the fourth | 0.3 s |
+| A square window of each | under 1 ms |
+| Rows of each, all aligned to 2, 3, 4 or 32, with an allowance of 31 | 2 ms |
+| Rows of planes aligned to 1, 2, 4 and 8, with an allowance of 15 | 2 ms |
+| Rows of each, among 20,000 holes | 2 ms |
+| Rows of each, and of an existing plane | 3 ms |
+| Rows of each, in a memory that's too tight for the best paddings | 10 ms |
+| Rows of three, and a column of the fourth | 10 ms |
+| Rows of planes of 1 and 2 bytes per pixel | 20 ms |
+| Rows of planes of four different widths | 30 ms |
 
-It's slow when arrays drift past each other whatever their paddings are, as rows and columns do, or
-pixels of different sizes. Most arrangements then stall about as much as the best, so few are
-dropped early. The time grows with the product of the arrays' numbers of paddings, and steeply with
-the banks, so keep those allowances small. None of these takes over 25 MB.
+It's slower when arrays drift past each other whatever their paddings are, as rows and columns do,
+or pixels of different sizes, or a table that's read at every step. Most arrangements then stall
+about as much as the best, so few are dropped early. Nothing in these two tables takes over 15 MB.
 
 | Three rows or columns of each | Time |
 |-|-|
-| Rows of two, and columns of two | 0.4 s |
-| The same, of four widths and beside an existing plane | 1.7 s |
-| Rows of 1, 2, 3 and 4 bytes per pixel | 0.5 s |
-| Rows of 1 and 2 bytes per pixel, beside an existing plane | 0.4 s |
-| Rows of 1 and 2 bytes per pixel, in 64 banks | 1.1 s |
-| Rows of 1 and 2 bytes per pixel, with an allowance of 7 | 1.5 s |
-| Both rows and columns of each | 13 s |
+| Rows of two, and columns of two | 0.1 s |
+| The same, of four widths and beside an existing plane | 0.1 s |
+| Rows of 1 and 2 bytes per pixel, beside an existing plane or in 64 banks | 0.1 s |
+| Rows of 1 and 2 bytes per pixel, with an allowance of 7 | 0.2 s |
+| Rows of 1, 2, 3 and 4 bytes per pixel | 0.2 s |
+| Both rows and columns of each | 0.5 s |
 
-Several such sweeps in one request are slower still. Two that each read one plane by columns and the
-others by rows, beside an existing plane, have taken 2 s. Three, over planes of different widths,
-have taken 10 s.
+bench/hard/main.stet has requests with large allowances or wide words. Each figure is the most for
+any order of the list, and the memory is the whole program's. Words are of 16 bytes unless it says.
 
-Unlike alignments with large allowances are slower than like ones. Nine rows of planes aligned to 1,
-2, 4 and 8, or to 5, 7, 9 and 33, take 0.8 s if any padding is allowed. Large odd alignments are
-slow too: with 4095 in 64 banks, they take 1.3 s, or 2.7 s among 20,000 large holes.
+| Case | Read together | Banks | Allowance | Time | Memory |
+|-|-|-|-|-|-|
+| 1 | A row and a column of each of four 3000 x 4000 planes, in 64-byte words | 64 | 0 | 3 s | 35 MB |
+| 2 | The same, with three rows and three columns of each | 64 | 0 | 9 s | 40 MB |
+| 3 | Two transposes that share no array | 32 | 31 | 0.5 s | 5 MB |
+| 4 | The same, in a tight memory | 32 | 31 | 30 ms | 2 MB |
+| 5 | 3 x 3 windows of three planes, and a table of weights | 32 | 31 | 1 s | 3 MB |
+| 6 | 7 x 7 windows of four planes, and of an existing one | 64 | 15 | 0.4 s | 2 MB |
+| 7 | Windows of 3, 9, 9 and 7 | 32 | 31 | 3 ms | 2 MB |
+| 8 | Three rows of four planes, one of them aligned | 64 | 63 | 25 ms | 2 MB |
+
+Of 200 requests like cases 3 to 8, with other sizes, windows, banks and allowances, the slowest took
+6 s. **These kinds are still slow:**
+- Three or four arrays that drift past each other, if they're read in several different ways, have
+  several sizes of pixel, or drift in several sweeps. The time grows with the product of their
+  numbers of paddings, and steeply with the banks and beside an existing array. It can reach
+  minutes, so keep those allowances small.
+- Cases 1 and 2 with an allowance, since each way to pad the four takes as long again. An allowance
+  of 1 makes case 1 take a minute.
+- The same with many rows and columns of each, since the time grows with the fourth power of their
+  number. Nine of each take 10 s and 85 MB even in 16-byte words, and minutes in 64-byte words.
+- Four drifting arrays beside an existing one in 64 banks, which is also the only kind that's been
+  seen to pass 100 MB. Case 1 beside a row of an existing plane takes 45 s and 210 MB.
 
 ## What's proved
 
@@ -275,8 +293,9 @@ arrangement, even for a list of one. Both are only tested.
   It's compared with trying every arrangement and stepping through it, for small arrays: two in up
   to 16 banks, three in up to 6, and four in up to 4, with alignments of up to 6. Its counts are
   compared with stepping in up to 64.
-- That the stages in the first table for several arrays take under two seconds. Similar stages can
-  take minutes, and REVIEWS.md has examples.
+- That the stages in the first table for several arrays take under two seconds.
+- That cases 1 to 8 take under 100 MB and 10 s, or a minute for case 2, in every order, and so do 62
+  drawn requests like them. slow/hard_requests.sh has the orders that test/ doesn't try.
 - That `allocate` answers long sweeps quickly, apart from the slow cases above, and gives the same
   array with their steps and passes swapped.
 - That the label has no effect on a layout or its stalls.
@@ -289,5 +308,6 @@ Apart from running out of memory or stack, these are the only ways to panic:
   `Layout` of your own whose addresses don't fit an Int, or asking for the address of an element
   outside the array.
 - A total of words, banks or stalls that doesn't fit an Int, or negative stalls from the slower way
-  of counting. Only a miscount should cause that, but that isn't proved.
+  of counting, or a bank or a byte that's out of range as several arrays' steps are listed. Only a
+  miscount should cause that, but that isn't proved.
 - Allocating 2^63 arrays from one scratchpad.
