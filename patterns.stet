@@ -9,7 +9,6 @@
 // A row may then be negative, or larger than an Int. But the counts that rows add up to do fit one,
 // so all arithmetic on rows is modulo 2^64.
 
-import arrays
 import ./bank_set { Bank, BankSet, distance, is_of, rotated, trimmed }
 import ./busy_banks { Pitches, Step }
 import ./layout { BankCount, Memory, max_banks }
@@ -150,8 +149,9 @@ fn Rows.should_split(self, pattern: Pattern) -> Bool {
   // With no anchor among four arrays, there are as many simple patterns as a long sweep has steps.
   if not (@is_long or pattern.has(0)) { return false }
 
-  [a, b, c, d] = arrays.map(pattern, set => set.count_ones() + 1)
-  @numbers.size >= a * b * c * d * rows_per_part or @idle.size >= max_counts
+  var parts = 1
+  for set in pattern { parts = totals.product(parts, set.count_ones() + 1) }
+  @numbers.size / rows_per_part >= parts or @idle.size >= max_counts
 }
 
 fn Rows.row_of(edit self, pattern: Pattern) -> (Size, Bank) {
