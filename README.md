@@ -294,8 +294,8 @@ arrangement, even for a list of one. Both are only tested.
   to 16 banks, three in up to 6, and four in up to 4, with alignments of up to 6. Its counts are
   compared with stepping in up to 64.
 - That the stages in the first table for several arrays take under two seconds.
-- That cases 1 to 8 take under 100 MB and 10 s, or a minute for case 2, in every order, and so do 62
-  drawn requests like them. slow/hard_requests.sh has the orders that test/ doesn't try.
+- That cases 1 to 8 take under 100 MB and 10 s, or a minute for case 2, in every order, and that 62
+  drawn requests like them take under 100 MB and 20 s. slow/hard_requests.sh has the slower orders.
 - That `allocate` answers long sweeps quickly, apart from the slow cases above, and gives the same
   array with their steps and passes swapped.
 - That the label has no effect on a layout or its stalls.

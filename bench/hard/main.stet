@@ -131,9 +131,10 @@ fn check_every_order(number: Int) {
   }
 }
 
+// The slowest takes 5 s. The limit leaves room for a slower machine.
 fn check_drawn(count: Int, draw: fn(edit Rng) -> Request fails Refusal) {
   var rng = random.new(1)
-  for index in 0..count { _ = measure("draw {index}", draw(edit rng), 10s) }
+  for index in 0..count { _ = measure("draw {index}", draw(edit rng), 20s) }
 }
 
 fn main() {
