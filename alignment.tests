@@ -197,3 +197,12 @@ test "lists of aligned arrays agree with trying every arrangement" (seed: u64) {
     live.extend(found.arrays)
   }
 }
+
+test "an alignment costs stalls if it shares a factor with the banks" {
+  (alignment, padding, bytes, stalls) = each((4, 4, 368, 48), (3, 1, 284, 0))
+  var pad = Scratchpad(Memory { ..tile_memory, words: 1024 })
+  filter = Sweep { reads: [Read.along_rows(0, count: 3)], steps: 8, passes: 6 }
+  tile = pad.allocate(shape(8, 8, 4), [filter], 8, alignment)
+  expect start_and_padding(tile) == (0, padding)
+  expect tile.layout.bytes() == bytes and tile.stalls == stalls
+}

@@ -343,3 +343,57 @@ test "aligned arrays among many banks and holes agree with trying every placemen
     }
   }
 }
+
+const small_memory = Memory { words: 1024, banks: 8, word_bytes: 4 }
+
+test "clashes within an existing array count for the request that reads it, and not for the next" {
+  var pad = Scratchpad(small_memory)
+  first = pad.allocate(grid(8, 8))
+  sweep = Sweep { reads: [Read.along_rows(0, count: 3).in_array(first)], steps: 8, passes: 6 }
+  second = pad.allocate(grid(4, 4), [sweep], max_padding_words: 3)
+  expect second.layout.start_word == 64 and second.layout.padding_words == 0 and second.stalls == 96
+
+  third = pad.allocate(grid(4, 4), max_padding_words: 3)
+  expect third.layout.start_word == 80 and third.stalls == 0
+}
+
+test "a sweep that never runs can't be out of bounds, but its arrays have to be allocated" {
+  var pad = Scratchpad(small_memory)
+  first = pad.allocate(grid(8, 8))
+  reads = [Read.along_rows(99), Read.along_rows(99).in_array(first)]
+  sweep = Sweep { reads, steps: 8, repeats: 0 }
+  second = pad.allocate(grid(4, 4), [sweep])
+  expect second.layout.start_word == 64 and second.stalls == 0
+
+  pad.free(first)
+  expect pad.allocate(grid(4, 4), [sweep]) fails :unknown_array
+  expect pad.holes() == [Hole { start: 0, end: 64 }, Hole { start: 80, end: 1024 }]
+}
+
+test "the first bad read is the one that's reported, for one array or a list" {
+  var pad = Scratchpad(small_memory)
+  freed = pad.allocate(grid(8, 8))
+  pad.free(freed)
+  (outside, stale) = (Read.along_rows(8), Read.along_rows(0).in_array(freed))
+  (reads, expected) = each(
+    ([outside, stale], Refusal.out_of_bounds(ReadIndex { sweep: 0, read: 0 })),
+    ([stale, outside], Refusal.unknown_array),
+  )
+
+  sweep = Sweep { reads, steps: 8 }
+  expect pad.allocate(grid(8, 8), [sweep]) fails reason and reason == expected
+
+  pair = List.filled(2, NewArray { shape: grid(8, 8) })
+  expect pad.allocate_together(pair, [sweep]) fails reason and reason == expected
+}
+
+test "elements that straddle words are read beside one that moves backward, in six banks" {
+  var pad = Scratchpad(Memory { ..small_memory, banks: 6 })
+  pixels = Shape { rows: 4, columns: 10, element_bytes: 3 }
+  first = pad.allocate(pixels)
+  backward = Read { column: 9, each_step: Move { right: -1 }, each_pass: Move { down: 1 } }
+  reads = [Read.along_rows(0, count: 2), backward.in_array(first)]
+  second = pad.allocate(pixels, [Sweep { reads, steps: 10, passes: 3 }], max_padding_words: 2)
+  expect second.layout.start_word == 32 and second.layout.padding_words == 0 and second.stalls == 12
+  expect second.layout.byte_address(3, 9) == 251
+}

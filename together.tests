@@ -283,3 +283,26 @@ test "each sweep's stalls are those from stepping, in any memory" (seed: u64) {
   layouts = found.arrays.map(array => array.layout)
   expect found.sweep_stalls == sweeps.map(sweep => model.stalls([sweep], layouts, memory))
 }
+
+const strip = new_array(10, 32, 1, allowance: 3)
+
+fn window_of(position: Int) -> Read { Read { ..rows_of(position, 3), width: 3 } }
+
+test "windows of three arrays are all padded, or just one is if the memory is tight" {
+  sweep = Sweep { reads: List.filled_by(3, window_of), steps: 30, passes: 8 }
+  var roomy = Scratchpad(small_memory), tight = Scratchpad(Memory { ..small_memory, words: 250 })
+  padded = roomy.allocate_together(List.filled(3, strip), [sweep])
+  expect starts(padded) == [0, 90, 181] and paddings(padded) == [1, 1, 1] and padded.stalls == 1248
+
+  packed = tight.allocate_together(List.filled(3, strip), [sweep])
+  expect starts(packed) == [0, 80, 170] and paddings(packed) == [0, 1, 0] and packed.stalls == 1952
+  expect tight.holes() == holes([(169, 170)])
+}
+
+test "a table is read at every step beside windows of two arrays, in twelve banks" {
+  var pad = Scratchpad(Memory { ..small_memory, banks: 12 })
+  reads = [Read { height: 3, width: 3 }, window_of(1), window_of(2)]
+  wanted = [new_array(3, 3, 2, allowance: 3), strip, strip]
+  found = pad.allocate_together(wanted, [Sweep { reads, steps: 30, passes: 8 }])
+  expect starts(found) == [0, 6, 88] and paddings(found) == [0, 0, 0] and found.stalls == 1056
+}
