@@ -1,8 +1,8 @@
-// Counts the banks that a walk keeps busy, for every bank that the new array could start in.
+// Lists the banks that a walk's steps keep busy, and tallies them for every start of one new array.
 //
-// Only one period of steps, in one period of passes, is evaluated, and each step is weighed by how
-// often it comes round. Moving the array's start just rotates its banks, so one evaluation serves
-// all the starts.
+// `for_steps` evaluates only one period of steps, in one period of passes, and says how often each
+// step comes round. Moving an array's start just rotates its banks, so one listing serves all the
+// starts. `count` adds the steps up for one array that moves, and patterns.stet for several.
 
 import ./bank_set { Bank, BankSet, distance, is_of, rotated, trimmed }
 import ./layout { BankCount, Memory, max_banks }
@@ -11,9 +11,50 @@ import ./totals
 import ./turns { Motion }
 import ./walk { Position, Track, Walk, max_arrays }
 
+// The banks that one step keeps busy, in the arrays that are fixed and in each of n that may move.
+// A moved array's are as if it started in bank 0, and then all of them may have been rotated alike.
+pub data Step<n> { fixed: BankSet, moved: [BankSet; n] }
+
+// For each new array, the words from the start of one row to the next, modulo the banks.
+pub type Pitches = [Bank?; max_arrays]
+
+// Visits a period of a walk's steps, and says how often each happens. A new array that isn't among
+// the `moved` is fixed in bank 0, and one that has no pitch is left out.
+pub fn for_steps<n>(
+  walk: Walk,
+  pitches: Pitches,
+  moved: [Position?; n],
+  memory: Memory,
+  visit: fn(Step<n>, Int),
+) {
+  lanes = walk.tracks.filter_map(track => {
+    if track.array is some(existing) { return Lane(track, existing.pitch_words, none, memory) }
+    Lane(track, try pitches[track.position], moved.find(track.position), memory)
+  })
+
+  if lanes.is_empty() { return }
+  (by_step, by_pass) = (lanes.map(lane => lane.by_step), lanes.map(lane => lane.by_pass))
+  turns.in_pairs(by_pass, walk.passes, by_step, walk.steps, memory, (pass, step, times) => {
+    visit(step_at<n>(lanes, pass, step, memory), totals.product(times, walk.repeats))
+  })
+}
+
+fn step_at<n>(lanes: [Lane], pass: [Offset], step: [Offset], memory: Memory) -> Step<n> {
+  proved require turns.is_turn(pass, lanes.size, memory), turns.is_turn(step, lanes.size, memory)
+  proved require every lane in lanes { lane.is_among(n) }
+
+  var found = Step { fixed: 0, moved: [0; n] }
+  for index, lane in lanes {
+    busy = lane.busy(pass[index].plus(step[index], memory), memory.banks)
+    if lane.moved_index is some(at) { found.moved[at] |= busy } else { found.fixed |= busy }
+  }
+
+  found
+}
+
 // Busy banks, added up over steps.
 pub type Tally {
-  // The new array's busy banks plus the existing arrays'.
+  // The moved array's busy banks plus the fixed arrays'.
   pub readonly apart: Int = 0,
 
   // For each start bank, how many banks `apart` has counted twice.
@@ -36,134 +77,55 @@ pub fn Tally.least_in_both(self, stride: BankCount, banks: BankCount) -> Int {
   least
 }
 
-// Tallies the walks for a new array whose rows start `pitch` words apart.
-pub fn count(walks: [Walk], pitch: Int, memory: Memory) -> Tally {
-  require pitch >= 0
+// Tallies the walks for each start of the array that's `moved`.
+//
+// A crowded step, which has many pairs of banks, is quicker to look up than to tally again. So a
+// caller that expects those to recur can have up to `max_merged` different ones merged first.
+pub fn count(
+  walks: [Walk],
+  pitches: Pitches,
+  moved: Position?,
+  memory: Memory,
+  max_merged: Size = 0,
+) -> Tally {
+  var tally = Tally {}, merged = Map<Step<1>, Int>()
+  for walk in walks {
+    for_steps(walk, pitches, [moved], memory, (step, times) => {
+      if merged.size < max_merged and is_crowded(step) {
+        totals.add(edit merged.get_or_insert(step, 0), times)
+      } else {
+        tally.add_step(step, times, memory.banks)
+      }
+    })
+  }
 
-  var tally = Tally {}
-  for each in walks { tally.add_walk(each, pitch, memory) }
+  for step, times in merged { tally.add_step(step, times, memory.banks) }
   tally
 }
 
-fn Tally.add_walk(edit self, each: Walk, pitch: Int, memory: Memory) {
-  require pitch >= 0
+fn is_crowded(step: Step<1>) -> Bool { step.moved[0].count_ones() * step.fixed.count_ones() > 16 }
 
-  lanes = each.tracks.map(track => Lane(track, pitch, memory))
-  (by_step, by_pass) = (lanes.map(lane => lane.by_step), lanes.map(lane => lane.by_pass))
-  turns.in_pairs(by_pass, each.passes, by_step, each.steps, memory, (pass, step, times) => {
-    (new, existing) = busy_at(lanes, pass, step, memory)
-    @add_step(new, existing, totals.product(times, each.repeats), memory.banks)
-  })
-}
-
-// Returns the busy banks of the new array and of the existing ones.
-fn busy_at(lanes: [Lane], pass: [Offset], step: [Offset], memory: Memory) -> (BankSet, BankSet) {
-  proved require turns.is_turn(pass, lanes.size, memory), turns.is_turn(step, lanes.size, memory)
-  claim is_of(result.0, memory.banks)
-
-  var new: BankSet = 0, existing: BankSet = 0
-  for index, lane in lanes {
-    invariant is_of(new, memory.banks)
-
-    busy = lane.busy(pass[index].plus(step[index], memory), memory.banks)
-    if lane.is_new { new |= busy } else { existing |= busy }
-  }
-
-  (new, existing)
-}
-
-// Adds a step that happens `times` times. `new` is the new array's banks if it starts in bank 0.
-fn Tally.add_step(edit self, new: BankSet, existing: BankSet, times: Int, banks: BankCount) {
-  proved require is_of(new, banks)
-
-  totals.add(edit @apart, new.count_ones() + existing.count_ones(), times)
+fn Tally.add_step(edit self, step: Step<1>, times: Int, banks: BankCount) {
+  (moved, fixed) = (trimmed(step.moved[0], banks), step.fixed)
+  totals.add(edit @apart, moved.count_ones() + fixed.count_ones(), times)
 
   // Each pair of banks meets at exactly one start, so go by pairs or by starts, whichever is fewer.
-  if new.count_ones() * existing.count_ones() <= banks {
-    bank_set.for_each(new, from => {
-      bank_set.for_each(existing, to => {
+  if moved.count_ones() * fixed.count_ones() <= banks {
+    bank_set.for_each(moved, from => {
+      bank_set.for_each(fixed, to => {
         totals.add(edit @in_both[distance(from, to, banks)], times)
       })
     })
   } else {
     for start in 0..banks {
-      totals.add(edit @in_both[start], (rotated(new, start, banks) & existing).count_ones(), times)
+      totals.add(edit @in_both[start], (rotated(moved, start, banks) & fixed).count_ones(), times)
     }
   }
-}
-
-// The banks that one step keeps busy. Each new array's are as if it started in bank 0, and then all
-// of them may have been rotated alike.
-pub data Step { existing: BankSet = 0, new: [BankSet; max_arrays] = [0; max_arrays] }
-
-// For each new array, the words from the start of one row to the next, modulo the banks.
-pub type Pitches = [Bank?; max_arrays]
-
-// Visits a period of a walk's steps, and says how often each happens. It leaves out the reads of
-// any new array that has no pitch.
-pub fn for_steps(walk: Walk, pitches: Pitches, memory: Memory, visit: fn(Step, Int)) {
-  lanes = walk.tracks.filter_map(track => {
-    pitch = if track.array is none { try pitches[track.position] } else { 0 }
-    Lane(track, pitch, memory)
-  })
-
-  if lanes.is_empty() { return }
-  (by_step, by_pass) = (lanes.map(lane => lane.by_step), lanes.map(lane => lane.by_pass))
-  turns.in_pairs(by_pass, walk.passes, by_step, walk.steps, memory, (pass, step, times) => {
-    visit(step_at(lanes, pass, step, memory), totals.product(times, walk.repeats))
-  })
-}
-
-// Tallies a walk for each start of the array that's `moved`. The other new arrays start in bank 0,
-// and count as existing ones.
-pub fn count_moving(walk: Walk, pitches: Pitches, moved: Position?, memory: Memory) -> Tally {
-  banks = memory.banks
-  var tally = Tally {}, crowded = Map<(BankSet, BankSet), Int>()
-  for_steps(walk, pitches, memory, (step, times) => {
-    var own: BankSet = 0, others = step.existing
-    for position, set in step.new {
-      if position == moved { own = set } else { others |= set }
-    }
-
-    // A step with many pairs of banks is quicker to look up than to tally again.
-    if own.count_ones() * others.count_ones() > 16 and crowded.size < max_crowded {
-      totals.add(edit crowded.get_or_insert((own, others), 0), times)
-    } else {
-      tally.add_step(trimmed(own, banks), others, times, banks)
-    }
-  })
-
-  for (own, others), times in crowded { tally.add_step(trimmed(own, banks), others, times, banks) }
-  tally
-}
-
-// This limits the memory that those take.
-const max_crowded = 4096
-
-fn step_at(lanes: [Lane], pass: [Offset], step: [Offset], memory: Memory) -> Step {
-  var found = Step {}
-  for index, lane in lanes {
-    corner = offset_at(pass, index, memory).plus(offset_at(step, index, memory), memory)
-    busy = lane.busy(corner, memory.banks)
-    if lane.is_new { found.new[lane.position] |= busy } else { found.existing |= busy }
-  }
-
-  found
-}
-
-// turns.stet proves that every turn passes these tests, but the prover can't carry that through the
-// closure that `for_steps` is given.
-inline fn offset_at(turn: [Offset], index: Size, memory: Memory) -> Offset {
-  claim result.is_reduced(memory)
-
-  at = turn.get(index) else totals.miscounted()
-  if at.bank < memory.banks and at.byte < memory.word_bytes { at } else { totals.miscounted() }
 }
 
 // A track as the banks see it.
 data Lane {
-  is_new: Bool,
-  position: Position,
+  moved_index: Size?,  // Its array's place among those that move, or none if that's fixed.
   by_step: Motion,
   by_pass: Motion,
 
@@ -174,12 +136,16 @@ data Lane {
   slack: Size,
 }
 
-fn Lane.new(track: Track, new_pitch: Int, memory: Memory) -> Lane {
-  require new_pitch >= 0
+spec fn Lane.is_among(self, moved: Int) -> Bool {
+  if @moved_index is some(at) { at < moved } else { true }
+}
+
+fn Lane.new(track: Track, pitch_words: Int, moved_index: Size?, memory: Memory) -> Lane {
+  require pitch_words >= 0
   claim result.by_step.is_reduced(memory) and result.by_pass.is_reduced(memory)
 
   start = track.array?.start_word else 0
-  pitch: Bank = (track.array?.pitch_words else new_pitch) % memory.banks
+  pitch: Bank = pitch_words % memory.banks
   words = track.bytes.size.ceil_div(memory.word_bytes)
   slack = words * memory.word_bytes - track.bytes.size
   (by_step, by_pass) = turns.split(
@@ -190,8 +156,7 @@ fn Lane.new(track: Track, new_pitch: Int, memory: Memory) -> Lane {
   )
 
   Lane {
-    is_new: track.array is none,
-    position: track.position,
+    moved_index,
     by_step,
     by_pass,
     aligned: banks_of_block(track.rows.size, words, pitch, memory.banks),

@@ -1,10 +1,15 @@
 import random
 import ./array { Array }
-import ./layout { Shape }
+import ./layout { Layout, Shape }
 import ./model
 import ./samples
 import ./sweep { Move, Read, Sweep }
 import ./walk { check }
+
+fn tally_of(sweep: Sweep, own: Layout, memory: Memory, max_merged: Size = 0) -> Tally {
+  pitch: Bank = own.pitch_words() % memory.banks
+  count(check([sweep], [own.shape], _ => true), [pitch; max_arrays], moved: 0, memory, max_merged)
+}
 
 test "the tally is the one from stepping through the sweep" (seed: u64) {
   var rng = random.new(seed)
@@ -15,7 +20,7 @@ test "the tally is the one from stepping through the sweep" (seed: u64) {
 
   steps = model.words_by_step(sweep, [own], memory)
   expected = steps.sum(words => Set.of(words.map(word => word % memory.banks)).size)
-  tally = count(check([sweep], [own.shape], _ => true), own.pitch_words(), memory)
+  tally = tally_of(sweep, own, memory, max_merged: each(0, 2, 1000))
   expect tally.starting_in(own.start_word % memory.banks) == expected
 }
 
@@ -29,6 +34,5 @@ test "a loop with more different turns than fit a batch is tallied as stepping s
 
   by_step = model.words_by_step(sweep, [own], memory)
   expected = by_step.sum(words => Set.of(words.map(word => word % memory.banks)).size)
-  tally = count(check([sweep], [own.shape], _ => true), own.pitch_words(), memory)
-  expect tally.starting_in(0) == expected
+  expect tally_of(sweep, own, memory).starting_in(0) == expected
 }

@@ -10,7 +10,7 @@ import ./grid { Grid }
 import ./layout { BankCount, Count, Layout, Memory, max_banks }
 import ./ring
 import ./totals
-import ./walk { Walk }
+import ./walk { Walk, max_arrays }
 import ./words
 
 pub type Stalls = Int where it >= 0
@@ -130,7 +130,8 @@ fn Forecast.tally(self, padding: Bank) -> List<Stalls>? {
   claim if result is some(list) { list.size == @memory.banks }
 
   if @uncharted.is_empty() { return none }
-  busy = busy_banks.count(@uncharted, @row_words + padding, @memory)
+  pitch: Bank = (@row_words + padding) % @memory.banks
+  busy = busy_banks.count(@uncharted, [pitch; max_arrays], moved: 0, @memory)
   List.filled_by(@memory.banks, bank => {
     Stalls.of(totals.difference(@uncharted_words, busy.starting_in(bank))) else totals.miscounted()
   })

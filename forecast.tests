@@ -37,7 +37,8 @@ fn compare_with_tally(walks: [Walk], row_words: Size, padding: Size, memory: Mem
   forecast = Forecast(walks, row_words, memory.banks, memory)
   stalls = forecast.by_start(padding)
   words_read = walks.sum(each => words.count(each, memory.word_bytes))
-  busy = busy_banks.count(walks, row_words + padding, memory)
+  pitch: Bank = (row_words + padding) % memory.banks
+  busy = busy_banks.count(walks, [pitch; max_arrays], moved: 0, memory)
   for bank in 0..memory.banks {
     expect stalls.starting_in(bank) == words_read - busy.starting_in(bank)
     expect stalls.starting_in(bank) >= stalls.at_least >= forecast.at_least(padding)

@@ -120,7 +120,7 @@ fn beyond_reach(walk: Walk, stride: BankCount, strides: Strides, memory: Memory)
   reached = if stride == 1 {
     walk.total_steps()
   } else {
-    busy_banks.count([confined], 0, Memory { ..memory, banks: stride }).starting_in(0)
+    busy_banks.count([confined], [0; max_arrays], none, Memory { ..memory, banks: stride }).apart
   }
 
   slots = reached.checked_mul(memory.banks / stride) else return 0
@@ -232,6 +232,9 @@ inline fn Overlaps.find(edit self, a: Party, a_pitch: Bank, b: Party, b_pitch: B
   at
 }
 
+// The steps of two windows recur often, and this limits the memory that merging them takes.
+const max_merged = 4096
+
 fn Overlaps.count(self, a: Party, a_pitch: Bank, b: Party, b_pitch: Bank) -> List<Int> {
   claim result.size == @shares.size
 
@@ -246,7 +249,7 @@ fn Overlaps.count(self, a: Party, a_pitch: Bank, b: Party, b_pitch: Bank) -> Lis
   moved = if a == b { none } else { Position.of(a) }
   var tallies = List.filled(@shares.size, Tally())
   for excerpt in @excerpts[a * parties + b] {
-    tally = busy_banks.count_moving(excerpt.walk, pitches, moved, @memory)
+    tally = busy_banks.count([excerpt.walk], pitches, moved, @memory, max_merged)
     for share in [0, excerpt.share] { tallies[share].add(tally, @memory.banks) }
   }
 

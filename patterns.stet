@@ -66,9 +66,8 @@ pub type Rows {
   pub readonly busy: Int = 0,       // How many slots are busy before any bank is chosen.
   pub readonly most_busy: Int = 0,  // No choice of banks makes more than this busy.
 
-  anchor: Position?,
   max_whole: Size?,
-  waiting: Map<Step, Int> = Map(),
+  waiting: Map<Step<max_arrays>, Int> = Map(),
   is_long: Bool = false,          // Whether there have been too many steps to wait together.
   steps: List<Int> = [],          // For each row. They're added to all its banks at the end.
   simple_rows: List<Size?> = [],  // By the pattern's code.
@@ -92,16 +91,21 @@ pub fn Rows.new(
 ) -> Rows {
   claim result.banks == memory.banks
 
-  var rows = Rows { banks: memory.banks, anchor, max_whole }
+  var moved: [Position?; max_arrays] = [none; max_arrays]
+  for position in 0..max_arrays {
+    if position != anchor { moved[position] = position }
+  }
+
+  var rows = Rows { banks: memory.banks, max_whole }
   for walk in walks {
-    busy_banks.for_steps(walk, pitches, memory, (step, times) => rows.merge(step, times))
+    busy_banks.for_steps(walk, pitches, moved, memory, (step, times) => rows.merge(step, times))
   }
 
   rows.finish()
   rows
 }
 
-fn Rows.merge(edit self, step: Step, times: Int) {
+fn Rows.merge(edit self, step: Step<max_arrays>, times: Int) {
   if @waiting.size >= max_waiting {
     @is_long = true
     @add_waiting()
@@ -124,20 +128,18 @@ fn Rows.finish(edit self) {
   }
 }
 
-fn Rows.add(edit self, step: Step, times: Int) {
-  var Step { existing, new } = copy step
-  if @anchor is some(position) { existing |= replace(edit new[position], 0) }
-
-  taken = existing.count_ones()
+fn Rows.add(edit self, step: Step<max_arrays>, times: Int) {
+  Step { fixed, moved } = step
+  taken = fixed.count_ones()
   totals.add(edit @busy, taken, times)
-  totals.add(edit @most_busy, min(taken + new.sum(set => set.count_ones()), @banks), times)
-  if new == no_reads { return }
+  totals.add(edit @most_busy, min(taken + moved.sum(set => set.count_ones()), @banks), times)
+  if moved == no_reads { return }
 
-  if @should_split(new) {
-    @add_split(new, existing, times)
+  if @should_split(moved) {
+    @add_split(moved, fixed, times)
   } else {
-    (row, rotation) = @row_of(new)
-    @add_to_row(row, rotated(existing, rotation, @banks), times)
+    (row, rotation) = @row_of(moved)
+    @add_to_row(row, rotated(fixed, rotation, @banks), times)
   }
 }
 

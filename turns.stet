@@ -36,6 +36,9 @@ pub fn split(start: Offset, per_step: Offset, per_pass: Offset, slack: Size) -> 
 }
 
 // Visits each different pass with each different step, and says how often the two come together.
+//
+// These are plain loops, since the prover loses track of the turns' ranges in nested closures, and
+// `visit` relies on those.
 pub inline fn in_pairs(
   by_pass: [Motion],
   passes: Size,
@@ -46,13 +49,15 @@ pub inline fn in_pairs(
 ) {
   proved require is_loop(by_pass, memory), is_loop(by_step, memory)
 
-  in_batches(by_pass, passes, memory, of_passes => {
-    in_batches(by_step, steps, memory, of_steps => {
+  var pass_loop = Loop(by_pass, passes, memory)
+  while pass_loop.next_batch() is some(of_passes) {
+    var step_loop = Loop(by_step, steps, memory)
+    while step_loop.next_batch() is some(of_steps) {
       for pass, like_pass in of_passes {
         for step, like_step in of_steps { visit(pass, step, totals.product(like_pass, like_step)) }
       }
-    })
-  })
+    }
+  }
 }
 
 spec fn is_loop(motions: [Motion], memory: Memory) -> Bool {
@@ -69,34 +74,58 @@ pub spec fn is_turn(turn: [Offset], tracks: Int, memory: Memory) -> Bool {
 // This limits the memory that a very long period takes. Most loops make just one batch.
 const max_batch = 4096
 
-// Visits all of a loop's turns. Banks are counted from the first track's, since rotating them all
-// alike leaves just as many busy.
-inline fn in_batches(motions: [Motion], count: Size, memory: Memory, visit: fn(Batch)) {
+// Hands out the first period of a loop's turns, a batch at a time.
+type Loop {
+  motions: [Motion],
+  memory: Memory,
+  at: List<Offset>,  // Where the tracks are in the next turn.
+  left: Size,        // How many turns haven't been handed out.
+
+  // Each turn comes round once in every whole period, and all but the last few once more.
+  whole_periods: Size,
+  last_few: Size,
+}
+  claim is_loop(@motions, @memory) and is_turn(@at, @motions.size, @memory)
+
+fn Loop.new(motions: [Motion], count: Size, memory: Memory) -> Loop {
   proved require is_loop(motions, memory)
+  claim result.motions.size == motions.size and result.memory == memory
 
-  var at = motions.map(motion => motion.first), turn = copy at, batch = Map<List<Offset>, Int>()
+  at = motions.map(motion => motion.first)
 
-  // A caller's release doesn't find these facts by itself.
+  // A caller's release doesn't find this by itself.
   prove every index in 0..at.size { at[index] == motions[index].first }
-  prove is_turn(at, motions.size, memory) and is_turn(turn, motions.size, memory)
 
-  period.for_first(count, common_period(motions, memory), (_, times) => {
-    invariant is_turn(at, motions.size, memory) and is_turn(turn, motions.size, memory)
-    invariant every listed, _ in batch { is_turn(listed, motions.size, memory) }
-
-    if batch.size == max_batch {
-      visit(batch)
-      batch.clear()
-    }
-
-    take_turn(motions, edit at, edit turn, memory)
-    totals.add(edit batch.get_or_insert(turn, 0), times)
-  })
-
-  visit(batch)
+  repeat = common_period(motions, memory)
+  left = min(repeat, count)
+  Loop { motions, memory, at, left, whole_periods: count / repeat, last_few: left - count % repeat }
 }
 
-// Leaves what the banks see of `at` in `turn`, and moves `at` on.
+fn Loop.next_batch(edit self) -> Batch? {
+  claim @motions.size == old @motions.size and @memory == old @memory
+  claim @left <= old @left
+  claim if result is some(batch) {
+    @left < old @left and every turn, _ in batch { is_turn(turn, @motions.size, @memory) }
+  }
+
+  if @left == 0 { return none }
+
+  var turn = copy @at, batch = Map<List<Offset>, Int>()
+  while @left > 0 and batch.size < max_batch {
+    invariant is_turn(@at, @motions.size, @memory) and is_turn(turn, @motions.size, @memory)
+    invariant every listed, _ in batch { is_turn(listed, @motions.size, @memory) }
+    invariant @left < old @left or (@left == old @left and batch.size == 0)
+
+    take_turn(@motions, edit @at, edit turn, @memory)
+    totals.add(edit batch.get_or_insert(turn, 0), @whole_periods + Int(@left > @last_few))
+    @left -= 1
+  }
+
+  batch
+}
+
+// Leaves what the banks see of `at` in `turn`, and moves `at` on. Banks are counted from the first
+// track's, since rotating them all alike leaves just as many busy.
 fn take_turn(motions: [Motion], edit at: [Offset], edit turn: [Offset], memory: Memory) {
   proved require is_loop(motions, memory)
   proved require is_turn(at, motions.size, memory), is_turn(turn, motions.size, memory)
