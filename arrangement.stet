@@ -35,6 +35,10 @@ fn Outline.piece(self, padding: Padding) -> Piece? {
   }
 }
 
+fn Outline.pitch(self, padding: Padding, banks: BankCount) -> Bank {
+  (@row_words + padding) % banks
+}
+
 spec fn Outline.is_piece(self, piece: Piece, padding: Int) -> Bool {
   piece.words == @words(padding) and piece.alignment == @choices.alignment
 }
@@ -50,11 +54,37 @@ pub fn least_paddings(outlines: [Outline]) -> Paddings {
   paddings
 }
 
-// The fields are in the order in which they decide between arrangements, and the lesser one wins.
-// The stalls leave out any walks that read only existing arrays.
-pub data Arrangement { stalls: Int, words: Int, starts: Starts, paddings: Paddings }
+// Of two that cost the same, the one with the lower starts wins, and then the one with less
+// padding.
+pub data Arrangement { starts: Starts, paddings: Paddings }
 
 Arrangement is Ordered
+
+// The fewest stalls wins, and then the fewest words. The stalls leave out any walks that read only
+// existing arrays.
+data Cost { stalls: Int, words: Int }
+
+Cost is Ordered
+
+fn Cost.at_least(self, stalls: Int) -> Cost { Cost { ..self, stalls: max(@stalls, stalls) } }
+
+// The most that's worth paying, and the best arrangement at that cost, once one has been found.
+data Best { cost: Cost, found: Arrangement? = none }
+
+fn Best.is_in_reach(self, bound: Cost) -> Bool { bound <= @cost }
+
+// Whether any arrangement at this cost would be better, with no tie to break.
+fn Best.loses_on_cost(self, cost: Cost) -> Bool {
+  if @found is none { cost <= @cost } else { cost < @cost }
+}
+
+fn Best.loses_to(self, cost: Cost, rival: Arrangement) -> Bool {
+  @loses_on_cost(cost) or (cost == @cost and @found is some(found) and rival < found)
+}
+
+fn Best.offer(edit self, cost: Cost, rival: Arrangement) {
+  if @loses_to(cost, rival) { (@cost, @found) = (cost, rival) }
+}
 
 // Whether each array's start and padding are allowed, each lies in a hole, and no two share a word.
 pub spec fn fits(outlines: [Outline], starts: Starts, paddings: Paddings, holes: [Hole]) -> Bool {
@@ -81,16 +111,16 @@ pub fn best(outlines: [Outline], walks: [Walk], holes: [Hole], memory: Memory) -
   paddings = least_paddings(outlines)
   smallest = try pieces_of(outlines, paddings)
   starts = try packing.lowest(smallest, holes, memory.banks)
-  first = Arrangement { stalls: 0, words: total_words(smallest), starts, paddings }
+  tightest = Arrangement { starts, paddings }
 
   relevant = walks.filter(walk => walk.tracks.any(track => track.array is none))
-  if relevant.is_empty() or outlines.is_empty() { return first }
+  if relevant.is_empty() or outlines.is_empty() { return tightest }
 
   var overlaps = Overlaps(relevant, strides_of(outlines, memory.banks), memory)
   search = Search(outlines, relevant, holes, memory, edit overlaps)
-  var found = Arrangement { ..first, stalls: Int.max_value() }  // It hasn't been counted.
-  search.choose_paddings(edit found, edit overlaps)
-  found
+
+  // The search should always find one, but only the tightest is proved to exist.
+  search.choose_paddings(paddings, total_words(smallest), edit overlaps).found else tightest
 }
 
 // The arrays with these paddings, or none if one is too large for any memory.
@@ -163,12 +193,12 @@ spec fn Search.has_paddings(self, paddings: Paddings) -> Bool {
   every at in 0..@outlines.size { @outlines[at].choices.has_padding(paddings[at]) }
 }
 
-spec fn Search.allows(self, found: Arrangement) -> Bool {
-  fits(@outlines, found.starts, found.paddings, @holes)
+spec fn Search.allows(self, found: Arrangement?) -> Bool {
+  if found is some(each) { fits(@outlines, each.starts, each.paddings, @holes) } else { true }
 }
 
 // A padding for one array. With it, the array makes at most `fills` more slots busy.
-data Option { padding: Padding, pitch: Bank, piece: Piece, fills: Int }
+data Option { padding: Padding, piece: Piece, fills: Int }
 
 spec fn are_for(options: [Option], outline: Outline) -> Bool {
   every option in options {
@@ -186,24 +216,11 @@ fn Search.new(
   require outlines.size <= max_arrays
   claim result.outlines == outlines and every hole in result.holes { holes.has(hole) }
 
-  var is_alone = [true; max_arrays], reads_existing = false
-  for walk in walks {
-    if walk.tracks.all(track => track.source() == walk.tracks[0].source()) { continue }
-    for track in walk.tracks {
-      if track.array is none { is_alone[track.position] = false } else { reads_existing = true }
-    }
-  }
-
+  is_alone = lone_arrays(walks)
   options = List.filled_by(outlines.size, position => {
     list_options(outlines[position], position, is_alone[position], edit overlaps, memory)
   })
 
-  // Those with no choice go first, and then those that read most, which tell most about the stalls.
-  order = List.filled_by(outlines.size, at => Position(at)).sorted_by(at => {
-    (options[at].size > 1, is_alone[at], ~most_fills(options[at]))
-  })
-
-  largest_hole = holes.map(hole => Size(hole.end - hole.start)).max() else 0
   pieces = options.flat_map(list => list.map(option => option.piece))
   Search {
     memory,
@@ -212,14 +229,46 @@ fn Search.new(
     holes: packing.useful_holes(holes, pieces, memory.banks),
     options,
     words_read: overlaps.words_read(),
-    roomy_words: largest_hole
-      - outlines.sum(outline => cycle(outline.choices.alignment, memory.banks)),
+    roomy_words: roomy_words(outlines, holes, memory.banks),
     is_alone,
     twins: List.filled_by(outlines.size, at => later_twins(at, outlines, walks)),
-    order,
-    reads_existing,
+    order: order_of_choice(options, is_alone),
+    reads_existing: walks.any(walk => walk.tracks.any(track => track.array is not none)),
     strides: strides_of(outlines, memory.banks),
   }
+}
+
+fn lone_arrays(walks: [Walk]) -> [Bool; max_arrays] {
+  var is_alone = [true; max_arrays]
+  for walk in walks {
+    if walk.tracks.all(track => track.source() == walk.tracks[0].source()) { continue }
+    for track in walk.tracks {
+      if track.array is none { is_alone[track.position] = false }
+    }
+  }
+
+  is_alone
+}
+
+// Each array skips less than a cycle of words to reach any bank that it can start in.
+fn roomy_words(outlines: [Outline], holes: [Hole], banks: BankCount) -> Int {
+  require outlines.size <= max_arrays
+
+  largest_hole = holes.map(hole => Size(hole.end - hole.start)).max() else 0
+  largest_hole - outlines.sum(outline => cycle(outline.choices.alignment, banks))
+}
+
+// Arrays with no choice of padding go first. After that, those that are read beside others go
+// before those that are alone, and those that fill more slots go sooner, since they tell more about
+// the stalls.
+fn order_of_choice(options: [List<Option>], is_alone: [Bool; max_arrays]) -> List<Position> {
+  require options.size <= max_arrays
+  claim result.size == options.size and every position in result { position < options.size }
+
+  var order = List.filled_by(options.size, at => Position(at))
+  order.sort_with((a, b) => most_fills(options[a]) > most_fills(options[b]))
+  order.sort_by(at => (options[at].size > 1, is_alone[at]))
+  order
 }
 
 fn later_twins(position: Position, outlines: [Outline], walks: [Walk]) -> List<Position> {
@@ -259,12 +308,11 @@ fn list_options(
     piece = outline.piece(padding) else break
     if piece.words > memory.words { break }
 
-    pitch = (outline.row_words + padding) % memory.banks
-    fills = overlaps.allow(position, pitch)
+    fills = overlaps.allow(position, outline.pitch(padding, memory.banks))
 
     // More padding is of no use to an array that's alone, unless it spreads its own reads better.
     if is_alone and options.last() is some(smaller) and smaller.fills >= fills { continue }
-    options.push(Option { padding, pitch, piece, fills })
+    options.push(Option { padding, piece, fills })
   }
 
   options.sort_with((a, b) => a.fills > b.fills)

@@ -177,7 +177,12 @@ test "twins' paddings aren't ruled out by their starts before they've been swapp
   outlines = List.filled(3, Outline { rows: 2, row_words: 2, choices })
   holes = [Hole { start: 0, end: 7 }, Hole { start: 8, end: 17 }]
   walks = check(sweeps, [shape, shape, shape], _ => true)
-  found = best(outlines, walks, holes, Memory { words: 17, banks: 3, word_bytes: 1 })
-  expect found
-    == Arrangement { stalls: 2, words: 14, starts: [0, 13, 9, 0], paddings: [2, 0, 0, 0] }
+  memory = Memory { words: 17, banks: 3, word_bytes: 1 }
+  expected = Arrangement { starts: [0, 13, 9, 0], paddings: [2, 0, 0, 0] }
+  expect best(outlines, walks, holes, memory) == expected
+
+  var overlaps = Overlaps(walks, [1; max_arrays], memory)
+  search = Search(outlines, walks, holes, memory, edit overlaps)
+  expect search.choose_paddings([0; max_arrays], words: 12, edit overlaps)
+    == Best { cost: Cost { stalls: 2, words: 14 }, found: expected }
 }

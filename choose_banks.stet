@@ -5,7 +5,8 @@ part of arrangement
 
 // What stays the same while a trial's start banks are chosen.
 data Round {
-  trial: Trial,
+  paddings: Paddings,
+  bound: Cost,
   slots: Slots,
   words_to_serve: Int,
   has_bank: [Bool; max_arrays],
@@ -20,16 +21,27 @@ data Round {
   strides: Strides,
 }
 
-// Finds the best banks for the arrays that a trial has chosen. Until that's all of them, what it
-// leaves in `best` is only a bound.
-fn Search.choose_banks(self, edit best: Arrangement, trial: Trial, breaks_ties: Bool = true) {
+// Returns a trial's least cost and some arrangement that has it, unless that's more than `most`.
+// It's much quicker than finding the lowest starts too. Unless the trial is whole, the cost is only
+// a bound for those that follow from it.
+fn Search.cheapest_banks(self, trial: Trial, most: Cost) -> (Cost, Arrangement)? {
   proved require @has_paddings(trial.paddings)
-  claim best == old best or @allows(best)
+  claim if result is some((_, found)) { @allows(found) }
+
+  var best = Best { cost: most }
+  @choose_banks(edit best, trial, breaks_ties: false)
+  (best.cost, try best.found)
+}
+
+// Offers `best` the best banks for the arrays that a trial has chosen.
+fn Search.choose_banks(self, edit best: Best, trial: Trial, breaks_ties: Bool = true) {
+  proved require @has_paddings(trial.paddings), @allows(best.found)
+  claim @allows(best.found)
 
   pitches = @pitches_of(trial)
   pieces = pieces_of(@outlines, trial.paddings) else return
   last = pitches[..pieces.size].find_last_where(pitch => pitch is not none) else return
-  if @bound(trial.paddings, pieces, trial.stalls, best) is none { return }
+  if not @could_win(pieces, trial.paddings, trial.bound, best) { return }
 
   // The array with the fewest banks to start in makes the anchor that rules out the most.
   var has_bank = [false; max_arrays], anchor: Position? = none, widest = 0
@@ -45,9 +57,9 @@ fn Search.choose_banks(self, edit best: Arrangement, trial: Trial, breaks_ties: 
 
   slots = Slots(Rows(@walks, pitches, anchor, @memory))
   words_to_serve = @words_to_serve(trial)
-  stalls = max(trial.stalls, totals.difference(words_to_serve, slots.most_busy))
   round = Round {
-    trial: Trial { ..trial, stalls },
+    paddings: trial.paddings,
+    bound: trial.bound.at_least(totals.difference(words_to_serve, slots.most_busy)),
     slots,
     words_to_serve,
     has_bank,
@@ -63,7 +75,7 @@ fn Search.choose_banks(self, edit best: Arrangement, trial: Trial, breaks_ties: 
 // Tries each start bank for the array at this position, and so on for those after it.
 fn Search.choose_bank(
   self,
-  edit best: Arrangement,
+  edit best: Best,
   round: Round,
   earlier: [Piece],
   position: Position,
@@ -71,12 +83,12 @@ fn Search.choose_bank(
   busy: Int,
 ) {
   require position <= round.last < earlier.size <= max_arrays
-  proved require @are_pieces(earlier, round.trial.paddings)
+  proved require @are_pieces(earlier, round.paddings), @allows(best.found)
   proved require round.slots.banks == @memory.banks, round.slots.are_rows(position, idle)
-  claim best == old best or @allows(best)
+  claim @allows(best.found)
   decreases max_arrays - position
 
-  Round { trial, slots, anchor, strides, .. } = round
+  Round { paddings, slots, anchor, strides, .. } = round
   outlook = slots.outlook(position, idle)
   later = slots.most_filled(position + 1, outlook.passed_on, strides)
   var pieces = copy earlier
@@ -84,37 +96,35 @@ fn Search.choose_bank(
   for bank in 0..if has_choice { @memory.banks } else { 1 } by strides[position] {
     now_busy = totals.sum(busy, outlook.filled[bank])
     if round.has_bank[position] { pieces[position].bank = bank }
-    stalls = max(trial.stalls, totals.difference(round.words_to_serve, totals.sum(now_busy, later)))
-    is_ahead = (stalls, trial.words) < (best.stalls, best.words)
-    if not (is_ahead or round.breaks_ties) { continue }
+    cost =
+      round.bound.at_least(totals.difference(round.words_to_serve, totals.sum(now_busy, later)))
+    is_ahead = best.loses_on_cost(cost)
+    if not (is_ahead or (round.breaks_ties and cost == best.cost)) { continue }
 
     if position == round.last {
-      best = @bound(trial.paddings, pieces, stalls, best) else continue
-    } else if (is_ahead and trial.words <= @roomy_words)
-        or @bound(trial.paddings, pieces, stalls, best) is not none {
+      best.offer(cost, @pack(pieces, paddings) else continue)
+    } else if (is_ahead and cost.words <= @roomy_words)
+        or @could_win(pieces, paddings, cost, best) {
       left = slots.left_idle(position, idle, outlook, bank)
       @choose_bank(edit best, round, pieces, position + 1, left, now_busy)
     }
   }
 }
 
-// Packs the pieces, and returns that arrangement if it would beat the best with these stalls.
-inline fn Search.bound(
-  self,
-  paddings: Paddings,
-  pieces: [Piece],
-  stalls: Int,
-  best: Arrangement,
-) -> Arrangement? {
+// Whether the pieces fit, and would win at this cost. Choosing more banks can't lower their starts.
+fn Search.could_win(self, pieces: [Piece], paddings: Paddings, cost: Cost, best: Best) -> Bool {
   require pieces.size <= max_arrays
   proved require @are_pieces(pieces, paddings)
-  claim if result is some(found) { @allows(found) }
 
-  if stalls > best.stalls { return none }
-  words = total_words(pieces)
-  if stalls == best.stalls and words > best.words { return none }
+  best.is_in_reach(cost) and @pack(pieces, paddings) is some(lowest) and best.loses_to(cost, lowest)
+}
+
+// Puts the pieces at their lowest starts, or returns none if they don't fit.
+inline fn Search.pack(self, pieces: [Piece], paddings: Paddings) -> Arrangement? {
+  require pieces.size <= max_arrays
+  proved require @are_pieces(pieces, paddings)
+  claim @allows(result)
 
   starts = try packing.lowest(pieces, @holes, @memory.banks, may_rotate: not @reads_existing)
-  bound = Arrangement { stalls, words, starts, paddings }
-  if bound < best { bound } else { none }
+  Arrangement { starts, paddings }
 }

@@ -2,19 +2,20 @@
 // bound, so that it never spends long under a poor early choice.
 //
 // No array is tried with less padding than an earlier twin. Swapping their paddings can only change
-// the starts, so that's left until the end, and done just for the trials that win.
+// the starts, so it's done just for the trials that win.
 
 part of arrangement
 
 // The paddings of the first few arrays in the search's order. The others have no pitch, so their
 // reads aren't counted exactly, and their least padding, so they fit wherever they could with more.
+// A trial that has chosen every padding is whole.
 data Trial {
   paddings: Paddings,
   chosen: Chosen,
+  first_option: Size = 0,  // The next array's options before this one belong to another trial.
   stage: Stage = :fresh,
   busy: Int,    // The most slots that the chosen and existing arrays could keep busy.
-  stalls: Int,  // Nothing that follows from this trial has fewer stalls,
-  words: Int,   // or as few in fewer words.
+  bound: Cost,  // Nothing that follows from this trial costs less.
 }
 
 type Chosen = Int where 0 <= it <= max_arrays
@@ -22,71 +23,63 @@ type Chosen = Int where 0 <= it <= max_arrays
 // A trial's bound is tightened in stages, each slower than the last, for as long as it's the best.
 type Stage = fresh | paired | counted
 
-fn Trial.may_beat(self, best: Arrangement) -> Bool {
-  (@stalls, @words) <= (best.stalls, best.words)
-}
+fn Trial.raise_stalls(edit self, stalls: Int) { @bound = @bound.at_least(stalls) }
 
-fn goes_before(a: Trial, b: Trial) -> Bool {
-  (a.stalls, a.words, b.chosen) < (b.stalls, b.words, a.chosen)
-}
+// Of two with the same bound, the one that has chosen more goes first.
+fn goes_before(a: Trial, b: Trial) -> Bool { (a.bound, b.chosen) < (b.bound, a.chosen) }
 
 // An array has no more useful paddings than there are banks, and each trial has a turn for each
 // stage. So the search ends long before this, which is only for the proof that it does.
 const max_turns = 1 << 62
 
-fn Search.choose_paddings(self, edit best: Arrangement, edit overlaps: Overlaps) {
-  proved require @has_paddings(best.paddings)
-  claim best == old best or @allows(best)
+// Finds the best arrangement, given the least paddings and the words that the arrays take with
+// them.
+fn Search.choose_paddings(self, least: Paddings, words: Int, edit overlaps: Overlaps) -> Best {
+  proved require @has_paddings(least)
+  claim @allows(result.found)
 
-  // Each array's most promising padding is often the best, and then rules out the rest at once.
-  var guess = Trial {
-    paddings: best.paddings,
-    chosen: 0,
-    busy: overlaps.already_busy(),
-    stalls: 0,
-    words: best.words,
+  // At worst, every word that's read stalls, and the arrays fill the memory.
+  var best = Best { cost: Cost { stalls: @words_read, words: @memory.words } }
+  bound = Cost { stalls: overlaps.fewest_stalls([none; max_arrays]), words }
+  var trial = Trial { paddings: least, chosen: 0, busy: overlaps.already_busy(), bound }
+
+  // Each array's first option is often the best, and then rules out the rest at once. So go
+  // straight down those, and put off each array's other options.
+  var put_off = List<Trial>()
+  for turn, position in @order {
+    invariant @has_paddings(trial.paddings) and trial.chosen == turn
+    invariant every others in put_off { @has_paddings(others.paddings) and others.chosen < turn }
+
+    put_off.push(Trial { ..trial, first_option: 1 })
+    trial = @with_option(trial, @options[position].first() else return best) else return best
   }
 
-  var root = guess
-  for position in @order {
-    guess = @with_option(guess, @options[position].first() else return) else return
-    if @options[position].size == 1 { root = guess }
+  var waiting = List<Trial>()
+  if @try_whole(edit best, trial) is some(whole) { waiting.push(whole) }
+  for others in put_off {
+    invariant @are_allowed(waiting)
+
+    if not @branches(others, best).is_empty() { waiting.push(others) }
   }
 
-  guess.stalls = max(guess.stalls, overlaps.fewest_stalls([none; max_arrays]))
-  var unswapped = List<Trial>()
-  @try_whole(edit best, edit unswapped, guess)
-  if root.chosen < @order.size { @explore(edit best, edit unswapped, edit overlaps, root) }
-
-  for trial in unswapped {
-    if not trial.may_beat(best) { continue }
-    for paddings in @with_twins_swapped(trial.paddings) {
-      @choose_banks(edit best, Trial { ..trial, paddings })
-    }
-  }
+  @explore(edit best, waiting, edit overlaps)
+  best
 }
 
-// Tries every whole trial that follows from the root, and that no bound rules out.
-fn Search.explore(
-  self,
-  edit best: Arrangement,
-  edit unswapped: List<Trial>,
-  edit overlaps: Overlaps,
-  root: Trial,
-) {
-  proved require @has_paddings(root.paddings), root.chosen < @order.size, @are_allowed(unswapped)
-  claim (best == old best or @allows(best)) and @are_allowed(unswapped)
+// Follows up these trials, and all that come of them, until their bounds rule the rest out.
+fn Search.explore(self, edit best: Best, take trials: List<Trial>, edit overlaps: Overlaps) {
+  proved require @are_allowed(trials), @allows(best.found)
+  claim @allows(best.found)
 
-  var waiting = Heap.of([root], goes_before)
+  var waiting = Heap.of(trials, goes_before)
   for _ in 0..max_turns {
-    invariant every trial in waiting.items() {
-      @has_paddings(trial.paddings) and trial.chosen < @order.size
-    }
+    invariant @allows(best.found) and @are_allowed(waiting.items())
 
     trial = waiting.pop(goes_before) else return
-    if not trial.may_beat(best) { return }
+    if not best.is_in_reach(trial.bound) { return }
 
     match trial.stage {
+      _ if trial.chosen == @order.size => @swap_twins(edit best, trial)
       :fresh => if @paired(trial, best, edit overlaps) is some(next) {
         waiting.push(next, goes_before)
       }
@@ -94,16 +87,13 @@ fn Search.explore(
         waiting.push(next, goes_before)
       }
       :counted if trial.chosen + 1 < @order.size => {
-        for option in @options[@order[trial.chosen]] {
-          next = @with_option(trial, option) else continue
-          if next.may_beat(best) { waiting.push(next, goes_before) }
-        }
+        for next in @branches(trial, best) { waiting.push(next, goes_before) }
       }
 
-      // There could be millions of these, so they don't wait for their turns.
+      // There could be millions of these, so they're tried without waiting for their turns.
       :counted => {
-        for whole in @completions(trial, best, edit overlaps) {
-          @try_whole(edit best, edit unswapped, whole)
+        for whole in @completions(trial, best, edit overlaps).sorted_by(each => each.bound) {
+          if @try_whole(edit best, whole) is some(next) { waiting.push(next, goes_before) }
         }
       }
     }
@@ -111,21 +101,38 @@ fn Search.explore(
 }
 
 spec fn Search.are_allowed(self, trials: [Trial]) -> Bool {
-  every trial in trials { @has_paddings(trial.paddings) }
+  every trial in trials {
+    @has_paddings(trial.paddings) and trial.chosen <= @order.size
+  }
 }
 
-// Tries a trial that has chosen every padding. If its twins could swap theirs, its ties are left
-// for later.
-fn Search.try_whole(self, edit best: Arrangement, edit unswapped: List<Trial>, trial: Trial) {
-  proved require @has_paddings(trial.paddings), @are_allowed(unswapped)
-  claim (best == old best or @allows(best)) and @are_allowed(unswapped)
+// Finds the best banks for a whole trial. If its twins could swap their paddings, it finds just the
+// cost, and returns the trial to wait. That then gets a turn only if nothing costs less.
+fn Search.try_whole(self, edit best: Best, whole: Trial) -> Trial? {
+  proved require @has_paddings(whole.paddings), @allows(best.found)
+  claim @allows(best.found)
+  claim if result is some(next) {
+    next.paddings == whole.paddings and next.chosen == whole.chosen
+  }
 
-  if not trial.may_beat(best) { return }
-  if @with_twins_swapped(trial.paddings).size == 1 {
-    @choose_banks(edit best, trial)
-  } else if @probe(trial, best) is some(found) {
-    best = min(best, found)
-    unswapped.push(Trial { ..trial, stalls: found.stalls })
+  if not best.is_in_reach(whole.bound) { return none }
+  if @with_twins_swapped(whole.paddings).size == 1 {
+    @choose_banks(edit best, whole)
+    return none
+  }
+
+  (cost, found) = try @cheapest_banks(whole, best.cost)
+  best.offer(cost, found)
+  Trial { ..whole, bound: cost }
+}
+
+// Finds the lowest starts for a whole trial, however its twins share out their paddings.
+fn Search.swap_twins(self, edit best: Best, whole: Trial) {
+  proved require @has_paddings(whole.paddings), @allows(best.found)
+  claim @allows(best.found)
+
+  for paddings in @with_twins_swapped(whole.paddings) {
+    @choose_banks(edit best, Trial { ..whole, paddings })
   }
 }
 
@@ -162,13 +169,13 @@ fn Search.with_option(self, earlier: Trial, option: Option) -> Trial? {
   more = option.padding - earlier.paddings[position]
   if more < 0 { return none }
 
-  var trial = Trial { ..earlier, chosen: earlier.chosen + 1, stage: :fresh }
+  var trial = Trial { ..earlier, chosen: earlier.chosen + 1, first_option: 0, stage: :fresh }
   trial.paddings[position] = option.padding
   for twin in @twins[position] { trial.paddings[twin] = option.padding }
   rows = totals.product(@outlines[position].rows - 1, 1 + @twins[position].size)
-  totals.add(edit trial.words, more, times: rows)
+  totals.add(edit trial.bound.words, more, times: rows)
   totals.add(edit trial.busy, option.fills)
-  trial.stalls = max(trial.stalls, totals.difference(@words_to_serve(trial), trial.busy))
+  trial.raise_stalls(totals.difference(@words_to_serve(trial), trial.busy))
   trial
 }
 
@@ -185,58 +192,60 @@ fn Search.words_to_serve(self, trial: Trial) -> Int {
 fn Search.pitches_of(self, trial: Trial) -> Pitches {
   var pitches: Pitches = [none; max_arrays]
   for at in @order.first_items(trial.chosen) {
-    pitches[at] = (@outlines[at].row_words + trial.paddings[at]) % @memory.banks
+    pitches[at] = @outlines[at].pitch(trial.paddings[at], @memory.banks)
   }
 
   pitches
 }
 
 fn Search.has_room(self, trial: Trial) -> Bool {
-  if trial.words <= @roomy_words { return true }
+  if trial.bound.words <= @roomy_words { return true }
   pieces = pieces_of(@outlines, trial.paddings) else return false
   packing.lowest(pieces, @holes, @memory.banks) is not none
 }
 
-fn Search.is_guess(self, whole: Trial) -> Bool {
-  for at, options in @options {
-    if options.first()?.padding != whole.paddings[at] { return false }
-  }
-
-  true
-}
-
-// The ways to pad the last array that its overlaps don't rule out, with the most promising first.
-// They leave out the first guess, which has been tried already.
-fn Search.completions(
-  self,
-  trial: Trial,
-  best: Arrangement,
-  edit overlaps: Overlaps,
-) -> List<Trial> {
+// The ways to pad the next array that may yet win.
+fn Search.branches(self, trial: Trial, best: Best) -> List<Trial> {
   require trial.chosen < @order.size
   proved require @has_paddings(trial.paddings)
   claim @are_allowed(result)
 
-  (position, pitches) = (@order[trial.chosen], @pitches_of(trial))
   var found = List<Trial>()
-  for option in @options[position] {
-    rough = @with_option(trial, option) else continue
-    if not rough.may_beat(best) or @is_guess(rough) or not @has_room(rough) { continue }
-
-    fills = overlaps.most_added(pitches, position, option.pitch)
-    var whole = @with_option(trial, Option { ..option, fills }) else continue
-    if not whole.may_beat(best) { continue }
-
-    whole.stalls = max(whole.stalls, overlaps.fewest_stalls(@pitches_of(whole)))
-    if whole.may_beat(best) { found.push(whole) }
+  options = @options[@order[trial.chosen]]
+  for index in trial.first_option..options.size {
+    next = @with_option(trial, options[index]) else continue
+    if best.is_in_reach(next.bound) { found.push(next) }
   }
 
-  found.sort_with(goes_before)
+  found
+}
+
+// The same for the last array, less those that don't fit, or that their overlaps rule out.
+fn Search.completions(self, trial: Trial, best: Best, edit overlaps: Overlaps) -> List<Trial> {
+  require trial.chosen < @order.size
+  proved require @has_paddings(trial.paddings)
+  claim @are_allowed(result)
+
+  (last, pitches) = (@order[trial.chosen], @pitches_of(trial))
+  var found = List<Trial>()
+  for branch in @branches(trial, best) {
+    if not @has_room(branch) { continue }
+
+    var whole = branch
+    pitch = @outlines[last].pitch(whole.paddings[last], @memory.banks)
+    whole.busy = totals.sum(trial.busy, overlaps.most_added(pitches, last, pitch))
+    whole.raise_stalls(totals.difference(@words_read, whole.busy))
+    if not best.is_in_reach(whole.bound) { continue }
+
+    whole.raise_stalls(overlaps.fewest_stalls(@pitches_of(whole)))
+    if best.is_in_reach(whole.bound) { found.push(whole) }
+  }
+
   found
 }
 
 // Tightens a trial's bound by the arrays' overlaps. Returns none if it can't win, or doesn't fit.
-fn Search.paired(self, fresh: Trial, best: Arrangement, edit overlaps: Overlaps) -> Trial? {
+fn Search.paired(self, fresh: Trial, best: Best, edit overlaps: Overlaps) -> Trial? {
   proved require @has_paddings(fresh.paddings)
   claim if result is some(next) {
     next.paddings == fresh.paddings and next.chosen == fresh.chosen
@@ -246,41 +255,31 @@ fn Search.paired(self, fresh: Trial, best: Arrangement, edit overlaps: Overlaps)
 
   // The overlaps already tell all that choosing a bank for one array would.
   var trial = Trial { ..fresh, stage: if fresh.chosen > 1 { :paired } else { :counted } }
-  trial.stalls = max(trial.stalls, overlaps.fewest_stalls(@pitches_of(trial)))
-  if not trial.may_beat(best) { return none }
+  trial.raise_stalls(overlaps.fewest_stalls(@pitches_of(trial)))
+  if not best.is_in_reach(trial.bound) { return none }
   if trial.chosen + 1 == @order.size {
-    trial.stalls = try @completions(trial, best, edit overlaps).first()?.stalls
+    wholes = @completions(trial, best, edit overlaps)
+    trial.raise_stalls(try wholes.min_by(whole => whole.bound.stalls)?.bound.stalls)
   }
 
   trial
 }
 
 // Likewise, by the best banks for the arrays that it has chosen.
-fn Search.counted(self, paired: Trial, best: Arrangement, edit overlaps: Overlaps) -> Trial? {
+fn Search.counted(self, paired: Trial, best: Best, edit overlaps: Overlaps) -> Trial? {
   proved require @has_paddings(paired.paddings)
   claim if result is some(next) {
     next.paddings == paired.paddings and next.chosen == paired.chosen
   }
 
   // The search for banks ends once it's down to this, and then doesn't tell how many can be busy.
-  floor = overlaps.fewest_stalls(@pitches_of(paired))
-  found = try @probe(Trial { ..paired, stalls: floor }, best)
-  var trial = Trial { ..paired, stage: :counted, stalls: max(paired.stalls, found.stalls) }
-  if found.stalls > floor {
-    trial.busy = totals.difference(@words_to_serve(trial), found.stalls)
+  floor = Cost { ..paired.bound, stalls: overlaps.fewest_stalls(@pitches_of(paired)) }
+  (least, _) = try @cheapest_banks(Trial { ..paired, bound: floor }, best.cost)
+  var trial = Trial { ..paired, stage: :counted }
+  trial.raise_stalls(least.stalls)
+  if least > floor {
+    trial.busy = totals.difference(@words_to_serve(trial), least.stalls)
   }
 
   trial
-}
-
-// Returns some banks with a trial's fewest stalls, unless the best has fewer stalls or, with as
-// few, fewer words. That's much quicker than finding the lowest starts among them.
-fn Search.probe(self, trial: Trial, best: Arrangement) -> Arrangement? {
-  proved require @has_paddings(trial.paddings)
-  claim if result is some(found) { @allows(found) }
-
-  just_worse = Arrangement { ..best, words: totals.sum(best.words, 1) }
-  var found = just_worse
-  @choose_banks(edit found, trial, breaks_ties: false)
-  if found == just_worse { none } else { found }
 }
