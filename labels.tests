@@ -1,22 +1,22 @@
 import random
+import ./fixtures { beside, grid, small_memory, tile_memory }
 import ./samples
 import ./scratchpad { Array, Hole, Memory, Read, Scratchpad, Shape, Sweep }
 
-const memory = Memory { words: 1024, banks: 8, word_bytes: 4 }
-const square = Shape { rows: 4, columns: 4, element_bytes: 4 }
+const square = grid(4, 4)
 
 test "a label is any whole number, and is kept" {
   label = each(Int.min_value(), -1, 0, 1, Int.max_value())
-  var pad = Scratchpad(memory, label)
+  var pad = Scratchpad(small_memory, label)
   pad.free(pad.allocate(square))
   expect pad.label == label
 }
 
-test "without a label, it's 0" { expect Scratchpad(memory).label == 0 }
+test "without a label, it's 0" { expect Scratchpad(small_memory).label == 0 }
 
 test "README.md's example is laid out the same under a label" {
-  var pad = Scratchpad(Memory { words: 8192, banks: 8, word_bytes: 4 }, label: 7)
-  tile = Shape { rows: 64, columns: 64, element_bytes: 2 }
+  var pad = Scratchpad(tile_memory, label: 7)
+  tile = grid(64, 64, 2)
   filter = Sweep { reads: [Read.along_rows(0, count: 3)], steps: 64, passes: 62 }
   raw = pad.allocate(tile, [filter], max_padding_words: 4)
   expect raw.layout.padding_words == 1 and raw.stalls == 0
@@ -27,7 +27,7 @@ test "README.md's example is laid out the same under a label" {
 
 // A new scratchpad, and its first array. Only the label tells it from any other that this returns.
 fn with_square(label: Int) -> (Scratchpad, Array) {
-  var pad = Scratchpad(memory, label)
+  var pad = Scratchpad(small_memory, label)
   array = pad.allocate(square)
   (pad, array)
 }
@@ -42,17 +42,13 @@ test "an array isn't taken for its twin under another label" {
   expect y.allocate(square).layout.start_word == 16
 }
 
-fn beside(other: Array, steps: Size) -> Sweep {
-  Sweep { reads: [Read.along_rows(0), Read.along_rows(0).in_array(other)], steps }
-}
-
 test "a sweep can't name another label's array, even if it has no steps" {
   (_, a) = with_square(1)
   var (y, b) = with_square(2)
   expect y.allocate(square, [beside(a, each(4, 0))]) fails :unknown_array
   expect y.holes() == [Hole { start: 16, end: 1024 }]
 
-  next = y.allocate(square, [beside(b, 4)])
+  next = y.allocate(square, [beside(b)])
   expect next.layout.start_word == 17 and next.stalls == 0
 }
 
@@ -76,7 +72,7 @@ test "a copy keeps its label and its arrays" {
 
 test "a scratchpad with no label and one with a label refuse each other's arrays" {
   var (x, a) = with_square(1)
-  var plain = Scratchpad(memory)
+  var plain = Scratchpad(small_memory)
   c = plain.allocate(square)
   expect plain.free(a) fails :unknown_array
   expect x.free(c) fails :unknown_array

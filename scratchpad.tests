@@ -1,11 +1,9 @@
 import random { Rng }
+import ./fixtures { beside, grid, holes_at, small_memory }
 import ./model
 import ./samples
 
 fn four_banks(words: Size) -> Scratchpad { Scratchpad(Memory { words, banks: 4, word_bytes: 4 }) }
-
-// An array with one element in each word.
-fn grid(rows: Int, columns: Int) -> Shape { Shape { rows, columns, element_bytes: 4 } }
 
 test "arrays fill the memory to its last word" {
   var pad = four_banks(10)
@@ -53,10 +51,6 @@ test "padding is used only if it fits, and the last row needs none" {
   (words, stalls) = each((18, 12), (19, 0))
   var pad = four_banks(words)
   expect pad.allocate(grid(4, 4), [four_rows], max_padding_words: 3).stalls == stalls
-}
-
-fn beside(other: Array) -> Sweep {
-  Sweep { reads: [Read.along_rows(0), Read.along_rows(0).in_array(other)], steps: 4 }
 }
 
 test "a start is moved out of another array's bank, and the skipped word stays free" {
@@ -285,6 +279,7 @@ test "each refusal says why, and names the read that's at fault" {
   expect "{Refusal.too_many_reads}"
     == "the sweeps read 2^63 bytes or more, which is too many to count"
 
+  expect "{Refusal.too_many_arrays}" == "a request may ask for at most 4 arrays"
   expect "{Refusal.cannot_align}" == "no allowed padding aligns the array's rows"
 
   reason = Refusal.out_of_bounds(ReadIndex { sweep: 1, read: 2 })
@@ -344,8 +339,6 @@ test "aligned arrays among many banks and holes agree with trying every placemen
   }
 }
 
-const small_memory = Memory { words: 1024, banks: 8, word_bytes: 4 }
-
 test "clashes within an existing array count for the request that reads it, and not for the next" {
   var pad = Scratchpad(small_memory)
   first = pad.allocate(grid(8, 8))
@@ -367,7 +360,7 @@ test "a sweep that never runs can't be out of bounds, but its arrays have to be 
 
   pad.free(first)
   expect pad.allocate(grid(4, 4), [sweep]) fails :unknown_array
-  expect pad.holes() == [Hole { start: 0, end: 64 }, Hole { start: 80, end: 1024 }]
+  expect pad.holes() == holes_at([(0, 64), (80, 1024)])
 }
 
 test "the first bad read is the one that's reported, for one array or a list" {
@@ -389,7 +382,7 @@ test "the first bad read is the one that's reported, for one array or a list" {
 
 test "elements that straddle words are read beside one that moves backward, in six banks" {
   var pad = Scratchpad(Memory { ..small_memory, banks: 6 })
-  pixels = Shape { rows: 4, columns: 10, element_bytes: 3 }
+  pixels = grid(4, 10, 3)
   first = pad.allocate(pixels)
   backward = Read { column: 9, each_step: Move { right: -1 }, each_pass: Move { down: 1 } }
   reads = [Read.along_rows(0, count: 2), backward.in_array(first)]

@@ -1,12 +1,9 @@
 import random
+import ./fixtures { grid, holes_at, small_memory, tile_memory }
 import ./model
 import ./samples
 import ./scratchpad {
   Allocation, Array, Hole, Memory, NewArray, Read, ReadIndex, Refusal, Scratchpad, Shape, Sweep,
-}
-
-fn new_array(rows: Int, columns: Int, element_bytes: Int, allowance: Size = 0) -> NewArray {
-  NewArray { shape: Shape { rows, columns, element_bytes }, max_padding_words: allowance }
 }
 
 fn rows_of(position: Int, count: Int = 1) -> Read { Read.along_rows(0, count).in_new(position) }
@@ -17,9 +14,7 @@ fn paddings(found: Allocation) -> List<Size> {
   found.arrays.map(array => array.layout.padding_words)
 }
 
-fn holes(ranges: [(Size, Size)]) -> List<Hole> { ranges.map(((start, end)) => Hole { start, end }) }
-
-const tile_memory = Memory { words: 8192, banks: 8, word_bytes: 4 }
+const padded_tile = NewArray { shape: grid(64, 64, 2), max_padding_words: 3 }
 
 const tile_stage = Sweep {
   reads: [rows_of(0), rows_of(1, 3), rows_of(2, 3)],
@@ -29,7 +24,7 @@ const tile_stage = Sweep {
 
 fn with_three_tiles() -> (Scratchpad, Allocation) {
   var pad = Scratchpad(tile_memory, label: 5)
-  found = pad.allocate_together(List.filled(3, new_array(64, 64, 2, allowance: 3)), [tile_stage])
+  found = pad.allocate_together(List.filled(3, padded_tile), [tile_stage])
   (pad, found)
 }
 
@@ -37,7 +32,7 @@ test "an array that's read one row at a time is padded to keep step with the oth
   (pad, found) = with_three_tiles()
   expect starts(found) == [0, 2113, 4228] and paddings(found) == [1, 1, 1]
   expect found.stalls == 0 and found.sweep_stalls == [0]
-  expect pad.holes() == holes([(2111, 2113), (4224, 4228), (6339, 8192)])
+  expect pad.holes() == holes_at([(2111, 2113), (4224, 4228), (6339, 8192)])
 }
 
 test "an empty list counts sweeps over existing arrays, which can be freed one by one" {
@@ -48,17 +43,17 @@ test "an empty list counts sweeps over existing arrays, which can be freed one b
   sweeps = [Sweep { ..tile_stage, reads }, Sweep { reads: shifted, steps: 64, passes: 63 }]
   expect pad.allocate_together([], sweeps)
     == Allocation { arrays: [], sweep_stalls: [0, 4032], stalls: 4032 }
-  expect pad.holes() == holes([(2111, 2113), (4224, 4228), (6339, 8192)])
+  expect pad.holes() == holes_at([(2111, 2113), (4224, 4228), (6339, 8192)])
 
   pad.free(b)
-  expect pad.holes() == holes([(2111, 4228), (6339, 8192)])
+  expect pad.holes() == holes_at([(2111, 4228), (6339, 8192)])
   expect pad.has(a) and not pad.has(b) and pad.has(c)
 }
 
 test "the arrays are under their scratchpad's label" {
   (_, found) = with_three_tiles()
   var twin = Scratchpad(tile_memory, label: 6)
-  _ = twin.allocate_together(List.filled(3, new_array(64, 64, 2, allowance: 3)), [tile_stage])
+  _ = twin.allocate_together(List.filled(3, padded_tile), [tile_stage])
   for array in found.arrays {
     sweep = Sweep { reads: [Read {}.in_array(array)], steps: 1 }
     expect twin.allocate_together([], [sweep]) fails :unknown_array
@@ -68,25 +63,28 @@ test "the arrays are under their scratchpad's label" {
 
 test "each sweep's stalls are told, and each array has their total" {
   var pad = Scratchpad(Memory { words: 256, banks: 4, word_bytes: 4 })
-  first = pad.allocate(new_array(8, 8, 4).shape)
+  first = pad.allocate(grid(8, 8))
   sweeps = [
     Sweep { reads: [rows_of(0).in_array(first), rows_of(0), rows_of(1, 2)], steps: 8, passes: 7 },
     Sweep { reads: [Read.down_columns(0), rows_of(1)], steps: 8, passes: 8, repeats: 3 },
   ]
 
-  found = pad.allocate_together([new_array(8, 8, 4), new_array(8, 8, 4, allowance: 1)], sweeps)
+  found = pad.allocate_together(
+    [NewArray { shape: grid(8, 8) }, NewArray { shape: grid(8, 8), max_padding_words: 1 }],
+    sweeps,
+  )
   expect starts(found) == [65, 129] and paddings(found) == [0, 1]
   expect found.sweep_stalls == [48, 48] and found.stalls == 96
   expect found.arrays.all(array => array.stalls == 96)
 }
 
-fn lines(sizes: [Int]) -> List<NewArray> { sizes.map(words => new_array(1, words, 4)) }
+fn lines(sizes: [Int]) -> List<NewArray> { sizes.map(words => NewArray { shape: grid(1, words) }) }
 
 test "arrays are refused only if no arrangement fits, and an empty list fits a full memory" {
   var pad = Scratchpad(Memory { words: 20, banks: 4, word_bytes: 4 })
   pad.free(pad.allocate_together(lines([10, 4])).arrays[0])
   expect pad.allocate_together(lines([7, 4, 4])) fails :no_room
-  expect pad.holes() == holes([(0, 10), (14, 20)])
+  expect pad.holes() == holes_at([(0, 10), (14, 20)])
 
   expect starts(pad.allocate_together(lines([6, 5, 5]))) == [14, 0, 5]
   expect pad.holes().is_empty()
@@ -100,7 +98,7 @@ const pad_either = [
 ]
 
 test "the lowest starts break a tie, and then the least padding for the first array" {
-  twins = List.filled(2, new_array(2, 2, 4, allowance: 1))
+  twins = List.filled(2, NewArray { shape: grid(2, 2), max_padding_words: 1 })
   var pad = Scratchpad(Memory { words: 11, banks: 2, word_bytes: 4 }), split = copy pad
 
   // These have each array stall by itself unless it's padded, so that its padding is tried first.
@@ -119,14 +117,14 @@ const plane_memory = Memory { words: 600_000, banks: 32, word_bytes: 16 }
 test "three planes are staggered by a word" {
   var pad = Scratchpad(plane_memory)
   sweep = Sweep { reads: List.filled_by(3, at => rows_of(at)), steps: 1920, passes: 1080 }
-  found = pad.allocate_together(List.filled(3, new_array(1080, 1920, 1)), [sweep])
+  found = pad.allocate_together(List.filled(3, NewArray { shape: grid(1080, 1920, 1) }), [sweep])
   expect starts(found) == [0, 129_601, 259_202] and found.stalls == 0
 }
 
 test "nine rows of four planes keep every bank busy" {
   var pad = Scratchpad(plane_memory)
   sweep = Sweep { reads: List.filled_by(4, at => rows_of(at, 9)), steps: 1920, passes: 1072 }
-  plane = new_array(1080, 1920, 1, allowance: each(3, 1 << 56))
+  plane = NewArray { shape: grid(1080, 1920, 1), max_padding_words: each(3, 1 << 56) }
   found = pad.allocate_together(List.filled(4, plane), [sweep])
   expect starts(found) == [0, 130_679, 261_359, 392_056] and paddings(found) == [1, 1, 1, 1]
   expect found.stalls == 8_232_960
@@ -136,14 +134,14 @@ test "nine rows of four aligned planes keep busy every bank that they can reach"
   var pad = Scratchpad(plane_memory)
   sweep = Sweep { reads: List.filled_by(4, at => rows_of(at, 9)), steps: 1920, passes: 1072 }
   alignment = each(2, 4)
-  plane = NewArray { ..new_array(1080, 1920, 1, allowance: 1 << 56), alignment }
+  plane = NewArray { shape: grid(1080, 1920, 1), max_padding_words: 1 << 56, alignment }
   found = pad.allocate_together(List.filled(4, plane), [sweep])
   expect found.stalls == (36 - 32 / alignment) * 1920 * 1072
 }
 
 test "arrays that aren't read beside others add little to the search" {
   var pad = Scratchpad(Memory { ..plane_memory, words: 700_000 })
-  plane = new_array(1080, 1920, 1, allowance: 3)
+  plane = NewArray { shape: grid(1080, 1920, 1), max_padding_words: 3 }
   reads = [rows_of(2, 9), rows_of(3, 9), rows_of(0, 3).in_array(pad.allocate(plane.shape))]
   sweep = Sweep { reads, steps: 1920, passes: 1072 }
   var twin = copy pad
@@ -153,8 +151,7 @@ test "arrays that aren't read beside others add little to the search" {
   expect paddings(found)[..2] == [0, 0]
 }
 
-const small_memory = Memory { words: 1024, banks: 8, word_bytes: 4 }
-const large_and_small = [new_array(8, 8, 4), new_array(4, 4, 4)]
+const large_and_small = [NewArray { shape: grid(8, 8) }, NewArray { shape: grid(4, 4) }]
 const too_long = Sweep { reads: [rows_of(0), rows_of(1)], steps: 8 }
 
 test "a refused request says why, and places nothing" {
@@ -166,25 +163,23 @@ test "a refused request says why, and places nothing" {
 
   unlisted = Sweep { reads: [rows_of(2)], steps: 0 }
   expect pad.allocate_together(large_and_small, [unlisted]) fails :unknown_array
-  expect pad.allocate_together(List.filled(5, new_array(4, 4, 4))) fails :too_many_arrays
-  expect pad.holes() == holes([(0, 1024)])
-  expect "{Refusal.too_many_arrays}" == "a request may ask for at most 4 arrays"
-}
+  expect pad.allocate_together(List.filled(5, NewArray {
+    shape: grid(4, 4),
+  })) fails :too_many_arrays
 
-test "a refusal's text suits a request for any number of arrays" {
-  var pad = Scratchpad(tile_memory), texts = List<Text>()
-  _ = pad.allocate(new_array(1, 8193, 4).shape) catch e { texts.push("{e}") }
-  unlisted = Sweep { reads: [rows_of(1)], steps: 1 }
-  _ = pad.allocate_together([new_array(4, 4, 4)], [unlisted]) catch e { texts.push("{e}") }
-  expect texts == [
-    "the holes have no room for the request",
-    "the array has been freed, is another scratchpad's, or isn't in the request",
-  ]
+  expect pad.allocate(grid(1, 1025)) fails :no_room
+
+  second_of_one = Sweep { reads: [rows_of(1)], steps: 1 }
+  expect pad.allocate_together(
+    [NewArray { shape: grid(4, 4) }],
+    [second_of_one],
+  ) fails :unknown_array
+  expect pad.holes() == holes_at([(0, 1024)])
 }
 
 test "the count is judged first, then each size, then the sweeps, and then the holes" {
   var pad = Scratchpad(small_memory)
-  (huge, half) = (new_array(1, 1025, 4), new_array(100, 6, 4))
+  (huge, half) = (NewArray { shape: grid(1, 1025) }, NewArray { shape: grid(100, 6) })
   expect pad.allocate_together(List.filled(5, huge), [too_long]) fails :too_many_arrays
   expect pad.allocate_together([half, half, huge], [too_long]) fails :no_room
   expect pad.allocate_together([half, half], [too_long]) fails :out_of_bounds(_)
@@ -193,7 +188,7 @@ test "the count is judged first, then each size, then the sweeps, and then the h
 
 test "the reads of all the arrays count toward the limit, and are exact up to it" {
   var pad = Scratchpad(Memory { words: 4, banks: each(1, 64), word_bytes: 1 })
-  bytes = List.filled(2, new_array(1, 1, 1))
+  bytes = List.filled(2, NewArray { shape: grid(1, 1, 1) })
   reads = [Read {}, Read {}.in_new(1)]
   most = Sweep { reads, steps: (1 << 31) - 1, passes: (1 << 31) + 1 }
   expect pad.allocate_together(bytes, [most, Sweep { reads, steps: 1 }]) fails :too_many_reads
@@ -204,7 +199,7 @@ test "the reads of all the arrays count toward the limit, and are exact up to it
 
 test "four arrays fill the largest memory" {
   var pad = Scratchpad(Memory { words: 1 << 56, banks: 4, word_bytes: 1 })
-  quarter = new_array(1 << 27, 1 << 27, 1, allowance: 1 << 56)
+  quarter = NewArray { shape: grid(1 << 27, 1 << 27, 1), max_padding_words: 1 << 56 }
   sweep = Sweep { reads: List.filled_by(4, at => rows_of(at)), steps: 1 << 27, passes: 1 << 27 }
   found = pad.allocate_together(List.filled(4, quarter), [sweep])
   expect starts(found) == [0, 1 << 54, 2 << 54, 3 << 54] and found.stalls == 3 << 54
@@ -212,7 +207,7 @@ test "four arrays fill the largest memory" {
 
 test "a list of one is placed as a single array is" {
   var pad = Scratchpad(tile_memory), twin = Scratchpad(tile_memory)
-  tile = new_array(64, 64, 2, allowance: 4)
+  tile = NewArray { shape: grid(64, 64, 2), max_padding_words: 4 }
   filter = Sweep { reads: [Read.along_rows(0, count: 3)], steps: 64, passes: 62 }
   found = pad.allocate_together([tile], [filter])
   expect starts(found) == [0] and paddings(found) == [1] and found.stalls == 0
@@ -240,12 +235,8 @@ test "requests and frees agree with trying every arrangement" (seed: u64) {
 
     count = rng.between(Int(live.is_empty()), 3)
     wanted = List.filled_by(count, _ => {
-      new_array(
-        rng.between(1, 3),
-        rng.between(1, 3),
-        rng.between(1, 4),
-        rng.below(12 / count / count + 1),
-      )
+      shape = grid(rng.between(1, 3), rng.between(1, 3), rng.between(1, 4))
+      NewArray { shape, max_padding_words: rng.below(12 / count / count + 1) }
     })
 
     (shapes, allowances) =
@@ -284,7 +275,7 @@ test "each sweep's stalls are those from stepping, in any memory" (seed: u64) {
   expect found.sweep_stalls == sweeps.map(sweep => model.stalls([sweep], layouts, memory))
 }
 
-const strip = new_array(10, 32, 1, allowance: 3)
+const strip = NewArray { shape: grid(10, 32, 1), max_padding_words: 3 }
 
 fn window_of(position: Int) -> Read { Read { ..rows_of(position, 3), width: 3 } }
 
@@ -296,13 +287,13 @@ test "windows of three arrays are all padded, or just one is if the memory is ti
 
   packed = tight.allocate_together(List.filled(3, strip), [sweep])
   expect starts(packed) == [0, 80, 170] and paddings(packed) == [0, 1, 0] and packed.stalls == 1952
-  expect tight.holes() == holes([(169, 170)])
+  expect tight.holes() == holes_at([(169, 170)])
 }
 
 test "a table is read at every step beside windows of two arrays, in twelve banks" {
   var pad = Scratchpad(Memory { ..small_memory, banks: 12 })
   reads = [Read { height: 3, width: 3 }, window_of(1), window_of(2)]
-  wanted = [new_array(3, 3, 2, allowance: 3), strip, strip]
+  wanted = [NewArray { shape: grid(3, 3, 2), max_padding_words: 3 }, strip, strip]
   found = pad.allocate_together(wanted, [Sweep { reads, steps: 30, passes: 8 }])
   expect starts(found) == [0, 6, 88] and paddings(found) == [0, 0, 0] and found.stalls == 1056
 }
