@@ -1,8 +1,8 @@
 import random
+import ./audit { with_frees }
 import ./fixtures { grid, holes_at, small_memory, tile_memory }
-import ./model
 import ./samples
-import ./scratchpad { Array, Hole, NewArray, Read, Scratchpad, Sweep }
+import ./scratchpad { Array, NewArray, Read, Scratchpad, Sweep }
 
 fn start_and_padding(array: Array) -> (Int, Int) {
   (array.layout.start_word, array.layout.padding_words)
@@ -86,33 +86,15 @@ test "no alignment overflows in the largest memory" {
 
 test "aligned allocations and frees agree with trying every placement" (seed: u64) {
   set_time_limit(120s)
-  var rng = random.new(seed), live = List<Array>()
-  memory = samples.memory(edit rng, rng.below(200))
-  var pad = Scratchpad(memory)
-  for _ in 0..12 {
-    if not live.is_empty() and rng.below(3) == 0 {
-      pad.free(live.swap_remove(rng.below(live.size)))
-    }
-
-    wanted = samples.shape(edit rng, 5)
-    sweeps = List.filled_by(rng.below(3), _ => samples.sweep(edit rng, wanted, live, 4))
-    (allowed, alignment) = (rng.below(4 << rng.below(4)), rng.between(1, 2 << rng.below(4)))
-    placed = live.map(array => array.layout)
-    expected = model.best_layout(wanted, sweeps, allowed, memory, placed, alignment)
-    array = pad.allocate(wanted, sweeps, allowed, alignment) catch reason {
-      expect expected is none
-      expect reason == model.why_refused([wanted], [allowed], [alignment], memory)
-      continue
-    }
-
-    expect array.layout == expected
-    expect array.stalls == model.stalls(sweeps, [array.layout], memory)
-    for row in 0..wanted.rows {
-      expect array.layout.byte_address(row, 0) % (alignment * memory.word_bytes) == 0
-    }
-
-    live.push(array)
-  }
+  var rng = random.new(seed)
+  pad = Scratchpad(samples.memory(edit rng, rng.below(200)))
+  with_frees(edit rng, pad, requests: 12, free_percent: 25, (edit audit, edit draws) => {
+    shape = samples.shape(edit draws, 5)
+    sweeps = List.filled_by(draws.below(3), _ => samples.sweep(edit draws, shape, audit.live, 4))
+    max_padding_words = draws.below(4 << draws.below(4))
+    alignment = draws.between(1, 2 << draws.below(4))
+    audit.allocate(NewArray { shape, max_padding_words, alignment }, sweeps)
+  })
 }
 
 fn first_rows(count: Int, steps: Size, passes: Size = 1) -> Sweep {
@@ -158,37 +140,17 @@ test "a list's alignments don't overflow in the largest memory" {
 
 test "lists of aligned arrays agree with trying every arrangement" (seed: u64) {
   set_time_limit(120s)
-  var rng = random.new(seed), live = List<Array>()
-  memory = Memory { words: rng.between(8, 44), banks: rng.between(1, 8), word_bytes: 4 }
-  var pad = Scratchpad(memory)
-  for _ in 0..8 {
-    while not live.is_empty() and rng.below(3) > 0 {
-      pad.free(live.swap_remove(rng.below(live.size)))
-    }
-
-    count = rng.between(1, 3)
-    shapes =
-      List.filled_by(count, _ => grid(rng.between(1, 3), rng.between(1, 3), rng.between(1, 4)))
-    alignments = List.filled_by(count, _ => rng.between(1, 6))
-    allowances = alignments.map(alignment => rng.below(alignment * (5 - count)))
-    wanted = List.filled_by(count, at => {
-      NewArray { shape: shapes[at], max_padding_words: allowances[at], alignment: alignments[at] }
+  var rng = random.new(seed)
+  pad = Scratchpad(Memory { words: rng.between(8, 44), banks: rng.between(1, 8), word_bytes: 4 })
+  with_frees(edit rng, pad, requests: 8, free_percent: 67, (edit audit, edit draws) => {
+    shapes = List.filled_by(draws.between(1, 3), _ => samples.tiny_shape(edit draws))
+    wanted = shapes.map(shape => {
+      alignment = draws.between(1, 6)
+      NewArray { shape, max_padding_words: draws.below(alignment * (5 - shapes.size)), alignment }
     })
 
-    sweeps = List.filled_by(rng.below(3), _ => samples.shared_sweep(edit rng, shapes, live, 3))
-    placed = live.map(array => array.layout)
-    expected = model.best_layouts(shapes, allowances, alignments, sweeps, memory, placed)
-    found = pad.allocate_together(wanted, sweeps) catch reason {
-      expect expected is none
-        and reason == model.why_refused(shapes, allowances, alignments, memory)
-      continue
-    }
-
-    layouts = found.arrays.map(array => array.layout)
-    expect layouts == expected
-    expect found.sweep_stalls == sweeps.map(sweep => model.stalls([sweep], layouts, memory))
-    live.extend(found.arrays)
-  }
+    audit.allocate_together(wanted, samples.short_sweeps(edit draws, shapes, audit.live))
+  })
 }
 
 test "an alignment costs stalls if it shares a factor with the banks" {

@@ -50,7 +50,7 @@ fn compare_with_model(
 
   memory = Memory { words: start, banks, word_bytes }
   existing = placed[..rng.below(2)].map(each => Array(0, 0, each, 0))
-  sweeps = List.filled_by(rng.below(3), _ => samples.shared_sweep(edit rng, shapes, existing, 3))
+  sweeps = samples.short_sweeps(edit rng, shapes, existing)
   expect_as_modeled(shapes, outlines, sweeps, holes, placed, memory)
 }
 

@@ -18,6 +18,11 @@ pub fn shape(edit rng: Rng, max_side: Int) -> Shape {
   Shape { rows: 1 + rng.below(max_side), columns: 1 + rng.below(max_side), element_bytes }
 }
 
+// Small enough for the model to try every arrangement of several.
+pub fn tiny_shape(edit rng: Rng) -> Shape {
+  Shape { rows: rng.between(1, 3), columns: rng.between(1, 3), element_bytes: rng.between(1, 4) }
+}
+
 // Lays an array out with any padding, a little after the given word.
 pub fn layout(edit rng: Rng, of: Shape, word_bytes: Int, after: Int) -> Layout {
   Layout {
@@ -88,6 +93,11 @@ pub fn shared_sweep(edit rng: Rng, shapes: [Shape], existing: [Array], max_count
   })
 
   Sweep { reads, steps, passes, repeats: pick(edit rng, [1, 1, 1, 2]) }
+}
+
+// Up to two of those, of up to three steps in three passes.
+pub fn short_sweeps(edit rng: Rng, shapes: [Shape], existing: [Array]) -> List<Sweep> {
+  List.filled_by(rng.below(3), _ => shared_sweep(edit rng, shapes, existing, 3))
 }
 
 // A memory of the kind that's charted.

@@ -1,4 +1,5 @@
 import random { Rng }
+import ./audit { Audit, with_frees }
 import ./fixtures { beside, grid, holes_at, small_memory }
 import ./model
 import ./samples
@@ -127,32 +128,13 @@ test "sweeps far too long to step through are counted exactly" {
 }
 
 test "allocating and freeing agree with trying every placement" (seed: u64, label: Int) {
-  var rng = random.new(seed), live = List<Array>()
-  memory = samples.memory(edit rng, rng.below(160))
-  var pad = Scratchpad(memory, label)
-  for _ in 0..16 {
-    if not live.is_empty() and rng.below(3) == 0 {
-      pad.free(live.swap_remove(rng.below(live.size)))
-    }
-
-    shape = samples.shape(edit rng, 7)
-    sweeps = List.filled_by(rng.below(3), _ => samples.sweep(edit rng, shape, live, 4))
-    allowed = rng.below(10)
-    match model.best_layout(shape, sweeps, allowed, memory, live.map(array => array.layout)) {
-      none => expect pad.allocate(shape, sweeps, allowed) fails :no_room
-      some(expected) => {
-        array = pad.allocate(shape, sweeps, allowed)
-        expect array.layout == expected
-        expect array.stalls == model.stalls(sweeps, [expected], memory)
-        live.push(array)
-      }
-    }
-
-    expect live.all(array => pad.has(array))
-    for word, is_free in model.free_words(memory, live.map(array => array.layout)) {
-      expect pad.holes().any(hole => hole.start <= word < hole.end) == is_free
-    }
-  }
+  var rng = random.new(seed)
+  pad = Scratchpad(samples.memory(edit rng, rng.below(160)), label)
+  with_frees(edit rng, pad, requests: 16, free_percent: 25, (edit audit, edit draws) => {
+    shape = samples.shape(edit draws, 7)
+    sweeps = List.filled_by(draws.below(3), _ => samples.sweep(edit draws, shape, audit.live, 4))
+    audit.allocate(NewArray { shape, max_padding_words: draws.below(10) }, sweeps)
+  })
 }
 
 data Request { shape: Shape, sweeps: List<Sweep>, forecast: Forecast }
@@ -221,11 +203,9 @@ test "many banks, holes and paddings agree with trying every placement" (seed: u
     }
   })
 
-  allowed = rng.below(banks + 10)
-  array = pad.allocate(shape, sweeps, allowed)
-  expect array.layout
-    == model.best_layout(shape, sweeps, allowed, memory, live.map(each => each.layout))
-  expect array.stalls == model.stalls(sweeps, [array.layout], memory)
+  var audit = Audit { pad, live }
+  audit.allocate(NewArray { shape, max_padding_words: rng.below(banks + 10) }, sweeps)
+  expect audit.live.size == live.size + 1
 }
 
 test "the best padding may be one short of a whole rotation" {
@@ -320,23 +300,8 @@ test "aligned arrays among many banks and holes agree with trying every placemen
   live = fragment(edit pad, edit rng, shape)
   sweeps = List.filled_by(rng.between(1, 3), _ => samples.sweep(edit rng, shape, live[..8], 2))
   (allowed, alignment) = (rng.below(2 * memory.banks + 10), rng.between(2, 2 << rng.below(6)))
-  match model.best_layout(
-    shape,
-    sweeps,
-    allowed,
-    memory,
-    live.map(each => each.layout),
-    alignment,
-  ) {
-    none => {
-      reason = model.why_refused([shape], [allowed], [alignment], memory)
-      expect pad.allocate(shape, sweeps, allowed, alignment) fails found and found == reason
-    }
-    some(expected) => {
-      array = pad.allocate(shape, sweeps, allowed, alignment)
-      expect array.layout == expected and array.stalls == model.stalls(sweeps, [expected], memory)
-    }
-  }
+  var audit = Audit { pad, live }
+  audit.allocate(NewArray { shape, max_padding_words: allowed, alignment }, sweeps)
 }
 
 test "clashes within an existing array count for the request that reads it, and not for the next" {

@@ -1,10 +1,9 @@
 import random
+import ./audit { with_frees }
 import ./fixtures { grid, holes_at, small_memory, tile_memory }
 import ./model
 import ./samples
-import ./scratchpad {
-  Allocation, Array, Hole, Memory, NewArray, Read, ReadIndex, Refusal, Scratchpad, Shape, Sweep,
-}
+import ./scratchpad { Allocation, Memory, NewArray, Read, ReadIndex, Scratchpad, Sweep }
 
 fn rows_of(position: Int, count: Int = 1) -> Read { Read.along_rows(0, count).in_new(position) }
 
@@ -223,43 +222,17 @@ test "a sweep that reads nothing keeps its place in the answer" {
 
 test "requests and frees agree with trying every arrangement" (seed: u64) {
   set_time_limit(120s)
-  var rng = random.new(seed), live = List<Array>()
-  memory = Memory { words: rng.between(8, 26), banks: rng.between(1, 6), word_bytes: 4 }
-  var pad = Scratchpad(memory)
-  for _ in 0..8 {
-    live.retain(array => {
-      is_kept = rng.below(3) > 0
-      if not is_kept { pad.free(array) }
-      is_kept
+  var rng = random.new(seed)
+  pad = Scratchpad(Memory { words: rng.between(8, 26), banks: rng.between(1, 6), word_bytes: 4 })
+  with_frees(edit rng, pad, requests: 8, free_percent: 50, (edit audit, edit draws) => {
+    count = draws.between(Int(audit.live.is_empty()), 3)
+    shapes = List.filled_by(count, _ => samples.tiny_shape(edit draws))
+    wanted = shapes.map(shape => {
+      NewArray { shape, max_padding_words: draws.below(12 / count / count + 1) }
     })
 
-    count = rng.between(Int(live.is_empty()), 3)
-    wanted = List.filled_by(count, _ => {
-      shape = grid(rng.between(1, 3), rng.between(1, 3), rng.between(1, 4))
-      NewArray { shape, max_padding_words: rng.below(12 / count / count + 1) }
-    })
-
-    (shapes, allowances) =
-      (wanted.map(new => new.shape), wanted.map(new => Int(new.max_padding_words)))
-    sweeps = List.filled_by(rng.below(3), _ => samples.shared_sweep(edit rng, shapes, live, 3))
-    placed = live.map(array => array.layout)
-    match model.best_layouts(shapes, allowances, List.filled(count, 1), sweeps, memory, placed) {
-      none => expect pad.allocate_together(wanted, sweeps) fails :no_room
-      some(expected) => {
-        found = pad.allocate_together(wanted, sweeps)
-        expect found.arrays.map(array => array.layout) == expected
-        expect found.sweep_stalls == sweeps.map(sweep => model.stalls([sweep], expected, memory))
-        expect found.stalls == model.stalls(sweeps, expected, memory)
-        expect found.arrays.all(array => array.stalls == found.stalls)
-        live.extend(found.arrays)
-      }
-    }
-
-    expect live.all(array => pad.has(array))
-    for word, is_free in model.free_words(memory, live.map(array => array.layout)) {
-      expect pad.holes().any(hole => hole.start <= word < hole.end) == is_free
-    }
-  }
+    audit.allocate_together(wanted, samples.short_sweeps(edit draws, shapes, audit.live))
+  })
 }
 
 test "each sweep's stalls are those from stepping, in any memory" (seed: u64) {
