@@ -1,20 +1,14 @@
 import random
-import ./array { Array }
 import ./layout { Shape }
 import ./model
-import ./samples
+import ./samples { Workload }
 import ./sweep { Read, Sweep }
 import ./walk { check }
 
 test "no arrangement beats the bound, whichever of its pitches are given" (seed: u64) {
   var rng = random.new(seed)
-  memory = samples.memory(edit rng, 1 << 20)
-  var own = samples.layouts(edit rng, rng.between(2, 5), 14, memory.word_bytes)
-  other = own.pop() else panic("there are at least two")
+  Workload { memory, layouts: own, sweeps } = samples.workload(edit rng)
   shapes = own.map(each => each.shape)
-  sweeps = List.filled_by(rng.between(1, 3), _ => {
-    samples.shared_sweep(edit rng, shapes, [Array(0, 0, other, 0)], 9)
-  })
 
   // Each array has the widest stride that its layout allows.
   var strides: Strides = [1; max_arrays]

@@ -100,6 +100,21 @@ pub fn short_sweeps(edit rng: Rng, shapes: [Shape], existing: [Array]) -> List<S
   List.filled_by(rng.below(3), _ => shared_sweep(edit rng, shapes, existing, 3))
 }
 
+// Up to four new arrays that have been laid out, and sweeps over them and an existing one.
+pub data Workload { memory: Memory, layouts: List<Layout>, sweeps: List<Sweep> }
+
+pub fn workload(edit rng: Rng) -> Workload {
+  drawn = memory(edit rng, 1 << 20)
+  var own = layouts(edit rng, rng.between(2, 5), 14, drawn.word_bytes)
+  other = own.pop() else panic("there are at least two")
+  shapes = own.map(each => each.shape)
+  sweeps = List.filled_by(rng.between(1, 3), _ => {
+    shared_sweep(edit rng, shapes, [Array(0, 0, other, 0)], 9)
+  })
+
+  Workload { memory: drawn, layouts: own, sweeps }
+}
+
 // A memory of the kind that's charted.
 pub fn power_of_two_memory(edit rng: Rng) -> Memory {
   Memory { words: 1 << 30, banks: 4 << rng.below(5), word_bytes: 1 << rng.below(7) }

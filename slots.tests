@@ -1,21 +1,15 @@
 import random
-import ./array { Array }
 import ./busy_banks { Pitches }
 import ./layout { Memory, Shape }
 import ./model
-import ./samples
+import ./samples { Workload }
 import ./sweep { Read, Sweep }
 import ./walk { check }
 
 test "the busy slots are those from stepping, and are within every bound on the way" (seed: u64) {
   var rng = random.new(seed)
-  memory = samples.memory(edit rng, 1 << 20)
-  var own = samples.layouts(edit rng, rng.between(2, 5), 14, memory.word_bytes)
-  other = own.pop() else panic("there are at least two")
+  var Workload { memory, layouts: own, sweeps } = samples.workload(edit rng)
   shapes = own.map(each => each.shape)
-  sweeps = List.filled_by(rng.between(1, 2), _ => {
-    samples.shared_sweep(edit rng, shapes, [Array(0, 0, other, 0)], 9)
-  })
 
   anchor: Position? = if rng.below(2) == 0 { rng.below(own.size) } else { none }
   if anchor is some(at) { own[at].start_word -= own[at].start_word % memory.banks }
