@@ -14,7 +14,7 @@ import ./layout { BankCount, Count, Memory }
 import ./overlaps { Overlaps }
 import ./packing { Piece, Starts }
 import ./patterns { Rows }
-import ./slots { Slots, Strides }
+import ./slots { Slots, Spacings }
 import ./totals
 import ./walk { Position, Span, Walk, max_arrays }
 
@@ -116,7 +116,7 @@ pub fn best(outlines: [Outline], walks: [Walk], holes: [Hole], memory: Memory) -
   relevant = walks.filter(walk => walk.tracks.any(track => track.array is none))
   if relevant.is_empty() or outlines.is_empty() { return tightest }
 
-  var overlaps = Overlaps(relevant, strides_of(outlines, memory.banks), memory)
+  var overlaps = Overlaps(relevant, spacings_of(outlines, memory.banks), memory)
   search = Search(outlines, relevant, holes, memory, edit overlaps)
 
   // The search should always find one, but only the tightest is proved to exist.
@@ -145,12 +145,12 @@ fn total_words(pieces: [Piece]) -> Int {
   pieces.sum(piece => piece.words)
 }
 
-fn strides_of(outlines: [Outline], banks: BankCount) -> Strides {
+fn spacings_of(outlines: [Outline], banks: BankCount) -> Spacings {
   require outlines.size <= max_arrays
 
-  var strides: Strides = [1; max_arrays]
-  for at, outline in outlines { strides[at] = outline.choices.alignment.gcd(banks) }
-  strides
+  var spacings: Spacings = [1; max_arrays]
+  for at, outline in outlines { spacings[at] = outline.choices.alignment.gcd(banks) }
+  spacings
 }
 
 // What stays the same throughout a search.
@@ -172,7 +172,7 @@ type Search {
 
   order: List<Position>,  // In which the paddings are chosen.
   reads_existing: Bool,   // Whether a walk reads both new and existing arrays.
-  strides: Strides,
+  spacings: Spacings,
 }
   claim @options.size == @outlines.size <= max_arrays and @order.size == @outlines.size
   claim @twins.size == @outlines.size and every at in 0..@twins.size {
@@ -234,7 +234,7 @@ fn Search.new(
     twins: List.filled_by(outlines.size, at => later_twins(at, outlines, walks)),
     order: order_of_choice(options, is_alone),
     reads_existing: walks.any(walk => walk.tracks.any(track => track.array is not none)),
-    strides: strides_of(outlines, memory.banks),
+    spacings: spacings_of(outlines, memory.banks),
   }
 }
 

@@ -101,7 +101,7 @@ test "aligned arrays agree with trying every arrangement" (seed: u64) {
 
 // Arrays of one shape and sweeps of one step make for close calls, and for ties that only the
 // starts or the paddings break. Most of the holes are too small for some of the paddings.
-test "twins among many holes agree with trying every arrangement" (seed: u64) {
+test "arrays of one shape among many holes agree with trying every arrangement" (seed: u64) {
   set_time_limit(120s)
   var rng = random.new(seed)
   shape = Shape { rows: 2, columns: rng.between(1, 2), element_bytes: 1 }
@@ -134,8 +134,9 @@ test "twins among many holes agree with trying every arrangement" (seed: u64) {
   expect_as_modeled([shape, shape], [outline, outline], sweeps, holes, placed, memory)
 }
 
-// Twins often win with unlike paddings, if the holes are too tight for both to have the best.
-test "arrays that are read alike agree with trying every arrangement" (seed: u64) {
+// Twins have the same outline and are read alike. They often win with unlike paddings, if the holes
+// are too tight for both to have the best.
+test "twins agree with trying every arrangement" (seed: u64) {
   set_time_limit(120s)
   var rng = random.new(seed)
   (count, max_banks, allowance) = each((2, 12, 5), (3, 6, 2), (4, 4, 1))

@@ -70,10 +70,10 @@ pub fn Tally.add(edit self, other: Tally, banks: BankCount) {
   for bank in 0..banks { totals.add(edit @in_both[bank], other.in_both[bank]) }
 }
 
-// The fewest banks that are counted twice, for a start bank that's a multiple of `stride`.
-pub fn Tally.least_in_both(self, stride: BankCount, banks: BankCount) -> Int {
+// The fewest banks that are counted twice, for a start bank that's a multiple of `spacing`.
+pub fn Tally.least_in_both(self, spacing: BankCount, banks: BankCount) -> Int {
   var least = @in_both[0]
-  for bank in stride..banks by stride { least = min(least, @in_both[bank]) }
+  for bank in spacing..banks by spacing { least = min(least, @in_both[bank]) }
   least
 }
 

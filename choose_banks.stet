@@ -4,7 +4,7 @@
 part of arrangement
 
 // What stays the same while a trial's start banks are chosen.
-data Round {
+data BankSearch {
   paddings: Paddings,
   bound: Cost,
   slots: Slots,
@@ -18,7 +18,7 @@ data Round {
   anchor: Position?,
 
   // An aligned array can start only in some banks, whether they're counted from 0 or the anchor.
-  strides: Strides,
+  spacings: Spacings,
 }
 
 // Returns a trial's least cost and some arrangement that has it, unless that's more than `most`.
@@ -45,19 +45,21 @@ fn Search.choose_banks(self, edit best: Best, trial: Trial, breaks_ties: Bool = 
 
   // The array with the fewest banks to start in makes the anchor that rules out the most.
   var has_bank = [false; max_arrays], anchor: Position? = none, widest = 0
-  for at, stride in @strides {
+  for at, spacing in @spacings {
     has_bank[at] = pitches[at] is not none and not @is_alone[at]
-    if has_bank[at] and not @reads_existing and stride > widest { (anchor, widest) = (at, stride) }
+    if has_bank[at] and not @reads_existing and spacing > widest {
+      (anchor, widest) = (at, spacing)
+    }
   }
 
-  var strides = @strides
+  var spacings = @spacings
   if anchor is not none {
-    for edit stride in strides { stride = stride.gcd(widest) }
+    for edit spacing in spacings { spacing = spacing.gcd(widest) }
   }
 
   slots = Slots(Rows(@walks, pitches, anchor, @memory))
   words_to_serve = @words_to_serve(trial)
-  round = Round {
+  task = BankSearch {
     paddings: trial.paddings,
     bound: trial.bound.at_least(totals.difference(words_to_serve, slots.most_busy)),
     slots,
@@ -66,47 +68,46 @@ fn Search.choose_banks(self, edit best: Best, trial: Trial, breaks_ties: Bool = 
     last,
     breaks_ties,
     anchor,
-    strides,
+    spacings,
   }
 
-  @choose_bank(edit best, round, pieces, 0, round.slots.idle, round.slots.busy)
+  @choose_bank(edit best, task, pieces, 0, task.slots.idle, task.slots.busy)
 }
 
 // Tries each start bank for the array at this position, and so on for those after it.
 fn Search.choose_bank(
   self,
   edit best: Best,
-  round: Round,
+  task: BankSearch,
   earlier: [Piece],
   position: Position,
   idle: [Int],
   busy: Int,
 ) {
-  require position <= round.last < earlier.size <= max_arrays
-  proved require @are_pieces(earlier, round.paddings), @allows(best.found)
-  proved require round.slots.banks == @memory.banks, round.slots.are_rows(position, idle)
+  require position <= task.last < earlier.size <= max_arrays
+  proved require @are_pieces(earlier, task.paddings), @allows(best.found)
+  proved require task.slots.banks == @memory.banks, task.slots.are_rows(position, idle)
   claim @allows(best.found)
   decreases max_arrays - position
 
-  Round { paddings, slots, anchor, strides, .. } = round
+  BankSearch { paddings, slots, anchor, spacings, .. } = task
   outlook = slots.outlook(position, idle)
-  later = slots.most_filled(position + 1, outlook.passed_on, strides)
+  later = slots.most_filled(position + 1, outlook.passed_on, spacings)
   var pieces = copy earlier
-  has_choice = round.has_bank[position] and anchor != position
-  for bank in 0..if has_choice { @memory.banks } else { 1 } by strides[position] {
+  has_choice = task.has_bank[position] and anchor != position
+  for bank in 0..if has_choice { @memory.banks } else { 1 } by spacings[position] {
     now_busy = totals.sum(busy, outlook.filled[bank])
-    if round.has_bank[position] { pieces[position].bank = bank }
-    cost =
-      round.bound.at_least(totals.difference(round.words_to_serve, totals.sum(now_busy, later)))
+    if task.has_bank[position] { pieces[position].bank = bank }
+    cost = task.bound.at_least(totals.difference(task.words_to_serve, totals.sum(now_busy, later)))
     is_ahead = best.loses_on_cost(cost)
-    if not (is_ahead or (round.breaks_ties and cost == best.cost)) { continue }
+    if not (is_ahead or (task.breaks_ties and cost == best.cost)) { continue }
 
-    if position == round.last {
+    if position == task.last {
       best.offer(cost, @pack(pieces, paddings) else continue)
     } else if (is_ahead and cost.words <= @roomy_words)
         or @could_win(pieces, paddings, cost, best) {
       left = slots.left_idle(position, idle, outlook, bank)
-      @choose_bank(edit best, round, pieces, position + 1, left, now_busy)
+      @choose_bank(edit best, task, pieces, position + 1, left, now_busy)
     }
   }
 }

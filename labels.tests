@@ -32,7 +32,7 @@ fn with_square(label: Int) -> (Scratchpad, Array) {
   (pad, array)
 }
 
-test "an array isn't taken for its twin under another label" {
+test "an array isn't taken for its lookalike under another label" {
   (x, a) = with_square(1)
   var (y, b) = with_square(2)
   expect a.layout.start_word == 0 and a.layout == b.layout and a.stalls == b.stalls
@@ -52,7 +52,7 @@ test "a sweep can't name another label's array, even if it has no steps" {
   expect next.layout.start_word == 17 and next.stalls == 0
 }
 
-test "another label's array isn't joined into a block with its twin" {
+test "another label's array isn't joined into a block with its lookalike" {
   (_, a) = with_square(1)
   var (y, b) = with_square(2)
   reads = [Read.along_rows(0).in_array(b), Read.along_rows(1).in_array(a)]
@@ -104,7 +104,7 @@ test "two labels that run one pipeline get the same layouts, and refuse each oth
     in_x.push(a)
     in_y.push(b)
 
-    // One read of a good sweep is given x's twin of its array.
+    // One read of a good sweep is given x's lookalike of its array.
     var sweep = samples.by_elements(edit rng, samples.sweep(edit rng, shape, in_y, 4))
     edit odd = sweep.reads[rng.below(sweep.reads.size)]
     odd.array = in_x[in_y.find_where(array => odd.array == array) else in_x.size - 1]

@@ -9,7 +9,7 @@ import ./bank_set { Bank }
 import ./busy_banks { Pitches, Tally }
 import ./layout { BankCount, Memory, max_banks }
 import ./phases
-import ./slots { Strides }
+import ./slots { Spacings }
 import ./totals
 import ./walk { Position, Track, Walk, max_arrays }
 import ./words
@@ -42,7 +42,7 @@ spec fn are_excerpts(excerpts: [List<Excerpt>], shares: Int) -> Bool {
 
 pub type Overlaps {
   memory: Memory,
-  strides: Strides,
+  spacings: Spacings,
 
   // The first is the whole request, and the others divide it up. They may each have their own tree,
   // but also their own best banks, so either they or the whole may give the better bound.
@@ -60,8 +60,8 @@ pub type Overlaps {
     @shares.size == old @shares.size and @counts.size >= old @counts.size
   }
 
-// The strides are those of the banks that the arrays can start in, counted from bank 0.
-pub fn Overlaps.new(walks: [Walk], strides: Strides, memory: Memory) -> Overlaps {
+// The spacings are those of the banks that the arrays can start in, counted from bank 0.
+pub fn Overlaps.new(walks: [Walk], spacings: Spacings, memory: Memory) -> Overlaps {
   var shares: List<Share> = [Share {}], excerpts = List.filled(parties * parties, List<Excerpt>())
   divided = walks.flat_map(walk => phases.of(walk, memory))
   for _, alike in divided.group_by(phase => (parties_in(phase.walk), phase.words)) {
@@ -73,7 +73,7 @@ pub fn Overlaps.new(walks: [Walk], strides: Strides, memory: Memory) -> Overlaps
 
       walk = phase.walk
       totals.add(edit share.words, words.count(walk, memory.word_bytes))
-      totals.add(edit share.bound_to_stall, bound_to_stall(walk, strides, memory))
+      totals.add(edit share.bound_to_stall, bound_to_stall(walk, spacings, memory))
       add_excerpts(edit excerpts, walk, shares.size)
     }
 
@@ -81,7 +81,7 @@ pub fn Overlaps.new(walks: [Walk], strides: Strides, memory: Memory) -> Overlaps
     shares.push(share)
   }
 
-  Overlaps { memory, strides, counts: List.filled(shares.size, 0), shares, excerpts }
+  Overlaps { memory, spacings, counts: List.filled(shares.size, 0), shares, excerpts }
 }
 
 fn parties_in(walk: Walk) -> [Bool; parties] {
@@ -105,25 +105,25 @@ fn add_excerpts(edit excerpts: [List<Excerpt>], walk: Walk, share: Size) {
 }
 
 // The words that a walk reads beyond one for each slot that they can reach.
-fn bound_to_stall(walk: Walk, strides: Strides, memory: Memory) -> Int {
+fn bound_to_stall(walk: Walk, spacings: Spacings, memory: Memory) -> Int {
   var different: List<BankCount> = [1]
-  for stride in strides { different.push_unique(stride) }
-  different.map(stride => beyond_reach(walk, stride, strides, memory)).max() else 0
+  for spacing in spacings { different.push_unique(spacing) }
+  different.map(spacing => beyond_reach(walk, spacing, spacings, memory)).max() else 0
 }
 
-// The same, for just the arrays whose rows are a multiple of `stride` apart. However those are
-// placed, each word's bank is the same modulo the stride.
-fn beyond_reach(walk: Walk, stride: BankCount, strides: Strides, memory: Memory) -> Int {
+// The same, for just the arrays whose rows are a multiple of `spacing` apart. However those are
+// placed, each word's bank is the same modulo the spacing.
+fn beyond_reach(walk: Walk, spacing: BankCount, spacings: Spacings, memory: Memory) -> Int {
   confined = walk.only(
-    track => (track.array?.pitch_words else strides[track.position]) % stride == 0
+    track => (track.array?.pitch_words else spacings[track.position]) % spacing == 0
   ) else return 0
-  reached = if stride == 1 {
+  reached = if spacing == 1 {
     walk.total_steps()
   } else {
-    busy_banks.count([confined], [0; max_arrays], none, Memory { ..memory, banks: stride }).apart
+    busy_banks.count([confined], [0; max_arrays], none, Memory { ..memory, banks: spacing }).apart
   }
 
-  slots = reached.checked_mul(memory.banks / stride) else return 0
+  slots = reached.checked_mul(memory.banks / spacing) else return 0
   max(totals.difference(words.count(confined, memory.word_bytes), slots), 0)
 }
 
@@ -238,11 +238,11 @@ const max_merged = 4096
 fn Overlaps.count(self, a: Party, a_pitch: Bank, b: Party, b_pitch: Bank) -> List<Int> {
   claim result.size == @shares.size
 
-  // The distance between their starts is a multiple of this stride.
-  var pitches: Pitches = [none; max_arrays], stride = @memory.banks
+  // The distance between their starts is a multiple of this spacing.
+  var pitches: Pitches = [none; max_arrays], spacing = @memory.banks
   for (party, pitch) in [(a, a_pitch), (b, b_pitch)] {
     if party != existing {
-      (pitches[party], stride) = (pitch, stride.gcd(@strides[party]))
+      (pitches[party], spacing) = (pitch, spacing.gcd(@spacings[party]))
     }
   }
 
@@ -256,6 +256,6 @@ fn Overlaps.count(self, a: Party, a_pitch: Bank, b: Party, b_pitch: Bank) -> Lis
   tallies.map(tally => if a == b {
     tally.apart
   } else {
-    tally.least_in_both(stride, @memory.banks)
+    tally.least_in_both(spacing, @memory.banks)
   })
 }

@@ -10,13 +10,13 @@ test "no arrangement beats the bound, whichever of its pitches are given" (seed:
   Workload { memory, layouts: own, sweeps } = samples.workload(edit rng)
   shapes = own.map(each => each.shape)
 
-  // Each array has the widest stride that its layout allows.
-  var strides: Strides = [1; max_arrays]
+  // Each array has the widest spacing that its layout allows.
+  var spacings: Spacings = [1; max_arrays]
   for at, each in own {
-    strides[at] = each.start_word.gcd(each.pitch_words()).gcd(memory.banks)
+    spacings[at] = each.start_word.gcd(each.pitch_words()).gcd(memory.banks)
   }
 
-  var overlaps = Overlaps(check(sweeps, shapes, _ => true), strides, memory)
+  var overlaps = Overlaps(check(sweeps, shapes, _ => true), spacings, memory)
   for at, each in own { _ = overlaps.allow(at, each.pitch_words() % memory.banks) }
 
   stalls = model.stalls(sweeps, own, memory)

@@ -271,12 +271,12 @@ test "reads of single elements, with one of them changed, stall as stepping says
   memory = samples.memory(edit rng, 1 << 14)
   var pad = Scratchpad(memory)
   shape = samples.shape(edit rng, 12)
-  twin = pad.allocate(shape)
-  var sweep = samples.by_elements(edit rng, samples.sweep(edit rng, shape, [twin], 5))
+  other = pad.allocate(shape)
+  var sweep = samples.by_elements(edit rng, samples.sweep(edit rng, shape, [other], 5))
 
   edit odd = sweep.reads[rng.below(sweep.reads.size)]
   match rng.below(5) {
-    0 => odd.array = twin
+    0 => odd.array = other
     1 => odd.each_step = Move {}
     2 => odd.each_pass = Move {}
     else => {}

@@ -26,10 +26,10 @@ pub fn count(a: Track, b: Track, walk: Walk, grid: Grid) -> Int? {
     prove near.start <= moment < near.end and in_same_row.start <= moment < in_same_row.end
     prove moments.start <= moment < moments.end
     passes = passes_with(moment, delay, walk)
-    rows = overlap(a.rows, b.rows, moment)
+    rows = intersection(a.rows, b.rows, moment)
 
     // Even with no bytes in common, the tracks share a word if the nearest two are in one.
-    bytes = overlap(a.bytes, b.bytes, moment)
+    bytes = intersection(a.bytes, b.bytes, moment)
     step = moment + delay * passes.start
     proof a.is_in_range_at(passes.start, step)
     start = grid.into_word(a.bytes.start_at(passes.start, step))
@@ -45,14 +45,14 @@ pub fn count(a: Track, b: Track, walk: Walk, grid: Grid) -> Int? {
 }
 
 type Gap = Int where -(1 << 57) <= it <= 1 << 57
-data Overlap { start: Gap, end: Gap }
+data Intersection { start: Gap, end: Gap }
 
 // The part of `a` that `b` covers, counted from where `a` starts. It's backward if they're apart.
-fn overlap(a: Span, b: Span, moment: Int) -> Overlap {
+fn intersection(a: Span, b: Span, moment: Int) -> Intersection {
   proved require -(1 << 57) <= gap_at(a, b, 0, moment) <= 1 << 57
 
   gap = b.first - a.first + moment * (b.per_step - a.per_step)
-  Overlap { start: max(0, gap), end: min(a.size, gap + b.size) }
+  Intersection { start: max(0, gap), end: min(a.size, gap + b.size) }
 }
 
 // How many steps undo what a pass does to the distance between two tracks.

@@ -11,17 +11,17 @@ import ./totals
 import ./walk { Position, max_arrays }
 
 // The patterns that are left when it's one array's turn.
-type Level { groups: List<Group>, rows: Size, next_rows: Size }
+type Level { families: List<Family>, rows: Size, next_rows: Size }
 
 spec fn Level.is_linked(self, banks: BankCount) -> Bool {
-  every group in @groups {
-    is_of(group.banks, banks)
-      and every link in group.links { link.is_between(@rows, @next_rows, banks) }
+  every family in @families {
+    is_of(family.banks, banks)
+      and every link in family.links { link.is_between(@rows, @next_rows, banks) }
   }
 }
 
 // The patterns in which this level's array reads the same banks.
-data Group { banks: BankSet, links: List<Link> }
+data Family { banks: BankSet, links: List<Link> }
 
 // A pattern's row, and the row that it's rotated into in the next level, if a later array is read.
 data Link { row: Size, next_row: Size?, rotation: Bank }
@@ -70,10 +70,10 @@ fn next_level(edit patterns: List<Pattern>, position: Position, banks: BankCount
   claim result.is_linked(banks) and result.rows == old patterns.size
   claim result.next_rows == patterns.size
 
-  var groups = Map<BankSet, List<Link>>(), next_rows = Map<Pattern, Size>()
+  var families = Map<BankSet, List<Link>>(), next_rows = Map<Pattern, Size>()
   for row, pattern in patterns {
     invariant is_numbered(next_rows, banks)
-    invariant every set, links in groups {
+    invariant every set, links in families {
       is_of(set, banks)
         and every link in links { link.is_between(patterns.size, next_rows.size, banks) }
     }
@@ -84,12 +84,12 @@ fn next_level(edit patterns: List<Pattern>, position: Position, banks: BankCount
       (link.next_row, link.rotation) = find_row(edit next_rows, rest, banks)
     }
 
-    groups.get_or_insert(pattern[position], []).push(link)
+    families.get_or_insert(pattern[position], []).push(link)
   }
 
   rows = replace(edit patterns, next_rows.keys()).size
   Level {
-    groups: groups.map((set, links) => Group { banks: set, links }),
+    families: families.map((set, links) => Family { banks: set, links }),
     rows,
     next_rows: patterns.size,
   }
@@ -112,18 +112,18 @@ pub fn Slots.outlook(self, position: Position, idle: [Int]) -> Outlook {
 
   (level, banks) = (@levels[position], @banks)
   var filled = List.filled(banks, 0), passed_on = List.filled(level.next_rows * banks, 0)
-  for group in level.groups {
-    var in_group = [0; max_banks]
-    for link in group.links {
+  for family in level.families {
+    var in_family = [0; max_banks]
+    for link in family.links {
       row = idle[link.row * banks..][..banks]
-      add_row(edit in_group[..banks], row)
+      add_row(edit in_family[..banks], row)
       if link.next_row is some(next) {
         add_rotated(edit passed_on[next * banks..][..banks], row, link.rotation)
       }
     }
 
-    bank_set.for_each(group.banks, bank => {
-      add_rotated(edit filled, in_group[..banks], distance(bank, 0, banks))
+    bank_set.for_each(family.banks, bank => {
+      add_rotated(edit filled, in_family[..banks], distance(bank, 0, banks))
     })
   }
 
@@ -156,9 +156,9 @@ pub fn Slots.left_idle(
 
   banks = @banks
   var left = copy outlook.passed_on
-  for group in @levels[position].groups {
-    bank_set.for_each(rotated(group.banks, start, banks), bank => {
-      for link in group.links {
+  for family in @levels[position].families {
+    bank_set.for_each(rotated(family.banks, start, banks), bank => {
+      for link in family.links {
         next = link.next_row else continue
         moved = bank + link.rotation
         at = next * banks + if moved < banks { moved } else { moved - banks }
@@ -171,11 +171,11 @@ pub fn Slots.left_idle(
 }
 
 // For each array, what the number of its start bank has to be a multiple of.
-pub type Strides = [BankCount; max_arrays]
+pub type Spacings = [BankCount; max_arrays]
 
 // The arrays from this position on can't fill more than this between them, since each fills the
 // most when no other is in its way.
-pub fn Slots.most_filled(self, first: Size, idle: [Int], strides: Strides) -> Int {
+pub fn Slots.most_filled(self, first: Size, idle: [Int], spacings: Spacings) -> Int {
   proved require @are_rows(first, idle)
 
   if idle.is_empty() { return 0 }
@@ -184,7 +184,7 @@ pub fn Slots.most_filled(self, first: Size, idle: [Int], strides: Strides) -> In
   for position in first..max_arrays {
     Outlook { filled, passed_on } = @outlook(position, left)
     var fills = 0
-    for bank in 0..@banks by strides[position] { fills = max(fills, filled[bank]) }
+    for bank in 0..@banks by spacings[position] { fills = max(fills, filled[bank]) }
     totals.add(edit most, fills)
     left = passed_on
   }

@@ -22,8 +22,8 @@ test "the busy slots are those from stepping, and are within every bound on the 
   for position, each in own { pitches[position] = each.pitch_words() % memory.banks }
 
   // These leave each array as few banks as they can, while keeping the one that it starts in.
-  var strides: Strides = [1; max_arrays]
-  for position, each in own { strides[position] = each.start_word.gcd(memory.banks) }
+  var spacings: Spacings = [1; max_arrays]
+  for position, each in own { spacings[position] = each.start_word.gcd(memory.banks) }
 
   // These split every step, the later steps, and none.
   max_whole: Size = each(0, 3, 1000)
@@ -33,7 +33,7 @@ test "the busy slots are those from stepping, and are within every bound on the 
     bank = each.start_word % memory.banks
     outlook = slots.outlook(position, idle)
     busy += outlook.filled[bank]
-    expect busy + slots.most_filled(position + 1, outlook.passed_on, strides) >= expected
+    expect busy + slots.most_filled(position + 1, outlook.passed_on, spacings) >= expected
     idle = slots.left_idle(position, idle, outlook, bank)
   }
 

@@ -32,8 +32,8 @@ test "millions of passes stall as they would if they were steps, however reads m
   for _ in 0..10 {
     (steps, passes) = (rng.between(1, 1 << rng.below(19)), rng.between(1 << 21, 3 << 20))
     (shape, sweep) = samples.close_reads(edit rng, rng.between(2, 3), steps, passes)
-    var pad = Scratchpad(memory), twin = Scratchpad(memory)
-    expect pad.allocate(shape, [sweep]) == twin.allocate(shape, [with_loops_swapped(sweep)])
+    var pad = Scratchpad(memory), other_pad = Scratchpad(memory)
+    expect pad.allocate(shape, [sweep]) == other_pad.allocate(shape, [with_loops_swapped(sweep)])
   }
 }
 
@@ -72,6 +72,7 @@ test "rows and columns in many wide banks stall the same with their loops swappe
     passes: least + rng.below(least / 10),
   }
 
-  var twin = copy pad
-  expect pad.allocate(shape, [sweep], 1) == twin.allocate(shape, [with_loops_swapped(sweep)], 1)
+  var other_pad = copy pad
+  expect pad.allocate(shape, [sweep], 1)
+    == other_pad.allocate(shape, [with_loops_swapped(sweep)], 1)
 }

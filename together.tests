@@ -51,12 +51,12 @@ test "an empty list counts sweeps over existing arrays, which can be freed one b
 
 test "the arrays are under their scratchpad's label" {
   (_, found) = with_three_tiles()
-  var twin = Scratchpad(tile_memory, label: 6)
-  _ = twin.allocate_together(List.filled(3, padded_tile), [tile_stage])
+  var other_pad = Scratchpad(tile_memory, label: 6)
+  _ = other_pad.allocate_together(List.filled(3, padded_tile), [tile_stage])
   for array in found.arrays {
     sweep = Sweep { reads: [Read {}.in_array(array)], steps: 1 }
-    expect twin.allocate_together([], [sweep]) fails :unknown_array
-    expect twin.free(array) fails :unknown_array
+    expect other_pad.allocate_together([], [sweep]) fails :unknown_array
+    expect other_pad.free(array) fails :unknown_array
   }
 }
 
@@ -97,16 +97,16 @@ const pad_either = [
 ]
 
 test "the lowest starts break a tie, and then the least padding for the first array" {
-  twins = List.filled(2, NewArray { shape: grid(2, 2), max_padding_words: 1 })
+  squares = List.filled(2, NewArray { shape: grid(2, 2), max_padding_words: 1 })
   var pad = Scratchpad(Memory { words: 11, banks: 2, word_bytes: 4 }), split = copy pad
 
   // These have each array stall by itself unless it's padded, so that its padding is tried first.
   upright = List.filled_by(each(0, 2), at => Sweep { reads: [rows_of(at, 2)], steps: 1 })
-  in_one_hole = pad.allocate_together(twins, upright + pad_either)
+  in_one_hole = pad.allocate_together(squares, upright + pad_either)
   expect starts(in_one_hole) == [0, 5] and paddings(in_one_hole) == [0, 1]
 
   split.free(split.allocate_together(lines([5, 2])).arrays[0])
-  in_two = split.allocate_together(twins, upright + pad_either)
+  in_two = split.allocate_together(squares, upright + pad_either)
   expect starts(in_two) == [0, 7] and paddings(in_two) == [1, 0]
 }
 
@@ -143,10 +143,10 @@ test "arrays that aren't read beside others add little to the search" {
   plane = NewArray { shape: grid(1080, 1920, 1), max_padding_words: 3 }
   reads = [rows_of(2, 9), rows_of(3, 9), rows_of(0, 3).in_array(pad.allocate(plane.shape))]
   sweep = Sweep { reads, steps: 1920, passes: 1072 }
-  var twin = copy pad
+  var other_pad = copy pad
   pair = Sweep { ..sweep, reads: [rows_of(0, 9), rows_of(1, 9), reads[2]] }
   found = pad.allocate_together(List.filled(4, plane), [sweep])
-  expect found.stalls == twin.allocate_together([plane, plane], [pair]).stalls
+  expect found.stalls == other_pad.allocate_together([plane, plane], [pair]).stalls
   expect paddings(found)[..2] == [0, 0]
 }
 
@@ -205,12 +205,12 @@ test "four arrays fill the largest memory" {
 }
 
 test "a list of one is placed as a single array is" {
-  var pad = Scratchpad(tile_memory), twin = Scratchpad(tile_memory)
+  var pad = Scratchpad(tile_memory), other_pad = Scratchpad(tile_memory)
   tile = NewArray { shape: grid(64, 64, 2), max_padding_words: 4 }
   filter = Sweep { reads: [Read.along_rows(0, count: 3)], steps: 64, passes: 62 }
   found = pad.allocate_together([tile], [filter])
   expect starts(found) == [0] and paddings(found) == [1] and found.stalls == 0
-  expect found.arrays == [twin.allocate(tile.shape, [filter], 4)]
+  expect found.arrays == [other_pad.allocate(tile.shape, [filter], 4)]
 }
 
 test "a sweep that reads nothing keeps its place in the answer" {

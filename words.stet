@@ -13,7 +13,7 @@ import ./walk { Span, Track, Walk, are_in_range }
 pub data Range { start: Int, end: Int }
 
 // What a track covers in one step. Its words are counted from the start of a row.
-data Block { rows: Range, words: Range } where words.start <= words.end
+data Footprint { rows: Range, words: Range } where words.start <= words.end
 
 // Returns the number of different words in each step, added up over the whole walk.
 pub fn count(walk: Walk, word_bytes: Count) -> Int {
@@ -25,8 +25,8 @@ pub fn count(walk: Walk, word_bytes: Count) -> Int {
   totals.product(total, walk.repeats)
 }
 
-// The blocks are scratch space, which is kept so that a step allocates nothing.
-type Counter { word_bytes: Count, blocks: List<Block> = [] }
+// The footprints are scratch space, which is kept so that a step allocates nothing.
+type Counter { word_bytes: Count, footprints: List<Footprint> = [] }
 
 fn Counter.in_array(edit self, tracks: [Track], steps: Count, passes: Count) -> Int {
   proved require tracks.size > 0, are_in_range(tracks, steps, passes)
@@ -151,7 +151,7 @@ pub spec fn gap_at(a: Span, b: Span, pass: Int, step: Int) -> Int {
 fn Counter.in_step(edit self, tracks: [Track], pass: Size, step: Size) -> Int {
   proved require are_in_range(tracks, step + 1, pass + 1)
 
-  @blocks.clear()
+  @footprints.clear()
   for track in tracks {
     proof track.is_in_range_at(pass, step)
     top = track.rows.start_at(pass, step)
@@ -162,28 +162,28 @@ fn Counter.in_step(edit self, tracks: [Track], pass: Size, step: Size) -> Int {
       end: (left + track.bytes.size).ceil_div(@word_bytes),
     }
 
-    @blocks.push(Block { rows, words })
+    @footprints.push(Footprint { rows, words })
   }
 
-  @blocks.sort_by(block => block.words.start)
-  covered_words(@blocks)
+  @footprints.sort_by(footprint => footprint.words.start)
+  covered_words(@footprints)
 }
 
-// Returns the area of the union of blocks that are sorted by their first word. It goes down in
-// bands of rows, inside which no block begins or ends.
-fn covered_words(blocks: [Block]) -> Int {
+// Returns the area of the union of footprints that are sorted by their first word. It goes down in
+// bands of rows, inside which no footprint begins or ends.
+fn covered_words(footprints: [Footprint]) -> Int {
   var total = 0, top = 0
   loop {
     decreases Int.max_value() - top
 
     var bottom = Int.max_value(), width = 0, covered_to = 0
-    for block in blocks {
-      if top < block.rows.start {
-        bottom = min(bottom, block.rows.start)
-      } else if top < block.rows.end {
-        bottom = min(bottom, block.rows.end)
-        width += max(block.words.end, covered_to) - max(block.words.start, covered_to)
-        covered_to = max(block.words.end, covered_to)
+    for footprint in footprints {
+      if top < footprint.rows.start {
+        bottom = min(bottom, footprint.rows.start)
+      } else if top < footprint.rows.end {
+        bottom = min(bottom, footprint.rows.end)
+        width += max(footprint.words.end, covered_to) - max(footprint.words.start, covered_to)
+        covered_to = max(footprint.words.end, covered_to)
       }
     }
 
