@@ -13,7 +13,7 @@ import ./holes { Hole, any_holds, are_in_order }
 import ./layout { BankCount, Count, Memory }
 import ./overlaps { Overlaps }
 import ./packing { Piece, Starts }
-import ./patterns { Rows }
+import ./patterns { Histograms }
 import ./slots { Slots, Spacings }
 import ./totals
 import ./walk { Position, Span, Walk, max_arrays }

@@ -57,7 +57,7 @@ fn Search.choose_banks(self, edit best: Best, trial: Trial, breaks_ties: Bool = 
     for edit spacing in spacings { spacing = spacing.gcd(widest) }
   }
 
-  slots = Slots(Rows(@walks, pitches, anchor, @memory))
+  slots = Slots(Histograms(@walks, pitches, anchor, @memory))
   words_to_serve = @words_to_serve(trial)
   task = BankSearch {
     paddings: trial.paddings,
@@ -86,7 +86,7 @@ fn Search.choose_bank(
 ) {
   require position <= task.last < earlier.size <= max_arrays
   proved require @are_pieces(earlier, task.paddings), @allows(best.found)
-  proved require task.slots.banks == @memory.banks, task.slots.are_rows(position, idle)
+  proved require task.slots.banks == @memory.banks, task.slots.are_histograms(position, idle)
   claim @allows(best.found)
   decreases max_arrays - position
 

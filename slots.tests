@@ -27,7 +27,7 @@ test "the busy slots are those from stepping, and are within every bound on the 
 
   // These split every step, the later steps, and none.
   max_whole: Size = each(0, 3, 1000)
-  slots = Slots(Rows(check(sweeps, shapes, _ => true), pitches, anchor, memory, max_whole))
+  slots = Slots(Histograms(check(sweeps, shapes, _ => true), pitches, anchor, memory, max_whole))
   var busy = slots.busy, idle = copy slots.idle
   for position, each in own {
     bank = each.start_word % memory.banks
@@ -45,8 +45,9 @@ test "the counts are exact even if the parts of a split step don't fit an Int" {
   shapes = List.filled(4, Shape { rows: 1, columns: 8, element_bytes: 1 })
   steps = (1 << 56) - 1
   sweep = Sweep { reads: List.filled_by(4, position => Read { position, width: 8 }), steps }
-  rows = Rows(check([sweep], shapes, _ => true), [8, 8, 8, 8], anchor: 0, memory, max_whole: 0)
-  slots = Slots(rows)
+  histograms =
+    Histograms(check([sweep], shapes, _ => true), [8, 8, 8, 8], anchor: 0, memory, max_whole: 0)
+  slots = Slots(histograms)
   expect slots.busy == 8 * steps
   expect slots.most_filled(0, slots.idle, [1, 1, 64, 60]) == (8 + 0 + 4) * steps
 }
