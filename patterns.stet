@@ -11,7 +11,7 @@
 
 import ./bank_set { Bank, BankSet, distance, is_of, rotated, trimmed }
 import ./busy_banks { Pitches, Step }
-import ./layout { BankCount, Memory, max_banks }
+import ./layout { BankCount, Count, Memory, max_banks }
 import ./totals
 import ./walk { Position, Walk, max_arrays }
 
@@ -53,15 +53,14 @@ pub fn number_pattern(
   (numbers.get_or_insert(turned, numbers.size), rotation)
 }
 
-// Steps that are alike are merged before they go into histograms, up to this many at a time.
-const max_waiting = 1 << 16
-
-// Once there are more than a few patterns, a step is split if they far outnumber its parts, since
-// that's then the quicker way. So that memory has a limit, it's also split if they hold
-// `max_counts`.
-const few_patterns = 8192
-const patterns_per_part = 16
-const max_counts = 1 << 21
+// The sizes that `should_split` goes by. They change the time and the memory, but never the counts,
+// and tests pass small ones.
+pub data Limits {
+  max_waiting: Size = 1 << 16,  // Like steps are merged first, this many different ones at a time.
+  few_patterns: Size = 8192,
+  patterns_per_part: Count = 16,
+  max_counts: Size = 1 << 21,  // In all the histograms together.
+}
 
 pub type Histograms {
   pub readonly banks: BankCount,
@@ -70,9 +69,9 @@ pub type Histograms {
   pub readonly busy: Int = 0,       // How many slots are busy before any bank is chosen.
   pub readonly most_busy: Int = 0,  // No choice of banks makes more than this busy.
 
-  max_whole: Size?,
+  limits: Limits,
   waiting: Map<Step<max_arrays>, Int> = Map(),
-  is_long: Bool = false,             // Whether there have been too many steps to wait together.
+  has_many_steps: Bool = false,      // Whether they've been too many to wait together.
   steps: List<Int> = [],             // For each pattern. They're added to all its banks at the end.
   simple_numbers: List<Size?> = [],  // By the pattern's code.
 }
@@ -84,14 +83,13 @@ pub type Histograms {
   claim every method { @banks == old @banks }
 
 // Counts the reads of existing arrays, and of the new ones that have a pitch. The `anchor` is a new
-// array that starts in bank 0, and counts as an existing one. Tests give `max_whole`, to have steps
-// split as soon as there are that many patterns.
+// array that starts in bank 0, and counts as an existing one.
 pub fn Histograms.new(
   walks: [Walk],
   pitches: Pitches,
   anchor: Position?,
   memory: Memory,
-  max_whole: Size? = none,
+  limits: Limits = Limits {},
 ) -> Histograms {
   claim result.banks == memory.banks
 
@@ -100,7 +98,7 @@ pub fn Histograms.new(
     if position != anchor { moved[position] = position }
   }
 
-  var histograms = Histograms { banks: memory.banks, max_whole }
+  var histograms = Histograms { banks: memory.banks, limits }
   for walk in walks {
     busy_banks.for_steps(
       walk,
@@ -116,8 +114,8 @@ pub fn Histograms.new(
 }
 
 fn Histograms.merge(edit self, step: Step<max_arrays>, times: Int) {
-  if @waiting.size >= max_waiting {
-    @is_long = true
+  if @waiting.size >= @limits.max_waiting {
+    @has_many_steps = true
     @add_waiting()
   }
 
@@ -153,17 +151,26 @@ fn Histograms.add(edit self, step: Step<max_arrays>, times: Int) {
   }
 }
 
+// A step is split only if there are many patterns, and splitting would make fewer. It's then split
+// if that's the quicker way, or if the histograms have all the memory that they may take.
 fn Histograms.should_split(self, pattern: Pattern) -> Bool {
-  if @max_whole is some(most) { return @numbers.size >= most }
+  @numbers.size >= @limits.few_patterns
+    and @splitting_saves_patterns(pattern)
+    and (@splitting_is_quicker(pattern) or @idle.size >= @limits.max_counts)
+}
 
-  if @numbers.size < few_patterns { return false }
+// Steps that read every array have some 275,000 simple patterns in 64 banks, which is more than a
+// short request has steps. Those that leave an array out, or have it as the anchor, have far fewer.
+fn Histograms.splitting_saves_patterns(self, pattern: Pattern) -> Bool {
+  reads_every_array = not pattern.has(0)
+  @has_many_steps or not reads_every_array
+}
 
-  // With no anchor among four arrays, there are as many simple patterns as a long sweep has steps.
-  if not (@is_long or pattern.has(0)) { return false }
-
+// Splitting adds to a histogram for each part, but that pays if the patterns far outnumber those.
+fn Histograms.splitting_is_quicker(self, pattern: Pattern) -> Bool {
   var parts = 1
   for set in pattern { parts = totals.product(parts, set.count_ones() + 1) }
-  @numbers.size / patterns_per_part >= parts or @idle.size >= max_counts
+  @numbers.size / @limits.patterns_per_part >= parts
 }
 
 fn Histograms.number_of(edit self, pattern: Pattern) -> (Size, Bank) {
@@ -185,7 +192,10 @@ inline fn Histograms.add_to_histogram(edit self, number: Size, taken: BankSet, t
 
 // A simple pattern's code has a digit for each array: 0 if it isn't read, or else its bank plus 1.
 const radix = max_banks + 1
-const places = [radix * radix * radix, radix * radix, radix, 1]
+
+// This and `add_parts` are written out for four arrays, and neither compiles if `max_arrays`
+// changes.
+const places: [Int; max_arrays] = [radix * radix * radix, radix * radix, radix, 1]
 
 type Digit = Int where 0 <= it < radix
 
@@ -206,10 +216,12 @@ fn Histograms.add_split(edit self, pattern: Pattern, taken: BankSet, times: Int)
 }
 
 fn Histograms.add_parts(edit self, lead: Position, later: Pattern, taken: BankSet, times: Int) {
-  for_parts(later[1], times, (second, of_two) => {
-    for_parts(later[2], of_two, (third, of_three) => {
-      for_parts(later[3], of_three, (fourth, of_four) => {
-        code = places[lead] + second * places[1] + third * places[2] + fourth
+  // The first array is the lead, or else isn't read.
+  [_, second, third, fourth] = later
+  for_parts(second, times, (second_digit, of_two) => {
+    for_parts(third, of_two, (third_digit, of_three) => {
+      for_parts(fourth, of_three, (fourth_digit, of_four) => {
+        code = places[lead] + second_digit * places[1] + third_digit * places[2] + fourth_digit
         @add_to_histogram(@simple_number(code), taken, of_four)
       })
     })

@@ -2,9 +2,12 @@ import random
 import ./busy_banks { Pitches }
 import ./layout { Memory, Shape }
 import ./model
+import ./patterns { Limits }
 import ./samples { Workload }
 import ./sweep { Read, Sweep }
 import ./walk { check }
+
+const always_split = Limits { max_waiting: 0, few_patterns: 0, max_counts: 0 }
 
 test "the busy slots are those from stepping, and are within every bound on the way" (seed: u64) {
   var rng = random.new(seed)
@@ -25,9 +28,15 @@ test "the busy slots are those from stepping, and are within every bound on the 
   var spacings: Spacings = [1; max_arrays]
   for position, each in own { spacings[position] = each.start_word.gcd(memory.banks) }
 
-  // These split every step, the later steps, and none.
-  max_whole: Size = each(0, 3, 1000)
-  slots = Slots(Histograms(check(sweeps, shapes, _ => true), pitches, anchor, memory, max_whole))
+  // These split every step, the later steps, those with few parts, and none.
+  limits = each(
+    always_split,
+    Limits { ..always_split, max_waiting: 4, few_patterns: 3 },
+    Limits { few_patterns: 3, patterns_per_part: 1 },
+    Limits {},
+  )
+
+  slots = Slots(Histograms(check(sweeps, shapes, _ => true), pitches, anchor, memory, limits))
   var busy = slots.busy, idle = copy slots.idle
   for position, each in own {
     bank = each.start_word % memory.banks
@@ -46,7 +55,7 @@ test "the counts are exact even if the parts of a split step don't fit an Int" {
   steps = (1 << 56) - 1
   sweep = Sweep { reads: List.filled_by(4, position => Read { position, width: 8 }), steps }
   histograms =
-    Histograms(check([sweep], shapes, _ => true), [8, 8, 8, 8], anchor: 0, memory, max_whole: 0)
+    Histograms(check([sweep], shapes, _ => true), [8, 8, 8, 8], anchor: 0, memory, always_split)
   slots = Slots(histograms)
   expect slots.busy == 8 * steps
   expect slots.most_filled(0, slots.idle, [1, 1, 64, 60]) == (8 + 0 + 4) * steps
