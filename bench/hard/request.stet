@@ -2,6 +2,7 @@
 
 import random { Rng }
 import ../../scratchpad { Allocation, Memory, NewArray, Read, Scratchpad, Shape, Sweep }
+import ../reads { across, of_each, window }
 
 pub data Request { pad: Scratchpad, wanted: List<NewArray>, sweeps: List<Sweep> }
 
@@ -21,8 +22,6 @@ pub fn Request.answer(self) -> Allocation {
   var pad = copy @pad
   pad.allocate_together(@wanted, @sweeps)
 }
-
-fn of_each(access: Read) -> List<Read> { List.filled_by(4, at => access.in_new(at)) }
 
 // Reads `count` rows and as many columns of planes of 1, 2, 3 and 4 bytes per pixel.
 pub fn rows_and_columns(memory: Memory, plane: NewArray, count: Int) -> Request {
@@ -49,37 +48,34 @@ pub fn transposes(memory: Memory, square: NewArray) -> Request {
   Request { pad: Scratchpad(memory), wanted: List.filled(4, square), sweeps }
 }
 
-fn window(side: Int) -> Read { Read { ..Read.along_rows(0, side), width: side } }
-
-// Leaves room for windows of up to 9 x 9.
-fn across(plane: NewArray, reads: [Read]) -> List<Sweep> {
-  [Sweep { reads, steps: plane.shape.columns - 8, passes: plane.shape.rows - 8 }]
-}
-
 // Reads a window of each of three planes, and all of a square table of weights.
 pub fn convolution(memory: Memory, plane: NewArray, weights: NewArray) -> Request {
   side = weights.shape.rows
   reads = of_each(window(side))[..3] + [Read { height: side, width: side }.in_new(3)]
   wanted: List<NewArray> = [plane, plane, plane, weights]
-  Request { pad: Scratchpad(memory), wanted, sweeps: across(plane, reads) }
+  Request { pad: Scratchpad(memory), wanted, sweeps: [across(plane.shape, reads)] }
 }
 
 pub fn windows_beside_existing(memory: Memory, plane: NewArray, side: Int) -> Request {
   var pad = Scratchpad(memory)
   reads = of_each(window(side)) + [window(side).in_array(pad.allocate(plane.shape))]
-  Request { pad, wanted: List.filled(4, plane), sweeps: across(plane, reads) }
+  Request { pad, wanted: List.filled(4, plane), sweeps: [across(plane.shape, reads)] }
 }
 
 pub fn windows(memory: Memory, plane: NewArray, sides: [Int]) -> Request {
   reads = List.filled_by(4, at => window(sides[at]).in_new(at))
-  Request { pad: Scratchpad(memory), wanted: List.filled(4, plane), sweeps: across(plane, reads) }
+  Request {
+    pad: Scratchpad(memory),
+    wanted: List.filled(4, plane),
+    sweeps: [across(plane.shape, reads)],
+  }
 }
 
 // Reads `count` rows of each plane.
 pub fn last_aligned(memory: Memory, plane: NewArray, count: Int, alignment: Int) -> Request {
   wanted: List<NewArray> = [plane, plane, plane, NewArray { ..plane, alignment }]
-  sweeps = across(plane, of_each(Read.along_rows(0, count)))
-  Request { pad: Scratchpad(memory), wanted, sweeps }
+  reads = of_each(Read.along_rows(0, count))
+  Request { pad: Scratchpad(memory), wanted, sweeps: [across(plane.shape, reads)] }
 }
 
 fn pick(edit rng: Rng, choices: [Int]) -> Int { choices[rng.below(choices.size)] }

@@ -2,6 +2,7 @@
 // It prints each stage's milliseconds, name and stalls. With an argument, it goes on to the slow
 // ones.
 import ../../scratchpad { Alignment, Memory, NewArray, Read, Scratchpad, Shape, Sweep }
+import ../reads { across, of_each, window }
 
 const memory = Memory { words: 4_000_000, banks: 32, word_bytes: 16 }
 const plane = Shape { rows: 1080, columns: 1920, element_bytes: 1 }
@@ -28,10 +29,7 @@ fn time_stage(
   _ = Stdout.flush()
 }
 
-fn of_each(access: Read) -> List<Read> { List.filled_by(4, position => access.in_new(position)) }
 fn rows(count: Int) -> Read { Read.along_rows(0, count) }
-fn window(side: Int) -> Read { Read { ..rows(side), width: side } }
-fn across(reads: [Read]) -> Sweep { Sweep { reads, steps: 1912, passes: 1072 } }
 fn square(reads: [Read]) -> Sweep { Sweep { reads, steps: 1072, passes: 1072 } }
 
 // A memory whose holes have these sizes.
@@ -55,7 +53,7 @@ const all_depths = [plane, deep(2), deep(3), deep(4)]
 fn time_usual_stages() {
   empty = Scratchpad(memory)
   for count in [1, 3, 5, 7, 8, 9] {
-    sweep = across(of_each(rows(count)))
+    sweep = across(plane, of_each(rows(count)))
     time_stage("{count} rows", empty, alike, [sweep])
     time_stage("{count} rows, of different widths", empty, unlike_widths, [sweep])
     time_stage("{count} rows, of 1 and 2 bytes", empty, unlike_depths, [sweep])
@@ -71,11 +69,12 @@ fn time_usual_stages() {
 
     for columns in [1920, 2048, 2200] {
       var pad = Scratchpad(memory)
-      beside = across(of_each(rows(count)) + [rows(count).in_array(pad.allocate(wide(columns)))])
+      beside =
+        across(plane, of_each(rows(count)) + [rows(count).in_array(pad.allocate(wide(columns)))])
       time_stage("{count} rows, beside an existing plane {columns} wide", pad, alike, [beside])
     }
 
-    time_stage("{count} x {count} windows", empty, alike, [across(of_each(window(count)))])
+    time_stage("{count} x {count} windows", empty, alike, [across(plane, of_each(window(count)))])
 
     turned = of_each(rows(count))[..3] + [Read.down_columns(0).in_new(3)]
     time_stage("{count} rows, and a column of the last", empty, alike, [square(turned)])
@@ -96,9 +95,9 @@ fn time_usual_stages() {
 
 // In these the arrays drift past each other whatever their paddings are, so that most arrangements
 // stall about as much as the best, and few can be ruled out early.
-fn time_slow_stages() {
+fn time_drifting_stages() {
   empty = Scratchpad(memory)
-  three_rows = across(of_each(rows(3)))
+  three_rows = across(plane, of_each(rows(3)))
   time_stage("3 rows, of 1, 2, 3 and 4 bytes", empty, all_depths, [three_rows])
   time_stage(
     "3 rows, of 1 and 2 bytes, with an allowance of 7",
@@ -114,26 +113,13 @@ fn time_slow_stages() {
     [three_rows],
   )
 
-  nine_rows = across(of_each(rows(9)))
-  time_stage("9 rows, aligned to 1, 2, 4 and 8, with any padding", empty, alike, [nine_rows], 31, [
-    1, 2, 4, 8,
-  ])
-  time_stage(
-    "9 rows, aligned to 5, 7, 9 and 33, with any padding",
-    empty,
-    alike,
-    [nine_rows],
-    1 << 56,
-    [5, 7, 9, 33],
-  )
-
   three_columns = of_each(Read.down_columns(0, 3))
   crossed = three_rows.reads[..2] + three_columns[2..]
   time_stage("3 rows of two, and 3 columns of two", empty, alike, [square(crossed)])
 
   var pad = Scratchpad(memory)
   other = rows(3).in_array(pad.allocate(wide(2200)))
-  beside = across(three_rows.reads + [other])
+  beside = across(plane, three_rows.reads + [other])
   time_stage("3 rows, of 1 and 2 bytes, beside an existing plane", pad, unlike_depths, [beside])
   time_stage(
     "3 rows of two and 3 columns of two, of different widths, beside an existing plane",
@@ -146,7 +132,19 @@ fn time_slow_stages() {
   ])
 }
 
+// In these the planes are alike and keep in step, but each has its own alignment and many paddings.
+fn time_unlike_alignments() {
+  empty = Scratchpad(memory)
+  sweep = across(plane, of_each(rows(9)))
+  powers = "9 rows, aligned to 1, 2, 4 and 8, with any padding"
+  time_stage(powers, empty, alike, [sweep], 31, [1, 2, 4, 8])
+  odd = "9 rows, aligned to 5, 7, 9 and 33, with any padding"
+  time_stage(odd, empty, alike, [sweep], 1 << 56, [5, 7, 9, 33])
+}
+
 fn main() {
   time_usual_stages()
-  if not Env.args().is_empty() { time_slow_stages() }
+  if Env.args().is_empty() { return }
+  time_drifting_stages()
+  time_unlike_alignments()
 }
