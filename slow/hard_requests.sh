@@ -6,4 +6,4 @@ scratch=$(mktemp -d)
 trap 'rm -rf "$scratch"' EXIT
 
 stet build bench/hard/main.stet -o "$scratch/hard"
-"$scratch/hard" reorder 1 2 5 6
+"$scratch/hard" reorder row_and_column three_rows_and_columns convolution windows_beside_existing

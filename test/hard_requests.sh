@@ -6,5 +6,8 @@ scratch=$(mktemp -d)
 trap 'rm -rf "$scratch"' EXIT
 
 stet build bench/hard/main.stet -o "$scratch/hard"
-timeout 200 "$scratch/hard" 1 2 3 4 5 6 7 8 reorder 3 4 7 8
+timeout 200 "$scratch/hard" \
+  row_and_column three_rows_and_columns transposes tight_transposes \
+  convolution windows_beside_existing unlike_windows one_aligned \
+  reorder transposes tight_transposes unlike_windows one_aligned
 timeout 200 "$scratch/hard" unrepeating stages

@@ -1,7 +1,7 @@
 // Checks the answers, times and memory of the hardest requests that have to be quick. Each argument
-// is the number of a case, or `reorder` to try the cases after it in every order of their lists.
-// `unrepeating` draws requests like cases 1 and 2, and `stages` draws some like the others. It
-// stops at the first that's wrong, too slow or too large.
+// is the name of one, or `reorder` to try those after it in every order of their lists.
+// `unrepeating` draws requests that read rows and columns together, and `stages` draws some like
+// the others. It stops at the first that's wrong, too slow or too large.
 
 import random { Rng }
 import unix { Process }
@@ -11,6 +11,17 @@ import ./request { Request }
 const max_megabytes = 100
 
 type Miss = wrong_answer | too_slow | too_large
+
+// README.md describes each of these.
+type HardRequest =
+  | row_and_column
+  | three_rows_and_columns
+  | transposes
+  | tight_transposes
+  | convolution
+  | windows_beside_existing
+  | unlike_windows
+  | one_aligned
 
 data Case {
   request: Request,
@@ -24,45 +35,45 @@ fn plane(rows: Int, columns: Int, element_bytes: Int, allowance: Size) -> NewArr
   NewArray { shape: Shape { rows, columns, element_bytes }, max_padding_words: allowance }
 }
 
-fn case_of(number: Int) -> Case {
+fn case_of(hard: HardRequest) -> Case {
   wide = Memory { words: 4_000_000, banks: 64, word_bytes: 64 }
   usual = Memory { ..wide, banks: 32, word_bytes: 16 }
   many_banks = Memory { ..usual, banks: 64 }
   square = plane(1080, 1080, 1, allowance: 31)
   frame = plane(1080, 1920, 1, allowance: 31)
-  match number {
-    1 => Case {
+  match hard {
+    :row_and_column => Case {
       request: request.rows_and_columns(wide, plane(3000, 4000, 1, allowance: 0), count: 1),
       starts: [0, 189_005, 564_008, 1_128_055],
       paddings: [0, 0, 0, 0],
       stalls: 3_855_739,
     }
-    2 => Case {
+    :three_rows_and_columns => Case {
       request: request.rows_and_columns(wide, plane(3000, 4000, 1, allowance: 0), count: 3),
       starts: [0, 189_012, 564_016, 1_128_067],
       paddings: [0, 0, 0, 0],
       stalls: 15_071_136,
       limit: 60s,
     }
-    3 => Case {
+    :transposes => Case {
       request: request.transposes(usual, square),
       starts: [0, 77_756, 155_512, 233_268],
       paddings: [4, 4, 4, 4],
       stalls: 72_704,
     }
-    4 => Case {
+    :tight_transposes => Case {
       request: request.transposes(Memory { ..usual, words: 305_000 }, square),
       starts: [0, 74_544, 149_063, 226_819],
       paddings: [1, 1, 4, 4],
       stalls: 72_730,
     }
-    5 => Case {
+    :convolution => Case {
       request: request.convolution(usual, frame, plane(3, 3, 2, allowance: 31)),
       starts: [0, 129_602, 259_204, 388_807],
       paddings: [0, 0, 0, 1],
       stalls: 1_934_424,
     }
-    6 => Case {
+    :windows_beside_existing => Case {
       request: request.windows_beside_existing(
         Memory { ..many_banks, words: 40_000_000 },
         plane(1080, 1920, 4, allowance: 15),
@@ -72,13 +83,13 @@ fn case_of(number: Int) -> Case {
       paddings: [9, 9, 9, 9],
       stalls: 55_845_696,
     }
-    7 => Case {
+    :unlike_windows => Case {
       request: request.windows(usual, frame, sides: [3, 9, 9, 7]),
       starts: [0, 130_679, 261_387, 392_081],
       paddings: [1, 1, 1, 1],
       stalls: 20_410_880,
     }
-    8 => Case {
+    :one_aligned => Case {
       request: request.last_aligned(
         many_banks,
         plane(1080, 1920, 4, allowance: 63),
@@ -89,7 +100,6 @@ fn case_of(number: Int) -> Case {
       paddings: [2, 2, 2, 2],
       stalls: 0,
     }
-    else => panic("there's no such case")
   }
 }
 
@@ -111,9 +121,9 @@ fn usage() -> (Duration, Int) {
   (Duration.from_ms((user + system) / 1000), peak.ceil_div(1_000_000))
 }
 
-fn check(number: Int) {
-  case = case_of(number)
-  found = measure("case {number}", case.request, case.limit)
+fn check(hard: HardRequest) {
+  case = case_of(hard)
+  found = measure(hard.name, case.request, case.limit)
   is_right = found.stalls == case.stalls
     and found.arrays.map(array => array.layout.start_word) == case.starts
     and found.arrays.map(array => array.layout.padding_words) == case.paddings
@@ -121,12 +131,12 @@ fn check(number: Int) {
 }
 
 // The order breaks ties, so it may change the layouts, but never the stalls.
-fn check_every_order(number: Int) {
-  case = case_of(number)
+fn check_every_order(hard: HardRequest) {
+  case = case_of(hard)
   for code in 0..4 * 4 * 4 * 4 {
     order = List.filled_by(4, at => code / 4.pow(3 - at) % 4)
     if Set.of(order).size < 4 { continue }
-    found = measure("case {number} in the order {order}", case.request.in_order(order), case.limit)
+    found = measure("{hard.name} in the order {order}", case.request.in_order(order), case.limit)
     if found.stalls != case.stalls { fail Miss.wrong_answer }
   }
 }
@@ -147,8 +157,8 @@ fn main() {
     } else if arg == "stages" {
       check_drawn(50, (edit rng) => request.drawn_stage(edit rng))
     } else {
-      number = arg.to_int() else panic("that's not the number of a case")
-      if reorders { check_every_order(number) } else { check(number) }
+      hard = HardRequest.from_name(arg) else panic("no hard request has that name")
+      if reorders { check_every_order(hard) } else { check(hard) }
     }
   }
 }
