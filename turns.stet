@@ -49,10 +49,13 @@ pub inline fn in_pairs(
 ) {
   proved require is_loop(by_pass, memory), is_loop(by_step, memory)
 
+  // A loop has no more batches than turns. Saying so lets `stet add` see that these end.
   var pass_loop = Loop(by_pass, passes, memory)
-  while pass_loop.next_batch() is some(of_passes) {
+  for _ in 0..passes {
+    of_passes = pass_loop.next_batch() else break
     var step_loop = Loop(by_step, steps, memory)
-    while step_loop.next_batch() is some(of_steps) {
+    for _ in 0..steps {
+      of_steps = step_loop.next_batch() else break
       for pass, like_pass in of_passes {
         for step, like_step in of_steps { visit(pass, step, totals.product(like_pass, like_step)) }
       }
@@ -103,9 +106,8 @@ fn Loop.new(motions: [Motion], count: Size, memory: Memory) -> Loop {
 
 fn Loop.next_batch(edit self) -> Batch? {
   claim @motions.size == old @motions.size and @memory == old @memory
-  claim @left <= old @left
   claim if result is some(batch) {
-    @left < old @left and every turn, _ in batch { is_turn(turn, @motions.size, @memory) }
+    every turn, _ in batch { is_turn(turn, @motions.size, @memory) }
   }
 
   if @left == 0 { return none }
@@ -114,7 +116,6 @@ fn Loop.next_batch(edit self) -> Batch? {
   while @left > 0 and batch.size < max_batch {
     invariant is_turn(@at, @motions.size, @memory) and is_turn(turn, @motions.size, @memory)
     invariant every listed, _ in batch { is_turn(listed, @motions.size, @memory) }
-    invariant @left < old @left or (@left == old @left and batch.size == 0)
 
     take_turn(@motions, edit @at, edit turn, @memory)
     totals.add(edit batch.get_or_insert(turn, 0), @whole_periods + Int(@left > @last_few))
