@@ -1,23 +1,22 @@
 # scratchpad
 
-An allocator for scratch memory whose consecutive words rotate among several banks. You ask for an
-array, or up to four at once, and say what will be read together. It picks a start and a row padding
-among the free holes, and returns the layout with the stalls to expect. The fewest stalls wins, then
-the fewest bytes, then the lowest address. It hands out addresses, and holds none of the data.
+This package decides where arrays go in a signal processor's scratch memory, so that reading them
+wastes as few cycles as it can.
 
-In one step, the first word read from a bank is free, and each further word from that bank costs a
-cycle. Reading the same word twice costs nothing.
+Consecutive words of that memory rotate among several banks. In one step, the first word that's read
+from each bank is free, and each further word costs a cycle, which is called a **stall**. So three
+words in one bank cost two stalls, and so do two words in each of two banks. Reading the same word
+twice costs nothing.
 
-## Using it
+You ask for an array, or up to four at once, and say what will be read together. The package picks a
+start among the free holes, and a padding to go after each row. It returns that layout with the
+stalls to expect. The fewest stalls wins, then the fewest bytes, then the lowest address. It only
+hands out addresses, and holds none of your data.
 
-Add the package with `stet add DIR camera/scratchpad`, where DIR is this folder. **With nothing
-cached, that and your first `stet build` take 33 to 53 s on 4 cores,** nearly all of it in
-`stet add`. Later builds take from under a second to about 6 s. Your first `stet release` or
-`stet prove` takes 4 to 7 minutes more, since it proves the claims that your program relies on.
+## Placing an array
 
-`stet add` doesn't prove the package's claims, so it reports "1 loop that may not terminate", and
-some 130 unproved guards. But `allocate`, `allocate_together` and `free` are proved to end, and the
-only ways to panic are those under "What's checked at run time".
+Add the package to your project with `stet add DIR camera/scratchpad`, where DIR is this folder.
+Then put this in src/main.stet, build it with `stet build`, and run tmp/main.
 
 ```stet
 import camera/scratchpad { Memory, Read, Scratchpad, Shape, Sweep }
@@ -29,16 +28,29 @@ fn main() {
   // Three rows are read together, in 64 steps from left to right, and 62 passes down the tile.
   filter = Sweep { reads: [Read.along_rows(0, count: 3)], steps: 64, passes: 62 }
   raw = pad.allocate(tile, [filter], max_padding_words: 4)
-  Console.print("padding {raw.layout.padding_words}, {raw.stalls} stalls")  // padding 1, 0 stalls
+  Console.print("padding {raw.layout.padding_words}, {raw.stalls} stalls")
 
   // Row 0 of a new tile is read together with row 7 of the first.
   both = Sweep { reads: [Read.along_rows(0), Read.along_rows(7).in_array(raw)], steps: 64 }
   dark = pad.allocate(tile, [both])
-  Console.print("pixel (0, 1) is at byte {dark.layout.byte_address(0, 1)}")  // 8450
+  Console.print("pixel (0, 1) is at byte {dark.layout.byte_address(0, 1)}")
 
   pad.free(raw)
 }
 ```
+
+It prints:
+
+```text
+padding 1, 0 stalls
+pixel (0, 1) is at byte 8450
+```
+
+`max_padding_words` is your **allowance**, which is the most words that may be left unused after
+each row. Without it, the filter's three rows would all be in one bank. The second tile needs no
+padding, since it can start in a bank that row 7 of the first isn't using.
+
+## Placing several arrays together
 
 If a stage reads several new arrays together, ask for them in one request, so that none is placed
 blind:
@@ -70,6 +82,8 @@ All the arrays are placed, or none. They may share a hole, and lie in any order.
 in total wins, then the fewest bytes, then the lowest start for the first array, for the second and
 so on, and then likewise the least padding.
 
+## Aligning rows
+
 If rows have to begin at round addresses, give an array an **alignment, in words**, from 1 to 4096.
 Each of its rows then begins at a word whose number is a multiple of that:
 
@@ -98,6 +112,8 @@ alignment that shares a factor with the number of banks leaves fewer banks for r
 it can cost stalls.
 
 demo/main.stet is a longer example. Build it with `stet build demo/main.stet -o tmp/demo`.
+
+## Calls, sweeps and refusals
 
 | Call | What it does |
 |-|-|
@@ -137,112 +153,58 @@ A call fails with a `Refusal`, and reports the first of these that applies:
 another label as it does a freed one: `has` says no, and `free` fails with `unknown_array`, as does
 a request if a read names it. The label has no effect on layouts or stalls.
 
-```stet
-var left = Scratchpad(memory, label: 1), right = Scratchpad(memory, label: 2)
-raw = left.allocate(tile)
-right.free(raw)  // This fails with unknown_array, whatever right holds.
-```
-
 Scratchpads with the same label may still mistake each other's arrays, so that one frees its own
 when it's given the other's. That includes any two with no label, and copies. A copy keeps its
 label, and accepts the arrays that the original held.
 
 ## Speed
 
-bench/modes/main.stet lays out a camera's pipeline, with 2,000 allocations in each of three memories
-of 8 to 32 banks. That takes 10 ms in all, and the program peaks at 0.5 MB.
+The banks repeat, so a long sweep usually takes no longer than a short one. There's no limit on
+work, so a slow request still gets its exact answer, however long that takes.
 
-The banks repeat, so just one period is evaluated. Neighboring reads that move together, such as the
-elements of a window, are first joined into a block. A sweep of one block or two is then counted for
-every padding and start at once, if:
-- the memory has 4, 8, 16, 32 or 64 banks, and its words are a power of two up to 64 bytes;
-- `steps * passes * repeats` is at most 2^30, and the request's pairs of blocks can't clash 2^32
-  times;
-- where there are two blocks, each goes along rows or down columns. If both are in the new array,
-  there has to be one of each kind, or both have to be in the same single row.
+**Most requests are quick.** One `allocate` usually takes microseconds, even for a 4096 x 4096
+image. It's quickest for a sweep of one or two reads, if the memory has 4, 8, 16, 32 or 64 banks and
+its words are a power of two up to 64 bytes. Neighboring reads that move together count as one.
 
-Other sweeps get the same exact answer, but most are counted for one padding at a time. These times
-for one `allocate` of a 4096 x 4096 image are from bench/main.stet. The last row and the last column
-are counted that slower way.
+One `allocate_together` for four planes of 1080 x 1920 pixels, in 32 banks, takes a few milliseconds
+if it reads rows or windows of planes that are alike. Arrays **drift** if they move through the
+banks at different speeds, as rows and columns do, or pixels of different sizes, or a plane and a
+table that's read at every step. Four that drift take up to about half a second with an allowance
+of 3.
 
-| Read together | 8 banks, 4-byte words | 64 banks, 16-byte words | 12 banks, 3-byte words |
-|-|-|-|-|
-| Two rows | 0.1 us | 0.2 us | 0.4 us |
-| Five rows, and a row of another array | 0.4 us | 2 us | 1.7 us |
-| A row, and a column of another array | 0.2 us | 3 us | 30 us |
-| Four rows and four columns of one array | 0.8 us | 8 us | 40 us |
-| 16 separate rows, and 16 columns of another array | 0.2 ms | 0.4 s | 0.4 ms |
+These hard requests are tested in every order of their lists. Words are of 16 bytes unless the table
+says otherwise, and none of them takes more than 40 MB.
 
-The slower way takes longest on reads that go different ways, whose period is up to
-`banks * word_bytes` steps in as many passes. It merges the steps that the banks can't tell apart,
-and likewise the passes, but these are still slow:
-- Rows and columns of two arrays, all four read together, may leave nothing to merge. One of each
+| Name in bench/hard | What's read together | Banks | Allowance | Time |
+|-|-|-|-|-|
+| `row_and_column` | A row and a column of each of four 3000 x 4000 planes, in 64-byte words | 64 | 0 | 3 s |
+| `three_rows_and_columns` | The same, with three rows and three columns of each | 64 | 0 | 9 s |
+| `transposes` | Two transposes that share no array | 32 | 31 | 0.5 s |
+| `tight_transposes` | The same, in a tight memory | 32 | 31 | 30 ms |
+| `convolution` | 3 x 3 windows of three planes, and a table of weights | 32 | 31 | 1 s |
+| `windows_beside_existing` | 7 x 7 windows of four planes, and of an existing one | 64 | 15 | 0.4 s |
+| `unlike_windows` | Windows of 3, 9, 9 and 7 | 32 | 31 | 3 ms |
+| `one_aligned` | Three rows of four planes, one of them aligned | 64 | 63 | 25 ms |
+
+**These kinds of request are slow:**
+- Three or four arrays that drift in several ways at once can take minutes. The time grows with the
+  product of their numbers of paddings, so an allowance of 1 makes `row_and_column` take a minute.
+- Many rows and columns of each array are slow even with no allowance. Nine of each take 10 s and
+  85 MB in 16-byte words, and minutes in 64-byte words.
+- Four drifting arrays beside an existing one, in 64 banks, are the only kind that's been seen to
+  pass 100 MB. `row_and_column` beside a row of an existing plane takes 45 s and 210 MB.
+- Even one `allocate` is slow if it reads both rows and columns of two arrays in many wide banks. It
   takes 0.15 s in 32 banks of 16-byte words, and 13 s in 64 banks of 64-byte words. Reads that move
-  within a word in both loops merge little too.
-- Reads of one array that move differently are stepped through where they cross, which takes long if
-  they're thousands of elements wide. Their period also grows with the size of their steps.
+  within a word in both loops are slow there too.
+- Reads of one array that move differently are slow if they're thousands of elements wide, or take
+  very large steps.
 
-### Several arrays at once
+**If a request is too slow,** lower the allowances of the arrays that drift. If that isn't enough,
+ask for fewer arrays at once, and name the earlier ones with `in_array`. Each request then gets its
+own best answer, though together they may stall more. Put reads in one sweep only if they really
+happen in the same step.
 
-A list of one uses the search above. For more, paddings and then start banks are chosen one array at
-a time. The most promising paddings are followed up first, and a choice is dropped as soon as it
-can't win. These times for one `allocate_together` are from bench/stages/main.stet. Unless they say
-otherwise, they're for four planes of 1080 x 1920 bytes with an allowance of 3, in 32 banks of
-16-byte words. Each is the longest for 1 to 9 rows.
-
-| Read together | Time |
-|-|-|
-| Rows of each, with an allowance of 3 or 31 | under 1 ms |
-| The same, and then columns of each in a second sweep | under 1 ms |
-| A square window of each | under 1 ms |
-| Rows of each, all aligned to 2, 3, 4 or 32, with an allowance of 31 | 2 ms |
-| Rows of planes aligned to 1, 2, 4 and 8, with an allowance of 15 | 2 ms |
-| Rows of each, among 20,000 holes | 2 ms |
-| Rows of each, and of an existing plane | 3 ms |
-| Rows of each, in a memory that's too tight for the best paddings | 10 ms |
-| Rows of three, and a column of the fourth | 10 ms |
-| Rows of planes of 1 and 2 bytes per pixel | 20 ms |
-| Rows of planes of four different widths | 30 ms |
-
-It's slower when arrays drift past each other whatever their paddings are, as rows and columns do,
-or pixels of different sizes, or a table that's read at every step. Most arrangements then stall
-about as much as the best, so few are dropped early. Nothing in these two tables takes over 15 MB.
-
-| Three rows or columns of each | Time |
-|-|-|
-| Rows of two, and columns of two | 0.1 s |
-| The same, of four widths and beside an existing plane | 0.1 s |
-| Rows of 1 and 2 bytes per pixel, beside an existing plane or in 64 banks | 0.1 s |
-| Rows of 1 and 2 bytes per pixel, with an allowance of 7 | 0.2 s |
-| Rows of 1, 2, 3 and 4 bytes per pixel | 0.2 s |
-| Both rows and columns of each | 0.5 s |
-
-bench/hard/main.stet has requests with large allowances or wide words. Each figure is the most for
-any order of the list, and the memory is the whole program's. Words are of 16 bytes unless it says.
-
-| Case | Read together | Banks | Allowance | Time | Memory |
-|-|-|-|-|-|-|
-| 1 | A row and a column of each of four 3000 x 4000 planes, in 64-byte words | 64 | 0 | 3 s | 35 MB |
-| 2 | The same, with three rows and three columns of each | 64 | 0 | 9 s | 40 MB |
-| 3 | Two transposes that share no array | 32 | 31 | 0.5 s | 5 MB |
-| 4 | The same, in a tight memory | 32 | 31 | 30 ms | 2 MB |
-| 5 | 3 x 3 windows of three planes, and a table of weights | 32 | 31 | 1 s | 3 MB |
-| 6 | 7 x 7 windows of four planes, and of an existing one | 64 | 15 | 0.4 s | 2 MB |
-| 7 | Windows of 3, 9, 9 and 7 | 32 | 31 | 3 ms | 2 MB |
-| 8 | Three rows of four planes, one of them aligned | 64 | 63 | 25 ms | 2 MB |
-
-Of 200 requests like cases 3 to 8, with other sizes, windows, banks and allowances, the slowest took
-6 s. **These kinds are still slow:**
-- Three or four arrays that drift past each other, if they're read in several different ways, have
-  several sizes of pixel, or drift in several sweeps. The time grows with the product of their
-  numbers of paddings, and steeply with the banks and beside an existing array. It can reach
-  minutes, so keep those allowances small.
-- Cases 1 and 2 with an allowance, since each way to pad the four takes as long again. An allowance
-  of 1 makes case 1 take a minute.
-- The same with many rows and columns of each, since the time grows with the fourth power of their
-  number. Nine of each take 10 s and 85 MB even in 16-byte words, and minutes in 64-byte words.
-- Four drifting arrays beside an existing one in 64 banks, which is also the only kind that's been
-  seen to pass 100 MB. Case 1 beside a row of an existing plane takes 45 s and 210 MB.
+The programs in bench/ measure these times. Build them with `stet build`.
 
 ## What's proved
 
@@ -273,11 +235,17 @@ Of 200 requests like cases 3 to 8, with other sizes, windows, banks and allowanc
   and allowed padding that fits has fewer stalls, or as few in fewer bytes, or ties on both at a
   lower address. The array's `stalls` are then those that you'd count by stepping through its reads.
 - `allocate`, `allocate_together` and `free` always end, though the proof doesn't say how soon.
-- No index or conversion is out of range and nothing overflows, apart from the cases under "What's
-  checked at run time".
+- No index or conversion is out of range, and nothing overflows, apart from the cases under "What's
+  checked at run time" and the counts that wrap on purpose, which are described below.
 
 **No proof says that the stalls are counted exactly,** or that `allocate_together` picks the best
 arrangement, even for a list of one. Both are only tested.
+
+**The proofs of `allocate_together` assume one thing about Stet's standard library.** It's that
+`sort_by` and `sort_with` call the function that they're given only on items of the list that
+they're sorting. The library states that without a proof, and `order_of_choice` in arrangement.stet
+relies on it to keep its indexes in range. That's the "unproved library code" that your release
+reports if you use `allocate_together`.
 
 ## What's only tested
 
@@ -293,9 +261,14 @@ arrangement, even for a list of one. Both are only tested.
   It's compared with trying every arrangement and stepping through it, for small arrays: two in up
   to 16 banks, three in up to 6, and four in up to 4, with alignments of up to 6. Its counts are
   compared with stepping in up to 64.
-- That the stages in the first table for several arrays take under two seconds.
-- That cases 1 to 8 take under 100 MB and 10 s, or a minute for case 2, in every order, and that 62
-  drawn requests like them take under 100 MB and 20 s. slow/hard_requests.sh has the slower orders.
+- **That the counts in patterns.stet and slots.stet come out right.** They wrap modulo 2^64 on
+  purpose, since a part of a count may not fit an Int even though the total does. No proof or
+  run-time check would notice a wrong wrap, so only tests check them. They guide the choice of
+  `allocate_together`, and the stalls that you're told are counted afresh without them.
+- That the usual stages in bench/stages/main.stet take under two seconds.
+- That the hard requests take under 100 MB and 10 s in every order, or a minute for
+  `three_rows_and_columns`, and that 62 drawn requests like them take under 100 MB and 20 s.
+  slow/hard_requests.sh has the slower orders.
 - That `allocate` answers long sweeps quickly, apart from the slow cases above, and gives the same
   array with their steps and passes swapped.
 - That the label has no effect on a layout or its stalls.
@@ -308,6 +281,15 @@ Apart from running out of memory or stack, these are the only ways to panic:
   `Layout` of your own whose addresses don't fit an Int, or asking for the address of an element
   outside the array.
 - A total of words, banks or stalls that doesn't fit an Int, or negative stalls from the slower way
-  of counting, or a bank or a byte that's out of range as several arrays' steps are listed. Only a
-  miscount should cause that, but that isn't proved.
+  of counting. Only a miscount should cause that, but that isn't proved.
 - Allocating 2^63 arrays from one scratchpad.
+
+## Your first build and release
+
+With nothing cached, `stet add` and your first `stet build` take up to a minute on 4 cores, and
+later builds take a few seconds. Your first `stet release` or `stet prove` takes 2 to 7 minutes
+more, since it proves the claims that your program relies on.
+
+`stet add` doesn't prove the package's claims, so it reports "1 loop that may not terminate", and
+some 130 unproved guards. The proofs above cover those: `allocate`, `allocate_together` and `free`
+always end, and the only ways to panic are those that are checked at run time.
