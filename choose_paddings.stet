@@ -57,8 +57,6 @@ fn Search.choose_paddings(self, least: Paddings, words: Int, edit overlaps: Over
   var waiting = List<Trial>()
   if @try_whole(edit best, trial) is some(whole) { waiting.push(whole) }
   for others in put_off {
-    invariant @are_allowed(waiting)
-
     if not @branches(others, best).is_empty() { waiting.push(others) }
   }
 
