@@ -27,10 +27,13 @@ pub fn for_steps<n>(
   memory: Memory,
   visit: fn(Step<n>, Int),
 ) {
-  lanes = walk.tracks.filter_map(track => {
-    if track.array is some(existing) { return Lane(track, existing.pitch_words, none, memory) }
-    Lane(track, try pitches[track.position], moved.find(track.position), memory)
-  })
+  var lanes = List<Lane>()
+  lanes.reserve(walk.tracks.size)
+  for track in walk.tracks {
+    pitch = track.array?.pitch_words else pitches[track.position] else continue
+    moved_index = if track.array is none { moved.find(track.position) } else { none }
+    lanes.push(Lane(track, pitch, moved_index, memory))
+  }
 
   if lanes.is_empty() { return }
   (by_step, by_pass) = (lanes.map(lane => lane.by_step), lanes.map(lane => lane.by_pass))
